@@ -1,0 +1,14 @@
+# Notes
+
+## Open questions about the spec
+- **Where two solids overlap, whose material does a union keep?** The spec doesn't say. A union keeps what was there and only fills air, so it never destroys anything. To overwrite, paint.
+- **Which materials are protected, and which are loose?** The caller says so in each call, since one tool may cut what another can't.
+- **What if dropped layers don't fit?** Their amounts have to be preserved, so the whole drop is refused and nothing changes.
+
+## Rules that must always hold
+1. My spans never overlap or have zero length, and two that touch are never of the same material.
+2. An edit changes just the cells that I asked it to, and no other cell or column.
+3. A cut never takes a protected material, and it tells me exactly how many cells it took.
+4. Dropping or settling never loses or makes a cell, and never swaps two layers.
+5. Floors and ceilings are where the cells really are.
+6. Time and memory depend on the spans that I touch, and not on how tall they are.

@@ -1,0 +1,3 @@
+# mountains
+
+A Stet package that stores tall, diggable terrain as runs of material in each column.

@@ -1,0 +1,3 @@
+// Tall, diggable terrain, stored as runs of material in each column.
+
+pub module
