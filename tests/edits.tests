@@ -1,0 +1,64 @@
+// Examples of each edit, as a user of the package would make them.
+import mountains { Material, Span, Terrain }
+import mountains/brushes { Block, Brush, Coordinate, Range, point }
+
+const bedrock: Material = 1
+const rock: Material = 2
+const ore: Material = 3
+
+fn slab(bottom: Int, top: Int) -> Block {
+  Block { low: point(0, 0, bottom), high: point(2, 2, top) }
+}
+
+fn span(bottom: Int, top: Int, material: Material) -> Span { Span { bottom, top, material } }
+
+fn cliff() -> Terrain {
+  var terrain = Terrain(2, 2, 10_000)
+  terrain.fill(slab(0, 100), bedrock)
+  terrain.fill(slab(0, 9000), rock)
+  terrain
+}
+
+test "a cut leaves protected materials, and counts what it took" {
+  var terrain = cliff()
+  removed = terrain.cut(slab(50, 300), protected: [bedrock])
+  expect removed.total == 800 and removed.of(rock) == 800 and removed.of(bedrock) == 0
+  expect terrain.spans(1, 1) == [span(0, 100, bedrock), span(300, 9000, rock)]
+  expect terrain.floor(1, 1, 200) == 100 and terrain.ceiling(1, 1, 200) == 300
+}
+
+test "refilling a tunnel merges the spans on both sides of it" {
+  var terrain = cliff()
+  terrain.cut(slab(200, 300))
+  expect terrain.fill(slab(150, 350), rock) == 400
+  expect terrain.spans(0, 0) == cliff().spans(0, 0)
+}
+
+test "painting leaves air and protected materials" {
+  var terrain = cliff()
+  expect terrain.paint(terrain.bounds(), ore, protected: [bedrock]).of(rock) == 4 * 8900
+  expect terrain.spans(0, 1) == [span(0, 100, bedrock), span(100, 9000, ore)]
+}
+
+test "there's no headroom inside rock, and no ceiling under the sky" {
+  terrain = cliff()
+  expect terrain.floor(0, 0, 500) == 500 and terrain.ceiling(0, 0, 500) == 500
+  expect terrain.floor(0, 0, Int.max_value()) == 9000 and terrain.ceiling(0, 0, 9000) is none
+  expect terrain.floor(Int.max_value(), Int.min_value(), 500) is none
+}
+
+data Everything {}
+
+Everything is Brush {
+  fn y_range(self) -> Range { Range { from: Int.min_value(), to: Int.max_value() } }
+  fn x_range(self, _y: Coordinate) -> Range { Brush.y_range(self) }
+  fn z_range(self, _x: Coordinate, _y: Coordinate) -> Range { Brush.y_range(self) }
+}
+
+test "a caller's brush is clipped to a terrain of any size" {
+  (width, height) = (each(0, 3), each(0, 1, 16_777_215))
+  var terrain = Terrain(width, 2, height)
+  expect terrain.fill(Everything {}, rock) == width * 2 * height
+  expect terrain.byte_size() <= width * 2 * 16
+  expect terrain.cut(Everything {}).total == width * 2 * height
+}

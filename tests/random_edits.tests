@@ -1,0 +1,82 @@
+// Makes the same random edits to a terrain and to its plain version.
+import mountains { Material, Terrain, Volumes }
+import random { Rng }
+import mountains/brushes { Block, point }
+import ./model { Cell, Model }
+
+// With few materials, spans often touch one of their own kind.
+const materials: List<Material> = [1, 2, 3, 255]
+
+type Edit = fill | cut | paint | compact
+
+type Pair { terrain: Terrain, model: Model }
+
+fn Pair.new(width: Int, length: Int, height: Int) -> Pair {
+  Pair { terrain: Terrain(width, length, height), model: Model(width, length, height) }
+}
+
+fn any_material(edit rng: Rng) -> Material { materials[rng.below(materials.size)] }
+
+fn some_materials(edit rng: Rng) -> List<Material> { materials.filter(_ => rng.below(3) == 0) }
+
+fn bytes_of(chosen: [Material]) -> List<u8> { chosen.map(material => u8(material)) }
+
+// Most blocks are thin, so that columns get many spans. Some are empty, or reach outside.
+fn any_block(edit rng: Rng, model: Model) -> Block {
+  low = point(
+    rng.below(model.width + 1) - 1,
+    rng.below(model.length + 1) - 1,
+    rng.below(model.height + 4) - 3,
+  )
+
+  thickness = if rng.below(5) == 0 { rng.below(model.height + 8) } else { rng.below(5) - 1 }
+  Block { low, high: point(low.x + rng.below(6), low.y + rng.below(6), low.z + thickness) }
+}
+
+fn in_block(block: Block, cell: Cell) -> Bool {
+  block.low.x <= cell.x < block.high.x
+    and block.low.y <= cell.y < block.high.y
+    and block.low.z <= cell.z < block.high.z
+}
+
+fn expect_volumes(volumes: Volumes, cells: [u8]) {
+  expect volumes.total == cells.size
+  for material in materials {
+    expect volumes.of(material) == cells.count(was => was == material)
+  }
+}
+
+fn Pair.change(edit self, edit rng: Rng, kind: Edit) {
+  block = any_block(edit rng, @model)
+  material = any_material(edit rng)
+  chosen = some_materials(edit rng)
+  match kind {
+    :fill => {
+      filled = @model.fill(cell => if in_block(block, cell) { material } else { 0 })
+      expect @terrain.fill(block, material) == filled.size
+    }
+    :cut => {
+      removed = @model.cut(bytes_of(chosen), cell => u8(in_block(block, cell)))
+      expect_volumes(@terrain.cut(block, protected: chosen), removed)
+    }
+    :paint => {
+      covered = @model.paint(bytes_of(chosen), cell => {
+        if in_block(block, cell) { material } else { 0 }
+      })
+
+      expect_volumes(@terrain.paint(block, material, protected: chosen), covered)
+    }
+    :compact => @terrain.compact()
+  }
+}
+
+test "a terrain agrees with a grid of cells after every edit" (seed: u64) {
+  var rng = random.new(seed), pair = Pair(3, 2, 24)
+  for _ in 0..60 {
+    kind = if rng.below(3) == 0 { Edit.fill } else { Edit.all[rng.below(Edit.all.size)] }
+    pair.change(edit rng, kind)
+    pair.model.expect_same_spans(pair.terrain)
+  }
+
+  pair.model.expect_same_answers(pair.terrain)
+}
