@@ -3,7 +3,7 @@
 
 pub module
 
-import ./brushes { Block, Brush, Coordinate, Range, point }
+import ./brushes { Block, Brush, Coordinate, Point, Range, point }
 import ./overlay { Rule, overlay }
 import ./pool { Pool }
 import ./runs { Run, air }
@@ -17,6 +17,8 @@ pub type Extent = runs.Height
 
 pub type Span = runs.Span
 pub type Volumes = volumes.Volumes
+
+const origin = point(0, 0, 0)
 
 // A grid of columns. Its cells have 0 <= x < width, 0 <= y < length and 0 <= z < height, with z
 // pointing up. Everything outside it reads as air, and edits are clipped to it.
@@ -37,7 +39,7 @@ pub fn Terrain.new(width: Extent, length: Extent, height: Extent) -> Terrain {
 
 // A brush that covers every cell.
 pub fn Terrain.bounds(self) -> Block {
-  Block { low: point(0, 0, 0), high: point(@width, @length, @height) }
+  Block { low: origin, high: point(@width, @length, @height) }
 }
 
 // What a cell is made of, or none for air.
@@ -79,6 +81,31 @@ pub fn Terrain.paint(
   @apply_brush(brush, material, Rule.painting(protected))
 }
 
+// Like fill, with the shape and materials of another terrain, whose cell (0, 0, 0) is put at `at`.
+pub fn Terrain.union(edit self, other: Terrain, at: Point = origin) -> ignorable Int {
+  @apply_terrain(other, at, Rule.filling()).total
+}
+
+// Like cut, wherever another terrain is solid.
+pub fn Terrain.subtract(
+  edit self,
+  other: Terrain,
+  at: Point = origin,
+  protected: [Material] = [],
+) -> ignorable Volumes {
+  @apply_terrain(other, at, Rule.cutting(protected))
+}
+
+// Like paint, with the shape and materials of another terrain.
+pub fn Terrain.paint_from(
+  edit self,
+  other: Terrain,
+  at: Point = origin,
+  protected: [Material] = [],
+) -> ignorable Volumes {
+  @apply_terrain(other, at, Rule.painting(protected))
+}
+
 // The bytes that the columns take, including those that are waiting to be reused.
 pub fn Terrain.byte_size(self) -> Size { @pool.byte_size() }
 
@@ -107,6 +134,16 @@ fn Terrain.apply_brush(edit self, brush: any Brush, material: Material, rule: Ru
   replaced
 }
 
+fn Terrain.apply_terrain(edit self, other: Terrain, at: Point, rule: Rule) -> Volumes {
+  var replaced = Volumes(), stroke = List<Run>()
+  each_shared_column(other, at, @width, @length, (x, y, column) => {
+    runs.shift(column, at.z, @height, edit stroke)
+    if not stroke.is_empty() { @apply_stroke(@index_of(x, y), stroke, rule, edit replaced) }
+  })
+
+  replaced
+}
+
 fn Terrain.apply_stroke(edit self, index: Int, stroke: [Run], rule: Rule, edit replaced: Volumes) {
   before = replaced.total
   (from, to) = overlay(@pool.column(index), stroke, rule, edit @patch, edit replaced)
@@ -126,6 +163,23 @@ fn each_column<E>(
     for x in xs.from..xs.to {
       heights = brush.z_range(x, y)
       if not heights.is_empty() { visit(x, y, heights) }
+    }
+  }
+}
+
+// Visits each column of a grid that another terrain covers, with the other's runs there.
+fn each_shared_column<E>(
+  other: Terrain,
+  at: Point,
+  width: Extent,
+  length: Extent,
+  visit: fn(Coordinate, Coordinate, [Run]) fails E,
+) fails E {
+  xs = clipped(Range { from: at.x, to: at.x + other.width }, width)
+  ys = clipped(Range { from: at.y, to: at.y + other.length }, length)
+  for y in ys.from..ys.to {
+    for x in xs.from..xs.to {
+      visit(x, y, other.pool.column(other.index_of(x - at.x, y - at.y)))
     }
   }
 }

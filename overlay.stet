@@ -1,6 +1,6 @@
 // Unions, cuts and repainting, which are all one merge of a column with a stroke. A stroke is a
 // column too, and its solid runs say where the edit reaches and what it puts there.
-import ./runs { Material, Run, air, extend, index_at, max_height, top_of }
+import ./runs { Material, Run, air, drop_top_air, extend, index_at, max_height, top_of }
 import ./volumes { Volumes }
 
 // What an edit does to the cells that its stroke reaches.
@@ -43,7 +43,7 @@ pub fn overlay(
   from = max(index_at(column, bottom) - 1, 0)
   to = min(from + index_at(column[from..], top_of(stroke)) + 1, column.size)
   merge(column[from..to], stroke, rule, edit patch, edit replaced)
-  if to == column.size and patch.last()?.material() == air { _ = patch.pop() }
+  if to == column.size { drop_top_air(edit patch) }
   (from, to)
 }
 

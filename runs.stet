@@ -59,6 +59,24 @@ pub fn ceiling(column: [Run], z: Int) -> Height? {
   if run.material() == air { run.top() } else { max(z, 0) }
 }
 
+// Copies a column into `moved`, raised by `lift` and clipped to the cells in 0..height.
+pub fn shift(column: [Run], lift: Int, height: Height, edit moved: List<Run>) {
+  moved.clear()
+  if height == 0 { return }
+  if lift > 0 { extend(edit moved, min(lift, height), air) }
+  for run in column[index_at(column, -lift)..] {
+    if top_of(moved) == height { break }
+    extend(edit moved, min(run.top() + lift, height), run.material())
+  }
+
+  drop_top_air(edit moved)
+}
+
+// The air above a column's highest span isn't stored.
+pub fn drop_top_air(edit column: List<Run>) {
+  if column.last()?.material() == air { _ = column.pop() }
+}
+
 // Unpacks a column's solid runs.
 pub fn spans_of(column: [Run]) -> List<Span> {
   var spans = List<Span>()

@@ -37,3 +37,14 @@ test "materials, floors and ceilings agree with a search of the cells" (drawn: C
     expect ceiling(column, z) == above
   }
 }
+
+test "a shifted column holds the cells that are still in range" (drawn: Cells) {
+  cells = drawn.map(cell => u8(cell))
+  var moved = List<Run>()
+  for height in [0, 1, 10, 30] {
+    for lift in -12..=12 {
+      shift(packed(cells), lift, height, edit moved)
+      expect moved == packed(List.filled_by(height, z => cell_at(cells, z - lift)))
+    }
+  }
+}

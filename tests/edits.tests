@@ -47,6 +47,27 @@ test "there's no headroom inside rock, and no ceiling under the sky" {
   expect terrain.floor(Int.max_value(), Int.min_value(), 500) is none
 }
 
+test "a terrain can be combined with a moved copy of itself" {
+  var terrain = cliff()
+  expect terrain.union(terrain, at: point(1, 0, 8950)) == 2 * 1000
+  expect terrain.spans(0, 0) == cliff().spans(0, 0)
+  expect terrain.spans(1, 0) == [
+    span(0, 100, bedrock),
+    span(100, 9000, rock),
+    span(9000, 9050, bedrock),
+    span(9050, 10_000, rock),
+  ]
+
+  expect terrain.subtract(terrain).total == 4 * 9000 + 2 * 1000
+}
+
+test "a terrain that's placed far away changes nothing" {
+  var terrain = cliff()
+  far = each(-(1 << 28), 1 << 28)
+  at = each(point(far, 0, 0), point(0, far, 0), point(0, 0, far))
+  expect terrain.union(cliff(), at) == 0 and terrain.subtract(cliff(), at).total == 0
+}
+
 data Everything {}
 
 Everything is Brush {

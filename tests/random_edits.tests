@@ -1,13 +1,13 @@
 // Makes the same random edits to a terrain and to its plain version.
 import mountains { Material, Terrain, Volumes }
 import random { Rng }
-import mountains/brushes { Block, point }
+import mountains/brushes { Block, Point, point }
 import ./model { Cell, Model }
 
 // With few materials, spans often touch one of their own kind.
 const materials: List<Material> = [1, 2, 3, 255]
 
-type Edit = fill | cut | paint | compact
+type Edit = fill | cut | paint | union | subtract | paint_from | compact
 
 type Pair { terrain: Terrain, model: Model }
 
@@ -39,6 +39,19 @@ fn in_block(block: Block, cell: Cell) -> Bool {
     and block.low.z <= cell.z < block.high.z
 }
 
+// Another terrain, which may be taller than the one it's put in, and hang over any of its sides.
+type Placed { pair: Pair, at: Point }
+
+fn any_placed(edit rng: Rng) -> Placed {
+  var pair = Pair(1 + rng.below(4), 1 + rng.below(3), 1 + rng.below(30))
+  for _ in 0..rng.below(12) { pair.change(edit rng, :fill) }
+  Placed { pair, at: point(rng.below(5) - 2, rng.below(4) - 2, rng.below(40) - 12) }
+}
+
+fn Placed.material_at(self, cell: Cell) -> u8 {
+  @pair.model.at(Cell { x: cell.x - @at.x, y: cell.y - @at.y, z: cell.z - @at.z })
+}
+
 fn expect_volumes(volumes: Volumes, cells: [u8]) {
   expect volumes.total == cells.size
   for material in materials {
@@ -65,6 +78,21 @@ fn Pair.change(edit self, edit rng: Rng, kind: Edit) {
       })
 
       expect_volumes(@terrain.paint(block, material, protected: chosen), covered)
+    }
+    :union => {
+      other = any_placed(edit rng)
+      filled = @model.fill(cell => other.material_at(cell))
+      expect @terrain.union(other.pair.terrain, other.at) == filled.size
+    }
+    :subtract => {
+      other = any_placed(edit rng)
+      removed = @model.cut(bytes_of(chosen), cell => other.material_at(cell))
+      expect_volumes(@terrain.subtract(other.pair.terrain, other.at, chosen), removed)
+    }
+    :paint_from => {
+      other = any_placed(edit rng)
+      covered = @model.paint(bytes_of(chosen), cell => other.material_at(cell))
+      expect_volumes(@terrain.paint_from(other.pair.terrain, other.at, chosen), covered)
     }
     :compact => @terrain.compact()
   }
