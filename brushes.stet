@@ -35,3 +35,93 @@ pub Block is Brush {
   fn x_range(self, _y: Coordinate) -> Range { Range { from: @low.x, to: @high.x } }
   fn z_range(self, _x: Coordinate, _y: Coordinate) -> Range { Range { from: @low.z, to: @high.z } }
 }
+
+pub type Radius = Coordinate where it >= 0
+
+const nothing = Range { from: 0, to: 0 }
+
+// The cells that are no further than `radius` from the center. A radius of 0 is one cell.
+pub data Ball { center: Point, radius: Radius }
+
+pub Ball is Brush {
+  fn y_range(self) -> Range { chord(@center.y, square(@radius)) }
+
+  fn x_range(self, y: Coordinate) -> Range {
+    chord(@center.x, square(@radius) - square(y - @center.y))
+  }
+
+  fn z_range(self, x: Coordinate, y: Coordinate) -> Range {
+    chord(@center.z, square(@radius) - square(x - @center.x) - square(y - @center.y))
+  }
+}
+
+fn square(n: Int) -> Int { n * n }
+
+// The numbers whose squared distance from `center` is at most `limit`.
+fn chord(center: Coordinate, limit: Int) -> Range {
+  if limit < 0 { return nothing }
+  reach = limit.isqrt()
+  Range { from: center - reach, to: center + reach + 1 }
+}
+
+// The cells that are no further than `radius` from the line between two points, in any direction.
+// Its ends are round, so tunnels that share an end join without a gap.
+pub data Tunnel { start: Point, end: Point, radius: Radius }
+
+pub Tunnel is Brush {
+  fn y_range(self) -> Range {
+    Range { from: min(@start.y, @end.y) - @radius, to: max(@start.y, @end.y) + @radius + 1 }
+  }
+
+  // This follows the line, or a diagonal tunnel would visit a whole square of columns.
+  fn x_range(self, y: Coordinate) -> Range {
+    (a, b) = if @start.y == @end.y {
+      (Int(@start.x), Int(@end.x))
+    } else {
+      (@x_nearest(y - @radius), @x_nearest(y + @radius))
+    }
+
+    Range { from: min(a, b) - @radius, to: max(a, b) + @radius + 1 }
+  }
+
+  // A tunnel is convex, so its cells in a column lie around the point that's nearest to the line.
+  fn z_range(self, x: Coordinate, y: Coordinate) -> Range {
+    below = @z_nearest(x, y)
+    inside = if @holds(x, y, below) { below } else { below + 1 }
+    if not @holds(x, y, inside) { return nothing }
+
+    lowest = min(@start.z, @end.z) - @radius
+    highest = max(@start.z, @end.z) + @radius
+    under = (inside - lowest).partition_point(n => @holds(x, y, inside - 1 - n))
+    over = (highest - inside).partition_point(n => @holds(x, y, inside + 1 + n))
+    Range { from: inside - under, to: inside + over + 1 }
+  }
+}
+
+// The x of the line where it comes nearest to row y, rounded down. It mustn't run along a row.
+fn Tunnel.x_nearest(self, y: Int) -> Int {
+  row = y.clamp(min(@start.y, @end.y), max(@start.y, @end.y))
+  @start.x + ((row - @start.y) * (@end.x - @start.x)).floor_div(@end.y - @start.y)
+}
+
+// The z of the line where it comes nearest to a column, rounded down.
+fn Tunnel.z_nearest(self, x: Coordinate, y: Coordinate) -> Int {
+  (run_x, run_y) = (@end.x - @start.x, @end.y - @start.y)
+  whole = square(run_x) + square(run_y)
+  if whole == 0 { return @start.z }
+  along = ((x - @start.x) * run_x + (y - @start.y) * run_y).clamp(0, whole)
+  @start.z + Int((i128(along) * (@end.z - @start.z)).floor_div(whole))
+}
+
+// Whether a cell is inside. This uses no division, so that it's exact.
+fn Tunnel.holds(self, x: Coordinate, y: Coordinate, z: Int) -> Bool {
+  line = (@end.x - @start.x, @end.y - @start.y, @end.z - @start.z)
+  from_start = (x - @start.x, y - @start.y, z - @start.z)
+  from_end = (x - @end.x, y - @end.y, z - @end.z)
+  (along, whole) = (dot(from_start, line), dot(line, line))
+  if along <= 0 { return dot(from_start, from_start) <= square(@radius) }
+  if along >= whole { return dot(from_end, from_end) <= square(@radius) }
+  i128(dot(from_start, from_start) - square(@radius)) * whole <= i128(along) * along
+}
+
+fn dot(a: (Int, Int, Int), b: (Int, Int, Int)) -> Int { a.0 * b.0 + a.1 * b.1 + a.2 * b.2 }

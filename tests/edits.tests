@@ -1,6 +1,6 @@
 // Examples of each edit, as a user of the package would make them.
 import mountains { Material, Span, Terrain }
-import mountains/brushes { Block, Brush, Coordinate, Range, point }
+import mountains/brushes { Ball, Block, Brush, Coordinate, Range, Tunnel, point }
 
 const bedrock: Material = 1
 const rock: Material = 2
@@ -82,4 +82,15 @@ test "a caller's brush is clipped to a terrain of any size" {
   expect terrain.fill(Everything {}, rock) == width * 2 * height
   expect terrain.byte_size() <= width * 2 * 16
   expect terrain.cut(Everything {}).total == width * 2 * height
+}
+
+test "a ball or a tunnel carves its own number of cells" {
+  var terrain = Terrain(20, 20, 20)
+  terrain.fill(terrain.bounds(), rock)
+  expect terrain.cut(Ball { center: point(10, 10, 15), radius: 2 }).total == 33
+
+  // It enters and leaves by the sides, and is a cross of five cells all the way.
+  expect terrain.cut(Tunnel { start: point(-9, 5, 5), end: point(30, 5, 5), radius: 1 }).total
+    == 100
+  expect terrain.floor(0, 5, 5) == 4 and terrain.ceiling(0, 5, 5) == 7
 }
