@@ -4,6 +4,7 @@
 pub module
 
 import ./brushes { Block, Brush, Coordinate, Point, Range, point }
+import ./gravity
 import ./overlay { Rule, overlay }
 import ./pool { Pool }
 import ./runs { Run, air }
@@ -104,6 +105,22 @@ pub fn Terrain.paint_from(
   protected: [Material] = [],
 ) -> ignorable Volumes {
   @apply_terrain(other, at, Rule.painting(protected))
+}
+
+// Lets the loose materials fall straight down until they rest on something, or on the ground. It
+// settles the whole of each column that the brush has cells in, so pass the brush of a cut to bring
+// down what it undermined. Returns the number of cells that fell.
+pub fn Terrain.settle(edit self, over: any Brush, loose: [Material]) -> ignorable Int {
+  is_loose = runs.table_of(loose)
+  var total = 0
+  each_column(over, @width, @length, (x, y, _) => {
+    index = @index_of(x, y)
+    fallen = gravity.settle(@pool.column(index), is_loose, edit @patch)
+    if fallen > 0 { @pool.splice(index, 0, @pool.column(index).size, @patch) }
+    total += fallen
+  })
+
+  total
 }
 
 // The bytes that the columns take, including those that are waiting to be reused.

@@ -1,6 +1,6 @@
 // Unions, cuts and repainting, which are all one merge of a column with a stroke. A stroke is a
 // column too, and its solid runs say where the edit reaches and what it puts there.
-import ./runs { Material, Run, air, drop_top_air, extend, index_at, max_height, top_of }
+import ./runs { Material, Run, air, drop_top_air, extend, index_at, max_height, table_of, top_of }
 import ./volumes { Volumes }
 
 // What an edit does to the cells that its stroke reaches.
@@ -13,9 +13,8 @@ pub fn Rule.filling() -> Rule {
 }
 
 pub fn Rule.painting(protected: [Material]) -> Rule {
-  var spares = [false; 256]
+  var spares = table_of(protected)
   spares[air] = true
-  for material in protected { spares[material] = true }
   Rule { spares, erases: false }
 }
 

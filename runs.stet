@@ -19,6 +19,13 @@ pub fn Run.new(top: Height, material: u8) -> Run { Run { bits: u32(top * 256 + m
 pub fn Run.top(self) -> Height { Int(@bits / 256) }
 pub fn Run.material(self) -> u8 { u8(@bits % 256) }
 
+// A table that says of each material whether it's in the list.
+pub fn table_of(materials: [Material]) -> [Bool; 256] {
+  var is_listed = [false; 256]
+  for material in materials { is_listed[material] = true }
+  is_listed
+}
+
 // The height at which the run with this index starts, or would if it were added.
 pub fn bottom_of(column: [Run], index: Int) -> Height {
   if index == 0 { 0 } else { column[index - 1].top() }

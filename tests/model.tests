@@ -55,6 +55,26 @@ pub fn Model.paint(edit self, protected: [u8], shape: fn(Cell) -> u8) -> List<u8
   })
 }
 
+// Moves a cell down one step at a time until something is under it, and returns where it ends up.
+fn Model.let_fall(edit self, cell: Cell) -> Int {
+  var z = cell.z
+  while z > 0 and @at(Cell { ..cell, z: z - 1 }) == 0 { z -= 1 }
+  material = @at(cell)
+  @set(cell, 0)
+  @set(Cell { ..cell, z }, material)
+  z
+}
+
+// Returns the number of cells that fell.
+pub fn Model.settle(edit self, loose: [u8], is_covered: fn(Cell) -> Bool) -> Int {
+  var fallen = 0
+  for cell in @places() {
+    if is_covered(cell) and loose.has(@at(cell)) and @let_fall(cell) != cell.z { fallen += 1 }
+  }
+
+  fallen
+}
+
 // The longest stretches of one material, which are the only spans that the spec allows.
 fn Model.spans(self, x: Int, y: Int) -> List<Span> {
   var spans = List<Span>(), bottom = 0

@@ -7,7 +7,7 @@ import ./model { Cell, Model }
 // With few materials, spans often touch one of their own kind.
 const materials: List<Material> = [1, 2, 3, 255]
 
-type Edit = fill | cut | paint | union | subtract | paint_from | compact
+type Edit = fill | cut | paint | union | subtract | paint_from | settle | compact
 
 type Pair { terrain: Terrain, model: Model }
 
@@ -38,6 +38,8 @@ fn in_block(block: Block, cell: Cell) -> Bool {
     and block.low.y <= cell.y < block.high.y
     and block.low.z <= cell.z < block.high.z
 }
+
+fn in_shadow(block: Block, cell: Cell) -> Bool { in_block(block, Cell { ..cell, z: block.low.z }) }
 
 // Another terrain, which may be taller than the one it's put in, and hang over any of its sides.
 type Placed { pair: Pair, at: Point }
@@ -93,6 +95,10 @@ fn Pair.change(edit self, edit rng: Rng, kind: Edit) {
       other = any_placed(edit rng)
       covered = @model.paint(bytes_of(chosen), cell => other.material_at(cell))
       expect_volumes(@terrain.paint_from(other.pair.terrain, other.at, chosen), covered)
+    }
+    :settle => {
+      fallen = @model.settle(bytes_of(chosen), cell => in_shadow(block, cell))
+      expect @terrain.settle(block, loose: chosen) == fallen
     }
     :compact => @terrain.compact()
   }
