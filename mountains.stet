@@ -16,8 +16,18 @@ pub type Material = runs.Material
 // A number of cells along one axis, from 0 to 16,777,215.
 pub type Extent = runs.Height
 
+pub type Layer = gravity.Layer
 pub type Span = runs.Span
 pub type Volumes = volumes.Volumes
+
+// A drop was refused, because of this column. The terrain is as it was.
+pub data NoRoom { x: Int, y: Int }
+
+NoRoom is Shown {
+  fn text(self) -> Text {
+    "there's no room for what was dropped on column ({@x}, {@y})"
+  }
+}
 
 const origin = point(0, 0, 0)
 
@@ -105,6 +115,53 @@ pub fn Terrain.paint_from(
   protected: [Material] = [],
 ) -> ignorable Volumes {
   @apply_terrain(other, at, Rule.painting(protected))
+}
+
+// Drops layers from the sky, first to last, on each column that the brush has cells in. Returns the
+// number of cells that it added, or fails if any column would pass the terrain's height.
+pub fn Terrain.drop_layers(edit self, over: any Brush, layers: [Layer]) -> ignorable Int
+    fails NoRoom {
+  depth = layers.sum(layer => Int(layer.thickness))
+  each_column(over, @width, @length, (x, y, _) => {
+    if depth > @height - @surface(x, y) { fail NoRoom { x, y } }
+  })
+
+  var added = 0
+  each_column(over, @width, @length, (x, y, _) => {
+    index = @index_of(x, y)
+    size = @pool.column(index).size
+
+    // The patch begins with the column's top run, which the first layer may merge with.
+    from = max(size - 1, 0)
+    @patch.clear()
+    @patch.extend(@pool.column(index)[from..])
+    gravity.pile(edit @patch, layers)
+    @pool.splice(index, from, size, @patch)
+    added += depth
+  })
+
+  added
+}
+
+// Puts another terrain's cell (0, 0, 0) at `at`, and lets all of its spans fall straight down. It
+// may start in a cave, or above the terrain's height, and its columns that are off the sides are
+// left out. Returns the number of cells that it added. Fails if a span would start inside a solid
+// cell or below 0, or would end above the terrain's height.
+pub fn Terrain.drop_terrain(edit self, other: Terrain, at: Point) -> ignorable Int fails NoRoom {
+  var landed = List<Run>()
+  each_shared_column(other, at, @width, @length, (x, y, load) => {
+    if not gravity.land(@column(x, y), load, at.z, @height, edit landed) { fail NoRoom { x, y } }
+  })
+
+  // Each landing is worked out again, which saves keeping a copy of them all.
+  var filled = Volumes()
+  rule = Rule.filling()
+  each_shared_column(other, at, @width, @length, (x, y, load) => {
+    _ = gravity.land(@column(x, y), load, at.z, @height, edit landed)
+    if not landed.is_empty() { @apply_stroke(@index_of(x, y), landed, rule, edit filled) }
+  })
+
+  filled.total
 }
 
 // Lets the loose materials fall straight down until they rest on something, or on the ground. It

@@ -1,10 +1,11 @@
 // Examples of each edit, as a user of the package would make them.
-import mountains { Material, Span, Terrain }
+import mountains { Layer, Material, NoRoom, Span, Terrain }
 import mountains/brushes { Ball, Block, Brush, Coordinate, Range, Tunnel, point }
 
 const bedrock: Material = 1
 const rock: Material = 2
 const ore: Material = 3
+const snow: Material = 4
 
 fn slab(bottom: Int, top: Int) -> Block {
   Block { low: point(0, 0, bottom), high: point(2, 2, top) }
@@ -93,4 +94,33 @@ test "a ball or a tunnel carves its own number of cells" {
   expect terrain.cut(Tunnel { start: point(-9, 5, 5), end: point(30, 5, 5), radius: 1 }).total
     == 100
   expect terrain.floor(0, 5, 5) == 4 and terrain.ceiling(0, 5, 5) == 7
+}
+
+test "layers land in order, and a drop that doesn't fit everywhere changes nothing" {
+  var terrain = cliff()
+  layers = [Layer { material: rock, thickness: 10 }, Layer { material: snow, thickness: 990 }]
+  expect terrain.drop_layers(Ball { center: point(1, 1, -50), radius: 0 }, layers) == 1000
+  expect terrain.spans(1, 1)[1..] == [span(100, 9010, rock), span(9010, 10_000, snow)]
+
+  expect terrain.drop_layers(terrain.bounds(), layers) fails NoRoom { x: 1, y: 1 }
+  expect terrain.surface(0, 0) == 9000
+}
+
+test "layers that are taller than any terrain are refused" {
+  var terrain = Terrain(1, 1, 16_777_215)
+  layer = Layer { material: snow, thickness: 16_777_215 }
+  expect terrain.drop_layers(terrain.bounds(), [layer, layer]) fails NoRoom { x: 0, y: 0 }
+  expect terrain.drop_layers(terrain.bounds(), [layer]) == 16_777_215
+}
+
+test "each span of a dropped terrain lands on the floor that's beneath it" {
+  var terrain = cliff(), load = Terrain(1, 1, 20_000)
+  terrain.cut(slab(200, 300))
+  load.fill(slab(290, 300), ore)
+  load.fill(slab(15_000, 15_005), snow)
+
+  expect terrain.drop_terrain(load, at: point(1, 0, 1)) fails NoRoom { x: 1, y: 0 }
+  expect terrain.drop_terrain(load, at: point(1, 0, 0)) == 15
+  expect terrain.spans(1, 0)[2..]
+    == [span(200, 210, ore), span(300, 9000, rock), span(9000, 9005, snow)]
 }

@@ -75,6 +75,22 @@ pub fn Model.settle(edit self, loose: [u8], is_covered: fn(Cell) -> Bool) -> Int
   fallen
 }
 
+// Lets go of cells from the lowest up, and returns how many there were. If they don't all fit,
+// returns none and changes nothing. Cells that start above the top enter at the top.
+pub fn Model.drop(edit self, load: [(Cell, u8)]) -> Int? {
+  if load.any(((cell, _)) => cell.z < 0 or @at(cell) != 0) { return none }
+  var after = self
+  for (cell, material) in load.sorted_by(((start, _)) => start.z) {
+    entry = Cell { ..cell, z: min(cell.z, @height - 1) }
+    if after.at(entry) != 0 { return none }
+    after.set(entry, material)
+    _ = after.let_fall(entry)
+  }
+
+  self = after
+  load.size
+}
+
 // The longest stretches of one material, which are the only spans that the spec allows.
 fn Model.spans(self, x: Int, y: Int) -> List<Span> {
   var spans = List<Span>(), bottom = 0

@@ -1,5 +1,5 @@
 // Makes the same random edits to a terrain and to its plain version.
-import mountains { Material, Terrain, Volumes }
+import mountains { Layer, Material, NoRoom, Terrain, Volumes }
 import random { Rng }
 import mountains/brushes { Block, Point, point }
 import ./model { Cell, Model }
@@ -7,7 +7,17 @@ import ./model { Cell, Model }
 // With few materials, spans often touch one of their own kind.
 const materials: List<Material> = [1, 2, 3, 255]
 
-type Edit = fill | cut | paint | union | subtract | paint_from | settle | compact
+type Edit =
+  | fill
+  | cut
+  | paint
+  | union
+  | subtract
+  | paint_from
+  | settle
+  | drop_layers
+  | drop_terrain
+  | compact
 
 type Pair { terrain: Terrain, model: Model }
 
@@ -52,6 +62,22 @@ fn any_placed(edit rng: Rng) -> Placed {
 
 fn Placed.material_at(self, cell: Cell) -> u8 {
   @pair.model.at(Cell { x: cell.x - @at.x, y: cell.y - @at.y, z: cell.z - @at.z })
+}
+
+// Its solid cells that are over the model's columns, at whatever height.
+fn Placed.load(self, model: Model) -> List<(Cell, u8)> {
+  @pair.model.places()
+    .map(cell => Cell { x: cell.x + @at.x, y: cell.y + @at.y, z: cell.z + @at.z })
+    .filter(cell => model.has(Cell { ..cell, z: 0 }) and @material_at(cell) != 0)
+    .map(cell => (cell, @material_at(cell)))
+}
+
+// The cells of layers that are held in the sky, over a block.
+fn load_of(layers: [Layer], block: Block, model: Model) -> List<(Cell, u8)> {
+  stack = layers.flat_map(layer => List.filled(layer.thickness, u8(layer.material)))
+  model.places()
+    .filter(cell => cell.z == 0 and in_shadow(block, cell))
+    .flat_map(cell => List.filled_by(stack.size, i => (Cell { ..cell, z: 99 + i }, stack[i])))
 }
 
 fn expect_volumes(volumes: Volumes, cells: [u8]) {
@@ -99,6 +125,23 @@ fn Pair.change(edit self, edit rng: Rng, kind: Edit) {
     :settle => {
       fallen = @model.settle(bytes_of(chosen), cell => in_shadow(block, cell))
       expect @terrain.settle(block, loose: chosen) == fallen
+    }
+    :drop_layers => {
+      layers = List.filled_by(rng.below(4), _ => {
+        Layer { material: any_material(edit rng), thickness: rng.below(3) }
+      })
+
+      match @model.drop(load_of(layers, block, @model)) {
+        some(added) => expect @terrain.drop_layers(block, layers) == added
+        none => expect @terrain.drop_layers(block, layers) fails NoRoom { .. }
+      }
+    }
+    :drop_terrain => {
+      other = any_placed(edit rng)
+      match @model.drop(other.load(@model)) {
+        some(added) => expect @terrain.drop_terrain(other.pair.terrain, other.at) == added
+        none => expect @terrain.drop_terrain(other.pair.terrain, other.at) fails NoRoom { .. }
+      }
     }
     :compact => @terrain.compact()
   }
