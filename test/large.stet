@@ -1,0 +1,77 @@
+// Runs the edits at full size: on a million columns of the greatest height, and on one column that
+// has as many spans as cells.
+import mountains { Layer, Material, Terrain }
+import mountains/brushes { Ball, Block, Coordinate, Tunnel, point }
+
+const side = 1024
+const height = 16_777_215
+
+const bedrock: Material = 1
+const rock: Material = 2
+const snow: Material = 3
+
+fn check(holds: Bool, what: Str) {
+  if not holds { panic("expected that {what}") }
+}
+
+fn slab(bottom: Coordinate, top: Coordinate) -> Block {
+  Block { low: point(0, 0, bottom), high: point(side, side, top) }
+}
+
+fn cells_of(world: Terrain, material: Material) -> Int {
+  var total = 0
+  for y in 0..world.length {
+    for x in 0..world.width {
+      for span in world.spans(x, y) {
+        if span.material == material { total += span.top - span.bottom }
+      }
+    }
+  }
+
+  total
+}
+
+fn wide_world() {
+  var world = Terrain(side, side, height)
+  bedrock_cells = world.fill(slab(0, 1000), bedrock)
+  rock_cells = world.fill(slab(0, height - 5000), rock)
+  snow_cells = world.drop_layers(world.bounds(), [Layer { material: snow, thickness: 5000 }])
+  check(bedrock_cells + rock_cells + snow_cells == side * side * height, "the world is full")
+
+  shaft = Tunnel { start: point(0, 0, 0), end: point(side, side, height), radius: 300 }
+  dug = world.cut(shaft, protected: [bedrock])
+  check(dug.of(rock) > 0 and dug.of(snow) > 0, "the shaft goes through rock and snow")
+  world.settle(world.bounds(), loose: [rock, snow])
+  check(cells_of(world, bedrock) == bedrock_cells, "the bedrock is untouched")
+  check(cells_of(world, rock) == rock_cells - dug.of(rock), "the rock adds up")
+  check(cells_of(world, snow) == snow_cells - dug.of(snow), "the snow adds up")
+
+  world.compact()
+  check(world.byte_size() <= side * side * 24, "three spans take at most 24 bytes")
+}
+
+fn striped_column() {
+  var column = Terrain(1, 1, height)
+  for z in 0..height by 2 { column.fill(slab(z, z + 1), snow) }
+
+  // Each of these would take milliseconds if it went through the whole column.
+  start = Clock.monotonic()
+  for z in 0..height by 100 {
+    check(column.paint(Ball { center: point(0, 0, z), radius: 0 }, rock).total == 1, "one changes")
+    check(column.floor(0, 0, z + 2) == z + 1, "the floor is the cell that was painted")
+  }
+
+  check(Clock.monotonic() - start < 20s, "small edits don't depend on the column's size")
+
+  stripes = copy column
+  check(column.union(stripes, point(0, 0, 1)) == height / 2, "a union fills the gaps")
+  check(column.subtract(stripes).total == height / 2 + 1, "a cut takes the first stripes")
+  check(column.settle(column.bounds(), loose: [rock, snow]) == height / 2, "the others all fall")
+  check(column.drop_terrain(stripes, point(0, 0, height)) == height / 2 + 1, "the first ones fit")
+  check(column.surface(0, 0) == height, "the column is full")
+}
+
+fn main() {
+  wide_world()
+  striped_column()
+}
