@@ -219,6 +219,9 @@ fn Terrain.apply_terrain(edit self, other: Terrain, at: Point, rule: Rule) -> Vo
 }
 
 fn Terrain.apply_stroke(edit self, index: Int, stroke: [Run], rule: Rule, edit replaced: Volumes) {
+  // Edits go row by row, and would otherwise spend much of their time waiting for memory.
+  @pool.prefetch(index, stride: @width)
+
   before = replaced.total
   (from, to) = overlay(@pool.column(index), stroke, rule, edit @patch, edit replaced)
   if replaced.total != before { @pool.splice(index, from, to, @patch) }
