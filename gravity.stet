@@ -1,23 +1,71 @@
 // How loose material falls in one column. It only ever falls straight down.
-import ./runs { Height, Material, Run, air, bottom_of, ceiling, extend, floor, top_of }
+import ./runs {
+  Height, Material, Run, air, bottom_of, ceiling, extend, floor, top_of, cell, end_of, is_merged,
+  is_packed, max_height, start_of, solids, spliced,
+}
 
 pub data Layer { material: Material, thickness: Height }
 
-// Adds layers to the top of a column, first to last.
-pub fn pile(edit column: List<Run>, layers: [Layer]) {
-  for layer in layers {
+// Works out how layers lie on top of a column, first to last. Returns the index from which `patch`
+// should replace its runs.
+pub fn pile(column: [Run], layers: [Layer], edit patch: List<Run>) -> Size {
+  proved require is_packed(column)
+  claim result <= column.size and is_packed(spliced(column, result, column.size, patch))
+  claim every z: Int {
+    cell(spliced(column, result, column.size, patch), z)
+      == (stacked(layers).get(z - end_of(column)) else cell(column, z))
+  }
+
+  // The patch begins with the column's top run, which the first layer may merge with.
+  from = max(column.size - 1, 0)
+  patch.clear()
+  patch.extend(column[from..])
+  for at, layer in layers {
+    invariant is_packed(patch) and end_of(patch) == end_of(column) + stacked(layers[..at]).size
+    invariant every z in 0..end_of(column) { cell(patch, z) == column[from].material() }
+    invariant every z in end_of(column)..end_of(patch) {
+      cell(patch, z) == stacked(layers[..at])[z - end_of(column)]
+    }
+
     if layer.thickness > 0 {
-      extend(edit column, top_of(column) + layer.thickness, layer.material)
+      extend(edit patch, top_of(patch) + layer.thickness, layer.material)
     }
   }
+
+  proof runs.patch_fits(column, from, column.size, patch)
+  from
 }
 
 // Writes the column that's left once its loose runs have come to rest, on a fixed run, on each
 // other or on the ground. Returns the number of cells that fell.
 pub fn settle(column: [Run], is_loose: [Bool; 256], edit settled: List<Run>) -> Int {
+  proved require is_packed(column)
+  claim is_packed(settled) and end_of(settled) <= end_of(column)
+  claim solids(settled) == solids(column)
+
+  // Fixed cells stay where they are, and no loose one is left with air under it.
+  claim every z: Int {
+    fixed_cell(settled, is_loose, z) == fixed_cell(column, is_loose, z)
+  }
+
+  claim every z in 1..max_height { not is_hanging(settled, is_loose, z) }
+  claim result >= 0 and (result > 0 or settled == column)
+
   var fallen = 0, bottom = 0
   settled.clear()
-  for run in column {
+  for at, run in column {
+    invariant bottom == start_of(column, at) and fallen >= 0
+    invariant is_packed(settled) and end_of(settled) <= bottom
+    invariant solids(settled) == solids(column[..at])
+    invariant every z in 0..bottom {
+      fixed_cell(settled, is_loose, z) == fixed_cell(column, is_loose, z)
+    }
+
+    invariant every z in 1..max_height { not is_hanging(settled, is_loose, z) }
+    invariant fallen > 0
+      or settled == column[..if at > 0 and column[at - 1].material() == air { at - 1 } else { at }]
+
+    prove every z in bottom..run.top() { cell(column, z) == run.material() }
     if run.material() != air {
       level = top_of(settled)
       thickness = run.top() - bottom
@@ -40,8 +88,26 @@ pub fn settle(column: [Run], is_loose: [Bool; 256], edit settled: List<Run>) -> 
 // column. Writes them to `landed`, as a column of their own. Returns false if one would start
 // inside a solid cell or under the ground, or would end above `height`.
 pub fn land(column: [Run], load: [Run], lift: Int, height: Height, edit landed: List<Run>) -> Bool {
+  proved require is_packed(column) and is_packed(load)
+  claim is_packed(landed) and end_of(landed) <= height
+  claim if result { solids(landed) == solids(load) }
+
+  // They land in air, and each cell has another one or the ground under it.
+  claim every z: Int { cell(landed, z) == air or cell(column, z) == air }
+  claim every z in 1..max_height {
+    cell(landed, z) == air or cell(landed, z - 1) != air or cell(column, z - 1) != air
+  }
+
   landed.clear()
   for index, run in load {
+    invariant is_packed(landed) and end_of(landed) <= height
+    invariant end_of(landed) <= max(start_of(load, index) + lift, 0)
+    invariant solids(landed) == solids(load[..index])
+    invariant every z: Int { cell(landed, z) == air or cell(column, z) == air }
+    invariant every z in 1..max_height {
+      cell(landed, z) == air or cell(landed, z - 1) != air or cell(column, z - 1) != air
+    }
+
     if run.material() == air { continue }
     (bottom, top) = (bottom_of(load, index) + lift, run.top() + lift)
     if bottom < 0 or (ceiling(column, bottom) is some(roof) and roof < top) { return false }
@@ -54,4 +120,18 @@ pub fn land(column: [Run], load: [Run], lift: Int, height: Height, edit landed: 
   }
 
   true
+}
+
+// The cells of some layers, first to last.
+pub spec fn stacked(layers: [Layer]) -> [u8] {
+  last = layers.last() else return []
+  stacked(layers[..layers.size - 1]) + repeated_byte(last.material, last.thickness)
+}
+
+pub spec fn fixed_cell(column: [Run], is_loose: [Bool; 256], z: Int) -> u8 {
+  if is_loose[cell(column, z)] { air } else { cell(column, z) }
+}
+
+pub spec fn is_hanging(column: [Run], is_loose: [Bool; 256], z: Int) -> Bool {
+  cell(column, z) != air and is_loose[cell(column, z)] and cell(column, z - 1) == air
 }

@@ -1,7 +1,7 @@
 import ./cells { Cells, packed }
 import ./runs { spans_of, table_of }
 
-fn solid_cells(column: [Run]) -> List<u8> {
+fn unpacked(column: [Run]) -> List<u8> {
   spans_of(column).flat_map(span => List.filled(span.top - span.bottom, u8(span.material)))
 }
 
@@ -10,7 +10,7 @@ test "settling keeps every solid cell in order, and a second time moves nothing"
   is_loose = table_of([1, 2])
   var once = List<Run>(), twice = List<Run>()
   _ = settle(column, is_loose, edit once)
-  expect solid_cells(once) == solid_cells(column)
+  expect unpacked(once) == unpacked(column)
   expect settle(once, is_loose, edit twice) == 0 and twice == once
 }
 

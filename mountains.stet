@@ -7,7 +7,7 @@ import ./brushes { Block, Brush, Coordinate, Point, Range, point }
 import ./gravity
 import ./overlay { Rule, overlay }
 import ./pool { Pool }
-import ./runs { Run, air }
+import ./runs { Run, air, is_packed }
 import ./volumes
 
 // A number from 1 to 255, whose meaning is up to the caller.
@@ -42,6 +42,8 @@ pub type Terrain {
   // Scratch space for a column's new runs, which is kept so that small edits needn't allocate.
   patch: List<Run>,
 }
+  claim @pool.is_sound()
+  claim every index: Int { is_packed(@pool.runs(index)) }
 
 // Makes a terrain that's all air.
 pub fn Terrain.new(width: Extent, length: Extent, height: Extent) -> Terrain {
@@ -129,14 +131,8 @@ pub fn Terrain.drop_layers(edit self, over: any Brush, layers: [Layer]) -> ignor
   var added = 0
   each_column(over, @width, @length, (x, y, _) => {
     index = @index_of(x, y)
-    size = @pool.column(index).size
-
-    // The patch begins with the column's top run, which the first layer may merge with.
-    from = max(size - 1, 0)
-    @patch.clear()
-    @patch.extend(@pool.column(index)[from..])
-    gravity.pile(edit @patch, layers)
-    @pool.splice(index, from, size, @patch)
+    from = gravity.pile(@pool.column(index), layers, edit @patch)
+    @pool.splice(index, from, @pool.column(index).size, @patch)
     added += depth
   })
 
@@ -191,6 +187,8 @@ pub fn Terrain.compact(edit self) {
 }
 
 fn Terrain.column(self, x: Int, y: Int) -> [Run] {
+  claim is_packed(result)
+
   if 0 <= x < @width and 0 <= y < @length { @pool.column(@index_of(x, y)) } else { [] }
 }
 
@@ -219,6 +217,8 @@ fn Terrain.apply_terrain(edit self, other: Terrain, at: Point, rule: Rule) -> Vo
 }
 
 fn Terrain.apply_stroke(edit self, index: Int, stroke: [Run], rule: Rule, edit replaced: Volumes) {
+  proved require is_packed(stroke)
+
   // Edits go row by row, and would otherwise spend much of their time waiting for memory.
   @pool.prefetch(index, stride: @width)
 

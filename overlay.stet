@@ -1,28 +1,44 @@
 // Unions, cuts and repainting, which are all one merge of a column with a stroke. A stroke is a
 // column too, and its solid runs say where the edit reaches and what it puts there.
-import ./runs { Material, Run, air, drop_top_air, extend, index_at, max_height, table_of, top_of }
-import ./volumes { Volumes }
+import ./runs {
+  Material, Run, air, drop_top_air, extend, index_at, max_height, table_of, top_of, cell, end_of,
+  is_listed, is_merged, is_packed, run_holding, spliced, start_of,
+}
+import ./volumes { Volumes, includes }
 
 // What an edit does to the cells that its stroke reaches.
 pub type Rule { spares: [Bool; 256], erases: Bool }
 
 pub fn Rule.filling() -> Rule {
+  claim every was: u8, ink: u8 {
+    result.apply(was, ink) == if was == air { ink } else { was }
+  }
+
   var spares = [true; 256]
   spares[air] = false
   Rule { spares, erases: false }
 }
 
 pub fn Rule.painting(protected: [Material]) -> Rule {
+  claim every was: u8, ink: u8 {
+    result.apply(was, ink)
+      == if ink == air or was == air or is_listed(protected, was) { was } else { ink }
+  }
+
   var spares = table_of(protected)
   spares[air] = true
   Rule { spares, erases: false }
 }
 
 pub fn Rule.cutting(protected: [Material]) -> Rule {
+  claim every was: u8, ink: u8 {
+    result.apply(was, ink) == if ink == air or is_listed(protected, was) { was } else { air }
+  }
+
   Rule { ..Rule.painting(protected), erases: true }
 }
 
-fn Rule.apply(self, material: u8, ink: u8) -> u8 {
+pub fn Rule.apply(self, material: u8, ink: u8) -> u8 {
   if ink == air or @spares[material] { material } else if @erases { air } else { ink }
 }
 
@@ -36,30 +52,146 @@ pub fn overlay(
   edit patch: List<Run>,
   edit replaced: Volumes,
 ) -> (Size, Size) {
+  proved require is_packed(column) and is_packed(stroke)
+  claim result.0 <= result.1 <= column.size
+  claim is_packed(spliced(column, result.0, result.1, patch))
+  claim every z: Int {
+    cell(spliced(column, result.0, result.1, patch), z)
+      == rule.apply(cell(column, z), cell(stroke, z))
+  }
+
+  claim every only: u8? {
+    replaced.counted(only)
+      == (old replaced).counted(only) + changes(column, stroke, rule, only, max_height)
+  }
+
   bottom = if stroke.first() is some(first) and first.material() == air { first.top() } else { 0 }
 
   // The runs at both ends keep their outer cells, so the patch can't match a neighbor's material.
   from = max(index_at(column, bottom) - 1, 0)
   to = min(from + index_at(column[from..], top_of(stroke)) + 1, column.size)
+  spec window = column[from..to]
+  prove is_merged(window)
+  prove every z: Int { cell(stroke, z) == air or bottom <= z < end_of(stroke) }
+  prove from == 0 or (from < to and column[from].top() <= bottom)
+  prove to == column.size or (from < to and column[to - 1].top() > end_of(stroke))
+  prove every z: Int {
+    if z >= start_of(column, from) and (to == column.size or z < start_of(column, to)) {
+      cell(window, z) == cell(column, z)
+    }
+  }
+
+  proof same_changes(column, window, stroke, rule, max_height)
   merge(column[from..to], stroke, rule, edit patch, edit replaced)
   if to == column.size { drop_top_air(edit patch) }
+  proof runs.patch_fits(column, from, to, patch)
   (from, to)
 }
 
 // Steps through both lists together, from each boundary in either to the next.
 fn merge(column: [Run], stroke: [Run], rule: Rule, edit merged: List<Run>, edit replaced: Volumes) {
+  proved require is_merged(column) and is_merged(stroke)
+  claim is_merged(merged) and end_of(merged) == max(end_of(column), end_of(stroke))
+  claim every z: Int {
+    cell(merged, z) == rule.apply(cell(column, z), cell(stroke, z))
+  }
+
+  claim every only: u8? {
+    replaced.counted(only)
+      == (old replaced).counted(only) + changes(column, stroke, rule, only, max_height)
+  }
+
   sky = Run(max_height, air)
   var column_at = 0, stroke_at = 0, bottom = 0
   merged.clear()
   while column_at < column.size or stroke_at < stroke.size {
+    invariant column_at >= 0 and stroke_at >= 0 and is_merged(merged) and end_of(merged) == bottom
+    invariant bottom == max_height or (column_at <= column.size and stroke_at <= stroke.size)
+    invariant min(column_at, column.size) == run_holding(column, bottom)
+    invariant min(stroke_at, stroke.size) == run_holding(stroke, bottom)
+    invariant bottom <= max(end_of(column), end_of(stroke))
+    invariant every z in 0..bottom {
+      cell(merged, z) == rule.apply(cell(column, z), cell(stroke, z))
+    }
+
+    invariant every only: u8? {
+      replaced.counted(only)
+        == (old replaced).counted(only) + changes(column, stroke, rule, only, bottom)
+    }
+
     run = column.get(column_at) else sky
     ink = stroke.get(stroke_at) else sky
     top = min(run.top(), ink.top())
     material = rule.apply(run.material(), ink.material())
+    prove every z in bottom..top {
+      cell(column, z) == run.material() and cell(stroke, z) == ink.material()
+    }
+
+    proof changes_across(column, stroke, rule, bottom, top, run.material(), ink.material())
     if material != run.material() { replaced.add(run.material(), top - bottom) }
     extend(edit merged, top, material)
     column_at += Int(run.top() == top)
     stroke_at += Int(ink.top() == top)
     bottom = top
   }
+
+  proof no_changes_across(column, stroke, rule, bottom, max_height)
+}
+
+// The number of cells below `height` that an edit changes, counted one at a time.
+pub spec fn changes(column: [Run], stroke: [Run], rule: Rule, only: u8?, height: Int) -> Int {
+  claim result >= 0
+
+  if height <= 0 { return 0 }
+  was = cell(column, height - 1)
+  is_changed = includes(only, was) and rule.apply(was, cell(stroke, height - 1)) != was
+  changes(column, stroke, rule, only, height - 1) + Int(is_changed)
+}
+
+proof fn changes_across(
+  column: [Run],
+  stroke: [Run],
+  rule: Rule,
+  bottom: Int,
+  top: Int,
+  was: u8,
+  ink: u8,
+) {
+  require 0 <= bottom <= top
+  require every z in bottom..top { cell(column, z) == was and cell(stroke, z) == ink }
+  claim every only: u8? {
+    changes(column, stroke, rule, only, top)
+      == changes(column, stroke, rule, only, bottom)
+        + if includes(only, was) and rule.apply(was, ink) != was { top - bottom } else { 0 }
+  }
+
+  decreases top
+
+  if top > bottom {
+    changes_across(column, stroke, rule, bottom, top - 1, was, ink)
+  }
+}
+
+proof fn no_changes_across(column: [Run], stroke: [Run], rule: Rule, bottom: Int, top: Int) {
+  require 0 <= bottom <= top
+  require every z in bottom..top { cell(stroke, z) == air }
+  claim every only: u8? {
+    changes(column, stroke, rule, only, top) == changes(column, stroke, rule, only, bottom)
+  }
+
+  decreases top
+
+  if top > bottom { no_changes_across(column, stroke, rule, bottom, top - 1) }
+}
+
+// Only the cells that the stroke reaches matter.
+proof fn same_changes(column: [Run], window: [Run], stroke: [Run], rule: Rule, height: Int) {
+  require every z: Int { cell(stroke, z) == air or cell(window, z) == cell(column, z) }
+  claim every only: u8? {
+    changes(window, stroke, rule, only, height) == changes(column, stroke, rule, only, height)
+  }
+
+  decreases height
+
+  if height > 0 { same_changes(column, window, stroke, rule, height - 1) }
 }

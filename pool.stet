@@ -2,7 +2,7 @@
 //
 // A column owns a block of that list, whose capacity is a power of two. A block that's given up
 // goes on a free list for its capacity, so that digging and refilling need no new memory.
-import ./runs { Height, Run }
+import ./runs { Height, Run, spliced }
 
 // A block of class c has room for 2^c runs, except that class 0 has no room at all.
 type Class = Int where 0 <= it <= 24
@@ -14,18 +14,24 @@ const no_block: u32 = 0xffff_ffff
 data Block { start: u32, shape: u32 }
 
 fn Block.new(start: u32, size: Height, class: Class) -> Block {
+  claim result.start == start and result.size() == size and result.class() == class
+
   Block { start, shape: u32(size * 256 + class) }
 }
 
 fn Block.size(self) -> Height { Int(@shape / 256) }
-fn Block.class(self) -> Class { Int(@shape % 256) }
+fn Block.class(self) -> u8 { u8(@shape % 256) }
 
 fn capacity_of(class: Class) -> Size {
+  claim result == room(class)
+
   if class == 0 { 0 } else { 1 << class }
 }
 
 // The smallest class that has room for this many runs.
 fn class_for(size: Height) -> Class {
+  claim size <= room(result)
+
   if size <= 2 { min(size, 1) } else { u32(size - 1).bit_width() }
 }
 
@@ -35,14 +41,27 @@ pub type Pool {
 
   // The first free block of each class. A free block's first slot says where the next one starts.
   free: [u32; 25],
+
+  // Each class's free list, from its last block to its first.
+  spare: ProofOnly<List<List<u32>>>,
 }
 
 // Makes a pool of empty columns.
 pub fn Pool.new(column_count: Size) -> Pool {
-  Pool { blocks: List.filled(column_count, Block(0, 0, 0)), slots: [], free: [no_block; 25] }
+  claim result.is_sound()
+  claim every index: Int { result.runs(index) == [] }
+
+  Pool {
+    blocks: List.filled(column_count, Block(0, 0, 0)),
+    slots: [],
+    free: [no_block; 25],
+    spare: proof_only(range_list(0, 25).map(_ => List<u32>())),
+  }
 }
 
 pub fn Pool.column(self, index: Int) -> [Run] {
+  claim result == @runs(index)
+
   block = @blocks[index]
   start = Int(block.start)
   @slots[start..start + block.size()]
@@ -57,6 +76,10 @@ pub fn Pool.prefetch(self, index: Int, stride: Int) {
 // Replaces the runs from..to of a column with others.
 pub fn Pool.splice(edit self, index: Int, from: Size, to: Size, others: [Run]) {
   require from <= to <= @blocks[index].size()
+  proved require @is_sound()
+  claim @is_sound()
+  claim @runs(index) == spliced((old self).runs(index), from, to, others)
+  claim every other: Int { other == index or @runs(other) == (old self).runs(other) }
 
   block = @blocks[index]
   tail_size = block.size() - to
@@ -75,15 +98,20 @@ pub fn Pool.splice(edit self, index: Int, from: Size, to: Size, others: [Run]) {
   if moves or size != block.size() { @slots.copy_items(Int(block.start) + to, tail_at, tail_size) }
   @slots[others_at..tail_at].copy_from(others)
 
-  if moves { @release(block) }
   @blocks[index] = Block(start, size, class)
+  if moves { @release(block) }
 }
 
 fn Pool.allocate(edit self, class: Class) -> u32 {
+  proved require @is_sound()
+  claim @is_sound() and @is_unused(result, class)
+  claim @blocks == old @blocks and (old @slots).is_prefix_of(@slots)
+
   if class == 0 { return 0 }
   reused = @free[class]
   if reused != no_block {
     @free[class] = @slots[reused].bits
+    @spare = proof_only(@spare.with_item_at(class, @spare[class][..@spare[class].size - 1]))
     return reused
   }
 
@@ -94,18 +122,102 @@ fn Pool.allocate(edit self, class: Class) -> u32 {
 }
 
 fn Pool.release(edit self, block: Block) {
+  proved require @is_sound() and @is_unused(block.start, block.class())
+  claim @is_sound()
+  claim every index: Int { @runs(index) == (old self).runs(index) }
+
   if block.class() == 0 { return }
   @slots[block.start] = Run { bits: @free[block.class()] }
   @free[block.class()] = block.start
+  @spare = proof_only(@spare.with_item_at(block.class(), @spare[block.class()] + [block.start]))
 }
 
 // Gives back the free blocks, and lays the columns out in order.
 pub fn Pool.compact(edit self) {
+  claim @is_sound()
+  claim every index: Int { @runs(index) == (old self).runs(index) }
+
   var packed = Pool(@blocks.size)
   packed.slots.reserve(@blocks.sum(block => capacity_of(class_for(block.size()))))
-  for index in 0..@blocks.size { packed.splice(index, 0, 0, @column(index)) }
+  for index in 0..@blocks.size {
+    invariant packed.is_sound()
+    invariant every other: Int {
+      packed.runs(other) == if other < index { @runs(other) } else { [] }
+    }
+
+    packed.splice(index, 0, 0, @column(index))
+  }
+
   self = packed
 }
 
 // The bytes that the columns and the free blocks take.
 pub fn Pool.byte_size(self) -> Size { @blocks.size * 8 + @slots.size * 4 }
+
+// Claims are written in terms of these definitions, which are never compiled.
+
+pub spec fn Pool.runs(self, index: Int) -> [Run] {
+  block = @blocks.get(index) else return []
+  end = block.start + block.size()
+  if end <= @slots.size { @slots[block.start..end] } else { [] }
+}
+
+// No slot is in two blocks, whether they're in use or free.
+pub spec fn Pool.is_sound(self) -> Bool {
+  @slots.size <= 1 << 32 and @spare.size == 25 and @has_sound_columns() and @has_sound_free_lists()
+}
+
+spec fn Pool.has_sound_columns(self) -> Bool {
+  every index, block in @blocks {
+    block.size() <= room(block.class())
+      and @holds(block.start, block.class())
+      and @is_off_free_lists(block.start, block.class())
+      and every other in 0..index {
+        are_apart(block.start, block.class(), @blocks[other].start, @blocks[other].class())
+      }
+  }
+}
+
+spec fn Pool.has_sound_free_lists(self) -> Bool {
+  every class, starts in @spare {
+    @free.get(class) == (starts.last() else no_block) and every at, start in starts {
+      class > 0
+        and @holds(start, class)
+        and @slots[start].bits == (if at == 0 { no_block } else { starts[at - 1] })
+        and every other_class, others in @spare {
+          every other_at, other in others {
+            (other_class == class and other_at == at) or are_apart(start, class, other, other_class)
+          }
+        }
+    }
+  }
+}
+
+spec fn Pool.is_unused(self, start: Int, class: Int) -> Bool {
+  @holds(start, class)
+    and @is_off_free_lists(start, class)
+    and every block in @blocks { are_apart(start, class, block.start, block.class()) }
+}
+
+spec fn Pool.holds(self, start: Int, class: Int) -> Bool {
+  0 <= class <= 24 and start + room(class) <= @slots.size
+}
+
+spec fn Pool.is_off_free_lists(self, start: Int, class: Int) -> Bool {
+  every other_class, others in @spare {
+    every other in others { are_apart(start, class, other, other_class) }
+  }
+}
+
+spec fn are_apart(start: Int, class: Int, other: Int, other_class: Int) -> Bool {
+  class == 0
+    or other_class == 0
+    or start + room(class) <= other
+    or other + room(other_class) <= start
+}
+
+spec fn room(class: Int) -> Int {
+  claim if class <= 0 { result == 0 } else { result >= 2 }
+
+  if class <= 0 { 0 } else { 1 << class }
+}

@@ -15,15 +15,29 @@ pub data Run { bits: u32 }
 // The cells from bottom up to, but not including, top.
 pub data Span { bottom: Height, top: Height, material: Material }
 
-pub fn Run.new(top: Height, material: u8) -> Run { Run { bits: u32(top * 256 + material) } }
+pub fn Run.new(top: Height, material: u8) -> Run {
+  claim result.top() == top and result.material() == material
+
+  Run { bits: u32(top * 256 + material) }
+}
+
 pub fn Run.top(self) -> Height { Int(@bits / 256) }
 pub fn Run.material(self) -> u8 { u8(@bits % 256) }
 
 // A table that says of each material whether it's in the list.
 pub fn table_of(materials: [Material]) -> [Bool; 256] {
-  var is_listed = [false; 256]
-  for material in materials { is_listed[material] = true }
-  is_listed
+  claim every material: u8 { result[material] == is_listed(materials, material) }
+
+  var listed = [false; 256]
+  for at, material in materials {
+    invariant every other: u8 {
+      listed[other] == any i in 0..at { materials[i] == other }
+    }
+
+    listed[material] = true
+  }
+
+  listed
 }
 
 // The height at which the run with this index starts, or would if it were added.
@@ -36,6 +50,15 @@ pub fn top_of(column: [Run]) -> Height { bottom_of(column, column.size) }
 
 // Continues a column up to `top`, by lengthening its last run if that's of the same material.
 pub fn extend(edit column: List<Run>, top: Height, material: u8) {
+  proved require is_merged(column) and top > end_of(column)
+  claim is_merged(column) and end_of(column) == top
+  claim column.size > 0 and column[column.size - 1].material() == material
+  claim every z: Int {
+    cell(column, z) == if end_of(old column) <= z < top { material } else { cell(old column, z) }
+  }
+
+  claim solids(column) == solids(old column) + solid_cells(material, top - end_of(old column))
+
   if edit column.last() is some(last) and last.material() == material {
     last = Run(top, material)
   } else {
@@ -44,9 +67,16 @@ pub fn extend(edit column: List<Run>, top: Height, material: u8) {
 }
 
 // The index of the run that holds cell z, or the column's size if z is above them all.
-pub fn index_at(column: [Run], z: Int) -> Size { column.partition_point(run => run.top() <= z) }
+pub fn index_at(column: [Run], z: Int) -> Size {
+  claim result <= column.size
+  claim if is_merged(column) { result == run_holding(column, z) }
+
+  column.partition_point(run => run.top() <= z)
+}
 
 pub fn material_at(column: [Run], z: Int) -> Material? {
+  claim if is_merged(column) { (result else air) == cell(column, z) }
+
   if z < 0 { return none }
   run = try column.get(index_at(column, z))
   Material.of(run.material())
@@ -54,6 +84,12 @@ pub fn material_at(column: [Run], z: Int) -> Material? {
 
 // The top of the highest solid cell below z.
 pub fn floor(column: [Run], z: Int) -> Height? {
+  proved require is_packed(column)
+  claim if result is some(level) { level <= z and cell(column, level - 1) != air }
+  claim every at: Int {
+    if (result else 0) <= at < z { cell(column, at) == air }
+  }
+
   if z <= 0 { return none }
   index = index_at(column, z - 1)
   if index < column.size and column[index].material() != air { return z }
@@ -62,18 +98,32 @@ pub fn floor(column: [Run], z: Int) -> Height? {
 
 // The bottom of the lowest solid cell at or above z.
 pub fn ceiling(column: [Run], z: Int) -> Height? {
+  proved require is_packed(column)
+  claim if result is some(level) { level >= z and cell(column, level) != air }
+  claim every at: Int {
+    if z <= at < (result else max_height) { cell(column, at) == air }
+  }
+
   run = try column.get(index_at(column, z))
   if run.material() == air { run.top() } else { max(z, 0) }
 }
 
 // Copies a column into `moved`, raised by `lift` and clipped to the cells in 0..height.
 pub fn shift(column: [Run], lift: Int, height: Height, edit moved: List<Run>) {
+  proved require is_packed(column)
+  claim is_packed(moved) and end_of(moved) <= height
+  claim every z in 0..height { cell(moved, z) == cell(column, z - lift) }
+
   moved.clear()
   if height == 0 { return }
   if lift > 0 { extend(edit moved, min(lift, height), air) }
-  for run in column[index_at(column, -lift)..] {
+  for index in index_at(column, -lift)..column.size {
+    invariant is_merged(moved)
+    invariant end_of(moved) == min(max(start_of(column, index) + lift, 0), height)
+    invariant every z in 0..end_of(moved) { cell(moved, z) == cell(column, z - lift) }
+
     if top_of(moved) == height { break }
-    extend(edit moved, min(run.top() + lift, height), run.material())
+    extend(edit moved, min(column[index].top() + lift, height), column[index].material())
   }
 
   drop_top_air(edit moved)
@@ -81,6 +131,10 @@ pub fn shift(column: [Run], lift: Int, height: Height, edit moved: List<Run>) {
 
 // The air above a column's highest span isn't stored.
 pub fn drop_top_air(edit column: List<Run>) {
+  proved require is_merged(column)
+  claim is_packed(column) and column.is_prefix_of(old column)
+  claim every z: Int { cell(column, z) == cell(old column, z) }
+
   if column.last()?.material() == air { _ = column.pop() }
 }
 
@@ -93,4 +147,114 @@ pub fn spans_of(column: [Run]) -> List<Span> {
   }
 
   spans
+}
+
+// Claims are written in terms of these definitions, which are never compiled.
+
+// No run is empty or out of order, and no two that touch are of the same material.
+pub spec fn is_merged(column: [Run]) -> Bool {
+  (every j in 0..column.size {
+    column[j].top() > 0 and every i in 0..j { column[i].top() < column[j].top() }
+  }) and every i in 1..column.size { column[i - 1].material() != column[i].material() }
+}
+
+// The form that every stored column has. There's only one for any cells.
+pub spec fn is_packed(column: [Run]) -> Bool {
+  is_merged(column) and (column.size == 0 or column[column.size - 1].material() != air)
+}
+
+pub spec fn start_of(column: [Run], index: Int) -> Int {
+  if 0 < index <= column.size { column[index - 1].top() } else { 0 }
+}
+
+pub spec fn end_of(column: [Run]) -> Int { start_of(column, column.size) }
+
+pub spec fn run_holding(column: [Run], z: Int) -> Int {
+  claim 0 <= result <= column.size
+  claim result == 0 or column[result - 1].top() <= z
+  claim result == column.size or z < column[result].top()
+
+  last = column.last() else return 0
+  if last.top() <= z { column.size } else { run_holding(column[..column.size - 1], z) }
+}
+
+// What a column has at height z.
+pub spec fn cell(column: [Run], z: Int) -> u8 {
+  index = run_holding(column, z)
+  if z >= 0 and index < column.size { column[index].material() } else { air }
+}
+
+pub spec fn is_listed(materials: [Material], material: u8) -> Bool {
+  any listed in materials { listed == material }
+}
+
+pub spec fn spliced(column: [Run], from: Int, to: Int, patch: [Run]) -> [Run] {
+  if 0 <= from <= to <= column.size { column[..from] + patch + column[to..] } else { column }
+}
+
+// A column's solid cells from the ground up, without the gaps between them.
+pub spec fn solids(column: [Run]) -> [u8] {
+  last = column.last() else return []
+  below = column[..column.size - 1]
+  solids(below) + solid_cells(last.material(), last.top() - end_of(below))
+}
+
+pub spec fn solid_cells(material: u8, count: Int) -> [u8] {
+  if material == air or count <= 0 { [] } else { repeated_byte(material, count) }
+}
+
+// A patch fits into a column if it leaves the cells at both of its edges as they were.
+pub proof fn patch_fits(column: [Run], from: Int, to: Int, patch: [Run]) {
+  spec edited = spliced(column, from, to, patch)
+  spec bottom = start_of(column, from)
+  spec top = start_of(column, to)
+
+  require 0 <= from <= to <= column.size and is_packed(column) and is_merged(patch)
+  require from == 0
+    or (from < to and every z in 0..bottom + 1 { cell(patch, z) == column[from].material() })
+  require if to == column.size {
+    is_packed(patch)
+  } else {
+    from < to and end_of(patch) == top and cell(patch, top - 1) == column[to - 1].material()
+  }
+
+  claim is_packed(edited)
+  claim every z: Int {
+    cell(edited, z)
+      == if z >= bottom and (to == column.size or z < top) {
+        cell(patch, z)
+      } else {
+        cell(column, z)
+      }
+  }
+
+  prove if patch.size > 0 { cell(patch, 0) == patch[0].material() }
+  prove if patch.size > 1 { cell(patch, patch[0].top()) == patch[1].material() }
+  prove if patch.size == 1 { cell(patch, patch[0].top()) == air }
+  prove if from > 0 and patch.size > 0 {
+    patch[0].top() > bottom and patch[0].material() == column[from].material()
+  }
+
+  prove if from > 0 and patch.size == 0 { cell(patch, 0) == air and column[from].material() == air }
+  prove if to < column.size {
+    patch.size > 0 and patch[patch.size - 1].material() == column[to - 1].material()
+  }
+
+  prove is_merged(column[..from] + patch)
+  prove is_merged(edited)
+  prove every z: Int {
+    if z < bottom { run_holding(edited, z) == run_holding(column, z) or z < 0 }
+  }
+
+  prove every z: Int {
+    if z >= bottom and (to == column.size or z < top) {
+      run_holding(edited, z) == from + run_holding(patch, z)
+    }
+  }
+
+  prove every z: Int {
+    if to < column.size and z >= top {
+      run_holding(edited, z) == run_holding(column, z) - to + from + patch.size
+    }
+  }
 }

@@ -4,11 +4,30 @@ import ./runs { Material }
 // How many cells there are in all, and of each material.
 pub type Volumes { cells: [Int; 256] = [0; 256], pub readonly total: Int = 0 }
 
-pub fn Volumes.of(self, material: Material) -> Int { @cells[material] }
+pub fn Volumes.of(self, material: Material) -> Int {
+  claim result == @counted(u8(material))
 
-internal fn Volumes.new() -> Volumes { Volumes {} }
+  @cells[material]
+}
+
+internal fn Volumes.new() -> Volumes {
+  claim every only: u8? { result.counted(only) == 0 }
+
+  Volumes {}
+}
 
 internal fn Volumes.add(edit self, material: u8, count: Int) {
+  claim every only: u8? {
+    @counted(only) == (old self).counted(only) + if includes(only, material) { count } else { 0 }
+  }
+
   @cells[material] += count
   @total += count
 }
+
+// This lets one claim cover both the count of `only` one material, and with none, the total.
+internal spec fn Volumes.counted(self, only: u8?) -> Int {
+  if only is some(material) { @cells[material] } else { @total }
+}
+
+internal spec fn includes(only: u8?, material: u8) -> Bool { (only else material) == material }
