@@ -5,9 +5,9 @@ pub module
 
 import ./brushes { Block, Brush, Coordinate, Point, Range, point }
 import ./gravity
-import ./overlay { Rule, overlay }
+import ./overlay { Rule, changes_are_losses, every_change_counts, overlay, volume }
 import ./pool { Pool }
-import ./runs { Run, air, is_packed }
+import ./runs { Run, air, are_tidy, cell, is_listed, is_packed, max_height, solids }
 import ./volumes
 
 // A number from 1 to 255, whose meaning is up to the caller.
@@ -42,7 +42,7 @@ pub type Terrain {
   // Scratch space for a column's new runs, which is kept so that small edits needn't allocate.
   patch: List<Run>,
 }
-  claim @pool.is_sound()
+  claim @pool.is_sound() and @pool.column_count() == @width * @length
   claim every index: Int { is_packed(@pool.runs(index)) }
 
 // Makes a terrain that's all air.
@@ -57,28 +57,56 @@ pub fn Terrain.bounds(self) -> Block {
 
 // What a cell is made of, or none for air.
 pub fn Terrain.material_at(self, x: Int, y: Int, z: Int) -> Material? {
+  claim (result else air) == @cell_at(x, y, z)
+
   runs.material_at(@column(x, y), z)
 }
 
 // The top of the highest solid cell below z, which is where something at z would come to stand.
-pub fn Terrain.floor(self, x: Int, y: Int, z: Int) -> Extent? { runs.floor(@column(x, y), z) }
+pub fn Terrain.floor(self, x: Int, y: Int, z: Int) -> Extent? {
+  claim if result is some(level) { level <= z and @material_at(x, y, level - 1) is not none }
+  claim every at: Int {
+    if (result else 0) <= at < z { @material_at(x, y, at) is none }
+  }
+
+  runs.floor(@column(x, y), z)
+}
 
 // The bottom of the lowest solid cell at or above z, or none under the open sky.
-pub fn Terrain.ceiling(self, x: Int, y: Int, z: Int) -> Extent? { runs.ceiling(@column(x, y), z) }
+pub fn Terrain.ceiling(self, x: Int, y: Int, z: Int) -> Extent? {
+  claim if result is some(level) { level >= z and @material_at(x, y, level) is not none }
+  claim every at: Int {
+    if z <= at < (result else max_height) { @material_at(x, y, at) is none }
+  }
+
+  runs.ceiling(@column(x, y), z)
+}
 
 // The top of a column's highest span, or 0 if it's empty.
 pub fn Terrain.surface(self, x: Int, y: Int) -> Extent { runs.top_of(@column(x, y)) }
 
 // A column's spans, from the ground up.
-pub fn Terrain.spans(self, x: Int, y: Int) -> List<Span> { runs.spans_of(@column(x, y)) }
+pub fn Terrain.spans(self, x: Int, y: Int) -> List<Span> {
+  claim are_tidy(result)
+  claim every z: Int { runs.material_in(result, z) == @cell_at(x, y, z) }
+
+  runs.spans_of(@column(x, y))
+}
 
 // Fills the air inside a brush, and returns how many cells that was. Solid cells stay as they are.
 pub fn Terrain.fill(edit self, brush: any Brush, material: Material) -> ignorable Int {
+  claim @has_only_gained(old self)
+
   @apply_brush(brush, material, Rule.filling()).total
 }
 
 // Removes the cells inside a brush, apart from protected materials, and returns what it removed.
 pub fn Terrain.cut(edit self, brush: any Brush, protected: [Material] = []) -> ignorable Volumes {
+  claim @has_only_lost(old self, protected)
+  claim every only: u8? {
+    result.counted(only) == (old self).volume(only) - @volume(only)
+  }
+
   any_material: Material = 1
   @apply_brush(brush, any_material, Rule.cutting(protected))
 }
@@ -91,11 +119,15 @@ pub fn Terrain.paint(
   material: Material,
   protected: [Material] = [],
 ) -> ignorable Volumes {
+  claim @is_only_repainted(old self, protected)
+
   @apply_brush(brush, material, Rule.painting(protected))
 }
 
 // Like fill, with the shape and materials of another terrain, whose cell (0, 0, 0) is put at `at`.
 pub fn Terrain.union(edit self, other: Terrain, at: Point = origin) -> ignorable Int {
+  claim @has_only_gained(old self)
+
   @apply_terrain(other, at, Rule.filling()).total
 }
 
@@ -106,6 +138,11 @@ pub fn Terrain.subtract(
   at: Point = origin,
   protected: [Material] = [],
 ) -> ignorable Volumes {
+  claim @has_only_lost(old self, protected)
+  claim every only: u8? {
+    result.counted(only) == (old self).volume(only) - @volume(only)
+  }
+
   @apply_terrain(other, at, Rule.cutting(protected))
 }
 
@@ -116,6 +153,8 @@ pub fn Terrain.paint_from(
   at: Point = origin,
   protected: [Material] = [],
 ) -> ignorable Volumes {
+  claim @is_only_repainted(old self, protected)
+
   @apply_terrain(other, at, Rule.painting(protected))
 }
 
@@ -123,6 +162,8 @@ pub fn Terrain.paint_from(
 // number of cells that it added, or fails if any column would pass the terrain's height.
 pub fn Terrain.drop_layers(edit self, over: any Brush, layers: [Layer]) -> ignorable Int
     fails NoRoom {
+  claim if fails { identical(self, old self) }
+
   depth = layers.sum(layer => Int(layer.thickness))
   each_column(over, @width, @length, (x, y, _) => {
     if depth > @height - @surface(x, y) { fail NoRoom { x, y } }
@@ -144,6 +185,8 @@ pub fn Terrain.drop_layers(edit self, over: any Brush, layers: [Layer]) -> ignor
 // left out. Returns the number of cells that it added. Fails if a span would start inside a solid
 // cell or below 0, or would end above the terrain's height.
 pub fn Terrain.drop_terrain(edit self, other: Terrain, at: Point) -> ignorable Int fails NoRoom {
+  claim if fails { identical(self, old self) }
+
   var landed = List<Run>()
   each_shared_column(other, at, @width, @length, (x, y, load) => {
     if not gravity.land(@column(x, y), load, at.z, @height, edit landed) { fail NoRoom { x, y } }
@@ -164,9 +207,22 @@ pub fn Terrain.drop_terrain(edit self, other: Terrain, at: Point) -> ignorable I
 // settles the whole of each column that the brush has cells in, so pass the brush of a cut to bring
 // down what it undermined. Returns the number of cells that fell.
 pub fn Terrain.settle(edit self, over: any Brush, loose: [Material]) -> ignorable Int {
+  // Every column has the same solid cells in the same order, and only loose ones have moved.
+  claim every x: Int, y: Int { solids(@runs_at(x, y)) == solids((old self).runs_at(x, y)) }
+  claim every x: Int, y: Int, z: Int {
+    was = (old self).cell_at(x, y, z)
+    was == air or is_listed(loose, was) or @cell_at(x, y, z) == was
+  }
+
   is_loose = runs.table_of(loose)
   var total = 0
   each_column(over, @width, @length, (x, y, _) => {
+    invariant every index: Int { solids(@pool.runs(index)) == solids((old @pool).runs(index)) }
+    invariant every index: Int, z: Int {
+      gravity.fixed_cell(@pool.runs(index), is_loose, z)
+        == gravity.fixed_cell((old @pool).runs(index), is_loose, z)
+    }
+
     index = @index_of(x, y)
     fallen = gravity.settle(@pool.column(index), is_loose, edit @patch)
     if fallen > 0 { @pool.splice(index, 0, @pool.column(index).size, @patch) }
@@ -182,12 +238,14 @@ pub fn Terrain.byte_size(self) -> Size { @pool.byte_size() }
 // Gives back the memory that's waiting to be reused. It visits every column, so it's never done
 // unasked. A good time is after generating a world.
 pub fn Terrain.compact(edit self) {
+  claim every x: Int, y: Int { @runs_at(x, y) == (old self).runs_at(x, y) }
+
   @pool.compact()
   @patch = []
 }
 
 fn Terrain.column(self, x: Int, y: Int) -> [Run] {
-  claim is_packed(result)
+  claim is_packed(result) and result == @runs_at(x, y)
 
   if 0 <= x < @width and 0 <= y < @length { @pool.column(@index_of(x, y)) } else { [] }
 }
@@ -195,8 +253,12 @@ fn Terrain.column(self, x: Int, y: Int) -> [Run] {
 fn Terrain.index_of(self, x: Int, y: Int) -> Int { y * @width + x }
 
 fn Terrain.apply_brush(edit self, brush: any Brush, material: Material, rule: Rule) -> Volumes {
+  claim @follows(old self, rule, result)
+
   var replaced = Volumes()
   each_column(brush, @width, @length, (x, y, heights) => {
+    invariant @follows(old self, rule, replaced)
+
     inside = clipped(heights, @height)
     if inside.is_empty() { return }
     stroke = [Run(inside.from, air), Run(inside.to, material)]
@@ -207,8 +269,12 @@ fn Terrain.apply_brush(edit self, brush: any Brush, material: Material, rule: Ru
 }
 
 fn Terrain.apply_terrain(edit self, other: Terrain, at: Point, rule: Rule) -> Volumes {
+  claim @follows(old self, rule, result)
+
   var replaced = Volumes(), stroke = List<Run>()
   each_shared_column(other, at, @width, @length, (x, y, column) => {
+    invariant @follows(old self, rule, replaced)
+
     runs.shift(column, at.z, @height, edit stroke)
     if not stroke.is_empty() { @apply_stroke(@index_of(x, y), stroke, rule, edit replaced) }
   })
@@ -218,6 +284,20 @@ fn Terrain.apply_terrain(edit self, other: Terrain, at: Point, rule: Rule) -> Vo
 
 fn Terrain.apply_stroke(edit self, index: Int, stroke: [Run], rule: Rule, edit replaced: Volumes) {
   proved require is_packed(stroke)
+  claim every z: Int {
+    cell(@pool.runs(index), z) == rule.apply(cell((old @pool).runs(index), z), cell(stroke, z))
+  }
+
+  claim every other: Int {
+    other == index or @pool.runs(other) == (old @pool).runs(other)
+  }
+
+  claim if rule.only_erases() {
+    every only: u8? {
+      replaced.counted(only) + @volume(only)
+        == (old replaced).counted(only) + (old self).volume(only)
+    }
+  }
 
   // Edits go row by row, and would otherwise spend much of their time waiting for memory.
   @pool.prefetch(index, stride: @width)
@@ -225,6 +305,11 @@ fn Terrain.apply_stroke(edit self, index: Int, stroke: [Run], rule: Rule, edit r
   before = replaced.total
   (from, to) = overlay(@pool.column(index), stroke, rule, edit @patch, edit replaced)
   if replaced.total != before { @pool.splice(index, from, to, @patch) }
+
+  spec was = (old @pool).runs(index)
+  proof every_change_counts(was, stroke, rule, max_height)
+  proof changes_are_losses(was, @pool.runs(index), stroke, rule, max_height)
+  proof one_column_changed(old @pool, @pool, index, @pool.column_count())
 }
 
 // Visits each column of a grid in which the brush has cells, at whatever height.
@@ -263,4 +348,69 @@ fn each_shared_column<E>(
 
 fn clipped(range: Range, extent: Extent) -> Range {
   Range { from: max(range.from, 0), to: min(range.to, extent) }
+}
+
+// Claims are written in terms of these definitions, which are never compiled.
+
+spec fn Terrain.runs_at(self, x: Int, y: Int) -> [Run] {
+  if 0 <= x < @width and 0 <= y < @length { @pool.runs(y * @width + x) } else { [] }
+}
+
+spec fn Terrain.cell_at(self, x: Int, y: Int, z: Int) -> u8 { cell(@runs_at(x, y), z) }
+
+// The number of solid cells, of `only` one material or of all of them.
+spec fn Terrain.volume(self, only: u8?) -> Int { volume_of(@pool, only, @pool.column_count()) }
+
+spec fn volume_of(pool: Pool, only: u8?, count: Int) -> Int {
+  if count <= 0 { return 0 }
+  volume_of(pool, only, count - 1) + volume(pool.runs(count - 1), only, max_height)
+}
+
+spec fn Terrain.has_only_gained(self, before: Terrain) -> Bool {
+  every x: Int, y: Int, z: Int {
+    before.cell_at(x, y, z) == air or @cell_at(x, y, z) == before.cell_at(x, y, z)
+  }
+}
+
+spec fn Terrain.has_only_lost(self, before: Terrain, protected: [Material]) -> Bool {
+  every x: Int, y: Int, z: Int {
+    was = before.cell_at(x, y, z)
+    @cell_at(x, y, z) == was or (@cell_at(x, y, z) == air and not is_listed(protected, was))
+  }
+}
+
+spec fn Terrain.is_only_repainted(self, before: Terrain, protected: [Material]) -> Bool {
+  every x: Int, y: Int, z: Int {
+    was = before.cell_at(x, y, z)
+    @cell_at(x, y, z) == was
+      or (was != air and @cell_at(x, y, z) != air and not is_listed(protected, was))
+  }
+}
+
+// Only cells that the rule doesn't spare have changed. If it cuts, they're gone, and were counted.
+spec fn Terrain.follows(self, before: Terrain, rule: Rule, replaced: Volumes) -> Bool {
+  (every index: Int, z: Int {
+    rule.allows(cell(before.pool.runs(index), z), cell(@pool.runs(index), z))
+  })
+    and if rule.only_erases() {
+      every only: u8? {
+        replaced.counted(only) == before.volume(only) - @volume(only)
+      }
+    }
+}
+
+proof fn one_column_changed(before: Pool, after: Pool, index: Int, count: Int) {
+  require every other: Int { other == index or after.runs(other) == before.runs(other) }
+  claim every only: u8? {
+    volume_of(before, only, count) - volume_of(after, only, count)
+      == if 0 <= index < count {
+        volume(before.runs(index), only, max_height) - volume(after.runs(index), only, max_height)
+      } else {
+        0
+      }
+  }
+
+  decreases count
+
+  if count > 0 { one_column_changed(before, after, index, count - 1) }
 }

@@ -31,6 +31,10 @@ pub fn Rule.painting(protected: [Material]) -> Rule {
 }
 
 pub fn Rule.cutting(protected: [Material]) -> Rule {
+  claim every was: u8, now: u8 {
+    if result.allows(was, now) { now == was or (now == air and not is_listed(protected, was)) }
+  }
+
   claim every was: u8, ink: u8 {
     result.apply(was, ink) == if ink == air or is_listed(protected, was) { was } else { air }
   }
@@ -146,6 +150,59 @@ pub spec fn changes(column: [Run], stroke: [Run], rule: Rule, only: u8?, height:
   was = cell(column, height - 1)
   is_changed = includes(only, was) and rule.apply(was, cell(stroke, height - 1)) != was
   changes(column, stroke, rule, only, height - 1) + Int(is_changed)
+}
+
+// The number of solid cells below `height`, counted one at a time.
+pub spec fn volume(column: [Run], only: u8?, height: Int) -> Int {
+  if height <= 0 { return 0 }
+  material = cell(column, height - 1)
+  volume(column, only, height - 1) + Int(material != air and includes(only, material))
+}
+
+pub spec fn Rule.allows(self, was: u8, now: u8) -> Bool {
+  now == was or (not @spares[was] and (now == air) == @erases)
+}
+
+pub spec fn Rule.only_erases(self) -> Bool {
+  every was: u8, ink: u8 { @apply(was, ink) == was or @apply(was, ink) == air }
+}
+
+pub proof fn changes_are_losses(
+  before: [Run],
+  after: [Run],
+  stroke: [Run],
+  rule: Rule,
+  height: Int,
+) {
+  require every z: Int {
+    cell(after, z) == rule.apply(cell(before, z), cell(stroke, z))
+  }
+
+  claim if rule.only_erases() {
+    every only: u8? {
+      changes(before, stroke, rule, only, height)
+        == volume(before, only, height) - volume(after, only, height)
+    }
+  }
+
+  decreases height
+
+  // Naming the top cell saves a long search.
+  prove cell(after, height - 1) == rule.apply(cell(before, height - 1), cell(stroke, height - 1))
+
+  if height > 0 { changes_are_losses(before, after, stroke, rule, height - 1) }
+}
+
+pub proof fn every_change_counts(column: [Run], stroke: [Run], rule: Rule, height: Int) {
+  claim if changes(column, stroke, rule, none, height) == 0 {
+    every z in 0..height {
+      rule.apply(cell(column, z), cell(stroke, z)) == cell(column, z)
+    }
+  }
+
+  decreases height
+
+  if height > 0 { every_change_counts(column, stroke, rule, height - 1) }
 }
 
 proof fn changes_across(

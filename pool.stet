@@ -48,7 +48,7 @@ pub type Pool {
 
 // Makes a pool of empty columns.
 pub fn Pool.new(column_count: Size) -> Pool {
-  claim result.is_sound()
+  claim result.is_sound() and result.column_count() == column_count
   claim every index: Int { result.runs(index) == [] }
 
   Pool {
@@ -60,7 +60,7 @@ pub fn Pool.new(column_count: Size) -> Pool {
 }
 
 pub fn Pool.column(self, index: Int) -> [Run] {
-  claim result == @runs(index)
+  claim 0 <= index < @column_count() and result == @runs(index)
 
   block = @blocks[index]
   start = Int(block.start)
@@ -77,7 +77,7 @@ pub fn Pool.prefetch(self, index: Int, stride: Int) {
 pub fn Pool.splice(edit self, index: Int, from: Size, to: Size, others: [Run]) {
   require from <= to <= @blocks[index].size()
   proved require @is_sound()
-  claim @is_sound()
+  claim @is_sound() and @column_count() == (old self).column_count()
   claim @runs(index) == spliced((old self).runs(index), from, to, others)
   claim every other: Int { other == index or @runs(other) == (old self).runs(other) }
 
@@ -134,13 +134,13 @@ fn Pool.release(edit self, block: Block) {
 
 // Gives back the free blocks, and lays the columns out in order.
 pub fn Pool.compact(edit self) {
-  claim @is_sound()
+  claim @is_sound() and @column_count() == (old self).column_count()
   claim every index: Int { @runs(index) == (old self).runs(index) }
 
   var packed = Pool(@blocks.size)
   packed.slots.reserve(@blocks.sum(block => capacity_of(class_for(block.size()))))
   for index in 0..@blocks.size {
-    invariant packed.is_sound()
+    invariant packed.is_sound() and packed.column_count() == @column_count()
     invariant every other: Int {
       packed.runs(other) == if other < index { @runs(other) } else { [] }
     }
@@ -155,6 +155,8 @@ pub fn Pool.compact(edit self) {
 pub fn Pool.byte_size(self) -> Size { @blocks.size * 8 + @slots.size * 4 }
 
 // Claims are written in terms of these definitions, which are never compiled.
+
+pub spec fn Pool.column_count(self) -> Int { @blocks.size }
 
 pub spec fn Pool.runs(self, index: Int) -> [Run] {
   block = @blocks.get(index) else return []

@@ -140,8 +140,22 @@ pub fn drop_top_air(edit column: List<Run>) {
 
 // Unpacks a column's solid runs.
 pub fn spans_of(column: [Run]) -> List<Span> {
+  proved require is_merged(column)
+  claim are_tidy(result)
+  claim every z: Int { material_in(result, z) == cell(column, z) }
+
   var spans = List<Span>()
   for index, run in column {
+    invariant are_tidy(spans)
+    invariant every z: Int {
+      material_in(spans, z) == if z < start_of(column, index) { cell(column, z) } else { air }
+    }
+
+    invariant if spans.last() is some(last) {
+      last.top < start_of(column, index)
+        or (last.top == start_of(column, index) and last.material == column[index - 1].material())
+    }
+
     material = Material.of(run.material()) else continue
     spans.push(Span { bottom: bottom_of(column, index), top: run.top(), material })
   }
@@ -161,6 +175,20 @@ pub spec fn is_merged(column: [Run]) -> Bool {
 // The form that every stored column has. There's only one for any cells.
 pub spec fn is_packed(column: [Run]) -> Bool {
   is_merged(column) and (column.size == 0 or column[column.size - 1].material() != air)
+}
+
+// No span is empty or overlaps the one before, and two that touch are of different materials.
+pub spec fn are_tidy(spans: [Span]) -> Bool {
+  (every span in spans { span.bottom < span.top }) and every i in 1..spans.size {
+    spans[i - 1].top < spans[i].bottom
+      or (spans[i - 1].top == spans[i].bottom and spans[i - 1].material != spans[i].material)
+  }
+}
+
+// What some spans have at height z.
+pub spec fn material_in(spans: [Span], z: Int) -> u8 {
+  last = spans.last() else return air
+  if last.bottom <= z < last.top { last.material } else { material_in(spans[..spans.size - 1], z) }
 }
 
 pub spec fn start_of(column: [Run], index: Int) -> Int {
