@@ -61,11 +61,9 @@ pub fn settle(column: [Run], is_loose: [Bool; 256], edit settled: List<Run>) -> 
       fixed_cell(settled, is_loose, z) == fixed_cell(column, is_loose, z)
     }
 
-    invariant every z in 1..max_height { not is_hanging(settled, is_loose, z) }
     invariant fallen > 0
       or settled == column[..if at > 0 and column[at - 1].material() == air { at - 1 } else { at }]
 
-    prove every z in bottom..run.top() { cell(column, z) == run.material() }
     if run.material() != air {
       level = top_of(settled)
       thickness = run.top() - bottom
@@ -102,8 +100,6 @@ pub fn land(column: [Run], load: [Run], lift: Int, height: Height, edit landed: 
   for index, run in load {
     invariant is_packed(landed) and end_of(landed) <= height
     invariant end_of(landed) <= max(start_of(load, index) + lift, 0)
-    invariant solids(landed) == solids(load[..index])
-    invariant every z: Int { cell(landed, z) == air or cell(column, z) == air }
     invariant every z in 1..max_height {
       cell(landed, z) == air or cell(landed, z - 1) != air or cell(column, z - 1) != air
     }

@@ -75,7 +75,6 @@ pub fn overlay(
   from = max(index_at(column, bottom) - 1, 0)
   to = min(from + index_at(column[from..], top_of(stroke)) + 1, column.size)
   spec window = column[from..to]
-  prove is_merged(window)
   prove every z: Int { cell(stroke, z) == air or bottom <= z < end_of(stroke) }
   prove from == 0 or (from < to and column[from].top() <= bottom)
   prove to == column.size or (from < to and column[to - 1].top() > end_of(stroke))
@@ -110,10 +109,8 @@ fn merge(column: [Run], stroke: [Run], rule: Rule, edit merged: List<Run>, edit 
   merged.clear()
   while column_at < column.size or stroke_at < stroke.size {
     invariant column_at >= 0 and stroke_at >= 0 and is_merged(merged) and end_of(merged) == bottom
-    invariant bottom == max_height or (column_at <= column.size and stroke_at <= stroke.size)
     invariant min(column_at, column.size) == run_holding(column, bottom)
     invariant min(stroke_at, stroke.size) == run_holding(stroke, bottom)
-    invariant bottom <= max(end_of(column), end_of(stroke))
     invariant every z in 0..bottom {
       cell(merged, z) == rule.apply(cell(column, z), cell(stroke, z))
     }
@@ -127,9 +124,6 @@ fn merge(column: [Run], stroke: [Run], rule: Rule, edit merged: List<Run>, edit 
     ink = stroke.get(stroke_at) else sky
     top = min(run.top(), ink.top())
     material = rule.apply(run.material(), ink.material())
-    prove every z in bottom..top {
-      cell(column, z) == run.material() and cell(stroke, z) == ink.material()
-    }
 
     proof changes_across(column, stroke, rule, bottom, top, run.material(), ink.material())
     if material != run.material() { replaced.add(run.material(), top - bottom) }

@@ -140,7 +140,6 @@ pub fn Pool.compact(edit self) {
   var packed = Pool(@blocks.size)
   packed.slots.reserve(@blocks.sum(block => capacity_of(class_for(block.size()))))
   for index in 0..@blocks.size {
-    invariant packed.is_sound() and packed.column_count() == @column_count()
     invariant every other: Int {
       packed.runs(other) == if other < index { @runs(other) } else { [] }
     }

@@ -29,13 +29,7 @@ pub fn table_of(materials: [Material]) -> [Bool; 256] {
   claim every material: u8 { result[material] == is_listed(materials, material) }
 
   var listed = [false; 256]
-  for at, material in materials {
-    invariant every other: u8 {
-      listed[other] == any i in 0..at { materials[i] == other }
-    }
-
-    listed[material] = true
-  }
+  for material in materials { listed[material] = true }
 
   listed
 }
@@ -118,7 +112,6 @@ pub fn shift(column: [Run], lift: Int, height: Height, edit moved: List<Run>) {
   if height == 0 { return }
   if lift > 0 { extend(edit moved, min(lift, height), air) }
   for index in index_at(column, -lift)..column.size {
-    invariant is_merged(moved)
     invariant end_of(moved) == min(max(start_of(column, index) + lift, 0), height)
     invariant every z in 0..end_of(moved) { cell(moved, z) == cell(column, z - lift) }
 
@@ -146,7 +139,6 @@ pub fn spans_of(column: [Run]) -> List<Span> {
 
   var spans = List<Span>()
   for index, run in column {
-    invariant are_tidy(spans)
     invariant every z: Int {
       material_in(spans, z) == if z < start_of(column, index) { cell(column, z) } else { air }
     }
@@ -258,7 +250,6 @@ pub proof fn patch_fits(column: [Run], from: Int, to: Int, patch: [Run]) {
 
   prove if patch.size > 0 { cell(patch, 0) == patch[0].material() }
   prove if patch.size > 1 { cell(patch, patch[0].top()) == patch[1].material() }
-  prove if patch.size == 1 { cell(patch, patch[0].top()) == air }
   prove if from > 0 and patch.size > 0 {
     patch[0].top() > bottom and patch[0].material() == column[from].material()
   }
