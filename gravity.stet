@@ -1,7 +1,7 @@
 // How loose material falls in one column. It only ever falls straight down.
 import ./runs {
-  Height, Material, Run, air, bottom_of, ceiling, extend, floor, top_of, cell, end_of, is_merged,
-  is_packed, max_height, start_of, solids, spliced,
+  Height, Material, Run, air, bottom_of, ceiling, cell, end_of, extend, floor, is_packed,
+  max_height, solids, spliced, start_of, top_of,
 }
 
 pub data Layer { material: Material, thickness: Height }

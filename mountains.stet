@@ -5,7 +5,7 @@ pub module
 
 import ./brushes { Block, Brush, Coordinate, Point, Range, point }
 import ./gravity
-import ./overlay { Rule, changes_are_losses, every_change_counts, overlay, volume }
+import ./overlay { Rule, changes, changes_are_losses, every_change_counts, overlay, volume }
 import ./pool { Pool }
 import ./runs { Run, air, are_tidy, cell, is_listed, is_packed, max_height, solids }
 import ./volumes
@@ -292,7 +292,7 @@ fn Terrain.apply_stroke(edit self, index: Int, stroke: [Run], rule: Rule, edit r
     other == index or @pool.runs(other) == (old @pool).runs(other)
   }
 
-  claim if rule.only_erases() {
+  claim if rule.erases {
     every only: u8? {
       replaced.counted(only) + @volume(only)
         == (old replaced).counted(only) + (old self).volume(only)
@@ -308,7 +308,15 @@ fn Terrain.apply_stroke(edit self, index: Int, stroke: [Run], rule: Rule, edit r
 
   spec was = (old @pool).runs(index)
   proof every_change_counts(was, stroke, rule, max_height)
-  proof changes_are_losses(was, @pool.runs(index), stroke, rule, max_height)
+  prove every only: u8? {
+    if rule.erases {
+      changes(was, stroke, rule, only, max_height)
+        == volume(was, only, max_height) - volume(@pool.runs(index), only, max_height)
+    }
+  } by {
+    changes_are_losses(was, @pool.runs(index), stroke, rule, only, max_height)
+  }
+
   proof one_column_changed(old @pool, @pool, index, @pool.column_count())
 }
 
@@ -392,7 +400,7 @@ spec fn Terrain.follows(self, before: Terrain, rule: Rule, replaced: Volumes) ->
   (every index: Int, z: Int {
     rule.allows(cell(before.pool.runs(index), z), cell(@pool.runs(index), z))
   })
-    and if rule.only_erases() {
+    and if rule.erases {
       every only: u8? {
         replaced.counted(only) == before.volume(only) - @volume(only)
       }

@@ -1,13 +1,15 @@
 // Unions, cuts and repainting, which are all one merge of a column with a stroke. A stroke is a
 // column too, and its solid runs say where the edit reaches and what it puts there.
+part proofs/overlay
+
 import ./runs {
-  Material, Run, air, drop_top_air, extend, index_at, max_height, table_of, top_of, cell, end_of,
-  is_listed, is_merged, is_packed, run_holding, spliced, start_of,
+  Material, Run, air, cell, drop_top_air, end_of, extend, index_at, is_listed, is_merged, is_packed,
+  max_height, run_holding, spliced, start_of, table_of, top_of,
 }
 import ./volumes { Volumes, includes }
 
 // What an edit does to the cells that its stroke reaches.
-pub type Rule { spares: [Bool; 256], erases: Bool }
+pub type Rule { spares: [Bool; 256], pub readonly erases: Bool }
 
 pub fn Rule.filling() -> Rule {
   claim every was: u8, ink: u8 {
@@ -124,7 +126,6 @@ fn merge(column: [Run], stroke: [Run], rule: Rule, edit merged: List<Run>, edit 
     ink = stroke.get(stroke_at) else sky
     top = min(run.top(), ink.top())
     material = rule.apply(run.material(), ink.material())
-
     proof changes_across(column, stroke, rule, bottom, top, run.material(), ink.material())
     if material != run.material() { replaced.add(run.material(), top - bottom) }
     extend(edit merged, top, material)
@@ -153,96 +154,7 @@ pub spec fn volume(column: [Run], only: u8?, height: Int) -> Int {
   volume(column, only, height - 1) + Int(material != air and includes(only, material))
 }
 
+// Whether any number of edits by this rule could have made one material into another.
 pub spec fn Rule.allows(self, was: u8, now: u8) -> Bool {
   now == was or (not @spares[was] and (now == air) == @erases)
-}
-
-pub spec fn Rule.only_erases(self) -> Bool {
-  every was: u8, ink: u8 { @apply(was, ink) == was or @apply(was, ink) == air }
-}
-
-pub proof fn changes_are_losses(
-  before: [Run],
-  after: [Run],
-  stroke: [Run],
-  rule: Rule,
-  height: Int,
-) {
-  require every z: Int {
-    cell(after, z) == rule.apply(cell(before, z), cell(stroke, z))
-  }
-
-  claim if rule.only_erases() {
-    every only: u8? {
-      changes(before, stroke, rule, only, height)
-        == volume(before, only, height) - volume(after, only, height)
-    }
-  }
-
-  decreases height
-
-  // Naming the top cell saves a long search.
-  prove cell(after, height - 1) == rule.apply(cell(before, height - 1), cell(stroke, height - 1))
-
-  if height > 0 { changes_are_losses(before, after, stroke, rule, height - 1) }
-}
-
-pub proof fn every_change_counts(column: [Run], stroke: [Run], rule: Rule, height: Int) {
-  claim if changes(column, stroke, rule, none, height) == 0 {
-    every z in 0..height {
-      rule.apply(cell(column, z), cell(stroke, z)) == cell(column, z)
-    }
-  }
-
-  decreases height
-
-  if height > 0 { every_change_counts(column, stroke, rule, height - 1) }
-}
-
-proof fn changes_across(
-  column: [Run],
-  stroke: [Run],
-  rule: Rule,
-  bottom: Int,
-  top: Int,
-  was: u8,
-  ink: u8,
-) {
-  require 0 <= bottom <= top
-  require every z in bottom..top { cell(column, z) == was and cell(stroke, z) == ink }
-  claim every only: u8? {
-    changes(column, stroke, rule, only, top)
-      == changes(column, stroke, rule, only, bottom)
-        + if includes(only, was) and rule.apply(was, ink) != was { top - bottom } else { 0 }
-  }
-
-  decreases top
-
-  if top > bottom {
-    changes_across(column, stroke, rule, bottom, top - 1, was, ink)
-  }
-}
-
-proof fn no_changes_across(column: [Run], stroke: [Run], rule: Rule, bottom: Int, top: Int) {
-  require 0 <= bottom <= top
-  require every z in bottom..top { cell(stroke, z) == air }
-  claim every only: u8? {
-    changes(column, stroke, rule, only, top) == changes(column, stroke, rule, only, bottom)
-  }
-
-  decreases top
-
-  if top > bottom { no_changes_across(column, stroke, rule, bottom, top - 1) }
-}
-
-// Only the cells that the stroke reaches matter.
-proof fn same_changes(column: [Run], window: [Run], stroke: [Run], rule: Rule, height: Int) {
-  require every z: Int { cell(stroke, z) == air or cell(window, z) == cell(column, z) }
-  claim every only: u8? {
-    changes(window, stroke, rule, only, height) == changes(column, stroke, rule, only, height)
-  }
-
-  decreases height
-
-  if height > 0 { same_changes(column, window, stroke, rule, height - 1) }
 }
