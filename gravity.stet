@@ -7,7 +7,7 @@ import ./runs {
 pub data Layer { material: Material, thickness: Height }
 
 // Works out how layers lie on top of a column, first to last. Returns the index from which `patch`
-// should replace its runs.
+// should replace its runs. The caller has checked that they fit.
 pub fn pile(column: [Run], layers: [Layer], edit patch: List<Run>) -> Size {
   proved require is_packed(column)
   claim result <= column.size and is_packed(spliced(column, result, column.size, patch))

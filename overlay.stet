@@ -122,6 +122,8 @@ fn merge(column: [Run], stroke: [Run], rule: Rule, edit merged: List<Run>, edit 
         == (old replaced).counted(only) + changes(column, stroke, rule, only, bottom)
     }
 
+    decreases max_height - bottom
+
     run = column.get(column_at) else sky
     ink = stroke.get(stroke_at) else sky
     top = min(run.top(), ink.top())

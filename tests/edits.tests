@@ -104,6 +104,7 @@ test "layers land in order, and a drop that doesn't fit everywhere changes nothi
 
   expect terrain.drop_layers(terrain.bounds(), layers) fails NoRoom { x: 1, y: 1 }
   expect terrain.surface(0, 0) == 9000
+  expect "{NoRoom { x: 1, y: 2 }}" == "there's no room for what was dropped on column (1, 2)"
 }
 
 test "layers that are taller than any terrain are refused" {
