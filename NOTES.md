@@ -12,3 +12,11 @@
 4. Dropping or settling never loses or makes a cell, and never swaps two layers.
 5. Floors and ceilings are where the cells really are.
 6. Time and memory depend on the spans that I touch, and not on how tall they are.
+
+## Other rules
+- Material falls straight down. It never slides into a neighboring column.
+- Height 0 is solid ground for whatever falls, but it isn't a cell, so `floor` is none where nothing solid is below.
+- Inside solid rock, the floor and the ceiling are both the height that was asked about.
+- Painting a cell with the material that it already has doesn't count as a change.
+- A layer with no thickness is skipped.
+- Every span of a dropped terrain falls, whatever its material. Its columns that are off the sides are left out, and aren't counted.
