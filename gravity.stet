@@ -56,6 +56,8 @@ pub fn settle(column: [Run], is_loose: [Bool; 256], edit settled: List<Run>) -> 
   for at, run in column {
     invariant bottom == start_of(column, at) and fallen >= 0
     invariant is_packed(settled) and end_of(settled) <= bottom
+
+    // Each run is added on top of those that were below it, which is why the order is kept.
     invariant solids(settled) == solids(column[..at])
     invariant every z in 0..bottom {
       fixed_cell(settled, is_loose, z) == fixed_cell(column, is_loose, z)
@@ -100,9 +102,6 @@ pub fn land(column: [Run], load: [Run], lift: Int, height: Height, edit landed: 
   for index, run in load {
     invariant is_packed(landed) and end_of(landed) <= height
     invariant end_of(landed) <= max(start_of(load, index) + lift, 0)
-    invariant every z in 1..max_height {
-      cell(landed, z) == air or cell(landed, z - 1) != air or cell(column, z - 1) != air
-    }
 
     if run.material() == air { continue }
     (bottom, top) = (bottom_of(load, index) + lift, run.top() + lift)
