@@ -57,10 +57,13 @@ pub Ball is Brush {
 
 fn square(n: Int) -> Int { n * n }
 
+// Enough for a radius of 31, where a root would cost about as much as the rest of a column's edit.
+const small_roots: List<u8> = List.filled_by(1024, n => u8(n.isqrt()))
+
 // The numbers whose squared distance from `center` is at most `limit`.
-fn chord(center: Coordinate, limit: Int) -> Range {
+inline fn chord(center: Coordinate, limit: Int) -> Range {
   if limit < 0 { return nothing }
-  reach = limit.isqrt()
+  reach = if limit < small_roots.size { Int(small_roots[limit]) } else { limit.isqrt() }
   Range { from: center - reach, to: center + reach + 1 }
 }
 
@@ -84,18 +87,64 @@ pub Tunnel is Brush {
     Range { from: min(a, b) - @radius, to: max(a, b) + @radius + 1 }
   }
 
-  // A tunnel is convex, so its cells in a column lie around the point that's nearest to the line.
   fn z_range(self, x: Coordinate, y: Coordinate) -> Range {
-    below = @z_nearest(x, y)
-    inside = if @holds(x, y, below) { below } else { below + 1 }
-    if not @holds(x, y, inside) { return nothing }
+    line = (@end.x - @start.x, @end.y - @start.y, @end.z - @start.z)
+    whole = dot(line, line)
+    if whole >= 1 << 31 or whole * @radius >= 1 << 31 { return @search_column(x, y) }
 
-    lowest = min(@start.z, @end.z) - @radius
-    highest = max(@start.z, @end.z) + @radius
-    under = (inside - lowest).partition_point(n => @holds(x, y, inside - 1 - n))
-    over = (highest - inside).partition_point(n => @holds(x, y, inside + 1 + n))
-    Range { from: inside - under, to: inside + over + 1 }
+    flat = square(line.0) + square(line.1)
+    if flat == 0 {
+      ball = @end_chord(@start, x, y)
+      if ball.is_empty() { return nothing }
+      return Range { from: ball.from + min(line.2, 0), to: ball.to + max(line.2, 0) }
+    }
+
+    // Where the column enters and leaves an endless cylinder are the roots of a quadratic. The test
+    // above keeps its terms within an Int.
+    (dx, dy) = (x - @start.x, y - @start.y)
+    (ahead, aside) = (dx * line.0 + dy * line.1, dx * line.1 - dy * line.0)
+    if aside.abs() >= 1 << 31 { return nothing }
+    room = square(@radius) * flat - square(aside)
+    if room < 0 { return nothing }
+    reach = (whole * room).isqrt()
+    low = -(reach - ahead * line.2).floor_div(flat)
+    high = (reach + ahead * line.2).floor_div(flat)
+
+    // Past an end of the line, the ball at that end takes the cylinder's place.
+    var cells = Range { from: @start.z + low, to: @start.z + high + 1 }
+    (low_along, high_along) = (ahead + low * line.2, ahead + high * line.2)
+    if low_along < 0 or low_along > whole {
+      ball = @end_chord(if low_along < 0 { @start } else { @end }, x, y)
+      if ball.is_empty() { return nothing }
+      cells.from = ball.from
+    }
+
+    if high_along < 0 or high_along > whole {
+      ball = @end_chord(if high_along < 0 { @start } else { @end }, x, y)
+      if ball.is_empty() { return nothing }
+      cells.to = ball.to
+    }
+
+    if cells.is_empty() { nothing } else { cells }
   }
+}
+
+inline fn Tunnel.end_chord(self, end: Point, x: Coordinate, y: Coordinate) -> Range {
+  chord(end.z, square(@radius) - square(x - end.x) - square(y - end.y))
+}
+
+// This is slower than solving for a column's cells, but works on a tunnel of any size. A tunnel is
+// convex, so they lie around the point that's nearest to the line.
+fn Tunnel.search_column(self, x: Coordinate, y: Coordinate) -> Range {
+  below = @z_nearest(x, y)
+  inside = if @holds(x, y, below) { below } else { below + 1 }
+  if not @holds(x, y, inside) { return nothing }
+
+  lowest = min(@start.z, @end.z) - @radius
+  highest = max(@start.z, @end.z) + @radius
+  under = (inside - lowest).partition_point(n => @holds(x, y, inside - 1 - n))
+  over = (highest - inside).partition_point(n => @holds(x, y, inside + 1 + n))
+  Range { from: inside - under, to: inside + over + 1 }
 }
 
 // The x of the line where it comes nearest to row y, rounded down. It mustn't run along a row.

@@ -1,3 +1,5 @@
+import random
+
 fn Range.has(self, n: Int) -> Bool { @from <= n < @to }
 
 fn covers(brush: any Brush, x: Int, y: Int, z: Int) -> Bool {
@@ -58,4 +60,26 @@ test "the largest tunnels and balls don't overflow" {
   // A tunnel has all of the ball at its end.
   (ball, whole) = (Ball { center: end, radius }.z_range(x, y), tunnel.z_range(x, y))
   expect ball.is_empty() or (whole.from <= ball.from and ball.to <= whole.to)
+}
+
+test "a chord is exact on both sides of the table of roots" {
+  for limit in 0..2000 { expect chord(0, limit).to == limit.isqrt() + 1 }
+}
+
+test "solving for a tunnel's cells gives what a search does" (seed: u64) {
+  var rng = random.new(seed)
+  for _ in 0..50 {
+    // Each axis has its own scale, which makes steep, level and upright tunnels of every size.
+    step = [0, 1, 2].map(_ => (rng.below(1 << 17) - (1 << 16)) / (1 << rng.below(18)))
+    start = point(rng.below(99), -rng.below(99), rng.below(99))
+    end = point(start.x + step[0], start.y + step[1], start.z + step[2])
+    tunnel = Tunnel { start, end, radius: rng.below(1 << rng.below(18)) }
+    for _ in 0..40 {
+      eighths = rng.below(9)
+      spread = if rng.below(20) == 0 { 1 << 27 } else { tunnel.radius + 1 }
+      x = start.x + step[0] * eighths / 8 + rng.below(2 * spread + 1) - spread
+      y = start.y + step[1] * eighths / 8 + rng.below(2 * spread + 1) - spread
+      expect tunnel.z_range(x, y) == tunnel.search_column(x, y)
+    }
+  }
 }
