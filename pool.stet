@@ -67,11 +67,8 @@ pub fn Pool.column(self, index: Int) -> [Run] {
   @slots[start..start + block.size()]
 }
 
-// Starts loading a column that's `stride` further on, and the block of the one after that.
-pub fn Pool.prefetch(self, index: Int, stride: Int) {
-  @blocks.prefetch(index + 2 * stride)
-  if @blocks.get(index + stride) is some(block) { @slots.prefetch(block.start) }
-}
+// Starts loading a column's runs.
+pub fn Pool.prefetch(self, index: Int) { @slots.prefetch(@blocks[index].start) }
 
 // Replaces the runs from..to of a column with others.
 pub fn Pool.splice(edit self, index: Int, from: Size, to: Size, others: [Run]) {

@@ -25,6 +25,15 @@ internal fn Volumes.add(edit self, material: u8, count: Int) {
   @total += count
 }
 
+internal fn Volumes.add_all(edit self, other: Volumes) {
+  // Most edits only meet a few materials, with low numbers.
+  goal = @total + other.total
+  for material, count in other.cells {
+    if @total == goal { break }
+    @add(u8(material), count)
+  }
+}
+
 // This lets one claim cover both the count of `only` one material, and with none, the total.
 internal spec fn Volumes.counted(self, only: u8?) -> Int {
   if only is some(material) { @cells[material] } else { @total }

@@ -1,0 +1,114 @@
+// Deals a terrain's rows out to bands, which own their memory and so can be edited on several
+// cores.
+import parallel
+import ./band { Band, Edit }
+import ./brushes { Coordinate, Range }
+import ./runs { Height }
+import ./volumes { Volumes }
+
+// Row y is in band y % 16, so that even a small shape is spread evenly over the cores.
+const band_count = 16
+
+// An edit to fewer columns than this is over before other cores could join in.
+const least_to_share = 512
+
+// An edit to more columns than this has rows that the processor fetches ahead by itself.
+const most_to_prefetch = 16_384
+
+pub type Grid { pub readonly width: Height, pub readonly length: Height, bands: List<Band> }
+
+pub fn Grid.new(width: Height, length: Height) -> Grid {
+  bands = List.filled_by(min(length, band_count), number => {
+    Band((length - number).ceil_div(band_count) * width)
+  })
+
+  Grid { width, length, bands }
+}
+
+pub fn Grid.has(self, x: Int, y: Int) -> Bool { 0 <= x < @width and 0 <= y < @length }
+
+pub fn Grid.band(self, y: Int) -> read Band { @bands[y & (band_count - 1)] }
+
+// A column's place in its band.
+pub fn Grid.index_of(self, x: Int, y: Int) -> Int { row_start(y, @width) + x }
+
+fn row_start(y: Int, width: Height) -> Int { y / band_count * width }
+
+// Makes an edit to each column that it covers, and returns what the cells that changed used to be.
+pub fn Grid.sweep(edit self, job: any Edit) -> Volumes {
+  width = @width
+  ys = clipped(job.y_range(), @length)
+  size = rough_size(ys, width, y => job.x_range(y))
+  var changed = Volumes()
+  if size < least_to_share {
+    for y in ys.from..ys.to {
+      @band(y).prefetch_row(row_start(y, width), clipped(job.x_range(y), width))
+    }
+
+    for y in ys.from..ys.to {
+      xs = clipped(job.x_range(y), width)
+      @bands[y % band_count].edit_row(job, y, row_start(y, width), xs, edit changed)
+    }
+
+    return changed
+  }
+
+  var parts = List.filled(@bands.size, Volumes())
+  edit bands = @bands[..]
+  parallel.each_index(bands.size, number => {
+    edit band = bands[number]
+    first = ys.from + (number - ys.from).floor_mod(band_count)
+    if size <= most_to_prefetch {
+      for y in first..ys.to by band_count {
+        band.prefetch_row(row_start(y, width), clipped(job.x_range(y), width))
+      }
+    }
+
+    var part = Volumes()
+    for y in first..ys.to by band_count {
+      band.edit_row(job, y, row_start(y, width), clipped(job.x_range(y), width), edit part)
+    }
+
+    parts[number] = part
+  })
+
+  for part in parts { changed.add_all(part) }
+  changed
+}
+
+// Visits each column that an edit covers. Fails as the first to fail does, in order of y and then
+// x.
+pub fn Grid.check<E>(self, job: any Edit, visit: pure fn(Coordinate, Coordinate) fails E) fails E {
+  ys = clipped(job.y_range(), @length)
+  if rough_size(ys, @width, y => job.x_range(y)) < least_to_share {
+    for y in ys.from..ys.to { @check_row(job, y, visit) }
+  } else {
+    parallel.each_index(ys.to - ys.from, row => @check_row(job, ys.from + row, visit))
+  }
+}
+
+fn Grid.check_row<E>(
+  self,
+  job: any Edit,
+  y: Coordinate,
+  visit: pure fn(Coordinate, Coordinate) fails E,
+) fails E {
+  xs = clipped(job.x_range(y), @width)
+  for x in xs.from..xs.to { visit(x, y) }
+}
+
+// About how many columns a shape covers, going by its middle row.
+fn rough_size(ys: Range, width: Height, x_range: fn(Coordinate) -> Range) -> Int {
+  if ys.is_empty() { return 0 }
+  xs = clipped(x_range((ys.from + ys.to) / 2), width)
+  (ys.to - ys.from) * if xs.is_empty() { 1 } else { xs.to - xs.from }
+}
+
+// The part of a range that's within 0..extent. If there's none, it's empty and within those too.
+pub fn clipped(range: Range, extent: Height) -> Range {
+  Range { from: range.from.clamp(0, extent), to: range.to.clamp(0, extent) }
+}
+
+pub fn Grid.byte_size(self) -> Size { @bands.sum(band => band.byte_size()) }
+
+pub fn Grid.compact(edit self) { @bands.parallel_each((_, edit band) => band.compact()) }
