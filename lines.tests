@@ -1,0 +1,63 @@
+import random { Rng }
+
+// A column of up to `most` runs. Most are thin, and half of the columns reach the greatest height.
+fn any_column(edit rng: Rng, most: Int) -> List<Run> {
+  var column = List<Run>()
+  for _ in 0..rng.below(2 * most) {
+    if column.size == most { break }
+    extend(edit column, top_of(column) + 1 + rng.below(3), any_material(edit rng))
+  }
+
+  lift = (line_height - top_of(column)) * rng.below(2)
+  drop_top_air(edit column)
+  column.map(run => Run(run.top() + lift, run.material()))
+}
+
+fn any_material(edit rng: Rng) -> u8 { [u8(0), 1, 2, 77, 255][rng.below(5)] }
+
+// A height that's near one of the column's boundaries.
+fn any_level(edit rng: Rng, column: [Run]) -> Level {
+  boundary = runs.bottom_of(column, rng.below(column.size + 1))
+  (boundary + rng.below(5) - 2).clamp(0, line_height)
+}
+
+// Its unused places hold noise.
+fn line_of<n>(edit rng: Rng, column: [Run]) -> Line<n> {
+  var line = Line<n>.new()
+  for edit byte in line.bytes { byte = any_material(edit rng) }
+  line.pack(column)
+  line
+}
+
+fn Line.unpacked(self) -> List<Run> {
+  List.filled_by(@size(), index => Run(@top(index), @material(index)))
+}
+
+fn expect_same_answers<n>(edit rng: Rng) {
+  column = any_column(edit rng, Line<n>.new().capacity())
+  line = line_of<n>(edit rng, column)
+  var unpacked = List<Run>()
+  line.unpack(edit unpacked)
+  expect unpacked == column and line.widened<64>().unpacked() == column
+  expect line.spans() == runs.spans_of(column) and line.surface() == top_of(column)
+
+  far = [Int.min_value(), -1, line_height, line_height + 1, Int.max_value()].list()
+  for z in far + List.filled_by(20, _ => Int(any_level(edit rng, column))) {
+    expect line.material_at(z) == runs.material_at(column, z)
+    expect line.floor(z) == runs.floor(column, z)
+    expect line.ceiling(z) == runs.ceiling(column, z)
+  }
+}
+
+test "a line answers as its runs do" (seed: u64) {
+  var rng = random.new(seed)
+  expect_same_answers<16>(edit rng)
+  expect_same_answers<32>(edit rng)
+  expect_same_answers<64>(edit rng)
+}
+
+test "a spilled line keeps its index when it's widened" {
+  var line = Line<16>.new()
+  line.spill_to(0xfedc_ba98)
+  expect line.widened<64>().is_spilled() and line.widened<64>().spill_index() == 0xfedc_ba98
+}
