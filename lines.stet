@@ -3,6 +3,9 @@
 //
 // A line has the same runs as any other column. Their 16-bit tops come first, then their materials,
 // and the last byte is their number. The places after the last run hold anything.
+part line_edits
+
+import ./volumes { Volumes }
 import ./runs {
   Height, Material, Run, Span, air, drop_top_air, extend, is_merged, is_packed, top_of,
 }

@@ -1,4 +1,6 @@
 import random { Rng }
+import ./gravity
+import ./overlay { Rule, overlay }
 
 // A column of up to `most` runs. Most are thin, and half of the columns reach the greatest height.
 fn any_column(edit rng: Rng, most: Int) -> List<Run> {
@@ -60,4 +62,74 @@ test "a spilled line keeps its index when it's widened" {
   var line = Line<16>.new()
   line.spill_to(0xfedc_ba98)
   expect line.widened<64>().is_spilled() and line.widened<64>().spill_index() == 0xfedc_ba98
+}
+
+type Kind = fill | paint | cut
+
+fn some_materials(edit rng: Rng) -> List<Material> {
+  all: List<Material> = [1, 2, 77, 255]
+  all.filter(_ => rng.below(4) == 0)
+}
+
+fn overlaid(column: [Run], stroke: [Run], rule: Rule, edit changed: Volumes) -> List<Run> {
+  var patch = List<Run>()
+  (from, to) = overlay(column, stroke, rule, edit patch, edit changed)
+  copy column[..from] + patch + copy column[to..]
+}
+
+fn expect_same_edit<n>(edit rng: Rng, kind: Kind) {
+  column = any_column(edit rng, Line<n>.new().capacity())
+  (a, b) = (any_level(edit rng, column), any_level(edit rng, column))
+  if a == b { return }
+  (from, to) = (min(a, b), max(a, b))
+  material: Material = max(any_material(edit rng), 1)
+  protected = some_materials(edit rng)
+
+  var line = line_of<n>(edit rng, column), changed = Volumes(), expected_changes = Volumes()
+  set = MaterialSet.of(protected)
+  (is_done, rule) = match kind {
+    :fill => (line.fill(from, to, material, edit changed), Rule.filling())
+    :paint => (line.paint(from, to, material, set, edit changed), Rule.painting(protected))
+    :cut => (line.cut(from, to, set, edit changed), Rule.cutting(protected))
+  }
+
+  stroke = copy [Run(from, air), Run(to, material)][Int(from == 0)..]
+  expected = overlaid(column, stroke, rule, edit expected_changes)
+  if is_done {
+    expect line.unpacked() == expected
+  } else {
+    expect column.size + 2 > line.capacity() or expected.size > line.capacity()
+    expect overlaid(line.unpacked(), stroke, rule, edit changed) == expected
+  }
+
+  expect changed == expected_changes
+}
+
+test "an edit to a line does what a merge does, or leaves the rest for one" (
+  seed: u64,
+  kind: Kind,
+) {
+  var rng = random.new(seed)
+  for _ in 0..20 {
+    expect_same_edit<16>(edit rng, kind)
+    expect_same_edit<32>(edit rng, kind)
+    expect_same_edit<64>(edit rng, kind)
+  }
+}
+
+fn expect_same_settling<n>(edit rng: Rng) {
+  column = any_column(edit rng, Line<n>.new().capacity())
+  loose = some_materials(edit rng) + some_materials(edit rng)
+  var line = line_of<n>(edit rng, column), settled = List<Run>()
+  fallen = gravity.settle(column, runs.table_of(loose), edit settled)
+  expect line.settle(MaterialSet.of(loose)) == fallen and line.unpacked() == settled
+}
+
+test "a line settles as its runs do" (seed: u64) {
+  var rng = random.new(seed)
+  for _ in 0..20 {
+    expect_same_settling<16>(edit rng)
+    expect_same_settling<32>(edit rng)
+    expect_same_settling<64>(edit rng)
+  }
 }
