@@ -1,7 +1,12 @@
 // Stores some of a terrain's rows, one after another.
+//
+// Each column has a line, which is where a query or an edit finds it. The few that outgrow their
+// lines are spilled to a pool, and come back when they fit again.
+import hint
 import ./brushes { Coordinate, Range }
 import ./columns { Columns }
-import ./runs { Run }
+import ./lines { Line, line_height }
+import ./runs { Height, Material, Run, Span, is_packed }
 import ./volumes { Volumes }
 
 // A change to some of a terrain's columns, each of which is changed without looking at the others.
@@ -9,34 +14,105 @@ pub trait Edit {
   y_range(self) -> Range uses nothing
   x_range(self, y: Coordinate) -> Range uses nothing
 
-  // Changes the column at (x, y), which is kept at `index`, and counts the cells that change.
+  // Changes the column at (x, y), and counts the cells that change. If it returns false, the column
+  // is moved to the pool, for edit_column to finish.
+  edit_line<n>(
+    self,
+    x: Coordinate,
+    y: Coordinate,
+    edit line: Line<n>,
+    edit changed: Volumes,
+  ) -> Bool uses nothing
+
+  // Does the same to a column that's in the pool, at `index`.
   edit_column(
     self,
     x: Coordinate,
     y: Coordinate,
     edit columns: Columns,
     index: Int,
-    edit scratch: List<Run>,
+    edit scratch: Scratch,
     edit changed: Volumes,
   ) uses nothing
 }
 
-pub type Band { columns: Columns, scratch: List<Run> }
+// Lists that are kept so that small edits needn't allocate.
+pub data Scratch { column: List<Run> = [], stroke: List<Run> = [] }
 
-pub fn Band.new(size: Size) -> Band { Band { columns: Columns(size), scratch: [] } }
+// Lines have room for 21, 10 or 5 runs. A terrain that's too tall for them has only the pool.
+type Lines = long(List<Line<64>>) | medium(List<Line<32>>) | short(List<Line<16>>) | unlined
 
-pub fn Band.column(self, index: Int) -> [Run] {
-  claim runs.is_packed(result)
+// The lines are widened when more than one column in this many is spilled.
+const spill_ratio = 32
 
-  @columns.column(index)
+pub type Band { lines: Lines, size: Size, spill: Spill }
+
+type Spill { columns: Columns, vacant: List<u32> = [], scratch: Scratch = Scratch {} }
+
+pub fn Band.new(size: Size, height: Height) -> Band {
+  if height > line_height {
+    return Band { lines: :unlined, size, spill: Spill { columns: Columns(size) } }
+  }
+
+  Band {
+    lines: :short(List.filled(size, Line<16>.new())),
+    size,
+    spill: Spill { columns: Columns(0) },
+  }
 }
 
-pub fn Band.prefetch_row(self, start: Int, xs: Range) {
-  for x in xs.from..xs.to { @columns.prefetch(start + x) }
+// Something to find out about a column, in either of its forms.
+pub trait Query {
+  type Answer: Owned
+  of_line<n>(self, line: Line<n>) -> Self.Answer uses nothing
+  of_columns(self, columns: Columns, index: Int) -> Self.Answer uses nothing
+}
+
+pub inline fn Band.ask<Q: Query>(self, index: Int, query: Q) -> Q.Answer {
+  match @lines {
+    :long(lines) => @ask_line(lines[index], query)
+    :medium(lines) => @ask_line(lines[index], query)
+    :short(lines) => @ask_line(lines[index], query)
+    :unlined => query.of_columns(@spill.columns, index)
+  }
+}
+
+inline fn Band.ask_line<n, Q: Query>(self, line: Line<n>, query: Q) -> Q.Answer {
+  if line.is_spilled() { return query.of_columns(@spill.columns, line.spill_index()) }
+  query.of_line(line)
+}
+
+// Copies a column's runs.
+pub fn Band.unpack(self, index: Int, edit column: List<Run>) {
+  claim is_packed(column)
+
+  line = @long_line(index)
+  if not line.is_spilled() { return line.unpack(edit column) }
+  column.clear()
+  column.extend(@spill.columns.column(if @lines is :unlined { index } else { line.spill_index() }))
+}
+
+// A copy of a column's line. It's marked as spilled if the column is in the pool.
+pub inline fn Band.long_line(self, index: Int) -> Line<64> {
+  match @lines {
+    :long(lines) => lines[index]
+    :medium(lines) => lines[index].widened<64>()
+    :short(lines) => lines[index].widened<64>()
+    :unlined => Line<64>.spilled(0)
+  }
+}
+
+pub inline fn Band.prefetch_row(self, start: Int, xs: Range) {
+  match @lines {
+    :long(lines) => for x in xs.from..xs.to { lines.prefetch(start + x) }
+    :medium(lines) => for x in xs.from..xs.to { lines.prefetch(start + x) }
+    :short(lines) => for x in xs.from..xs.to { lines.prefetch(start + x) }
+    :unlined => for x in xs.from..xs.to { @spill.columns.prefetch(start + x) }
+  }
 }
 
 // Edits the columns `xs` of row y, whose column 0 is at `start`.
-pub fn Band.edit_row(
+pub inline fn Band.edit_row(
   edit self,
   job: any Edit,
   y: Coordinate,
@@ -44,14 +120,154 @@ pub fn Band.edit_row(
   xs: Range,
   edit changed: Volumes,
 ) {
-  for x in xs.from..xs.to {
-    job.edit_column(x, y, edit @columns, start + x, edit @scratch, edit changed)
+  if xs.is_empty() { return }
+  (from, to) = (start + xs.from, start + xs.to)
+  match edit @lines {
+    :long(lines) =>
+      return edit_lines(job, xs.from, y, edit lines[from..to], edit @spill, edit changed)
+    :medium(lines) => edit_lines(job, xs.from, y, edit lines[from..to], edit @spill, edit changed)
+    :short(lines) => edit_lines(job, xs.from, y, edit lines[from..to], edit @spill, edit changed)
+    :unlined => {
+      for x in xs.from..xs.to {
+        job.edit_column(x, y, edit @spill.columns, start + x, edit @spill.scratch, edit changed)
+      }
+
+      return
+    }
+  }
+
+  if @spill.count() * spill_ratio > @size { @widen() }
+}
+
+simd fn edit_lines<n>(
+  job: any Edit,
+  first_x: Height,
+  y: Coordinate,
+  edit row: [Line<n>],
+  edit spill: Spill,
+  edit changed: Volumes,
+) {
+  for at in 0..row.size {
+    edit line = row[at]
+    x = first_x + at
+    if line.is_spilled() or not job.edit_line(x, y, edit line, edit changed) {
+      hint.cold_path()
+      spill.edit_in_pool(job, x, y, edit line, edit changed)
+    }
   }
 }
 
-pub fn Band.byte_size(self) -> Size { @columns.byte_size() }
+fn Spill.edit_in_pool<n>(
+  edit self,
+  job: any Edit,
+  x: Coordinate,
+  y: Coordinate,
+  edit line: Line<n>,
+  edit changed: Volumes,
+) {
+  hint.no_inline()
+  if not line.is_spilled() {
+    line.unpack(edit @scratch.column)
+    index = @vacant.pop() else u32(@columns.add_column())
+    @columns.replace(index, @scratch.column)
+    line = Line<n>.spilled(index)
+  }
 
+  job.edit_column(x, y, edit @columns, line.spill_index(), edit @scratch, edit changed)
+  @bring_back(edit line)
+}
+
+// Moves a spilled column to its line, if it fits.
+fn Spill.bring_back<n>(edit self, edit line: Line<n>) {
+  index = line.spill_index()
+  if @columns.column(index).size > line.capacity() { return }
+  line.pack(@columns.column(index))
+  @columns.replace(index, [])
+  @vacant.push(index)
+}
+
+fn Spill.count(self) -> Int { @columns.count() - @vacant.size }
+
+// A terrain that has outgrown its lines is likely to go on growing, so this skips the medium ones,
+// which would cost a second copy of every column. Only compact chooses those.
+fn Band.widen(edit self) {
+  hint.no_inline()
+  match @lines {
+    :medium(lines) => @lines = :long(widened(lines, edit @spill))
+    :short(lines) => @lines = :long(widened(lines, edit @spill))
+    :long(_) | :unlined => {}
+  }
+}
+
+simd fn widened<n>(lines: [Line<n>], edit spill: Spill) -> List<Line<64>> {
+  var wide = List.filled(lines.size, Line<64>.new())
+  for index, line in lines {
+    wide[index] = line.widened<64>()
+    if line.is_spilled() { spill.bring_back(edit wide[index]) }
+  }
+
+  if spill.count() == 0 { spill = Spill { columns: Columns(0) } }
+  wide
+}
+
+pub fn Band.byte_size(self) -> Size {
+  line_size = match @lines {
+    :long(_) => 64
+    :medium(_) => 32
+    :short(_) => 16
+    :unlined => 0
+  }
+
+  @size * line_size + @spill.columns.byte_size() + @spill.vacant.size * 4
+}
+
+// Changes to the shortest lines that few columns would be spilled from, and gives back spare
+// memory.
 pub fn Band.compact(edit self) {
-  @columns.compact()
-  @scratch = []
+  if @lines is :unlined {
+    @spill.columns.compact()
+    @spill.scratch = Scratch {}
+    return
+  }
+
+  var over_short = 0, over_medium = 0
+  for index in 0..@size {
+    size = @ask(index, RunCount {})
+    over_short += Int(size > Line<16>.new().capacity())
+    over_medium += Int(size > Line<32>.new().capacity())
+  }
+
+  var spill = Spill { columns: Columns(0) }
+  @lines = if over_short * spill_ratio <= @size {
+    :short(@repacked<16>(edit spill.columns))
+  } else if over_medium * spill_ratio <= @size {
+    :medium(@repacked<32>(edit spill.columns))
+  } else {
+    :long(@repacked<64>(edit spill.columns))
+  }
+
+  @spill = spill
+}
+
+fn Band.repacked<n>(self, edit columns: Columns) -> List<Line<n>> {
+  var lines = List.filled(@size, Line<n>.new()), column = List<Run>()
+  for index in 0..@size {
+    @unpack(index, edit column)
+    if column.size <= lines[index].capacity() {
+      lines[index].pack(column)
+    } else {
+      at = columns.add_column()
+      columns.replace(at, column)
+      lines[index] = Line<n>.spilled(u32(at))
+    }
+  }
+
+  lines
+}
+
+data RunCount {}
+
+RunCount is Query {
+  fn of_line<n>(self, line: Line<n>) -> Int { line.size() }
+  fn of_columns(self, columns: Columns, index: Int) -> Int { columns.column(index).size }
 }

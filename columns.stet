@@ -25,6 +25,21 @@ pub fn Columns.column(self, index: Int) -> [Run] {
 
 pub fn Columns.prefetch(self, index: Int) { @pool.prefetch(index) }
 
+pub fn Columns.count(self) -> Size { @pool.count() }
+
+// Adds an empty column, and returns its index.
+pub fn Columns.add_column(edit self) -> Size {
+  @pool.add_column()
+  @pool.count() - 1
+}
+
+pub fn Columns.replace(edit self, index: Int, column: [Run]) {
+  proved require is_packed(column)
+  claim @runs(index) == column and @has_only_changed(old self, index)
+
+  @pool.splice(index, 0, @pool.column(index).size, column)
+}
+
 // Fills, cuts or paints a column, and counts the cells that change by what they were.
 pub fn Columns.apply(edit self, index: Int, stroke: [Run], rule: Rule, edit replaced: Volumes) {
   proved require is_packed(stroke)

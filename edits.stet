@@ -1,19 +1,37 @@
 // What each kind of edit does to one column.
-import ./band { Edit }
+import ./band { Edit, Scratch }
 import ./brushes { Brush, Coordinate, Point, Range }
 import ./columns { Columns }
 import ./gravity { Layer }
 import ./grid { Grid, clipped }
-import ./overlay { Rule }
+import ./lines { Line, MaterialSet }
+import ./pens { Filler, Pen }
+import ./queries { Surface }
 import ./runs { Height, Material, Run, air }
 import ./volumes { Volumes }
 
 // Fills, cuts or paints the cells of a brush.
-pub data Brushing<B: Brush> { brush: read B, material: Material, rule: read Rule, height: Height }
+pub data Brushing<B: Brush, P: Pen> {
+  brush: read B,
+  pen: read P,
+  material: Material,
+  height: Height,
+}
 
-pub Brushing<B> is Edit {
+pub Brushing<B, P> is Edit {
   fn y_range(self) -> Range { @brush.y_range() }
   fn x_range(self, y: Coordinate) -> Range { @brush.x_range(y) }
+
+  inline fn edit_line<n>(
+    self,
+    x: Coordinate,
+    y: Coordinate,
+    edit line: Line<n>,
+    edit changed: Volumes,
+  ) -> Bool {
+    inside = clipped(@brush.z_range(x, y), @height)
+    inside.is_empty() or @pen.draw(edit line, inside.from, inside.to, @material, edit changed)
+  }
 
   fn edit_column(
     self,
@@ -21,13 +39,13 @@ pub Brushing<B> is Edit {
     y: Coordinate,
     edit columns: Columns,
     index: Int,
-    edit _scratch: List<Run>,
+    edit _scratch: Scratch,
     edit changed: Volumes,
   ) {
     inside = clipped(@brush.z_range(x, y), @height)
     if inside.is_empty() { return }
     stroke = [Run(inside.from, air), Run(inside.to, @material)]
-    columns.apply(index, stroke[Int(inside.from == 0)..], @rule, edit changed)
+    columns.apply(index, stroke[Int(inside.from == 0)..], @pen.rule(), edit changed)
   }
 }
 
@@ -37,19 +55,41 @@ pub data Placed { grid: read Grid, at: Point }
 fn Placed.ys(self) -> Range { Range { from: @at.y, to: @at.y + @grid.length } }
 fn Placed.xs(self) -> Range { Range { from: @at.x, to: @at.x + @grid.width } }
 
-// Its column that's over (x, y), at its own heights.
-fn Placed.column(self, x: Coordinate, y: Coordinate) -> [Run] {
-  claim runs.is_packed(result)
+// Copies its column that's over (x, y), at its own heights.
+fn Placed.unpack(self, x: Coordinate, y: Coordinate, edit column: List<Run>) {
+  claim runs.is_packed(column)
 
-  @grid.band(y - @at.y).column(@grid.index_of(x - @at.x, y - @at.y))
+  @grid.unpack(x - @at.x, y - @at.y, edit column)
 }
 
 // Fills, cuts or paints wherever another terrain is solid.
-pub data Stamping { stamp: Placed, rule: read Rule, height: Height }
+pub data Stamping<P: Pen> { stamp: Placed, pen: read P, height: Height }
 
-pub Stamping is Edit {
+pub Stamping<P> is Edit {
   fn y_range(self) -> Range { @stamp.ys() }
   fn x_range(self, _y: Coordinate) -> Range { @stamp.xs() }
+
+  inline fn edit_line<n>(
+    self,
+    x: Coordinate,
+    y: Coordinate,
+    edit line: Line<n>,
+    edit changed: Volumes,
+  ) -> Bool {
+    source = @stamp.grid.long_line(x - @stamp.at.x, y - @stamp.at.y)
+    if source.is_spilled() { return false }
+    var from = @stamp.at.z.clamp(0, @height)
+    for index in 0..source.size() {
+      to = (@stamp.at.z + source.top(index)).clamp(0, @height)
+      if Material.of(source.material(index)) is some(ink) and from < to {
+        if not @pen.draw(edit line, from, to, ink, edit changed) { return false }
+      }
+
+      from = to
+    }
+
+    true
+  }
 
   fn edit_column(
     self,
@@ -57,11 +97,14 @@ pub Stamping is Edit {
     y: Coordinate,
     edit columns: Columns,
     index: Int,
-    edit stroke: List<Run>,
+    edit scratch: Scratch,
     edit changed: Volumes,
   ) {
-    runs.shift(@stamp.column(x, y), @stamp.at.z, @height, edit stroke)
-    if not stroke.is_empty() { columns.apply(index, stroke, @rule, edit changed) }
+    @stamp.unpack(x, y, edit scratch.column)
+    runs.shift(scratch.column, @stamp.at.z, @height, edit scratch.stroke)
+    if not scratch.stroke.is_empty() {
+      columns.apply(index, scratch.stroke, @pen.rule(), edit changed)
+    }
   }
 }
 
@@ -72,13 +115,34 @@ pub Piling<B> is Edit {
   fn y_range(self) -> Range { @over.y_range() }
   fn x_range(self, y: Coordinate) -> Range { @over.x_range(y) }
 
+  inline fn edit_line<n>(
+    self,
+    x: Coordinate,
+    y: Coordinate,
+    edit line: Line<n>,
+    edit changed: Volumes,
+  ) -> Bool {
+    if @over.z_range(x, y).is_empty() { return true }
+
+    // Unlike the other edits, this one can't be left half done.
+    if line.size() + @layers.size > line.capacity() { return false }
+    var top: Int = line.surface()
+    for layer in @layers {
+      top += layer.thickness
+      if layer.thickness > 0 { _ = line.pile(top, layer.material) }
+    }
+
+    changed.add(air, @depth)
+    true
+  }
+
   fn edit_column(
     self,
     x: Coordinate,
     y: Coordinate,
     edit columns: Columns,
     index: Int,
-    edit _scratch: List<Run>,
+    edit _scratch: Scratch,
     edit changed: Volumes,
   ) {
     if @over.z_range(x, y).is_empty() { return }
@@ -88,54 +152,78 @@ pub Piling<B> is Edit {
 }
 
 // Lets the spans of another terrain fall. They've been checked to fit.
-pub data Landing { load: Placed, filling: Rule, height: Height }
+pub data Landing { load: Placed, pen: Filler, height: Height }
 
-// Works out where the load lands on a column, or returns false if it doesn't fit there.
+// Works out where the load lands on a column, as `scratch.stroke`. Returns false if it doesn't fit.
 pub fn Landing.land(
   self,
   x: Coordinate,
   y: Coordinate,
   column: [Run],
-  edit landed: List<Run>,
+  edit scratch: Scratch,
 ) -> Bool {
   proved require runs.is_packed(column)
-  claim runs.is_packed(landed)
+  claim runs.is_packed(scratch.stroke)
 
-  gravity.land(column, @load.column(x, y), @load.at.z, @height, edit landed)
+  @load.unpack(x, y, edit scratch.column)
+  gravity.land(column, scratch.column, @load.at.z, @height, edit scratch.stroke)
 }
 
 pub Landing is Edit {
   fn y_range(self) -> Range { @load.ys() }
   fn x_range(self, _y: Coordinate) -> Range { @load.xs() }
 
+  fn edit_line<n>(
+    self,
+    x: Coordinate,
+    y: Coordinate,
+    edit _line: Line<n>,
+    edit _changed: Volumes,
+  ) -> Bool {
+    @load.grid.ask(x - @load.at.x, y - @load.at.y, Surface {}) == 0
+  }
+
   fn edit_column(
     self,
     x: Coordinate,
     y: Coordinate,
     edit columns: Columns,
     index: Int,
-    edit landed: List<Run>,
+    edit scratch: Scratch,
     edit changed: Volumes,
   ) {
-    _ = @land(x, y, columns.column(index), edit landed)
-    if not landed.is_empty() { columns.apply(index, landed, @filling, edit changed) }
+    _ = @land(x, y, columns.column(index), edit scratch)
+    if not scratch.stroke.is_empty() {
+      columns.apply(index, scratch.stroke, @pen.rule(), edit changed)
+    }
   }
 }
 
 // Settles each column that a brush has cells in. It counts the cells that fall, all as air.
-pub data Settling<B: Brush> { over: read B, is_loose: [Bool; 256] }
+pub data Settling<B: Brush> { over: read B, loose: MaterialSet, is_loose: [Bool; 256] }
 
 pub Settling<B> is Edit {
   fn y_range(self) -> Range { @over.y_range() }
   fn x_range(self, y: Coordinate) -> Range { @over.x_range(y) }
 
+  inline fn edit_line<n>(
+    self,
+    x: Coordinate,
+    y: Coordinate,
+    edit line: Line<n>,
+    edit changed: Volumes,
+  ) -> Bool {
+    if not @over.z_range(x, y).is_empty() { changed.add(air, line.settle(@loose)) }
+    true
+  }
+
   fn edit_column(
     self,
     x: Coordinate,
     y: Coordinate,
     edit columns: Columns,
     index: Int,
-    edit _scratch: List<Run>,
+    edit _scratch: Scratch,
     edit changed: Volumes,
   ) {
     if not @over.z_range(x, y).is_empty() { changed.add(air, columns.settle(index, @is_loose)) }

@@ -1,9 +1,10 @@
 // Deals a terrain's rows out to bands, which own their memory and so can be edited on several
 // cores.
 import parallel
-import ./band { Band, Edit }
+import ./band { Band, Edit, Query }
 import ./brushes { Coordinate, Range }
-import ./runs { Height }
+import ./lines { Line }
+import ./runs { Height, Run, is_packed }
 import ./volumes { Volumes }
 
 // Row y is in band y % 16, so that even a small shape is spread evenly over the cores.
@@ -17,20 +18,35 @@ const most_to_prefetch = 16_384
 
 pub type Grid { pub readonly width: Height, pub readonly length: Height, bands: List<Band> }
 
-pub fn Grid.new(width: Height, length: Height) -> Grid {
+pub fn Grid.new(width: Height, length: Height, height: Height) -> Grid {
   bands = List.filled_by(min(length, band_count), number => {
-    Band((length - number).ceil_div(band_count) * width)
+    Band((length - number).ceil_div(band_count) * width, height)
   })
 
   Grid { width, length, bands }
 }
 
-pub fn Grid.has(self, x: Int, y: Int) -> Bool { 0 <= x < @width and 0 <= y < @length }
+inline fn Grid.has(self, x: Int, y: Int) -> Bool { 0 <= x < @width and 0 <= y < @length }
 
-pub fn Grid.band(self, y: Int) -> read Band { @bands[y & (band_count - 1)] }
+inline fn Grid.band(self, y: Int) -> read Band { @bands[y % band_count] }
 
-// A column's place in its band.
-pub fn Grid.index_of(self, x: Int, y: Int) -> Int { row_start(y, @width) + x }
+// A column that's outside the grid is empty.
+pub inline fn Grid.ask<Q: Query>(self, x: Int, y: Int, query: Q) -> Q.Answer {
+  if not @has(x, y) { return query.of_line(Line<16>.new()) }
+  @band(y).ask(row_start(y, @width) + x, query)
+}
+
+// Copies a column's runs.
+pub fn Grid.unpack(self, x: Int, y: Int, edit column: List<Run>) {
+  claim is_packed(column)
+
+  if @has(x, y) { @band(y).unpack(row_start(y, @width) + x, edit column) } else { column.clear() }
+}
+
+// A copy of the line of a column that's inside the grid.
+pub inline fn Grid.long_line(self, x: Height, y: Height) -> Line<64> {
+  @band(y).long_line(row_start(y, @width) + x)
+}
 
 fn row_start(y: Int, width: Height) -> Int { y / band_count * width }
 

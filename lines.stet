@@ -30,16 +30,18 @@ pub inline fn Line.is_spilled(self) -> Bool { @bytes[n - 1] == spill_mark }
 
 pub fn Line.spill_index(self) -> u32 { @bytes.load_le32(0) }
 
-pub fn Line.spill_to(edit self, index: u32) {
-  @bytes.store_le32(0, index)
-  @bytes[n - 1] = spill_mark
+pub inline fn Line.spilled(index: u32) -> Line<n> {
+  var line = Line<n>.new()
+  line.bytes.store_le32(0, index)
+  line.bytes[n - 1] = spill_mark
+  line
 }
 
 // The rest is only for a line that isn't spilled.
 
-inline fn Line.size(self) -> Int { @bytes[n - 1] }
-inline fn Line.top(self, index: Int) -> Level { @bytes.load_le16(2 * index) }
-inline fn Line.material(self, index: Int) -> u8 { @bytes[2 * @capacity() + index] }
+pub inline fn Line.size(self) -> Int { @bytes[n - 1] }
+pub inline fn Line.top(self, index: Int) -> Level { @bytes.load_le16(2 * index) }
+pub inline fn Line.material(self, index: Int) -> u8 { @bytes[2 * @capacity() + index] }
 
 // This has no branch, since a wrong guess would hold up the cache misses of the queries that
 // follow.

@@ -59,8 +59,7 @@ test "a line answers as its runs do" (seed: u64) {
 }
 
 test "a spilled line keeps its index when it's widened" {
-  var line = Line<16>.new()
-  line.spill_to(0xfedc_ba98)
+  line = Line<16>.spilled(0xfedc_ba98)
   expect line.widened<64>().is_spilled() and line.widened<64>().spill_index() == 0xfedc_ba98
 }
 

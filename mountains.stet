@@ -3,11 +3,15 @@
 
 pub module
 
+import ./band { Scratch }
 import ./brushes { Block, Brush, Point, point }
 import ./edits { Brushing, Landing, Piling, Placed, Settling, Stamping }
 import ./gravity
 import ./grid { Grid }
-import ./overlay { Rule }
+import ./lines { MaterialSet }
+import ./overlay
+import ./pens { Cutter, Filler, Painter, Pen }
+import ./queries { Ceiling, Floor, MaterialAt, Spans, Surface }
 import ./runs { Run, air, are_tidy, cell, is_listed, is_packed, solids }
 import ./volumes
 
@@ -43,7 +47,7 @@ pub type Terrain {
 
 // Makes a terrain that's all air.
 pub fn Terrain.new(width: Extent, length: Extent, height: Extent) -> Terrain {
-  Terrain { width, length, height, grid: Grid(width, length) }
+  Terrain { width, length, height, grid: Grid(width, length, height) }
 }
 
 // A brush that covers every cell.
@@ -52,44 +56,44 @@ pub fn Terrain.bounds(self) -> Block {
 }
 
 // What a cell is made of, or none for air.
-pub fn Terrain.material_at(self, x: Int, y: Int, z: Int) -> Material? {
+pub simd fn Terrain.material_at(self, x: Int, y: Int, z: Int) -> Material? {
   tested claim (result else air) == @cell_at(x, y, z)
 
-  runs.material_at(@column(x, y), z)
+  @grid.ask(x, y, MaterialAt { z })
 }
 
 // The top of the highest solid cell below z, which is where something at z would come to stand.
-pub fn Terrain.floor(self, x: Int, y: Int, z: Int) -> Extent? {
+pub simd fn Terrain.floor(self, x: Int, y: Int, z: Int) -> Extent? {
   tested claim if result is some(level) { level <= z and @material_at(x, y, level - 1) is not none }
   tested claim every at in (result else 0)..min(z, @height) { @material_at(x, y, at) is none }
 
-  runs.floor(@column(x, y), z)
+  @grid.ask(x, y, Floor { z })
 }
 
 // The bottom of the lowest solid cell at or above z, or none under the open sky.
-pub fn Terrain.ceiling(self, x: Int, y: Int, z: Int) -> Extent? {
+pub simd fn Terrain.ceiling(self, x: Int, y: Int, z: Int) -> Extent? {
   tested claim if result is some(level) { level >= z and @material_at(x, y, level) is not none }
   tested claim every at in max(z, 0)..(result else @height) { @material_at(x, y, at) is none }
 
-  runs.ceiling(@column(x, y), z)
+  @grid.ask(x, y, Ceiling { z })
 }
 
 // The top of a column's highest span, or 0 if it's empty.
-pub fn Terrain.surface(self, x: Int, y: Int) -> Extent { runs.top_of(@column(x, y)) }
+pub fn Terrain.surface(self, x: Int, y: Int) -> Extent { @grid.ask(x, y, Surface {}) }
 
 // A column's spans, from the ground up.
 pub fn Terrain.spans(self, x: Int, y: Int) -> List<Span> {
   tested claim are_tidy(result)
   tested claim every z in -1..=@height { runs.material_in(result, z) == @cell_at(x, y, z) }
 
-  runs.spans_of(@column(x, y))
+  @grid.ask(x, y, Spans {})
 }
 
 // Fills the air inside a brush, and returns how many cells that was. Solid cells stay as they are.
 pub fn Terrain.fill(edit self, brush: any Brush, material: Material) -> ignorable Int {
   tested claim @has_only_gained(old self)
 
-  @apply_brush(brush, material, Rule.filling()).total
+  @apply_brush(brush, material, Filler()).total
 }
 
 // Removes the cells inside a brush, apart from protected materials, and returns what it removed.
@@ -98,7 +102,7 @@ pub fn Terrain.cut(edit self, brush: any Brush, protected: [Material] = []) -> i
   tested claim @has_lost_exactly(old self, result)
 
   any_material: Material = 1
-  @apply_brush(brush, any_material, Rule.cutting(protected))
+  @apply_brush(brush, any_material, Cutter(protected))
 }
 
 // Changes the solid cells inside a brush to a material, apart from protected ones. Returns what the
@@ -111,14 +115,14 @@ pub fn Terrain.paint(
 ) -> ignorable Volumes {
   tested claim @is_only_repainted(old self, protected)
 
-  @apply_brush(brush, material, Rule.painting(protected))
+  @apply_brush(brush, material, Painter(protected))
 }
 
 // Like fill, with the shape and materials of another terrain, whose cell (0, 0, 0) is put at `at`.
 pub fn Terrain.union(edit self, other: Terrain, at: Point = origin) -> ignorable Int {
   tested claim @has_only_gained(old self)
 
-  @apply_terrain(other, at, Rule.filling()).total
+  @apply_terrain(other, at, Filler()).total
 }
 
 // Like cut, wherever another terrain is solid.
@@ -131,7 +135,7 @@ pub fn Terrain.subtract(
   tested claim @has_only_lost(old self, protected)
   tested claim @has_lost_exactly(old self, result)
 
-  @apply_terrain(other, at, Rule.cutting(protected))
+  @apply_terrain(other, at, Cutter(protected))
 }
 
 // Like paint, with the shape and materials of another terrain.
@@ -143,7 +147,7 @@ pub fn Terrain.paint_from(
 ) -> ignorable Volumes {
   tested claim @is_only_repainted(old self, protected)
 
-  @apply_terrain(other, at, Rule.painting(protected))
+  @apply_terrain(other, at, Painter(protected))
 }
 
 // Drops layers from the sky, first to last, on each column that the brush has cells in. Returns the
@@ -170,10 +174,10 @@ pub fn Terrain.drop_layers(edit self, over: any Brush, layers: [Layer]) -> ignor
 pub fn Terrain.drop_terrain(edit self, other: Terrain, at: Point) -> ignorable Int fails NoRoom {
   tested claim if fails { @has_same_cells(old self) }
 
-  job = Landing { load: Placed { grid: other.grid, at }, filling: Rule.filling(), height: @height }
+  job = Landing { load: Placed { grid: other.grid, at }, pen: Filler(), height: @height }
   @grid.check(job, (x, y) => {
-    var landed = List<Run>()
-    if not job.land(x, y, @column(x, y), edit landed) { fail NoRoom { x, y } }
+    var scratch = Scratch {}
+    if not job.land(x, y, @column(x, y), edit scratch) { fail NoRoom { x, y } }
   })
 
   // Each landing is worked out again, which saves keeping a copy of them all.
@@ -186,7 +190,7 @@ pub fn Terrain.drop_terrain(edit self, other: Terrain, at: Point) -> ignorable I
 pub fn Terrain.settle(edit self, over: any Brush, loose: [Material]) -> ignorable Int {
   tested claim @is_only_settled(old self, loose)
 
-  @grid.sweep(Settling { over, is_loose: runs.table_of(loose) }).total
+  @grid.sweep(Settling { over, loose: MaterialSet.of(loose), is_loose: runs.table_of(loose) }).total
 }
 
 // The bytes that the columns take, including those that are waiting to be reused.
@@ -200,18 +204,20 @@ pub fn Terrain.compact(edit self) {
   @grid.compact()
 }
 
-fn Terrain.column(self, x: Int, y: Int) -> [Run] {
+fn Terrain.column(self, x: Int, y: Int) -> List<Run> {
   claim is_packed(result)
 
-  if @grid.has(x, y) { @grid.band(y).column(@grid.index_of(x, y)) } else { [] }
+  var column = List<Run>()
+  @grid.unpack(x, y, edit column)
+  column
 }
 
-fn Terrain.apply_brush(edit self, brush: any Brush, material: Material, rule: Rule) -> Volumes {
-  @grid.sweep(Brushing { brush, material, rule, height: @height })
+fn Terrain.apply_brush(edit self, brush: any Brush, material: Material, pen: any Pen) -> Volumes {
+  @grid.sweep(Brushing { brush, pen, material, height: @height })
 }
 
-fn Terrain.apply_terrain(edit self, other: Terrain, at: Point, rule: Rule) -> Volumes {
-  @grid.sweep(Stamping { stamp: Placed { grid: other.grid, at }, rule, height: @height })
+fn Terrain.apply_terrain(edit self, other: Terrain, at: Point, pen: any Pen) -> Volumes {
+  @grid.sweep(Stamping { stamp: Placed { grid: other.grid, at }, pen, height: @height })
 }
 
 // Claims are written in terms of these definitions, which only tests run.

@@ -59,6 +59,21 @@ pub fn Pool.new(column_count: Size) -> Pool {
   }
 }
 
+pub fn Pool.count(self) -> Size {
+  claim result == @column_count()
+
+  @blocks.size
+}
+
+// Adds an empty column after the others.
+pub fn Pool.add_column(edit self) {
+  proved require @is_sound()
+  claim @is_sound() and @column_count() == (old self).column_count() + 1
+  claim every index: Int { @runs(index) == (old self).runs(index) }
+
+  @blocks.push(Block(0, 0, 0))
+}
+
 pub fn Pool.column(self, index: Int) -> [Run] {
   claim 0 <= index < @column_count() and result == @runs(index)
 

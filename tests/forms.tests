@@ -1,0 +1,121 @@
+// A terrain that's too tall for lines keeps all of its columns in the pool, and edits them only by
+// the plain merge. These tests make the same edits to one of those and to one that has lines.
+import mountains { Layer, Material, NoRoom, Terrain, Volumes }
+import random { Rng }
+import mountains/brushes { Ball, Block, Point, Tunnel, point }
+
+const tallest_lined = 65_535
+const materials: List<Material> = [1, 2, 3, 255]
+
+// The rows are long enough that one column can be spilled without widening the lines.
+const width = 34
+
+fn any_material(edit rng: Rng) -> Material { materials[rng.below(materials.size)] }
+
+// Half of the edits are near one corner, whose columns get the most spans.
+fn any_point(edit rng: Rng, base: Int) -> Point {
+  point(rng.below(if rng.below(2) == 0 { 2 } else { width }), rng.below(2), base + rng.below(90))
+}
+
+fn any_block(edit rng: Rng, base: Int) -> Block {
+  low = any_point(edit rng, base)
+  reach = if rng.below(8) == 0 { width } else { 1 }
+  Block { low, high: point(low.x + reach, low.y + 1, low.z + 1 + rng.below(3)) }
+}
+
+fn any_stamp(edit rng: Rng) -> Terrain {
+  var stamp = Terrain(2, 2, if rng.below(4) == 0 { tallest_lined + 1 } else { 90 })
+  for _ in 0..rng.below(1 << rng.below(8)) {
+    stamp.fill(any_block(edit rng, 0), any_material(edit rng))
+  }
+
+  if rng.below(2) == 0 { stamp.compact() }
+  stamp
+}
+
+fn counts(volumes: Volumes) -> List<Int> { materials.map(m => volumes.of(m)) + [volumes.total] }
+
+// Makes a random edit that starts at `base` or above, and returns what it reported.
+fn change(edit terrain: Terrain, seed: Int, base: Int) -> List<Int> {
+  var rng = random.new(u64(seed))
+  (block, at) = (any_block(edit rng, base), any_point(edit rng, base))
+  material = any_material(edit rng)
+  chosen = materials.filter(_ => rng.below(3) == 0)
+  match rng.below(24) {
+    0 => counts(terrain.cut(Ball { center: at, radius: rng.below(6) }, chosen))
+    1 => counts(terrain.cut(Tunnel { start: at, end: block.low, radius: 1 }, chosen))
+    2 => counts(terrain.paint(Tunnel { start: at, end: block.low, radius: 2 }, material, chosen))
+    3 | 4 => [terrain.union(any_stamp(edit rng), at)]
+    5 => counts(terrain.subtract(any_stamp(edit rng), at, chosen))
+    6 => counts(terrain.paint_from(any_stamp(edit rng), at, chosen))
+    7 => [terrain.settle(block, chosen)]
+    8 => [
+      terrain.drop_layers(block, chosen.map(m => Layer { material: m, thickness: rng.below(3) })),
+    ]
+    9 => [terrain.drop_terrain(any_stamp(edit rng), at) catch NoRoom(e) { -1 - e.x - 99 * e.y }]
+    10 | 11 => {
+      terrain.compact()
+      []
+    }
+    else => [terrain.fill(block, material)]
+  }
+}
+
+test "lines give the answers that the pool does" (seed: u32) {
+  var rng = random.new(u64(seed))
+  var lined = Terrain(width, 2, tallest_lined), pooled = Terrain(width, 2, tallest_lined + 1)
+
+  // The edits may be high up, but not so high that the two terrains would clip them differently.
+  base = rng.below(2) * 60_000
+  for _ in 0..rng.below(120) {
+    step = rng.below(1 << 32)
+    expect change(edit lined, step, base) == change(edit pooled, step, base)
+  }
+
+  for i in 0..2 * width {
+    (x, y, z) = (i / 2, i % 2, base + rng.below(120))
+    expect lined.spans(x, y) == pooled.spans(x, y) and lined.surface(x, y) == pooled.surface(x, y)
+    expect lined.material_at(x, y, z) == pooled.material_at(x, y, z)
+    expect lined.floor(x, y, z) == pooled.floor(x, y, z)
+    expect lined.ceiling(x, y, z) == pooled.ceiling(x, y, z)
+  }
+}
+
+fn stripe(edit terrain: Terrain, columns: Int, from: Int, to: Int) {
+  for z in from..to {
+    terrain.fill(Block { low: point(0, 0, z), high: point(columns, 1, z + 1) }, materials[z % 2])
+  }
+}
+
+test "lines grow when many columns need it, and shrink when they're compacted" {
+  var terrain = Terrain(64, 1, 100)
+  stripe(edit terrain, 64, 0, 5)
+  expect terrain.byte_size() == 64 * 16
+
+  stripe(edit terrain, 1, 5, 10)
+  expect terrain.byte_size() < 64 * 32
+
+  stripe(edit terrain, 64, 5, 10)
+  expect terrain.byte_size() == 64 * 64
+
+  terrain.compact()
+  expect terrain.byte_size() == 64 * 32
+
+  stripe(edit terrain, 64, 10, 21)
+  expect terrain.byte_size() == 64 * 64 and terrain.spans(63, 0).size == 21
+
+  terrain.cut(terrain.bounds())
+  terrain.compact()
+  expect terrain.byte_size() == 64 * 16
+}
+
+test "a column that's spilled again and again reuses its place in the pool" {
+  var terrain = Terrain(64, 1, 100)
+  sizes = List.filled_by(3, _ => {
+    stripe(edit terrain, 1, 0, 30)
+    terrain.cut(terrain.bounds())
+    terrain.byte_size()
+  })
+
+  expect sizes[2] == sizes[0]
+}
