@@ -20,7 +20,8 @@ pub trait Edit {
     self,
     x: Coordinate,
     y: Coordinate,
-    edit line: Line<n>,
+    edit row: [Line<n>],
+    at: Size,
     edit changed: Volumes,
   ) -> Bool uses nothing
 
@@ -39,7 +40,7 @@ pub trait Edit {
 // Lists that are kept so that small edits needn't allocate.
 pub data Scratch { column: List<Run> = [], stroke: List<Run> = [] }
 
-// Lines have room for 21, 10 or 5 runs. A terrain that's too tall for them has only the pool.
+// Lines have room for 20, 9 or 4 runs. A terrain that's too tall for them has only the pool.
 type Lines = long(List<Line<64>>) | medium(List<Line<32>>) | short(List<Line<16>>) | unlined
 
 // The lines are widened when more than one column in this many is spilled.
@@ -148,11 +149,10 @@ simd fn edit_lines<n>(
   edit changed: Volumes,
 ) {
   for at in 0..row.size {
-    edit line = row[at]
     x = first_x + at
-    if line.is_spilled() or not job.edit_line(x, y, edit line, edit changed) {
+    if row[at].is_spilled() or not job.edit_line(x, y, edit row, at, edit changed) {
       hint.cold_path()
-      spill.edit_in_pool(job, x, y, edit line, edit changed)
+      spill.edit_in_pool(job, x, y, edit row[at], edit changed)
     }
   }
 }

@@ -26,11 +26,12 @@ pub Brushing<B, P> is Edit {
     self,
     x: Coordinate,
     y: Coordinate,
-    edit line: Line<n>,
+    edit row: [Line<n>],
+    at: Size,
     edit changed: Volumes,
   ) -> Bool {
     inside = clipped(@brush.z_range(x, y), @height)
-    inside.is_empty() or @pen.draw(edit line, inside.from, inside.to, @material, edit changed)
+    inside.is_empty() or @pen.draw(edit row, at, inside.from, inside.to, @material, edit changed)
   }
 
   fn edit_column(
@@ -73,7 +74,8 @@ pub Stamping<P> is Edit {
     self,
     x: Coordinate,
     y: Coordinate,
-    edit line: Line<n>,
+    edit row: [Line<n>],
+    at: Size,
     edit changed: Volumes,
   ) -> Bool {
     source = @stamp.grid.long_line(x - @stamp.at.x, y - @stamp.at.y)
@@ -82,7 +84,7 @@ pub Stamping<P> is Edit {
     for index in 0..source.size() {
       to = (@stamp.at.z + source.top(index)).clamp(0, @height)
       if Material.of(source.material(index)) is some(ink) and from < to {
-        if not @pen.draw(edit line, from, to, ink, edit changed) { return false }
+        if not @pen.draw(edit row, at, from, to, ink, edit changed) { return false }
       }
 
       from = to
@@ -119,10 +121,13 @@ pub Piling<B> is Edit {
     self,
     x: Coordinate,
     y: Coordinate,
-    edit line: Line<n>,
+    edit row: [Line<n>],
+    at: Size,
     edit changed: Volumes,
   ) -> Bool {
     if @over.z_range(x, y).is_empty() { return true }
+
+    edit line = row[at]
 
     // Unlike the other edits, this one can't be left half done.
     if line.size() + @layers.size > line.capacity() { return false }
@@ -177,7 +182,8 @@ pub Landing is Edit {
     self,
     x: Coordinate,
     y: Coordinate,
-    edit _line: Line<n>,
+    edit _row: [Line<n>],
+    _at: Size,
     edit _changed: Volumes,
   ) -> Bool {
     @load.grid.ask(x - @load.at.x, y - @load.at.y, Surface {}) == 0
@@ -210,11 +216,11 @@ pub Settling<B> is Edit {
     self,
     x: Coordinate,
     y: Coordinate,
-    edit line: Line<n>,
+    edit row: [Line<n>],
+    at: Size,
     edit changed: Volumes,
   ) -> Bool {
-    if not @over.z_range(x, y).is_empty() { changed.add(air, line.settle(@loose)) }
-    true
+    @over.z_range(x, y).is_empty() or row[at].settle(@loose, edit changed)
   }
 
   fn edit_column(

@@ -27,14 +27,15 @@ inline fn Line.runs_where(self, test: fn(u8) -> Bool) -> u32 {
     found |= if test(@bytes[n / 2 + k]) { u32(1) << k } else { 0 }
   }
 
-  (found >> (2 * @capacity() - n / 2)) & first_bits(@size())
+  (found >> (2 * @places() - n / 2)) & first_bits(@places())
 }
 
+// This includes the sky.
 inline fn Line.gaps(self) -> u32 { @runs_where(material => material == air) }
 
 // The runs that have cells in from..to, which mustn't be empty.
 inline fn Line.runs_in(self, from: Level, to: Level) -> u32 {
-  first_bits(min(@index_at(to - 1) + 1, @size())) & ~first_bits(@index_at(from))
+  (u32(2) << @index_at(to - 1)) - (u32(1) << @index_at(from))
 }
 
 // Fills the air in from..to, which mustn't be empty.
@@ -46,7 +47,7 @@ pub inline fn Line.fill(
   edit filled: Volumes,
 ) -> Bool {
   surface = @surface()
-  gaps = @gaps()
+  gaps = @gaps() & first_bits(@size())
   if gaps != 0 and not @change(gaps & @runs_in(from, to), from, to, material, edit filled) {
     return false
   }
@@ -87,7 +88,7 @@ pub inline fn Line.paint(
   @change(chosen & @runs_in(from, to), from, to, material, edit covered)
 }
 
-// Removes the cells in from..to, which mustn't be empty.
+// Removes the cells in from..to, which mustn't be empty. It may count the air there too.
 pub inline fn Line.cut(
   edit self,
   from: Level,
@@ -95,24 +96,34 @@ pub inline fn Line.cut(
   protected: MaterialSet,
   edit removed: Volumes,
 ) -> Bool {
-  reached = @runs_in(from, to)
-  solid = reached & ~@gaps()
-  if solid == 0 { return true }
-  spared = reached & @runs_where(material => protected.has(material))
-  if spared != 0 or @size() + 2 > @capacity() {
-    return @change(solid & ~spared, from, to, air, edit removed)
+  (under, over) = (@index_at(max(from - 1, 0)), @index_at(to))
+  near = (u32(2) << over) - (u32(1) << under)
+  spared = @runs_where(material => protected.has(material))
+  if (near & spared) != 0 or under + usual_reach > @places() or @size() + 2 > @capacity() {
+    hint.cold_path()
+    return @change(@runs_in(from, to) & ~(spared | @gaps()), from, to, air, edit removed)
   }
 
-  // Usually all that's reached can go at once.
-  var left = solid
-  while left != 0 {
-    index = left.trailing_zeros()
-    removed.add(@material(index), min(@top(index), to) - max(@bottom(index), from))
-    left &= left - 1
+  // Counting a fixed number of runs, of which some lose nothing, saves a branch that's hard to
+  // predict.
+  var bottom = from
+  for step in 0..usual_reach {
+    top = min(@top(under + step), to)
+    removed.add(@material(under + step), top - bottom)
+    bottom = top
   }
 
-  @put(from, to, air)
+  for index in under + usual_reach..over + 1 {
+    top = min(@top(index), to)
+    removed.add(@material(index), top - bottom)
+    bottom = top
+  }
+
+  @put(under, over, from, to, air)
 }
+
+// The most runs that a cut usually reaches, with the sky.
+const usual_reach = 4
 
 // Gives a material to the cells that the chosen runs have in from..to. It goes from the top down,
 // so that the runs which are still to do keep their places.
@@ -128,7 +139,9 @@ inline fn Line.change(
   while left != 0 {
     index = left.bit_width() - 1
     (bottom, top, was) = (max(@bottom(index), from), min(@top(index), to), @material(index))
-    if not @put(bottom, top, material) { return false }
+    under = index - Int((index > 0) & (bottom == @bottom(index)))
+    over = index + Int(top == @top(index))
+    if not @put(under, over, bottom, top, material) { return false }
     changed.add(was, top - bottom)
     left ^= u32(1) << index
   }
@@ -136,80 +149,82 @@ inline fn Line.change(
   true
 }
 
-// Makes from..to all of one material, or changes nothing if there's no room. The range has to start
-// under the surface, and only air may reach above it.
-inline fn Line.put(edit self, from: Level, to: Level, material: u8) -> Bool {
-  size = @size()
-  under = @index_at(max(from - 1, 0))
-  over = @index_at(to)
-  is_solid_over = over < size
-  joins_under = (from == 0) | (@material(under) == material)
-  joins_over = @material(over) * u8(is_solid_over) == material
+// Makes from..to all of one material, or changes nothing if there's no room. `under` and `over` are
+// the runs that hold the cells just outside that range. Only air may be put in the sky.
+inline fn Line.put(edit self, under: Int, over: Int, from: Level, to: Level, material: u8) -> Bool {
+  keeps_under = (from > 0) & (@material(under) != material)
+  joins_over = @material(over) == material
 
-  // The new run goes at `index`, and is followed by the old ones from `rest` on. Air that joins the
-  // sky isn't counted in the size.
-  index = under + Int(not joins_under)
-  rest = over + Int(joins_over)
-  growth = index + 1 - rest
-  if max(size + growth, index + 1) > @capacity() { return false }
+  // The new run goes at `index`, and is followed by the old ones that are over it.
+  index = under + Int(keeps_under)
+  growth = index + 1 - (over + Int(joins_over))
+  size = @size() + growth
+  if size > @capacity() { return false }
 
   top = max(to, @top(over) * Int(joins_over))
-  @move_runs(index + 1, growth)
+  @move_runs(index, growth)
   @set_top(under, from)
   @set_run(index, top, material)
-  @set_size(size + growth)
+  @set_size(size)
   true
 }
 
 // Has each place from `first` on take the run that's `distance` places before it, in one shuffle.
+// The last place has to hold the sky, which fills those that are left empty.
 inline fn Line.move_runs(edit self, first: Int, distance: Int) {
   (start, step) = (u8(first), u8.wrap(distance))
-  materials_at = 2 * @capacity()
+  materials_at = 2 * @places()
   var moved = [u8(0); n]
   for at in 0..n {
-    place = if at < materials_at { u8(at / 2) } else { u8.wrap(at - materials_at) }
-    bytes = if at < materials_at { step +% step } else { step }
-    source = u8(at) -% if place >= start { bytes } else { 0 }
+    is_top = at < materials_at
+    place = u8.wrap(if is_top { at / 2 } else { at - materials_at })
+    last = u8(if is_top { materials_at - 1 } else { 3 * @places() - 1 })
+    offset = step +% (step & if is_top { 255 } else { 0 })
+    source = min(u8(at) -% if place >= start { offset } else { 0 }, last)
     moved[at] = @bytes[source & u8(n - 1)]
   }
 
-  @bytes = moved
+  // Assigning the whole array would have the compiler make every edit to a copy on the stack.
+  for at in 0..n { @bytes[at] = moved[at] }
 }
 
-// Lets the loose runs come to rest, and returns the number of cells that fell. It always has room.
-pub inline fn Line.settle(edit self, loose: MaterialSet) -> Int {
-  gaps = @gaps()
-  if gaps == 0 { return 0 }
-  loose_runs = @runs_where(material => loose.has(material))
-  hanging = loose_runs & (gaps << 1)
-  if hanging == 0 { return 0 }
-
-  // The runs are written back from the first gap that's filled, and never overtake those being
-  // read.
-  first = hanging.trailing_zeros()
-  var size = first - 1, level = @bottom(size), bottom = @top(size), fallen = 0
-  var beneath = @material(max(size - 1, 0))
-  for index in first..@size() {
-    (top, material) = (@top(index), @material(index))
-    if ((loose_runs >> index) & 1) != 0 {
-      if level < bottom { fallen += top - bottom }
-      level += top - bottom
-      size += Int(material != beneath)
-      @set_run(size - 1, level, material)
-      beneath = material
-    } else if material != air {
-      if level < bottom {
-        @set_run(size, bottom, air)
-        size += 1
-      }
-
-      @set_run(size, top, material)
-      (size, level, beneath) = (size + 1, top, material)
-    }
-
-    bottom = top
+// Lowers the tops of the runs from..to.
+inline fn Line.lower_runs(edit self, from: Int, to: Int, distance: Level) {
+  (first, end, fall) = (u16(from), u16(to), u16(distance))
+  var tops = [u16(0); 32]
+  for k in 0..n / 2 {
+    tops[k] = @bytes.load_le16(2 * k) -% if (u16(k) >= first) & (u16(k) < end) { fall } else { 0 }
   }
 
-  @set_size(size)
-  fallen
+  for k in 0..n / 2 { @bytes.store_le16(2 * k, tops[k]) }
+}
+
+// Lets the loose runs come to rest, from the ground up. It counts the cells that fall, all as air.
+pub inline fn Line.settle(edit self, loose: MaterialSet, edit fallen: Volumes) -> Bool {
+  var loose_runs = @runs_where(material => loose.has(material))
+  var hanging = loose_runs & (@gaps() << 1)
+  while hanging != 0 {
+    // The loose runs first..end fall together, through the gap that's under them.
+    first = hanging.trailing_zeros()
+    end = ((loose_runs + (u32(1) << first)) & ~loose_runs).trailing_zeros()
+    (floor, bottom, top) = (@bottom(first - 1), @top(first - 1), @top(end - 1))
+    var size = @size()
+    if @material(end) != air {
+      // They leave a new gap, under the fixed run that's above them.
+      if size == @capacity() { return false }
+      @move_runs(end, 1)
+      @set_run(end, top, air)
+      (size, loose_runs, hanging) = (size + 1, loose_runs << 1, hanging << 1)
+    }
+
+    // The gap goes, and so does the run under it, if what lands there is of the same material.
+    gone = 1 + Int(@material(max(first - 2, 0)) == @material(first))
+    @lower_runs(first, end, bottom - floor)
+    @move_runs(first - gone, -gone)
+    @set_size(size - gone)
+    fallen.add(air, top - bottom)
+    (loose_runs, hanging) = (loose_runs >> gone, (hanging & (hanging - 1)) >> gone)
+  }
+
+  true
 }

@@ -23,21 +23,20 @@ fn any_level(edit rng: Rng, column: [Run]) -> Level {
   (boundary + rng.below(5) - 2).clamp(0, line_height)
 }
 
-// Its unused places hold noise.
-fn line_of<n>(edit rng: Rng, column: [Run]) -> Line<n> {
+fn line_of<n>(column: [Run]) -> Line<n> {
   var line = Line<n>.new()
-  for edit byte in line.bytes { byte = any_material(edit rng) }
   line.pack(column)
   line
 }
 
 fn Line.unpacked(self) -> List<Run> {
+  for index in @size()..@places() { expect @top(index) == sky and @material(index) == air }
   List.filled_by(@size(), index => Run(@top(index), @material(index)))
 }
 
 fn expect_same_answers<n>(edit rng: Rng) {
   column = any_column(edit rng, Line<n>.new().capacity())
-  line = line_of<n>(edit rng, column)
+  line = line_of<n>(column)
   var unpacked = List<Run>()
   line.unpack(edit unpacked)
   expect unpacked == column and line.widened<64>().unpacked() == column
@@ -84,7 +83,7 @@ fn expect_same_edit<n>(edit rng: Rng, kind: Kind) {
   material: Material = max(any_material(edit rng), 1)
   protected = some_materials(edit rng)
 
-  var line = line_of<n>(edit rng, column), changed = Volumes(), expected_changes = Volumes()
+  var line = line_of<n>(column), changed = Volumes(), expected_changes = Volumes()
   set = MaterialSet.of(protected)
   (is_done, rule) = match kind {
     :fill => (line.fill(from, to, material, edit changed), Rule.filling())
@@ -101,6 +100,7 @@ fn expect_same_edit<n>(edit rng: Rng, kind: Kind) {
     expect overlaid(line.unpacked(), stroke, rule, edit changed) == expected
   }
 
+  if kind == :cut { changed.forget_air() }
   expect changed == expected_changes
 }
 
@@ -119,9 +119,16 @@ test "an edit to a line does what a merge does, or leaves the rest for one" (
 fn expect_same_settling<n>(edit rng: Rng) {
   column = any_column(edit rng, Line<n>.new().capacity())
   loose = some_materials(edit rng) + some_materials(edit rng)
-  var line = line_of<n>(edit rng, column), settled = List<Run>()
+  var line = line_of<n>(column), settled = List<Run>()
   fallen = gravity.settle(column, runs.table_of(loose), edit settled)
-  expect line.settle(MaterialSet.of(loose)) == fallen and line.unpacked() == settled
+  var counted = Volumes()
+  if line.settle(MaterialSet.of(loose), edit counted) {
+    expect counted.total == fallen and line.unpacked() == settled
+  } else {
+    var finished = List<Run>()
+    rest = gravity.settle(line.unpacked(), runs.table_of(loose), edit finished)
+    expect column.size == line.capacity() and counted.total + rest == fallen and finished == settled
+  }
 }
 
 test "a line settles as its runs do" (seed: u64) {

@@ -102,7 +102,9 @@ pub fn Terrain.cut(edit self, brush: any Brush, protected: [Material] = []) -> i
   tested claim @has_lost_exactly(old self, result)
 
   any_material: Material = 1
-  @apply_brush(brush, any_material, Cutter(protected))
+  var removed = @apply_brush(brush, any_material, Cutter(protected))
+  removed.forget_air()
+  removed
 }
 
 // Changes the solid cells inside a brush to a material, apart from protected ones. Returns what the
@@ -135,7 +137,9 @@ pub fn Terrain.subtract(
   tested claim @has_only_lost(old self, protected)
   tested claim @has_lost_exactly(old self, result)
 
-  @apply_terrain(other, at, Cutter(protected))
+  var removed = @apply_terrain(other, at, Cutter(protected))
+  removed.forget_air()
+  removed
 }
 
 // Like paint, with the shape and materials of another terrain.

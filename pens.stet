@@ -10,7 +10,8 @@ pub trait Pen {
   // Draws the cells from..to, of which there's at least one. Returns false if the line has no room.
   draw<n>(
     self,
-    edit line: Line<n>,
+    edit row: [Line<n>],
+    at: Size,
     from: Level,
     to: Level,
     ink: Material,
@@ -27,13 +28,14 @@ pub Filler is Pen {
 
   inline fn draw<n>(
     self,
-    edit line: Line<n>,
+    edit row: [Line<n>],
+    at: Size,
     from: Level,
     to: Level,
     ink: Material,
     edit changed: Volumes,
   ) -> Bool {
-    line.fill(from, to, ink, edit changed)
+    row[at].fill(from, to, ink, edit changed)
   }
 }
 
@@ -48,13 +50,14 @@ pub Cutter is Pen {
 
   inline fn draw<n>(
     self,
-    edit line: Line<n>,
+    edit row: [Line<n>],
+    at: Size,
     from: Level,
     to: Level,
     _ink: Material,
     edit changed: Volumes,
   ) -> Bool {
-    line.cut(from, to, @protected, edit changed)
+    row[at].cut(from, to, @protected, edit changed)
   }
 }
 
@@ -69,12 +72,13 @@ pub Painter is Pen {
 
   inline fn draw<n>(
     self,
-    edit line: Line<n>,
+    edit row: [Line<n>],
+    at: Size,
     from: Level,
     to: Level,
     ink: Material,
     edit changed: Volumes,
   ) -> Bool {
-    line.paint(from, to, ink, @protected, edit changed)
+    row[at].paint(from, to, ink, @protected, edit changed)
   }
 }

@@ -1,5 +1,5 @@
 // Counts cells by material.
-import ./runs { Material }
+import ./runs { Material, air }
 
 // How many cells there are in all, and of each material.
 pub type Volumes { cells: [Int; 256] = [0; 256], pub readonly total: Int = 0 }
@@ -23,6 +23,12 @@ internal fn Volumes.add(edit self, material: u8, count: Int) {
 
   @cells[material] += count
   @total += count
+}
+
+// A cut counts the air that it passes through, which is quicker than telling it apart.
+internal fn Volumes.forget_air(edit self) {
+  @total -= @cells[air]
+  @cells[air] = 0
 }
 
 internal fn Volumes.add_all(edit self, other: Volumes) {

@@ -4,7 +4,7 @@ import mountains { Layer, Material, NoRoom, Terrain, Volumes }
 import random { Rng }
 import mountains/brushes { Ball, Block, Point, Tunnel, point }
 
-const tallest_lined = 65_535
+const tallest_lined = 65_534
 const materials: List<Material> = [1, 2, 3, 255]
 
 // The rows are long enough that one column can be spilled without widening the lines.
@@ -89,20 +89,20 @@ fn stripe(edit terrain: Terrain, columns: Int, from: Int, to: Int) {
 
 test "lines grow when many columns need it, and shrink when they're compacted" {
   var terrain = Terrain(64, 1, 100)
-  stripe(edit terrain, 64, 0, 5)
+  stripe(edit terrain, 64, 0, 4)
   expect terrain.byte_size() == 64 * 16
 
-  stripe(edit terrain, 1, 5, 10)
+  stripe(edit terrain, 1, 4, 9)
   expect terrain.byte_size() < 64 * 32
 
-  stripe(edit terrain, 64, 5, 10)
+  stripe(edit terrain, 64, 4, 9)
   expect terrain.byte_size() == 64 * 64
 
   terrain.compact()
   expect terrain.byte_size() == 64 * 32
 
-  stripe(edit terrain, 64, 10, 21)
-  expect terrain.byte_size() == 64 * 64 and terrain.spans(63, 0).size == 21
+  stripe(edit terrain, 64, 9, 20)
+  expect terrain.byte_size() == 64 * 64 and terrain.spans(63, 0).size == 20
 
   terrain.cut(terrain.bounds())
   terrain.compact()
