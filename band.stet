@@ -6,7 +6,7 @@ import hint
 import ./brushes { Coordinate, Range }
 import ./columns { Columns }
 import ./lines { Line, line_height }
-import ./runs { Height, Material, Run, Span, is_packed }
+import ./runs { Height, Material, Run, Span, is_packed, max_height }
 import ./volumes { Volumes }
 
 // A change to some of a terrain's columns, each of which is changed without looking at the others.
@@ -108,52 +108,72 @@ pub inline fn Band.prefetch_row(self, start: Int, xs: Range) {
     :long(lines) => for x in xs.from..xs.to { lines.prefetch(start + x) }
     :medium(lines) => for x in xs.from..xs.to { lines.prefetch(start + x) }
     :short(lines) => for x in xs.from..xs.to { lines.prefetch(start + x) }
-    :unlined => for x in xs.from..xs.to { @spill.columns.prefetch(start + x) }
+    :unlined => {}
   }
 }
 
-// Edits the columns `xs` of row y, whose column 0 is at `start`.
+// A column whose edit has to be finished in the pool.
+pub data Leftover { x: Coordinate, y: Coordinate, index: Int }
+
+// Edits the columns `xs` of row y, whose column 0 is at `start`, as far as their lines allow.
 pub inline fn Band.edit_row(
   edit self,
   job: any Edit,
   y: Coordinate,
   start: Int,
   xs: Range,
+  edit leftovers: List<Leftover>,
   edit changed: Volumes,
 ) {
   if xs.is_empty() { return }
-  (from, to) = (start + xs.from, start + xs.to)
+  first = Leftover { x: xs.from, y, index: start + xs.from }
+  end = start + xs.to
   match edit @lines {
     :long(lines) =>
-      return edit_lines(job, xs.from, y, edit lines[from..to], edit @spill, edit changed)
-    :medium(lines) => edit_lines(job, xs.from, y, edit lines[from..to], edit @spill, edit changed)
-    :short(lines) => edit_lines(job, xs.from, y, edit lines[from..to], edit @spill, edit changed)
-    :unlined => {
-      for x in xs.from..xs.to {
-        job.edit_column(x, y, edit @spill.columns, start + x, edit @spill.scratch, edit changed)
-      }
-
-      return
-    }
+      edit_lines(job, first, edit lines[first.index..end], edit leftovers, edit changed)
+    :medium(lines) =>
+      edit_lines(job, first, edit lines[first.index..end], edit leftovers, edit changed)
+    :short(lines) =>
+      edit_lines(job, first, edit lines[first.index..end], edit leftovers, edit changed)
+    :unlined => for x in xs.from..xs.to { leftovers.push(Leftover { x, y, index: start + x }) }
   }
-
-  if @spill.count() * spill_ratio > @size { @widen() }
 }
 
 simd fn edit_lines<n>(
   job: any Edit,
-  first_x: Height,
-  y: Coordinate,
+  first: Leftover,
   edit row: [Line<n>],
-  edit spill: Spill,
+  edit leftovers: List<Leftover>,
   edit changed: Volumes,
 ) {
+  require first.x >= 0 and first.x + row.size <= max_height
+
   for at in 0..row.size {
-    x = first_x + at
-    if row[at].is_spilled() or not job.edit_line(x, y, edit row, at, edit changed) {
+    x = first.x + at
+    if row[at].is_spilled() or not job.edit_line(x, first.y, edit row, at, edit changed) {
       hint.cold_path()
-      spill.edit_in_pool(job, x, y, edit row[at], edit changed)
+      leftovers.push(Leftover { x, y: first.y, index: first.index + at })
     }
+  }
+}
+
+// Finding a column in the pool takes two cache misses, and these start the first and the second.
+
+pub fn Band.prefetch_block(self, index: Int) {
+  if @ask(index, PoolIndex {}) is some(at) { @spill.columns.prefetch_block(at) }
+}
+
+pub fn Band.prefetch_runs(self, index: Int) {
+  if @ask(index, PoolIndex {}) is some(at) { @spill.columns.prefetch_runs(at) }
+}
+
+pub fn Band.finish(edit self, job: any Edit, column: Leftover, edit changed: Volumes) {
+  (x, y, index) = (column.x, column.y, column.index)
+  match edit @lines {
+    :long(lines) => @spill.edit_in_pool(job, x, y, edit lines[index], edit changed)
+    :medium(lines) => @spill.edit_in_pool(job, x, y, edit lines[index], edit changed)
+    :short(lines) => @spill.edit_in_pool(job, x, y, edit lines[index], edit changed)
+    :unlined => job.edit_column(x, y, edit @spill.columns, index, edit @spill.scratch, edit changed)
   }
 }
 
@@ -165,7 +185,6 @@ fn Spill.edit_in_pool<n>(
   edit line: Line<n>,
   edit changed: Volumes,
 ) {
-  hint.no_inline()
   if not line.is_spilled() {
     line.unpack(edit @scratch.column)
     index = @vacant.pop() else u32(@columns.add_column())
@@ -190,8 +209,8 @@ fn Spill.count(self) -> Int { @columns.count() - @vacant.size }
 
 // A terrain that has outgrown its lines is likely to go on growing, so this skips the medium ones,
 // which would cost a second copy of every column. Only compact chooses those.
-fn Band.widen(edit self) {
-  hint.no_inline()
+pub fn Band.widen_if_crowded(edit self) {
+  if @spill.count() * spill_ratio <= @size { return }
   match @lines {
     :medium(lines) => @lines = :long(widened(lines, edit @spill))
     :short(lines) => @lines = :long(widened(lines, edit @spill))
@@ -270,4 +289,11 @@ data RunCount {}
 RunCount is Query {
   fn of_line<n>(self, line: Line<n>) -> Int { line.size() }
   fn of_columns(self, columns: Columns, index: Int) -> Int { columns.column(index).size }
+}
+
+data PoolIndex {}
+
+PoolIndex is Query {
+  fn of_line<n>(self, _line: Line<n>) -> Int? { none }
+  fn of_columns(self, _columns: Columns, index: Int) -> Int? { index }
 }

@@ -23,7 +23,8 @@ pub fn Columns.column(self, index: Int) -> [Run] {
   @pool.column(index)
 }
 
-pub fn Columns.prefetch(self, index: Int) { @pool.prefetch(index) }
+pub fn Columns.prefetch_block(self, index: Int) { @pool.prefetch_block(index) }
+pub fn Columns.prefetch_runs(self, index: Int) { @pool.prefetch_runs(index) }
 
 pub fn Columns.count(self) -> Size { @pool.count() }
 

@@ -1,7 +1,7 @@
 // Deals a terrain's rows out to bands, which own their memory and so can be edited on several
 // cores.
 import parallel
-import ./band { Band, Edit, Query }
+import ./band { Band, Edit, Leftover, Query }
 import ./brushes { Coordinate, Range }
 import ./lines { Line }
 import ./runs { Height, Run, is_packed }
@@ -15,6 +15,9 @@ const least_to_share = 512
 
 // An edit to more columns than this has rows that the processor fetches ahead by itself.
 const most_to_prefetch = 16_384
+
+// Columns that are in the pool are edited this many at a time, so that their cache misses overlap.
+const batch_size = 64
 
 pub type Grid { pub readonly width: Height, pub readonly length: Height, bands: List<Band> }
 
@@ -61,11 +64,19 @@ pub fn Grid.sweep(edit self, job: any Edit) -> Volumes {
       @band(y).prefetch_row(row_start(y, width), clipped(job.x_range(y), width))
     }
 
+    var leftovers = List<Leftover>()
     for y in ys.from..ys.to {
       xs = clipped(job.x_range(y), width)
-      @bands[y % band_count].edit_row(job, y, row_start(y, width), xs, edit changed)
+      @bands[y % band_count].edit_row(job, y, row_start(y, width), xs, edit leftovers, edit changed)
     }
 
+    for column in leftovers { @band(column.y).prefetch_block(column.index) }
+    for column in leftovers { @band(column.y).prefetch_runs(column.index) }
+    for column in leftovers {
+      @bands[column.y % band_count].finish(job, column, edit changed)
+    }
+
+    for column in leftovers { @bands[column.y % band_count].widen_if_crowded() }
     return changed
   }
 
@@ -80,9 +91,20 @@ pub fn Grid.sweep(edit self, job: any Edit) -> Volumes {
       }
     }
 
-    var part = Volumes()
+    var part = Volumes(), leftovers = List<Leftover>()
     for y in first..ys.to by band_count {
-      band.edit_row(job, y, row_start(y, width), clipped(job.x_range(y), width), edit part)
+      xs = clipped(job.x_range(y), width)
+      band.edit_row(job, y, row_start(y, width), xs, edit leftovers, edit part)
+      if leftovers.size >= batch_size or y + band_count >= ys.to {
+        for batch in leftovers.chunks(batch_size) {
+          for column in batch { band.prefetch_block(column.index) }
+          for column in batch { band.prefetch_runs(column.index) }
+          for column in batch { band.finish(job, column, edit part) }
+        }
+
+        leftovers.clear()
+        band.widen_if_crowded()
+      }
     }
 
     parts[number] = part

@@ -82,8 +82,13 @@ pub fn Pool.column(self, index: Int) -> [Run] {
   @slots[start..start + block.size()]
 }
 
-// Starts loading a column's runs.
-pub fn Pool.prefetch(self, index: Int) { @slots.prefetch(@blocks[index].start) }
+pub fn Pool.prefetch_block(self, index: Int) { @blocks.prefetch(index) }
+
+// Starts loading the first, the middle and the last of a column's runs.
+pub fn Pool.prefetch_runs(self, index: Int) {
+  block = @blocks[index]
+  for half in 0..3 { @slots.prefetch(block.start + block.size() * half / 2) }
+}
 
 // Replaces the runs from..to of a column with others.
 pub fn Pool.splice(edit self, index: Int, from: Size, to: Size, others: [Run]) {
