@@ -5,7 +5,9 @@
 import hint
 import ./brushes { Coordinate, Range }
 import ./columns { Columns }
-import ./lines { Line, line_height }
+import ./lines { Level, Line, Outcome, line_height }
+import ./outlines { Outline, Slabs }
+import ./queries { Surface }
 import ./runs { Height, Material, Run, Span, is_packed, max_height }
 import ./volumes { Volumes }
 
@@ -14,8 +16,10 @@ pub trait Edit {
   y_range(self) -> Range uses nothing
   x_range(self, y: Coordinate) -> Range uses nothing
 
-  // Changes the column at (x, y), and counts the cells that change. If it returns false, the column
-  // is moved to the pool, for edit_column to finish.
+  // Changes the column at (x, y), whose line is row[at]. Counts the cells that change, and adds the
+  // slabs where it may leave new gaps to `opened`. If there's no room, edit_column has to finish.
+  //
+  // The line isn't passed by itself, because the compiler would then edit a copy of it.
   edit_line<n>(
     self,
     x: Coordinate,
@@ -23,7 +27,8 @@ pub trait Edit {
     edit row: [Line<n>],
     at: Size,
     edit changed: Volumes,
-  ) -> Bool uses nothing
+    edit opened: Slabs,
+  ) -> Outcome uses nothing
 
   // Does the same to a column that's in the pool, at `index`.
   edit_column(
@@ -46,18 +51,32 @@ type Lines = long(List<Line<64>>) | medium(List<Line<32>>) | short(List<Line<16>
 // The lines are widened when more than one column in this many is spilled.
 const spill_ratio = 32
 
-pub type Band { lines: Lines, size: Size, spill: Spill }
+pub type Band {
+  lines: Lines,
+  size: Size,
+
+  // One for each long line. Shorter lines have none, since they're nearly as small.
+  outlines: List<Outline> = [],
+  no_slabs: Slabs,
+  spill: Spill,
+}
 
 type Spill { columns: Columns, vacant: List<u32> = [], scratch: Scratch = Scratch {} }
 
 pub fn Band.new(size: Size, height: Height) -> Band {
   if height > line_height {
-    return Band { lines: :unlined, size, spill: Spill { columns: Columns(size) } }
+    return Band {
+      lines: :unlined,
+      size,
+      no_slabs: Slabs(0),
+      spill: Spill { columns: Columns(size) },
+    }
   }
 
   Band {
     lines: :short(List.filled(size, Line<16>.new())),
     size,
+    no_slabs: Slabs(height),
     spill: Spill { columns: Columns(0) },
   }
 }
@@ -83,6 +102,25 @@ inline fn Band.ask_line<n, Q: Query>(self, line: Line<n>, query: Q) -> Q.Answer 
   query.of_line(line)
 }
 
+// A column's outline, if it has one that decides cell z.
+pub inline fn Band.outline_at(self, index: Int, z: Level) -> Outline? {
+  outline = try @outlines.get(index)
+  if outline.decides(z, @no_slabs) { outline } else { none }
+}
+
+// The highest surface of the columns from..to.
+pub simd fn Band.peak(self, from: Int, to: Int) -> Height {
+  if @lines is :long(_) {
+    var highest: u16 = 0
+    for outline in @outlines[from..to] { highest = max(highest, outline.surface) }
+    return highest
+  }
+
+  var peak: Height = 0
+  for index in from..to { peak = max(peak, @ask(index, Surface {})) }
+  peak
+}
+
 // Copies a column's runs.
 pub fn Band.unpack(self, index: Int, edit column: List<Run>) {
   claim is_packed(column)
@@ -105,7 +143,11 @@ pub inline fn Band.long_line(self, index: Int) -> Line<64> {
 
 pub inline fn Band.prefetch_row(self, start: Int, xs: Range) {
   match @lines {
-    :long(lines) => for x in xs.from..xs.to { lines.prefetch(start + x) }
+    :long(lines) => {
+      for x in xs.from..xs.to { lines.prefetch(start + x) }
+      @outlines.prefetch(start + xs.from)
+      @outlines.prefetch(start + xs.to - 1)
+    }
     :medium(lines) => for x in xs.from..xs.to { lines.prefetch(start + x) }
     :short(lines) => for x in xs.from..xs.to { lines.prefetch(start + x) }
     :unlined => {}
@@ -127,14 +169,35 @@ pub inline fn Band.edit_row(
 ) {
   if xs.is_empty() { return }
   first = Leftover { x: xs.from, y, index: start + xs.from }
-  end = start + xs.to
+  (from, to) = (first.index, start + xs.to)
   match edit @lines {
-    :long(lines) =>
-      edit_lines(job, first, edit lines[first.index..end], edit leftovers, edit changed)
-    :medium(lines) =>
-      edit_lines(job, first, edit lines[first.index..end], edit leftovers, edit changed)
-    :short(lines) =>
-      edit_lines(job, first, edit lines[first.index..end], edit leftovers, edit changed)
+    :long(lines) => edit_lines(
+      job,
+      first,
+      edit lines[from..to],
+      edit @outlines[from..to],
+      @no_slabs,
+      edit leftovers,
+      edit changed,
+    )
+    :medium(lines) => edit_lines(
+      job,
+      first,
+      edit lines[from..to],
+      edit @outlines,
+      @no_slabs,
+      edit leftovers,
+      edit changed,
+    )
+    :short(lines) => edit_lines(
+      job,
+      first,
+      edit lines[from..to],
+      edit @outlines,
+      @no_slabs,
+      edit leftovers,
+      edit changed,
+    )
     :unlined => for x in xs.from..xs.to { leftovers.push(Leftover { x, y, index: start + x }) }
   }
 }
@@ -143,16 +206,32 @@ simd fn edit_lines<n>(
   job: any Edit,
   first: Leftover,
   edit row: [Line<n>],
+  edit outlines: [Outline],
+  no_slabs: Slabs,
   edit leftovers: List<Leftover>,
   edit changed: Volumes,
 ) {
   require first.x >= 0 and first.x + row.size <= max_height
+  require n != 64 or outlines.size == row.size
 
   for at in 0..row.size {
     x = first.x + at
-    if row[at].is_spilled() or not job.edit_line(x, first.y, edit row, at, edit changed) {
-      hint.cold_path()
-      leftovers.push(Leftover { x, y: first.y, index: first.index + at })
+    var opened = no_slabs
+    outcome: Outcome = if row[at].is_spilled() {
+      :no_room
+    } else {
+      job.edit_line(x, first.y, edit row, at, edit changed, edit opened)
+    }
+
+    match outcome {
+      :untouched => {}
+      :edited => if n == 64 {
+        outlines[at] = outlines[at].edited(row[at].surface(), opened)
+      }
+      :no_room => {
+        hint.cold_path()
+        leftovers.push(Leftover { x, y: first.y, index: first.index + at })
+      }
     }
   }
 }
@@ -170,7 +249,10 @@ pub fn Band.prefetch_runs(self, index: Int) {
 pub fn Band.finish(edit self, job: any Edit, column: Leftover, edit changed: Volumes) {
   (x, y, index) = (column.x, column.y, column.index)
   match edit @lines {
-    :long(lines) => @spill.edit_in_pool(job, x, y, edit lines[index], edit changed)
+    :long(lines) => {
+      @spill.edit_in_pool(job, x, y, edit lines[index], edit changed)
+      @outlines[index] = @spill.outline_of(lines[index], @no_slabs)
+    }
     :medium(lines) => @spill.edit_in_pool(job, x, y, edit lines[index], edit changed)
     :short(lines) => @spill.edit_in_pool(job, x, y, edit lines[index], edit changed)
     :unlined => job.edit_column(x, y, edit @spill.columns, index, edit @spill.scratch, edit changed)
@@ -205,6 +287,19 @@ fn Spill.bring_back<n>(edit self, edit line: Line<n>) {
   @vacant.push(index)
 }
 
+inline fn Spill.outline_of(self, line: Line<64>, no_slabs: Slabs) -> Outline {
+  if not line.is_spilled() { return Outline.of_line(line, no_slabs) }
+  Outline.of_runs(@columns.column(line.spill_index()), no_slabs)
+}
+
+simd fn Band.draw_outlines(edit self) {
+  @outlines = if @lines is :long(lines) {
+    lines.map(line => @spill.outline_of(line, @no_slabs))
+  } else {
+    []
+  }
+}
+
 fn Spill.count(self) -> Int { @columns.count() - @vacant.size }
 
 // A terrain that has outgrown its lines is likely to go on growing, so this skips the medium ones,
@@ -214,8 +309,10 @@ pub fn Band.widen_if_crowded(edit self) {
   match @lines {
     :medium(lines) => @lines = :long(widened(lines, edit @spill))
     :short(lines) => @lines = :long(widened(lines, edit @spill))
-    :long(_) | :unlined => {}
+    :long(_) | :unlined => return
   }
+
+  @draw_outlines()
 }
 
 simd fn widened<n>(lines: [Line<n>], edit spill: Spill) -> List<Line<64>> {
@@ -237,7 +334,7 @@ pub fn Band.byte_size(self) -> Size {
     :unlined => 0
   }
 
-  @size * line_size + @spill.columns.byte_size() + @spill.vacant.size * 4
+  @size * line_size + @outlines.size * 4 + @spill.columns.byte_size() + @spill.vacant.size * 4
 }
 
 // Changes to the shortest lines that few columns would be spilled from, and gives back spare
@@ -266,6 +363,7 @@ pub fn Band.compact(edit self) {
   }
 
   @spill = spill
+  @draw_outlines()
 }
 
 fn Band.repacked<n>(self, edit columns: Columns) -> List<Line<n>> {

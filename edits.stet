@@ -4,7 +4,8 @@ import ./brushes { Brush, Coordinate, Point, Range }
 import ./columns { Columns }
 import ./gravity { Layer }
 import ./grid { Grid, clipped }
-import ./lines { Line, MaterialSet }
+import ./lines { Line, MaterialSet, Outcome }
+import ./outlines { Slabs }
 import ./pens { Filler, Pen }
 import ./queries { Surface }
 import ./runs { Height, Material, Run, air }
@@ -29,9 +30,12 @@ pub Brushing<B, P> is Edit {
     edit row: [Line<n>],
     at: Size,
     edit changed: Volumes,
-  ) -> Bool {
+    edit opened: Slabs,
+  ) -> Outcome {
     inside = clipped(@brush.z_range(x, y), @height)
-    inside.is_empty() or @pen.draw(edit row, at, inside.from, inside.to, @material, edit changed)
+    if inside.is_empty() { return :untouched }
+    fits = @pen.draw(edit row, at, inside.from, inside.to, @material, edit changed, edit opened)
+    if fits { :edited } else { :no_room }
   }
 
   fn edit_column(
@@ -77,20 +81,21 @@ pub Stamping<P> is Edit {
     edit row: [Line<n>],
     at: Size,
     edit changed: Volumes,
-  ) -> Bool {
+    edit opened: Slabs,
+  ) -> Outcome {
     source = @stamp.grid.long_line(x - @stamp.at.x, y - @stamp.at.y)
-    if source.is_spilled() { return false }
+    if source.is_spilled() { return :no_room }
     var from = @stamp.at.z.clamp(0, @height)
     for index in 0..source.size() {
       to = (@stamp.at.z + source.top(index)).clamp(0, @height)
       if Material.of(source.material(index)) is some(ink) and from < to {
-        if not @pen.draw(edit row, at, from, to, ink, edit changed) { return false }
+        if not @pen.draw(edit row, at, from, to, ink, edit changed, edit opened) { return :no_room }
       }
 
       from = to
     }
 
-    true
+    :edited
   }
 
   fn edit_column(
@@ -124,13 +129,14 @@ pub Piling<B> is Edit {
     edit row: [Line<n>],
     at: Size,
     edit changed: Volumes,
-  ) -> Bool {
-    if @over.z_range(x, y).is_empty() { return true }
+    edit _opened: Slabs,
+  ) -> Outcome {
+    if @over.z_range(x, y).is_empty() { return :untouched }
 
     edit line = row[at]
 
     // Unlike the other edits, this one can't be left half done.
-    if line.size() + @layers.size > line.capacity() { return false }
+    if line.size() + @layers.size > line.capacity() { return :no_room }
     var top: Int = line.surface()
     for layer in @layers {
       top += layer.thickness
@@ -138,7 +144,7 @@ pub Piling<B> is Edit {
     }
 
     changed.add(air, @depth)
-    true
+    :edited
   }
 
   fn edit_column(
@@ -185,8 +191,13 @@ pub Landing is Edit {
     edit _row: [Line<n>],
     _at: Size,
     edit _changed: Volumes,
-  ) -> Bool {
-    @load.grid.ask(x - @load.at.x, y - @load.at.y, Surface {}) == 0
+    edit _opened: Slabs,
+  ) -> Outcome {
+    if @load.grid.ask(x - @load.at.x, y - @load.at.y, Surface {}) == 0 {
+      :untouched
+    } else {
+      :no_room
+    }
   }
 
   fn edit_column(
@@ -219,8 +230,10 @@ pub Settling<B> is Edit {
     edit row: [Line<n>],
     at: Size,
     edit changed: Volumes,
-  ) -> Bool {
-    @over.z_range(x, y).is_empty() or row[at].settle(@loose, edit changed)
+    edit opened: Slabs,
+  ) -> Outcome {
+    if @over.z_range(x, y).is_empty() { return :untouched }
+    row[at].settle(@loose, edit changed, edit opened)
   }
 
   fn edit_column(

@@ -3,7 +3,8 @@
 import parallel
 import ./band { Band, Edit, Leftover, Query }
 import ./brushes { Coordinate, Range }
-import ./lines { Line }
+import ./lines { Line, line_height }
+import ./outlines { Outline }
 import ./runs { Height, Run, is_packed }
 import ./volumes { Volumes }
 
@@ -37,6 +38,17 @@ inline fn Grid.band(self, y: Int) -> read Band { @bands[y % band_count] }
 pub inline fn Grid.ask<Q: Query>(self, x: Int, y: Int, query: Q) -> Q.Answer {
   if not @has(x, y) { return query.of_line(Line<16>.new()) }
   @band(y).ask(row_start(y, @width) + x, query)
+}
+
+// A column's outline, if it has one that decides cell z.
+pub inline fn Grid.outline_at(self, x: Int, y: Int, z: Int) -> Outline? {
+  if not (@has(x, y) and 0 <= z <= line_height) { return none }
+  @band(y).outline_at(row_start(y, @width) + x, z)
+}
+
+// The highest surface in a part of a row.
+pub fn Grid.peak(self, y: Height, xs: Range) -> Height {
+  @band(y).peak(row_start(y, @width) + xs.from, row_start(y, @width) + xs.to)
 }
 
 // Copies a column's runs.
@@ -114,25 +126,16 @@ pub fn Grid.sweep(edit self, job: any Edit) -> Volumes {
   changed
 }
 
-// Visits each column that an edit covers. Fails as the first to fail does, in order of y and then
-// x.
-pub fn Grid.check<E>(self, job: any Edit, visit: pure fn(Coordinate, Coordinate) fails E) fails E {
+// Visits the part of each row that an edit covers. Fails as the first row to fail does.
+pub fn Grid.check<E>(self, job: any Edit, visit: pure fn(Coordinate, Range) fails E) fails E {
   ys = clipped(job.y_range(), @length)
   if rough_size(ys, @width, y => job.x_range(y)) < least_to_share {
-    for y in ys.from..ys.to { @check_row(job, y, visit) }
+    for y in ys.from..ys.to { visit(y, clipped(job.x_range(y), @width)) }
   } else {
-    parallel.each_index(ys.to - ys.from, row => @check_row(job, ys.from + row, visit))
+    parallel.each_index(ys.to - ys.from, row => {
+      visit(ys.from + row, clipped(job.x_range(ys.from + row), @width))
+    })
   }
-}
-
-fn Grid.check_row<E>(
-  self,
-  job: any Edit,
-  y: Coordinate,
-  visit: pure fn(Coordinate, Coordinate) fails E,
-) fails E {
-  xs = clipped(job.x_range(y), @width)
-  for x in xs.from..xs.to { visit(x, y) }
 }
 
 // About how many columns a shape covers, going by its middle row.

@@ -18,6 +18,8 @@ inline fn MaterialSet.has(self, material: u8) -> Bool {
   (@bits[material >> 3] & bit[material & 7]) != 0
 }
 
+pub type Outcome = untouched | edited | no_room
+
 inline fn first_bits(count: Int) -> u32 { (u32(1) << count) - 1 }
 
 inline fn Line.runs_where(self, test: fn(u8) -> Bool) -> u32 {
@@ -32,6 +34,15 @@ inline fn Line.runs_where(self, test: fn(u8) -> Bool) -> u32 {
 
 // This includes the sky.
 inline fn Line.gaps(self) -> u32 { @runs_where(material => material == air) }
+
+// Visits the bottom and the top of each gap that's under the surface.
+pub inline fn Line.each_gap(self, visit: fn(Level, Level)) {
+  var left = @gaps() & first_bits(@size())
+  while left != 0 {
+    visit(@bottom(left.trailing_zeros()), @top(left.trailing_zeros()))
+    left &= left - 1
+  }
+}
 
 // The runs that have cells in from..to, which mustn't be empty.
 inline fn Line.runs_in(self, from: Level, to: Level) -> u32 {
@@ -200,9 +211,15 @@ inline fn Line.lower_runs(edit self, from: Int, to: Int, distance: Level) {
 }
 
 // Lets the loose runs come to rest, from the ground up. It counts the cells that fall, all as air.
-pub inline fn Line.settle(edit self, loose: MaterialSet, edit fallen: Volumes) -> Bool {
+pub inline fn Line.settle(
+  edit self,
+  loose: MaterialSet,
+  edit fallen: Volumes,
+  edit opened: Slabs,
+) -> Outcome {
   var loose_runs = @runs_where(material => loose.has(material))
   var hanging = loose_runs & (@gaps() << 1)
+  if hanging == 0 { return :untouched }
   while hanging != 0 {
     // The loose runs first..end fall together, through the gap that's under them.
     first = hanging.trailing_zeros()
@@ -211,7 +228,7 @@ pub inline fn Line.settle(edit self, loose: MaterialSet, edit fallen: Volumes) -
     var size = @size()
     if @material(end) != air {
       // They leave a new gap, under the fixed run that's above them.
-      if size == @capacity() { return false }
+      if size == @capacity() { return :no_room }
       @move_runs(end, 1)
       @set_run(end, top, air)
       (size, loose_runs, hanging) = (size + 1, loose_runs << 1, hanging << 1)
@@ -223,8 +240,9 @@ pub inline fn Line.settle(edit self, loose: MaterialSet, edit fallen: Volumes) -
     @move_runs(first - gone, -gone)
     @set_size(size - gone)
     fallen.add(air, top - bottom)
+    opened.add(bottom, top)
     (loose_runs, hanging) = (loose_runs >> gone, (hanging & (hanging - 1)) >> gone)
   }
 
-  true
+  :edited
 }

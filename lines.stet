@@ -7,6 +7,7 @@
 part line_edits
 
 import hint
+import ./outlines { Slabs }
 import ./volumes { Volumes }
 import ./runs {
   Height, Material, Run, Span, air, drop_top_air, extend, is_merged, is_packed, top_of,

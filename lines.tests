@@ -121,8 +121,8 @@ fn expect_same_settling<n>(edit rng: Rng) {
   loose = some_materials(edit rng) + some_materials(edit rng)
   var line = line_of<n>(column), settled = List<Run>()
   fallen = gravity.settle(column, runs.table_of(loose), edit settled)
-  var counted = Volumes()
-  if line.settle(MaterialSet.of(loose), edit counted) {
+  var counted = Volumes(), opened = Slabs(line_height)
+  if line.settle(MaterialSet.of(loose), edit counted, edit opened) != :no_room {
     expect counted.total == fallen and line.unpacked() == settled
   } else {
     var finished = List<Run>()

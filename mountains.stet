@@ -3,12 +3,12 @@
 
 pub module
 
-import ./band { Scratch }
+import ./band { Query, Scratch }
 import ./brushes { Block, Brush, Point, point }
 import ./edits { Brushing, Landing, Piling, Placed, Settling, Stamping }
 import ./gravity
 import ./grid { Grid }
-import ./lines { MaterialSet }
+import ./lines { MaterialSet, line_height }
 import ./overlay
 import ./pens { Cutter, Filler, Painter, Pen }
 import ./queries { Ceiling, Floor, MaterialAt, Spans, Surface }
@@ -56,30 +56,35 @@ pub fn Terrain.bounds(self) -> Block {
 }
 
 // What a cell is made of, or none for air.
-pub simd fn Terrain.material_at(self, x: Int, y: Int, z: Int) -> Material? {
+pub fn Terrain.material_at(self, x: Int, y: Int, z: Int) -> Material? {
   tested claim (result else air) == @cell_at(x, y, z)
 
-  @grid.ask(x, y, MaterialAt { z })
+  @search(x, y, MaterialAt { z })
 }
 
 // The top of the highest solid cell below z, which is where something at z would come to stand.
-pub simd fn Terrain.floor(self, x: Int, y: Int, z: Int) -> Extent? {
+pub fn Terrain.floor(self, x: Int, y: Int, z: Int) -> Extent? {
   tested claim if result is some(level) { level <= z and @material_at(x, y, level - 1) is not none }
   tested claim every at in (result else 0)..min(z, @height) { @material_at(x, y, at) is none }
 
-  @grid.ask(x, y, Floor { z })
+  if z > 0 and @grid.outline_at(x, y, z - 1) is some(outline) { return outline.floor(z) }
+  @search(x, y, Floor { z })
 }
 
 // The bottom of the lowest solid cell at or above z, or none under the open sky.
-pub simd fn Terrain.ceiling(self, x: Int, y: Int, z: Int) -> Extent? {
+pub fn Terrain.ceiling(self, x: Int, y: Int, z: Int) -> Extent? {
   tested claim if result is some(level) { level >= z and @material_at(x, y, level) is not none }
   tested claim every at in max(z, 0)..(result else @height) { @material_at(x, y, at) is none }
 
-  @grid.ask(x, y, Ceiling { z })
+  if @grid.outline_at(x, y, z) is some(outline) { return outline.ceiling(z) }
+  @search(x, y, Ceiling { z })
 }
 
 // The top of a column's highest span, or 0 if it's empty.
-pub fn Terrain.surface(self, x: Int, y: Int) -> Extent { @grid.ask(x, y, Surface {}) }
+pub fn Terrain.surface(self, x: Int, y: Int) -> Extent {
+  if @grid.outline_at(x, y, line_height) is some(outline) { return outline.surface }
+  @grid.ask(x, y, Surface {})
+}
 
 // A column's spans, from the ground up.
 pub fn Terrain.spans(self, x: Int, y: Int) -> List<Span> {
@@ -162,9 +167,12 @@ pub fn Terrain.drop_layers(edit self, over: any Brush, layers: [Layer]) -> ignor
 
   depth = layers.sum(layer => Int(layer.thickness))
   job = Piling { over, layers, depth }
-  @grid.check(job, (x, y) => {
-    if not over.z_range(x, y).is_empty() and depth > @height - @surface(x, y) {
-      fail NoRoom { x, y }
+  @grid.check(job, (y, xs) => {
+    if xs.is_empty() or depth <= @height - @grid.peak(y, xs) { return }
+    for x in xs.from..xs.to {
+      if not over.z_range(x, y).is_empty() and depth > @height - @surface(x, y) {
+        fail NoRoom { x, y }
+      }
     }
   })
 
@@ -179,9 +187,12 @@ pub fn Terrain.drop_terrain(edit self, other: Terrain, at: Point) -> ignorable I
   tested claim if fails { @has_same_cells(old self) }
 
   job = Landing { load: Placed { grid: other.grid, at }, pen: Filler(), height: @height }
-  @grid.check(job, (x, y) => {
-    var scratch = Scratch {}
-    if not job.land(x, y, @column(x, y), edit scratch) { fail NoRoom { x, y } }
+  @grid.check(job, (y, xs) => {
+    var column = List<Run>(), scratch = Scratch {}
+    for x in xs.from..xs.to {
+      @grid.unpack(x, y, edit column)
+      if not job.land(x, y, column, edit scratch) { fail NoRoom { x, y } }
+    }
   })
 
   // Each landing is worked out again, which saves keeping a copy of them all.
@@ -206,6 +217,10 @@ pub fn Terrain.compact(edit self) {
   tested claim @has_same_cells(old self)
 
   @grid.compact()
+}
+
+simd fn Terrain.search<Q: Query>(self, x: Int, y: Int, query: Q) -> Q.Answer {
+  @grid.ask(x, y, query)
 }
 
 fn Terrain.column(self, x: Int, y: Int) -> List<Run> {

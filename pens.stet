@@ -1,5 +1,6 @@
 // What a fill, a cut or a repainting does to the cells that it reaches, in a line or in the pool.
 import ./lines { Level, Line, MaterialSet }
+import ./outlines { Slabs }
 import ./overlay { Rule }
 import ./runs { Material }
 import ./volumes { Volumes }
@@ -7,7 +8,8 @@ import ./volumes { Volumes }
 pub trait Pen {
   rule(self) -> read Rule uses nothing
 
-  // Draws the cells from..to, of which there's at least one. Returns false if the line has no room.
+  // Draws the cells from..to, of which there's at least one. Adds the slabs where it may leave new
+  // gaps to `opened`. Returns false if the line has no room.
   draw<n>(
     self,
     edit row: [Line<n>],
@@ -16,6 +18,7 @@ pub trait Pen {
     to: Level,
     ink: Material,
     edit changed: Volumes,
+    edit opened: Slabs,
   ) -> Bool uses nothing
 }
 
@@ -34,7 +37,9 @@ pub Filler is Pen {
     to: Level,
     ink: Material,
     edit changed: Volumes,
+    edit opened: Slabs,
   ) -> Bool {
+    if from > row[at].surface() { opened.add(row[at].surface(), from) }
     row[at].fill(from, to, ink, edit changed)
   }
 }
@@ -56,7 +61,9 @@ pub Cutter is Pen {
     to: Level,
     _ink: Material,
     edit changed: Volumes,
+    edit opened: Slabs,
   ) -> Bool {
+    opened.add(from, to)
     row[at].cut(from, to, @protected, edit changed)
   }
 }
@@ -78,6 +85,7 @@ pub Painter is Pen {
     to: Level,
     ink: Material,
     edit changed: Volumes,
+    edit _opened: Slabs,
   ) -> Bool {
     row[at].paint(from, to, ink, @protected, edit changed)
   }
