@@ -55,7 +55,7 @@ pub Ball is Brush {
   }
 }
 
-fn square(n: Int) -> Int { n * n }
+inline fn square(n: Int) -> Int { n * n }
 
 // Enough for a radius of 31, where a root would cost about as much as the rest of a column's edit.
 const small_roots: List<u8> = List.filled_by(1024, n => u8(n.isqrt()))
@@ -173,4 +173,4 @@ fn Tunnel.holds(self, x: Coordinate, y: Coordinate, z: Int) -> Bool {
   i128(dot(from_start, from_start) - square(@radius)) * whole <= i128(along) * along
 }
 
-fn dot(a: (Int, Int, Int), b: (Int, Int, Int)) -> Int { a.0 * b.0 + a.1 * b.1 + a.2 * b.2 }
+inline fn dot(a: (Int, Int, Int), b: (Int, Int, Int)) -> Int { a.0 * b.0 + a.1 * b.1 + a.2 * b.2 }

@@ -1,15 +1,45 @@
 // What each kind of edit does to one column.
-import ./band { Edit, Scratch }
 import ./brushes { Brush, Coordinate, Point, Range }
 import ./columns { Columns }
 import ./gravity { Layer }
 import ./grid { Grid, clipped }
-import ./lines { Line, MaterialSet, Outcome }
-import ./outlines { Slabs }
+import ./lines { MaterialSet }
+import ./outlines { Sketch }
 import ./pens { Filler, Pen }
 import ./queries { Surface }
 import ./runs { Height, Material, Run, air }
 import ./volumes { Volumes }
+
+// A change to some of a terrain's columns, each of which is changed without looking at the others.
+pub trait Edit {
+  y_range(self) -> Range uses nothing
+  x_range(self, y: Coordinate) -> Range uses nothing
+
+  // Changes the column at (x, y) and its outline, and counts the cells that change. If it returns
+  // false, the column is moved to the pool, for edit_column to finish.
+  edit_line(
+    self,
+    x: Coordinate,
+    y: Coordinate,
+    edit line: [u8],
+    edit changed: Volumes,
+    edit sketch: Sketch,
+  ) -> Bool uses nothing
+
+  // Does the same to a column that's in the pool, at `index`.
+  edit_column(
+    self,
+    x: Coordinate,
+    y: Coordinate,
+    edit columns: Columns,
+    index: Int,
+    edit scratch: Scratch,
+    edit changed: Volumes,
+  ) uses nothing
+}
+
+// Lists that are kept so that small edits needn't allocate.
+pub data Scratch { column: List<Run> = [], stroke: List<Run> = [] }
 
 // Fills, cuts or paints the cells of a brush.
 pub data Brushing<B: Brush, P: Pen> {
@@ -23,19 +53,17 @@ pub Brushing<B, P> is Edit {
   fn y_range(self) -> Range { @brush.y_range() }
   fn x_range(self, y: Coordinate) -> Range { @brush.x_range(y) }
 
-  inline fn edit_line<n>(
+  inline fn edit_line(
     self,
     x: Coordinate,
     y: Coordinate,
-    edit row: [Line<n>],
-    at: Size,
+    edit line: [u8],
     edit changed: Volumes,
-    edit opened: Slabs,
-  ) -> Outcome {
+    edit sketch: Sketch,
+  ) -> Bool {
     inside = clipped(@brush.z_range(x, y), @height)
-    if inside.is_empty() { return :untouched }
-    fits = @pen.draw(edit row, at, inside.from, inside.to, @material, edit changed, edit opened)
-    if fits { :edited } else { :no_room }
+    inside.is_empty()
+      or @pen.draw(edit line, inside.from, inside.to, @material, edit changed, edit sketch)
   }
 
   fn edit_column(
@@ -74,28 +102,26 @@ pub Stamping<P> is Edit {
   fn y_range(self) -> Range { @stamp.ys() }
   fn x_range(self, _y: Coordinate) -> Range { @stamp.xs() }
 
-  inline fn edit_line<n>(
+  inline fn edit_line(
     self,
     x: Coordinate,
     y: Coordinate,
-    edit row: [Line<n>],
-    at: Size,
+    edit line: [u8],
     edit changed: Volumes,
-    edit opened: Slabs,
-  ) -> Outcome {
-    source = @stamp.grid.long_line(x - @stamp.at.x, y - @stamp.at.y)
-    if source.is_spilled() { return :no_room }
+    edit sketch: Sketch,
+  ) -> Bool {
+    source = @stamp.grid.line(x - @stamp.at.x, y - @stamp.at.y) else return false
     var from = @stamp.at.z.clamp(0, @height)
-    for index in 0..source.size() {
-      to = (@stamp.at.z + source.top(index)).clamp(0, @height)
-      if Material.of(source.material(index)) is some(ink) and from < to {
-        if not @pen.draw(edit row, at, from, to, ink, edit changed, edit opened) { return :no_room }
+    for index in 0..lines.run_count(source) {
+      to = (@stamp.at.z + lines.top(source, index)).clamp(0, @height)
+      if Material.of(lines.material(source, index)) is some(ink) and from < to {
+        if not @pen.draw(edit line, from, to, ink, edit changed, edit sketch) { return false }
       }
 
       from = to
     }
 
-    :edited
+    true
   }
 
   fn edit_column(
@@ -122,29 +148,26 @@ pub Piling<B> is Edit {
   fn y_range(self) -> Range { @over.y_range() }
   fn x_range(self, y: Coordinate) -> Range { @over.x_range(y) }
 
-  inline fn edit_line<n>(
+  inline fn edit_line(
     self,
     x: Coordinate,
     y: Coordinate,
-    edit row: [Line<n>],
-    at: Size,
+    edit line: [u8],
     edit changed: Volumes,
-    edit _opened: Slabs,
-  ) -> Outcome {
-    if @over.z_range(x, y).is_empty() { return :untouched }
-
-    edit line = row[at]
+    edit sketch: Sketch,
+  ) -> Bool {
+    if @over.z_range(x, y).is_empty() { return true }
 
     // Unlike the other edits, this one can't be left half done.
-    if line.size() + @layers.size > line.capacity() { return :no_room }
-    var top: Int = line.surface()
+    if lines.run_count(line) + @layers.size > lines.capacity(line.size) { return false }
+    var top: Int = lines.surface(line)
     for layer in @layers {
       top += layer.thickness
-      if layer.thickness > 0 { _ = line.pile(top, layer.material) }
+      if layer.thickness > 0 { _ = lines.pile(edit line, top, layer.material, edit sketch) }
     }
 
     changed.add(air, @depth)
-    :edited
+    true
   }
 
   fn edit_column(
@@ -184,20 +207,15 @@ pub Landing is Edit {
   fn y_range(self) -> Range { @load.ys() }
   fn x_range(self, _y: Coordinate) -> Range { @load.xs() }
 
-  fn edit_line<n>(
+  fn edit_line(
     self,
     x: Coordinate,
     y: Coordinate,
-    edit _row: [Line<n>],
-    _at: Size,
+    edit _line: [u8],
     edit _changed: Volumes,
-    edit _opened: Slabs,
-  ) -> Outcome {
-    if @load.grid.ask(x - @load.at.x, y - @load.at.y, Surface {}) == 0 {
-      :untouched
-    } else {
-      :no_room
-    }
+    edit _sketch: Sketch,
+  ) -> Bool {
+    @load.grid.ask(x - @load.at.x, y - @load.at.y, Surface {}) == 0
   }
 
   fn edit_column(
@@ -223,17 +241,16 @@ pub Settling<B> is Edit {
   fn y_range(self) -> Range { @over.y_range() }
   fn x_range(self, y: Coordinate) -> Range { @over.x_range(y) }
 
-  inline fn edit_line<n>(
+  inline fn edit_line(
     self,
     x: Coordinate,
     y: Coordinate,
-    edit row: [Line<n>],
-    at: Size,
+    edit line: [u8],
     edit changed: Volumes,
-    edit opened: Slabs,
-  ) -> Outcome {
-    if @over.z_range(x, y).is_empty() { return :untouched }
-    row[at].settle(@loose, edit changed, edit opened)
+    edit sketch: Sketch,
+  ) -> Bool {
+    if @over.z_range(x, y).is_empty() { return true }
+    lines.settle(edit line, @loose, edit changed, edit sketch)
   }
 
   fn edit_column(

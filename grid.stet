@@ -1,10 +1,12 @@
 // Deals a terrain's rows out to bands, which own their memory and so can be edited on several
 // cores.
 import parallel
-import ./band { Band, Edit, Leftover, Query }
+import ./band { Band, Place }
 import ./brushes { Coordinate, Range }
-import ./lines { Line, line_height }
+import ./lines { line_height }
 import ./outlines { Outline }
+import ./edits { Edit }
+import ./queries { Query }
 import ./runs { Height, Run, is_packed }
 import ./volumes { Volumes }
 
@@ -17,8 +19,13 @@ const least_to_share = 512
 // An edit to more columns than this has rows that the processor fetches ahead by itself.
 const most_to_prefetch = 16_384
 
+// A small edit starts loading each row this many rows before it gets there.
+const rows_ahead = 6
+
 // Columns that are in the pool are edited this many at a time, so that their cache misses overlap.
 const batch_size = 64
+
+const empty_line: [u8; 16] = [255, 255, 255, 255, 255, 255, 255, 255, 255, 255, 0, 0, 0, 0, 0, 0]
 
 pub type Grid { pub readonly width: Height, pub readonly length: Height, bands: List<Band> }
 
@@ -36,7 +43,7 @@ inline fn Grid.band(self, y: Int) -> read Band { @bands[y % band_count] }
 
 // A column that's outside the grid is empty.
 pub inline fn Grid.ask<Q: Query>(self, x: Int, y: Int, query: Q) -> Q.Answer {
-  if not @has(x, y) { return query.of_line(Line<16>.new()) }
+  if not @has(x, y) { return query.of_line(empty_line) }
   @band(y).ask(row_start(y, @width) + x, query)
 }
 
@@ -58,72 +65,101 @@ pub fn Grid.unpack(self, x: Int, y: Int, edit column: List<Run>) {
   if @has(x, y) { @band(y).unpack(row_start(y, @width) + x, edit column) } else { column.clear() }
 }
 
-// A copy of the line of a column that's inside the grid.
-pub inline fn Grid.long_line(self, x: Height, y: Height) -> Line<64> {
-  @band(y).long_line(row_start(y, @width) + x)
+// The line of a column that's inside the grid, or none if the column is in the pool.
+pub inline fn Grid.line(self, x: Height, y: Height) -> [u8]? {
+  @band(y).line(row_start(y, @width) + x)
 }
 
 fn row_start(y: Int, width: Height) -> Int { y / band_count * width }
 
-// Makes an edit to each column that it covers, and returns what the cells that changed used to be.
+// The columns of a row that an edit covers.
+data Row { first: Place, count: Height }
+
+inline fn row_of(job: any Edit, y: Height, width: Height) -> Row {
+  xs = clipped(job.x_range(y), width)
+  first = Place { x: xs.from, y, index: row_start(y, width) + xs.from }
+  Row { first, count: max(xs.to - xs.from, 0) }
+}
+
+inline fn Row.prefetch(self, band: Band) { band.prefetch_row(@first.index, @first.index + @count) }
+
+// Makes an edit to each column that it covers, and counts the cells that change by what they were.
 pub fn Grid.sweep(edit self, job: any Edit) -> Volumes {
-  width = @width
   ys = clipped(job.y_range(), @length)
-  size = rough_size(ys, width, y => job.x_range(y))
+  size = rough_size(ys, @width, y => job.x_range(y))
   var changed = Volumes()
   if size < least_to_share {
-    for y in ys.from..ys.to {
-      @band(y).prefetch_row(row_start(y, width), clipped(job.x_range(y), width))
-    }
-
-    var leftovers = List<Leftover>()
-    for y in ys.from..ys.to {
-      xs = clipped(job.x_range(y), width)
-      @bands[y % band_count].edit_row(job, y, row_start(y, width), xs, edit leftovers, edit changed)
-    }
-
-    for column in leftovers { @band(column.y).prefetch_block(column.index) }
-    for column in leftovers { @band(column.y).prefetch_runs(column.index) }
-    for column in leftovers {
-      @bands[column.y % band_count].finish(job, column, edit changed)
-    }
-
-    for column in leftovers { @bands[column.y % band_count].widen_if_crowded() }
+    @sweep_alone(job, ys, edit changed)
     return changed
   }
 
+  width = @width
   var parts = List.filled(@bands.size, Volumes())
   edit bands = @bands[..]
   parallel.each_index(bands.size, number => {
-    edit band = bands[number]
     first = ys.from + (number - ys.from).floor_mod(band_count)
-    if size <= most_to_prefetch {
-      for y in first..ys.to by band_count {
-        band.prefetch_row(row_start(y, width), clipped(job.x_range(y), width))
-      }
-    }
-
-    var part = Volumes(), leftovers = List<Leftover>()
-    for y in first..ys.to by band_count {
-      xs = clipped(job.x_range(y), width)
-      band.edit_row(job, y, row_start(y, width), xs, edit leftovers, edit part)
-      if leftovers.size >= batch_size or y + band_count >= ys.to {
-        for batch in leftovers.chunks(batch_size) {
-          for column in batch { band.prefetch_block(column.index) }
-          for column in batch { band.prefetch_runs(column.index) }
-          for column in batch { band.finish(job, column, edit part) }
-        }
-
-        leftovers.clear()
-        band.widen_if_crowded()
-      }
-    }
-
-    parts[number] = part
+    sweep_band(
+      edit bands[number],
+      job,
+      Range { from: first, to: ys.to },
+      width,
+      size <= most_to_prefetch,
+      edit parts[number],
+    )
   })
 
   for part in parts { changed.add_all(part) }
   changed
+}
+
+fn Grid.sweep_alone(edit self, job: any Edit, ys: Range, edit changed: Volumes) {
+  var left = List<Place>()
+  for y in ys.from - rows_ahead..ys.to {
+    if y + rows_ahead < ys.to {
+      row_of(job, y + rows_ahead, @width).prefetch(@band(y + rows_ahead))
+    }
+
+    if y < ys.from { continue }
+    row = row_of(job, y, @width)
+    @bands[y % band_count].edit_row(job, row.first, row.count, edit left, edit changed)
+  }
+
+  for place in left { @band(place.y).prefetch_block(place.index) }
+  for place in left { @band(place.y).prefetch_runs(place.index) }
+  for place in left {
+    @bands[place.y % band_count].finish(job, place, edit changed)
+  }
+
+  for place in left { @bands[place.y % band_count].widen_if_crowded() }
+}
+
+// Edits a band's share of the rows `ys`, the first of which is its own.
+fn sweep_band(
+  edit band: Band,
+  job: any Edit,
+  ys: Range,
+  width: Height,
+  prefetches: Bool,
+  edit changed: Volumes,
+) {
+  if prefetches {
+    for y in ys.from..ys.to by band_count { row_of(job, y, width).prefetch(band) }
+  }
+
+  var left = List<Place>()
+  for y in ys.from..ys.to by band_count {
+    row = row_of(job, y, width)
+    band.edit_row(job, row.first, row.count, edit left, edit changed)
+    if left.size < batch_size and y + band_count < ys.to { continue }
+    for batch in left.chunks(batch_size) {
+      for place in batch { band.prefetch_block(place.index) }
+      for place in batch { band.prefetch_runs(place.index) }
+      for place in batch { band.finish(job, place, edit changed) }
+    }
+
+    left.clear()
+    band.widen_if_crowded()
+  }
 }
 
 // Visits the part of each row that an edit covers. Fails as the first row to fail does.

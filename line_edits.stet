@@ -1,4 +1,5 @@
-// Edits a line in place. Runs are picked out by masks, in which bit k stands for run k.
+// Edits a line in place, and keeps a sketch of its outline up to date. Runs are picked out by
+// masks, in which bit k stands for run k.
 //
 // An edit returns false if the line has no room for it. It may have done and counted a part by
 // then, which is harmless, since making the same edit again only changes the cells that are left.
@@ -9,151 +10,160 @@ pub type MaterialSet { bits: [u8; 32] }
 
 pub fn MaterialSet.of(materials: [Material]) -> MaterialSet {
   var bits = [u8(0); 32]
-  for material in materials { bits[material >> 3] |= u8(1) << (material & 7) }
+  for listed in materials { bits[listed >> 3] |= u8(1) << (listed & 7) }
   MaterialSet { bits }
 }
 
-inline fn MaterialSet.has(self, material: u8) -> Bool {
+inline fn MaterialSet.has(self, was: u8) -> Bool {
   bit: [u8; 8] = [1, 2, 4, 8, 16, 32, 64, 128]
-  (@bits[material >> 3] & bit[material & 7]) != 0
+  (@bits[was >> 3] & bit[was & 7]) != 0
 }
-
-pub type Outcome = untouched | edited | no_room
 
 inline fn first_bits(count: Int) -> u32 { (u32(1) << count) - 1 }
 
-inline fn Line.runs_where(self, test: fn(u8) -> Bool) -> u32 {
+// The bits from `first` to `last`, with both.
+inline fn bits_between(first: Int, last: Int) -> u32 { (u32(2) << last) - (u32(1) << first) }
+
+inline fn runs_where(line: [u8], test: fn(u8) -> Bool) -> u32 {
   // The materials are all in the second half, which is the size of a vector.
+  half = line.size / 2
   var found: u32 = 0
-  for k in 0..n / 2 {
-    found |= if test(@bytes[n / 2 + k]) { u32(1) << k } else { 0 }
+  for k in 0..half {
+    found |= if test(line[half + k]) { u32(1) << k } else { 0 }
   }
 
-  (found >> (2 * @places() - n / 2)) & first_bits(@places())
+  (found >> (2 * places(line.size) - half)) & first_bits(places(line.size))
 }
 
 // This includes the sky.
-inline fn Line.gaps(self) -> u32 { @runs_where(material => material == air) }
-
-// Visits the bottom and the top of each gap that's under the surface.
-pub inline fn Line.each_gap(self, visit: fn(Level, Level)) {
-  var left = @gaps() & first_bits(@size())
-  while left != 0 {
-    visit(@bottom(left.trailing_zeros()), @top(left.trailing_zeros()))
-    left &= left - 1
-  }
-}
+inline fn gaps(line: [u8]) -> u32 { runs_where(line, was => was == air) }
 
 // The runs that have cells in from..to, which mustn't be empty.
-inline fn Line.runs_in(self, from: Level, to: Level) -> u32 {
-  (u32(2) << @index_at(to - 1)) - (u32(1) << @index_at(from))
+inline fn runs_in(line: [u8], from: Level, to: Level) -> u32 {
+  bits_between(index_at(line, from), index_at(line, to - 1))
 }
 
 // Fills the air in from..to, which mustn't be empty.
-pub inline fn Line.fill(
-  edit self,
+pub inline fn fill(
+  edit line: [u8],
   from: Level,
   to: Level,
-  material: Material,
+  ink: Material,
   edit filled: Volumes,
+  edit sketch: Sketch,
 ) -> Bool {
-  surface = @surface()
-  gaps = @gaps() & first_bits(@size())
-  if gaps != 0 and not @change(gaps & @runs_in(from, to), from, to, material, edit filled) {
+  ground = surface(line)
+  holes = gaps(line) & first_bits(run_count(line))
+  if holes != 0
+      and not change(edit line, holes & runs_in(line, from, to), from, to, ink, edit filled) {
     return false
   }
 
-  if to <= surface { return true }
-  if from > surface {
-    size = @size()
-    if size + 2 > @capacity() { return false }
-    @set_run(size, from, air)
-    @set_size(size + 1)
+  if to <= ground { return true }
+  if from > ground {
+    count = run_count(line)
+    if count + 2 > capacity(line.size) { return false }
+    set_run(edit line, count, from, air)
+    set_run_count(edit line, count + 1)
+    sketch.open(ground, from)
   }
 
-  if not @pile(to, material) { return false }
-  filled.add(air, to - max(from, surface))
+  if not pile(edit line, to, ink, edit sketch) { return false }
+  filled.add(air, to - max(from, ground))
   true
 }
 
-// Continues the column up to `top`, which has to be above its surface.
-pub inline fn Line.pile(edit self, top: Level, material: Material) -> Bool {
-  size = @size()
-  index = size - Int((size > 0) & (@material(max(size - 1, 0)) == material))
-  if index >= @capacity() { return false }
-  @set_run(index, top, material)
-  @set_size(index + 1)
+// Continues the column up to `level`, which has to be above its surface.
+pub inline fn pile(edit line: [u8], level: Level, ink: Material, edit sketch: Sketch) -> Bool {
+  count = run_count(line)
+
+  // In an empty line, this looks at the sky.
+  index = count - Int(material(line, max(count - 1, 0)) == ink)
+  if index >= capacity(line.size) { return false }
+  set_run(edit line, index, level, ink)
+  set_run_count(edit line, index + 1)
+  sketch.set_surface(level)
   true
 }
 
 // Changes the solid cells in from..to, which mustn't be empty.
-pub inline fn Line.paint(
-  edit self,
+pub inline fn paint(
+  edit line: [u8],
   from: Level,
   to: Level,
-  material: Material,
+  ink: Material,
   protected: MaterialSet,
   edit covered: Volumes,
 ) -> Bool {
-  chosen = @runs_where(was => (was != air) & (was != material) & (not protected.has(was)))
-  @change(chosen & @runs_in(from, to), from, to, material, edit covered)
-}
-
-// Removes the cells in from..to, which mustn't be empty. It may count the air there too.
-pub inline fn Line.cut(
-  edit self,
-  from: Level,
-  to: Level,
-  protected: MaterialSet,
-  edit removed: Volumes,
-) -> Bool {
-  (under, over) = (@index_at(max(from - 1, 0)), @index_at(to))
-  near = (u32(2) << over) - (u32(1) << under)
-  spared = @runs_where(material => protected.has(material))
-  if (near & spared) != 0 or under + usual_reach > @places() or @size() + 2 > @capacity() {
-    hint.cold_path()
-    return @change(@runs_in(from, to) & ~(spared | @gaps()), from, to, air, edit removed)
-  }
-
-  // Counting a fixed number of runs, of which some lose nothing, saves a branch that's hard to
-  // predict.
-  var bottom = from
-  for step in 0..usual_reach {
-    top = min(@top(under + step), to)
-    removed.add(@material(under + step), top - bottom)
-    bottom = top
-  }
-
-  for index in under + usual_reach..over + 1 {
-    top = min(@top(index), to)
-    removed.add(@material(index), top - bottom)
-    bottom = top
-  }
-
-  @put(under, over, from, to, air)
+  chosen = runs_where(line, was => (was != air) & (was != ink) & (not protected.has(was)))
+  change(edit line, chosen & runs_in(line, from, to), from, to, ink, edit covered)
 }
 
 // The most runs that a cut usually reaches, with the sky.
 const usual_reach = 4
 
+// Removes the cells in from..to, which mustn't be empty. It may count the air there too.
+pub inline fn cut(
+  edit line: [u8],
+  from: Level,
+  to: Level,
+  protected: MaterialSet,
+  edit removed: Volumes,
+  edit sketch: Sketch,
+) -> Bool {
+  (under, over) = (index_at(line, max(from - 1, 0)), index_at(line, to))
+  count = run_count(line)
+  spared = runs_where(line, was => protected.has(was))
+  sketch.open(from, to)
+  if (bits_between(under, over) & spared) != 0
+      or under + usual_reach > places(line.size)
+      or count + 2 > capacity(line.size) {
+    chosen = runs_in(line, from, to) & ~(spared | gaps(line))
+    fits = change(edit line, chosen, from, to, air, edit removed)
+    sketch.set_surface(surface(line))
+    return fits
+  }
+
+  // Counting a fixed number of runs, of which some lose nothing, saves a branch that's hard to
+  // predict.
+  var reached = from
+  for step in 0..usual_reach {
+    level = min(top(line, under + step), to)
+    removed.add(material(line, under + step), level - reached)
+    reached = level
+  }
+
+  for index in under + usual_reach..over + 1 {
+    level = min(top(line, index), to)
+    removed.add(material(line, index), level - reached)
+    reached = level
+  }
+
+  // Reading the surface afterward would have to wait for the shuffle.
+  stump = from * Int(material(line, under) != air)
+  sketch.set_surface(max(stump, bottom(line, if over == count { under } else { count })))
+  put(edit line, under, over, from, to, air)
+}
+
 // Gives a material to the cells that the chosen runs have in from..to. It goes from the top down,
 // so that the runs which are still to do keep their places.
-inline fn Line.change(
-  edit self,
+inline fn change(
+  edit line: [u8],
   chosen: u32,
   from: Level,
   to: Level,
-  material: u8,
+  ink: u8,
   edit changed: Volumes,
 ) -> Bool {
   var left = chosen
   while left != 0 {
     index = left.bit_width() - 1
-    (bottom, top, was) = (max(@bottom(index), from), min(@top(index), to), @material(index))
-    under = index - Int((index > 0) & (bottom == @bottom(index)))
-    over = index + Int(top == @top(index))
-    if not @put(under, over, bottom, top, material) { return false }
-    changed.add(was, top - bottom)
+    (low, high) = (max(bottom(line, index), from), min(top(line, index), to))
+    under = index - Int((index > 0) & (low == bottom(line, index)))
+    over = index + Int(high == top(line, index))
+    was = material(line, index)
+    if not put(edit line, under, over, low, high, ink) { return false }
+    changed.add(was, high - low)
     left ^= u32(1) << index
   }
 
@@ -162,87 +172,102 @@ inline fn Line.change(
 
 // Makes from..to all of one material, or changes nothing if there's no room. `under` and `over` are
 // the runs that hold the cells just outside that range. Only air may be put in the sky.
-inline fn Line.put(edit self, under: Int, over: Int, from: Level, to: Level, material: u8) -> Bool {
-  keeps_under = (from > 0) & (@material(under) != material)
-  joins_over = @material(over) == material
+inline fn put(edit line: [u8], under: Int, over: Int, from: Level, to: Level, ink: u8) -> Bool {
+  keeps_under = (from > 0) & (material(line, under) != ink)
+  joins_over = material(line, over) == ink
 
   // The new run goes at `index`, and is followed by the old ones that are over it.
   index = under + Int(keeps_under)
   growth = index + 1 - (over + Int(joins_over))
-  size = @size() + growth
-  if size > @capacity() { return false }
+  count = run_count(line) + growth
+  if count > capacity(line.size) { return false }
 
-  top = max(to, @top(over) * Int(joins_over))
-  @move_runs(index, growth)
-  @set_top(under, from)
-  @set_run(index, top, material)
-  @set_size(size)
+  level = max(to, top(line, over) * Int(joins_over))
+  move_runs(edit line, index, growth)
+  set_top(edit line, under, from)
+  set_run(edit line, index, level, ink)
+  set_run_count(edit line, count)
   true
 }
 
-// Has each place from `first` on take the run that's `distance` places before it, in one shuffle.
-// The last place has to hold the sky, which fills those that are left empty.
-inline fn Line.move_runs(edit self, first: Int, distance: Int) {
-  (start, step) = (u8(first), u8.wrap(distance))
-  materials_at = 2 * @places()
-  var moved = [u8(0); n]
-  for at in 0..n {
-    is_top = at < materials_at
-    place = u8.wrap(if is_top { at / 2 } else { at - materials_at })
-    last = u8(if is_top { materials_at - 1 } else { 3 * @places() - 1 })
-    offset = step +% (step & if is_top { 255 } else { 0 })
-    source = min(u8(at) -% if place >= start { offset } else { 0 }, last)
-    moved[at] = @bytes[source & u8(n - 1)]
-  }
-
-  // Assigning the whole array would have the compiler make every edit to a copy on the stack.
-  for at in 0..n { @bytes[at] = moved[at] }
-}
-
-// Lowers the tops of the runs from..to.
-inline fn Line.lower_runs(edit self, from: Int, to: Int, distance: Level) {
-  (first, end, fall) = (u16(from), u16(to), u16(distance))
-  var tops = [u16(0); 32]
-  for k in 0..n / 2 {
-    tops[k] = @bytes.load_le16(2 * k) -% if (u16(k) >= first) & (u16(k) < end) { fall } else { 0 }
-  }
-
-  for k in 0..n / 2 { @bytes.store_le16(2 * k, tops[k]) }
-}
-
 // Lets the loose runs come to rest, from the ground up. It counts the cells that fall, all as air.
-pub inline fn Line.settle(
-  edit self,
+pub inline fn settle(
+  edit line: [u8],
   loose: MaterialSet,
   edit fallen: Volumes,
-  edit opened: Slabs,
-) -> Outcome {
-  var loose_runs = @runs_where(material => loose.has(material))
-  var hanging = loose_runs & (@gaps() << 1)
-  if hanging == 0 { return :untouched }
+  edit sketch: Sketch,
+) -> Bool {
+  var loose_runs = runs_where(line, was => loose.has(was))
+  var hanging = loose_runs & (gaps(line) << 1)
   while hanging != 0 {
     // The loose runs first..end fall together, through the gap that's under them.
     first = hanging.trailing_zeros()
     end = ((loose_runs + (u32(1) << first)) & ~loose_runs).trailing_zeros()
-    (floor, bottom, top) = (@bottom(first - 1), @top(first - 1), @top(end - 1))
-    var size = @size()
-    if @material(end) != air {
-      // They leave a new gap, under the fixed run that's above them.
-      if size == @capacity() { return :no_room }
-      @move_runs(end, 1)
-      @set_run(end, top, air)
-      (size, loose_runs, hanging) = (size + 1, loose_runs << 1, hanging << 1)
+    (low, high) = (top(line, first - 1), top(line, end - 1))
+    distance = low - bottom(line, first - 1)
+    var count = run_count(line)
+    if end == count {
+      sketch.set_surface(high - distance)
+    } else {
+      sketch.open(high - distance, high)
+      if material(line, end) != air {
+        // They leave a new gap, under the fixed run that's above them.
+        if count == capacity(line.size) { return false }
+        move_runs(edit line, end, 1)
+        set_run(edit line, end, high, air)
+        (count, loose_runs, hanging) = (count + 1, loose_runs << 1, hanging << 1)
+      }
     }
 
     // The gap goes, and so does the run under it, if what lands there is of the same material.
-    gone = 1 + Int(@material(max(first - 2, 0)) == @material(first))
-    @lower_runs(first, end, bottom - floor)
-    @move_runs(first - gone, -gone)
-    @set_size(size - gone)
-    fallen.add(air, top - bottom)
-    opened.add(bottom, top)
+    gone = 1 + Int(material(line, max(first - 2, 0)) == material(line, first))
+    lower_runs(edit line, first, end, distance)
+    move_runs(edit line, first - gone, -gone)
+    set_run_count(edit line, count - gone)
+    fallen.add(air, high - low)
     (loose_runs, hanging) = (loose_runs >> gone, (hanging & (hanging - 1)) >> gone)
   }
 
-  :edited
+  true
+}
+
+// Lowers the tops of the runs from..to.
+inline fn lower_runs(edit line: [u8], from: Int, to: Int, distance: Level) {
+  (first, end, fall) = (u16(from), u16(to), u16(distance))
+  for k in 0..line.size / 2 {
+    line.store_le16(
+      2 * k,
+      line.load_le16(2 * k) -% if (u16(k) >= first) & (u16(k) < end) { fall } else { 0 },
+    )
+  }
+}
+
+// Has each place from `first` on take the run that's `distance` places before it. The last place
+// holds the sky, which fills those that are left empty.
+inline fn move_runs(edit line: [u8], first: Int, distance: Int) {
+  (start, step) = (u8(first), u8.wrap(distance))
+  if line.size == long {
+    shuffle<long>(edit line, start, step)
+  } else if line.size == medium {
+    shuffle<medium>(edit line, start, step)
+  } else {
+    shuffle<short>(edit line, start, step)
+  }
+}
+
+// All that depends on `at` alone is worked out by the compiler, which leaves a few instructions.
+inline fn shuffle<n>(edit line: [u8], first: u8, distance: u8) {
+  materials_at = 2 * places(n)
+  var was = [u8(0); n], moved = [u8(0); n]
+  for at in 0..n { was[at] = line[at] }
+  for at in 0..n {
+    is_top = at < materials_at
+    place = u8.wrap(if is_top { at / 2 } else { at - materials_at })
+    last = u8(if is_top { materials_at - 1 } else { 3 * places(n) - 1 })
+    offset = distance +% (distance & if is_top { 255 } else { 0 })
+    source = min(u8(at) -% if place >= first { offset } else { 0 }, last)
+    moved[at] = was[source & u8(n - 1)]
+  }
+
+  for at in 0..n { line[at] = moved[at] }
 }

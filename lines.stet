@@ -1,151 +1,156 @@
-// A short column in n bytes, which are at most one cache line, so that it's read with one miss and
-// searched with one vector compare.
+// A short column in 16, 32 or 64 bytes, which are at most one cache line, so that it's read with
+// one miss and searched with one vector compare.
 //
 // A line has the same runs as any other column. Their 16-bit tops come first, then their materials,
-// and the last byte is their number. The places after the last run, of which there's always
-// one, hold the sky: air whose top is above every height. So a search needn't look at the number.
+// and the last byte is their number. The places after the last run, of which there's always one,
+// hold the sky: air whose top is above every height. So a search needn't look at the number.
+//
+// A line is a plain slice, because the compiler edits a small record in a copy on the stack, and
+// stalls as it copies that back. These functions are inlined into loops where its size is a
+// constant.
+
 part line_edits
 
-import hint
-import ./outlines { Slabs }
-import ./volumes { Volumes }
+import ./outlines { Level, Sketch }
 import ./runs {
   Height, Material, Run, Span, air, drop_top_air, extend, is_merged, is_packed, top_of,
 }
+import ./volumes { Volumes }
+
+const sky = 0xffff
 
 // The greatest height that a line can record.
 pub const line_height = sky - 1
-const sky = 0xffff
 
-pub type Level = Int where 0 <= it <= sky
-
-// n is 16, 32 or 64.
-pub type Line<n> { bytes: [u8; n] }
+pub const short = 16
+pub const medium = 32
+pub const long = 64
 
 // Stands for the size of a column that didn't fit. The first four bytes then say where it is.
-const spill_mark: u8 = 255
+const spill_mark = 255
 
-pub inline fn Line.new() -> Line<n> {
-  var line = Line<n> { bytes: [0; n] }
-  for index in 0..line.places() { line.set_top(index, sky) }
-  line
-}
+inline fn places(line_size: Size) -> Int { (line_size - 1) / 3 }
 
-inline fn Line.places(self) -> Int { (n - 1) / 3 }
+// The most runs that a line can hold: 4, 9 or 20.
+pub inline fn capacity(line_size: Size) -> Int { places(line_size) - 1 }
 
-// The most runs that it can hold.
-pub inline fn Line.capacity(self) -> Int { @places() - 1 }
+pub inline fn is_spilled(line: [u8]) -> Bool { run_count(line) > capacity(line.size) }
 
-pub inline fn Line.is_spilled(self) -> Bool { @size() > @capacity() }
+pub inline fn spill_index(line: [u8]) -> u32 { line.load_le32(0) }
 
-pub fn Line.spill_index(self) -> u32 { @bytes.load_le32(0) }
-
-pub inline fn Line.spilled(index: u32) -> Line<n> {
-  var line = Line<n>.new()
-  line.bytes.store_le32(0, index)
-  line.bytes[n - 1] = spill_mark
-  line
+pub fn spill(edit line: [u8], index: u32) {
+  line.store_le32(0, index)
+  set_run_count(edit line, spill_mark)
 }
 
 // The rest is only for a line that isn't spilled.
 
-pub inline fn Line.size(self) -> Int { @bytes[n - 1] }
-pub inline fn Line.top(self, index: Int) -> Level { @bytes.load_le16(2 * index) }
-pub inline fn Line.material(self, index: Int) -> u8 { @bytes[2 * @places() + index] }
+pub inline fn run_count(line: [u8]) -> Int { line[line.size - 1] }
+pub inline fn top(line: [u8], index: Int) -> Level { line.load_le16(2 * index) }
+pub inline fn material(line: [u8], index: Int) -> u8 { line[2 * places(line.size) + index] }
 
-// This has no branch, since a wrong guess would hold up the cache misses of the queries that
-// follow.
-inline fn Line.bottom(self, index: Int) -> Level { @top(max(index - 1, 0)) * Int(index > 0) }
+// This has no branch, since which way it went would be hard to predict.
+inline fn bottom(line: [u8], index: Int) -> Level { top(line, max(index - 1, 0)) * Int(index > 0) }
 
-pub inline fn Line.surface(self) -> Level { @bottom(@size()) }
+pub inline fn surface(line: [u8]) -> Level { bottom(line, run_count(line)) }
 
-inline fn Line.set_size(edit self, size: Int) { @bytes[n - 1] = u8(size) }
-inline fn Line.set_top(edit self, index: Int, top: Level) { @bytes.store_le16(2 * index, u16(top)) }
+inline fn set_run_count(edit line: [u8], count: Int) { line[line.size - 1] = u8(count) }
 
-inline fn Line.set_run(edit self, index: Int, top: Level, material: u8) {
-  @set_top(index, top)
-  @bytes[2 * @places() + index] = material
+inline fn set_top(edit line: [u8], index: Int, level: Level) {
+  line.store_le16(2 * index, u16(level))
 }
 
-// The column has to fit.
-pub fn Line.pack(edit self, column: [Run]) {
-  require column.size <= @capacity()
-
-  self = Line<n>.new()
-  for index, run in column { @set_run(index, run.top(), run.material()) }
-  @set_size(column.size)
+inline fn set_run(edit line: [u8], index: Int, level: Level, ink: u8) {
+  set_top(edit line, index, level)
+  line[2 * places(line.size) + index] = ink
 }
 
-pub fn Line.unpack(self, edit column: List<Run>) {
+pub inline fn clear(edit line: [u8]) {
+  tops_size = 2 * places(line.size)
+  line[..tops_size].fill(0xff)
+  line[tops_size..].fill(0)
+}
+
+pub fn pack(edit line: [u8], column: [Run]) {
+  require column.size <= capacity(line.size)
+
+  clear(edit line)
+  for index, run in column { set_run(edit line, index, run.top(), run.material()) }
+  set_run_count(edit line, column.size)
+}
+
+pub fn unpack(line: [u8], edit column: List<Run>) {
   claim is_packed(column)
 
   column.clear()
-  for index in 0..@size() {
+  for index in 0..run_count(line) {
     invariant is_merged(column)
 
-    top = @top(index)
-    if top <= top_of(column) { panic("a line's runs are out of order") }
-    extend(edit column, top, @material(index))
+    if top(line, index) <= top_of(column) { panic("a line's runs are out of order") }
+    extend(edit column, top(line, index), material(line, index))
   }
 
   drop_top_air(edit column)
 }
 
-// The same column in a longer line. A spilled one stays spilled.
-pub inline fn Line.widened<n, m>(self) -> Line<m> {
-  var wide = Line<m>.new()
-  tops_size = 2 * @places()
-  materials_at = 2 * wide.places()
-  wide.bytes[..tops_size].copy_from(@bytes[..tops_size])
-  wide.bytes[materials_at..materials_at + @places()].copy_from(@bytes[tops_size..3 * @places()])
-  wide.bytes[m - 1] = @bytes[n - 1]
-  wide
+// Copies a line into a longer one. A spilled one stays spilled.
+pub inline fn widen(line: [u8], edit wide: [u8]) {
+  count = places(line.size)
+  clear(edit wide)
+  wide[..2 * count].copy_from(line[..2 * count])
+  wide[2 * places(wide.size)..][..count].copy_from(line[2 * count..][..count])
+  set_run_count(edit wide, run_count(line))
 }
 
-// The index of the run that holds cell z, or the size if z is above them all.
-inline fn Line.index_at(self, z: Level) -> Int {
+// The index of the run that holds cell z, which may be the sky.
+inline fn index_at(line: [u8], z: Level) -> Int {
   level = u16(z)
   var above: u32 = 0
-  for k in 0..n / 2 {
-    above |= if @bytes.load_le16(2 * k) > level { u32(1) << k } else { 0 }
+  for k in 0..line.size / 2 {
+    above |= if line.load_le16(2 * k) > level { u32(1) << k } else { 0 }
   }
 
-  (above | (u32(1) << @capacity())).trailing_zeros()
+  (above | (u32(1) << capacity(line.size))).trailing_zeros()
 }
 
-pub inline fn Line.material_at(self, z: Int) -> Material? {
+pub inline fn material_at(line: [u8], z: Int) -> Material? {
   if z < 0 { return none }
-  Material.of(@material(@index_at(min(z, line_height))))
+  Material.of(material(line, index_at(line, min(z, line_height))))
 }
 
 // The top of the highest solid cell below z.
-pub inline fn Line.floor(self, z: Int) -> Height? {
+pub inline fn floor(line: [u8], z: Int) -> Height? {
   if z <= 0 { return none }
   below = min(z - 1, line_height)
-  index = @index_at(below)
-  level = max(@bottom(index), (below + 1) * Int(@material(index) != air))
+  index = index_at(line, below)
+  level = max(bottom(line, index), (below + 1) * Int(material(line, index) != air))
   if level == 0 { none } else { level }
 }
 
 // The bottom of the lowest solid cell at or above z.
-pub inline fn Line.ceiling(self, z: Int) -> Height? {
+pub inline fn ceiling(line: [u8], z: Int) -> Height? {
   from = z.clamp(0, line_height)
-  index = @index_at(from)
-  level = max(from, @top(index) * Int(@material(index) == air))
+  index = index_at(line, from)
+  level = max(from, top(line, index) * Int(material(line, index) == air))
   if level == sky { none } else { level }
 }
 
-pub fn Line.spans(self) -> List<Span> {
-  var spans = List<Span>(), bottom: Level = 0
-  spans.reserve(@size())
-  for index in 0..@size() {
-    top = @top(index)
-    if Material.of(@material(index)) is some(material) {
-      spans.push(Span { bottom, top, material })
-    }
+pub inline fn spans(line: [u8]) -> List<Span> {
+  var left = first_bits(run_count(line)) & ~gaps(line)
+  List.filled_by(left.count_ones(), _ => {
+    index = left.trailing_zeros()
+    left &= left - 1
+    Span { bottom: bottom(line, index), top: top(line, index), material: material(line, index) }
+  })
+}
 
-    bottom = top
+// Draws a line's outline from scratch.
+pub inline fn outline(line: [u8], edit sketch: Sketch) {
+  sketch.set_surface(surface(line))
+  var left = first_bits(run_count(line)) & gaps(line)
+  while left != 0 {
+    index = left.trailing_zeros()
+    sketch.open(bottom(line, index), top(line, index))
+    left &= left - 1
   }
-
-  spans
 }

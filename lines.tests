@@ -1,5 +1,6 @@
 import random { Rng }
 import ./gravity
+import ./outlines { Outline, slab_shift }
 import ./overlay { Rule, overlay }
 
 // A column of up to `most` runs. Most are thin, and half of the columns reach the greatest height.
@@ -23,43 +24,58 @@ fn any_level(edit rng: Rng, column: [Run]) -> Level {
   (boundary + rng.below(5) - 2).clamp(0, line_height)
 }
 
-fn line_of<n>(column: [Run]) -> Line<n> {
-  var line = Line<n>.new()
-  line.pack(column)
+fn line_of(column: [Run], size: Size) -> List<u8> {
+  var line = List.filled(size, u8(99))
+  pack(edit line, column)
   line
 }
 
-fn Line.unpacked(self) -> List<Run> {
-  for index in @size()..@places() { expect @top(index) == sky and @material(index) == air }
-  List.filled_by(@size(), index => Run(@top(index), @material(index)))
+fn unpacked(line: [u8]) -> List<Run> {
+  for index in run_count(line)..places(line.size) {
+    expect top(line, index) == sky and material(line, index) == air
+  }
+
+  List.filled_by(run_count(line), index => Run(top(line, index), material(line, index)))
 }
 
-fn expect_same_answers<n>(edit rng: Rng) {
-  column = any_column(edit rng, Line<n>.new().capacity())
-  line = line_of<n>(column)
-  var unpacked = List<Run>()
-  line.unpack(edit unpacked)
-  expect unpacked == column and line.widened<64>().unpacked() == column
-  expect line.spans() == runs.spans_of(column) and line.surface() == top_of(column)
+// Its slabs are as thin as they can be, for a column that may grow a little.
+fn sketch_of(column: [Run]) -> Sketch {
+  shift = slab_shift(min(top_of(column) + 2, line_height))
+  Sketch(Outline.of_runs(column, shift), shift)
+}
 
-  far = [Int.min_value(), -1, line_height, line_height + 1, Int.max_value()].list()
-  for z in far + List.filled_by(20, _ => Int(any_level(edit rng, column))) {
-    expect line.material_at(z) == runs.material_at(column, z)
-    expect line.floor(z) == runs.floor(column, z)
-    expect line.ceiling(z) == runs.ceiling(column, z)
-  }
+// Expects a sketch to have a column's surface, and already to cover each of its gaps.
+fn expect_covers(sketch: Sketch, column: [Run]) {
+  var redrawn = sketch
+  outline(line_of(column, long), edit redrawn)
+  expect redrawn.outline == sketch.outline
 }
 
 test "a line answers as its runs do" (seed: u64) {
   var rng = random.new(seed)
-  expect_same_answers<16>(edit rng)
-  expect_same_answers<32>(edit rng)
-  expect_same_answers<64>(edit rng)
+  size = each(short, medium, long)
+  column = any_column(edit rng, capacity(size))
+  line = line_of(column, size)
+  var copied = List<Run>(), wide = List.filled(long, u8(99))
+  unpack(line, edit copied)
+  widen(line, edit wide)
+  expect copied == column and unpacked(wide) == column
+  expect spans(line) == runs.spans_of(column) and surface(line) == top_of(column)
+  expect_covers(sketch_of(column), column)
+
+  far = [Int.min_value(), -1, line_height, line_height + 1, Int.max_value()].list()
+  for z in far + List.filled_by(20, _ => Int(any_level(edit rng, column))) {
+    expect material_at(line, z) == runs.material_at(column, z)
+    expect floor(line, z) == runs.floor(column, z)
+    expect ceiling(line, z) == runs.ceiling(column, z)
+  }
 }
 
 test "a spilled line keeps its index when it's widened" {
-  line = Line<16>.spilled(0xfedc_ba98)
-  expect line.widened<64>().is_spilled() and line.widened<64>().spill_index() == 0xfedc_ba98
+  var line = line_of([], short), wide = line_of([], long)
+  spill(edit line, 0xfedc_ba98)
+  widen(line, edit wide)
+  expect is_spilled(wide) and spill_index(wide) == 0xfedc_ba98
 }
 
 type Kind = fill | paint | cut
@@ -75,29 +91,31 @@ fn overlaid(column: [Run], stroke: [Run], rule: Rule, edit changed: Volumes) -> 
   copy column[..from] + patch + copy column[to..]
 }
 
-fn expect_same_edit<n>(edit rng: Rng, kind: Kind) {
-  column = any_column(edit rng, Line<n>.new().capacity())
+fn expect_same_edit(edit rng: Rng, size: Size, kind: Kind) {
+  column = any_column(edit rng, capacity(size))
   (a, b) = (any_level(edit rng, column), any_level(edit rng, column))
   if a == b { return }
   (from, to) = (min(a, b), max(a, b))
-  material: Material = max(any_material(edit rng), 1)
+  ink: Material = max(any_material(edit rng), 1)
   protected = some_materials(edit rng)
 
-  var line = line_of<n>(column), changed = Volumes(), expected_changes = Volumes()
+  var line = line_of(column, size), changed = Volumes(), expected_changes = Volumes()
+  var sketch = sketch_of(column)
   set = MaterialSet.of(protected)
   (is_done, rule) = match kind {
-    :fill => (line.fill(from, to, material, edit changed), Rule.filling())
-    :paint => (line.paint(from, to, material, set, edit changed), Rule.painting(protected))
-    :cut => (line.cut(from, to, set, edit changed), Rule.cutting(protected))
+    :fill => (fill(edit line, from, to, ink, edit changed, edit sketch), Rule.filling())
+    :paint => (paint(edit line, from, to, ink, set, edit changed), Rule.painting(protected))
+    :cut => (cut(edit line, from, to, set, edit changed, edit sketch), Rule.cutting(protected))
   }
 
-  stroke = copy [Run(from, air), Run(to, material)][Int(from == 0)..]
+  stroke = copy [Run(from, air), Run(to, ink)][Int(from == 0)..]
   expected = overlaid(column, stroke, rule, edit expected_changes)
   if is_done {
-    expect line.unpacked() == expected
+    expect unpacked(line) == expected
+    expect_covers(sketch, expected)
   } else {
-    expect column.size + 2 > line.capacity() or expected.size > line.capacity()
-    expect overlaid(line.unpacked(), stroke, rule, edit changed) == expected
+    expect column.size + 2 > capacity(size) or expected.size > capacity(size)
+    expect overlaid(unpacked(line), stroke, rule, edit changed) == expected
   }
 
   if kind == :cut { changed.forget_air() }
@@ -110,32 +128,29 @@ test "an edit to a line does what a merge does, or leaves the rest for one" (
 ) {
   var rng = random.new(seed)
   for _ in 0..20 {
-    expect_same_edit<16>(edit rng, kind)
-    expect_same_edit<32>(edit rng, kind)
-    expect_same_edit<64>(edit rng, kind)
+    for size in [short, medium, long] { expect_same_edit(edit rng, size, kind) }
   }
 }
 
-fn expect_same_settling<n>(edit rng: Rng) {
-  column = any_column(edit rng, Line<n>.new().capacity())
+fn expect_same_settling(edit rng: Rng, size: Size) {
+  column = any_column(edit rng, capacity(size))
   loose = some_materials(edit rng) + some_materials(edit rng)
-  var line = line_of<n>(column), settled = List<Run>()
+  var line = line_of(column, size), settled = List<Run>()
   fallen = gravity.settle(column, runs.table_of(loose), edit settled)
-  var counted = Volumes(), opened = Slabs(line_height)
-  if line.settle(MaterialSet.of(loose), edit counted, edit opened) != :no_room {
-    expect counted.total == fallen and line.unpacked() == settled
+  var counted = Volumes(), sketch = sketch_of(column)
+  if settle(edit line, MaterialSet.of(loose), edit counted, edit sketch) {
+    expect counted.total == fallen and unpacked(line) == settled
+    expect_covers(sketch, settled)
   } else {
     var finished = List<Run>()
-    rest = gravity.settle(line.unpacked(), runs.table_of(loose), edit finished)
-    expect column.size == line.capacity() and counted.total + rest == fallen and finished == settled
+    rest = gravity.settle(unpacked(line), runs.table_of(loose), edit finished)
+    expect column.size == capacity(size) and counted.total + rest == fallen and finished == settled
   }
 }
 
 test "a line settles as its runs do" (seed: u64) {
   var rng = random.new(seed)
   for _ in 0..20 {
-    expect_same_settling<16>(edit rng)
-    expect_same_settling<32>(edit rng)
-    expect_same_settling<64>(edit rng)
+    for size in [short, medium, long] { expect_same_settling(edit rng, size) }
   }
 }

@@ -3,15 +3,14 @@
 
 pub module
 
-import ./band { Query, Scratch }
 import ./brushes { Block, Brush, Point, point }
-import ./edits { Brushing, Landing, Piling, Placed, Settling, Stamping }
+import ./edits { Brushing, Landing, Piling, Placed, Scratch, Settling, Stamping }
 import ./gravity
 import ./grid { Grid }
 import ./lines { MaterialSet, line_height }
 import ./overlay
 import ./pens { Cutter, Filler, Painter, Pen }
-import ./queries { Ceiling, Floor, MaterialAt, Spans, Surface }
+import ./queries { Ceiling, Floor, MaterialAt, Query, Spans, Surface }
 import ./runs { Run, air, are_tidy, cell, is_listed, is_packed, solids }
 import ./volumes
 
@@ -91,7 +90,7 @@ pub fn Terrain.spans(self, x: Int, y: Int) -> List<Span> {
   tested claim are_tidy(result)
   tested claim every z in -1..=@height { runs.material_in(result, z) == @cell_at(x, y, z) }
 
-  @grid.ask(x, y, Spans {})
+  @search(x, y, Spans {})
 }
 
 // Fills the air inside a brush, and returns how many cells that was. Solid cells stay as they are.

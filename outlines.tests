@@ -2,24 +2,24 @@ import ./cells { Cells, packed }
 
 test "an outline that decides a cell gives the answers that the runs do" (drawn: Cells) {
   column = packed(drawn.map(cell => u8(cell)))
-  slabs = Slabs(each(24, 33, 1000))
-  outline = Outline.of_runs(column, slabs)
+  shift = slab_shift(each(24, 33, 1000))
+  outline = Outline.of_runs(column, shift)
   for z in 0..30 {
-    if not outline.decides(z, slabs) { continue }
+    if not outline.decides(z, shift) { continue }
     expect outline.floor(z + 1) == runs.floor(column, z + 1)
     expect outline.ceiling(z) == runs.ceiling(column, z)
   }
 }
 
 test "an outline decides the sky, and the rock that's a slab away from any gap" {
-  slabs = Slabs(8192)
-  outline = Outline.of_runs([Run(1000, 1), Run(1024, air), Run(8192, 1)], slabs)
-  expect [0, 511, 1024, 8191, 8192, 60_000].all(z => outline.decides(z, slabs))
-  expect not outline.decides(512, slabs) and not outline.decides(1023, slabs)
+  shift = slab_shift(8192)
+  outline = Outline.of_runs([Run(1000, 1), Run(1024, air), Run(8192, 1)], shift)
+  expect [0, 511, 1024, 8191, 8192, 60_000].all(z => outline.decides(z, shift))
+  expect not outline.decides(512, shift) and not outline.decides(1023, shift)
 }
 
 test "an outline doesn't vouch for the inside of a very long column" {
   column = List.filled_by(101, i => Run(i + 1, u8(1 - i % 2)))
-  outline = Outline.of_runs(column, Slabs(101))
-  expect not outline.decides(99, Slabs(101)) and outline.floor(500) == 101
+  outline = Outline.of_runs(column, slab_shift(101))
+  expect not outline.decides(99, slab_shift(101)) and outline.floor(500) == 101
 }

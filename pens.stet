@@ -1,6 +1,6 @@
 // What a fill, a cut or a repainting does to the cells that it reaches, in a line or in the pool.
-import ./lines { Level, Line, MaterialSet }
-import ./outlines { Slabs }
+import ./lines { MaterialSet }
+import ./outlines { Level, Sketch }
 import ./overlay { Rule }
 import ./runs { Material }
 import ./volumes { Volumes }
@@ -8,17 +8,15 @@ import ./volumes { Volumes }
 pub trait Pen {
   rule(self) -> read Rule uses nothing
 
-  // Draws the cells from..to, of which there's at least one. Adds the slabs where it may leave new
-  // gaps to `opened`. Returns false if the line has no room.
-  draw<n>(
+  // Draws the cells from..to, of which there's at least one. Returns false if the line has no room.
+  draw(
     self,
-    edit row: [Line<n>],
-    at: Size,
+    edit line: [u8],
     from: Level,
     to: Level,
     ink: Material,
     edit changed: Volumes,
-    edit opened: Slabs,
+    edit sketch: Sketch,
   ) -> Bool uses nothing
 }
 
@@ -29,18 +27,16 @@ pub fn Filler.new() -> Filler { Filler { filling: Rule.filling() } }
 pub Filler is Pen {
   fn rule(self) -> read Rule { @filling }
 
-  inline fn draw<n>(
+  inline fn draw(
     self,
-    edit row: [Line<n>],
-    at: Size,
+    edit line: [u8],
     from: Level,
     to: Level,
     ink: Material,
     edit changed: Volumes,
-    edit opened: Slabs,
+    edit sketch: Sketch,
   ) -> Bool {
-    if from > row[at].surface() { opened.add(row[at].surface(), from) }
-    row[at].fill(from, to, ink, edit changed)
+    lines.fill(edit line, from, to, ink, edit changed, edit sketch)
   }
 }
 
@@ -53,18 +49,16 @@ pub fn Cutter.new(protected: [Material]) -> Cutter {
 pub Cutter is Pen {
   fn rule(self) -> read Rule { @cutting }
 
-  inline fn draw<n>(
+  inline fn draw(
     self,
-    edit row: [Line<n>],
-    at: Size,
+    edit line: [u8],
     from: Level,
     to: Level,
     _ink: Material,
     edit changed: Volumes,
-    edit opened: Slabs,
+    edit sketch: Sketch,
   ) -> Bool {
-    opened.add(from, to)
-    row[at].cut(from, to, @protected, edit changed)
+    lines.cut(edit line, from, to, @protected, edit changed, edit sketch)
   }
 }
 
@@ -77,16 +71,15 @@ pub fn Painter.new(protected: [Material]) -> Painter {
 pub Painter is Pen {
   fn rule(self) -> read Rule { @painting }
 
-  inline fn draw<n>(
+  inline fn draw(
     self,
-    edit row: [Line<n>],
-    at: Size,
+    edit line: [u8],
     from: Level,
     to: Level,
     ink: Material,
     edit changed: Volumes,
-    edit _opened: Slabs,
+    edit _sketch: Sketch,
   ) -> Bool {
-    row[at].paint(from, to, ink, @protected, edit changed)
+    lines.paint(edit line, from, to, ink, @protected, edit changed)
   }
 }
