@@ -16,6 +16,9 @@ import ./volumes { Volumes }
 // The lines are widened when more than one column in this many is spilled.
 const spill_ratio = 32
 
+// In a long row, each line is fetched this many columns before it's edited.
+const lines_ahead = 48
+
 // The line size of a band that has none.
 const unlined = 0
 
@@ -32,6 +35,9 @@ pub type Band {
   // The pool's columns that no line refers to.
   vacant: List<u32> = [],
   scratch: Scratch = Scratch {},
+
+  // Keeps two cores from writing to one cache line.
+  padding: [u8; 64] = [0; 64],
 }
 
 pub fn Band.new(size: Size, height: Height) -> Band {
@@ -153,15 +159,16 @@ simd fn Band.edit_lines<n>(
   edit row = @bytes[first.index * n..][..count * n]
   edit outlines = if n == long { @outlines[first.index..][..count] } else { @outlines[..0] }
   for at in 0..count {
+    if at + lines_ahead < count { row.prefetch((at + lines_ahead) * n) }
     edit line = row.chunk(at, n)
     var sketch = Sketch(if n == long { outlines[at] } else { Outline() }, @slab_shift)
     if lines.is_spilled(line)
         or not job.edit_line(first.x + at, first.y, edit line, edit changed, edit sketch) {
       hint.cold_path()
       left.push(first.step(at))
-    } else if n == long {
-      outlines[at] = sketch.outline
     }
+
+    if n == long { outlines[at] = sketch.outline }
   }
 }
 
@@ -173,9 +180,10 @@ pub fn Band.finish(edit self, job: any Edit, place: Place, edit changed: Volumes
   }
 
   at = @pool_index(place.index)
+  before = changed.total
   job.edit_column(place.x, place.y, edit @pool, at, edit @scratch, edit changed)
-  if @line_size == long {
-    @outlines[place.index] = Outline.of_runs(@pool.column(at), @slab_shift)
+  if @line_size == long and changed.total != before {
+    @outlines[place.index].redraw(@pool.column(at), @slab_shift, job.makes_gaps())
   }
 
   if @line_size != unlined { @bring_back(place.index) }

@@ -89,6 +89,7 @@ pub fn Columns.settle(edit self, index: Int, is_loose: [Bool; 256]) -> Int {
 
   claim @has_only_changed(old self, index)
 
+  if not gravity.has_hanging(@pool.column(index), is_loose) { return 0 }
   fallen = gravity.settle(@pool.column(index), is_loose, edit @patch)
   if fallen > 0 { @pool.splice(index, 0, @pool.column(index).size, @patch) }
   fallen

@@ -15,6 +15,9 @@ pub trait Edit {
   y_range(self) -> Range uses nothing
   x_range(self, y: Coordinate) -> Range uses nothing
 
+  // Whether it can leave a gap where there was none.
+  makes_gaps(self) -> Bool uses nothing { true }
+
   // Changes the column at (x, y) and its outline, and counts the cells that change. If it returns
   // false, the column is moved to the pool, for edit_column to finish.
   edit_line(
@@ -141,12 +144,14 @@ pub Stamping<P> is Edit {
   }
 }
 
-// Lays layers, which are `depth` cells in all, on each column that a brush has cells in.
+// Lays layers on each column that a brush has cells in. None is empty, and they're `depth` cells in
+// all.
 pub data Piling<B: Brush> { over: read B, layers: [Layer], depth: Int }
 
 pub Piling<B> is Edit {
   fn y_range(self) -> Range { @over.y_range() }
   fn x_range(self, y: Coordinate) -> Range { @over.x_range(y) }
+  fn makes_gaps(self) -> Bool { false }
 
   inline fn edit_line(
     self,
@@ -158,12 +163,19 @@ pub Piling<B> is Edit {
   ) -> Bool {
     if @over.z_range(x, y).is_empty() { return true }
 
-    // Unlike the other edits, this one can't be left half done.
-    if lines.run_count(line) + @layers.size > lines.capacity(line.size) { return false }
+    // Unlike the other edits, this one can't be left half done. A lone layer fits or changes
+    // nothing.
     var top: Int = lines.surface(line)
-    for layer in @layers {
-      top += layer.thickness
-      if layer.thickness > 0 { _ = lines.pile(edit line, top, layer.material, edit sketch) }
+    if @layers is [layer] {
+      if not lines.pile(edit line, top + layer.thickness, layer.material, edit sketch) {
+        return false
+      }
+    } else {
+      if lines.run_count(line) + @layers.size > lines.capacity(line.size) { return false }
+      for layer in @layers {
+        top += layer.thickness
+        _ = lines.pile(edit line, top, layer.material, edit sketch)
+      }
     }
 
     changed.add(air, @depth)

@@ -36,6 +36,16 @@ pub fn pile(column: [Run], layers: [Layer], edit patch: List<Run>) -> Size {
   from
 }
 
+// Whether a loose run has air under it. Most columns have none, and this is quicker than settling
+// them.
+pub fn has_hanging(column: [Run], is_loose: [Bool; 256]) -> Bool {
+  for at in 1..column.size {
+    if (column[at - 1].material() == air) & is_loose[column[at].material()] { return true }
+  }
+
+  false
+}
+
 // Writes the column that's left once its loose runs have come to rest, on a fixed run, on each
 // other or on the ground. Returns the number of cells that fell.
 pub fn settle(column: [Run], is_loose: [Bool; 256], edit settled: List<Run>) -> Int {

@@ -9,7 +9,7 @@ test "settling keeps every solid cell in order, and a second time moves nothing"
   column = packed(drawn.map(cell => u8(cell)))
   is_loose = table_of([1, 2])
   var once = List<Run>(), twice = List<Run>()
-  _ = settle(column, is_loose, edit once)
+  expect has_hanging(column, is_loose) == (settle(column, is_loose, edit once) > 0)
   expect unpacked(once) == unpacked(column)
   expect settle(once, is_loose, edit twice) == 0 and twice == once
 }

@@ -83,6 +83,9 @@ inline fn row_of(job: any Edit, y: Height, width: Height) -> Row {
 
 inline fn Row.prefetch(self, band: Band) { band.prefetch_row(@first.index, @first.index + @count) }
 
+// The padding keeps two cores from writing to one cache line.
+data Part { changed: Volumes, padding: [u8; 128] = [0; 128] }
+
 // Makes an edit to each column that it covers, and counts the cells that change by what they were.
 pub fn Grid.sweep(edit self, job: any Edit) -> Volumes {
   ys = clipped(job.y_range(), @length)
@@ -94,7 +97,7 @@ pub fn Grid.sweep(edit self, job: any Edit) -> Volumes {
   }
 
   width = @width
-  var parts = List.filled(@bands.size, Volumes())
+  var parts = List.filled(@bands.size, Part { changed: Volumes() })
   edit bands = @bands[..]
   parallel.each_index(bands.size, number => {
     first = ys.from + (number - ys.from).floor_mod(band_count)
@@ -104,11 +107,11 @@ pub fn Grid.sweep(edit self, job: any Edit) -> Volumes {
       Range { from: first, to: ys.to },
       width,
       size <= most_to_prefetch,
-      edit parts[number],
+      edit parts[number].changed,
     )
   })
 
-  for part in parts { changed.add_all(part) }
+  for part in parts { changed.add_all(part.changed) }
   changed
 }
 

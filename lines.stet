@@ -11,6 +11,7 @@
 
 part line_edits
 
+import masks
 import ./outlines { Level, Sketch }
 import ./runs {
   Height, Material, Run, Span, air, drop_top_air, extend, is_merged, is_packed, top_of,
@@ -136,11 +137,17 @@ pub inline fn ceiling(line: [u8], z: Int) -> Height? {
 }
 
 pub inline fn spans(line: [u8]) -> List<Span> {
+  // With these copies, no index needs a test, and the first run needn't be treated apart.
+  var edges = [u16(0); 64], materials = [air; 64]
+  for k in 0..line.size / 2 { edges[k + 1] = line.load_le16(2 * k) }
+  for k in 0..line.size / 2 { materials[k] = line[line.size / 2 + k] }
+  skipped = 2 * places(line.size) - line.size / 2
+
   var left = first_bits(run_count(line)) & ~gaps(line)
   List.filled_by(left.count_ones(), _ => {
     index = left.trailing_zeros()
-    left &= left - 1
-    Span { bottom: bottom(line, index), top: top(line, index), material: material(line, index) }
+    left = u32.wrap(masks.clear_first_set_bit(left))
+    Span { bottom: edges[index], top: edges[index + 1], material: materials[skipped + index] }
   })
 }
 

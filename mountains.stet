@@ -165,7 +165,8 @@ pub fn Terrain.drop_layers(edit self, over: any Brush, layers: [Layer]) -> ignor
   tested claim if fails { @has_same_cells(old self) }
 
   depth = layers.sum(layer => Int(layer.thickness))
-  job = Piling { over, layers, depth }
+  real_layers = layers.filter(layer => layer.thickness > 0)
+  job = Piling { over, layers: real_layers, depth }
   @grid.check(job, (y, xs) => {
     if xs.is_empty() or depth <= @height - @grid.peak(y, xs) { return }
     for x in xs.from..xs.to {

@@ -57,3 +57,8 @@ pub fn Outline.of_runs(column: [Run], shift: SlabShift) -> Outline {
 
   sketch.outline
 }
+
+// Follows an edit to a column's runs, and only looks for their gaps if it may have made any.
+pub fn Outline.redraw(edit self, column: [Run], shift: SlabShift, has_new_gaps: Bool) {
+  if has_new_gaps { self = Outline.of_runs(column, shift) } else { @surface = u16(top_of(column)) }
+}

@@ -139,6 +139,7 @@ pub fn spans_of(column: [Run]) -> List<Span> {
   claim every z: Int { material_in(result, z) == cell(column, z) }
 
   var spans = List<Span>()
+  spans.reserve_exact(column.size)
   for index, run in column {
     invariant every z: Int {
       material_in(spans, z) == if z < start_of(column, index) { cell(column, z) } else { air }
