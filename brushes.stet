@@ -58,12 +58,23 @@ pub Ball is Brush {
 inline fn square(n: Int) -> Int { n * n }
 
 // Enough for a radius of 31, where a root would cost about as much as the rest of a column's edit.
-const small_roots: List<u8> = List.filled_by(1024, n => u8(n.isqrt()))
+const small_roots = table_of_roots()
+
+fn table_of_roots() -> [u8; 1024] {
+  var roots = [u8(0); 1024]
+  for n, edit root in roots { root = u8(n.isqrt()) }
+  roots
+}
 
 // The numbers whose squared distance from `center` is at most `limit`.
 inline fn chord(center: Coordinate, limit: Int) -> Range {
-  if limit < 0 { return nothing }
-  reach = if limit < small_roots.size { Int(small_roots[limit]) } else { limit.isqrt() }
+  reach = if small_roots.get(limit) is some(root) {
+    Int(root)
+  } else {
+    if limit < 0 { return nothing }
+    limit.isqrt()
+  }
+
   Range { from: center - reach, to: center + reach + 1 }
 }
 

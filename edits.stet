@@ -64,9 +64,9 @@ pub Brushing<B, P> is Edit {
     edit changed: Volumes,
     edit sketch: Sketch,
   ) -> Bool {
-    inside = clipped(@brush.z_range(x, y), @height)
-    inside.is_empty()
-      or @pen.draw(edit line, inside.from, inside.to, @material, edit changed, edit sketch)
+    cells = @brush.z_range(x, y)
+    (from, to) = (max(cells.from, 0), min(cells.to, @height))
+    from >= to or @pen.draw(edit line, from, to, @material, edit changed, edit sketch)
   }
 
   fn edit_column(

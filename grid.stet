@@ -25,8 +25,6 @@ const rows_ahead = 6
 // Columns that are in the pool are edited this many at a time, so that their cache misses overlap.
 const batch_size = 64
 
-const empty_line: [u8; 16] = [255, 255, 255, 255, 255, 255, 255, 255, 255, 255, 0, 0, 0, 0, 0, 0]
-
 pub type Grid { pub readonly width: Height, pub readonly length: Height, bands: List<Band> }
 
 pub fn Grid.new(width: Height, length: Height, height: Height) -> Grid {
@@ -43,7 +41,7 @@ inline fn Grid.band(self, y: Int) -> read Band { @bands[y % band_count] }
 
 // A column that's outside the grid is empty.
 pub inline fn Grid.ask<Q: Query>(self, x: Int, y: Int, query: Q) -> Q.Answer {
-  if not @has(x, y) { return query.of_line(empty_line) }
+  if not @has(x, y) { return query.of_line(lines.empty) }
   @band(y).ask(row_start(y, @width) + x, query)
 }
 

@@ -25,14 +25,12 @@ inline fn first_bits(count: Int) -> u32 { (u32(1) << count) - 1 }
 inline fn bits_between(first: Int, last: Int) -> u32 { (u32(2) << last) - (u32(1) << first) }
 
 inline fn runs_where(line: [u8], test: fn(u8) -> Bool) -> u32 {
-  // The materials are all in the second half, which is the size of a vector.
-  half = line.size / 2
   var found: u32 = 0
-  for k in 0..half {
-    found |= if test(line[half + k]) { u32(1) << k } else { 0 }
+  for k in 0..line.size / 2 {
+    found |= if test(line[k]) { u32(1) << k } else { 0 }
   }
 
-  (found >> (2 * places(line.size) - half)) & first_bits(places(line.size))
+  found & first_bits(places(line.size))
 }
 
 // This includes the sky.
@@ -40,7 +38,7 @@ inline fn gaps(line: [u8]) -> u32 { runs_where(line, was => was == air) }
 
 // The runs that have cells in from..to, which mustn't be empty.
 inline fn runs_in(line: [u8], from: Level, to: Level) -> u32 {
-  bits_between(index_at(line, from), index_at(line, to - 1))
+  bits_between(index_at(line, from), index_under(line, to))
 }
 
 // Fills the air in from..to, which mustn't be empty.
@@ -111,11 +109,12 @@ pub inline fn cut(
   edit removed: Volumes,
   edit sketch: Sketch,
 ) -> Bool {
-  (under, over) = (index_at(line, max(from - 1, 0)), index_at(line, to))
+  (under, over) = (index_under(line, from), index_at(line, to))
   count = run_count(line)
   spared = runs_where(line, was => protected.has(was))
   sketch.open(from, to)
-  if (bits_between(under, over) & spared) != 0
+  if from == 0
+      or (bits_between(under, over) & spared) != 0
       or under + usual_reach > places(line.size)
       or count + 2 > capacity(line.size) {
     chosen = runs_in(line, from, to) & ~(spared | gaps(line))
@@ -233,7 +232,8 @@ pub inline fn settle(
 
 // Lowers the tops of the runs from..to.
 inline fn lower_runs(edit line: [u8], from: Int, to: Int, distance: Level) {
-  (first, end, fall) = (u16(from), u16(to), u16(distance))
+  skipped = tops_at(line.size) / 2
+  (first, end, fall) = (u16(skipped + from), u16(skipped + to), u16(distance))
   for k in 0..line.size / 2 {
     line.store_le16(
       2 * k,
@@ -257,16 +257,15 @@ inline fn move_runs(edit line: [u8], first: Int, distance: Int) {
 
 // All that depends on `at` alone is worked out by the compiler, which leaves a few instructions.
 inline fn shuffle<n>(edit line: [u8], first: u8, distance: u8) {
-  materials_at = 2 * places(n)
   var was = [u8(0); n], moved = [u8(0); n]
   for at in 0..n { was[at] = line[at] }
   for at in 0..n {
-    is_top = at < materials_at
-    place = u8.wrap(if is_top { at / 2 } else { at - materials_at })
-    last = u8(if is_top { materials_at - 1 } else { 3 * places(n) - 1 })
-    offset = distance +% (distance & if is_top { 255 } else { 0 })
-    source = min(u8(at) -% if place >= first { offset } else { 0 }, last)
-    moved[at] = was[source & u8(n - 1)]
+    is_top = at >= tops_at(n)
+    place = u8.wrap(if is_top { (at - tops_at(n)) / 2 } else { at })
+    last = u8(if is_top { n - 1 } else { capacity(n) })
+    step = if place >= first { distance } else { 0 }
+    source = u8(at) -% step -% (step & if is_top { 255 } else { 0 })
+    moved[at] = was[min(source, last) & u8(n - 1)]
   }
 
   for at in 0..n { line[at] = moved[at] }

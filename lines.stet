@@ -1,9 +1,14 @@
 // A short column in 16, 32 or 64 bytes, which are at most one cache line, so that it's read with
 // one miss and searched with one vector compare.
 //
-// A line has the same runs as any other column. Their 16-bit tops come first, then their materials,
-// and the last byte is their number. The places after the last run, of which there's always one,
-// hold the sky: air whose top is above every height. So a search needn't look at the number.
+// A line has the same runs as any other column. It's laid out as
+//
+//     a material for each place | two zero bytes | a 16-bit top for each place
+//
+// The zeros are the bottom of the first run. The places after the last run hold the sky, which is
+// air whose top is above every height, so a search needn't know where the runs end. The last place
+// always does, which saves two bytes: its material may be the first zero, and its top's low byte is
+// the number of runs.
 //
 // A line is a plain slice, because the compiler edits a small record in a copy on the stack, and
 // stalls as it copies that back. These functions are inlined into loops where its size is a
@@ -11,17 +16,14 @@
 
 part line_edits
 
-import masks
 import ./outlines { Level, Sketch }
 import ./runs {
   Height, Material, Run, Span, air, drop_top_air, extend, is_merged, is_packed, top_of,
 }
 import ./volumes { Volumes }
 
-const sky = 0xffff
-
-// The greatest height that a line can record.
-pub const line_height = sky - 1
+// The greatest height that a line can record. A top whose high byte is 255 is the sky's.
+pub const line_height = 0xfeff
 
 pub const short = 16
 pub const medium = 32
@@ -31,6 +33,8 @@ pub const long = 64
 const spill_mark = 255
 
 inline fn places(line_size: Size) -> Int { (line_size - 1) / 3 }
+
+inline fn tops_at(line_size: Size) -> Int { line_size - 2 * places(line_size) }
 
 // The most runs that a line can hold: 4, 9 or 20.
 pub inline fn capacity(line_size: Size) -> Int { places(line_size) - 1 }
@@ -46,30 +50,39 @@ pub fn spill(edit line: [u8], index: u32) {
 
 // The rest is only for a line that isn't spilled.
 
-pub inline fn run_count(line: [u8]) -> Int { line[line.size - 1] }
-pub inline fn top(line: [u8], index: Int) -> Level { line.load_le16(2 * index) }
-pub inline fn material(line: [u8], index: Int) -> u8 { line[2 * places(line.size) + index] }
+pub inline fn run_count(line: [u8]) -> Int { line[line.size - 2] }
+pub inline fn material(line: [u8], index: Int) -> u8 { line[index] }
 
-// This has no branch, since which way it went would be hard to predict.
-inline fn bottom(line: [u8], index: Int) -> Level { top(line, max(index - 1, 0)) * Int(index > 0) }
+pub inline fn top(line: [u8], index: Int) -> Level {
+  line.load_le16(tops_at(line.size) + 2 * index)
+}
 
+inline fn bottom(line: [u8], index: Int) -> Level { top(line, index - 1) }
 pub inline fn surface(line: [u8]) -> Level { bottom(line, run_count(line)) }
 
-inline fn set_run_count(edit line: [u8], count: Int) { line[line.size - 1] = u8(count) }
+inline fn set_run_count(edit line: [u8], count: Int) { line[line.size - 2] = u8(count) }
 
 inline fn set_top(edit line: [u8], index: Int, level: Level) {
-  line.store_le16(2 * index, u16(level))
+  line.store_le16(tops_at(line.size) + 2 * index, u16(level))
 }
 
 inline fn set_run(edit line: [u8], index: Int, level: Level, ink: u8) {
   set_top(edit line, index, level)
-  line[2 * places(line.size) + index] = ink
+  line[index] = ink
 }
 
 pub inline fn clear(edit line: [u8]) {
-  tops_size = 2 * places(line.size)
-  line[..tops_size].fill(0xff)
-  line[tops_size..].fill(0)
+  line[..tops_at(line.size)].fill(0)
+  line[tops_at(line.size)..].fill(255)
+  set_run_count(edit line, 0)
+}
+
+pub const empty = cleared()
+
+fn cleared() -> [u8; short] {
+  var line = [u8(0); short]
+  clear(edit line)
+  line
 }
 
 pub fn pack(edit line: [u8], column: [Run]) {
@@ -96,23 +109,28 @@ pub fn unpack(line: [u8], edit column: List<Run>) {
 
 // Copies a line into a longer one. A spilled one stays spilled.
 pub inline fn widen(line: [u8], edit wide: [u8]) {
-  count = places(line.size)
+  count = capacity(line.size)
   clear(edit wide)
-  wide[..2 * count].copy_from(line[..2 * count])
-  wide[2 * places(wide.size)..][..count].copy_from(line[2 * count..][..count])
+  wide[..count].copy_from(line[..count])
+  wide[tops_at(wide.size)..][..2 * count].copy_from(line[tops_at(line.size)..][..2 * count])
   set_run_count(edit wide, run_count(line))
 }
 
-// The index of the run that holds cell z, which may be the sky.
-inline fn index_at(line: [u8], z: Level) -> Int {
-  level = u16(z)
-  var above: u32 = 0
+// The first place whose top passes a test, which the sky's has to.
+inline fn first_top(line: [u8], test: fn(u16) -> Bool) -> Int {
+  var found: u32 = 0
   for k in 0..line.size / 2 {
-    above |= if line.load_le16(2 * k) > level { u32(1) << k } else { 0 }
+    found |= if test(line.load_le16(2 * k)) { u32(1) << k } else { 0 }
   }
 
-  (above | (u32(1) << capacity(line.size))).trailing_zeros()
+  ((found >> (tops_at(line.size) / 2)) | (u32(1) << capacity(line.size))).trailing_zeros()
 }
+
+// The index of the run that holds cell z, which may be the sky.
+inline fn index_at(line: [u8], z: Level) -> Int { first_top(line, level => level > u16(z)) }
+
+// The same for the cell under z, or 0 if there's none.
+inline fn index_under(line: [u8], z: Level) -> Int { first_top(line, level => level >= u16(z)) }
 
 pub inline fn material_at(line: [u8], z: Int) -> Material? {
   if z < 0 { return none }
@@ -133,22 +151,25 @@ pub inline fn ceiling(line: [u8], z: Int) -> Height? {
   from = z.clamp(0, line_height)
   index = index_at(line, from)
   level = max(from, top(line, index) * Int(material(line, index) == air))
-  if level == sky { none } else { level }
+  if level > line_height { none } else { level }
 }
 
 pub inline fn spans(line: [u8]) -> List<Span> {
-  // With these copies, no index needs a test, and the first run needn't be treated apart.
-  var edges = [u16(0); 64], materials = [air; 64]
-  for k in 0..line.size / 2 { edges[k + 1] = line.load_le16(2 * k) }
-  for k in 0..line.size / 2 { materials[k] = line[line.size / 2 + k] }
-  skipped = 2 * places(line.size) - line.size / 2
-
-  var left = first_bits(run_count(line)) & ~gaps(line)
-  List.filled_by(left.count_ones(), _ => {
+  // Lists that all have one capacity are the quickest to allocate.
+  var found = List<Span>(), left = first_bits(run_count(line)) & ~gaps(line)
+  found.reserve_exact(capacity(line.size))
+  while left != 0 {
     index = left.trailing_zeros()
-    left = u32.wrap(masks.clear_first_set_bit(left))
-    Span { bottom: edges[index], top: edges[index + 1], material: materials[skipped + index] }
-  })
+    found.push(Span {
+      bottom: bottom(line, index),
+      top: top(line, index),
+      material: material(line, index),
+    })
+
+    left &= left - 1
+  }
+
+  found
 }
 
 // Draws a line's outline from scratch.

@@ -31,8 +31,9 @@ fn line_of(column: [Run], size: Size) -> List<u8> {
 }
 
 fn unpacked(line: [u8]) -> List<Run> {
+  expect bottom(line, 0) == 0
   for index in run_count(line)..places(line.size) {
-    expect top(line, index) == sky and material(line, index) == air
+    expect top(line, index) > line_height and material(line, index) == air
   }
 
   List.filled_by(run_count(line), index => Run(top(line, index), material(line, index)))

@@ -7,6 +7,8 @@ pub type Level = Int where 0 <= it <= 0xffff
 // A terrain's height is cut into at most 16 slabs, each 2^shift cells thick.
 pub type SlabShift = Int where 0 <= it <= 12
 
+type Slab = Int where 0 <= it < 16
+
 pub fn slab_shift(height: Level) -> SlabShift { u32(max(height - 1, 0) / 16).bit_width() }
 
 // Every gap under the surface is in the slabs that `hollows` has a bit for. They may have been
@@ -41,7 +43,7 @@ pub inline fn Sketch.set_surface(edit self, level: Level) { @outline.surface = u
 
 // Records that there may be a gap in from..to, which mustn't be empty.
 pub inline fn Sketch.open(edit self, from: Level, to: Level) {
-  @outline.hollows |= u16((2 << ((to - 1) >> @shift)) - (1 << (from >> @shift)))
+  @outline.hollows |= u16((2 << Slab((to - 1) >> @shift)) - (1 << Slab(from >> @shift)))
 }
 
 // Finding a longer column's gaps would take time that an edit to a few of its spans shouldn't.

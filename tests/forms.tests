@@ -4,7 +4,7 @@ import mountains { Layer, Material, NoRoom, Terrain, Volumes }
 import random { Rng }
 import mountains/brushes { Ball, Block, Point, Tunnel, point }
 
-const tallest_lined = 65_534
+const tallest_lined = 65_279
 const materials: List<Material> = [1, 2, 3, 255]
 
 // The rows are long enough that one column can be spilled without widening the lines.
