@@ -217,11 +217,16 @@ pub fn Band.widen_if_crowded(edit self) {
 }
 
 simd fn Band.widen<n>(edit self) {
-  narrow = replace(edit @bytes, List.filled(@size * long, u8(0)))
+  @bytes.reserve_exact(@size * (long - n))
+  @bytes.grow_to(@size * long, 0)
   @line_size = long
   @outlines = List.filled(@size, Outline())
-  for index in 0..@size {
-    line = narrow.chunk(index, n)
+
+  // The lines are spread out where they lie, last first, so that there's never a second copy of
+  // them.
+  for index in reverse 0..@size {
+    var line = [u8(0); n]
+    line.copy_from(@bytes.chunk(index, n))
     lines.widen(line, edit @bytes.chunk(index, long))
     if lines.is_spilled(line) {
       @outlines[index] = Outline.of_runs(@pool.column(lines.spill_index(line)), @slab_shift)

@@ -20,7 +20,7 @@ const least_to_share = 512
 const most_to_prefetch = 16_384
 
 // A small edit starts loading each row this many rows before it gets there.
-const rows_ahead = 6
+const rows_ahead = 4
 
 // Columns that are in the pool are edited this many at a time, so that their cache misses overlap.
 const batch_size = 64
