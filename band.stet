@@ -8,9 +8,9 @@ import ./brushes { Coordinate, Range }
 import ./columns { Columns }
 import ./edits { Edit, Scratch }
 import ./lines { line_height, long, medium, short }
-import ./outlines { Level, Outline, Sketch, SlabShift, slab_shift }
+import ./outlines { Level, Outline, Outlines, slab_shift }
 import ./queries { Query, Surface }
-import ./runs { Height, Run, is_packed, max_height }
+import ./runs { Height, Run, is_packed, max_height, top_of }
 import ./volumes { Volumes }
 
 // The lines are widened when more than one column in this many is spilled.
@@ -28,8 +28,7 @@ pub type Band {
   bytes: List<u8> = [],
 
   // One for each long line. Shorter lines have none, since they're nearly as small.
-  outlines: List<Outline> = [],
-  slab_shift: SlabShift = 0,
+  outlines: Outlines,
   pool: Columns,
 
   // The pool's columns that no line refers to.
@@ -42,12 +41,18 @@ pub type Band {
 
 pub fn Band.new(size: Size, height: Height) -> Band {
   if height > line_height {
-    return Band { size, line_size: unlined, pool: Columns(size) }
+    return Band { size, line_size: unlined, outlines: Outlines(0, 0), pool: Columns(size) }
   }
 
   var bytes = List.filled(size * short, u8(0))
   for index in 0..size { lines.clear(edit bytes.chunk(index, short)) }
-  Band { size, line_size: short, bytes, slab_shift: slab_shift(height), pool: Columns(0) }
+  Band {
+    size,
+    line_size: short,
+    bytes,
+    outlines: Outlines(0, slab_shift(height)),
+    pool: Columns(0),
+  }
 }
 
 // A column's line, or none if the column is in the pool.
@@ -79,17 +84,12 @@ inline fn Band.ask_line<Q: Query>(self, line: [u8], query: Q) -> Q.Answer {
 // A column's outline, if it has one that decides cell z.
 pub inline fn Band.outline_at(self, index: Int, z: Level) -> Outline? {
   outline = try @outlines.get(index)
-  if outline.decides(z, @slab_shift) { outline } else { none }
+  if outline.decides(z) { outline } else { none }
 }
 
 // The highest surface of the columns from..to.
-pub simd fn Band.peak(self, from: Int, to: Int) -> Height {
-  if @line_size == long {
-    var highest: u16 = 0
-    for outline in @outlines[from..to] { highest = max(highest, outline.surface) }
-    return highest
-  }
-
+pub fn Band.peak(self, from: Int, to: Int) -> Height {
+  if @line_size == long { return @outlines.peak(from, to) }
   var peak: Height = 0
   for index in from..to { peak = max(peak, @ask(index, Surface {})) }
   peak
@@ -107,8 +107,7 @@ pub fn Band.unpack(self, index: Int, edit column: List<Run>) {
 // Starts loading the lines and outlines of the columns from..to.
 pub inline fn Band.prefetch_row(self, from: Int, to: Int) {
   for at in from * @line_size..to * @line_size by long { @bytes.prefetch(at) }
-  @outlines.prefetch(from)
-  @outlines.prefetch(to - 1)
+  @outlines.prefetch(from, to)
 }
 
 // Finding a column in the pool takes two cache misses, and these start the first and the second.
@@ -157,18 +156,22 @@ simd fn Band.edit_lines<n>(
   require 0 <= first.x <= max_height
 
   edit row = @bytes[first.index * n..][..count * n]
-  edit outlines = if n == long { @outlines[first.index..][..count] } else { @outlines[..0] }
   for at in 0..count {
     if at + lines_ahead < count { row.prefetch((at + lines_ahead) * n) }
     edit line = row.chunk(at, n)
-    var sketch = Sketch(if n == long { outlines[at] } else { Outline() }, @slab_shift)
+    var outline = if n == long {
+      @outlines.draft(first.index + at)
+    } else {
+      Outline { shift: @outlines.shift }
+    }
+
     if lines.is_spilled(line)
-        or not job.edit_line(first.x + at, first.y, edit line, edit changed, edit sketch) {
+        or not job.edit_line(first.x + at, first.y, edit line, edit changed, edit outline) {
       hint.cold_path()
       left.push(first.step(at))
     }
 
-    if n == long { outlines[at] = sketch.outline }
+    if n == long { @outlines.update(first.index + at, outline) }
   }
 }
 
@@ -183,7 +186,15 @@ pub fn Band.finish(edit self, job: any Edit, place: Place, edit changed: Volumes
   before = changed.total
   job.edit_column(place.x, place.y, edit @pool, at, edit @scratch, edit changed)
   if @line_size == long and changed.total != before {
-    @outlines[place.index].redraw(@pool.column(at), @slab_shift, job.makes_gaps())
+    column = @pool.column(at)
+    shift = @outlines.shift
+    outline = if job.makes_gaps() {
+      Outline.of_runs(column, shift)
+    } else {
+      Outline { surface: top_of(column), shift }
+    }
+
+    @outlines.update(place.index, outline)
   }
 
   if @line_size != unlined { @bring_back(place.index) }
@@ -220,7 +231,8 @@ simd fn Band.widen<n>(edit self) {
   @bytes.reserve_exact(@size * (long - n))
   @bytes.grow_to(@size * long, 0)
   @line_size = long
-  @outlines = List.filled(@size, Outline())
+  shift = @outlines.shift
+  @outlines = Outlines(@size, shift)
 
   // The lines are spread out where they lie, last first, so that there's never a second copy of
   // them.
@@ -229,12 +241,12 @@ simd fn Band.widen<n>(edit self) {
     line.copy_from(@bytes.chunk(index, n))
     lines.widen(line, edit @bytes.chunk(index, long))
     if lines.is_spilled(line) {
-      @outlines[index] = Outline.of_runs(@pool.column(lines.spill_index(line)), @slab_shift)
+      @outlines.update(index, Outline.of_runs(@pool.column(lines.spill_index(line)), shift))
       @bring_back(index)
     } else {
-      var sketch = Sketch(Outline(), @slab_shift)
-      lines.outline(line, edit sketch)
-      @outlines[index] = sketch.outline
+      var outline = Outline { shift }
+      lines.draw_outline(line, edit outline)
+      @outlines.update(index, outline)
     }
   }
 
@@ -242,7 +254,7 @@ simd fn Band.widen<n>(edit self) {
 }
 
 pub fn Band.byte_size(self) -> Size {
-  @bytes.size + @outlines.size * 4 + @pool.byte_size() + @vacant.size * 4
+  @bytes.size + @outlines.byte_size() + @pool.byte_size() + @vacant.size * 4
 }
 
 // Changes to the shortest lines that few columns would be spilled from, and gives back spare
@@ -259,15 +271,14 @@ pub fn Band.compact(edit self) {
     size: @size,
     line_size,
     bytes: List.filled(@size * line_size, u8(0)),
-    slab_shift: @slab_shift,
+    outlines: Outlines(if line_size == long { @size } else { 0 }, @outlines.shift),
     pool: Columns(0),
   }
 
-  if line_size == long { packed.outlines.reserve_exact(@size) }
   for index in 0..@size {
     @unpack(index, edit packed.scratch.column)
     if line_size == long {
-      packed.outlines.push(Outline.of_runs(packed.scratch.column, @slab_shift))
+      packed.outlines.update(index, Outline.of_runs(packed.scratch.column, @outlines.shift))
     }
 
     if packed.scratch.column.size > lines.capacity(line_size) {

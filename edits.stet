@@ -4,7 +4,7 @@ import ./columns { Columns }
 import ./gravity { Layer }
 import ./grid { Grid, clipped }
 import ./lines { MaterialSet }
-import ./outlines { Sketch }
+import ./outlines { Outline }
 import ./pens { Filler, Pen }
 import ./queries { Surface }
 import ./runs { Height, Material, Run, air }
@@ -26,7 +26,7 @@ pub trait Edit {
     y: Coordinate,
     edit line: [u8],
     edit changed: Volumes,
-    edit sketch: Sketch,
+    edit outline: Outline,
   ) -> Bool uses nothing
 
   // Does the same to a column that's in the pool, at `index`.
@@ -62,11 +62,11 @@ pub Brushing<B, P> is Edit {
     y: Coordinate,
     edit line: [u8],
     edit changed: Volumes,
-    edit sketch: Sketch,
+    edit outline: Outline,
   ) -> Bool {
     cells = @brush.z_range(x, y)
     (from, to) = (max(cells.from, 0), min(cells.to, @height))
-    from >= to or @pen.draw(edit line, from, to, @material, edit changed, edit sketch)
+    from >= to or @pen.draw(edit line, from, to, @material, edit changed, edit outline)
   }
 
   fn edit_column(
@@ -111,14 +111,14 @@ pub Stamping<P> is Edit {
     y: Coordinate,
     edit line: [u8],
     edit changed: Volumes,
-    edit sketch: Sketch,
+    edit outline: Outline,
   ) -> Bool {
     source = @stamp.grid.line(x - @stamp.at.x, y - @stamp.at.y) else return false
     var from = @stamp.at.z.clamp(0, @height)
     for index in 0..lines.run_count(source) {
       to = (@stamp.at.z + lines.top(source, index)).clamp(0, @height)
       if Material.of(lines.material(source, index)) is some(ink) and from < to {
-        if not @pen.draw(edit line, from, to, ink, edit changed, edit sketch) { return false }
+        if not @pen.draw(edit line, from, to, ink, edit changed, edit outline) { return false }
       }
 
       from = to
@@ -159,7 +159,7 @@ pub Piling<B> is Edit {
     y: Coordinate,
     edit line: [u8],
     edit changed: Volumes,
-    edit sketch: Sketch,
+    edit outline: Outline,
   ) -> Bool {
     if @over.z_range(x, y).is_empty() { return true }
 
@@ -167,14 +167,14 @@ pub Piling<B> is Edit {
     // nothing.
     var top: Int = lines.surface(line)
     if @layers is [layer] {
-      if not lines.pile(edit line, top + layer.thickness, layer.material, edit sketch) {
+      if not lines.pile(edit line, top + layer.thickness, layer.material, edit outline) {
         return false
       }
     } else {
       if lines.run_count(line) + @layers.size > lines.capacity(line.size) { return false }
       for layer in @layers {
         top += layer.thickness
-        _ = lines.pile(edit line, top, layer.material, edit sketch)
+        _ = lines.pile(edit line, top, layer.material, edit outline)
       }
     }
 
@@ -225,7 +225,7 @@ pub Landing is Edit {
     y: Coordinate,
     edit _line: [u8],
     edit _changed: Volumes,
-    edit _sketch: Sketch,
+    edit _outline: Outline,
   ) -> Bool {
     @load.grid.ask(x - @load.at.x, y - @load.at.y, Surface {}) == 0
   }
@@ -259,10 +259,10 @@ pub Settling<B> is Edit {
     y: Coordinate,
     edit line: [u8],
     edit changed: Volumes,
-    edit sketch: Sketch,
+    edit outline: Outline,
   ) -> Bool {
     if @over.z_range(x, y).is_empty() { return true }
-    lines.settle(edit line, @loose, edit changed, edit sketch)
+    lines.settle(edit line, @loose, edit changed, edit outline)
   }
 
   fn edit_column(

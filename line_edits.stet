@@ -1,4 +1,4 @@
-// Edits a line in place, and keeps a sketch of its outline up to date. Runs are picked out by
+// Edits a line in place, and keeps its outline up to date. Runs are picked out by
 // masks, in which bit k stands for run k.
 //
 // An edit returns false if the line has no room for it. It may have done and counted a part by
@@ -48,7 +48,7 @@ pub inline fn fill(
   to: Level,
   ink: Material,
   edit filled: Volumes,
-  edit sketch: Sketch,
+  edit outline: Outline,
 ) -> Bool {
   ground = surface(line)
   holes = gaps(line) & first_bits(run_count(line))
@@ -63,16 +63,16 @@ pub inline fn fill(
     if count + 2 > capacity(line.size) { return false }
     set_run(edit line, count, from, air)
     set_run_count(edit line, count + 1)
-    sketch.open(ground, from)
+    outline.open(ground, from)
   }
 
-  if not pile(edit line, to, ink, edit sketch) { return false }
+  if not pile(edit line, to, ink, edit outline) { return false }
   filled.add(air, to - max(from, ground))
   true
 }
 
 // Continues the column up to `level`, which has to be above its surface.
-pub inline fn pile(edit line: [u8], level: Level, ink: Material, edit sketch: Sketch) -> Bool {
+pub inline fn pile(edit line: [u8], level: Level, ink: Material, edit outline: Outline) -> Bool {
   count = run_count(line)
 
   // In an empty line, this looks at the sky.
@@ -80,7 +80,7 @@ pub inline fn pile(edit line: [u8], level: Level, ink: Material, edit sketch: Sk
   if index >= capacity(line.size) { return false }
   set_run(edit line, index, level, ink)
   set_run_count(edit line, index + 1)
-  sketch.set_surface(level)
+  outline.surface = level
   true
 }
 
@@ -107,19 +107,19 @@ pub inline fn cut(
   to: Level,
   protected: MaterialSet,
   edit removed: Volumes,
-  edit sketch: Sketch,
+  edit outline: Outline,
 ) -> Bool {
   (under, over) = (index_under(line, from), index_at(line, to))
   count = run_count(line)
   spared = runs_where(line, was => protected.has(was))
-  sketch.open(from, to)
+  outline.open(from, to)
   if from == 0
       or (bits_between(under, over) & spared) != 0
       or under + usual_reach > places(line.size)
       or count + 2 > capacity(line.size) {
     chosen = runs_in(line, from, to) & ~(spared | gaps(line))
     fits = change(edit line, chosen, from, to, air, edit removed)
-    sketch.set_surface(surface(line))
+    outline.surface = surface(line)
     return fits
   }
 
@@ -140,7 +140,7 @@ pub inline fn cut(
 
   // Reading the surface afterward would have to wait for the shuffle.
   stump = from * Int(material(line, under) != air)
-  sketch.set_surface(max(stump, bottom(line, if over == count { under } else { count })))
+  outline.surface = max(stump, bottom(line, if over == count { under } else { count }))
   put(edit line, under, over, from, to, air)
 }
 
@@ -194,7 +194,7 @@ pub inline fn settle(
   edit line: [u8],
   loose: MaterialSet,
   edit fallen: Volumes,
-  edit sketch: Sketch,
+  edit outline: Outline,
 ) -> Bool {
   var loose_runs = runs_where(line, was => loose.has(was))
   var hanging = loose_runs & (gaps(line) << 1)
@@ -206,9 +206,9 @@ pub inline fn settle(
     distance = low - bottom(line, first - 1)
     var count = run_count(line)
     if end == count {
-      sketch.set_surface(high - distance)
+      outline.surface = high - distance
     } else {
-      sketch.open(high - distance, high)
+      outline.open(high - distance, high)
       if material(line, end) != air {
         // They leave a new gap, under the fixed run that's above them.
         if count == capacity(line.size) { return false }

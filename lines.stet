@@ -16,7 +16,7 @@
 
 part line_edits
 
-import ./outlines { Level, Sketch }
+import ./outlines { Level, Outline }
 import ./runs {
   Height, Material, Run, Span, air, drop_top_air, extend, is_merged, is_packed, top_of,
 }
@@ -173,12 +173,12 @@ pub inline fn spans(line: [u8]) -> List<Span> {
 }
 
 // Draws a line's outline from scratch.
-pub inline fn outline(line: [u8], edit sketch: Sketch) {
-  sketch.set_surface(surface(line))
+pub inline fn draw_outline(line: [u8], edit outline: Outline) {
+  outline.surface = surface(line)
   var left = first_bits(run_count(line)) & gaps(line)
   while left != 0 {
     index = left.trailing_zeros()
-    sketch.open(bottom(line, index), top(line, index))
+    outline.open(bottom(line, index), top(line, index))
     left &= left - 1
   }
 }

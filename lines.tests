@@ -1,6 +1,6 @@
 import random { Rng }
 import ./gravity
-import ./outlines { Outline, slab_shift }
+import ./outlines { slab_shift }
 import ./overlay { Rule, overlay }
 
 // A column of up to `most` runs. Most are thin, and half of the columns reach the greatest height.
@@ -40,16 +40,15 @@ fn unpacked(line: [u8]) -> List<Run> {
 }
 
 // Its slabs are as thin as they can be, for a column that may grow a little.
-fn sketch_of(column: [Run]) -> Sketch {
-  shift = slab_shift(min(top_of(column) + 2, line_height))
-  Sketch(Outline.of_runs(column, shift), shift)
+fn outline_of(column: [Run]) -> Outline {
+  Outline.of_runs(column, slab_shift(min(top_of(column) + 2, line_height)))
 }
 
-// Expects a sketch to have a column's surface, and already to cover each of its gaps.
-fn expect_covers(sketch: Sketch, column: [Run]) {
-  var redrawn = sketch
-  outline(line_of(column, long), edit redrawn)
-  expect redrawn.outline == sketch.outline
+// Expects an outline to have a column's surface, and already to cover each of its gaps.
+fn expect_covers(outline: Outline, column: [Run]) {
+  var redrawn = outline
+  draw_outline(line_of(column, long), edit redrawn)
+  expect redrawn == outline
 }
 
 test "a line answers as its runs do" (seed: u64) {
@@ -62,7 +61,7 @@ test "a line answers as its runs do" (seed: u64) {
   widen(line, edit wide)
   expect copied == column and unpacked(wide) == column
   expect spans(line) == runs.spans_of(column) and surface(line) == top_of(column)
-  expect_covers(sketch_of(column), column)
+  expect_covers(outline_of(column), column)
 
   far = [Int.min_value(), -1, line_height, line_height + 1, Int.max_value()].list()
   for z in far + List.filled_by(20, _ => Int(any_level(edit rng, column))) {
@@ -101,19 +100,19 @@ fn expect_same_edit(edit rng: Rng, size: Size, kind: Kind) {
   protected = some_materials(edit rng)
 
   var line = line_of(column, size), changed = Volumes(), expected_changes = Volumes()
-  var sketch = sketch_of(column)
+  var outline = outline_of(column)
   set = MaterialSet.of(protected)
   (is_done, rule) = match kind {
-    :fill => (fill(edit line, from, to, ink, edit changed, edit sketch), Rule.filling())
+    :fill => (fill(edit line, from, to, ink, edit changed, edit outline), Rule.filling())
     :paint => (paint(edit line, from, to, ink, set, edit changed), Rule.painting(protected))
-    :cut => (cut(edit line, from, to, set, edit changed, edit sketch), Rule.cutting(protected))
+    :cut => (cut(edit line, from, to, set, edit changed, edit outline), Rule.cutting(protected))
   }
 
   stroke = copy [Run(from, air), Run(to, ink)][Int(from == 0)..]
   expected = overlaid(column, stroke, rule, edit expected_changes)
   if is_done {
     expect unpacked(line) == expected
-    expect_covers(sketch, expected)
+    expect_covers(outline, expected)
   } else {
     expect column.size + 2 > capacity(size) or expected.size > capacity(size)
     expect overlaid(unpacked(line), stroke, rule, edit changed) == expected
@@ -138,10 +137,10 @@ fn expect_same_settling(edit rng: Rng, size: Size) {
   loose = some_materials(edit rng) + some_materials(edit rng)
   var line = line_of(column, size), settled = List<Run>()
   fallen = gravity.settle(column, runs.table_of(loose), edit settled)
-  var counted = Volumes(), sketch = sketch_of(column)
-  if settle(edit line, MaterialSet.of(loose), edit counted, edit sketch) {
+  var counted = Volumes(), outline = outline_of(column)
+  if settle(edit line, MaterialSet.of(loose), edit counted, edit outline) {
     expect counted.total == fallen and unpacked(line) == settled
-    expect_covers(sketch, settled)
+    expect_covers(outline, settled)
   } else {
     var finished = List<Run>()
     rest = gravity.settle(unpacked(line), runs.table_of(loose), edit finished)

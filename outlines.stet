@@ -1,26 +1,26 @@
-// Four bytes about a column, which answer most floors and ceilings: those that are asked in the sky
-// or in solid rock. A world's outlines fit in the processor's cache, where its lines don't.
+// Two and a half bytes about each column, which answer most floors and ceilings: those that are
+// asked in the sky or in solid rock. A world's outlines fit in the processor's cache, where its
+// lines don't.
 import ./runs { Height, Run, air, bottom_of, top_of }
 
 pub type Level = Int where 0 <= it <= 0xffff
 
-// A terrain's height is cut into at most 16 slabs, each 2^shift cells thick.
-pub type SlabShift = Int where 0 <= it <= 12
+// A terrain's height is cut into at most 64 slabs, each 2^shift cells thick.
+pub type SlabShift = Int where 0 <= it <= 10
 
-type Slab = Int where 0 <= it < 16
+type Slab = Int where 0 <= it < 64
 
-pub fn slab_shift(height: Level) -> SlabShift { u32(max(height - 1, 0) / 16).bit_width() }
+pub fn slab_shift(height: Level) -> SlabShift { u32(max(height - 1, 0) / 64).bit_width() }
 
-// Every gap under the surface is in the slabs that `hollows` has a bit for. They may have been
-// filled since, which only costs a query the time to look at the runs.
-pub type Outline { pub readonly surface: u16, hollows: u16 }
+const all_slabs = u64.max_value()
 
-pub fn Outline.new() -> Outline { Outline { surface: 0, hollows: 0 } }
+// A column's surface, and a bit for each slab in which it may have a gap.
+pub data Outline { surface: Level = 0, hollows: u64 = 0, shift: SlabShift }
 
 // Whether cell z is known to be either solid or in the sky.
-pub inline fn Outline.decides(self, z: Level, shift: SlabShift) -> Bool {
-  hollows = u32(@hollows) * u32(z < @surface)
-  ((hollows >> (min(z, @surface) >> shift)) & 1) == 0
+pub inline fn Outline.decides(self, z: Level) -> Bool {
+  slab = Slab(max(min(z, @surface - 1), 0) >> @shift)
+  ((@hollows >> slab) & u64(z < @surface)) == 0
 }
 
 // It has to decide the cell under z.
@@ -34,33 +34,69 @@ pub inline fn Outline.ceiling(self, z: Level) -> Height? {
   if z < @surface { z } else { none }
 }
 
-// An outline that's being changed, as its column is.
-pub type Sketch { pub readonly outline: Outline, shift: SlabShift }
-
-pub inline fn Sketch.new(outline: Outline, shift: SlabShift) -> Sketch { Sketch { outline, shift } }
-
-pub inline fn Sketch.set_surface(edit self, level: Level) { @outline.surface = u16(level) }
-
 // Records that there may be a gap in from..to, which mustn't be empty.
-pub inline fn Sketch.open(edit self, from: Level, to: Level) {
-  @outline.hollows |= u16((2 << Slab((to - 1) >> @shift)) - (1 << Slab(from >> @shift)))
+pub inline fn Outline.open(edit self, from: Level, to: Level) {
+  (first, last) = (Slab(from >> @shift), Slab((to - 1) >> @shift))
+  @hollows |= (all_slabs <<% first) & (all_slabs >> (63 - last))
 }
 
 // Finding a longer column's gaps would take time that an edit to a few of its spans shouldn't.
 const most_runs_to_read = 64
 
 pub fn Outline.of_runs(column: [Run], shift: SlabShift) -> Outline {
-  surface = u16(top_of(column))
-  if column.size > most_runs_to_read { return Outline { surface, hollows: 0xffff } }
-  var sketch = Sketch(Outline { surface, hollows: 0 }, shift)
+  var outline = Outline { surface: top_of(column), shift }
+  if column.size > most_runs_to_read { return Outline { ..outline, hollows: all_slabs } }
   for index, run in column {
-    if run.material() == air { sketch.open(bottom_of(column, index), run.top()) }
+    if run.material() == air { outline.open(bottom_of(column, index), run.top()) }
   }
 
-  sketch.outline
+  outline
 }
 
-// Follows an edit to a column's runs, and only looks for their gaps if it may have made any.
-pub fn Outline.redraw(edit self, column: [Run], shift: SlabShift, has_new_gaps: Bool) {
-  if has_new_gaps { self = Outline.of_runs(column, shift) } else { @surface = u16(top_of(column)) }
+// Neighbors mostly have their gaps in the same slabs, so this many columns share one set of them.
+const group_size = 16
+
+// The outlines of some columns. A slab stays marked when its gaps are filled, which only costs a
+// query the time to look at the runs.
+pub type Outlines { surfaces: List<u16>, hollows: List<u64>, pub readonly shift: SlabShift }
+
+// Makes the outlines of empty columns.
+pub fn Outlines.new(count: Size, shift: SlabShift) -> Outlines {
+  Outlines {
+    surfaces: List.filled(count, u16(0)),
+    hollows: List.filled(count.ceil_div(group_size), u64(0)),
+    shift,
+  }
 }
+
+pub inline fn Outlines.get(self, index: Int) -> Outline? {
+  surface = try @surfaces.get(index)
+  Outline { surface, hollows: @hollows[index / group_size], shift: @shift }
+}
+
+// A column's outline without its hollows, for an edit to change and then give to `update`.
+pub inline fn Outlines.draft(self, index: Int) -> Outline {
+  Outline { surface: @surfaces[index], shift: @shift }
+}
+
+// Sets a column's surface, and adds to its hollows.
+pub inline fn Outlines.update(edit self, index: Int, outline: Outline) {
+  @surfaces[index] = u16(outline.surface)
+  if outline.hollows != 0 { @hollows[index / group_size] |= outline.hollows }
+}
+
+// The highest surface of the columns from..to.
+pub simd fn Outlines.peak(self, from: Int, to: Int) -> Level {
+  var highest: u16 = 0
+  for surface in @surfaces[from..to] { highest = max(highest, surface) }
+  highest
+}
+
+// Starts loading the outlines at both ends of from..to.
+pub inline fn Outlines.prefetch(self, from: Int, to: Int) {
+  @surfaces.prefetch(from)
+  @surfaces.prefetch(to - 1)
+  @hollows.prefetch(from / group_size)
+}
+
+pub fn Outlines.byte_size(self) -> Size { @surfaces.size * 2 + @hollows.size * 8 }

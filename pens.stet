@@ -1,6 +1,6 @@
 // What a fill, a cut or a repainting does to the cells that it reaches, in a line or in the pool.
 import ./lines { MaterialSet }
-import ./outlines { Level, Sketch }
+import ./outlines { Level, Outline }
 import ./overlay { Rule }
 import ./runs { Material }
 import ./volumes { Volumes }
@@ -16,7 +16,7 @@ pub trait Pen {
     to: Level,
     ink: Material,
     edit changed: Volumes,
-    edit sketch: Sketch,
+    edit outline: Outline,
   ) -> Bool uses nothing
 }
 
@@ -34,9 +34,9 @@ pub Filler is Pen {
     to: Level,
     ink: Material,
     edit changed: Volumes,
-    edit sketch: Sketch,
+    edit outline: Outline,
   ) -> Bool {
-    lines.fill(edit line, from, to, ink, edit changed, edit sketch)
+    lines.fill(edit line, from, to, ink, edit changed, edit outline)
   }
 }
 
@@ -56,9 +56,9 @@ pub Cutter is Pen {
     to: Level,
     _ink: Material,
     edit changed: Volumes,
-    edit sketch: Sketch,
+    edit outline: Outline,
   ) -> Bool {
-    lines.cut(edit line, from, to, @protected, edit changed, edit sketch)
+    lines.cut(edit line, from, to, @protected, edit changed, edit outline)
   }
 }
 
@@ -78,7 +78,7 @@ pub Painter is Pen {
     to: Level,
     ink: Material,
     edit changed: Volumes,
-    edit _sketch: Sketch,
+    edit _outline: Outline,
   ) -> Bool {
     lines.paint(edit line, from, to, ink, @protected, edit changed)
   }

@@ -96,13 +96,13 @@ test "lines grow when many columns need it, and shrink when they're compacted" {
   expect terrain.byte_size() < 64 * 32
 
   stripe(edit terrain, 64, 4, 9)
-  expect terrain.byte_size() == 64 * 68
+  expect terrain.byte_size() == 64 * 66 + 32
 
   terrain.compact()
   expect terrain.byte_size() == 64 * 32
 
   stripe(edit terrain, 64, 9, 20)
-  expect terrain.byte_size() == 64 * 68 and terrain.spans(63, 0).size == 20
+  expect terrain.byte_size() == 64 * 66 + 32 and terrain.spans(63, 0).size == 20
 
   terrain.cut(terrain.bounds())
   terrain.compact()
