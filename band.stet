@@ -72,13 +72,19 @@ pub inline fn Band.ask<Q: Query>(self, index: Int, query: Q) -> Q.Answer {
     lines.long => @ask_line(@bytes.chunk(index, long), query)
     lines.medium => @ask_line(@bytes.chunk(index, medium), query)
     lines.short => @ask_line(@bytes.chunk(index, short), query)
-    else => query.of_columns(@pool, index)
+    else => @ask_pool(index, query)
   }
 }
 
 inline fn Band.ask_line<Q: Query>(self, line: [u8], query: Q) -> Q.Answer {
-  if lines.is_spilled(line) { return query.of_columns(@pool, lines.spill_index(line)) }
+  if lines.is_spilled(line) { return @ask_pool(lines.spill_index(line), query) }
   query.of_line(line)
+}
+
+inline fn Band.ask_pool<Q: Query>(self, at: Int, query: Q) -> Q.Answer {
+  // Otherwise a binary search would wait for one cache line after another.
+  @pool.prefetch_runs(at)
+  query.of_columns(@pool, at)
 }
 
 // A column's outline, if it has one that decides cell z.
@@ -95,13 +101,17 @@ pub fn Band.peak(self, from: Int, to: Int) -> Height {
   peak
 }
 
-// Copies a column's runs.
-pub fn Band.unpack(self, index: Int, edit column: List<Run>) {
-  claim is_packed(column)
-
-  if @line(index) is some(line) { return lines.unpack(line, edit column) }
-  column.clear()
-  column.extend(@pool.column(@pool_index(index)))
+// Passes a column's runs to `use`. A line is unpacked into `buffer`, and a column in the pool,
+// which may be very long, is read where it lies.
+pub inline fn Band.with_column<R: Owned>(
+  self,
+  index: Int,
+  edit buffer: List<Run>,
+  use: fn([Run]) -> R,
+) -> R {
+  line = @line(index) else return use(@pool.column(@pool_index(index)))
+  lines.unpack(line, edit buffer)
+  use(buffer)
 }
 
 // Starts loading the lines and outlines of the columns from..to.
@@ -177,11 +187,7 @@ simd fn Band.edit_lines<n>(
 
 // Edits a column in the pool, and then moves it back to its line if it fits.
 pub fn Band.finish(edit self, job: any Edit, place: Place, edit changed: Volumes) {
-  if @line(place.index) is not none {
-    lines.unpack(@bytes.chunk(place.index, @line_size), edit @scratch.column)
-    @spill(place.index)
-  }
-
+  if @line(place.index) is not none { @spill(place.index) }
   at = @pool_index(place.index)
   before = changed.total
   job.edit_column(place.x, place.y, edit @pool, at, edit @scratch, edit changed)
@@ -200,13 +206,13 @@ pub fn Band.finish(edit self, job: any Edit, place: Place, edit changed: Volumes
   if @line_size != unlined { @bring_back(place.index) }
 }
 
-// Puts `scratch.column` in the pool, as the column at `index`.
+// Moves a column from its line to the pool.
 fn Band.spill(edit self, index: Int) {
-  proved require is_packed(@scratch.column)
-
+  edit line = @bytes.chunk(index, @line_size)
   at = @vacant.pop() else u32(@pool.add_column())
+  lines.unpack(line, edit @scratch.column)
   @pool.replace(at, @scratch.column)
-  lines.spill(edit @bytes.chunk(index, @line_size), at)
+  lines.spill(edit line, at)
 }
 
 // Moves a spilled column to its line, if it fits.
@@ -275,21 +281,27 @@ pub fn Band.compact(edit self) {
     pool: Columns(0),
   }
 
+  var buffer = List<Run>()
   for index in 0..@size {
-    @unpack(index, edit packed.scratch.column)
-    if line_size == long {
-      packed.outlines.update(index, Outline.of_runs(packed.scratch.column, @outlines.shift))
-    }
-
-    if packed.scratch.column.size > lines.capacity(line_size) {
-      packed.spill(index)
-    } else {
-      lines.pack(edit packed.bytes.chunk(index, line_size), packed.scratch.column)
-    }
+    @with_column(index, edit buffer, column => packed.store(index, column))
   }
 
-  packed.scratch = Scratch {}
   self = packed
+}
+
+// Sets a column that hasn't been set before.
+fn Band.store(edit self, index: Int, column: [Run]) {
+  proved require is_packed(column)
+
+  if @line_size == long {
+    @outlines.update(index, Outline.of_runs(column, @outlines.shift))
+  }
+
+  edit line = @bytes.chunk(index, @line_size)
+  if column.size <= lines.capacity(line.size) { return lines.pack(edit line, column) }
+  at = @pool.add_column()
+  @pool.replace(at, column)
+  lines.spill(edit line, u32(at))
 }
 
 fn Band.fits_lines_of(self, line_size: Size) -> Bool {

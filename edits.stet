@@ -91,11 +91,15 @@ pub data Placed { grid: read Grid, at: Point }
 fn Placed.ys(self) -> Range { Range { from: @at.y, to: @at.y + @grid.length } }
 fn Placed.xs(self) -> Range { Range { from: @at.x, to: @at.x + @grid.width } }
 
-// Copies its column that's over (x, y), at its own heights.
-fn Placed.unpack(self, x: Coordinate, y: Coordinate, edit column: List<Run>) {
-  claim runs.is_packed(column)
-
-  @grid.unpack(x - @at.x, y - @at.y, edit column)
+// Passes its column that's over (x, y) to `use`, at its own heights.
+inline fn Placed.with_column<R: Owned>(
+  self,
+  x: Coordinate,
+  y: Coordinate,
+  edit buffer: List<Run>,
+  use: fn([Run]) -> R,
+) -> R {
+  @grid.with_column(x - @at.x, y - @at.y, edit buffer, use)
 }
 
 // Fills, cuts or paints wherever another terrain is solid.
@@ -118,6 +122,8 @@ pub Stamping<P> is Edit {
     for index in 0..lines.run_count(source) {
       to = (@stamp.at.z + lines.top(source, index)).clamp(0, @height)
       if Material.of(lines.material(source, index)) is some(ink) and from < to {
+        // Spans that touch are drawn as one, by a pen that doesn't care what they're made of.
+        if not @pen.uses_ink() and lines.material(source, index + 1) != air { continue }
         if not @pen.draw(edit line, from, to, ink, edit changed, edit outline) { return false }
       }
 
@@ -136,8 +142,13 @@ pub Stamping<P> is Edit {
     edit scratch: Scratch,
     edit changed: Volumes,
   ) {
-    @stamp.unpack(x, y, edit scratch.column)
-    runs.shift(scratch.column, @stamp.at.z, @height, edit scratch.stroke)
+    edit stroke = scratch.stroke
+    @stamp.with_column(
+      x,
+      y,
+      edit scratch.column,
+      source => runs.shift(source, @stamp.at.z, @height, edit stroke),
+    )
     if not scratch.stroke.is_empty() {
       columns.apply(index, scratch.stroke, @pen.rule(), edit changed)
     }
@@ -211,8 +222,13 @@ pub fn Landing.land(
   proved require runs.is_packed(column)
   claim runs.is_packed(scratch.stroke)
 
-  @load.unpack(x, y, edit scratch.column)
-  gravity.land(column, scratch.column, @load.at.z, @height, edit scratch.stroke)
+  edit landed = scratch.stroke
+  @load.with_column(
+    x,
+    y,
+    edit scratch.column,
+    load => gravity.land(column, load, @load.at.z, @height, edit landed),
+  )
 }
 
 pub Landing is Edit {

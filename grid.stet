@@ -7,7 +7,7 @@ import ./lines { line_height }
 import ./outlines { Outline }
 import ./edits { Edit }
 import ./queries { Query }
-import ./runs { Height, Run, is_packed }
+import ./runs { Height, Run }
 import ./volumes { Volumes }
 
 // Row y is in band y % 16, so that even a small shape is spread evenly over the cores.
@@ -56,11 +56,16 @@ pub fn Grid.peak(self, y: Height, xs: Range) -> Height {
   @band(y).peak(row_start(y, @width) + xs.from, row_start(y, @width) + xs.to)
 }
 
-// Copies a column's runs.
-pub fn Grid.unpack(self, x: Int, y: Int, edit column: List<Run>) {
-  claim is_packed(column)
-
-  if @has(x, y) { @band(y).unpack(row_start(y, @width) + x, edit column) } else { column.clear() }
+// Passes a column's runs to `use`. They may be put in `buffer`.
+pub inline fn Grid.with_column<R: Owned>(
+  self,
+  x: Int,
+  y: Int,
+  edit buffer: List<Run>,
+  use: fn([Run]) -> R,
+) -> R {
+  if not @has(x, y) { return use([]) }
+  @band(y).with_column(row_start(y, @width) + x, edit buffer, use)
 }
 
 // The line of a column that's inside the grid, or none if the column is in the pool.

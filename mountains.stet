@@ -188,10 +188,10 @@ pub fn Terrain.drop_terrain(edit self, other: Terrain, at: Point) -> ignorable I
 
   job = Landing { load: Placed { grid: other.grid, at }, pen: Filler(), height: @height }
   @grid.check(job, (y, xs) => {
-    var column = List<Run>(), scratch = Scratch {}
+    var buffer = List<Run>(), scratch = Scratch {}
     for x in xs.from..xs.to {
-      @grid.unpack(x, y, edit column)
-      if not job.land(x, y, column, edit scratch) { fail NoRoom { x, y } }
+      fits = @grid.with_column(x, y, edit buffer, column => job.land(x, y, column, edit scratch))
+      if not fits { fail NoRoom { x, y } }
     }
   })
 
@@ -226,9 +226,8 @@ simd fn Terrain.search<Q: Query>(self, x: Int, y: Int, query: Q) -> Q.Answer {
 fn Terrain.column(self, x: Int, y: Int) -> List<Run> {
   claim is_packed(result)
 
-  var column = List<Run>()
-  @grid.unpack(x, y, edit column)
-  column
+  var buffer = List<Run>()
+  @grid.with_column(x, y, edit buffer, column => copy column)
 }
 
 fn Terrain.apply_brush(edit self, brush: any Brush, material: Material, pen: any Pen) -> Volumes {

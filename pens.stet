@@ -7,6 +7,7 @@ import ./volumes { Volumes }
 
 pub trait Pen {
   rule(self) -> read Rule uses nothing
+  uses_ink(self) -> Bool uses nothing { true }
 
   // Draws the cells from..to, of which there's at least one. Returns false if the line has no room.
   draw(
@@ -48,6 +49,7 @@ pub fn Cutter.new(protected: [Material]) -> Cutter {
 
 pub Cutter is Pen {
   fn rule(self) -> read Rule { @cutting }
+  fn uses_ink(self) -> Bool { false }
 
   inline fn draw(
     self,

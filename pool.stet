@@ -84,10 +84,10 @@ pub fn Pool.column(self, index: Int) -> [Run] {
 
 pub fn Pool.prefetch_block(self, index: Int) { @blocks.prefetch(index) }
 
-// Starts loading the first, the middle and the last of a column's runs.
-pub fn Pool.prefetch_runs(self, index: Int) {
+// Starts loading five evenly spaced runs of a column, which brings all of one that has up to 64.
+pub inline fn Pool.prefetch_runs(self, index: Int) {
   block = @blocks[index]
-  for half in 0..3 { @slots.prefetch(block.start + block.size() * half / 2) }
+  for quarter in 0..5 { @slots.prefetch(block.start + block.size() * quarter / 4) }
 }
 
 // Replaces the runs from..to of a column with others.

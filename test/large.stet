@@ -61,6 +61,16 @@ fn striped_column() {
     check(column.floor(0, 0, z + 2) == z + 1, "the floor is the cell that was painted")
   }
 
+  var cell = Terrain(1, 1, 1)
+  for z in 0..20_000 {
+    check(cell.union(column, point(0, 0, -z)) == Int(z == 0), "one is added")
+  }
+
+  for z in 0..20_000 {
+    is_refused = (column.drop_terrain(cell, point(0, 0, 2 * z)) catch _ { 0 }) == 0
+    check(is_refused, "a drop can't start inside a stripe")
+  }
+
   check(Clock.monotonic() - start < 20s, "small edits don't depend on the column's size")
 
   stripes = copy column
