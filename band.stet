@@ -8,7 +8,7 @@ import ./brushes { Coordinate, Range }
 import ./columns { Columns }
 import ./edits { Edit, Scratch }
 import ./lines { line_height, long, medium, short }
-import ./outlines { Level, Outline, Outlines, slab_shift }
+import ./outlines { Draft, Level, Outline, Outlines, slab_shift }
 import ./queries { Query, Surface }
 import ./runs { Height, Run, is_packed, max_height, top_of }
 import ./volumes { Volumes }
@@ -16,8 +16,8 @@ import ./volumes { Volumes }
 // The lines are widened when more than one column in this many is spilled.
 const spill_ratio = 32
 
-// In a long row, each line is fetched this many columns before it's edited.
-const lines_ahead = 48
+// A long row is edited in pieces of this many columns, each of which prefetches the next.
+const piece_size = 48
 
 // The line size of a band that has none.
 const unlined = 0
@@ -144,7 +144,14 @@ pub inline fn Band.edit_row(
   edit changed: Volumes,
 ) {
   match @line_size {
-    lines.long => @edit_lines<long>(job, first, count, edit left, edit changed)
+    lines.long => for done in 0..count by piece_size {
+      next = min(done + piece_size, count)
+      if next < count {
+        @prefetch_row(first.index + next, first.index + min(next + piece_size, count))
+      }
+
+      @edit_lines<long>(job, first.step(done), next - done, edit left, edit changed)
+    }
     lines.medium => @edit_lines<medium>(job, first, count, edit left, edit changed)
     lines.short => @edit_lines<short>(job, first, count, edit left, edit changed)
     else => for at in 0..count { left.push(first.step(at)) }
@@ -166,23 +173,26 @@ simd fn Band.edit_lines<n>(
   require 0 <= first.x <= max_height
 
   edit row = @bytes[first.index * n..][..count * n]
-  for at in 0..count {
-    if at + lines_ahead < count { row.prefetch((at + lines_ahead) * n) }
-    edit line = row.chunk(at, n)
-    var outline = if n == long {
-      @outlines.draft(first.index + at)
-    } else {
-      Outline { shift: @outlines.shift }
-    }
+  edit surfaces = if n == long {
+    @outlines.surfaces_of(first.index, count)
+  } else {
+    @outlines.surfaces_of(0, 0)
+  }
 
+  var draft = Draft {}
+  for at in 0..count {
+    edit line = row.chunk(at, n)
+    if n == long { draft.surface = surfaces[at] }
     if lines.is_spilled(line)
-        or not job.edit_line(first.x + at, first.y, edit line, edit changed, edit outline) {
+        or not job.edit_line(first.x + at, first.y, edit line, edit changed, edit draft) {
       hint.cold_path()
       left.push(first.step(at))
     }
 
-    if n == long { @outlines.update(first.index + at, outline) }
+    if n == long { surfaces[at] = u16(draft.surface) }
   }
+
+  if n == long { @outlines.open(first.index, first.index + count - 1, draft) }
 }
 
 // Edits a column in the pool, and then moves it back to its line if it fits.

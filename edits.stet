@@ -4,7 +4,7 @@ import ./columns { Columns }
 import ./gravity { Layer }
 import ./grid { Grid, clipped }
 import ./lines { MaterialSet }
-import ./outlines { Outline }
+import ./outlines { Draft }
 import ./pens { Filler, Pen }
 import ./queries { Surface }
 import ./runs { Height, Material, Run, air }
@@ -26,7 +26,7 @@ pub trait Edit {
     y: Coordinate,
     edit line: [u8],
     edit changed: Volumes,
-    edit outline: Outline,
+    edit draft: Draft,
   ) -> Bool uses nothing
 
   // Does the same to a column that's in the pool, at `index`.
@@ -62,11 +62,11 @@ pub Brushing<B, P> is Edit {
     y: Coordinate,
     edit line: [u8],
     edit changed: Volumes,
-    edit outline: Outline,
+    edit draft: Draft,
   ) -> Bool {
     cells = @brush.z_range(x, y)
     (from, to) = (max(cells.from, 0), min(cells.to, @height))
-    from >= to or @pen.draw(edit line, from, to, @material, edit changed, edit outline)
+    from >= to or @pen.draw(edit line, from, to, @material, edit changed, edit draft)
   }
 
   fn edit_column(
@@ -115,7 +115,7 @@ pub Stamping<P> is Edit {
     y: Coordinate,
     edit line: [u8],
     edit changed: Volumes,
-    edit outline: Outline,
+    edit draft: Draft,
   ) -> Bool {
     source = @stamp.grid.line(x - @stamp.at.x, y - @stamp.at.y) else return false
     var from = @stamp.at.z.clamp(0, @height)
@@ -124,7 +124,7 @@ pub Stamping<P> is Edit {
       if Material.of(lines.material(source, index)) is some(ink) and from < to {
         // Spans that touch are drawn as one, by a pen that doesn't care what they're made of.
         if not @pen.uses_ink() and lines.material(source, index + 1) != air { continue }
-        if not @pen.draw(edit line, from, to, ink, edit changed, edit outline) { return false }
+        if not @pen.draw(edit line, from, to, ink, edit changed, edit draft) { return false }
       }
 
       from = to
@@ -170,7 +170,7 @@ pub Piling<B> is Edit {
     y: Coordinate,
     edit line: [u8],
     edit changed: Volumes,
-    edit outline: Outline,
+    edit draft: Draft,
   ) -> Bool {
     if @over.z_range(x, y).is_empty() { return true }
 
@@ -178,14 +178,14 @@ pub Piling<B> is Edit {
     // nothing.
     var top: Int = lines.surface(line)
     if @layers is [layer] {
-      if not lines.pile(edit line, top + layer.thickness, layer.material, edit outline) {
+      if not lines.pile(edit line, top + layer.thickness, layer.material, edit draft) {
         return false
       }
     } else {
       if lines.run_count(line) + @layers.size > lines.capacity(line.size) { return false }
       for layer in @layers {
         top += layer.thickness
-        _ = lines.pile(edit line, top, layer.material, edit outline)
+        _ = lines.pile(edit line, top, layer.material, edit draft)
       }
     }
 
@@ -241,7 +241,7 @@ pub Landing is Edit {
     y: Coordinate,
     edit _line: [u8],
     edit _changed: Volumes,
-    edit _outline: Outline,
+    edit _draft: Draft,
   ) -> Bool {
     @load.grid.ask(x - @load.at.x, y - @load.at.y, Surface {}) == 0
   }
@@ -275,10 +275,10 @@ pub Settling<B> is Edit {
     y: Coordinate,
     edit line: [u8],
     edit changed: Volumes,
-    edit outline: Outline,
+    edit draft: Draft,
   ) -> Bool {
     if @over.z_range(x, y).is_empty() { return true }
-    lines.settle(edit line, @loose, edit changed, edit outline)
+    lines.settle(edit line, @loose, edit changed, edit draft)
   }
 
   fn edit_column(

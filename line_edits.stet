@@ -48,7 +48,7 @@ pub inline fn fill(
   to: Level,
   ink: Material,
   edit filled: Volumes,
-  edit outline: Outline,
+  edit draft: Draft,
 ) -> Bool {
   ground = surface(line)
   holes = gaps(line) & first_bits(run_count(line))
@@ -63,16 +63,16 @@ pub inline fn fill(
     if count + 2 > capacity(line.size) { return false }
     set_run(edit line, count, from, air)
     set_run_count(edit line, count + 1)
-    outline.open(ground, from)
+    draft.open(ground, from)
   }
 
-  if not pile(edit line, to, ink, edit outline) { return false }
+  if not pile(edit line, to, ink, edit draft) { return false }
   filled.add(air, to - max(from, ground))
   true
 }
 
 // Continues the column up to `level`, which has to be above its surface.
-pub inline fn pile(edit line: [u8], level: Level, ink: Material, edit outline: Outline) -> Bool {
+pub inline fn pile(edit line: [u8], level: Level, ink: Material, edit draft: Draft) -> Bool {
   count = run_count(line)
 
   // In an empty line, this looks at the sky.
@@ -80,7 +80,7 @@ pub inline fn pile(edit line: [u8], level: Level, ink: Material, edit outline: O
   if index >= capacity(line.size) { return false }
   set_run(edit line, index, level, ink)
   set_run_count(edit line, index + 1)
-  outline.surface = level
+  draft.surface = level
   true
 }
 
@@ -107,19 +107,19 @@ pub inline fn cut(
   to: Level,
   protected: MaterialSet,
   edit removed: Volumes,
-  edit outline: Outline,
+  edit draft: Draft,
 ) -> Bool {
   (under, over) = (index_under(line, from), index_at(line, to))
   count = run_count(line)
   spared = runs_where(line, was => protected.has(was))
-  outline.open(from, to)
+  draft.open(from, to)
   if from == 0
       or (bits_between(under, over) & spared) != 0
       or under + usual_reach > places(line.size)
       or count + 2 > capacity(line.size) {
     chosen = runs_in(line, from, to) & ~(spared | gaps(line))
     fits = change(edit line, chosen, from, to, air, edit removed)
-    outline.surface = surface(line)
+    draft.surface = surface(line)
     return fits
   }
 
@@ -128,19 +128,21 @@ pub inline fn cut(
   var reached = from
   for step in 0..usual_reach {
     level = min(top(line, under + step), to)
-    removed.add(material(line, under + step), level - reached)
+    removed.add_part(material(line, under + step), level - reached)
     reached = level
   }
 
   for index in under + usual_reach..over + 1 {
     level = min(top(line, index), to)
-    removed.add(material(line, index), level - reached)
+    removed.add_part(material(line, index), level - reached)
     reached = level
   }
 
+  removed.add_to_total(to - from)
+
   // Reading the surface afterward would have to wait for the shuffle.
   stump = from * Int(material(line, under) != air)
-  outline.surface = max(stump, bottom(line, if over == count { under } else { count }))
+  draft.surface = max(stump, bottom(line, if over == count { under } else { count }))
   put(edit line, under, over, from, to, air)
 }
 
@@ -194,7 +196,7 @@ pub inline fn settle(
   edit line: [u8],
   loose: MaterialSet,
   edit fallen: Volumes,
-  edit outline: Outline,
+  edit draft: Draft,
 ) -> Bool {
   var loose_runs = runs_where(line, was => loose.has(was))
   var hanging = loose_runs & (gaps(line) << 1)
@@ -206,9 +208,9 @@ pub inline fn settle(
     distance = low - bottom(line, first - 1)
     var count = run_count(line)
     if end == count {
-      outline.surface = high - distance
+      draft.surface = high - distance
     } else {
-      outline.open(high - distance, high)
+      draft.open(high - distance, high)
       if material(line, end) != air {
         // They leave a new gap, under the fixed run that's above them.
         if count == capacity(line.size) { return false }

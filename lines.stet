@@ -16,7 +16,7 @@
 
 part line_edits
 
-import ./outlines { Level, Outline }
+import ./outlines { Draft, Level, Outline }
 import ./runs {
   Height, Material, Run, Span, air, drop_top_air, extend, is_merged, is_packed, top_of,
 }

@@ -39,16 +39,18 @@ fn unpacked(line: [u8]) -> List<Run> {
   List.filled_by(run_count(line), index => Run(top(line, index), material(line, index)))
 }
 
-// Its slabs are as thin as they can be, for a column that may grow a little.
-fn outline_of(column: [Run]) -> Outline {
-  Outline.of_runs(column, slab_shift(min(top_of(column) + 2, line_height)))
+// Expects a draft to have the surface that an edit left, and every cell that it made into a gap.
+fn expect_covers(draft: Draft, before: [Run], after: [Run]) {
+  expect draft.surface == top_of(after)
+  for z in (before + after).flat_map(run => [run.top() - 1, run.top()].list()) {
+    if is_in_gap(after, z) and not is_in_gap(before, z) {
+      expect draft.gaps_from <= z < draft.gaps_to
+    }
+  }
 }
 
-// Expects an outline to have a column's surface, and already to cover each of its gaps.
-fn expect_covers(outline: Outline, column: [Run]) {
-  var redrawn = outline
-  draw_outline(line_of(column, long), edit redrawn)
-  expect redrawn == outline
+fn is_in_gap(column: [Run], z: Int) -> Bool {
+  z < top_of(column) and runs.material_at(column, z) is none
 }
 
 test "a line answers as its runs do" (seed: u64) {
@@ -61,7 +63,10 @@ test "a line answers as its runs do" (seed: u64) {
   widen(line, edit wide)
   expect copied == column and unpacked(wide) == column
   expect spans(line) == runs.spans_of(column) and surface(line) == top_of(column)
-  expect_covers(outline_of(column), column)
+
+  var outline = Outline { shift: slab_shift(top_of(column)) }
+  draw_outline(line, edit outline)
+  expect outline == Outline.of_runs(column, outline.shift)
 
   far = [Int.min_value(), -1, line_height, line_height + 1, Int.max_value()].list()
   for z in far + List.filled_by(20, _ => Int(any_level(edit rng, column))) {
@@ -100,19 +105,19 @@ fn expect_same_edit(edit rng: Rng, size: Size, kind: Kind) {
   protected = some_materials(edit rng)
 
   var line = line_of(column, size), changed = Volumes(), expected_changes = Volumes()
-  var outline = outline_of(column)
+  var draft = Draft { surface: top_of(column) }
   set = MaterialSet.of(protected)
   (is_done, rule) = match kind {
-    :fill => (fill(edit line, from, to, ink, edit changed, edit outline), Rule.filling())
+    :fill => (fill(edit line, from, to, ink, edit changed, edit draft), Rule.filling())
     :paint => (paint(edit line, from, to, ink, set, edit changed), Rule.painting(protected))
-    :cut => (cut(edit line, from, to, set, edit changed, edit outline), Rule.cutting(protected))
+    :cut => (cut(edit line, from, to, set, edit changed, edit draft), Rule.cutting(protected))
   }
 
   stroke = copy [Run(from, air), Run(to, ink)][Int(from == 0)..]
   expected = overlaid(column, stroke, rule, edit expected_changes)
   if is_done {
     expect unpacked(line) == expected
-    expect_covers(outline, expected)
+    expect_covers(draft, column, expected)
   } else {
     expect column.size + 2 > capacity(size) or expected.size > capacity(size)
     expect overlaid(unpacked(line), stroke, rule, edit changed) == expected
@@ -137,10 +142,10 @@ fn expect_same_settling(edit rng: Rng, size: Size) {
   loose = some_materials(edit rng) + some_materials(edit rng)
   var line = line_of(column, size), settled = List<Run>()
   fallen = gravity.settle(column, runs.table_of(loose), edit settled)
-  var counted = Volumes(), outline = outline_of(column)
-  if settle(edit line, MaterialSet.of(loose), edit counted, edit outline) {
+  var counted = Volumes(), draft = Draft { surface: top_of(column) }
+  if settle(edit line, MaterialSet.of(loose), edit counted, edit draft) {
     expect counted.total == fallen and unpacked(line) == settled
-    expect_covers(outline, settled)
+    expect_covers(draft, column, settled)
   } else {
     var finished = List<Run>()
     rest = gravity.settle(unpacked(line), runs.table_of(loose), edit finished)

@@ -36,8 +36,19 @@ pub inline fn Outline.ceiling(self, z: Level) -> Height? {
 
 // Records that there may be a gap in from..to, which mustn't be empty.
 pub inline fn Outline.open(edit self, from: Level, to: Level) {
-  (first, last) = (Slab(from >> @shift), Slab((to - 1) >> @shift))
-  @hollows |= (all_slabs <<% first) & (all_slabs >> (63 - last))
+  @hollows |= slabs_of(from, to, @shift)
+}
+
+inline fn slabs_of(from: Level, to: Level, shift: SlabShift) -> u64 {
+  (all_slabs <<% Slab(from >> shift)) & (all_slabs >> (63 - Slab((to - 1) >> shift)))
+}
+
+// What an edit does to the outlines of a few columns in a row: the surface of the one that it's on,
+// and a range that has every gap that it has made in any of them.
+pub data Draft { surface: Level = 0, gaps_from: Level = 0xffff, gaps_to: Level = 0 }
+
+pub inline fn Draft.open(edit self, from: Level, to: Level) {
+  (@gaps_from, @gaps_to) = (min(@gaps_from, from), max(@gaps_to, to))
 }
 
 // Finding a longer column's gaps would take time that an edit to a few of its spans shouldn't.
@@ -74,9 +85,15 @@ pub inline fn Outlines.get(self, index: Int) -> Outline? {
   Outline { surface, hollows: @hollows[index / group_size], shift: @shift }
 }
 
-// A column's outline without its hollows, for an edit to change and then give to `update`.
-pub inline fn Outlines.draft(self, index: Int) -> Outline {
-  Outline { surface: @surfaces[index], shift: @shift }
+pub inline fn Outlines.surfaces_of(self, from: Int, count: Int) -> edit [u16] {
+  @surfaces[from..][..count]
+}
+
+// Records the gaps of a draft for each of the columns first..=last.
+pub inline fn Outlines.open(edit self, first: Int, last: Int, draft: Draft) {
+  if draft.gaps_from >= draft.gaps_to { return }
+  slabs = slabs_of(draft.gaps_from, draft.gaps_to, @shift)
+  for edit hollows in @hollows[first / group_size..last / group_size + 1] { hollows |= slabs }
 }
 
 // Sets a column's surface, and adds to its hollows.

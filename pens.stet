@@ -1,6 +1,6 @@
 // What a fill, a cut or a repainting does to the cells that it reaches, in a line or in the pool.
 import ./lines { MaterialSet }
-import ./outlines { Level, Outline }
+import ./outlines { Level, Draft }
 import ./overlay { Rule }
 import ./runs { Material }
 import ./volumes { Volumes }
@@ -17,7 +17,7 @@ pub trait Pen {
     to: Level,
     ink: Material,
     edit changed: Volumes,
-    edit outline: Outline,
+    edit draft: Draft,
   ) -> Bool uses nothing
 }
 
@@ -35,9 +35,9 @@ pub Filler is Pen {
     to: Level,
     ink: Material,
     edit changed: Volumes,
-    edit outline: Outline,
+    edit draft: Draft,
   ) -> Bool {
-    lines.fill(edit line, from, to, ink, edit changed, edit outline)
+    lines.fill(edit line, from, to, ink, edit changed, edit draft)
   }
 }
 
@@ -58,9 +58,9 @@ pub Cutter is Pen {
     to: Level,
     _ink: Material,
     edit changed: Volumes,
-    edit outline: Outline,
+    edit draft: Draft,
   ) -> Bool {
-    lines.cut(edit line, from, to, @protected, edit changed, edit outline)
+    lines.cut(edit line, from, to, @protected, edit changed, edit draft)
   }
 }
 
@@ -80,7 +80,7 @@ pub Painter is Pen {
     to: Level,
     ink: Material,
     edit changed: Volumes,
-    edit _outline: Outline,
+    edit _draft: Draft,
   ) -> Bool {
     lines.paint(edit line, from, to, ink, @protected, edit changed)
   }

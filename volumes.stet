@@ -25,6 +25,13 @@ internal fn Volumes.add(edit self, material: u8, count: Int) {
   @total += count
 }
 
+// These are the two halves of `add`, for a caller that knows the sum of several counts.
+internal inline fn Volumes.add_part(edit self, material: u8, count: Int) {
+  @cells[material] += count
+}
+
+internal inline fn Volumes.add_to_total(edit self, count: Int) { @total += count }
+
 // A cut counts the air that it passes through, which is quicker than telling it apart.
 internal fn Volumes.forget_air(edit self) {
   @total -= @cells[air]
