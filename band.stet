@@ -182,14 +182,14 @@ simd fn Band.edit_lines<n>(
   var draft = Draft {}
   for at in 0..count {
     edit line = row.chunk(at, n)
-    if n == long { draft.surface = surfaces[at] }
+    draft.surface = none
     if lines.is_spilled(line)
         or not job.edit_line(first.x + at, first.y, edit line, edit changed, edit draft) {
       hint.cold_path()
       left.push(first.step(at))
     }
 
-    if n == long { surfaces[at] = u16(draft.surface) }
+    if n == long and draft.surface is some(level) { surfaces[at] = u16(level) }
   }
 
   if n == long { @outlines.open(first.index, first.index + count - 1, draft) }

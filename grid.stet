@@ -90,14 +90,10 @@ inline fn Row.prefetch(self, band: Band) { band.prefetch_row(@first.index, @firs
 data Part { changed: Volumes, padding: [u8; 128] = [0; 128] }
 
 // Makes an edit to each column that it covers, and counts the cells that change by what they were.
-pub fn Grid.sweep(edit self, job: any Edit) -> Volumes {
+pub fn Grid.sweep(edit self, job: any Edit, edit changed: Volumes) {
   ys = clipped(job.y_range(), @length)
   size = rough_size(ys, @width, y => job.x_range(y))
-  var changed = Volumes()
-  if size < least_to_share {
-    @sweep_alone(job, ys, edit changed)
-    return changed
-  }
+  if size < least_to_share { return @sweep_alone(job, ys, edit changed) }
 
   width = @width
   var parts = List.filled(@bands.size, Part { changed: Volumes() })
@@ -115,7 +111,6 @@ pub fn Grid.sweep(edit self, job: any Edit) -> Volumes {
   })
 
   for part in parts { changed.add_all(part.changed) }
-  changed
 }
 
 fn Grid.sweep_alone(edit self, job: any Edit, ys: Range, edit changed: Volumes) {

@@ -41,7 +41,7 @@ fn unpacked(line: [u8]) -> List<Run> {
 
 // Expects a draft to have the surface that an edit left, and every cell that it made into a gap.
 fn expect_covers(draft: Draft, before: [Run], after: [Run]) {
-  expect draft.surface == top_of(after)
+  expect (draft.surface else top_of(before)) == top_of(after)
   for z in (before + after).flat_map(run => [run.top() - 1, run.top()].list()) {
     if is_in_gap(after, z) and not is_in_gap(before, z) {
       expect draft.gaps_from <= z < draft.gaps_to
@@ -105,7 +105,7 @@ fn expect_same_edit(edit rng: Rng, size: Size, kind: Kind) {
   protected = some_materials(edit rng)
 
   var line = line_of(column, size), changed = Volumes(), expected_changes = Volumes()
-  var draft = Draft { surface: top_of(column) }
+  var draft = Draft {}
   set = MaterialSet.of(protected)
   (is_done, rule) = match kind {
     :fill => (fill(edit line, from, to, ink, edit changed, edit draft), Rule.filling())
@@ -142,7 +142,7 @@ fn expect_same_settling(edit rng: Rng, size: Size) {
   loose = some_materials(edit rng) + some_materials(edit rng)
   var line = line_of(column, size), settled = List<Run>()
   fallen = gravity.settle(column, runs.table_of(loose), edit settled)
-  var counted = Volumes(), draft = Draft { surface: top_of(column) }
+  var counted = Volumes(), draft = Draft {}
   if settle(edit line, MaterialSet.of(loose), edit counted, edit draft) {
     expect counted.total == fallen and unpacked(line) == settled
     expect_covers(draft, column, settled)

@@ -4,12 +4,12 @@
 pub module
 
 import ./brushes { Block, Brush, Point, point }
-import ./edits { Brushing, Landing, Piling, Placed, Scratch, Settling, Stamping }
+import ./edits { Brushing, Edit, Landing, Piling, Placed, Scratch, Settling, Stamping }
 import ./gravity
 import ./grid { Grid }
 import ./lines { MaterialSet, line_height }
 import ./overlay
-import ./pens { Cutter, Filler, Painter, Pen }
+import ./pens { Cutter, Filler, Painter }
 import ./queries { Ceiling, Floor, MaterialAt, Query, Spans, Surface }
 import ./runs { Run, air, are_tidy, cell, is_listed, is_packed, solids }
 import ./volumes
@@ -97,7 +97,7 @@ pub fn Terrain.spans(self, x: Int, y: Int) -> List<Span> {
 pub fn Terrain.fill(edit self, brush: any Brush, material: Material) -> ignorable Int {
   tested claim @has_only_gained(old self)
 
-  @apply_brush(brush, material, Filler()).total
+  @count(Brushing { brush, pen: Filler(), material, height: @height })
 }
 
 // Removes the cells inside a brush, apart from protected materials, and returns what it removed.
@@ -106,9 +106,7 @@ pub fn Terrain.cut(edit self, brush: any Brush, protected: [Material] = []) -> i
   tested claim @has_lost_exactly(old self, result)
 
   any_material: Material = 1
-  var removed = @apply_brush(brush, any_material, Cutter(protected))
-  removed.forget_air()
-  removed
+  @apply(Brushing { brush, pen: Cutter(protected), material: any_material, height: @height })
 }
 
 // Changes the solid cells inside a brush to a material, apart from protected ones. Returns what the
@@ -121,14 +119,14 @@ pub fn Terrain.paint(
 ) -> ignorable Volumes {
   tested claim @is_only_repainted(old self, protected)
 
-  @apply_brush(brush, material, Painter(protected))
+  @apply(Brushing { brush, pen: Painter(protected), material, height: @height })
 }
 
 // Like fill, with the shape and materials of another terrain, whose cell (0, 0, 0) is put at `at`.
 pub fn Terrain.union(edit self, other: Terrain, at: Point = origin) -> ignorable Int {
   tested claim @has_only_gained(old self)
 
-  @apply_terrain(other, at, Filler()).total
+  @count(Stamping { stamp: other.placed(at), pen: Filler(), height: @height })
 }
 
 // Like cut, wherever another terrain is solid.
@@ -141,9 +139,7 @@ pub fn Terrain.subtract(
   tested claim @has_only_lost(old self, protected)
   tested claim @has_lost_exactly(old self, result)
 
-  var removed = @apply_terrain(other, at, Cutter(protected))
-  removed.forget_air()
-  removed
+  @apply(Stamping { stamp: other.placed(at), pen: Cutter(protected), height: @height })
 }
 
 // Like paint, with the shape and materials of another terrain.
@@ -155,7 +151,7 @@ pub fn Terrain.paint_from(
 ) -> ignorable Volumes {
   tested claim @is_only_repainted(old self, protected)
 
-  @apply_terrain(other, at, Painter(protected))
+  @apply(Stamping { stamp: other.placed(at), pen: Painter(protected), height: @height })
 }
 
 // Drops layers from the sky, first to last, on each column that the brush has cells in. Returns the
@@ -176,7 +172,7 @@ pub fn Terrain.drop_layers(edit self, over: any Brush, layers: [Layer]) -> ignor
     }
   })
 
-  @grid.sweep(job).total
+  @count(job)
 }
 
 // Puts another terrain's cell (0, 0, 0) at `at`, and lets all of its spans fall straight down. It
@@ -186,7 +182,7 @@ pub fn Terrain.drop_layers(edit self, over: any Brush, layers: [Layer]) -> ignor
 pub fn Terrain.drop_terrain(edit self, other: Terrain, at: Point) -> ignorable Int fails NoRoom {
   tested claim if fails { @has_same_cells(old self) }
 
-  job = Landing { load: Placed { grid: other.grid, at }, pen: Filler(), height: @height }
+  job = Landing { load: other.placed(at), pen: Filler(), height: @height }
   @grid.check(job, (y, xs) => {
     var buffer = List<Run>(), scratch = Scratch {}
     for x in xs.from..xs.to {
@@ -196,7 +192,7 @@ pub fn Terrain.drop_terrain(edit self, other: Terrain, at: Point) -> ignorable I
   })
 
   // Each landing is worked out again, which saves keeping a copy of them all.
-  @grid.sweep(job).total
+  @count(job)
 }
 
 // Lets the loose materials fall straight down until they rest on something, or on the ground. It
@@ -205,7 +201,7 @@ pub fn Terrain.drop_terrain(edit self, other: Terrain, at: Point) -> ignorable I
 pub fn Terrain.settle(edit self, over: any Brush, loose: [Material]) -> ignorable Int {
   tested claim @is_only_settled(old self, loose)
 
-  @grid.sweep(Settling { over, loose: MaterialSet.of(loose), is_loose: runs.table_of(loose) }).total
+  @count(Settling { over, loose: MaterialSet.of(loose), is_loose: runs.table_of(loose) })
 }
 
 // The bytes that the columns take, including those that are waiting to be reused.
@@ -230,12 +226,21 @@ fn Terrain.column(self, x: Int, y: Int) -> List<Run> {
   @grid.with_column(x, y, edit buffer, column => copy column)
 }
 
-fn Terrain.apply_brush(edit self, brush: any Brush, material: Material, pen: any Pen) -> Volumes {
-  @grid.sweep(Brushing { brush, pen, material, height: @height })
+fn Terrain.placed(self, at: Point) -> Placed { Placed { grid: @grid, at } }
+
+// Makes an edit, and returns what the solid cells that changed used to be.
+inline fn Terrain.apply(edit self, job: any Edit) -> Volumes {
+  var changed = Volumes()
+  @grid.sweep(job, edit changed)
+  changed.forget_air()
+  changed
 }
 
-fn Terrain.apply_terrain(edit self, other: Terrain, at: Point, pen: any Pen) -> Volumes {
-  @grid.sweep(Stamping { stamp: Placed { grid: other.grid, at }, pen, height: @height })
+// Makes an edit, and returns the number of cells that changed.
+fn Terrain.count(edit self, job: any Edit) -> Int {
+  var changed = Volumes()
+  @grid.sweep(job, edit changed)
+  changed.total
 }
 
 // Claims are written in terms of these definitions, which only tests run.

@@ -43,9 +43,9 @@ inline fn slabs_of(from: Level, to: Level, shift: SlabShift) -> u64 {
   (all_slabs <<% Slab(from >> shift)) & (all_slabs >> (63 - Slab((to - 1) >> shift)))
 }
 
-// What an edit does to the outlines of a few columns in a row: the surface of the one that it's on,
-// and a range that has every gap that it has made in any of them.
-pub data Draft { surface: Level = 0, gaps_from: Level = 0xffff, gaps_to: Level = 0 }
+// What an edit does to the outlines of a few columns in a row: the new surface of the one that it's
+// on, and a range that has every gap that it has made in any of them.
+pub data Draft { surface: Level? = none, gaps_from: Level = 0xffff, gaps_to: Level = 0 }
 
 pub inline fn Draft.open(edit self, from: Level, to: Level) {
   (@gaps_from, @gaps_to) = (min(@gaps_from, from), max(@gaps_to, to))
