@@ -27,7 +27,7 @@ pub type Band {
   line_size: Size,
   bytes: List<u8> = [],
 
-  // One for each long line. Shorter lines have none, since they're nearly as small.
+  // Only long lines have these. Shorter ones don't need them, being small already.
   outlines: Outlines,
   pool: Columns,
 
@@ -44,22 +44,25 @@ pub fn Band.new(size: Size, height: Height) -> Band {
     return Band { size, line_size: unlined, outlines: Outlines(0, 0), pool: Columns(size) }
   }
 
-  var bytes = List.filled(size * short, u8(0))
-  for index in 0..size { lines.clear(edit bytes.chunk(index, short)) }
   Band {
     size,
     line_size: short,
-    bytes,
+    bytes: List.filled(size * short, u8(0)),
     outlines: Outlines(0, slab_shift(height)),
     pool: Columns(0),
   }
+}
+
+// Writes out the lines of a band that hasn't been edited.
+pub fn Band.clear_blank_lines(edit self) {
+  for index in 0..@bytes.size / short { lines.clear(edit @bytes.chunk(index, short)) }
 }
 
 // A column's line, or none if the column is in the pool.
 pub inline fn Band.line(self, index: Int) -> [u8]? {
   if @line_size == unlined { return none }
   line = @bytes.chunk(index, @line_size)
-  if lines.is_spilled(line) { none } else { line }
+  if lines.is_spilled(line) { none } else if lines.is_blank(line) { lines.empty[..] } else { line }
 }
 
 // Where a column is in the pool. It has to be there.
@@ -78,7 +81,7 @@ pub inline fn Band.ask<Q: Query>(self, index: Int, query: Q) -> Q.Answer {
 
 inline fn Band.ask_line<Q: Query>(self, line: [u8], query: Q) -> Q.Answer {
   if lines.is_spilled(line) { return @ask_pool(lines.spill_index(line), query) }
-  query.of_line(line)
+  query.of_line(if lines.is_blank(line) { lines.empty[..] } else { line })
 }
 
 inline fn Band.ask_pool<Q: Query>(self, at: Int, query: Q) -> Q.Answer {
@@ -182,6 +185,7 @@ simd fn Band.edit_lines<n>(
   var draft = Draft {}
   for at in 0..count {
     edit line = row.chunk(at, n)
+    if lines.is_blank(line) { lines.clear(edit line) }
     draft.surface = none
     if lines.is_spilled(line)
         or not job.edit_line(first.x + at, first.y, edit line, edit changed, edit draft) {
@@ -255,6 +259,7 @@ simd fn Band.widen<n>(edit self) {
   for index in reverse 0..@size {
     var line = [u8(0); n]
     line.copy_from(@bytes.chunk(index, n))
+    if lines.is_blank(line) { lines.clear(edit line) }
     lines.widen(line, edit @bytes.chunk(index, long))
     if lines.is_spilled(line) {
       @outlines.update(index, Outline.of_runs(@pool.column(lines.spill_index(line)), shift))

@@ -3,9 +3,9 @@
 import parallel
 import ./band { Band, Place }
 import ./brushes { Coordinate, Range }
+import ./edits { Edit }
 import ./lines { line_height }
 import ./outlines { Outline }
-import ./edits { Edit }
 import ./queries { Query }
 import ./runs { Height, Run }
 import ./volumes { Volumes }
@@ -25,7 +25,12 @@ const rows_ahead = 4
 // Columns that are in the pool are edited this many at a time, so that their cache misses overlap.
 const batch_size = 64
 
-pub type Grid { pub readonly width: Height, pub readonly length: Height, bands: List<Band> }
+pub type Grid {
+  pub readonly width: Height,
+  pub readonly length: Height,
+  bands: List<Band>,
+  is_new: Bool = true,
+}
 
 pub fn Grid.new(width: Height, length: Height, height: Height) -> Grid {
   bands = List.filled_by(min(length, band_count), number => {
@@ -93,7 +98,13 @@ data Part { changed: Volumes, padding: [u8; 128] = [0; 128] }
 pub fn Grid.sweep(edit self, job: any Edit, edit changed: Volumes) {
   ys = clipped(job.y_range(), @length)
   size = rough_size(ys, @width, y => job.x_range(y))
+  is_first = replace(edit @is_new, false)
   if size < least_to_share { return @sweep_alone(job, ys, edit changed) }
+
+  // A page of blank lines costs two faults if it's read before it's written, as an edit would.
+  if is_first and 2 * size > @width * @length {
+    @bands.parallel_each((_, edit band) => band.clear_blank_lines())
+  }
 
   width = @width
   var parts = List.filled(@bands.size, Part { changed: Volumes() })

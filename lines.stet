@@ -39,16 +39,21 @@ inline fn tops_at(line_size: Size) -> Int { line_size - 2 * places(line_size) }
 // The most runs that a line can hold: 4, 9 or 20.
 pub inline fn capacity(line_size: Size) -> Int { places(line_size) - 1 }
 
+// A short line may be all zeros, which stands for an empty one. So a new terrain writes to none of
+// its memory, and the system only provides the pages that are edited.
+pub inline fn is_blank(line: [u8]) -> Bool { line.size == short and line[short - 1] == 0 }
+
 pub inline fn is_spilled(line: [u8]) -> Bool { run_count(line) > capacity(line.size) }
 
 pub inline fn spill_index(line: [u8]) -> u32 { line.load_le32(0) }
 
 pub fn spill(edit line: [u8], index: u32) {
+  clear(edit line)
   line.store_le32(0, index)
   set_run_count(edit line, spill_mark)
 }
 
-// The rest is only for a line that isn't spilled.
+// The rest is only for a line that's neither blank nor spilled.
 
 pub inline fn run_count(line: [u8]) -> Int { line[line.size - 2] }
 pub inline fn material(line: [u8], index: Int) -> u8 { line[index] }

@@ -76,6 +76,13 @@ test "a line answers as its runs do" (seed: u64) {
   }
 }
 
+test "a line that was all zeros isn't blank once it's spilled" {
+  var line = List.filled(short, u8(0))
+  expect is_blank(line) and not is_spilled(line)
+  spill(edit line, 0)
+  expect is_spilled(line) and not is_blank(line)
+}
+
 test "a spilled line keeps its index when it's widened" {
   var line = line_of([], short), wide = line_of([], long)
   spill(edit line, 0xfedc_ba98)

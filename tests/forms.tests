@@ -119,3 +119,11 @@ test "a column that's spilled again and again reuses its place in the pool" {
 
   expect sizes[2] == sizes[0]
 }
+
+test "columns that were never edited are empty, before and after the lines widen" {
+  var terrain = Terrain(4, 1, 100), stamped = Terrain(4, 1, 100)
+  stripe(edit terrain, 1, 0, each(1, 30))
+  expect terrain.spans(3, 0) == [] and terrain.surface(3, 0) == 0
+  expect terrain.floor(3, 0, 50) is none and terrain.ceiling(3, 0, 0) is none
+  expect stamped.union(terrain) == terrain.surface(0, 0)
+}
