@@ -3,7 +3,6 @@
 // Each column has a line, which is where a query or an edit finds it. The few that outgrow their
 // lines are spilled to a pool, and come back when they fit again. A terrain that's too tall for
 // lines has only the pool.
-import hint
 import ./brushes { Coordinate, Range }
 import ./columns { Columns }
 import ./edits { Edit, Scratch }
@@ -189,7 +188,6 @@ simd fn Band.edit_lines<n>(
     draft.surface = none
     if lines.is_spilled(line)
         or not job.edit_line(first.x + at, first.y, edit line, edit changed, edit draft) {
-      hint.cold_path()
       left.push(first.step(at))
     }
 

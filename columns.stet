@@ -87,6 +87,7 @@ pub fn Columns.settle(edit self, index: Int, is_loose: [Bool; 256]) -> Int {
     fixed_cell(@runs(index), is_loose, z) == fixed_cell((old self).runs(index), is_loose, z)
   }
 
+  claim every z in 1..max_height { not gravity.is_hanging(@runs(index), is_loose, z) }
   claim @has_only_changed(old self, index)
 
   if not gravity.has_hanging(@pool.column(index), is_loose) { return 0 }

@@ -39,6 +39,9 @@ pub fn pile(column: [Run], layers: [Layer], edit patch: List<Run>) -> Size {
 // Whether a loose run has air under it. Most columns have none, and this is quicker than settling
 // them.
 pub fn has_hanging(column: [Run], is_loose: [Bool; 256]) -> Bool {
+  proved require is_packed(column)
+  claim result or every z in 1..max_height { not is_hanging(column, is_loose, z) }
+
   for at in 1..column.size {
     if (column[at - 1].material() == air) & is_loose[column[at].material()] { return true }
   }

@@ -157,7 +157,7 @@ inline fn change(
   edit changed: Volumes,
 ) -> Bool {
   var left = chosen
-  while left != 0 {
+  for _ in 0..chosen.count_ones() {
     index = left.bit_width() - 1
     (low, high) = (max(bottom(line, index), from), min(top(line, index), to))
     under = index - Int((index > 0) & (low == bottom(line, index)))

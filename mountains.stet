@@ -158,7 +158,7 @@ pub fn Terrain.paint_from(
 // number of cells that it added, or fails if any column would pass the terrain's height.
 pub fn Terrain.drop_layers(edit self, over: any Brush, layers: [Layer]) -> ignorable Int
     fails NoRoom {
-  tested claim if fails { @has_same_cells(old self) }
+  claim if fails { identical(self, old self) }
 
   depth = layers.sum(layer => Int(layer.thickness))
   real_layers = layers.filter(layer => layer.thickness > 0)
@@ -180,7 +180,7 @@ pub fn Terrain.drop_layers(edit self, over: any Brush, layers: [Layer]) -> ignor
 // left out. Returns the number of cells that it added. Fails if a span would start inside a solid
 // cell or below 0, or would end above the terrain's height.
 pub fn Terrain.drop_terrain(edit self, other: Terrain, at: Point) -> ignorable Int fails NoRoom {
-  tested claim if fails { @has_same_cells(old self) }
+  claim if fails { identical(self, old self) }
 
   job = Landing { load: other.placed(at), pen: Filler(), height: @height }
   @grid.check(job, (y, xs) => {
