@@ -11,7 +11,8 @@
 3. A cut never takes a protected material, and it tells me exactly how many cells it took.
 4. Dropping or settling never loses or makes a cell, and never swaps two layers.
 5. Floors and ceilings are where the cells really are.
-6. Time and memory depend on the spans that I touch, and not on how tall they are.
+6. Time and memory depend on the spans that I touch, and not on how many cells are in them.
+7. My answers are the same on any number of cores, and whichever form a column is kept in.
 
 ## Other rules
 - Material falls straight down. It never slides into a neighboring column.
@@ -19,4 +20,5 @@
 - Inside solid rock, the floor and the ceiling are both the height that was asked about.
 - Painting a cell with the material that it already has doesn't count as a change.
 - A layer with no thickness is skipped.
+- A refused drop names the first column that has no room, in order of y and then x.
 - Every span of a dropped terrain falls, whatever its material. Its columns that are off the sides are left out, and aren't counted.

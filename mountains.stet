@@ -1,5 +1,5 @@
 // Tall, diggable terrain, stored as spans of one material in each column. Edits merge lists of
-// spans, so a cliff that's a million cells tall costs no more than a step.
+// spans, so what a cliff costs depends on its spans and not on its cells.
 
 pub module
 
