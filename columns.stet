@@ -62,6 +62,8 @@ pub fn Columns.apply(edit self, index: Int, stroke: [Run], rule: Rule, edit repl
 
   spec was = (old @pool).runs(index)
   proof every_change_counts(was, stroke, rule, max_height)
+
+  // `overlay` counts the cells that change. In a cut, those are just the cells that are lost.
   prove every only: u8? {
     if rule.erases {
       changes(was, stroke, rule, only, max_height)

@@ -17,9 +17,7 @@
 part line_edits
 
 import ./outlines { Draft, Level, Outline }
-import ./runs {
-  Height, Material, Run, Span, air, drop_top_air, extend, is_merged, is_packed, top_of,
-}
+import ./runs { Height, Material, Run, Span, air, drop_top_air, extend, is_packed, top_of }
 import ./volumes { Volumes }
 
 // The greatest height that a line can record. A top whose high byte is 255 is the sky's.
@@ -103,8 +101,6 @@ pub fn unpack(line: [u8], edit column: List<Run>) {
 
   column.clear()
   for index in 0..run_count(line) {
-    invariant is_merged(column)
-
     if top(line, index) <= top_of(column) { panic("a line's runs are out of order") }
     extend(edit column, top(line, index), material(line, index))
   }
