@@ -11,7 +11,7 @@
 3. A cut never takes a protected material, and it tells me exactly how many cells it took.
 4. Dropping or settling never loses or makes a cell, and never swaps two layers.
 5. Floors and ceilings are where the cells really are.
-6. Time and memory depend on the spans that I touch, and not on how many cells are in them.
+6. Time and memory depend on the spans that I touch, and not on how many cells are in them. An edit that passes over an empty column, and leaves it empty, takes no memory for it.
 7. My answers are the same on any number of cores, and whichever form a column is kept in.
 
 ## Other rules

@@ -52,9 +52,9 @@ pub fn Band.new(size: Size, height: Height) -> Band {
   }
 }
 
-// Writes out the lines of a band that hasn't been edited.
-pub fn Band.clear_blank_lines(edit self) {
-  for index in 0..@bytes.size / short { lines.clear(edit @bytes.chunk(index, short)) }
+// Writes the line of a column that's empty, without reading it.
+pub fn Band.clear_line(edit self, index: Int) {
+  if @line_size == short { lines.clear(edit @bytes.chunk(index, short)) }
 }
 
 // A column's line, or none if the column is in the pool.
@@ -184,7 +184,11 @@ simd fn Band.edit_lines<n>(
   var draft = Draft {}
   for at in 0..count {
     edit line = row.chunk(at, n)
-    if lines.is_blank(line) { lines.clear(edit line) }
+    if lines.is_blank(line) {
+      if not job.adds_to(first.x + at, first.y) { continue }
+      lines.clear(edit line)
+    }
+
     draft.surface = none
     if lines.is_spilled(line)
         or not job.edit_line(first.x + at, first.y, edit line, edit changed, edit draft) {
@@ -305,6 +309,9 @@ pub fn Band.compact(edit self) {
 // Sets a column that hasn't been set before.
 fn Band.store(edit self, index: Int, column: [Run]) {
   proved require is_packed(column)
+
+  // Its line is blank, and writing to it would cost a page.
+  if @line_size == short and column.is_empty() { return }
 
   if @line_size == long {
     @outlines.update(index, Outline.of_runs(column, @outlines.shift))

@@ -15,6 +15,9 @@ pub trait Edit {
   y_range(self) -> Range uses nothing
   x_range(self, y: Coordinate) -> Range uses nothing
 
+  // Whether it can put cells in the column at (x, y), if that's empty.
+  adds_to(self, x: Coordinate, y: Coordinate) -> Bool uses nothing
+
   // Whether it can leave a gap where there was none.
   makes_gaps(self) -> Bool uses nothing { true }
 
@@ -56,6 +59,10 @@ pub Brushing<B, P> is Edit {
   fn y_range(self) -> Range { @brush.y_range() }
   fn x_range(self, y: Coordinate) -> Range { @brush.x_range(y) }
 
+  inline fn adds_to(self, x: Coordinate, y: Coordinate) -> Bool {
+    @pen.fills() and not clipped(@brush.z_range(x, y), @height).is_empty()
+  }
+
   inline fn edit_line(
     self,
     x: Coordinate,
@@ -91,6 +98,10 @@ pub data Placed { grid: read Grid, at: Point }
 fn Placed.ys(self) -> Range { Range { from: @at.y, to: @at.y + @grid.length } }
 fn Placed.xs(self) -> Range { Range { from: @at.x, to: @at.x + @grid.width } }
 
+fn Placed.has_spans(self, x: Coordinate, y: Coordinate) -> Bool {
+  @grid.ask(x - @at.x, y - @at.y, Surface {}) > 0
+}
+
 // Passes its column that's over (x, y) to `use`, at its own heights.
 inline fn Placed.with_column<R: Owned>(
   self,
@@ -108,6 +119,8 @@ pub data Stamping<P: Pen> { stamp: Placed, pen: read P, height: Height }
 pub Stamping<P> is Edit {
   fn y_range(self) -> Range { @stamp.ys() }
   fn x_range(self, _y: Coordinate) -> Range { @stamp.xs() }
+
+  fn adds_to(self, x: Coordinate, y: Coordinate) -> Bool { @pen.fills() and @stamp.has_spans(x, y) }
 
   inline fn edit_line(
     self,
@@ -163,6 +176,10 @@ pub Piling<B> is Edit {
   fn y_range(self) -> Range { @over.y_range() }
   fn x_range(self, y: Coordinate) -> Range { @over.x_range(y) }
   fn makes_gaps(self) -> Bool { false }
+
+  inline fn adds_to(self, x: Coordinate, y: Coordinate) -> Bool {
+    not @over.z_range(x, y).is_empty()
+  }
 
   inline fn edit_line(
     self,
@@ -234,6 +251,7 @@ pub fn Landing.land(
 pub Landing is Edit {
   fn y_range(self) -> Range { @load.ys() }
   fn x_range(self, _y: Coordinate) -> Range { @load.xs() }
+  fn adds_to(self, x: Coordinate, y: Coordinate) -> Bool { @load.has_spans(x, y) }
 
   fn edit_line(
     self,
@@ -243,7 +261,7 @@ pub Landing is Edit {
     edit _changed: Volumes,
     edit _draft: Draft,
   ) -> Bool {
-    @load.grid.ask(x - @load.at.x, y - @load.at.y, Surface {}) == 0
+    not @load.has_spans(x, y)
   }
 
   fn edit_column(
@@ -268,6 +286,7 @@ pub data Settling<B: Brush> { over: read B, loose: MaterialSet, is_loose: [Bool;
 pub Settling<B> is Edit {
   fn y_range(self) -> Range { @over.y_range() }
   fn x_range(self, y: Coordinate) -> Range { @over.x_range(y) }
+  fn adds_to(self, _x: Coordinate, _y: Coordinate) -> Bool { false }
 
   inline fn edit_line(
     self,

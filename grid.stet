@@ -25,6 +25,8 @@ const rows_ahead = 4
 // Columns that are in the pool are edited this many at a time, so that their cache misses overlap.
 const batch_size = 64
 
+const lines_in_page = 4096 / lines.short
+
 pub type Grid {
   pub readonly width: Height,
   pub readonly length: Height,
@@ -101,20 +103,18 @@ pub fn Grid.sweep(edit self, job: any Edit, edit changed: Volumes) {
   is_first = replace(edit @is_new, false)
   if size < least_to_share { return @sweep_alone(job, ys, edit changed) }
 
-  // A page of blank lines costs two faults if it's read before it's written, as an edit would.
-  if is_first and 2 * size > @width * @length {
-    @bands.parallel_each((_, edit band) => band.clear_blank_lines())
+  width = @width
+  if is_first and 2 * size > width * @length {
+    @bands.parallel_each((number, edit band) => write_pages(edit band, number, job, ys, width))
   }
 
-  width = @width
   var parts = List.filled(@bands.size, Part { changed: Volumes() })
   edit bands = @bands[..]
   parallel.each_index(bands.size, number => {
-    first = ys.from + (number - ys.from).floor_mod(band_count)
     sweep_band(
       edit bands[number],
       job,
-      Range { from: first, to: ys.to },
+      Range { from: first_row(ys, number), to: ys.to },
       width,
       size <= most_to_prefetch,
       edit parts[number].changed,
@@ -123,6 +123,20 @@ pub fn Grid.sweep(edit self, job: any Edit, edit changed: Volumes) {
 
   for part in parts { changed.add_all(part.changed) }
 }
+
+// A page of blank lines costs two faults if it's read before it's written, as an edit would. So
+// this first writes to those that the edit is going to. The band's columns have to be empty.
+fn write_pages(edit band: Band, number: Int, job: any Edit, ys: Range, width: Height) {
+  for y in first_row(ys, number)..ys.to by band_count {
+    row = row_of(job, y, width)
+    for at in 0..row.count by lines_in_page {
+      if job.adds_to(row.first.x + at, y) { band.clear_line(row.first.index + at) }
+    }
+  }
+}
+
+// The first row from `ys.from` on that's in a band.
+fn first_row(ys: Range, number: Int) -> Int { ys.from + (number - ys.from).floor_mod(band_count) }
 
 fn Grid.sweep_alone(edit self, job: any Edit, ys: Range, edit changed: Volumes) {
   var left = List<Place>()

@@ -161,6 +161,7 @@ pub fn Terrain.drop_layers(edit self, over: any Brush, layers: [Layer]) -> ignor
   claim if fails { identical(self, old self) }
 
   depth = layers.sum(layer => Int(layer.thickness))
+  if depth == 0 { return 0 }
   real_layers = layers.filter(layer => layer.thickness > 0)
   job = Piling { over, layers: real_layers, depth }
   @grid.check(job, (y, xs) => {

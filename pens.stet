@@ -8,6 +8,7 @@ import ./volumes { Volumes }
 pub trait Pen {
   rule(self) -> read Rule uses nothing
   uses_ink(self) -> Bool uses nothing { true }
+  fills(self) -> Bool uses nothing { false }
 
   // Draws the cells from..to, of which there's at least one. Returns false if the line has no room.
   draw(
@@ -27,6 +28,7 @@ pub fn Filler.new() -> Filler { Filler { filling: Rule.filling() } }
 
 pub Filler is Pen {
   fn rule(self) -> read Rule { @filling }
+  fn fills(self) -> Bool { true }
 
   inline fn draw(
     self,

@@ -161,7 +161,8 @@ pub fn Pool.compact(edit self) {
       packed.runs(other) == if other < index { @runs(other) } else { [] }
     }
 
-    packed.splice(index, 0, 0, @column(index))
+    // An empty column's block is all zeros, and writing to it would cost a page.
+    if not @column(index).is_empty() { packed.splice(index, 0, 0, @column(index)) }
   }
 
   self = packed

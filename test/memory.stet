@@ -1,0 +1,56 @@
+// A column that has no spans should cost no memory, whatever passes over it. Only the system can
+// say which pages have been written, so this asks it.
+import io
+import mountains { Layer, Material, Terrain }
+import mountains/brushes { Ball, Block, point }
+
+// If every column were written, these would take 1,024 MiB in lines, or 512 MiB in the pool.
+const side = 8192
+const most_mebibytes = 250
+
+const rock: Material = 2
+const snow: Material = 3
+
+const status = "/proc/self/status"
+
+fn check_memory(work: Str) {
+  (_, rest) = io.read(status).cut_bytes("VmHWM:")
+  peak = (rest?.words().first()?.to_int() else panic("no peak in {status}")) / 1024
+  if peak > most_mebibytes { panic("{work} took the process to {peak} MiB") }
+}
+
+fn sparse_world(height: Int) {
+  var world = Terrain(side, side, height), other = Terrain(side, side, 100_000)
+  ball = Ball { center: point(4000, 4000, 4000), radius: 100 }
+  other.fill(ball, snow)
+
+  world.union(other, point(50, 0, 0))
+  check_memory("a first edit that covers the world")
+  world.fill(ball, rock)
+  world.settle(world.bounds(), loose: [rock])
+  check_memory("settling")
+  world.paint(world.bounds(), rock)
+  world.paint_from(other)
+  check_memory("painting")
+  world.fill(Block { low: point(0, 0, -9), high: point(side, side, 0) }, rock)
+  check_memory("a fill that's under the ground")
+  world.drop_layers(world.bounds(), [Layer { material: snow, thickness: 0 }])
+  world.drop_terrain(other, point(0, 0, 4000))
+  check_memory("dropping")
+  world.compact()
+  check_memory("compacting")
+  world.subtract(other)
+  world.cut(world.bounds())
+  check_memory("cutting")
+}
+
+fn main() {
+  if not io.exists(status) {
+    skip_file = Env.get("SKIP_FILE") else panic("there's no {status}")
+    io.save("{skip_file}", "this system doesn't report a process's memory")
+    return
+  }
+
+  sparse_world(8192)
+  sparse_world(16_777_215)
+}
