@@ -1,6 +1,6 @@
 // The plain version of a terrain, with a byte for each cell and 0 for air. It's written from the
 // spec, and shares no code with the package.
-import mountains { Span, Terrain }
+import mountains { Material, NoRoom, Span, Terrain }
 
 pub data Cell { x: Int, y: Int, z: Int }
 
@@ -66,23 +66,25 @@ fn Model.let_fall(edit self, cell: Cell) -> Int {
 }
 
 // Returns the number of cells that fell.
-pub fn Model.settle(edit self, loose: [u8], is_covered: fn(Cell) -> Bool) -> Int {
+pub fn Model.settle(edit self, loose: [u8], is_covered: fn(Int, Int) -> Bool) -> Int {
   var fallen = 0
   for cell in @places() {
-    if is_covered(cell) and loose.has(@at(cell)) and @let_fall(cell) != cell.z { fallen += 1 }
+    if loose.has(@at(cell)) and is_covered(cell.x, cell.y) and @let_fall(cell) != cell.z {
+      fallen += 1
+    }
   }
 
   fallen
 }
 
 // Lets go of cells from the lowest up, and returns how many there were. If they don't all fit,
-// returns none and changes nothing. Cells that start above the top enter at the top.
-pub fn Model.drop(edit self, load: [(Cell, u8)]) -> Int? {
-  if load.any(((cell, _)) => cell.z < 0 or @at(cell) != 0) { return none }
+// changes nothing and names the first column that's too full. Cells that start above the top enter
+// at the top.
+pub fn Model.drop(edit self, load: [(Cell, u8)]) -> Int fails NoRoom {
   var after = self
-  for (cell, material) in load.sorted_by(((start, _)) => start.z) {
+  for (cell, material) in load.sorted_by(((start, _)) => (start.y, start.x, start.z)) {
     entry = Cell { ..cell, z: min(cell.z, @height - 1) }
-    if after.at(entry) != 0 { return none }
+    if cell.z < 0 or @at(cell) != 0 or after.at(entry) != 0 { fail NoRoom { x: cell.x, y: cell.y } }
     after.set(entry, material)
     _ = after.let_fall(entry)
   }
@@ -91,13 +93,25 @@ pub fn Model.drop(edit self, load: [(Cell, u8)]) -> Int? {
   load.size
 }
 
+// A model stands for the top of a terrain. Any cells that the terrain has under it are of this.
+pub const bedrock: Material = 9
+
+fn Model.base(self, terrain: Terrain) -> Int { terrain.height - @height }
+
 // The longest stretches of one material, which are the only spans that the spec allows.
-fn Model.spans(self, x: Int, y: Int) -> List<Span> {
+fn Model.spans(self, x: Int, y: Int, base: Int) -> List<Span> {
   var spans = List<Span>(), bottom = 0
+  if base > 0 and @has(Cell { x, y, z: 0 }) {
+    spans.push(Span { bottom: 0, top: base, material: bedrock })
+  }
+
   for z in 0..@height {
     material = @at(Cell { x, y, z })
     if material == @at(Cell { x, y, z: z + 1 }) { continue }
-    if material != 0 { spans.push(Span { bottom, top: z + 1, material }) }
+    if material != 0 {
+      spans.push(Span { bottom: base + bottom, top: base + z + 1, material })
+    }
+
     bottom = z + 1
   }
 
@@ -108,19 +122,28 @@ fn Model.spans(self, x: Int, y: Int) -> List<Span> {
 pub fn Model.expect_same_spans(self, terrain: Terrain) {
   for x in -1..=@width {
     for y in -1..=@length {
-      spans = @spans(x, y)
+      spans = @spans(x, y, @base(terrain))
       expect terrain.spans(x, y) == spans
       expect terrain.surface(x, y) == (spans.last()?.top else 0)
     }
   }
 }
 
+// Asks about every cell, and those just above the terrain.
 pub fn Model.expect_same_answers(self, terrain: Terrain) {
-  for cell in @places() {
-    (x, y, z) = (cell.x, cell.y, cell.z)
-    solid = List.filled_by(@height, at => at).filter(at => @at(Cell { x, y, z: at }) != 0)
-    expect (terrain.material_at(x, y, z) else 0) == @at(cell)
-    expect (terrain.floor(x, y, z) else -1) == (solid.last_where(at => at < z) else -2) + 1
-    expect (terrain.ceiling(x, y, z) else -1) == (solid.first_where(at => at >= z) else -1)
+  base = @base(terrain)
+  for column in 0..@width * @length {
+    (x, y) = (column % @width, column / @width)
+    var floor = if base > 0 { base } else { -1 }, ceiling = -1
+    for z in 0..@height + 3 {
+      expect (terrain.material_at(x, y, base + z) else 0) == @at(Cell { x, y, z })
+      expect (terrain.floor(x, y, base + z) else -1) == floor
+      if @at(Cell { x, y, z }) != 0 { floor = base + z + 1 }
+    }
+
+    for z in reverse 0..@height + 3 {
+      if @at(Cell { x, y, z }) != 0 { ceiling = base + z }
+      expect (terrain.ceiling(x, y, base + z) else -1) == ceiling
+    }
   }
 }
