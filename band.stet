@@ -175,12 +175,6 @@ simd fn Band.edit_lines<n>(
   require 0 <= first.x <= max_height
 
   edit row = @bytes[first.index * n..][..count * n]
-  edit surfaces = if n == long {
-    @outlines.surfaces_of(first.index, count)
-  } else {
-    @outlines.surfaces_of(0, 0)
-  }
-
   var draft = Draft {}
   for at in 0..count {
     edit line = row.chunk(at, n)
@@ -195,7 +189,7 @@ simd fn Band.edit_lines<n>(
       left.push(first.step(at))
     }
 
-    if n == long and draft.surface is some(level) { surfaces[at] = u16(level) }
+    if n == long and draft.surface is some(level) { @outlines.set_surface(first.index + at, level) }
   }
 
   if n == long { @outlines.open(first.index, first.index + count - 1, draft) }

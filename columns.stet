@@ -1,6 +1,7 @@
 // Columns of any height and any number of runs, and the edits to one of them.
 import ./gravity { Layer, fixed_cell }
-import ./overlay { Rule, changes, changes_are_losses, every_change_counts, overlay, volume }
+import ./ledger { volume }
+import ./overlay { Rule, changes, changes_are_losses, every_change_counts, overlay }
 import ./pool { Pool }
 import ./runs { Run, cell, is_packed, max_height, solids }
 import ./volumes { Volumes }

@@ -136,10 +136,17 @@ pub spec fn stacked(layers: [Layer]) -> [u8] {
   stacked(layers[..layers.size - 1]) + repeated_byte(last.material, last.thickness)
 }
 
-pub spec fn fixed_cell(column: [Run], is_loose: [Bool; 256], z: Int) -> u8 {
-  if is_loose[cell(column, z)] { air } else { cell(column, z) }
+// Both have the same solid cells in the same order, and those that aren't loose in the same places.
+pub spec fn has_same_layers(column: [Run], before: [Run], is_loose: [Bool]) -> Bool {
+  solids(column) == solids(before) and every z: Int {
+    fixed_cell(column, is_loose, z) == fixed_cell(before, is_loose, z)
+  }
 }
 
-pub spec fn is_hanging(column: [Run], is_loose: [Bool; 256], z: Int) -> Bool {
-  cell(column, z) != air and is_loose[cell(column, z)] and cell(column, z - 1) == air
+pub spec fn fixed_cell(column: [Run], is_loose: [Bool], z: Int) -> u8 {
+  if is_loose.get(cell(column, z)) == true { air } else { cell(column, z) }
+}
+
+pub spec fn is_hanging(column: [Run], is_loose: [Bool], z: Int) -> Bool {
+  cell(column, z) != air and is_loose.get(cell(column, z)) == true and cell(column, z - 1) == air
 }

@@ -2,6 +2,7 @@ import random { Rng }
 import ./gravity
 import ./outlines { slab_shift }
 import ./overlay { Rule, overlay }
+import ./runs { drop_top_air, extend, top_of }
 
 // A column of up to `most` runs. Most are thin, and half of the columns reach the greatest height.
 fn any_column(edit rng: Rng, most: Int) -> List<Run> {

@@ -7,8 +7,8 @@ import ./brushes { Block, Brush, Point, point }
 import ./edits { Brushing, Edit, Landing, Piling, Placed, Scratch, Settling, Stamping }
 import ./gravity
 import ./grid { Grid }
+import ./ledger
 import ./lines { MaterialSet, line_height }
-import ./overlay
 import ./pens { Cutter, Filler, Painter }
 import ./queries { Ceiling, Floor, MaterialAt, Query, Spans, Surface }
 import ./runs { Run, air, are_tidy, cell, is_listed, is_packed, solids }
@@ -251,7 +251,7 @@ spec fn Terrain.cell_at(self, x: Int, y: Int, z: Int) -> u8 { cell(@column(x, y)
 // The number of solid cells, of `only` one material or of all of them.
 spec fn Terrain.volume(self, only: u8?) -> Int {
   range_list(0, @width * @length).sum(i => {
-    overlay.volume(@column(i % @width, i / @width), only, @height)
+    ledger.volume(@column(i % @width, i / @width), only, @height)
   })
 }
 

@@ -2,6 +2,7 @@
 // column too, and its solid runs say where the edit reaches and what it puts there.
 part proofs/overlay
 
+import ./ledger { volume }
 import ./runs {
   Material, Run, air, cell, drop_top_air, end_of, extend, index_at, is_listed, is_merged, is_packed,
   max_height, run_holding, spliced, start_of, table_of, top_of,
@@ -147,13 +148,6 @@ pub spec fn changes(column: [Run], stroke: [Run], rule: Rule, only: u8?, height:
   was = cell(column, height - 1)
   is_changed = includes(only, was) and rule.apply(was, cell(stroke, height - 1)) != was
   changes(column, stroke, rule, only, height - 1) + Int(is_changed)
-}
-
-// The number of solid cells below `height`, counted one at a time.
-pub spec fn volume(column: [Run], only: u8?, height: Int) -> Int {
-  if height <= 0 { return 0 }
-  material = cell(column, height - 1)
-  volume(column, only, height - 1) + Int(material != air and includes(only, material))
 }
 
 // Whether any number of edits by this rule could have made one material into another.

@@ -80,10 +80,7 @@ pub fn material_at(column: [Run], z: Int) -> Material? {
 // The top of the highest solid cell below z.
 pub fn floor(column: [Run], z: Int) -> Height? {
   proved require is_packed(column)
-  claim if result is some(level) { level <= z and cell(column, level - 1) != air }
-  claim every at: Int {
-    if (result else 0) <= at < z { cell(column, at) == air }
-  }
+  claim is_floor(column, z, result)
 
   if z <= 0 { return none }
   index = index_at(column, z - 1)
@@ -94,10 +91,7 @@ pub fn floor(column: [Run], z: Int) -> Height? {
 // The bottom of the lowest solid cell at or above z.
 pub fn ceiling(column: [Run], z: Int) -> Height? {
   proved require is_packed(column)
-  claim if result is some(level) { level >= z and cell(column, level) != air }
-  claim every at: Int {
-    if z <= at < (result else max_height) { cell(column, at) == air }
-  }
+  claim is_ceiling(column, z, result)
 
   run = try column.get(index_at(column, z))
   if run.material() == air { run.top() } else { max(z, 0) }
@@ -134,21 +128,12 @@ pub fn drop_top_air(edit column: List<Run>) {
 
 // Unpacks a column's solid runs.
 pub fn spans_of(column: [Run]) -> List<Span> {
-  proved require is_merged(column)
-  claim are_tidy(result)
-  claim every z: Int { material_in(result, z) == cell(column, z) }
+  claim result == spans_in(column, column.size)
 
   var spans = List<Span>()
   spans.reserve_exact(column.size)
   for index, run in column {
-    invariant every z: Int {
-      material_in(spans, z) == if z < start_of(column, index) { cell(column, z) } else { air }
-    }
-
-    invariant if spans.last() is some(last) {
-      last.top < start_of(column, index)
-        or (last.top == start_of(column, index) and last.material == column[index - 1].material())
-    }
+    invariant spans == spans_in(column, index)
 
     material = Material.of(run.material()) else continue
     spans.push(Span { bottom: bottom_of(column, index), top: run.top(), material })
@@ -185,6 +170,26 @@ pub spec fn material_in(spans: [Span], z: Int) -> u8 {
   if last.bottom <= z < last.top { last.material } else { material_in(spans[..spans.size - 1], z) }
 }
 
+// The solid ones among a column's first runs.
+pub spec fn spans_in(column: [Run], count: Int) -> [Span] {
+  run = column.get(count - 1) else return []
+  below = spans_in(column, count - 1)
+  material = Material.of(run.material()) else return below
+  below + [Span { bottom: start_of(column, count - 1), top: run.top(), material }]
+}
+
+// Whether `level` is the top of the highest solid cell below z, or none if there isn't one.
+pub spec fn is_floor(column: [Run], z: Int, level: Height?) -> Bool {
+  (if level is some(top) { top <= z and cell(column, top - 1) != air })
+    and every at in (level else 0)..z { cell(column, at) == air }
+}
+
+// Whether `level` is the bottom of the lowest solid cell at or above z, or none if there isn't one.
+pub spec fn is_ceiling(column: [Run], z: Int, level: Height?) -> Bool {
+  (if level is some(bottom) { bottom >= z and cell(column, bottom) != air })
+    and every at in z..(level else max_height) { cell(column, at) == air }
+}
+
 pub spec fn start_of(column: [Run], index: Int) -> Int {
   if 0 < index <= column.size { column[index - 1].top() } else { 0 }
 }
@@ -206,6 +211,11 @@ pub spec fn cell(column: [Run], z: Int) -> u8 {
   if z >= 0 and index < column.size { column[index].material() } else { air }
 }
 
+// Whether cell z is air that has something solid above it.
+pub spec fn is_gap(column: [Run], z: Int) -> Bool {
+  0 <= z < end_of(column) and cell(column, z) == air
+}
+
 pub spec fn is_listed(materials: [Material], material: u8) -> Bool {
   any listed in materials { listed == material }
 }
@@ -219,6 +229,12 @@ pub spec fn solids(column: [Run]) -> [u8] {
   last = column.last() else return []
   below = column[..column.size - 1]
   solids(below) + solid_cells(last.material(), last.top() - end_of(below))
+}
+
+// The same for those below `height`, taken one at a time.
+pub spec fn solids_below(column: [Run], height: Int) -> [u8] {
+  if height <= 0 { return [] }
+  solids_below(column, height - 1) + solid_cells(cell(column, height - 1), 1)
 }
 
 pub spec fn solid_cells(material: u8, count: Int) -> [u8] {

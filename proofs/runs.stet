@@ -55,3 +55,102 @@ pub proof fn patch_fits(column: [Run], from: Int, to: Int, patch: [Run]) {
     }
   }
 }
+
+pub proof fn spans_match(column: [Run], count: Int) {
+  spec spans = spans_in(column, count)
+  spec end = start_of(column, count)
+
+  require is_merged(column) and 0 <= count <= column.size
+
+  claim are_tidy(spans)
+  claim every z: Int {
+    material_in(spans, z) == if z < end { cell(column, z) } else { air }
+  }
+
+  claim if spans.last() is some(last) {
+    last.top < end
+      or (count > 0 and last.top == end and last.material == column[count - 1].material())
+  }
+
+  decreases count
+
+  if count > 0 { spans_match(column, count - 1) }
+}
+
+pub proof fn gaps_have_no_spans(column: [Run], from: Int, to: Int) {
+  require 0 <= from <= to <= column.size and every k in from..to { column[k].material() == air }
+  claim spans_in(column, to) == spans_in(column, from)
+  decreases to
+
+  if to > from { gaps_have_no_spans(column, from, to - 1) }
+}
+
+// A packed column's cells say where it ends.
+pub proof fn ends_with_solid(column: [Run]) {
+  require is_packed(column)
+  claim end_of(column) == 0 or cell(column, end_of(column) - 1) != air
+  claim every z: Int { z < end_of(column) or cell(column, z) == air }
+}
+
+pub proof fn cells_of_run(column: [Run], index: Int) {
+  require is_merged(column) and 0 <= index < column.size
+  claim every z in start_of(column, index)..column[index].top() {
+    run_holding(column, z) == index and cell(column, z) == column[index].material()
+  }
+}
+
+pub proof fn solids_across(column: [Run], from: Int, to: Int, material: u8) {
+  require 0 <= from <= to and every z in from..to { cell(column, z) == material }
+  claim solids_below(column, to) == solids_below(column, from) + solid_cells(material, to - from)
+  decreases to
+
+  if to > from {
+    solids_across(column, from, to - 1, material)
+    prove solid_cells(material, to - from)
+      == solid_cells(material, to - 1 - from) + solid_cells(material, 1)
+  }
+}
+
+// Two columns that have had the same solids go on doing so, if one repeats the other's cells.
+pub proof fn same_solids_across(column: [Run], other: [Run], from: Int, to: Int, lift: Int) {
+  require 0 <= from <= to and lift >= 0
+  require solids_below(column, from) == solids_below(other, from + lift)
+  require every z in from..to { cell(column, z) == cell(other, z + lift) }
+  claim solids_below(column, to) == solids_below(other, to + lift)
+  decreases to
+
+  if to > from { same_solids_across(column, other, from, to - 1, lift) }
+}
+
+pub proof fn solids_by_cells(column: [Run]) {
+  require is_merged(column)
+  claim solids(column) == solids_below(column, max_height)
+
+  solids_of_first_runs(column, column.size)
+  solids_across(column, end_of(column), max_height, air)
+}
+
+proof fn solids_of_first_runs(column: [Run], count: Int) {
+  require is_merged(column) and 0 <= count <= column.size
+  claim solids(column[..count]) == solids_below(column, start_of(column, count))
+  decreases count
+
+  if count > 0 {
+    solids_of_first_runs(column, count - 1)
+    cells_of_run(column, count - 1)
+    run = column[count - 1]
+    solids_across(column, start_of(column, count - 1), run.top(), run.material())
+    prove column[..count][..count - 1] == column[..count - 1]
+  }
+}
+
+// It's enough to compare each run with the one before it.
+pub proof fn rising_is_merged(column: [Run]) {
+  require column.size == 0 or column[0].top() > 0
+  require every k in 1..column.size { column[k - 1].top() < column[k].top() }
+  require every k in 1..column.size { column[k - 1].material() != column[k].material() }
+  claim is_merged(column)
+  decreases column.size
+
+  if column.size > 0 { rising_is_merged(column[..column.size - 1]) }
+}
