@@ -1,9 +1,9 @@
 // Columns of any height and any number of runs, and the edits to one of them.
-import ./gravity { Layer, fixed_cell }
-import ./ledger { volume }
-import ./overlay { Rule, changes, changes_are_losses, every_change_counts, overlay }
+import ./gravity { Layer, has_same_layers, is_at_rest, is_piled, stacked }
+import ./ledger { balance }
+import ./overlay { Rule, changes_in_volume, every_change_counts, overlay }
 import ./pool { Pool }
-import ./runs { Run, cell, is_packed, max_height, solids }
+import ./runs { Run, cell, end_of, is_packed, max_height }
 import ./volumes { Volumes }
 
 pub type Columns {
@@ -16,9 +16,14 @@ pub type Columns {
   claim every index: Int { is_packed(@pool.runs(index)) }
 
 // Makes empty columns.
-pub fn Columns.new(count: Size) -> Columns { Columns { pool: Pool(count), patch: [] } }
+pub fn Columns.new(count: Size) -> Columns {
+  claim result.count() == count and every index: Int { result.runs(index) == [] }
+
+  Columns { pool: Pool(count), patch: [] }
+}
 
 pub fn Columns.column(self, index: Int) -> [Run] {
+  proved require @has(index)
   claim is_packed(result) and result == @runs(index)
 
   @pool.column(index)
@@ -31,12 +36,15 @@ pub fn Columns.count(self) -> Size { @pool.count() }
 
 // Adds an empty column, and returns its index.
 pub fn Columns.add_column(edit self) -> Size {
+  claim result == (old self).count() and @count() == result + 1
+  claim every index: Int { @runs(index) == (old self).runs(index) }
+
   @pool.add_column()
   @pool.count() - 1
 }
 
 pub fn Columns.replace(edit self, index: Int, column: [Run]) {
-  proved require is_packed(column)
+  proved require @has(index) and is_packed(column)
   claim @runs(index) == column and @has_only_changed(old self, index)
 
   @pool.splice(index, 0, @pool.column(index).size, column)
@@ -44,39 +52,35 @@ pub fn Columns.replace(edit self, index: Int, column: [Run]) {
 
 // Fills, cuts or paints a column, and counts the cells that change by what they were.
 pub fn Columns.apply(edit self, index: Int, stroke: [Run], rule: Rule, edit replaced: Volumes) {
-  proved require is_packed(stroke)
+  spec before = (old self).runs(index)
+
+  proved require @has(index) and is_packed(stroke)
   claim every z: Int {
-    cell(@runs(index), z) == rule.apply(cell((old self).runs(index), z), cell(stroke, z))
+    cell(@runs(index), z) == rule.apply(cell(before, z), cell(stroke, z))
   }
 
+  claim end_of(@runs(index)) <= max(end_of(before), end_of(stroke))
   claim @has_only_changed(old self, index)
-  claim if rule.erases {
-    every only: u8? {
-      replaced.counted(only) + volume(@runs(index), only, max_height)
-        == (old replaced).counted(only) + volume((old self).runs(index), only, max_height)
+  claim if replaced.total == old replaced.total { @runs(index) == before }
+  claim every account: u8? {
+    if rule.keeps(account) {
+      balance(replaced, @runs(index), account) == balance(old replaced, before, account)
     }
   }
 
-  before = replaced.total
+  total = replaced.total
   (from, to) = overlay(@pool.column(index), stroke, rule, edit @patch, edit replaced)
-  if replaced.total != before { @pool.splice(index, from, to, @patch) }
+  if replaced.total != total { @pool.splice(index, from, to, @patch) }
 
-  spec was = (old @pool).runs(index)
-  proof every_change_counts(was, stroke, rule, max_height)
-
-  // `overlay` counts the cells that change. In a cut, those are just the cells that are lost.
-  prove every only: u8? {
-    if rule.erases {
-      changes(was, stroke, rule, only, max_height)
-        == volume(was, only, max_height) - volume(@pool.runs(index), only, max_height)
-    }
-  } by {
-    changes_are_losses(was, @pool.runs(index), stroke, rule, only, max_height)
-  }
+  proof every_change_counts(before, stroke, rule, max_height)
+  proof changes_in_volume(before, @pool.runs(index), stroke, rule, max_height)
+  proof runs.ends_with_solid(@pool.runs(index))
 }
 
-// Lays layers on top of a column. The caller has checked that they fit.
+// Lays layers on top of a column.
 pub fn Columns.pile(edit self, index: Int, layers: [Layer]) {
+  proved require @has(index) and end_of(@runs(index)) + stacked(layers).size <= max_height
+  claim is_piled(@runs(index), (old self).runs(index), layers)
   claim @has_only_changed(old self, index)
 
   from = gravity.pile(@pool.column(index), layers, edit @patch)
@@ -85,12 +89,12 @@ pub fn Columns.pile(edit self, index: Int, layers: [Layer]) {
 
 // Lets a column's loose runs fall, and returns the number of cells that did.
 pub fn Columns.settle(edit self, index: Int, is_loose: [Bool; 256]) -> Int {
-  claim solids(@runs(index)) == solids((old self).runs(index))
-  claim every z: Int {
-    fixed_cell(@runs(index), is_loose, z) == fixed_cell((old self).runs(index), is_loose, z)
-  }
+  spec before = (old self).runs(index)
 
-  claim every z in 1..max_height { not gravity.is_hanging(@runs(index), is_loose, z) }
+  proved require @has(index)
+  claim has_same_layers(@runs(index), before, is_loose) and is_at_rest(@runs(index), is_loose)
+  claim end_of(@runs(index)) <= end_of(before)
+  claim result > 0 or (result == 0 and @runs(index) == before)
   claim @has_only_changed(old self, index)
 
   if not gravity.has_hanging(@pool.column(index), is_loose) { return 0 }
@@ -100,6 +104,7 @@ pub fn Columns.settle(edit self, index: Int, is_loose: [Bool; 256]) -> Int {
 }
 
 pub fn Columns.compact(edit self) {
+  claim @count() == (old self).count()
   claim every index: Int { @runs(index) == (old self).runs(index) }
 
   @pool.compact()
@@ -110,8 +115,17 @@ pub fn Columns.byte_size(self) -> Size { @pool.byte_size() }
 
 // Claims are written in terms of these definitions, which are never compiled.
 
-pub spec fn Columns.runs(self, index: Int) -> [Run] { @pool.runs(index) }
+pub spec fn Columns.has(self, index: Int) -> Bool { 0 <= index < @count() }
+
+pub spec fn Columns.runs(self, index: Int) -> [Run] {
+  opaque
+
+  claim is_packed(result)
+
+  @pool.runs(index)
+}
 
 pub spec fn Columns.has_only_changed(self, before: Columns, index: Int) -> Bool {
-  every other: Int { other == index or @runs(other) == before.runs(other) }
+  @count() == before.count()
+    and every other: Int { other == index or @runs(other) == before.runs(other) }
 }

@@ -469,9 +469,7 @@ pub inline fn settle(
   proved require is_sound(line) and not loose.contains(air)
   claim is_sound(line) and draft.has_noted(old draft, before, runs_of(line), 0)
   claim has_same_layers(runs_of(line), before, loose.table())
-  claim if result {
-    every z in 1..max_height { not is_hanging(runs_of(line), loose.table(), z) }
-  }
+  claim if result { is_at_rest(runs_of(line), loose.table()) }
 
   var loose_runs = runs_where(line, was => loose.has(was))
   var hanging = both(loose_runs, moved_up(gaps(line)))

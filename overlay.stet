@@ -17,6 +17,8 @@ pub fn Rule.filling() -> Rule {
     result.apply(was, ink) == if was == air { ink } else { was }
   }
 
+  claim every account: u8? { result.keeps(account) == (account == air) }
+
   var spares = [true; 256]
   spares[air] = false
   Rule { spares, erases: false }
@@ -28,16 +30,15 @@ pub fn Rule.painting(protected: [Material]) -> Rule {
       == if ink == air or was == air or is_listed(protected, was) { was } else { ink }
   }
 
+  claim every account: u8? { not result.keeps(account) }
+
   var spares = table_of(protected)
   spares[air] = true
   Rule { spares, erases: false }
 }
 
 pub fn Rule.cutting(protected: [Material]) -> Rule {
-  claim every was: u8, now: u8 {
-    if result.allows(was, now) { now == was or (now == air and not is_listed(protected, was)) }
-  }
-
+  claim result.erases and every account: u8? { result.keeps(account) == (account != air) }
   claim every was: u8, ink: u8 {
     result.apply(was, ink) == if ink == air or is_listed(protected, was) { was } else { air }
   }
@@ -150,7 +151,8 @@ pub spec fn changes(column: [Run], stroke: [Run], rule: Rule, only: u8?, height:
   changes(column, stroke, rule, only, height - 1) + Int(is_changed)
 }
 
-// Whether any number of edits by this rule could have made one material into another.
-pub spec fn Rule.allows(self, was: u8, now: u8) -> Bool {
-  now == was or (not @spares[was] and (now == air) == @erases)
+// A fill keeps the account for air, and a cut keeps all the others.
+pub spec fn Rule.keeps(self, account: u8?) -> Bool {
+  if account != air { return @erases }
+  not @erases and every was: u8 { @spares[was] == (was != air) }
 }

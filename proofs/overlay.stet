@@ -1,26 +1,35 @@
 // The lemmas for overlay.stet.
 part of overlay
 
-pub proof fn changes_are_losses(
+// In a cut, the cells that change are those that are lost. In a fill, they're those that are
+// gained.
+pub proof fn changes_in_volume(
   before: [Run],
   after: [Run],
   stroke: [Run],
   rule: Rule,
-  only: u8?,
   height: Int,
 ) {
-  require rule.erases
   require every z: Int {
     cell(after, z) == rule.apply(cell(before, z), cell(stroke, z))
   }
 
-  claim changes(before, stroke, rule, only, height)
-    == volume(before, only, height) - volume(after, only, height)
+  require height <= max_height
+  claim if rule.erases {
+    changes(before, stroke, rule, air, height) == 0 and every only: u8? {
+      changes(before, stroke, rule, only, height)
+        == volume(before, only, height) - volume(after, only, height)
+    }
+  }
+
+  claim if rule.keeps(air) {
+    changes(before, stroke, rule, air, height)
+      == volume(after, none, height) - volume(before, none, height)
+  }
+
   decreases height
 
-  if height > 0 {
-    changes_are_losses(before, after, stroke, rule, only, height - 1)
-  }
+  if height > 0 { changes_in_volume(before, after, stroke, rule, height - 1) }
 }
 
 pub proof fn every_change_counts(column: [Run], stroke: [Run], rule: Rule, height: Int) {
