@@ -3,26 +3,28 @@
 // Each column has a line, which is where a query or an edit finds it. The few that outgrow their
 // lines are spilled to a pool, and come back when they fit again. A terrain that's too tall for
 // lines has only the pool.
-import ./brushes { Coordinate, Range }
+part band_edits, proofs/band
+
+import ./brushes { Coordinate }
 import ./columns { Columns }
 import ./edits { Edit, Scratch }
-import ./lines { line_height, long, medium, short }
+import ./ledger { volume }
+import ./lines { Form, form_of, line_height, long, medium, runs_of, short }
 import ./outlines { Draft, Level, Outline, Outlines, slab_shift }
+import ./pool
 import ./queries { Query, Surface }
-import ./runs { Height, Run, is_packed, max_height, top_of }
+import ./runs { Height, Run, air, end_of, is_packed, max_height, top_of }
 import ./volumes { Volumes }
 
 // The lines are widened when more than one column in this many is spilled.
 const spill_ratio = 32
 
-// A long row is edited in pieces of this many columns, each of which prefetches the next.
-const piece_size = 48
-
 // The line size of a band that has none.
 const unlined = 0
 
 pub type Band {
-  size: Size,
+  pub readonly size: Size,
+  pub readonly height: Height,
   line_size: Size,
   bytes: List<u8> = [],
 
@@ -32,6 +34,10 @@ pub type Band {
 
   // The pool's columns that no line refers to.
   vacant: List<u32> = [],
+
+  // For each of the pool's columns, the index of the line that refers to it, or -1 - k if it's
+  // vacant[k].
+  owners: ProofOnly<List<Int>>,
   scratch: Scratch = Scratch {},
 
   // Keeps two cores from writing to one cache line.
@@ -39,51 +45,111 @@ pub type Band {
 }
 
 pub fn Band.new(size: Size, height: Height) -> Band {
-  if height > line_height {
-    return Band { size, line_size: unlined, outlines: Outlines(0, 0), pool: Columns(size) }
-  }
+  claim result.is_sound() and result.size == size and result.height == height
+  claim result.is_empty()
 
+  if height > line_height {
+    Band.blank(size, height, unlined)
+  } else {
+    Band.blank(size, height, short)
+  }
+}
+
+// Only short lines may be left as zeros, so the caller has to write any others.
+fn Band.blank(size: Size, height: Height, line_size: Size) -> Band {
+  proved require is_line_size(line_size) and (line_size == unlined or height <= line_height)
+  claim result.size == size and result.height == height and result.line_size == line_size
+  claim result.has_sound_layout() and result.has_sound_vacancies()
+  claim if line_size <= short { result.is_sound() and result.is_empty() }
+  claim result.is_stored_up_to(0)
+
+  bytes = List.filled(size * line_size, u8(0))
+  proof if line_size == short { zeros_are_blank(bytes, size) }
   Band {
     size,
-    line_size: short,
-    bytes: List.filled(size * short, u8(0)),
-    outlines: Outlines(0, slab_shift(height)),
-    pool: Columns(0),
+    height,
+    line_size,
+    bytes,
+    outlines: Outlines(
+      if line_size == long { size } else { 0 },
+      slab_shift(min(height, line_height)),
+    ),
+    pool: Columns(if line_size == unlined { size } else { 0 }),
+    owners: proof_only([]),
   }
 }
 
 // Writes the line of a column that's empty, without reading it.
 pub fn Band.clear_line(edit self, index: Int) {
-  if @line_size == short { lines.clear(edit @bytes.chunk(index, short)) }
+  proved require @is_sound() and @has(index) and @runs(index) == []
+  claim @is_sound() and @has_same_columns(old self)
+
+  if @line_size == short {
+    lines.clear(edit @bytes.chunk(index, short))
+    proof only_line_changed(old @bytes, @bytes, @line_size, index)
+  }
 }
 
 // A column's line, or none if the column is in the pool.
 pub inline fn Band.line(self, index: Int) -> [u8]? {
+  proved require @has_sound_columns() and @has(index)
+  claim (result is none) == @is_pooled(index)
+  claim if result is some(line) { lines.is_sound(line) and runs_of(line) == @runs(index) }
+
   if @line_size == unlined { return none }
-  line = @bytes.chunk(index, @line_size)
+  line = @line_of(index, @line_size)
   if lines.is_spilled(line) { none } else if lines.is_blank(line) { lines.empty[..] } else { line }
 }
 
-// Where a column is in the pool. It has to be there.
+// The size is passed in so that it can be a constant.
+inline fn Band.line_of(self, index: Int, line_size: Size) -> [u8] {
+  proved require @has_sound_layout()
+    and @has(index)
+    and line_size == @line_size
+    and line_size != unlined
+  claim form_of(result) == @form(index) and result.size == line_size
+
+  @bytes.chunk(index, line_size)
+}
+
+// Where a column is in the pool.
 fn Band.pool_index(self, index: Int) -> Int {
-  if @line_size == unlined { index } else { lines.spill_index(@bytes.chunk(index, @line_size)) }
+  proved require @has_sound_columns() and @has(index) and @is_pooled(index)
+  claim @form(index) == :spilled(result)
+    and @pool.has(result)
+    and @pool.runs(result) == @runs(index)
+
+  if @line_size == unlined { index } else { lines.spill_index(@line_of(index, @line_size)) }
 }
 
 pub inline fn Band.ask<Q: Query>(self, index: Int, query: Q) -> Q.Answer {
+  proved require @has_sound_columns() and @has(index)
+  claim query.is_answer(@runs(index), result)
+
   match @line_size {
-    lines.long => @ask_line(@bytes.chunk(index, long), query)
-    lines.medium => @ask_line(@bytes.chunk(index, medium), query)
-    lines.short => @ask_line(@bytes.chunk(index, short), query)
+    lines.long => @ask_line(index, long, query)
+    lines.medium => @ask_line(index, medium, query)
+    lines.short => @ask_line(index, short, query)
     else => @ask_pool(index, query)
   }
 }
 
-inline fn Band.ask_line<Q: Query>(self, line: [u8], query: Q) -> Q.Answer {
+inline fn Band.ask_line<Q: Query>(self, index: Int, line_size: Size, query: Q) -> Q.Answer {
+  proved require @has_sound_columns()
+    and @has(index)
+    and line_size == @line_size
+    and line_size != unlined
+  claim query.is_answer(@runs(index), result)
+
+  line = @line_of(index, line_size)
   if lines.is_spilled(line) { return @ask_pool(lines.spill_index(line), query) }
   query.of_line(if lines.is_blank(line) { lines.empty[..] } else { line })
 }
 
 inline fn Band.ask_pool<Q: Query>(self, at: Int, query: Q) -> Q.Answer {
+  proved require @pool.has(at)
+  claim query.is_answer(@pool.runs(at), result)
+
   // Otherwise a binary search would wait for one cache line after another.
   @pool.prefetch_runs(at)
   query.of_columns(@pool, at)
@@ -91,15 +157,28 @@ inline fn Band.ask_pool<Q: Query>(self, at: Int, query: Q) -> Q.Answer {
 
 // A column's outline, if it has one that decides cell z.
 pub inline fn Band.outline_at(self, index: Int, z: Level) -> Outline? {
+  proved require @is_sound() and @has(index)
+  claim if result is some(outline) {
+    outline.surface == end_of(@runs(index)) <= line_height and not runs.is_gap(@runs(index), z)
+  }
+
   outline = try @outlines.get(index)
   if outline.decides(z) { outline } else { none }
 }
 
-// The highest surface of the columns from..to.
+// No surface of the columns from..to is higher than this.
 pub fn Band.peak(self, from: Int, to: Int) -> Height {
+  proved require @is_sound() and 0 <= from <= to <= @size
+  claim every index in from..to { end_of(@runs(index)) <= result }
+
   if @line_size == long { return @outlines.peak(from, to) }
   var peak: Height = 0
-  for index in from..to { peak = max(peak, @ask(index, Surface {})) }
+  for index in from..to {
+    invariant every other in from..index { end_of(@runs(other)) <= peak }
+
+    peak = max(peak, @ask(index, Surface {}))
+  }
+
   peak
 }
 
@@ -111,6 +190,8 @@ pub inline fn Band.with_column<R: Owned>(
   edit buffer: List<Run>,
   use: fn([Run]) -> R,
 ) -> R {
+  proved require @has_sound_columns() and @has(index)
+
   line = @line(index) else return use(@pool.column(@pool_index(index)))
   lines.unpack(line, edit buffer)
   use(buffer)
@@ -125,112 +206,75 @@ pub inline fn Band.prefetch_row(self, from: Int, to: Int) {
 // Finding a column in the pool takes two cache misses, and these start the first and the second.
 
 pub fn Band.prefetch_block(self, index: Int) {
+  proved require @is_sound() and @has(index)
+
   if @line(index) is none { @pool.prefetch_block(@pool_index(index)) }
 }
 
 pub fn Band.prefetch_runs(self, index: Int) {
+  proved require @is_sound() and @has(index)
+
   if @line(index) is none { @pool.prefetch_runs(@pool_index(index)) }
-}
-
-// A column of the terrain, and its index in its band.
-pub data Place { x: Coordinate, y: Coordinate, index: Int }
-
-// Edits `count` columns of a row, as far as their lines allow. Those that are left have to be
-// finished.
-pub inline fn Band.edit_row(
-  edit self,
-  job: any Edit,
-  first: Place,
-  count: Height,
-  edit left: List<Place>,
-  edit changed: Volumes,
-) {
-  match @line_size {
-    lines.long => for done in 0..count by piece_size {
-      next = min(done + piece_size, count)
-      if next < count {
-        @prefetch_row(first.index + next, first.index + min(next + piece_size, count))
-      }
-
-      @edit_lines<long>(job, first.step(done), next - done, edit left, edit changed)
-    }
-    lines.medium => @edit_lines<medium>(job, first, count, edit left, edit changed)
-    lines.short => @edit_lines<short>(job, first, count, edit left, edit changed)
-    else => for at in 0..count { left.push(first.step(at)) }
-  }
-}
-
-inline fn Place.step(self, count: Int) -> Place {
-  Place { x: @x + count, y: @y, index: @index + count }
-}
-
-simd fn Band.edit_lines<n>(
-  edit self,
-  job: any Edit,
-  first: Place,
-  count: Height,
-  edit left: List<Place>,
-  edit changed: Volumes,
-) {
-  require 0 <= first.x <= max_height
-
-  edit row = @bytes[first.index * n..][..count * n]
-  var draft = Draft {}
-  for at in 0..count {
-    edit line = row.chunk(at, n)
-    if lines.is_blank(line) {
-      if not job.adds_to(first.x + at, first.y) { continue }
-      lines.clear(edit line)
-    }
-
-    draft.surface = none
-    if lines.is_spilled(line)
-        or not job.edit_line(first.x + at, first.y, edit line, edit changed, edit draft) {
-      left.push(first.step(at))
-    }
-
-    if n == long and draft.surface is some(level) { @outlines.set_surface(first.index + at, level) }
-  }
-
-  if n == long { @outlines.open(first.index, first.index + count - 1, draft) }
-}
-
-// Edits a column in the pool, and then moves it back to its line if it fits.
-pub fn Band.finish(edit self, job: any Edit, place: Place, edit changed: Volumes) {
-  if @line(place.index) is not none { @spill(place.index) }
-  at = @pool_index(place.index)
-  before = changed.total
-  job.edit_column(place.x, place.y, edit @pool, at, edit @scratch, edit changed)
-  if @line_size == long and changed.total != before {
-    column = @pool.column(at)
-    shift = @outlines.shift
-    outline = if job.makes_gaps() {
-      Outline.of_runs(column, shift)
-    } else {
-      Outline { surface: top_of(column), shift }
-    }
-
-    @outlines.update(place.index, outline)
-  }
-
-  if @line_size != unlined { @bring_back(place.index) }
 }
 
 // Moves a column from its line to the pool.
 fn Band.spill(edit self, index: Int) {
-  edit line = @bytes.chunk(index, @line_size)
-  at = @vacant.pop() else u32(@pool.add_column())
-  lines.unpack(line, edit @scratch.column)
+  proved require @has_sound_columns() and @has(index) and not @is_pooled(index)
+  claim @has_sound_columns() and @is_rearranged(old self) and @is_pooled(index)
+
+  line = @bytes.chunk(index, @line_size)
+  prove form_of(line) == @form(index)
+  if lines.is_blank(line) {
+    @scratch.column.clear()
+  } else {
+    lines.unpack(line, edit @scratch.column)
+  }
+
+  at = @take_vacancy(index)
   @pool.replace(at, @scratch.column)
-  lines.spill(edit line, at)
+  lines.spill(edit @bytes.chunk(index, @line_size), at)
+  proof only_line_changed(old @bytes, @bytes, @line_size, index)
+}
+
+// Finds a place in the pool for the column at `_index`.
+fn Band.take_vacancy(edit self, _index: Int) -> u32 {
+  proved require @has_sound_layout()
+    and @has_sound_vacancies()
+    and @line_size != unlined
+    and _index >= 0
+  claim @has_sound_layout() and @has_sound_vacancies()
+  claim @pool.has(result) and @owners[result] == _index and @pool.count() >= (old @pool).count()
+  claim every at in 0..(old @owners).size {
+    if (old @owners)[at] >= 0 { at != result and @owners[at] == (old @owners)[at] }
+  }
+
+  claim every at: Int { @pool.runs(at) == (old @pool).runs(at) }
+  claim identical(self, Band { ..old self, pool: @pool, vacant: @vacant, owners: @owners })
+
+  if @vacant.pop() is some(at) {
+    @owners = proof_only(@owners.with_item_at(at, _index))
+    return at
+  }
+
+  @owners = proof_only(@owners + [_index])
+  u32.of(@pool.add_column()) else pool.is_full()
 }
 
 // Moves a spilled column to its line, if it fits.
 fn Band.bring_back(edit self, index: Int) {
+  proved require @has_sound_columns()
+    and @has(index)
+    and @is_pooled(index)
+    and @line_size != unlined
+  claim @has_sound_columns() and @is_rearranged(old self)
+  claim every other in 0..@size { other == index or @form(other) == (old self).form(other) }
+
   at = @pool_index(index)
   if @pool.column(at).size > lines.capacity(@line_size) { return }
   lines.pack(edit @bytes.chunk(index, @line_size), @pool.column(at))
+  proof only_line_changed(old @bytes, @bytes, @line_size, index)
   @pool.replace(at, [])
+  @owners = proof_only(@owners.with_item_at(at, -1 - @vacant.size))
   @vacant.push(u32(at))
 }
 
@@ -239,35 +283,97 @@ fn Band.spill_count(self) -> Int { @pool.count() - @vacant.size }
 // A terrain that has outgrown its lines is likely to go on growing, so this skips the medium ones,
 // which would cost a second copy of every column. Only compact chooses those.
 pub fn Band.widen_if_crowded(edit self) {
-  if @spill_count() * spill_ratio <= @size { return }
+  proved require @is_sound()
+  claim @is_sound() and @has_same_columns(old self)
+
+  if @spill_count() <= @size / spill_ratio { return }
   if @line_size == short { @widen<short>() } else if @line_size == medium { @widen<medium>() }
 }
 
-simd fn Band.widen<n>(edit self) {
-  @bytes.reserve_exact(@size * (long - n))
-  @bytes.grow_to(@size * long, 0)
-  @line_size = long
-  shift = @outlines.shift
-  @outlines = Outlines(@size, shift)
+fn Band.widen<n>(edit self) {
+  proved require @is_sound() and @line_size == n and (n == short or n == medium)
+  claim @is_sound() and @has_same_columns(old self)
 
-  // The lines are spread out where they lie, last first, so that there's never a second copy of
-  // them.
-  for index in reverse 0..@size {
-    var line = [u8(0); n]
-    line.copy_from(@bytes.chunk(index, n))
-    if lines.is_blank(line) { lines.clear(edit line) }
-    lines.widen(line, edit @bytes.chunk(index, long))
-    if lines.is_spilled(line) {
-      @outlines.update(index, Outline.of_runs(@pool.column(lines.spill_index(line)), shift))
-      @bring_back(index)
-    } else {
-      var outline = Outline { shift }
-      lines.draw_outline(line, edit outline)
-      @outlines.update(index, outline)
-    }
+  var spilled = List<Int>()
+  outlines = @draw_outlines<n>(edit spilled)
+  spread_lines<n>(edit @bytes, @size)
+  (@line_size, @outlines) = (long, outlines)
+  prove every index in 0..@size { @form(index) == (old self).form(index) }
+  spec widened = self
+  for index in spilled {
+    invariant @has_sound_columns() and @is_rearranged(widened)
+
+    if @line(index) is none { @bring_back(index) }
   }
 
-  if @spill_count() == 0 { (@pool, @vacant) = (Columns(0), []) }
+  if @spill_count() == 0 { @drop_pool() }
+}
+
+fn Band.drop_pool(edit self) {
+  proved require @has_sound_columns() and @line_size != unlined and @spill_count() == 0
+  claim @has_sound_columns() and @is_rearranged(old self)
+
+  prove every at in 0..@owners.size { @owners[at] < 0 }
+  (@pool, @vacant) = (Columns(0), [])
+  @owners = proof_only([])
+}
+
+// Works out the outline of every column, and lists those that are spilled.
+simd fn Band.draw_outlines<n>(self, edit spilled: List<Int>) -> Outlines {
+  proved require @has_sound_columns() and @line_size == n and n != unlined and spilled == []
+  claim result.count() == @size and result.shift == @outlines.shift
+  claim every index in 0..@size { result.at(index).describes(@runs(index)) }
+  claim every index in spilled { @has(index) }
+
+  shift = @outlines.shift
+  var drawn = Outlines(@size, shift)
+  for index in 0..@size {
+    invariant drawn.count() == @size and drawn.shift == shift
+    invariant every other in 0..index { drawn.at(other).describes(@runs(other)) }
+    invariant spilled.size <= index and every other in spilled { @has(other) }
+
+    line = @line_of(index, n)
+    var outline = Outline { shift }
+    if lines.is_spilled(line) {
+      outline = Outline.of_runs(@pool.column(lines.spill_index(line)), shift)
+      spilled.push(index)
+    } else if not lines.is_blank(line) {
+      lines.draw_outline(line, edit outline)
+    }
+
+    prove outline.describes(@runs(index))
+    drawn.update(index, outline)
+  }
+
+  drawn
+}
+
+// Makes `count` lines long. They're spread out where they lie, last first, so that there's never a
+// second copy of them.
+simd fn spread_lines<n>(edit bytes: List<u8>, count: Size) {
+  proved require (n == short or n == medium) and bytes.size == count * n
+  proved require every index in 0..count { form_in(bytes, n, index) is not :broken }
+  claim bytes.size == count * long
+  claim every index in 0..count { form_in(bytes, long, index) == form_in(old bytes, n, index) }
+
+  bytes.reserve_exact(count * (long - n))
+  bytes.grow_to(count * long, 0)
+  for index in reverse 0..count {
+    invariant bytes.size == count * long
+    invariant every at in 0..index * n { bytes[at] == (old bytes)[at] }
+    invariant every done in index..count {
+      form_in(bytes, long, done) == form_in(old bytes, n, done)
+    }
+
+    var line = [u8(0); n]
+    line.copy_from(bytes.chunk(index, n))
+    prove line[..] == (old bytes)[index * n..index * n + n]
+    prove form_of(line) == form_in(old bytes, n, index)
+    if lines.is_blank(line) { lines.clear(edit line) }
+    spec before = bytes
+    lines.widen(line, edit bytes.chunk(index, long))
+    proof only_line_changed(before, bytes, long, index)
+  }
 }
 
 pub fn Band.byte_size(self) -> Size {
@@ -277,48 +383,65 @@ pub fn Band.byte_size(self) -> Size {
 // Changes to the shortest lines that few columns would be spilled from, and gives back spare
 // memory.
 pub fn Band.compact(edit self) {
+  proved require @is_sound()
+  claim @is_sound() and @has_same_columns(old self)
+
   if @line_size == unlined {
     @pool.compact()
     @scratch = Scratch {}
     return
   }
 
-  line_size = [short, medium].first_where(size => @fits_lines_of(size)) else long
-  var packed = Band {
-    size: @size,
-    line_size,
-    bytes: List.filled(@size * line_size, u8(0)),
-    outlines: Outlines(if line_size == long { @size } else { 0 }, @outlines.shift),
-    pool: Columns(0),
+  line_size = if @fits_lines_of(short) {
+    short
+  } else if @fits_lines_of(medium) {
+    medium
+  } else {
+    long
   }
 
-  var buffer = List<Run>()
+  var packed = Band.blank(@size, @height, line_size), buffer = List<Run>()
   for index in 0..@size {
+    invariant packed.size == @size and packed.height == @height and packed.line_size == line_size
+    invariant packed.is_stored_up_to(index)
+    invariant every other in 0..index { packed.runs(other) == @runs(other) }
+
     @with_column(index, edit buffer, column => packed.store(index, column))
   }
 
   self = packed
 }
 
-// Sets a column that hasn't been set before.
+// Sets the first column that hasn't been set.
 fn Band.store(edit self, index: Int, column: [Run]) {
-  proved require is_packed(column)
+  proved require @is_stored_up_to(index) and @has(index) and @line_size != unlined
+  proved require is_packed(column) and end_of(column) <= @height
+  claim @size == old @size and @height == old @height and @line_size == old @line_size
+  claim @is_stored_up_to(index + 1) and @runs(index) == column
+  claim every other in 0..index { @runs(other) == (old self).runs(other) }
 
   // Its line is blank, and writing to it would cost a page.
   if @line_size == short and column.is_empty() { return }
 
+  if column.size <= lines.capacity(@line_size) {
+    lines.pack(edit @bytes.chunk(index, @line_size), column)
+  } else {
+    at = @take_vacancy(index)
+    @pool.replace(at, column)
+    lines.spill(edit @bytes.chunk(index, @line_size), at)
+  }
+
+  proof only_line_changed(old @bytes, @bytes, @line_size, index)
+  prove @runs(index) == column
+    and every other in 0..index { @runs(other) == (old self).runs(other) }
   if @line_size == long {
     @outlines.update(index, Outline.of_runs(column, @outlines.shift))
   }
-
-  edit line = @bytes.chunk(index, @line_size)
-  if column.size <= lines.capacity(line.size) { return lines.pack(edit line, column) }
-  at = @pool.add_column()
-  @pool.replace(at, column)
-  lines.spill(edit line, u32(at))
 }
 
 fn Band.fits_lines_of(self, line_size: Size) -> Bool {
+  proved require @has_sound_columns()
+
   var too_long = 0
   for index in 0..@size {
     count = if @line(index) is some(line) {
@@ -330,5 +453,90 @@ fn Band.fits_lines_of(self, line_size: Size) -> Bool {
     too_long += Int(count > lines.capacity(line_size))
   }
 
-  too_long * spill_ratio <= @size
+  too_long <= @size / spill_ratio
+}
+
+// Claims are written in terms of these definitions, which are never compiled.
+
+pub spec fn Band.has(self, index: Int) -> Bool { 0 <= index < @size }
+
+// A column, just as it's stored.
+pub spec fn Band.runs(self, index: Int) -> [Run] {
+  claim is_packed(result)
+
+  match @form(index) {
+    :runs(column) => column
+    :spilled(at) => @pool.runs(at)
+    :broken => []
+  }
+}
+
+pub spec fn Band.is_pooled(self, index: Int) -> Bool { @form(index) is :spilled(_) }
+
+pub spec fn Band.is_empty(self) -> Bool {
+  every index in 0..@size { @runs(index) == [] }
+}
+
+pub spec fn Band.has_same_columns(self, before: Band) -> Bool {
+  @size == before.size
+    and @height == before.height
+    and every index in 0..@size { @runs(index) == before.runs(index) }
+}
+
+pub spec fn Band.is_sound(self) -> Bool { @has_sound_columns() and @has_sound_outlines(@size) }
+
+pub spec fn Band.has_sound_columns(self) -> Bool {
+  @has_sound_layout() and @has_sound_vacancies() and @has_sound_forms(@size)
+}
+
+spec fn Band.has_sound_layout(self) -> Bool {
+  is_line_size(@line_size)
+    and @bytes.size == @size * @line_size
+    and (if @line_size == unlined { @pool.count() == @size } else { @height <= line_height })
+    and @outlines.count() == (if @line_size == long { @size } else { 0 })
+    and @outlines.shift == slab_shift(min(@height, line_height))
+}
+
+// Each line is well formed, and no two are spilled to one place. No column passes the height.
+spec fn Band.has_sound_forms(self, count: Int) -> Bool {
+  every index in 0..count {
+    end_of(@runs(index)) <= @height and match @form(index) {
+      :runs(_) => true
+      :spilled(at) => @pool.has(at) and (@line_size == unlined or @owners.get(at) == index)
+      :broken => false
+    }
+  }
+}
+
+spec fn Band.has_sound_vacancies(self) -> Bool {
+  @line_size == unlined
+    or (@owners.size == @pool.count()
+      and @owners.count(owner => owner < 0) == @vacant.size
+      and every k, at in @vacant { @owners.get(at) == -1 - k })
+}
+
+// Each outline has its column's surface, and has marked all of its gaps.
+spec fn Band.has_sound_outlines(self, count: Int) -> Bool {
+  @line_size != long or every index in 0..count { @outlines.at(index).describes(@runs(index)) }
+}
+
+spec fn is_line_size(size: Int) -> Bool {
+  size == unlined or size == short or size == medium or size == long
+}
+
+spec fn Band.form(self, index: Int) -> Form {
+  if @line_size == unlined { :spilled(index) } else { form_in(@bytes, @line_size, index) }
+}
+
+spec fn form_in(bytes: [u8], line_size: Int, index: Int) -> Form {
+  opaque
+
+  claim if result is :runs(column) { is_packed(column) }
+
+  start = index * line_size
+  if 0 <= start <= start + line_size <= bytes.size {
+    form_of(bytes[start..start + line_size])
+  } else {
+    :broken
+  }
 }

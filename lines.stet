@@ -48,15 +48,33 @@ pub inline fn capacity(line_size: Size) -> Int { places(line_size) - 1 }
 
 // A short line may be all zeros, which stands for an empty one. So a new terrain writes to none of
 // its memory, and the system only provides the pages that are edited.
-pub inline fn is_blank(line: [u8]) -> Bool { line.size == short and line[short - 1] == 0 }
+pub inline fn is_blank(line: [u8]) -> Bool {
+  proved require form_of(line) is not :broken
+  claim if result { form_of(line) == :runs([]) and line.size == short }
+  claim result
+    or form_of(line) is :spilled(_)
+    or (is_sound(line) and form_of(line) == :runs(runs_of(line)))
 
-pub inline fn is_spilled(line: [u8]) -> Bool { run_count(line) > capacity(line.size) }
+  line.size == short and line[short - 1] == 0
+}
 
-pub inline fn spill_index(line: [u8]) -> u32 { line.load_le32(0) }
+pub inline fn is_spilled(line: [u8]) -> Bool {
+  proved require form_of(line) is not :broken
+  claim result == (form_of(line) is :spilled(_))
+
+  run_count(line) > capacity(line.size)
+}
+
+pub inline fn spill_index(line: [u8]) -> u32 {
+  proved require form_of(line) is :spilled(_)
+  claim form_of(line) == :spilled(result)
+
+  line.load_le32(0)
+}
 
 pub fn spill(edit line: [u8], index: u32) {
   proved require has_line_size(line)
-  claim is_spilled_to(line, index)
+  claim form_of(line) == :spilled(index)
 
   clear(edit line)
   line.store_le32(0, index)
@@ -170,11 +188,8 @@ pub fn unpack(line: [u8], edit column: List<Run>) {
 
 // Copies a line into a longer one. A spilled one stays spilled.
 pub inline fn widen(line: [u8], edit wide: [u8]) {
-  proved require has_line_size(line) and wide.size == long
-  claim if is_sound(line) { is_sound(wide) and runs_of(wide) == runs_of(line) }
-  claim every index: u32 {
-    if is_spilled_to(line, index) { is_spilled_to(wide, index) }
-  }
+  proved require (is_sound(line) or form_of(line) is :spilled(_)) and wide.size == long
+  claim form_of(wide) == form_of(line)
 
   count = capacity(line.size)
   clear(edit wide)
@@ -316,6 +331,23 @@ pub inline fn draw_outline(line: [u8], edit outline: Outline) {
 
 // Claims are written in terms of these definitions, which are never compiled.
 
+// A line either holds its column, or says where that is in the pool.
+pub spec type Form = runs([Run]) | spilled(Int) | broken
+
+pub spec fn form_of(line: [u8]) -> Form {
+  opaque
+
+  claim result is :broken or has_line_size(line)
+  claim if is_sound(line) { result == :runs(runs_of(line)) }
+  claim if result is :runs(column) { is_packed(column) and column.size <= room(line) }
+
+  if not has_line_size(line) { return :broken }
+  if is_sound(line) { return :runs(runs_of(line)) }
+  if line.size == short and count_of(line) == 0 and line[short - 1] == 0 { return :runs([]) }
+  if count_of(line) != spill_mark or line[line.size - 1] == 0 { return :broken }
+  :spilled(line.load_le32(0))
+}
+
 // The column that a line holds, just as it's stored.
 pub spec fn runs_of(line: [u8]) -> [Run] {
   opaque
@@ -331,17 +363,14 @@ pub spec fn runs_of(line: [u8]) -> [Run] {
 
 // A line that's neither blank nor spilled has a packed column, and then the sky.
 pub spec fn is_sound(line: [u8]) -> Bool {
+  claim if result {
+    has_line_size(line) and is_packed(runs_of(line)) and end_of(runs_of(line)) <= line_height
+  }
+
   has_line_size(line)
     and has_sky_from(line, count_of(line))
     and is_packed(runs_of(line))
     and end_of(runs_of(line)) <= line_height
-}
-
-pub spec fn is_spilled_to(line: [u8], index: Int) -> Bool {
-  has_line_size(line)
-    and count_of(line) == spill_mark
-    and line[line.size - 1] != 0
-    and line.load_le32(0) == index
 }
 
 pub spec fn has_line_size(line: [u8]) -> Bool {

@@ -8,9 +8,9 @@ import ./edits { Brushing, Edit, Landing, Piling, Placed, Scratch, Settling, Sta
 import ./gravity
 import ./grid { Grid }
 import ./ledger
-import ./lines { MaterialSet, line_height }
+import ./lines { MaterialSet }
 import ./pens { Cutter, Filler, Painter }
-import ./queries { Ceiling, Floor, MaterialAt, Query, Spans, Surface }
+import ./queries { Ceiling, Floor, MaterialAt, Query, Spans }
 import ./runs { Run, air, are_tidy, cell, is_listed, is_packed, solids }
 import ./volumes
 
@@ -80,10 +80,7 @@ pub fn Terrain.ceiling(self, x: Int, y: Int, z: Int) -> Extent? {
 }
 
 // The top of a column's highest span, or 0 if it's empty.
-pub fn Terrain.surface(self, x: Int, y: Int) -> Extent {
-  if @grid.outline_at(x, y, line_height) is some(outline) { return outline.surface }
-  @grid.ask(x, y, Surface {})
-}
+pub fn Terrain.surface(self, x: Int, y: Int) -> Extent { @grid.surface(x, y) }
 
 // A column's spans, from the ground up.
 pub fn Terrain.spans(self, x: Int, y: Int) -> List<Span> {

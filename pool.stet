@@ -133,9 +133,13 @@ fn Pool.allocate(edit self, class: Class) -> u32 {
   }
 
   start = @slots.size
-  if start + capacity_of(class) > 1 << 32 { panic("a terrain can't hold more than 16 GiB of runs") }
+  if start + capacity_of(class) > 1 << 32 { is_full() }
   @slots.grow_by(capacity_of(class), Run { bits: 0 })
   u32(start)
+}
+
+pub fn is_full() -> never {
+  panic("a terrain can't hold more than 16 GiB of runs in one pool")
 }
 
 fn Pool.release(edit self, block: Block) {

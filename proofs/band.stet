@@ -1,0 +1,45 @@
+// The lemmas for band.stet, and the words that only its helpers' claims use.
+part of band
+
+// Only where the columns are kept has changed.
+spec fn Band.is_rearranged(self, before: Band) -> Bool {
+  @has_same_columns(before)
+    and @line_size == before.line_size
+    and identical(@outlines, before.outlines)
+}
+
+// The first `count` columns have been set, and any short lines after those are blank.
+spec fn Band.is_stored_up_to(self, count: Int) -> Bool {
+  @has_sound_layout()
+    and @has_sound_vacancies()
+    and @has_sound_forms(count)
+    and @has_sound_outlines(count)
+    and (@line_size != short or every index in count..@size { @form(index) == :runs([]) })
+}
+
+proof fn only_line_changed(before: [u8], after: [u8], line_size: Int, index: Int) {
+  spec start = index * line_size
+
+  require is_line_size(line_size) and after.size == before.size
+  require 0 <= start < start + line_size <= after.size
+  require every at in 0..after.size { start <= at < start + line_size or after[at] == before[at] }
+
+  claim form_in(after, line_size, index) == form_of(after[start..start + line_size])
+  claim every other: Int {
+    other == index or form_in(after, line_size, other) == form_in(before, line_size, other)
+  } by {
+    from = other * line_size
+    if other != index and 0 <= from and from + line_size <= after.size {
+      prove from + line_size <= start or start + line_size <= from
+      prove after[from..from + line_size] == before[from..from + line_size]
+    }
+  }
+}
+
+proof fn zeros_are_blank(bytes: [u8], count: Int) {
+  require bytes.size == count * short and every byte in bytes { byte == 0 }
+  claim every index in 0..count { form_in(bytes, short, index) == :runs([]) } by {
+    unfold form_in(bytes, short, index)
+    unfold form_of(bytes[index * short..index * short + short])
+  }
+}
