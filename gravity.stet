@@ -98,18 +98,7 @@ pub fn land(column: [Run], load: [Run], lift: Int, height: Height, edit landed: 
   proved require is_packed(column) and is_packed(load)
   claim is_packed(landed) and end_of(landed) <= height
   claim result == can_land(column, load, lift, height)
-  claim if result { solids(landed) == solids(load) }
-  claim if result {
-    every z: Int {
-      cell(landed, z) == landed_cell(column, load, lift, load.size, z)
-    }
-  }
-
-  // They land in air, and each cell has another one or the ground under it.
-  claim every z: Int { cell(landed, z) == air or cell(column, z) == air }
-  claim every z in 1..max_height {
-    cell(landed, z) == air or cell(landed, z - 1) != air or cell(column, z - 1) != air
-  }
+  claim if result { is_landing(landed, column, load, lift) }
 
   landed.clear()
   for index, run in load {
@@ -117,6 +106,7 @@ pub fn land(column: [Run], load: [Run], lift: Int, height: Height, edit landed: 
     invariant end_of(landed) <= max(start_of(load, index) + lift, 0)
     invariant end_of(landed) == landed_top(column, load, lift, index)
     invariant every z: Int { cell(landed, z) == landed_cell(column, load, lift, index, z) }
+    invariant solids(landed) == solids(load[..index]) and is_resting(landed, column)
     invariant every k in 0..index { can_run_land(column, load, lift, height, k) }
 
     if run.material() == air { continue }
@@ -184,6 +174,20 @@ pub spec fn has_landed(column: [Run], before: [Run], load: [Run], lift: Int) -> 
   }
 }
 
+// `landed` has the solid cells of `load`, in order, each where it would fall to.
+pub spec fn is_landing(landed: [Run], column: [Run], load: [Run], lift: Int) -> Bool {
+  solids(landed) == solids(load) and is_resting(landed, column) and every z: Int {
+    cell(landed, z) == landed_cell(column, load, lift, load.size, z)
+  }
+}
+
+// Its cells are in the column's air, and each has another one or the ground under it.
+spec fn is_resting(landed: [Run], column: [Run]) -> Bool {
+  (every z: Int { cell(landed, z) == air or cell(column, z) == air }) and every z in 1..max_height {
+    cell(landed, z) == air or cell(landed, z - 1) != air or cell(column, z - 1) != air
+  }
+}
+
 // The solid cells below `height` that used to be air, from the ground up.
 pub spec fn gained_below(column: [Run], before: [Run], height: Int) -> [u8] {
   if height <= 0 { return [] }
@@ -215,7 +219,7 @@ spec fn landed_top(column: [Run], load: [Run], lift: Int, count: Int) -> Int {
 }
 
 // What those runs then have at height z.
-pub spec fn landed_cell(column: [Run], load: [Run], lift: Int, count: Int, z: Int) -> u8 {
+spec fn landed_cell(column: [Run], load: [Run], lift: Int, count: Int, z: Int) -> u8 {
   run = load.get(count - 1) else return air
   top = landed_top(column, load, lift, count)
   thickness = run.top() - start_of(load, count - 1)

@@ -5,7 +5,7 @@ part sweeps, proofs/grid
 import parallel
 import ./band { Band, Place }
 import ./brushes { Coordinate, Range }
-import ./edits { Edit }
+import ./edits { Drop, Edit }
 import ./lines { line_height, runs_of }
 import ./outlines { Outline }
 import ./queries { Query, Surface }

@@ -137,7 +137,7 @@ inline fn hang(edit line: [u8], from: Level, to: Level, ink: Material) -> Bool {
 }
 
 // Continues the column up to `level`.
-pub inline fn pile(edit line: [u8], level: Level, ink: Material, edit draft: Draft) -> Bool {
+inline fn pile(edit line: [u8], level: Level, ink: Material, edit draft: Draft) -> Bool {
   spec before = runs_of(old line)
 
   proved require is_sound(line) and end_of(before) < level <= line_height
@@ -154,6 +154,38 @@ pub inline fn pile(edit line: [u8], level: Level, ink: Material, edit draft: Dra
   set_run_count(edit line, index + 1)
   proof holds_runs(line, before[..index] + [Run(level, ink)])
   draft.surface = level
+  true
+}
+
+// Lays layers on top of the column. Unlike the other edits, this one can't be left half done.
+pub inline fn pile_layers(edit line: [u8], layers: [Layer], edit draft: Draft) -> Bool {
+  spec before = runs_of(old line)
+
+  proved require is_sound(line) and 0 < stacked(layers).size <= line_height - end_of(before)
+  claim is_sound(line)
+    and if result { is_piled(runs_of(line), before, layers) } else { line == old line }
+  claim draft
+    == if result { Draft { ..old draft, surface: end_of(runs_of(line)) } } else { old draft }
+
+  // A lone layer fits or changes nothing.
+  var level: Int = surface(line)
+  if layers is [layer] {
+    return pile(edit line, level + layer.thickness, layer.material, edit draft)
+  }
+
+  if run_count(line) + layers.size > capacity(line.size) { return false }
+  for at, layer in layers {
+    invariant is_sound(line) and runs_of(line).size <= before.size + at
+    invariant level == end_of(runs_of(line)) == end_of(before) + stacked(layers[..at]).size
+    invariant is_piled(runs_of(line), before, layers[..at])
+    invariant draft
+      == if level > end_of(before) { Draft { ..old draft, surface: level } } else { old draft }
+
+    if layer.thickness == 0 { continue }
+    level += layer.thickness
+    _ = pile(edit line, level, layer.material, edit draft)
+  }
+
   true
 }
 

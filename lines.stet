@@ -16,7 +16,7 @@
 
 part line_edits, proofs/lines, proofs/line_edits
 
-import ./gravity { has_same_layers, is_at_rest, is_hanging }
+import ./gravity { Layer, has_same_layers, is_at_rest, is_hanging, is_piled, stacked }
 import ./ledger { balance, overwritten, volume, volume_across }
 import ./masks {
   bits_between, both, either, end_of_stretch, first_bits, has, highest_bit, lowest_bit, moved_down,

@@ -4,11 +4,10 @@
 pub module
 
 import ./brushes { Block, Brush, Point, point }
-import ./edits { Brushing, Edit, Landing, Piling, Placed, Scratch, Settling, Stamping }
+import ./edits { Brushing, Edit, Landing, Piling, Placed, Settling, Stamping }
 import ./gravity
 import ./grid { Grid }
 import ./ledger
-import ./lines { MaterialSet }
 import ./pens { Cutter, Filler, Painter }
 import ./queries { Ceiling, Floor, MaterialAt, Query, Spans }
 import ./runs { Run, air, are_tidy, cell, is_listed, is_packed, solids }
@@ -157,19 +156,8 @@ pub fn Terrain.drop_layers(edit self, over: any Brush, layers: [Layer]) -> ignor
     fails NoRoom {
   claim if fails { identical(self, old self) }
 
-  depth = layers.sum(layer => Int(layer.thickness))
-  if depth == 0 { return 0 }
-  real_layers = layers.filter(layer => layer.thickness > 0)
-  job = Piling { over, layers: real_layers, depth }
-  @grid.check(job, (y, xs) => {
-    if xs.is_empty() or depth <= @height - @grid.peak(y, xs) { return }
-    for x in xs.from..xs.to {
-      if not over.z_range(x, y).is_empty() and depth > @height - @surface(x, y) {
-        fail NoRoom { x, y }
-      }
-    }
-  })
-
+  job = Piling.of(over, layers, @height) else return 0
+  if @grid.first_misfit(job) is some(place) { fail NoRoom { x: place.x, y: place.y } }
   @count(job)
 }
 
@@ -181,15 +169,7 @@ pub fn Terrain.drop_terrain(edit self, other: Terrain, at: Point) -> ignorable I
   claim if fails { identical(self, old self) }
 
   job = Landing { load: other.placed(at), pen: Filler(), height: @height }
-  @grid.check(job, (y, xs) => {
-    var buffer = List<Run>(), scratch = Scratch {}
-    for x in xs.from..xs.to {
-      fits = @grid.with_column(x, y, edit buffer, column => job.land(x, y, column, edit scratch))
-      if not fits { fail NoRoom { x, y } }
-    }
-  })
-
-  // Each landing is worked out again, which saves keeping a copy of them all.
+  if @grid.first_misfit(job) is some(place) { fail NoRoom { x: place.x, y: place.y } }
   @count(job)
 }
 
@@ -199,7 +179,7 @@ pub fn Terrain.drop_terrain(edit self, other: Terrain, at: Point) -> ignorable I
 pub fn Terrain.settle(edit self, over: any Brush, loose: [Material]) -> ignorable Int {
   tested claim @is_only_settled(old self, loose)
 
-  @count(Settling { over, loose: MaterialSet.of(loose), is_loose: runs.table_of(loose) })
+  @count(Settling(over, loose, @height))
 }
 
 // The bytes that the columns take, including those that are waiting to be reused.

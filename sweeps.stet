@@ -121,16 +121,30 @@ fn sweep_band(
   }
 }
 
-// Visits the part of each row that an edit covers. Fails as the first row to fail does.
-pub fn Grid.check<E>(self, job: any Edit, visit: pure fn(Coordinate, Range) fails E) fails E {
+// The first column that a drop doesn't fit, in order of y and then x.
+pub fn Grid.first_misfit(self, job: any Drop) -> Place? {
   ys = clipped(job.y_range(), @length)
   if rough_size(ys, @width, y => job.x_range(y)) < least_to_share {
-    for y in ys.from..ys.to { visit(y, clipped(job.x_range(y), @width)) }
-  } else {
-    parallel.each_index(ys.to - ys.from, row => {
-      visit(ys.from + row, clipped(job.x_range(ys.from + row), @width))
-    })
+    for y in ys.from..ys.to {
+      if @misfit_in_row(job, y) is some(place) { return place }
+    }
+
+    return none
   }
+
+  misfits = parallel.filled_by(ys.to - ys.from, row => @misfit_in_row(job, ys.from + row))
+  for misfit in misfits {
+    if misfit is some(place) { return place }
+  }
+
+  none
+}
+
+fn Grid.misfit_in_row(self, job: any Drop, y: Height) -> Place? {
+  xs = clipped(job.x_range(y), @width)
+  if xs.is_empty() { return none }
+  x = try job.first_misfit(self, y, xs)
+  Place { x, y, index: @index(x, y) }
 }
 
 // About how many columns a shape covers, going by its middle row.

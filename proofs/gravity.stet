@@ -34,7 +34,25 @@ proof fn volume_of_pile(column: [Run], before: [Run], top: Int, height: Int) {
   if height > 0 { volume_of_pile(column, before, top, height - 1) }
 }
 
-pub proof fn gained_what_landed(column: [Run], before: [Run], landed: [Run], height: Int) {
+pub proof fn filled_with_landing(
+  column: [Run],
+  before: [Run],
+  landed: [Run],
+  load: [Run],
+  lift: Int,
+) {
+  require is_packed(landed) and is_landing(landed, before, load, lift)
+  require every z: Int {
+    cell(column, z) == if cell(before, z) == air { cell(landed, z) } else { cell(before, z) }
+  }
+
+  claim has_landed(column, before, load, lift)
+
+  gained_what_landed(column, before, landed, max_height)
+  runs.solids_by_cells(landed)
+}
+
+proof fn gained_what_landed(column: [Run], before: [Run], landed: [Run], height: Int) {
   require every z in 0..max_height {
     cell(landed, z) == if cell(before, z) == air { cell(column, z) } else { air }
   }

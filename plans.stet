@@ -1,0 +1,75 @@
+// What an edit is meant to do to one column, whichever form that's kept in. None of this is
+// compiled.
+import ./gravity { Layer, can_land, has_landed, has_same_layers, is_at_rest, is_piled, stacked }
+import ./overlay { Rule }
+import ./runs { Run, air, cell, end_of }
+
+pub spec type Plan = skip | draw(Rule, Ink) | pile([Layer]) | land(Raised) | settle([Bool])
+
+// Where a fill, a cut or a repainting reaches, and what it puts there.
+pub spec type Ink = stretch(Int, Int, u8) | stamp(Raised)
+
+// Another terrain's column, raised by `lift`, and the height of the terrain that it's put in.
+pub spec data Raised { column: List<Run>, lift: Int, height: Int }
+
+pub spec fn Ink.at(self, z: Int) -> u8 {
+  match self {
+    :stretch(from, to, material) => if from <= z < to { material } else { air }
+    :stamp(stamp) => if 0 <= z < stamp.height { cell(stamp.column, z - stamp.lift) } else { air }
+  }
+}
+
+pub spec fn Plan.is_done(self, before: [Run], after: [Run]) -> Bool {
+  opaque
+
+  match self {
+    :skip => after == before
+    :draw(rule, ink) => every z: Int { cell(after, z) == rule.apply(cell(before, z), ink.at(z)) }
+    :pile(layers) => is_piled(after, before, layers)
+    :land(load) => has_landed(after, before, load.column, load.lift)
+    :settle(is_loose) => has_same_layers(after, before, is_loose) and is_at_rest(after, is_loose)
+  }
+}
+
+// A line that runs out of room may have had a part of the edit. Starting again from there has to
+// give the same result, so a drop can't be left half done.
+pub spec fn Plan.is_underway(self, before: [Run], now: [Run]) -> Bool {
+  opaque
+
+  claim result or now != before
+
+  match self {
+    :draw(rule, ink) => every z: Int {
+      rule.apply(cell(now, z), ink.at(z)) == rule.apply(cell(before, z), ink.at(z))
+    }
+    :settle(is_loose) => has_same_layers(now, before, is_loose)
+    :skip | :pile(_) | :land(_) => now == before
+  }
+}
+
+pub spec fn Plan.is_done_if(self, is_done: Bool, before: [Run], now: [Run]) -> Bool {
+  if is_done { @is_done(before, now) } else { @is_underway(before, now) }
+}
+
+// Whether it can be made to a column, without putting a cell above `height`.
+pub spec fn Plan.fits(self, column: [Run], height: Int) -> Bool {
+  opaque
+
+  match self {
+    :draw(_, :stretch(_, to, _)) => to <= height
+    :draw(_, :stamp(stamp)) => stamp.height <= height
+    :pile(layers) => end_of(column) + stacked(layers).size <= height
+    :land(load) => load.height <= height and can_land(column, load.column, load.lift, load.height)
+    :skip | :settle(_) => true
+  }
+}
+
+pub proof fn can_resume(plan: Plan, before: [Run], now: [Run], height: Int) {
+  require plan.is_underway(before, now) and plan.fits(before, height)
+  claim plan.fits(now, height)
+}
+
+pub proof fn resumed(plan: Plan, before: [Run], now: [Run], after: [Run]) {
+  require plan.is_underway(before, now) and plan.is_done(now, after)
+  claim plan.is_done(before, after)
+}
