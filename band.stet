@@ -7,13 +7,13 @@ part band_edits, proofs/band
 
 import ./brushes { Coordinate }
 import ./columns { Columns }
-import ./edits { Edit, Scratch }
-import ./ledger { volume }
+import ./edits { Edit, Scratch, is_counted }
+import ./ledger
 import ./lines { Form, form_of, line_height, long, medium, runs_of, short }
 import ./outlines { Draft, Level, Outline, Outlines, slab_shift }
 import ./pool
 import ./queries { Query, Surface }
-import ./runs { Height, Run, air, end_of, is_packed, max_height, top_of }
+import ./runs { Height, Run, end_of, is_packed, max_height, top_of }
 import ./volumes { Volumes }
 
 // The lines are widened when more than one column in this many is spilled.

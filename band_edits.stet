@@ -7,6 +7,10 @@ const piece_size = 48
 // A column of the terrain, and its index in its band.
 pub data Place { x: Coordinate, y: Coordinate, index: Int }
 
+inline fn Place.step(self, count: Int) -> Place {
+  Place { x: @x + count, y: @y, index: @index + count }
+}
+
 // Edits `count` columns of a row, as far as their lines allow. Those that are left have to be
 // finished.
 pub inline fn Band.edit_row(
@@ -17,23 +21,35 @@ pub inline fn Band.edit_row(
   edit left: List<Place>,
   edit changed: Volumes,
 ) {
-  match @line_size {
-    lines.long => for done in 0..count by piece_size {
-      next = min(done + piece_size, count)
-      if next < count {
-        @prefetch_row(first.index + next, first.index + min(next + piece_size, count))
-      }
+  proved require @is_sound() and @can_edit(job, first, count)
+  claim @is_sound() and @has_edited(old self, job, first, count, left, old left)
+  claim @has_counted(old self, job, changed, old changed)
 
-      @edit_lines<long>(job, first.step(done), next - done, edit left, edit changed)
+  match @line_size {
+    lines.long => {
+      var done = 0
+      while done < count {
+        invariant 0 <= done <= count and @line_size == long
+        invariant @is_sound() and @has_edited(old self, job, first, done, left, old left)
+        invariant @has_counted(old self, job, changed, old changed)
+
+        next = min(done + piece_size, count)
+        if next < count {
+          @prefetch_row(first.index + next, first.index + min(next + piece_size, count))
+        }
+
+        @edit_lines<long>(job, first.step(done), next - done, edit left, edit changed)
+        done = next
+      }
     }
     lines.medium => @edit_lines<medium>(job, first, count, edit left, edit changed)
     lines.short => @edit_lines<short>(job, first, count, edit left, edit changed)
-    else => for at in 0..count { left.push(first.step(at)) }
-  }
-}
+    else => for at in 0..count {
+      invariant @has_edited(self, job, first, at, left, old left)
 
-inline fn Place.step(self, count: Int) -> Place {
-  Place { x: @x + count, y: @y, index: @index + count }
+      left.push(first.step(at))
+    }
+  }
 }
 
 simd fn Band.edit_lines<n>(
@@ -45,35 +61,118 @@ simd fn Band.edit_lines<n>(
   edit changed: Volumes,
 ) {
   require 0 <= first.x <= max_height
+  proved require @is_sound() and @can_edit(job, first, count) and @line_size == n and n != unlined
+  claim @is_sound() and @has_edited(old self, job, first, count, left, old left)
+  claim @has_counted(old self, job, changed, old changed) and @line_size == n
 
-  edit row = @bytes[first.index * n..][..count * n]
   var draft = Draft {}
   for at in 0..count {
-    edit line = row.chunk(at, n)
-    if lines.is_blank(line) {
-      if not job.adds_to(first.x + at, first.y) { continue }
-      lines.clear(edit line)
+    invariant @has_sound_columns() and @line_size == n and @has_only_moved_surfaces(old self)
+    invariant @has_edited(old self, job, first, at, left, old left)
+    invariant @has_counted(old self, job, changed, old changed)
+    invariant draft.gaps_to <= @height and every index in first.index..first.index + at {
+      draft.has_gaps((old self).runs(index), @runs(index))
     }
 
-    draft.surface = none
-    if lines.is_spilled(line)
-        or not job.edit_line(first.x + at, first.y, edit line, edit changed, edit draft) {
-      left.push(first.step(at))
-    }
-
-    if n == long and draft.surface is some(level) { @outlines.set_surface(first.index + at, level) }
+    place = first.step(at)
+    prove place.is_within(first, count)
+    if not @edit_line<n>(job, place, edit changed, edit draft) { left.push(place) }
   }
 
   if n == long { @outlines.open(first.index, first.index + count - 1, draft) }
 }
 
+// Edits a column's line and its surface. Any gaps that it makes are only noted in the draft.
+inline fn Band.edit_line<n>(
+  edit self,
+  job: any Edit,
+  place: Place,
+  edit changed: Volumes,
+  edit draft: Draft,
+) -> Bool {
+  spec before = (old self).runs(place.index)
+
+  proved require @has_sound_columns() and @line_size == n and n != unlined and @is_ready(job, place)
+  proved require n != long or @outlines.at(place.index).surface == end_of(before)
+  claim @has_sound_columns() and @line_size == n and @has_only_changed(old self, place.index)
+  claim job.plan(place.x, place.y).is_done_if(result, before, @runs(place.index))
+  claim @has_counted(old self, job, changed, old changed)
+  claim draft.has_noted(Draft { ..old draft, surface: none }, before, @runs(place.index), @height)
+  claim n != long or every index in 0..@size {
+    was = (old @outlines).at(index)
+    @outlines.at(index)
+      == if index == place.index { Outline { ..was, surface: end_of(@runs(index)) } } else { was }
+  }
+
+  draft.surface = none
+  prove form_of(@bytes.chunk(place.index, n)) == @form(place.index)
+  is_done = edit_any_line(job, place, edit @bytes.chunk(place.index, n), edit changed, edit draft)
+  proof only_line_changed(old @bytes, @bytes, n, place.index)
+  if n == long and draft.surface is some(level) { @outlines.set_surface(place.index, level) }
+  proof one_column_changed(old self, self, place.index, @size)
+  is_done
+}
+
+// The line may also be blank or spilled.
+inline fn edit_any_line(
+  job: any Edit,
+  place: Place,
+  edit line: [u8],
+  edit changed: Volumes,
+  edit draft: Draft,
+) -> Bool {
+  spec plan = job.plan(place.x, place.y)
+
+  proved require form_of(line) is not :broken and job.height() <= line_height
+  proved require if form_of(line) is :runs(column) {
+    end_of(column) <= job.height() and plan.fits(column, job.height())
+  }
+
+  claim if form_of(old line) is :runs(before) {
+    form_of(line) is :runs(after)
+      and plan.is_done_if(result, before, after)
+      and draft.has_noted(old draft, before, after, job.height())
+      and is_counted(job, changed, after, old changed, before)
+  } else {
+    not result and line == old line and changed == old changed and draft == old draft
+  }
+
+  if lines.is_blank(line) {
+    // Writing to a blank line would cost a page.
+    if not job.adds_to(place.x, place.y) { return true }
+    lines.clear(edit line)
+  }
+
+  not lines.is_spilled(line)
+    and job.edit_line(place.x, place.y, edit line, edit changed, edit draft)
+}
+
 // Edits a column in the pool, and then moves it back to its line if it fits.
 pub fn Band.finish(edit self, job: any Edit, place: Place, edit changed: Volumes) {
+  proved require @is_sound() and @is_ready(job, place)
+  claim @is_sound() and @has_only_changed(old self, place.index)
+  claim job.plan(place.x, place.y).is_done((old self).runs(place.index), @runs(place.index))
+  claim @has_counted(old self, job, changed, old changed)
+
   if @line(place.index) is not none { @spill(place.index) }
+  @edit_pooled(job, place, edit changed)
+  if @line_size != unlined { @bring_back(place.index) }
+  proof one_column_changed(old self, self, place.index, @size)
+}
+
+inline fn Band.edit_pooled(edit self, job: any Edit, place: Place, edit changed: Volumes) {
+  spec before = (old self).runs(place.index)
+
+  proved require @is_sound() and @is_ready(job, place) and @is_pooled(place.index)
+  claim @is_sound() and @has_only_changed(old self, place.index) and @is_pooled(place.index)
+  claim job.plan(place.x, place.y).is_done(before, @runs(place.index))
+  claim is_counted(job, changed, @runs(place.index), old changed, before)
+
   at = @pool_index(place.index)
-  before = changed.total
+  total = changed.total
   job.edit_column(place.x, place.y, edit @pool, at, edit @scratch, edit changed)
-  if @line_size == long and changed.total != before {
+  prove @has_only_changed(old self, place.index) and @runs(place.index) == @pool.runs(at)
+  if @line_size == long and changed.total != total {
     column = @pool.column(at)
     shift = @outlines.shift
     outline = if job.makes_gaps() {
@@ -84,6 +183,89 @@ pub fn Band.finish(edit self, job: any Edit, place: Place, edit changed: Volumes
 
     @outlines.update(place.index, outline)
   }
+}
 
-  if @line_size != unlined { @bring_back(place.index) }
+// Claims are written in terms of these definitions, which are never compiled.
+
+pub spec fn Place.is_within(self, first: Place, count: Int) -> Bool {
+  @y == first.y and first.x <= @x < first.x + count and @index - first.index == @x - first.x
+}
+
+pub spec fn Band.is_ready(self, job: any Edit, place: Place) -> Bool {
+  job.height() == @height
+    and @has(place.index)
+    and job.plan(place.x, place.y).fits(@runs(place.index), @height)
+}
+
+pub spec fn Band.can_edit(self, job: any Edit, first: Place, count: Int) -> Bool {
+  job.height() == @height
+    and 0 <= first.index <= @size - count
+    and 0 <= first.x <= max_height - count
+    and every place: Place {
+      if place.is_within(first, count) { @is_ready(job, place) }
+    }
+}
+
+// Each of `count` columns is either done or has been added to `left`, and no other has changed.
+pub spec fn Band.has_edited(
+  self,
+  before: Band,
+  job: any Edit,
+  first: Place,
+  count: Int,
+  left: [Place],
+  was_left: [Place],
+) -> Bool {
+  @size == before.size
+    and @height == before.height
+    and (every index in 0..@size {
+      first.index <= index < first.index + count or @runs(index) == before.runs(index)
+    })
+    and every place: Place {
+      added = left.count_of(place) - was_left.count_of(place)
+      plan = job.plan(place.x, place.y)
+      if place.is_within(first, count) {
+        0 <= added <= 1
+          and plan.is_done_if(added == 0, before.runs(place.index), @runs(place.index))
+      } else {
+        added == 0
+      }
+    }
+}
+
+pub spec fn Band.has_only_changed(self, before: Band, index: Int) -> Bool {
+  @size == before.size
+    and @height == before.height
+    and every other in 0..@size { other == index or @runs(other) == before.runs(other) }
+}
+
+spec fn Band.has_only_moved_surfaces(self, before: Band) -> Bool {
+  @line_size != long or every index in 0..@size {
+    @outlines.at(index) == Outline { ..before.outlines.at(index), surface: end_of(@runs(index)) }
+  }
+}
+
+// An edit has kept the accounts that it says it does.
+pub spec fn Band.has_counted(
+  self,
+  before: Band,
+  job: any Edit,
+  changed: Volumes,
+  earlier: Volumes,
+) -> Bool {
+  every account: u8? {
+    if job.keeps(account) {
+      changed.tally(account) + @stock(account, @size)
+        == earlier.tally(account) + before.stock(account, before.size)
+    }
+  }
+}
+
+// The stock of the first `count` columns.
+pub spec fn Band.stock(self, account: u8?, count: Int) -> Int {
+  if count <= 0 {
+    0
+  } else {
+    @stock(account, count - 1) + ledger.stock(@runs(count - 1), account)
+  }
 }

@@ -43,3 +43,19 @@ proof fn zeros_are_blank(bytes: [u8], count: Int) {
     unfold form_of(bytes[index * short..index * short + short])
   }
 }
+
+pub proof fn one_column_changed(before: Band, after: Band, index: Int, count: Int) {
+  require every other in 0..count { other == index or after.runs(other) == before.runs(other) }
+  claim every account: u8? {
+    after.stock(account, count) - before.stock(account, count)
+      == if 0 <= index < count {
+        ledger.stock(after.runs(index), account) - ledger.stock(before.runs(index), account)
+      } else {
+        0
+      }
+  }
+
+  decreases count
+
+  if count > 0 { one_column_changed(before, after, index, count - 1) }
+}
