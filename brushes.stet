@@ -14,6 +14,8 @@ pub data Range { from: Int, to: Int }
 
 pub fn Range.is_empty(self) -> Bool { @from >= @to }
 
+internal spec fn Range.has(self, n: Int) -> Bool { @from <= n < @to }
+
 // A shape with at most one unbroken stretch of cells in each column. For one with more, use a
 // Terrain. A brush may reach outside the terrain, which only asks about its own columns.
 pub trait Brush {

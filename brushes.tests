@@ -1,9 +1,9 @@
 import random
 
-fn Range.has(self, n: Int) -> Bool { @from <= n < @to }
+fn is_in(range: Range, n: Int) -> Bool { range.from <= n < range.to }
 
 fn covers(brush: any Brush, x: Int, y: Int, z: Int) -> Bool {
-  brush.y_range().has(y) and brush.x_range(y).has(x) and brush.z_range(x, y).has(z)
+  is_in(brush.y_range(), y) and is_in(brush.x_range(y), x) and is_in(brush.z_range(x, y), z)
 }
 
 // The plain version finds the nearest point of the line, with every length multiplied by `scale`

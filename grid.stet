@@ -1,15 +1,17 @@
 // Deals a terrain's rows out to bands, which own their memory and so can be edited on several
 // cores.
-part sweeps, proofs/grid
+part sweeps, proofs/grid, proofs/sweeps
 
 import parallel
-import ./band { Band, Place }
+import ./band { Band, Place, one_column_changed }
 import ./brushes { Coordinate, Range }
 import ./edits { Drop, Edit }
+import ./ledger
 import ./lines { line_height, runs_of }
 import ./outlines { Outline }
+import ./plans { Plan }
 import ./queries { Query, Surface }
-import ./runs { Height, Run, end_of, is_gap, is_packed }
+import ./runs { Height, Run, air, end_of, is_gap, is_packed, max_height }
 import ./volumes { Volumes }
 
 // Row y is in band y % 16, so that even a small shape is spread evenly over the cores.
@@ -132,6 +134,24 @@ pub spec fn Grid.runs(self, x: Int, y: Int) -> [Run] {
   band = @bands[y % band_count]
   index = index_of(x, y, @width)
   if band.has(index) { band.runs(index) } else { [] }
+}
+
+// The number of solid cells in the first `count` rows, of `only` one material or of all of them.
+pub spec fn Grid.volume(self, only: u8?, count: Int) -> Int {
+  if count <= 0 {
+    0
+  } else {
+    @volume(only, count - 1) + @row_volume(only, count - 1, @width)
+  }
+}
+
+spec fn Grid.row_volume(self, only: u8?, y: Int, count: Int) -> Int {
+  if count <= 0 { return 0 }
+  @row_volume(only, y, count - 1) + ledger.volume(@runs(count - 1, y), only, max_height)
+}
+
+pub spec fn Grid.stock(self, account: u8?) -> Int {
+  if account == air { -@volume(none, @length) } else { @volume(account, @length) }
 }
 
 pub spec fn Grid.has_size_of(self, other: Grid) -> Bool {

@@ -19,6 +19,8 @@ const lines_in_page = 4096 / lines.short
 data Row { first: Place, count: Height }
 
 inline fn row_of(job: any Edit, y: Height, width: Height) -> Row {
+  claim result.is_of(job, y, width)
+
   xs = clipped(job.x_range(y), width)
   first = Place { x: xs.from, y, index: y / band_count * width + xs.from }
   Row { first, count: max(xs.to - xs.from, 0) }
@@ -26,106 +28,286 @@ inline fn row_of(job: any Edit, y: Height, width: Height) -> Row {
 
 inline fn Row.prefetch(self, band: Band) { band.prefetch_row(@first.index, @first.index + @count) }
 
+// The rows that one band has, in a grid of this size.
+data Share { number: Int, width: Height, length: Height }
+
+fn Grid.share(self, number: Int) -> Share { Share { number, width: @width, length: @length } }
+
+// Its first row from `y` on.
+fn Share.row_from(self, y: Int) -> Int { y + (@number - y).floor_mod(band_count) }
+
 // The padding keeps two cores from writing to one cache line.
 data Part { changed: Volumes, padding: [u8; 128] = [0; 128] }
 
 // Makes an edit to each column that it covers, and counts the cells that change by what they were.
 pub fn Grid.sweep(edit self, job: any Edit, edit changed: Volumes) {
+  proved require @has_room_for(job)
+  claim @has_size_of(old self) and @has_followed(old self, job)
+  claim every account: u8? {
+    if job.keeps(account) {
+      changed.tally(account) + @stock(account)
+        == (old changed).tally(account) + (old self).stock(account)
+    }
+  }
+
   ys = clipped(job.y_range(), @length)
   size = rough_size(ys, @width, y => job.x_range(y))
   is_first = replace(edit @is_new, false)
-  if size < least_to_share { return @sweep_alone(job, ys, edit changed) }
-
-  width = @width
-  if is_first and 2 * size > width * @length {
-    @bands.parallel_each((number, edit band) => write_pages(edit band, number, job, ys, width))
+  prove every number, band in @bands { is_swept(band, band, job, @share(number), 0, []) } by {
+    starts_unswept(self, job, number)
   }
 
-  var parts = List.filled(@bands.size, Part { changed: Volumes() })
-  edit bands = @bands[..]
+  if size < least_to_share {
+    @sweep_alone(job, ys, edit changed)
+  } else {
+    // Each page of blank lines costs two faults if it's read before it's written, as an edit would.
+    writes_first = is_first and 2 * size > @width * @length
+    pace = Pace { writes_first, prefetches: size <= most_to_prefetch }
+    sweep_together(edit @bands, job, ys, @share(0), pace, edit changed)
+  }
+
+  proof all_swept(old self, self, job)
+  proof stock_by_bands(old self)
+  proof stock_by_bands(self)
+}
+
+// How a band gets its memory ready for an edit.
+data Pace { writes_first: Bool, prefetches: Bool }
+
+// Edits each band on a core of its own. `whole` is the share of any of them.
+fn sweep_together(
+  edit bands: [Band],
+  job: any Edit,
+  ys: Range,
+  whole: Share,
+  pace: Pace,
+  edit changed: Volumes,
+) {
+  proved require bands.size <= band_count and ys == clipped(job.y_range(), whole.length)
+  proved require every number, band in bands {
+    is_swept(band, band, job, Share { ..whole, number }, 0, [])
+      and (band.is_empty() or not pace.writes_first)
+  }
+
+  claim every number, band in bands {
+    is_swept(band, (old bands)[number], job, Share { ..whole, number }, whole.length, [])
+  }
+
+  claim have_counted(bands, old bands, bands.size, job, changed, old changed)
+
+  var parts = List.filled(bands.size, Part { changed: Volumes() })
+  spec nothing = Volumes()
   parallel.each_index(bands.size, number => {
+    invariant parts.size == bands.size and every other, band in bands {
+      before = (old bands)[other]
+      if other < number {
+        is_swept(band, before, job, Share { ..whole, number: other }, whole.length, [])
+          and band.has_counted(before, job, parts[other].changed, nothing)
+      } else {
+        identical(band, before) and parts[other].changed == nothing
+      }
+    }
+
     sweep_band(
       edit bands[number],
       job,
-      Range { from: first_row(ys, number), to: ys.to },
-      width,
-      size <= most_to_prefetch,
+      ys,
+      Share { ..whole, number },
+      pace,
       edit parts[number].changed,
     )
   })
 
-  for part in parts { changed.add_all(part.changed) }
-}
+  for number, part in parts {
+    invariant have_counted(bands, old bands, number, job, changed, old changed)
 
-// A page of blank lines costs two faults if it's read before it's written, as an edit would. So
-// this first writes to those that the edit is going to. The band's columns have to be empty.
-fn write_pages(edit band: Band, number: Int, job: any Edit, ys: Range, width: Height) {
-  for y in first_row(ys, number)..ys.to by band_count {
-    row = row_of(job, y, width)
-    for at in 0..row.count by lines_in_page {
-      if job.adds_to(row.first.x + at, y) { band.clear_line(row.first.index + at) }
-    }
+    changed.add_all(part.changed)
   }
 }
 
-// The first row from `ys.from` on that's in a band.
-fn first_row(ys: Range, number: Int) -> Int { ys.from + (number - ys.from).floor_mod(band_count) }
-
 fn Grid.sweep_alone(edit self, job: any Edit, ys: Range, edit changed: Volumes) {
+  proved require not @is_new
+    and ys == clipped(job.y_range(), @length)
+    and @is_swept(self, job, 0, [])
+  claim @is_swept(old self, job, @length, []) and @has_counted(old self, job, changed, old changed)
+
+  for y in ys.from..min(ys.from + rows_ahead, ys.to) { row_of(job, y, @width).prefetch(@band(y)) }
   var left = List<Place>()
-  for y in ys.from - rows_ahead..ys.to {
+  proof skips_rows(old self, self, job, 0, ys.from, left)
+  for y in ys.from..ys.to {
+    invariant @is_swept(old self, job, y, left)
+      and @has_counted(old self, job, changed, old changed)
+
     if y + rows_ahead < ys.to {
       row_of(job, y + rows_ahead, @width).prefetch(@band(y + rows_ahead))
     }
 
-    if y < ys.from { continue }
     row = row_of(job, y, @width)
+    spec (number, earlier, was_left) = (y % band_count, self, left)
+    proof row_is_ready(@bands[number], (old @bands)[number], job, @share(number), y, left, row)
     @bands[y % band_count].edit_row(job, row.first, row.count, edit left, edit changed)
+    proof grid_swept_row(old self, earlier, self, job, y, row, was_left, left)
+    proof one_band_changed(earlier.bands, @bands, number, @bands.size)
   }
 
+  proof skips_rows(old self, self, job, max(ys.from, ys.to), @length, left)
   for place in left { @band(place.y).prefetch_block(place.index) }
   for place in left { @band(place.y).prefetch_runs(place.index) }
-  for place in left {
+  for at, place in left {
+    invariant @is_swept(old self, job, @length, left[at..])
+    invariant @has_counted(old self, job, changed, old changed)
+
+    spec (number, earlier) = (place.y % band_count, self)
+    proof place_is_ready(
+      @bands[number],
+      (old @bands)[number],
+      job,
+      @share(number),
+      @length,
+      left[at..],
+    )
     @bands[place.y % band_count].finish(job, place, edit changed)
+    proof grid_finished_place(old self, earlier, self, job, left[at..])
+    proof one_band_changed(earlier.bands, @bands, number, @bands.size)
   }
 
-  for place in left { @bands[place.y % band_count].widen_if_crowded() }
+  for place in left {
+    invariant @is_swept(old self, job, @length, [])
+      and @has_counted(old self, job, changed, old changed)
+
+    spec (number, earlier) = (place.y % band_count, self)
+    @bands[place.y % band_count].widen_if_crowded()
+    proof stays_swept(
+      @bands[number],
+      earlier.bands[number],
+      (old @bands)[number],
+      job,
+      @share(number),
+      @length,
+    )
+    proof one_band_changed(earlier.bands, @bands, number, @bands.size)
+  }
 }
 
-// Edits a band's share of the rows `ys`, the first of which is its own.
+// Edits a band's share of the rows `ys`.
 fn sweep_band(
   edit band: Band,
   job: any Edit,
   ys: Range,
-  width: Height,
-  prefetches: Bool,
+  share: Share,
+  pace: Pace,
   edit changed: Volumes,
 ) {
-  if prefetches {
-    for y in ys.from..ys.to by band_count { row_of(job, y, width).prefetch(band) }
+  proved require ys == clipped(job.y_range(), share.length)
+    and is_swept(band, band, job, share, 0, [])
+  proved require band.is_empty() or not pace.writes_first
+  claim is_swept(band, old band, job, share, share.length, [])
+  claim band.has_counted(old band, job, changed, old changed)
+
+  var y = share.row_from(ys.from), left = List<Place>()
+  if pace.writes_first {
+    write_pages(edit band, job, ys, share)
+    proof stays_swept(band, old band, old band, job, share, 0)
   }
 
-  var left = List<Place>()
-  for y in ys.from..ys.to by band_count {
-    row = row_of(job, y, width)
+  if pace.prefetches {
+    for ahead in y..ys.to by band_count { row_of(job, ahead, share.width).prefetch(band) }
+  }
+
+  proof skips_others(band, old band, job, share, 0, y, [], [])
+  while y < ys.to {
+    invariant y >= ys.from and y % band_count == share.number and (y < ys.to or left == [])
+    invariant is_swept(band, old band, job, share, y, left)
+      and every place in left { share.has(place) }
+    invariant band.has_counted(old band, job, changed, old changed)
+
+    row = row_of(job, y, share.width)
+    spec (earlier, was_left) = (band, left)
+    proof row_is_ready(band, old band, job, share, y, left, row)
     band.edit_row(job, row.first, row.count, edit left, edit changed)
-    if left.size < batch_size and y + band_count < ys.to { continue }
-    for batch in left.chunks(batch_size) {
-      for place in batch { band.prefetch_block(place.index) }
-      for place in batch { band.prefetch_runs(place.index) }
-      for place in batch { band.finish(job, place, edit changed) }
+    proof swept_row(old band, earlier, band, job, share, y, row, was_left, left)
+    proof skips_others(band, old band, job, share, y + 1, y + band_count, left, left)
+    y += band_count
+    if left.size < batch_size and y < ys.to { continue }
+
+    finish_all(edit band, job, left, edit changed, proof_only(old band), share, y)
+    left.clear()
+    spec finished = band
+    band.widen_if_crowded()
+    proof stays_swept(band, finished, old band, job, share, y)
+  }
+
+  proof skips_others(band, old band, job, share, y, share.length, [], [])
+}
+
+// Finishes the columns that were left from the rows before `_until`. `_before` is the band as it
+// was before the edit.
+inline fn finish_all(
+  edit band: Band,
+  job: any Edit,
+  left: [Place],
+  edit changed: Volumes,
+  _before: ProofOnly<Band>,
+  _share: Share,
+  _until: Int,
+) {
+  proved require is_swept(band, _before, job, _share, _until, left)
+  proved require every place in left { _share.has(place) }
+  claim is_swept(band, _before, job, _share, _until, [])
+  claim band.has_counted(old band, job, changed, old changed)
+
+  for at, place in left {
+    invariant is_swept(band, _before, job, _share, _until, left[at..])
+    invariant band.has_counted(old band, job, changed, old changed)
+
+    proof place_is_ready(band, _before, job, _share, _until, left[at..])
+    if at % batch_size == 0 {
+      batch = left[at..min(at + batch_size, left.size)]
+      for ahead in batch { band.prefetch_block(ahead.index) }
+      for ahead in batch { band.prefetch_runs(ahead.index) }
     }
 
-    left.clear()
-    band.widen_if_crowded()
+    spec earlier = band
+    band.finish(job, place, edit changed)
+    proof finished_place(_before, earlier, band, job, _share, _until, left[at..])
+  }
+}
+
+// Writes to each page of lines that an edit is going to add cells to.
+fn write_pages(edit band: Band, job: any Edit, ys: Range, share: Share) {
+  proved require band.is_sound() and band.is_empty() and share.is_of(band)
+  proved require 0 <= ys.from <= share.length and ys.to <= share.length
+  claim band.is_sound() and band.has_same_columns(old band)
+
+  var y = share.row_from(ys.from)
+  while y < ys.to {
+    invariant y >= 0 and y % band_count == share.number
+    invariant band.is_sound() and band.has_same_columns(old band)
+
+    row = row_of(job, y, share.width)
+    proof row_is_in_band(y, share.width, share.length)
+    for page in 0..row.count.ceil_div(lines_in_page) {
+      invariant band.is_sound() and band.has_same_columns(old band)
+
+      at = page * lines_in_page
+      if job.adds_to(row.first.x + at, y) { band.clear_line(row.first.index + at) }
+    }
+
+    y += band_count
   }
 }
 
 // The first column that a drop doesn't fit, in order of y and then x.
 pub fn Grid.first_misfit(self, job: any Drop) -> Place? {
+  proved require job.height() == @height
+  claim every y in 0..(result?.y else @length) { @has_room_in_row(job, y, @width) }
+  claim if result is some(place) { @is_first_misfit(job, place) }
+
   ys = clipped(job.y_range(), @length)
   if rough_size(ys, @width, y => job.x_range(y)) < least_to_share {
     for y in ys.from..ys.to {
+      invariant every done in 0..y { @has_room_in_row(job, done, @width) }
+
       if @misfit_in_row(job, y) is some(place) { return place }
     }
 
@@ -133,7 +315,9 @@ pub fn Grid.first_misfit(self, job: any Drop) -> Place? {
   }
 
   misfits = parallel.filled_by(ys.to - ys.from, row => @misfit_in_row(job, ys.from + row))
-  for misfit in misfits {
+  for row, misfit in misfits {
+    invariant every done in 0..ys.from + row { @has_room_in_row(job, done, @width) }
+
     if misfit is some(place) { return place }
   }
 
@@ -141,6 +325,13 @@ pub fn Grid.first_misfit(self, job: any Drop) -> Place? {
 }
 
 fn Grid.misfit_in_row(self, job: any Drop, y: Height) -> Place? {
+  proved require job.height() == @height and y < @length and job.y_range().has(y)
+  claim if result is some(place) {
+    place.y == y and @is_first_misfit(job, place)
+  } else {
+    @has_room_in_row(job, y, @width)
+  }
+
   xs = clipped(job.x_range(y), @width)
   if xs.is_empty() { return none }
   x = try job.first_misfit(self, y, xs)
@@ -149,7 +340,42 @@ fn Grid.misfit_in_row(self, job: any Drop, y: Height) -> Place? {
 
 // About how many columns a shape covers, going by its middle row.
 fn rough_size(ys: Range, width: Height, x_range: fn(Coordinate) -> Range) -> Int {
+  claim result == 0 or not ys.is_empty()
+
   if ys.is_empty() { return 0 }
   xs = clipped(x_range((ys.from + ys.to) / 2), width)
   (ys.to - ys.from) * if xs.is_empty() { 1 } else { xs.to - xs.from }
+}
+
+// Claims are written in terms of these definitions, which are never compiled.
+
+// What an edit does to a column, which is nothing if that's outside its ranges.
+pub spec fn plan_at(job: any Edit, x: Coordinate, y: Coordinate) -> Plan {
+  if covers(job, x, y) { job.plan(x, y) } else { :skip }
+}
+
+spec fn covers(job: any Edit, x: Coordinate, y: Coordinate) -> Bool {
+  job.y_range().has(y) and job.x_range(y).has(x)
+}
+
+pub spec fn Grid.has_followed(self, before: Grid, job: any Edit) -> Bool {
+  every x in 0..@width, y in 0..@length {
+    plan_at(job, x, y).is_done(before.runs(x, y), @runs(x, y))
+  }
+}
+
+pub spec fn Grid.has_room_for(self, job: any Edit) -> Bool {
+  job.height() == @height and every y in 0..@length { @has_room_in_row(job, y, @width) }
+}
+
+// The edit fits the first `count` columns of a row.
+pub spec fn Grid.has_room_in_row(self, job: any Edit, y: Coordinate, count: Coordinate) -> Bool {
+  every x in 0..count { plan_at(job, x, y).fits(@runs(x, y), @height) }
+}
+
+// The edit fits the columns that are before this one in its row, but not this one.
+pub spec fn Grid.is_first_misfit(self, job: any Edit, place: Place) -> Bool {
+  @has(place.x, place.y)
+    and @has_room_in_row(job, place.y, place.x)
+    and not plan_at(job, place.x, place.y).fits(@runs(place.x, place.y), @height)
 }
