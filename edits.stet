@@ -1,6 +1,7 @@
 // What each kind of edit does to one column.
 import ./brushes { Brush, Coordinate, Point, Range }
 import ./columns { Columns }
+import ./coverage { x_range_of, xs_of, y_range_of, ys_of, z_range_of, zs_of }
 import ./gravity { Layer, can_land, stacked }
 import ./grid { Grid, clipped }
 import ./ledger { balance }
@@ -17,6 +18,10 @@ pub trait Edit {
   // The height of the terrain that it's for.
   spec height(self) -> Int
 
+  // The rows that it covers, and the columns in each.
+  spec ys(self) -> Range
+  spec xs(self, y: Coordinate) -> Range
+
   // What it does to a column that's within its ranges.
   spec plan(self, x: Coordinate, y: Coordinate) -> Plan
 
@@ -24,7 +29,10 @@ pub trait Edit {
   spec keeps(self, account: u8?) -> Bool
 
   y_range(self) -> Range uses nothing
+    claim result == @ys()
+
   x_range(self, y: Coordinate) -> Range uses nothing
+    claim result == @xs(y)
 
   // Whether it can put cells in the column at (x, y), if that's empty.
   adds_to(self, x: Coordinate, y: Coordinate) -> Bool uses nothing
@@ -93,18 +101,20 @@ pub data Brushing<B: Brush, P: Pen> {
 
 pub Brushing<B, P> is Edit {
   spec fn height(self) -> Int { @height }
+  spec fn ys(self) -> Range { ys_of(@brush) }
+  spec fn xs(self, y: Coordinate) -> Range { xs_of(@brush, y) }
   spec fn keeps(self, account: u8?) -> Bool { @pen.rule().keeps(account) }
 
   spec fn plan(self, x: Coordinate, y: Coordinate) -> Plan {
-    cells = @brush.z_range(x, y)
+    cells = zs_of(@brush, x, y)
     :draw(@pen.rule(), :stretch(max(cells.from, 0), min(cells.to, @height), @material))
   }
 
-  fn y_range(self) -> Range { @brush.y_range() }
-  fn x_range(self, y: Coordinate) -> Range { @brush.x_range(y) }
+  fn y_range(self) -> Range { y_range_of(@brush) }
+  fn x_range(self, y: Coordinate) -> Range { x_range_of(@brush, y) }
 
   inline fn adds_to(self, x: Coordinate, y: Coordinate) -> Bool {
-    @pen.fills() and not clipped(@brush.z_range(x, y), @height).is_empty()
+    @pen.fills() and not clipped(z_range_of(@brush, x, y), @height).is_empty()
   }
 
   inline fn edit_line(
@@ -115,7 +125,7 @@ pub Brushing<B, P> is Edit {
     edit changed: Volumes,
     edit draft: Draft,
   ) -> Bool {
-    cells = @brush.z_range(x, y)
+    cells = z_range_of(@brush, x, y)
     (from, to) = (max(cells.from, 0), min(cells.to, @height))
     from >= to or @pen.draw(edit line, from, to, @material, edit changed, edit draft)
   }
@@ -129,7 +139,7 @@ pub Brushing<B, P> is Edit {
     edit _scratch: Scratch,
     edit changed: Volumes,
   ) {
-    inside = clipped(@brush.z_range(x, y), @height)
+    inside = clipped(z_range_of(@brush, x, y), @height)
     if inside.is_empty() { return }
     both = [Run(inside.from, air), Run(inside.to, @material)]
     stroke = both[Int(inside.from == 0)..]
@@ -169,6 +179,8 @@ pub data Stamping<P: Pen> { stamp: Placed, pen: read P, height: Height }
 
 pub Stamping<P> is Edit {
   spec fn height(self) -> Int { @height }
+  spec fn ys(self) -> Range { @stamp.ys() }
+  spec fn xs(self, _y: Coordinate) -> Range { @stamp.xs() }
   spec fn keeps(self, account: u8?) -> Bool { @pen.rule().keeps(account) }
 
   spec fn plan(self, x: Coordinate, y: Coordinate) -> Plan {
@@ -269,18 +281,20 @@ pub fn Piling.of(over: B, layers: [Layer], height: Height) -> Piling<B>? {
 
 pub Piling<B> is Edit {
   spec fn height(self) -> Int { @height }
+  spec fn ys(self) -> Range { ys_of(@over) }
+  spec fn xs(self, y: Coordinate) -> Range { xs_of(@over, y) }
   spec fn keeps(self, account: u8?) -> Bool { account == air }
 
   spec fn plan(self, x: Coordinate, y: Coordinate) -> Plan {
-    if @over.z_range(x, y).is_empty() { :skip } else { :pile(@layers) }
+    if zs_of(@over, x, y).is_empty() { :skip } else { :pile(@layers) }
   }
 
-  fn y_range(self) -> Range { @over.y_range() }
-  fn x_range(self, y: Coordinate) -> Range { @over.x_range(y) }
+  fn y_range(self) -> Range { y_range_of(@over) }
+  fn x_range(self, y: Coordinate) -> Range { x_range_of(@over, y) }
   fn makes_gaps(self) -> Bool { false }
 
   inline fn adds_to(self, x: Coordinate, y: Coordinate) -> Bool {
-    not @over.z_range(x, y).is_empty()
+    not z_range_of(@over, x, y).is_empty()
   }
 
   inline fn edit_line(
@@ -291,7 +305,7 @@ pub Piling<B> is Edit {
     edit changed: Volumes,
     edit draft: Draft,
   ) -> Bool {
-    if @over.z_range(x, y).is_empty() { return true }
+    if z_range_of(@over, x, y).is_empty() { return true }
     if not lines.pile_layers(edit line, @layers, edit draft) { return false }
     proof gravity.piled_on_top(runs_of(line), runs_of(old line), @layers)
     changed.add(air, @depth)
@@ -307,7 +321,7 @@ pub Piling<B> is Edit {
     edit _scratch: Scratch,
     edit changed: Volumes,
   ) {
-    if @over.z_range(x, y).is_empty() { return }
+    if z_range_of(@over, x, y).is_empty() { return }
     columns.pile(index, @layers)
     proof gravity.piled_on_top(columns.runs(index), (old columns).runs(index), @layers)
     changed.add(air, @depth)
@@ -320,7 +334,9 @@ pub Piling<B> is Drop {
     for x in xs.from..xs.to {
       invariant every done in xs.from..x { @plan(done, y).fits(grid.runs(done, y), @height) }
 
-      if not @over.z_range(x, y).is_empty() and @depth > @height - grid.surface(x, y) { return x }
+      if not z_range_of(@over, x, y).is_empty() and @depth > @height - grid.surface(x, y) {
+        return x
+      }
     }
 
     none
@@ -350,6 +366,8 @@ fn Landing.land(self, x: Coordinate, y: Coordinate, column: [Run], edit scratch:
 
 pub Landing is Edit {
   spec fn height(self) -> Int { @height }
+  spec fn ys(self) -> Range { @load.ys() }
+  spec fn xs(self, _y: Coordinate) -> Range { @load.xs() }
   spec fn keeps(self, account: u8?) -> Bool { account == air }
 
   spec fn plan(self, x: Coordinate, y: Coordinate) -> Plan { :land(@load.raised(x, y, @height)) }
@@ -427,14 +445,16 @@ pub fn Settling.new(over: B, loose: [Material], height: Height) -> Settling<B> {
 
 pub Settling<B> is Edit {
   spec fn height(self) -> Int { @height }
+  spec fn ys(self) -> Range { ys_of(@over) }
+  spec fn xs(self, y: Coordinate) -> Range { xs_of(@over, y) }
   spec fn keeps(self, _account: u8?) -> Bool { false }
 
   spec fn plan(self, x: Coordinate, y: Coordinate) -> Plan {
-    if @over.z_range(x, y).is_empty() { :skip } else { :settle(@is_loose) }
+    if zs_of(@over, x, y).is_empty() { :skip } else { :settle(@is_loose) }
   }
 
-  fn y_range(self) -> Range { @over.y_range() }
-  fn x_range(self, y: Coordinate) -> Range { @over.x_range(y) }
+  fn y_range(self) -> Range { y_range_of(@over) }
+  fn x_range(self, y: Coordinate) -> Range { x_range_of(@over, y) }
   fn adds_to(self, _x: Coordinate, _y: Coordinate) -> Bool { false }
 
   inline fn edit_line(
@@ -445,7 +465,7 @@ pub Settling<B> is Edit {
     edit changed: Volumes,
     edit draft: Draft,
   ) -> Bool {
-    if @over.z_range(x, y).is_empty() { return true }
+    if z_range_of(@over, x, y).is_empty() { return true }
     lines.settle(edit line, @loose, edit changed, edit draft)
   }
 
@@ -458,7 +478,7 @@ pub Settling<B> is Edit {
     edit _scratch: Scratch,
     edit changed: Volumes,
   ) {
-    if not @over.z_range(x, y).is_empty() { changed.add(air, columns.settle(index, @is_loose)) }
+    if not z_range_of(@over, x, y).is_empty() { changed.add(air, columns.settle(index, @is_loose)) }
   }
 }
 

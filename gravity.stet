@@ -164,6 +164,8 @@ pub spec fn is_at_rest(column: [Run], is_loose: [Bool]) -> Bool {
 // The column has kept its solid cells, and gained those of `load`, in order. Each is where it would
 // fall to, and has something under it.
 pub spec fn has_landed(column: [Run], before: [Run], load: [Run], lift: Int) -> Bool {
+  opaque
+
   gained_below(column, before, max_height) == solids(load) and every z: Int {
     if cell(before, z) != air {
       cell(column, z) == cell(before, z)
@@ -196,6 +198,8 @@ pub spec fn gained_below(column: [Run], before: [Run], height: Int) -> [u8] {
 }
 
 pub spec fn can_land(column: [Run], load: [Run], lift: Int, height: Int) -> Bool {
+  opaque
+
   every index in 0..load.size { can_run_land(column, load, lift, height, index) }
 }
 

@@ -3,14 +3,18 @@
 
 pub module
 
-import ./brushes { Block, Brush, Point, point }
+part rules, proofs/mountains
+
+import ./brushes { Block, Brush, Coordinate, Point, point }
+import ./coverage { xs_of, ys_of, zs_of }
 import ./edits { Brushing, Edit, Landing, Piling, Placed, Settling, Stamping }
-import ./gravity
+import ./gravity { can_land, has_landed, has_same_layers, is_at_rest, is_piled, stacked }
 import ./grid { Grid }
-import ./ledger
-import ./pens { Cutter, Filler, Painter }
+import ./pens { Cutter, Filler, Painter, Pen }
 import ./queries { Ceiling, Floor, MaterialAt, Query, Spans }
-import ./runs { Run, air, are_tidy, cell, is_listed, is_packed, solids }
+import ./runs {
+  Run, air, are_tidy, cell, end_of, is_ceiling, is_floor, is_listed, is_packed, table_of,
+}
 import ./volumes
 
 // A number from 1 to 255, whose meaning is up to the caller.
@@ -42,9 +46,17 @@ pub type Terrain {
   pub readonly height: Extent,
   grid: Grid,
 }
+  claim @grid.width == @width and @grid.length == @length and @grid.height == @height
+
+  // As they're stored, no run is empty or overlaps another, and no two that touch are alike.
+  claim every x: Int, y: Int { is_packed(@column(x, y)) }
+  claim every x: Int, y: Int, z: Int { @has_cell(x, y, z) or @cell_at(x, y, z) == air }
 
 // Makes a terrain that's all air.
 pub fn Terrain.new(width: Extent, length: Extent, height: Extent) -> Terrain {
+  claim result.width == width and result.length == length and result.height == height
+  claim every x: Int, y: Int, z: Int { result.cell_at(x, y, z) == air }
+
   Terrain { width, length, height, grid: Grid(width, length, height) }
 }
 
@@ -55,54 +67,67 @@ pub fn Terrain.bounds(self) -> Block {
 
 // What a cell is made of, or none for air.
 pub fn Terrain.material_at(self, x: Int, y: Int, z: Int) -> Material? {
-  tested claim (result else air) == @cell_at(x, y, z)
+  claim (result else air) == @cell_at(x, y, z)
 
   @search(x, y, MaterialAt { z })
 }
 
 // The top of the highest solid cell below z, which is where something at z would come to stand.
 pub fn Terrain.floor(self, x: Int, y: Int, z: Int) -> Extent? {
-  tested claim if result is some(level) { level <= z and @material_at(x, y, level - 1) is not none }
-  tested claim every at in (result else 0)..min(z, @height) { @material_at(x, y, at) is none }
+  claim is_floor(@column(x, y), z, result)
 
+  proof runs.ends_with_solid(@column(x, y))
   if z > 0 and @grid.outline_at(x, y, z - 1) is some(outline) { return outline.floor(z) }
   @search(x, y, Floor { z })
 }
 
 // The bottom of the lowest solid cell at or above z, or none under the open sky.
 pub fn Terrain.ceiling(self, x: Int, y: Int, z: Int) -> Extent? {
-  tested claim if result is some(level) { level >= z and @material_at(x, y, level) is not none }
-  tested claim every at in max(z, 0)..(result else @height) { @material_at(x, y, at) is none }
+  claim is_ceiling(@column(x, y), z, result)
 
   if @grid.outline_at(x, y, z) is some(outline) { return outline.ceiling(z) }
   @search(x, y, Ceiling { z })
 }
 
 // The top of a column's highest span, or 0 if it's empty.
-pub fn Terrain.surface(self, x: Int, y: Int) -> Extent { @grid.surface(x, y) }
+pub fn Terrain.surface(self, x: Int, y: Int) -> Extent {
+  claim result == 0 or @cell_at(x, y, result - 1) != air
+  claim every z: Int { z < result or @cell_at(x, y, z) == air }
+
+  proof runs.ends_with_solid(@column(x, y))
+  @grid.surface(x, y)
+}
 
 // A column's spans, from the ground up.
 pub fn Terrain.spans(self, x: Int, y: Int) -> List<Span> {
-  tested claim are_tidy(result)
-  tested claim every z in -1..=@height { runs.material_in(result, z) == @cell_at(x, y, z) }
+  claim are_tidy(result)
+  claim every z: Int { runs.material_in(result, z) == @cell_at(x, y, z) }
 
+  proof runs.spans_match(@column(x, y), @column(x, y).size)
   @search(x, y, Spans {})
 }
 
 // Fills the air inside a brush, and returns how many cells that was. Solid cells stay as they are.
 pub fn Terrain.fill(edit self, brush: any Brush, material: Material) -> ignorable Int {
-  tested claim @has_only_gained(old self)
+  claim @is_drawn_on(old self, :fill, (x, y, z) => ink_of(brush, material, x, y, z))
+  claim @has_only_gained(old self) and result == @volume(none) - (old self).volume(none)
 
-  @count(Brushing { brush, pen: Filler(), material, height: @height })
+  job = Brushing { brush, pen: Filler(), material, height: @height }
+  added = @count(job)
+  proof brushed(old self, self, job)
+  added
 }
 
 // Removes the cells inside a brush, apart from protected materials, and returns what it removed.
 pub fn Terrain.cut(edit self, brush: any Brush, protected: [Material] = []) -> ignorable Volumes {
-  tested claim @has_only_lost(old self, protected)
-  tested claim @has_lost_exactly(old self, result)
+  claim @is_drawn_on(old self, :cut(protected), (x, y, z) => ink_of(brush, 1, x, y, z))
+  claim @has_only_lost(old self, protected) and @has_lost_exactly(old self, result)
 
   any_material: Material = 1
-  @apply(Brushing { brush, pen: Cutter(protected), material: any_material, height: @height })
+  job = Brushing { brush, pen: Cutter(protected), material: any_material, height: @height }
+  changed = @apply(job)
+  proof brushed(old self, self, job)
+  changed
 }
 
 // Changes the solid cells inside a brush to a material, apart from protected ones. Returns what the
@@ -113,16 +138,24 @@ pub fn Terrain.paint(
   material: Material,
   protected: [Material] = [],
 ) -> ignorable Volumes {
-  tested claim @is_only_repainted(old self, protected)
+  claim @is_drawn_on(old self, :paint(protected), (x, y, z) => ink_of(brush, material, x, y, z))
+  claim @is_only_repainted(old self, protected)
 
-  @apply(Brushing { brush, pen: Painter(protected), material, height: @height })
+  job = Brushing { brush, pen: Painter(protected), material, height: @height }
+  changed = @apply(job)
+  proof brushed(old self, self, job)
+  changed
 }
 
 // Like fill, with the shape and materials of another terrain, whose cell (0, 0, 0) is put at `at`.
 pub fn Terrain.union(edit self, other: Terrain, at: Point = origin) -> ignorable Int {
-  tested claim @has_only_gained(old self)
+  claim @is_drawn_on(old self, :fill, (x, y, z) => other.cell_at(x - at.x, y - at.y, z - at.z))
+  claim @has_only_gained(old self) and result == @volume(none) - (old self).volume(none)
 
-  @count(Stamping { stamp: other.placed(at), pen: Filler(), height: @height })
+  job = Stamping { stamp: other.placed(at), pen: Filler(), height: @height }
+  added = @count(job)
+  proof stamped(old self, self, job)
+  added
 }
 
 // Like cut, wherever another terrain is solid.
@@ -132,10 +165,17 @@ pub fn Terrain.subtract(
   at: Point = origin,
   protected: [Material] = [],
 ) -> ignorable Volumes {
-  tested claim @has_only_lost(old self, protected)
-  tested claim @has_lost_exactly(old self, result)
+  claim @is_drawn_on(
+    old self,
+    :cut(protected),
+    (x, y, z) => other.cell_at(x - at.x, y - at.y, z - at.z),
+  )
+  claim @has_only_lost(old self, protected) and @has_lost_exactly(old self, result)
 
-  @apply(Stamping { stamp: other.placed(at), pen: Cutter(protected), height: @height })
+  job = Stamping { stamp: other.placed(at), pen: Cutter(protected), height: @height }
+  changed = @apply(job)
+  proof stamped(old self, self, job)
+  changed
 }
 
 // Like paint, with the shape and materials of another terrain.
@@ -145,9 +185,17 @@ pub fn Terrain.paint_from(
   at: Point = origin,
   protected: [Material] = [],
 ) -> ignorable Volumes {
-  tested claim @is_only_repainted(old self, protected)
+  claim @is_drawn_on(
+    old self,
+    :paint(protected),
+    (x, y, z) => other.cell_at(x - at.x, y - at.y, z - at.z),
+  )
+  claim @is_only_repainted(old self, protected)
 
-  @apply(Stamping { stamp: other.placed(at), pen: Painter(protected), height: @height })
+  job = Stamping { stamp: other.placed(at), pen: Painter(protected), height: @height }
+  changed = @apply(job)
+  proof stamped(old self, self, job)
+  changed
 }
 
 // Drops layers from the sky, first to last, on each column that the brush has cells in. Returns the
@@ -155,6 +203,13 @@ pub fn Terrain.paint_from(
 pub fn Terrain.drop_layers(edit self, over: any Brush, layers: [Layer]) -> ignorable Int
     fails NoRoom {
   claim if fails { identical(self, old self) }
+  claim if fails NoRoom(full) {
+    @is_first_full(full, (x, y) => @has_room_for_layers(over, layers, x, y))
+  }
+
+  claim if succeeds {
+    @has_layers(old self, over, layers) and result == @volume(none) - (old self).volume(none)
+  }
 
   job = Piling.of(over, layers, @height) else return 0
   if @grid.first_misfit(job) is some(place) { fail NoRoom { x: place.x, y: place.y } }
@@ -167,17 +222,27 @@ pub fn Terrain.drop_layers(edit self, over: any Brush, layers: [Layer]) -> ignor
 // cell or below 0, or would end above the terrain's height.
 pub fn Terrain.drop_terrain(edit self, other: Terrain, at: Point) -> ignorable Int fails NoRoom {
   claim if fails { identical(self, old self) }
+  claim if fails NoRoom(full) {
+    @is_first_full(full, (x, y) => @has_room_for_load(other, at, x, y))
+  }
+
+  claim if succeeds {
+    @has_load(old self, other, at) and result == @volume(none) - (old self).volume(none)
+  }
 
   job = Landing { load: other.placed(at), pen: Filler(), height: @height }
+  proof fits_if_it_can_land(self, job)
   if @grid.first_misfit(job) is some(place) { fail NoRoom { x: place.x, y: place.y } }
-  @count(job)
+  added = @count(job)
+  proof landed(old self, self, job)
+  added
 }
 
 // Lets the loose materials fall straight down until they rest on something, or on the ground. It
 // settles the whole of each column that the brush has cells in, so pass the brush of a cut to bring
 // down what it undermined. Returns the number of cells that fell.
 pub fn Terrain.settle(edit self, over: any Brush, loose: [Material]) -> ignorable Int {
-  tested claim @is_only_settled(old self, loose)
+  claim @is_settled(old self, over, loose)
 
   @count(Settling(over, loose, @height))
 }
@@ -188,87 +253,42 @@ pub fn Terrain.byte_size(self) -> Size { @grid.byte_size() }
 // Gives back the memory that's waiting to be reused. It visits every column, so it's never done
 // unasked. A good time is after generating a world.
 pub fn Terrain.compact(edit self) {
-  tested claim @has_same_cells(old self)
+  claim @has_size_of(old self) and every x: Int, y: Int { @column(x, y) == (old self).column(x, y) }
 
   @grid.compact()
 }
 
 simd fn Terrain.search<Q: Query>(self, x: Int, y: Int, query: Q) -> Q.Answer {
+  claim query.is_answer(@column(x, y), result)
+
   @grid.ask(x, y, query)
-}
-
-fn Terrain.column(self, x: Int, y: Int) -> List<Run> {
-  claim is_packed(result)
-
-  var buffer = List<Run>()
-  @grid.with_column(x, y, edit buffer, column => copy column)
 }
 
 fn Terrain.placed(self, at: Point) -> Placed { Placed { grid: @grid, at } }
 
 // Makes an edit, and returns what the solid cells that changed used to be.
 inline fn Terrain.apply(edit self, job: any Edit) -> Volumes {
+  proved require @grid.has_room_for(job)
+  claim @has_size_of(old self) and @grid.has_followed(old @grid, job)
+  claim every only: u8? {
+    if only != air and job.keeps(only) {
+      result.counted(only) == (old self).volume(only) - @volume(only)
+    }
+  }
+
   var changed = Volumes()
   @grid.sweep(job, edit changed)
   changed.forget_air()
   changed
 }
 
-// Makes an edit, and returns the number of cells that changed.
+// Makes an edit that only fills or moves cells, and returns how many.
 fn Terrain.count(edit self, job: any Edit) -> Int {
+  proved require @grid.has_room_for(job)
+  claim @has_size_of(old self) and @grid.has_followed(old @grid, job)
+  claim if job.keeps(air) { result == @volume(none) - (old self).volume(none) }
+
   var changed = Volumes()
   @grid.sweep(job, edit changed)
-  changed.total
-}
-
-// Claims are written in terms of these definitions, which only tests run.
-
-spec fn Terrain.cell_at(self, x: Int, y: Int, z: Int) -> u8 { cell(@column(x, y), z) }
-
-// The number of solid cells, of `only` one material or of all of them.
-spec fn Terrain.volume(self, only: u8?) -> Int {
-  range_list(0, @width * @length).sum(i => {
-    ledger.volume(@column(i % @width, i / @width), only, @height)
-  })
-}
-
-spec fn Terrain.has_same_cells(self, before: Terrain) -> Bool {
-  every x in 0..@width, y in 0..@length { @column(x, y) == before.column(x, y) }
-}
-
-spec fn Terrain.has_only_gained(self, before: Terrain) -> Bool {
-  every x in 0..@width, y in 0..@length, z in 0..@height {
-    before.cell_at(x, y, z) == air or @cell_at(x, y, z) == before.cell_at(x, y, z)
-  }
-}
-
-spec fn Terrain.has_only_lost(self, before: Terrain, protected: [Material]) -> Bool {
-  every x in 0..@width, y in 0..@length, z in 0..@height {
-    was = before.cell_at(x, y, z)
-    @cell_at(x, y, z) == was or (@cell_at(x, y, z) == air and not is_listed(protected, was))
-  }
-}
-
-spec fn Terrain.has_lost_exactly(self, before: Terrain, removed: Volumes) -> Bool {
-  removed.total == before.volume(none) - @volume(none) and every material in 1..256 {
-    removed.counted(u8(material)) == before.volume(u8(material)) - @volume(u8(material))
-  }
-}
-
-spec fn Terrain.is_only_repainted(self, before: Terrain, protected: [Material]) -> Bool {
-  every x in 0..@width, y in 0..@length, z in 0..@height {
-    was = before.cell_at(x, y, z)
-    @cell_at(x, y, z) == was
-      or (was != air and @cell_at(x, y, z) != air and not is_listed(protected, was))
-  }
-}
-
-// Every column has the same solid cells in the same order, and only loose ones have moved.
-spec fn Terrain.is_only_settled(self, before: Terrain, loose: [Material]) -> Bool {
-  every x in 0..@width, y in 0..@length {
-    solids(@column(x, y)) == solids(before.column(x, y)) and every z in 0..@height {
-      was = before.cell_at(x, y, z)
-      was == air or is_listed(loose, was) or @cell_at(x, y, z) == was
-    }
-  }
+  changed.of_air()
 }

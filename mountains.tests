@@ -2,8 +2,10 @@ import ./brushes { Ball }
 
 type Small = Int where 0 <= it <= 6
 
-// A tested claim looks at every cell, so it needs a terrain this small.
-test "each call keeps its claims" (centers: [Small; 4], radius: Small) {
+test "compacting and a refused drop leave a small terrain as it was" (
+  centers: [Small; 4],
+  radius: Small,
+) {
   var terrain = Terrain(2, 1, 8), other = Terrain(2, 1, 4)
   balls = centers.map(z => Ball { center: point(0, 0, z), radius: radius / 2 })
   other.fill(balls[0], 3)

@@ -3,7 +3,7 @@ import ./ledger { balance }
 import ./lines { MaterialSet, is_drawn, is_sound, line_height, runs_of }
 import ./outlines { Level, Draft }
 import ./overlay { Rule }
-import ./runs { Material, air, cell }
+import ./runs { Material, air, cell, is_listed }
 import ./volumes { Volumes }
 
 pub trait Pen {
@@ -72,6 +72,10 @@ pub type Cutter { cutting: Rule, protected: MaterialSet }
   claim @cutting.erases and every account: u8? { @cutting.keeps(account) == (account != air) }
 
 pub fn Cutter.new(protected: [Material]) -> Cutter {
+  claim every was: u8, ink: u8 {
+    result.rule().apply(was, ink) == if ink == air or is_listed(protected, was) { was } else { air }
+  }
+
   Cutter { cutting: Rule.cutting(protected), protected: MaterialSet.of(protected) }
 }
 
@@ -102,6 +106,11 @@ pub type Painter { painting: Rule, protected: MaterialSet }
   claim every account: u8? { not @painting.keeps(account) }
 
 pub fn Painter.new(protected: [Material]) -> Painter {
+  claim every was: u8, ink: u8 {
+    result.rule().apply(was, ink)
+      == if ink == air or was == air or is_listed(protected, was) { was } else { ink }
+  }
+
   Painter { painting: Rule.painting(protected), protected: MaterialSet.of(protected) }
 }
 

@@ -63,7 +63,7 @@ pub fn Grid.sweep(edit self, job: any Edit, edit changed: Volumes) {
     // Each page of blank lines costs two faults if it's read before it's written, as an edit would.
     writes_first = is_first and 2 * size > @width * @length
     pace = Pace { writes_first, prefetches: size <= most_to_prefetch }
-    sweep_together(edit @bands, job, ys, @share(0), pace, edit changed)
+    sweep_together(edit @bands, job, @share(0), pace, edit changed)
   }
 
   proof all_swept(old self, self, job)
@@ -78,12 +78,11 @@ data Pace { writes_first: Bool, prefetches: Bool }
 fn sweep_together(
   edit bands: [Band],
   job: any Edit,
-  ys: Range,
   whole: Share,
   pace: Pace,
   edit changed: Volumes,
 ) {
-  proved require bands.size <= band_count and ys == clipped(job.y_range(), whole.length)
+  proved require bands.size <= band_count
   proved require every number, band in bands {
     is_swept(band, band, job, Share { ..whole, number }, 0, [])
       and (band.is_empty() or not pace.writes_first)
@@ -108,14 +107,7 @@ fn sweep_together(
       }
     }
 
-    sweep_band(
-      edit bands[number],
-      job,
-      ys,
-      Share { ..whole, number },
-      pace,
-      edit parts[number].changed,
-    )
+    sweep_band(edit bands[number], job, Share { ..whole, number }, pace, edit parts[number].changed)
   })
 
   for number, part in parts {
@@ -126,9 +118,7 @@ fn sweep_together(
 }
 
 fn Grid.sweep_alone(edit self, job: any Edit, ys: Range, edit changed: Volumes) {
-  proved require not @is_new
-    and ys == clipped(job.y_range(), @length)
-    and @is_swept(self, job, 0, [])
+  proved require not @is_new and ys == clipped(job.ys(), @length) and @is_swept(self, job, 0, [])
   claim @is_swept(old self, job, @length, []) and @has_counted(old self, job, changed, old changed)
 
   for y in ys.from..min(ys.from + rows_ahead, ys.to) { row_of(job, y, @width).prefetch(@band(y)) }
@@ -189,21 +179,14 @@ fn Grid.sweep_alone(edit self, job: any Edit, ys: Range, edit changed: Volumes) 
   }
 }
 
-// Edits a band's share of the rows `ys`.
-fn sweep_band(
-  edit band: Band,
-  job: any Edit,
-  ys: Range,
-  share: Share,
-  pace: Pace,
-  edit changed: Volumes,
-) {
-  proved require ys == clipped(job.y_range(), share.length)
-    and is_swept(band, band, job, share, 0, [])
+// Edits a band's share of the rows.
+fn sweep_band(edit band: Band, job: any Edit, share: Share, pace: Pace, edit changed: Volumes) {
+  proved require is_swept(band, band, job, share, 0, [])
   proved require band.is_empty() or not pace.writes_first
   claim is_swept(band, old band, job, share, share.length, [])
   claim band.has_counted(old band, job, changed, old changed)
 
+  ys = clipped(job.y_range(), share.length)
   var y = share.row_from(ys.from), left = List<Place>()
   if pace.writes_first {
     write_pages(edit band, job, ys, share)
@@ -325,7 +308,7 @@ pub fn Grid.first_misfit(self, job: any Drop) -> Place? {
 }
 
 fn Grid.misfit_in_row(self, job: any Drop, y: Height) -> Place? {
-  proved require job.height() == @height and y < @length and job.y_range().has(y)
+  proved require job.height() == @height and y < @length and job.ys().has(y)
   claim if result is some(place) {
     place.y == y and @is_first_misfit(job, place)
   } else {
@@ -355,7 +338,7 @@ pub spec fn plan_at(job: any Edit, x: Coordinate, y: Coordinate) -> Plan {
 }
 
 spec fn covers(job: any Edit, x: Coordinate, y: Coordinate) -> Bool {
-  job.y_range().has(y) and job.x_range(y).has(x)
+  job.ys().has(y) and job.xs(y).has(x)
 }
 
 pub spec fn Grid.has_followed(self, before: Grid, job: any Edit) -> Bool {

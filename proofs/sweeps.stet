@@ -2,7 +2,7 @@
 part of grid
 
 spec fn Row.is_of(self, job: any Edit, y: Height, width: Height) -> Bool {
-  xs = clipped(job.x_range(y), width)
+  xs = clipped(job.xs(y), width)
   @first.x == xs.from
     and @first.y == y
     and @first.index == index_of(xs.from, y, width)
@@ -94,7 +94,7 @@ proof fn skips_others(
 ) {
   require is_swept(band, before, job, share, until, was_left) and later >= min(until, share.length)
   require every y in until..min(later, share.length) {
-    y % band_count != share.number or not job.y_range().has(y)
+    y % band_count != share.number or not job.ys().has(y)
   }
 
   require every place: Place {
@@ -143,7 +143,7 @@ proof fn row_is_ready(
   row: Row,
 ) {
   require is_swept(band, before, job, share, y, left) and row.is_of(job, y, share.width)
-  require y < share.length and y % band_count == share.number and job.y_range().has(y)
+  require y < share.length and y % band_count == share.number and job.ys().has(y)
   claim band.can_edit(job, row.first, row.count)
 
   row_is_in_band(y, share.width, share.length)
@@ -166,7 +166,7 @@ proof fn swept_row(
   left: [Place],
 ) {
   require is_swept(earlier, before, job, share, y, was_left) and row.is_of(job, y, share.width)
-  require y < share.length and y % band_count == share.number and job.y_range().has(y)
+  require y < share.length and y % band_count == share.number and job.ys().has(y)
   require band.is_sound() and band.has_edited(earlier, job, row.first, row.count, left, was_left)
   claim is_swept(band, before, job, share, y + 1, left)
   claim every place in left { was_left.has(place) or share.has(place) } by {
@@ -263,7 +263,7 @@ proof fn skips_rows(
   left: [Place],
 ) {
   require grid.is_swept(before, job, until, left) and until <= later <= grid.length
-  require every y in until..later { not job.y_range().has(y) }
+  require every y in until..later { not job.ys().has(y) }
   claim grid.is_swept(before, job, later, left)
 
   prove every number, band in grid.bands {
@@ -291,9 +291,7 @@ proof fn grid_swept_row(
   left: [Place],
 ) {
   require earlier.is_swept(before, job, y, was_left) and row.is_of(job, y, grid.width)
-  require y < grid.length
-    and job.y_range().has(y)
-    and grid.has_only_changed(earlier, y % band_count)
+  require y < grid.length and job.ys().has(y) and grid.has_only_changed(earlier, y % band_count)
   require grid.band(y).has_edited(earlier.band(y), job, row.first, row.count, left, was_left)
   claim grid.is_swept(before, job, y + 1, left)
 

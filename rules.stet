@@ -1,0 +1,128 @@
+// The words in which the public calls make their claims. None of this is compiled.
+part of mountains
+
+// A column's runs, just as they're stored in its line or in the pool.
+spec fn Terrain.column(self, x: Int, y: Int) -> [Run] { @grid.runs(x, y) }
+
+spec fn Terrain.cell_at(self, x: Int, y: Int, z: Int) -> u8 { cell(@column(x, y), z) }
+
+spec fn Terrain.has_cell(self, x: Int, y: Int, z: Int) -> Bool {
+  0 <= x < @width and 0 <= y < @length and 0 <= z < @height
+}
+
+spec fn Terrain.has_size_of(self, other: Terrain) -> Bool {
+  @width == other.width and @length == other.length and @height == other.height
+}
+
+// The number of solid cells, of `only` one material or of all of them, counted one at a time.
+spec fn Terrain.volume(self, only: u8?) -> Int { @grid.volume(only, @length) }
+
+// Whether a brush has cells in a column, at whatever height.
+spec fn is_over(brush: any Brush, x: Coordinate, y: Coordinate) -> Bool {
+  ys_of(brush).has(y) and xs_of(brush, y).has(x) and not zs_of(brush, x, y).is_empty()
+}
+
+// A material where a brush has a cell, and otherwise air.
+spec fn ink_of(brush: any Brush, material: Material, x: Coordinate, y: Coordinate, z: Int) -> u8 {
+  if is_over(brush, x, y) and zs_of(brush, x, y).has(z) { material } else { air }
+}
+
+spec type Tool = fill | cut([Material]) | paint([Material])
+
+// What a cell becomes when a shape reaches it.
+spec fn Tool.apply(self, was: u8, ink: u8) -> u8 {
+  match self {
+    :fill => if was == air { ink } else { was }
+    :cut(protected) => if is_listed(protected, was) { was } else { air }
+    :paint(protected) => if was == air or is_listed(protected, was) { was } else { ink }
+  }
+}
+
+// The tool has been used on every cell where a shape isn't air, and on no other.
+spec fn Terrain.is_drawn_on(
+  self,
+  before: Terrain,
+  tool: Tool,
+  shape: fn(Extent, Extent, Extent) -> u8,
+) -> Bool {
+  @has_size_of(before) and every x in 0..@width, y in 0..@length, z in 0..@height {
+    (was, ink) = (before.cell_at(x, y, z), shape(x, y, z))
+    @cell_at(x, y, z) == if ink == air { was } else { tool.apply(was, ink) }
+  }
+}
+
+// The next four say what mustn't happen, whatever the shape is.
+
+spec fn Terrain.has_only_gained(self, before: Terrain) -> Bool {
+  every x: Int, y: Int, z: Int {
+    before.cell_at(x, y, z) == air or @cell_at(x, y, z) == before.cell_at(x, y, z)
+  }
+}
+
+spec fn Terrain.has_only_lost(self, before: Terrain, protected: [Material]) -> Bool {
+  every x: Int, y: Int, z: Int {
+    was = before.cell_at(x, y, z)
+    @cell_at(x, y, z) == was or (@cell_at(x, y, z) == air and not is_listed(protected, was))
+  }
+}
+
+spec fn Terrain.has_lost_exactly(self, before: Terrain, removed: Volumes) -> Bool {
+  removed.total == before.volume(none) - @volume(none) and every material: Material {
+    removed.of(material) == before.volume(material) - @volume(material)
+  }
+}
+
+spec fn Terrain.is_only_repainted(self, before: Terrain, protected: [Material]) -> Bool {
+  every x: Int, y: Int, z: Int {
+    was = before.cell_at(x, y, z)
+    @cell_at(x, y, z) == was
+      or (was != air and @cell_at(x, y, z) != air and not is_listed(protected, was))
+  }
+}
+
+// Every column has the same solid cells in the same order, and only loose ones have moved. Under
+// the brush none of those is left hanging, and elsewhere nothing has changed.
+spec fn Terrain.is_settled(self, before: Terrain, over: any Brush, loose: [Material]) -> Bool {
+  @has_size_of(before) and every x in 0..@width, y in 0..@length {
+    (was, now) = (before.column(x, y), @column(x, y))
+    has_same_layers(now, was, table_of(loose))
+      and if is_over(over, x, y) { is_at_rest(now, table_of(loose)) } else { now == was }
+  }
+}
+
+// All of the layers lie in order on each column that's under the brush, and on no other.
+spec fn Terrain.has_layers(self, before: Terrain, over: any Brush, layers: [Layer]) -> Bool {
+  @has_size_of(before) and every x in 0..@width, y in 0..@length {
+    (was, now) = (before.column(x, y), @column(x, y))
+    if is_over(over, x, y) { is_piled(now, was, layers) } else { now == was }
+  }
+}
+
+// Each column has gained all that the other terrain had over it, in order.
+spec fn Terrain.has_load(self, before: Terrain, other: Terrain, at: Point) -> Bool {
+  @has_size_of(before) and every x in 0..@width, y in 0..@length {
+    has_landed(@column(x, y), before.column(x, y), other.column(x - at.x, y - at.y), at.z)
+  }
+}
+
+spec fn Terrain.has_room_for_layers(
+  self,
+  over: any Brush,
+  layers: [Layer],
+  x: Extent,
+  y: Extent,
+) -> Bool {
+  not is_over(over, x, y) or end_of(@column(x, y)) + stacked(layers).size <= @height
+}
+
+spec fn Terrain.has_room_for_load(self, other: Terrain, at: Point, x: Extent, y: Extent) -> Bool {
+  can_land(@column(x, y), other.column(x - at.x, y - at.y), at.z, @height)
+}
+
+// A refusal names the first column that has no room, in order of y and then x.
+spec fn Terrain.is_first_full(self, full: NoRoom, has_room: fn(Extent, Extent) -> Bool) -> Bool {
+  0 <= full.x < @width
+    and 0 <= full.y < @length
+    and not has_room(full.x, full.y)
+    and every x in 0..@width, y in 0..full.y + 1 { (y == full.y and x >= full.x) or has_room(x, y) }
+}
