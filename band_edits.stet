@@ -65,6 +65,13 @@ simd fn Band.edit_lines<n>(
   claim @is_sound() and @has_edited(old self, job, first, count, left, old left)
   claim @has_counted(old self, job, changed, old changed) and @line_size == n
 
+  edit row = @bytes[first.index * n..][..count * n]
+  edit surfaces = if n == long {
+    @outlines.surfaces_of(first.index, count)
+  } else {
+    @outlines.surfaces_of(0, 0)
+  }
+
   var draft = Draft {}
   for at in 0..count {
     invariant @has_sound_columns() and @line_size == n and @has_only_moved_surfaces(old self)
@@ -74,55 +81,39 @@ simd fn Band.edit_lines<n>(
       draft.has_gaps((old self).runs(index), @runs(index))
     }
 
-    place = first.step(at)
-    prove place.is_within(first, count)
-    if not @edit_line<n>(job, place, edit changed, edit draft) { left.push(place) }
+    spec (earlier, index) = (self, first.index + at)
+    prove first.step(at).is_within(first, count) and @is_ready(job, first.step(at))
+    prove form_of(row.chunk(at, n)) == @form(index)
+    draft.surface = none
+    spec (earlier_draft, was_left) = (draft, left)
+    if not edit_any_line(job, first, at, edit row.chunk(at, n), edit changed, edit draft) {
+      left.push(first.step(at))
+    }
+
+    spec is_done = left.size == was_left.size
+    proof only_line_changed(earlier.bytes, @bytes, n, index)
+    if n == long and draft.surface is some(level) { surfaces[at] = u16(level) }
+    prove @has_sound_columns() and @has_only_changed(earlier, index)
+    prove job.plan(first.x + at, first.y).is_done_if(is_done, earlier.runs(index), @runs(index))
+    prove draft.has_noted(earlier_draft, earlier.runs(index), @runs(index), @height)
+    proof one_column_changed(earlier, self, index, @size)
   }
 
   if n == long { @outlines.open(first.index, first.index + count - 1, draft) }
 }
 
-// Edits a column's line and its surface. Any gaps that it makes are only noted in the draft.
-inline fn Band.edit_line<n>(
-  edit self,
-  job: any Edit,
-  place: Place,
-  edit changed: Volumes,
-  edit draft: Draft,
-) -> Bool {
-  spec before = (old self).runs(place.index)
-
-  proved require @has_sound_columns() and @line_size == n and n != unlined and @is_ready(job, place)
-  proved require n != long or @outlines.at(place.index).surface == end_of(before)
-  claim @has_sound_columns() and @line_size == n and @has_only_changed(old self, place.index)
-  claim job.plan(place.x, place.y).is_done_if(result, before, @runs(place.index))
-  claim @has_counted(old self, job, changed, old changed)
-  claim draft.has_noted(Draft { ..old draft, surface: none }, before, @runs(place.index), @height)
-  claim n != long or every index in 0..@size {
-    was = (old @outlines).at(index)
-    @outlines.at(index)
-      == if index == place.index { Outline { ..was, surface: end_of(@runs(index)) } } else { was }
-  }
-
-  draft.surface = none
-  prove form_of(@bytes.chunk(place.index, n)) == @form(place.index)
-  is_done = edit_any_line(job, place, edit @bytes.chunk(place.index, n), edit changed, edit draft)
-  proof only_line_changed(old @bytes, @bytes, n, place.index)
-  if n == long and draft.surface is some(level) { @outlines.set_surface(place.index, level) }
-  proof one_column_changed(old self, self, place.index, @size)
-  is_done
-}
-
-// The line may also be blank or spilled.
+// Edits the line of the column that's `at` places after `first`. It may be blank or spilled.
 inline fn edit_any_line(
   job: any Edit,
-  place: Place,
+  first: Place,
+  at: Height,
   edit line: [u8],
   edit changed: Volumes,
   edit draft: Draft,
 ) -> Bool {
-  spec plan = job.plan(place.x, place.y)
+  spec plan = job.plan(first.x + at, first.y)
 
+  proved require first.x <= max_height
   proved require form_of(line) is not :broken and job.height() <= line_height
   proved require if form_of(line) is :runs(column) {
     end_of(column) <= job.height() and plan.fits(column, job.height())
@@ -139,12 +130,12 @@ inline fn edit_any_line(
 
   if lines.is_blank(line) {
     // Writing to a blank line would cost a page.
-    if not job.adds_to(place.x, place.y) { return true }
+    if not job.adds_to(first.x + at, first.y) { return true }
     lines.clear(edit line)
   }
 
   not lines.is_spilled(line)
-    and job.edit_line(place.x, place.y, edit line, edit changed, edit draft)
+    and job.edit_line(first.x + at, first.y, edit line, edit changed, edit draft)
 }
 
 // Edits a column in the pool, and then moves it back to its line if it fits.

@@ -275,7 +275,7 @@ pub inline fn cut(
 
   // Reading the surface afterward would have to wait for the shuffle.
   stump = from * Int(material(line, under) != air)
-  draft.surface = if over == count { max(stump, bottom(line, under)) } else { bottom(line, count) }
+  draft.surface = max(stump, bottom(line, if over == count { under } else { count }))
   fits = put(edit line, under, over, from, to, air)
   proof overwritten(before, runs_of(line), from, to, air)
   fits

@@ -286,7 +286,8 @@ pub inline fn spans(line: [u8]) -> List<Span> {
     invariant every k in 0..32 { has(left, k) == (done <= k < column.size and line[k] != air) }
     decreases column.size - done
 
-    index = lowest_bit(left)
+    // The limit changes nothing, but is cheaper than the guards that it removes.
+    index = min(lowest_bit(left), capacity(line.size))
     proof runs.gaps_have_no_spans(column, done, index)
     found.push(Span {
       bottom: bottom(line, index),

@@ -113,6 +113,8 @@ pub fn Outlines.new(count: Size, shift: SlabShift) -> Outlines {
   }
 }
 
+pub fn Outlines.count(self) -> Size { @surfaces.size }
+
 pub inline fn Outlines.get(self, index: Int) -> Outline? {
   claim result == if 0 <= index < @count() { some(@at(index)) } else { none }
 
@@ -120,14 +122,8 @@ pub inline fn Outlines.get(self, index: Int) -> Outline? {
   Outline { surface, hollows: @hollows[index / group_size], shift: @shift }
 }
 
-pub inline fn Outlines.set_surface(edit self, index: Int, surface: Level) {
-  claim @count() == (old self).count() and @shift == old @shift
-  claim every other in 0..@count() {
-    was = (old self).at(other)
-    @at(other) == if other == index { Outline { ..was, surface } } else { was }
-  }
-
-  @surfaces[index] = u16(surface)
+pub inline fn Outlines.surfaces_of(self, from: Int, count: Int) -> edit [u16] {
+  @surfaces[from..][..count]
 }
 
 // Records the gaps of a draft for each of the columns first..=last.
@@ -223,8 +219,6 @@ spec fn has_slab(hollows: u64, slab: Int) -> Bool {
 
   0 <= slab < 64 and (hollows >> slab) & 1 == 1
 }
-
-pub spec fn Outlines.count(self) -> Int { @surfaces.size }
 
 pub spec fn Outlines.at(self, index: Int) -> Outline {
   Outline {
