@@ -199,6 +199,8 @@ pub inline fn Band.with_column<R: Owned>(
 
 // Starts loading the lines and outlines of the columns from..to.
 pub inline fn Band.prefetch_row(self, from: Int, to: Int) {
+  proved require @has_sound_layout() and 0 <= from <= to <= 1 << 56
+
   for at in from * @line_size..to * @line_size by long { @bytes.prefetch(at) }
   @outlines.prefetch(from, to)
 }
@@ -384,6 +386,7 @@ pub fn Band.byte_size(self) -> Size {
 // memory.
 pub fn Band.compact(edit self) {
   proved require @is_sound()
+  claim never panics except [pool.is_full]
   claim @is_sound() and @has_same_columns(old self)
 
   if @line_size == unlined {
@@ -489,7 +492,7 @@ pub spec fn Band.has_sound_columns(self) -> Bool {
   @has_sound_layout() and @has_sound_vacancies() and @has_sound_forms(@size)
 }
 
-spec fn Band.has_sound_layout(self) -> Bool {
+pub spec fn Band.has_sound_layout(self) -> Bool {
   is_line_size(@line_size)
     and @bytes.size == @size * @line_size
     and (if @line_size == unlined { @pool.count() == @size } else { @height <= line_height })

@@ -77,9 +77,10 @@ simd fn Band.edit_lines<n>(
     invariant @has_sound_columns() and @line_size == n and @has_only_moved_surfaces(old self)
     invariant @has_edited(old self, job, first, at, left, old left)
     invariant @has_counted(old self, job, changed, old changed)
-    invariant draft.gaps_to <= @height and every index in first.index..first.index + at {
-      draft.has_gaps((old self).runs(index), @runs(index))
-    }
+    invariant draft.gaps_to <= (if at == 0 { 0 } else { @height })
+      and every index in first.index..first.index + at {
+        draft.has_gaps((old self).runs(index), @runs(index))
+      }
 
     spec (earlier, index) = (self, first.index + at)
     prove first.step(at).is_within(first, count) and @is_ready(job, first.step(at))

@@ -47,6 +47,7 @@ pub fn Columns.replace(edit self, index: Int, column: [Run]) {
   proved require @has(index) and is_packed(column)
   claim @runs(index) == column and @has_only_changed(old self, index)
 
+  proof runs.has_few_runs(column, column.size)
   @pool.splice(index, 0, @pool.column(index).size, column)
 }
 
@@ -70,6 +71,8 @@ pub fn Columns.apply(edit self, index: Int, stroke: [Run], rule: Rule, edit repl
 
   total = replaced.total
   (from, to) = overlay(@pool.column(index), stroke, rule, edit @patch, edit replaced)
+  spec edited = runs.spliced(before, from, to, @patch)
+  proof runs.has_few_runs(edited, edited.size)
   if replaced.total != total { @pool.splice(index, from, to, @patch) }
 
   proof every_change_counts(before, stroke, rule, max_height)
@@ -84,6 +87,8 @@ pub fn Columns.pile(edit self, index: Int, layers: [Layer]) {
   claim @has_only_changed(old self, index)
 
   from = gravity.pile(@pool.column(index), layers, edit @patch)
+  spec piled = runs.spliced(@pool.runs(index), from, @pool.runs(index).size, @patch)
+  proof runs.has_few_runs(piled, piled.size)
   @pool.splice(index, from, @pool.column(index).size, @patch)
 }
 
@@ -99,6 +104,7 @@ pub fn Columns.settle(edit self, index: Int, is_loose: [Bool; 256]) -> Int {
 
   if not gravity.has_hanging(@pool.column(index), is_loose) { return 0 }
   fallen = gravity.settle(@pool.column(index), is_loose, edit @patch)
+  proof runs.has_few_runs(@patch, @patch.size)
   if fallen > 0 { @pool.splice(index, 0, @pool.column(index).size, @patch) }
   fallen
 }

@@ -1,17 +1,19 @@
 // Deals a terrain's rows out to bands, which own their memory and so can be edited on several
 // cores.
-part sweeps, proofs/grid, proofs/sweeps
+part sweeps, panics, proofs/grid, proofs/sweeps
 
 import parallel
 import ./band { Band, Place, one_column_changed }
-import ./brushes { Coordinate, Range }
-import ./edits { Drop, Edit }
+import ./brushes { Brush, Coordinate, Range }
+import ./edits { Brushing, Drop, Edit, Landing, Piling, Placed, Settling, Stamping }
 import ./ledger
 import ./lines { line_height, runs_of }
 import ./outlines { Outline }
+import ./pens { Cutter, Filler, Painter, Pen }
 import ./plans { Plan }
+import ./pool
 import ./queries { Query, Surface }
-import ./runs { Height, Run, air, end_of, is_gap, is_packed, max_height }
+import ./runs { Height, Material, Run, air, end_of, is_gap, is_packed, max_height }
 import ./volumes { Volumes }
 
 // Row y is in band y % 16, so that even a small shape is spread evenly over the cores.

@@ -307,7 +307,7 @@ pub inline fn spans(line: [u8]) -> List<Span> {
 pub inline fn draw_outline(line: [u8], edit outline: Outline) {
   spec column = runs_of(line)
 
-  proved require is_sound(line)
+  proved require is_sound(line) and end_of(column) <= outlines.reach_of(outline.shift)
   claim outline.describes(column) and outline.shift == old outline.shift
 
   outline.surface = surface(line)

@@ -54,6 +54,7 @@ pub type Terrain {
 
 // Makes a terrain that's all air.
 pub fn Terrain.new(width: Extent, length: Extent, height: Extent) -> Terrain {
+  claim never panics
   claim result.width == width and result.length == length and result.height == height
   claim every x: Int, y: Int, z: Int { result.cell_at(x, y, z) == air }
 
@@ -67,6 +68,7 @@ pub fn Terrain.bounds(self) -> Block {
 
 // What a cell is made of, or none for air.
 pub fn Terrain.material_at(self, x: Int, y: Int, z: Int) -> Material? {
+  claim never panics
   claim (result else air) == @cell_at(x, y, z)
 
   @search(x, y, MaterialAt { z })
@@ -74,6 +76,7 @@ pub fn Terrain.material_at(self, x: Int, y: Int, z: Int) -> Material? {
 
 // The top of the highest solid cell below z, which is where something at z would come to stand.
 pub fn Terrain.floor(self, x: Int, y: Int, z: Int) -> Extent? {
+  claim never panics
   claim is_floor(@column(x, y), z, result)
 
   proof runs.ends_with_solid(@column(x, y))
@@ -83,6 +86,7 @@ pub fn Terrain.floor(self, x: Int, y: Int, z: Int) -> Extent? {
 
 // The bottom of the lowest solid cell at or above z, or none under the open sky.
 pub fn Terrain.ceiling(self, x: Int, y: Int, z: Int) -> Extent? {
+  claim never panics
   claim is_ceiling(@column(x, y), z, result)
 
   if @grid.outline_at(x, y, z) is some(outline) { return outline.ceiling(z) }
@@ -91,6 +95,7 @@ pub fn Terrain.ceiling(self, x: Int, y: Int, z: Int) -> Extent? {
 
 // The top of a column's highest span, or 0 if it's empty.
 pub fn Terrain.surface(self, x: Int, y: Int) -> Extent {
+  claim never panics
   claim result == 0 or @cell_at(x, y, result - 1) != air
   claim every z: Int { z < result or @cell_at(x, y, z) == air }
 
@@ -100,6 +105,7 @@ pub fn Terrain.surface(self, x: Int, y: Int) -> Extent {
 
 // A column's spans, from the ground up.
 pub fn Terrain.spans(self, x: Int, y: Int) -> List<Span> {
+  claim never panics
   claim are_tidy(result)
   claim every z: Int { runs.material_in(result, z) == @cell_at(x, y, z) }
 

@@ -10,7 +10,11 @@ pub type SlabShift = Int where 0 <= it <= 10
 
 type Slab = Int where 0 <= it < 64
 
-pub fn slab_shift(height: Level) -> SlabShift { u32(max(height - 1, 0) / 64).bit_width() }
+pub fn slab_shift(height: Level) -> SlabShift {
+  claim height <= reach_of(result)
+
+  u32(max(height - 1, 0) / 64).bit_width()
+}
 
 const all_slabs = u64.max_value()
 
@@ -38,7 +42,7 @@ pub inline fn Outline.ceiling(self, z: Level) -> Height? {
 
 // Records that there may be a gap in from..to, which mustn't be empty.
 pub inline fn Outline.open(edit self, from: Level, to: Level) {
-  proved require from < to
+  proved require from < to <= reach_of(@shift)
   claim @surface == old @surface and @shift == old @shift
   claim every z: Int {
     if (old self).marks(z) or from <= z < to { @marks(z) }
@@ -48,6 +52,7 @@ pub inline fn Outline.open(edit self, from: Level, to: Level) {
 }
 
 inline fn slabs_of(from: Level, to: Level, shift: SlabShift) -> u64 {
+  proved require from < to <= reach_of(shift)
   claim every z in from..to { is_marked(result, shift, z) }
 
   slabs_between(Slab(from >> shift), Slab((to - 1) >> shift))
@@ -79,7 +84,7 @@ pub inline fn Draft.open(edit self, from: Level, to: Level) {
 const most_runs_to_read = 64
 
 pub fn Outline.of_runs(column: [Run], shift: SlabShift) -> Outline {
-  proved require is_packed(column)
+  proved require is_packed(column) and end_of(column) <= min(reach_of(shift), 0xffff)
   claim result.describes(column) and result.shift == shift
 
   var outline = Outline { surface: top_of(column), shift }
@@ -128,6 +133,8 @@ pub inline fn Outlines.surfaces_of(self, from: Int, count: Int) -> edit [u16] {
 
 // Records the gaps of a draft for each of the columns first..=last.
 pub inline fn Outlines.open(edit self, first: Int, last: Int, draft: Draft) {
+  proved require 0 <= first <= last + 1 <= @count() and draft.gaps_to <= reach_of(@shift)
+  proved require first <= last or draft.gaps_to == 0
   claim @count() == (old self).count() and @shift == old @shift
   claim every index in 0..@count() { @at(index).widens((old self).at(index)) }
   claim every index in 0..@count(), z in draft.gaps_from..draft.gaps_to {
@@ -149,9 +156,9 @@ pub inline fn Outlines.open(edit self, first: Int, last: Int, draft: Draft) {
 
 // Sets a column's surface, and adds to its hollows.
 pub inline fn Outlines.update(edit self, index: Int, outline: Outline) {
-  proved require outline.shift == @shift
+  proved require 0 <= index < @count() and outline.shift == @shift
   claim @count() == (old self).count() and @shift == old @shift
-  claim 0 <= index < @count() and @at(index).widens(outline)
+  claim @at(index).widens(outline)
   claim every z: Int {
     if (old self).at(index).marks(z) { @at(index).marks(z) }
   }
@@ -166,6 +173,7 @@ pub inline fn Outlines.update(edit self, index: Int, outline: Outline) {
 
 // The highest surface of the columns from..to.
 pub simd fn Outlines.peak(self, from: Int, to: Int) -> Level {
+  proved require 0 <= from <= to <= @count()
   claim every index in from..to { @at(index).surface <= result }
 
   var highest: u16 = 0
@@ -180,6 +188,8 @@ pub simd fn Outlines.peak(self, from: Int, to: Int) -> Level {
 
 // Starts loading the outlines at both ends of from..to.
 pub inline fn Outlines.prefetch(self, from: Int, to: Int) {
+  proved require from >= 0 and to >= 0
+
   @surfaces.prefetch(from)
   @surfaces.prefetch(to - 1)
   @hollows.prefetch(from / group_size)
@@ -204,6 +214,9 @@ pub spec fn Outline.widens(self, other: Outline) -> Bool {
     if other.marks(z) { @marks(z) }
   }
 }
+
+// The height of all 64 slabs.
+pub spec fn reach_of(shift: SlabShift) -> Int { 64 << shift }
 
 // Nothing is vouched for above the last slab.
 spec fn is_marked(hollows: u64, shift: SlabShift, z: Int) -> Bool {

@@ -2,7 +2,7 @@
 //
 // A column owns a block of that list, whose capacity is a power of two. A block that's given up
 // goes on a free list for its capacity, so that digging and refilling need no new memory.
-import ./runs { Height, Run, spliced }
+import ./runs { Height, Run, max_height, spliced }
 
 // A block of class c has room for 2^c runs, except that class 0 has no room at all.
 type Class = Int where 0 <= it <= 24
@@ -75,7 +75,8 @@ pub fn Pool.add_column(edit self) {
 }
 
 pub fn Pool.column(self, index: Int) -> [Run] {
-  claim 0 <= index < @column_count() and result == @runs(index)
+  proved require @is_sound() and 0 <= index < @column_count()
+  claim result == @runs(index)
 
   block = @blocks[index]
   start = Int(block.start)
@@ -93,7 +94,7 @@ pub inline fn Pool.prefetch_runs(self, index: Int) {
 // Replaces the runs from..to of a column with others.
 pub fn Pool.splice(edit self, index: Int, from: Size, to: Size, others: [Run]) {
   require from <= to <= @blocks[index].size()
-  proved require @is_sound()
+  proved require @is_sound() and spliced(@runs(index), from, to, others).size <= max_height
   claim @is_sound() and @column_count() == (old self).column_count()
   claim @runs(index) == spliced((old self).runs(index), from, to, others)
   claim every other: Int { other == index or @runs(other) == (old self).runs(other) }
@@ -155,11 +156,17 @@ fn Pool.release(edit self, block: Block) {
 
 // Gives back the free blocks, and lays the columns out in order.
 pub fn Pool.compact(edit self) {
+  proved require @is_sound()
   claim @is_sound() and @column_count() == (old self).column_count()
   claim every index: Int { @runs(index) == (old self).runs(index) }
 
   var packed = Pool(@blocks.size)
-  packed.slots.reserve(@blocks.sum(block => capacity_of(class_for(block.size()))))
+  var needed = 0
+  for block in @blocks {
+    needed = min(needed + capacity_of(class_for(block.size())), @slots.size)
+  }
+
+  packed.slots.reserve(needed)
   for index in 0..@blocks.size {
     invariant every other: Int {
       packed.runs(other) == if other < index { @runs(other) } else { [] }

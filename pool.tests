@@ -1,5 +1,3 @@
-import ./runs { max_height }
-
 type Index = Int where 0 <= it < 3
 type Count = Int where 0 <= it <= 20
 type Step = splice(Index, Count, Count, Count) | clear(Index) | compact

@@ -99,7 +99,7 @@ pub fn ceiling(column: [Run], z: Int) -> Height? {
 
 // Copies a column into `moved`, raised by `lift` and clipped to the cells in 0..height.
 pub fn shift(column: [Run], lift: Int, height: Height, edit moved: List<Run>) {
-  proved require is_packed(column)
+  proved require is_packed(column) and -(1 << 32) <= lift <= 1 << 32
   claim is_packed(moved) and end_of(moved) <= height
   claim every z in 0..height { cell(moved, z) == cell(column, z - lift) }
 

@@ -19,14 +19,18 @@ const lines_in_page = 4096 / lines.short
 data Row { first: Place, count: Height }
 
 inline fn row_of(job: any Edit, y: Height, width: Height) -> Row {
-  claim result.is_of(job, y, width)
+  claim result.is_of(job, y, width) and 0 <= result.first.index <= max_height * max_height
 
   xs = clipped(job.x_range(y), width)
   first = Place { x: xs.from, y, index: y / band_count * width + xs.from }
   Row { first, count: max(xs.to - xs.from, 0) }
 }
 
-inline fn Row.prefetch(self, band: Band) { band.prefetch_row(@first.index, @first.index + @count) }
+inline fn Row.prefetch(self, band: Band) {
+  proved require band.is_sound() and 0 <= @first.index <= max_height * max_height
+
+  band.prefetch_row(@first.index, @first.index + @count)
+}
 
 // The rows that one band has, in a grid of this size.
 data Share { number: Int, width: Height, length: Height }
@@ -323,7 +327,7 @@ fn Grid.misfit_in_row(self, job: any Drop, y: Height) -> Place? {
 
 // About how many columns a shape covers, going by its middle row.
 fn rough_size(ys: Range, width: Height, x_range: fn(Coordinate) -> Range) -> Int {
-  claim result == 0 or not ys.is_empty()
+  proved require 0 <= ys.from <= max_height and 0 <= ys.to <= max_height
 
   if ys.is_empty() { return 0 }
   xs = clipped(x_range((ys.from + ys.to) / 2), width)

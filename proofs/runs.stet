@@ -154,3 +154,12 @@ pub proof fn rising_is_merged(column: [Run]) {
 
   if column.size > 0 { rising_is_merged(column[..column.size - 1]) }
 }
+
+// Each run has at least one cell.
+pub proof fn has_few_runs(column: [Run], count: Int) {
+  require is_merged(column) and 0 <= count <= column.size
+  claim count <= start_of(column, count) <= max_height
+  decreases count
+
+  if count > 0 { has_few_runs(column, count - 1) }
+}
