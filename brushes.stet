@@ -63,6 +63,8 @@ inline fn square(n: Int) -> Int { n * n }
 const small_roots = table_of_roots()
 
 fn table_of_roots() -> [u8; 1024] {
+  claim every n, root in result { root * root <= n < (root + 1) * (root + 1) }
+
   var roots = [u8(0); 1024]
   for n, edit root in roots { root = u8(n.isqrt()) }
   roots
@@ -70,11 +72,20 @@ fn table_of_roots() -> [u8; 1024] {
 
 // The numbers whose squared distance from `center` is at most `limit`.
 inline fn chord(center: Coordinate, limit: Int) -> Range {
+  claim every n: Int { result.has(n) == ((n - center) * (n - center) <= limit) }
+
   reach = if small_roots.get(limit) is some(root) {
     Int(root)
   } else {
     if limit < 0 { return nothing }
     limit.isqrt()
+  }
+
+  prove reach * reach <= limit < (reach + 1) * (reach + 1)
+  prove every n: Int {
+    (-reach <= n - center <= reach) == ((n - center) * (n - center) <= limit)
+  } by {
+    square_grows((n - center).abs(), reach)
   }
 
   Range { from: center - reach, to: center + reach + 1 }
@@ -187,3 +198,8 @@ fn Tunnel.holds(self, x: Coordinate, y: Coordinate, z: Int) -> Bool {
 }
 
 inline fn dot(a: (Int, Int, Int), b: (Int, Int, Int)) -> Int { a.0 * b.0 + a.1 * b.1 + a.2 * b.2 }
+
+proof fn square_grows(a: Int, b: Int) {
+  require a >= 0 and b >= 0
+  claim if a <= b { a * a <= b * b } else { a * a >= (b + 1) * (b + 1) }
+}

@@ -5,7 +5,7 @@ pub module
 
 part rules, proofs/mountains
 
-import ./brushes { Block, Brush, Coordinate, Point, point }
+import ./brushes { Ball, Block, Brush, Coordinate, Point, point }
 import ./coverage { xs_of, ys_of, zs_of }
 import ./edits { Brushing, Edit, Landing, Piling, Placed, Settling, Stamping }
 import ./gravity { can_land, has_landed, has_same_layers, is_at_rest, is_piled, stacked }
@@ -63,6 +63,10 @@ pub fn Terrain.new(width: Extent, length: Extent, height: Extent) -> Terrain {
 
 // A brush that covers every cell.
 pub fn Terrain.bounds(self) -> Block {
+  claim every x: Coordinate, y: Coordinate, z: Int {
+    is_inside(result, x, y, z) == @has_cell(x, y, z)
+  }
+
   Block { low: origin, high: point(@width, @length, @height) }
 }
 

@@ -1,5 +1,3 @@
-import ./brushes { Ball }
-
 type Small = Int where 0 <= it <= 6
 
 test "compacting and a refused drop leave a small terrain as it was" (

@@ -19,12 +19,17 @@ spec fn Terrain.volume(self, only: u8?) -> Int { @grid.volume(only, @length) }
 
 // Whether a brush has cells in a column, at whatever height.
 spec fn is_over(brush: any Brush, x: Coordinate, y: Coordinate) -> Bool {
-  ys_of(brush).has(y) and xs_of(brush, y).has(x) and not zs_of(brush, x, y).is_empty()
+  zs = zs_of(brush, x, y)
+  ys_of(brush).has(y) and xs_of(brush, y).has(x) and zs.from < zs.to
+}
+
+spec fn is_inside(brush: any Brush, x: Coordinate, y: Coordinate, z: Int) -> Bool {
+  is_over(brush, x, y) and zs_of(brush, x, y).has(z)
 }
 
 // A material where a brush has a cell, and otherwise air.
 spec fn ink_of(brush: any Brush, material: Material, x: Coordinate, y: Coordinate, z: Int) -> u8 {
-  if is_over(brush, x, y) and zs_of(brush, x, y).has(z) { material } else { air }
+  if is_inside(brush, x, y, z) { material } else { air }
 }
 
 spec type Tool = fill | cut([Material]) | paint([Material])
@@ -125,4 +130,22 @@ spec fn Terrain.is_first_full(self, full: NoRoom, has_room: fn(Extent, Extent) -
     and 0 <= full.y < @length
     and not has_room(full.x, full.y)
     and every x in 0..@width, y in 0..full.y + 1 { (y == full.y and x >= full.x) or has_room(x, y) }
+}
+
+pub proof fn block_is_exact(block: Block, x: Coordinate, y: Coordinate, z: Int) {
+  claim is_inside(block, x, y, z)
+    == (block.low.x <= x < block.high.x
+      and block.low.y <= y < block.high.y
+      and block.low.z <= z < block.high.z)
+}
+
+pub proof fn ball_is_exact(ball: Ball, x: Coordinate, y: Coordinate, z: Int) {
+  spec (dx, dy, dz) = (x - ball.center.x, y - ball.center.y, z - ball.center.z)
+
+  claim is_inside(ball, x, y, z) == (dx * dx + dy * dy + dz * dz <= ball.radius * ball.radius)
+
+  prove dx * dx >= 0 and dy * dy >= 0 and dz * dz >= 0
+  prove ys_of(ball).has(y) == (dy * dy <= ball.radius * ball.radius)
+  prove xs_of(ball, y).has(x) == (dx * dx <= ball.radius * ball.radius - dy * dy)
+  prove zs_of(ball, x, y).has(z) == (dz * dz <= ball.radius * ball.radius - dx * dx - dy * dy)
 }
