@@ -11,8 +11,10 @@
 3. A cut never takes a protected material, and it tells me exactly how many cells it took.
 4. Dropping or settling never loses or makes a cell, and never swaps two layers.
 5. Floors and ceilings are where the cells really are.
-6. Time and memory depend on the spans that I touch, and not on how many cells are in them. An edit that passes over an empty column, and leaves it empty, takes no memory for it.
+6. Time and memory depend on the spans that I touch, and not on how many cells are in them. An edit that only passes over an empty column takes no memory for it.
 7. My answers are the same on any number of cores, and whichever form a column is kept in.
+8. My terrain has no cells above its height.
+9. No call panics, unless my own brush does, a pool passes 16 GiB or a count passes 2^63.
 
 ## Other rules
 - Material falls straight down. It never slides into a neighboring column.

@@ -56,6 +56,8 @@ A column is a list of *runs*, which are its spans and the gaps between them. It'
 
 Rows are dealt out to 16 bands, each with its own lines and pool. An edit of more than about 500 columns is shared among the cores, with the same result on any number of them.
 
+An edit visits every column of its shape, but doesn't write to an empty one unless it may add cells there. So the system only provides memory for the parts of a terrain that are in use, until a band's lines widen.
+
 Room that's no longer needed is kept for reuse. `compact()` gives it back, and changes to the shortest lines that will do. `byte_size()` says what's in use.
 
 bench/world.stet plays through the life of a world of 2048 × 2048 × 8192 cells, which ends with 12.6 spans a column in 288 MiB. These are its times on a processor with AVX-512. With only AVX2, the total is about 5% more.
@@ -75,26 +77,33 @@ Queries take up to twice as long when other programs are crowding the processor'
 
 ## What's proved
 
-These hold for every call that returns.
+These hold of the public calls, for every terrain and every call that returns, whether a column is in a line or in the pool. mountains.stet has the claims, and rules.stet defines their words.
 
-- A drop that's refused changes nothing.
-- The places that are worked out for a column of a dropped terrain keep its amounts and order, and rest on something.
+- **Spans.** As they're stored, and as `spans` lists them, none overlaps another or has zero length, and two that touch are of different materials. A terrain has no cells above its height or off its sides.
+- **Fills, cuts and repainting,** with a brush or with another terrain, give each cell in the shape the material that it should have, and change no other cell. So a fill never changes a solid cell, a cut or a repainting never changes a protected one, and repainting never changes which cells are solid.
+- **Counts.** `cut` and `subtract` report exactly what the terrain lost, in total and for each material. `fill`, `union` and both drops report exactly what it gained.
+- **Settling** leaves every column with the same solid cells in the same order, and doesn't move those that aren't loose. Under the brush no loose cell is left hanging, and the other columns don't change.
+- **Drops.** `drop_layers` puts all of its layers, in order, on top of each column under the brush. `drop_terrain` adds all of the other terrain's cells to each column that they're over, in order, and each rests where it would fall to. Neither changes any other cell.
+- **A drop is refused** just when a column has no room for it. It then names the first such column, and changes nothing.
+- **Answers.** `material_at`, `floor`, `ceiling`, `surface` and `spans` agree with the cells, also when they come from an outline. `compact` changes no column.
+- **Shapes.** A `Block`, a `Ball` and `bounds()` have just the cells that they should.
+- **Panics.** `Terrain.new` and those five queries never panic.
 
-The rest is proved only of a column in the pool. Most terrains keep most of their columns in lines, where it's only tested.
+## Where the proofs stop
 
-- Spans never overlap or have zero length, and two that touch are of different materials.
-- A fill, cut or paint gives each cell exactly the material that it should, and leaves the pool's other columns alone. A cut spares protected materials, and counts exactly what the column lost, in total and for each material.
-- Settling keeps the same solid cells in the same order, doesn't move those that aren't loose, and leaves no loose one hanging.
-- The runs that are worked out for dropped layers have their amounts and order.
-- A floor, a ceiling or a list of spans that's read from the runs agrees with the cells.
+- A brush's shape is whatever its three ranges say. The claims hold for any brush, but don't say that a `Tunnel`, or a brush of yours, has the right ranges.
+- The work that an edit does on its rows and columns, and that `compact` does on a band, is proved not to panic, unless a pool is full, a count passes 2^63 or the brush panics. The edits' claims are in panics.stet. They leave out the few lines of each public call that set the edit up, share it among the cores and add up the counts, since a claim can't allow for a panic inside a parallel loop.
+- A parallel loop is proved as if its passes ran in order. That it gives the same result on any number of cores is the language's promise.
+- Nothing is proved about time or memory, or that a call ends. Running out of memory doesn't count as a panic.
+- Indexes and sums that the compiler can't clear by itself are still checked at run time.
+
+A program that uses this package proves its internal preconditions again for its own brushes. That adds about a minute to its first `stet prove` or release.
 
 ## What's only tested
 
-- Everything about lines and outlines, and moving a column between a line and the pool.
-- So too the rules above for a whole terrain, which mountains.stet states as `tested` claims, and that `compact` changes no cell.
-- That an edit reaches just the columns and heights of its shape, and the shapes of the brushes themselves.
-- That a drop is refused just when it doesn't fit, and is otherwise added to each of its columns.
-- The counts that the calls return, and `surface`.
-- Time, memory, and that no call panics. Indexes and sums are checked at run time.
+- The counts that `paint`, `paint_from` and `settle` return, and `byte_size`.
+- The shape of a `Tunnel`, and that working it out doesn't overflow.
+- That an edit or `compact` as a whole doesn't panic.
+- Time and memory.
 
-The tests make random edits to both a terrain and a plain grid of cells, and compare the two. They compare lines with the pool in the same way, and test/optimized.stet does so in a real build, with its vectors and threads. test/large.stet runs a million columns of the greatest height, and one column of 16 million spans.
+The tests make random edits, with every kind of brush, to both a terrain and a plain grid of cells, and compare the two. They do that on small, wide and crowded terrains, and at the top of those that are 65,279, 65,280 and 16,777,215 cells tall. They compare lines with the pool in the same way, and test/optimized.stet does so in a real build, with its vectors and threads. test/large.stet runs a million columns of the greatest height, and one column of 16 million spans. test/memory.stet passes each kind of edit over 8192 × 8192 columns that are nearly all empty, and fails if the process passes 250 MiB.
