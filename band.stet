@@ -64,7 +64,6 @@ fn Band.blank(size: Size, height: Height, line_size: Size) -> Band {
   claim result.is_stored_up_to(0)
 
   bytes = List.filled(size * line_size, u8(0))
-  proof if line_size == short { zeros_are_blank(bytes, size) }
   Band {
     size,
     height,
@@ -173,11 +172,7 @@ pub fn Band.peak(self, from: Int, to: Int) -> Height {
 
   if @line_size == long { return @outlines.peak(from, to) }
   var peak: Height = 0
-  for index in from..to {
-    invariant every other in from..index { end_of(@runs(other)) <= peak }
-
-    peak = max(peak, @ask(index, Surface {}))
-  }
+  for index in from..to { peak = max(peak, @ask(index, Surface {})) }
 
   peak
 }
@@ -300,11 +295,7 @@ fn Band.widen<n>(edit self) {
   outlines = @draw_outlines<n>(edit spilled)
   spread_lines<n>(edit @bytes, @size)
   (@line_size, @outlines) = (long, outlines)
-  prove every index in 0..@size { @form(index) == (old self).form(index) }
-  spec widened = self
   for index in spilled {
-    invariant @has_sound_columns() and @is_rearranged(widened)
-
     if @line(index) is none { @bring_back(index) }
   }
 
@@ -315,7 +306,6 @@ fn Band.drop_pool(edit self) {
   proved require @has_sound_columns() and @line_size != unlined and @spill_count() == 0
   claim @has_sound_columns() and @is_rearranged(old self)
 
-  prove every at in 0..@owners.size { @owners[at] < 0 }
   (@pool, @vacant) = (Columns(0), [])
   @owners = proof_only([])
 }
@@ -330,8 +320,6 @@ simd fn Band.draw_outlines<n>(self, edit spilled: List<Int>) -> Outlines {
   shift = @outlines.shift
   var drawn = Outlines(@size, shift)
   for index in 0..@size {
-    invariant drawn.count() == @size and drawn.shift == shift
-    invariant every other in 0..index { drawn.at(other).describes(@runs(other)) }
     invariant spilled.size <= index and every other in spilled { @has(other) }
 
     line = @line_of(index, n)
@@ -343,7 +331,6 @@ simd fn Band.draw_outlines<n>(self, edit spilled: List<Int>) -> Outlines {
       lines.draw_outline(line, edit outline)
     }
 
-    prove outline.describes(@runs(index))
     drawn.update(index, outline)
   }
 
@@ -361,7 +348,6 @@ simd fn spread_lines<n>(edit bytes: List<u8>, count: Size) {
   bytes.reserve_exact(count * (long - n))
   bytes.grow_to(count * long, 0)
   for index in reverse 0..count {
-    invariant bytes.size == count * long
     invariant every at in 0..index * n { bytes[at] == (old bytes)[at] }
     invariant every done in index..count {
       form_in(bytes, long, done) == form_in(old bytes, n, done)
@@ -369,7 +355,6 @@ simd fn spread_lines<n>(edit bytes: List<u8>, count: Size) {
 
     var line = [u8(0); n]
     line.copy_from(bytes.chunk(index, n))
-    prove line[..] == (old bytes)[index * n..index * n + n]
     prove form_of(line) == form_in(old bytes, n, index)
     if lines.is_blank(line) { lines.clear(edit line) }
     spec before = bytes
@@ -406,8 +391,9 @@ pub fn Band.compact(edit self) {
   var packed = Band.blank(@size, @height, line_size), buffer = List<Run>()
   for index in 0..@size {
     invariant packed.size == @size and packed.height == @height and packed.line_size == line_size
+
+    // The new band is only sound as far as it has been filled.
     invariant packed.is_stored_up_to(index)
-    invariant every other in 0..index { packed.runs(other) == @runs(other) }
 
     @with_column(index, edit buffer, column => packed.store(index, column))
   }

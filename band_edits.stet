@@ -31,7 +31,6 @@ pub inline fn Band.edit_row(
       while done < count {
         invariant 0 <= done <= count and @line_size == long
         invariant @is_sound() and @has_edited(old self, job, first, done, left, old left)
-        invariant @has_counted(old self, job, changed, old changed)
 
         next = min(done + piece_size, count)
         if next < count {
@@ -44,11 +43,7 @@ pub inline fn Band.edit_row(
     }
     lines.medium => @edit_lines<medium>(job, first, count, edit left, edit changed)
     lines.short => @edit_lines<short>(job, first, count, edit left, edit changed)
-    else => for at in 0..count {
-      invariant @has_edited(self, job, first, at, left, old left)
-
-      left.push(first.step(at))
-    }
+    else => for at in 0..count { left.push(first.step(at)) }
   }
 }
 

@@ -82,11 +82,6 @@ inline fn chord(center: Coordinate, limit: Int) -> Range {
   }
 
   prove reach * reach <= limit < (reach + 1) * (reach + 1)
-  prove every n: Int {
-    (-reach <= n - center <= reach) == ((n - center) * (n - center) <= limit)
-  } by {
-    square_grows((n - center).abs(), reach)
-  }
 
   Range { from: center - reach, to: center + reach + 1 }
 }
@@ -198,8 +193,3 @@ fn Tunnel.holds(self, x: Coordinate, y: Coordinate, z: Int) -> Bool {
 }
 
 inline fn dot(a: (Int, Int, Int), b: (Int, Int, Int)) -> Int { a.0 * b.0 + a.1 * b.1 + a.2 * b.2 }
-
-proof fn square_grows(a: Int, b: Int) {
-  require a >= 0 and b >= 0
-  claim if a <= b { a * a <= b * b } else { a * a >= (b + 1) * (b + 1) }
-}

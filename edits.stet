@@ -332,8 +332,6 @@ pub Piling<B> is Drop {
   fn first_misfit(self, grid: Grid, y: Coordinate, xs: Range) -> Coordinate? {
     if @depth <= @height - grid.peak(y, xs) { return none }
     for x in xs.from..xs.to {
-      invariant every done in xs.from..x { @plan(done, y).fits(grid.runs(done, y), @height) }
-
       if not z_range_of(@over, x, y).is_empty() and @depth > @height - grid.surface(x, y) {
         return x
       }
@@ -416,8 +414,6 @@ pub Landing is Drop {
   fn first_misfit(self, grid: Grid, y: Coordinate, xs: Range) -> Coordinate? {
     var buffer = List<Run>(), scratch = Scratch {}
     for x in xs.from..xs.to {
-      invariant every done in xs.from..x { @plan(done, y).fits(grid.runs(done, y), @height) }
-
       if not grid.with_column(x, y, edit buffer, column => @land(x, y, column, edit scratch)) {
         return x
       }

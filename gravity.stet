@@ -66,6 +66,8 @@ pub fn settle(column: [Run], is_loose: [Bool; 256], edit settled: List<Run>) -> 
 
     // Each run is added on top of those that were below it, which is why the order is kept.
     invariant solids(settled) == solids(column[..at])
+
+    // A fixed run is put back where it was.
     invariant every z in 0..bottom {
       fixed_cell(settled, is_loose, z) == fixed_cell(column, is_loose, z)
     }

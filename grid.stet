@@ -56,7 +56,6 @@ inline fn Grid.index(self, x: Int, y: Int) -> Int {
   claim result == index_of(x, y, @width) and @band(y).has(result)
   claim @band(y).runs(result) == @runs(x, y)
 
-  proof row_is_in_band(y, @width, @length)
   y / band_count * @width + x
 }
 

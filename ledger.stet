@@ -40,18 +40,6 @@ pub proof fn volume_across(column: [Run], from: Int, to: Int, material: u8) {
   if to > from { volume_across(column, from, to - 1, material) }
 }
 
-proof fn same_volume_across(before: [Run], after: [Run], from: Int, to: Int) {
-  require 0 <= from <= to and every z in from..to { cell(before, z) == cell(after, z) }
-  claim every only: u8? {
-    volume(after, only, to) - volume(before, only, to)
-      == volume(after, only, from) - volume(before, only, from)
-  }
-
-  decreases to
-
-  if to > from { same_volume_across(before, after, from, to - 1) }
-}
-
 // What happens to a column's volumes when the cells from..to become `ink`.
 pub proof fn overwritten(before: [Run], after: [Run], from: Int, to: Int, ink: u8) {
   require 0 <= from <= to <= max_height
@@ -66,7 +54,5 @@ pub proof fn overwritten(before: [Run], after: [Run], from: Int, to: Int, ink: u
         + if is_solid_of(only, ink) { to - from } else { 0 }
   }
 
-  same_volume_across(before, after, 0, from)
   volume_across(after, from, to, ink)
-  same_volume_across(before, after, to, max_height)
 }

@@ -12,13 +12,7 @@ pub fn MaterialSet.of(materials: [Material]) -> MaterialSet {
   claim every material: u8 { result.contains(material) == is_listed(materials, material) }
 
   var set = MaterialSet { bits: [0; 32] }
-  for at, listed in materials {
-    invariant every material: u8 {
-      set.contains(material) == is_listed(materials[..at], material)
-    }
-
-    set.add(listed)
-  }
+  for listed in materials { set.add(listed) }
 
   set
 }
@@ -177,7 +171,6 @@ pub inline fn pile_layers(edit line: [u8], layers: [Layer], edit draft: Draft) -
   for at, layer in layers {
     invariant is_sound(line) and runs_of(line).size <= before.size + at
     invariant level == end_of(runs_of(line)) == end_of(before) + stacked(layers[..at]).size
-    invariant is_piled(runs_of(line), before, layers[..at])
     invariant draft
       == if level > end_of(before) { Draft { ..old draft, surface: level } } else { old draft }
 
@@ -342,7 +335,6 @@ inline fn reach(line: [u8], index: Int, _from: Level, to: Level) -> Level {
   }
 
   level = min(top(line, index), to)
-  proof if index < column.size { cells_of_run(column, index) }
   proof volume_across(column, _from, level, line[index])
   level
 }
@@ -386,7 +378,6 @@ inline fn change(
   var left = chosen
   spec var done = before.size
   while left != 0 {
-    invariant is_sound(line) and 0 <= done <= before.size
     invariant every k in 0..32 { has(left, k) == (has(chosen, k) and k < done) }
     invariant every k in 0..done {
       if has(chosen, k) { has_run_of(runs_of(line), before, k) }
@@ -450,7 +441,6 @@ inline fn change_run(
   over = index + Int(high == top(line, index))
   was = material(line, index)
   if not put(edit line, under, over, low, high, ink) { return false }
-  proof cells_of_run(before, index)
   proof volume_across(before, low, high, was)
   proof overwritten(before, runs_of(line), low, high, ink)
   changed.add(was, high - low)
@@ -508,6 +498,8 @@ pub inline fn settle(
   spec var done = 0
   while hanging != 0 {
     invariant is_sound(line) and draft.has_noted(old draft, before, runs_of(line), 0)
+
+    // Each fall keeps the layers, so the pool can take over after any of them.
     invariant has_same_layers(runs_of(line), before, loose.table())
     invariant are_masks_of(runs_of(line), loose, done, loose_runs, hanging)
     decreases runs_of(line).size - done
@@ -613,7 +605,6 @@ inline fn lower_runs(edit line: [u8], from: Int, to: Int, distance: Level) {
       top_at(line, j) == top_at(old line, j) - if from <= j < to { distance } else { 0 }
     }
 
-    prove k < skipped or line.load_le16(2 * k) == top_at(old line, k - skipped)
     line.store_le16(
       2 * k,
       line.load_le16(2 * k) -% if (u16(k) >= first) & (u16(k) < end) { fall } else { 0 },
@@ -659,14 +650,7 @@ inline fn shuffle<n>(edit line: [u8], first: Int, distance: Int) {
   (start, step) = (u8(first), u8.wrap(distance))
   var was = [u8(0); n], moved = [u8(0); n]
   for at in 0..n { was[at] = line[at] }
-  for at in 0..n {
-    invariant every k in 0..at {
-      source = byte_source(n, k, first, distance)
-      source < 0 or moved[k] == line[source]
-    }
-
-    moved[at] = was[source_of<n>(at, start, step)]
-  }
+  for at in 0..n { moved[at] = was[source_of<n>(at, start, step)] }
 
   for at in 0..n { line[at] = moved[at] }
 }

@@ -171,7 +171,6 @@ pub fn pack(edit line: [u8], column: [Run]) {
   }
 
   set_run_count(edit line, column.size)
-  proof holds_runs(line, column)
 }
 
 pub fn unpack(line: [u8], edit column: List<Run>) {
@@ -179,11 +178,7 @@ pub fn unpack(line: [u8], edit column: List<Run>) {
   claim column == runs_of(line)
 
   column.clear()
-  for index in 0..run_count(line) {
-    invariant column == runs_of(line)[..index]
-
-    column.push(Run(top(line, index), material(line, index)))
-  }
+  for index in 0..run_count(line) { column.push(Run(top(line, index), material(line, index))) }
 }
 
 // Copies a line into a longer one. A spilled one stays spilled.
@@ -193,12 +188,8 @@ pub inline fn widen(line: [u8], edit wide: [u8]) {
 
   count = capacity(line.size)
   clear(edit wide)
-  spec cleared_line = wide
   wide[..count].copy_from(line[..count])
   wide[tops_at(wide.size)..][..2 * count].copy_from(line[tops_at(line.size)..][..2 * count])
-  prove every k in 0..room(wide) + 1 {
-    top_at(wide, k) == if k < count { top_at(line, k) } else { top_at(cleared_line, k) }
-  }
 
   set_run_count(edit wide, run_count(line))
   proof if is_sound(line) { holds_runs(wide, runs_of(line)) }
@@ -214,7 +205,6 @@ inline fn first_top(line: [u8], test: pure fn(u16) -> Bool) -> Int {
   for k in 0..line.size / 2 {
     invariant every j in 0..32 { has(found, j) == (j < k and test(line.load_le16(2 * j))) }
 
-    proof with_bit_if(found, k, test(line.load_le16(2 * k)))
     found |= if test(line.load_le16(2 * k)) { u32(1) << k } else { 0 }
   }
 
@@ -299,7 +289,6 @@ pub inline fn spans(line: [u8]) -> List<Span> {
     spec done = index + 1
   }
 
-  proof runs.gaps_have_no_spans(column, done, column.size)
   found
 }
 
@@ -314,8 +303,6 @@ pub inline fn draw_outline(line: [u8], edit outline: Outline) {
   var left = both(first_bits(run_count(line)), gaps(line))
   spec var done = 0
   while left != 0 {
-    invariant outline.surface == end_of(column) and outline.shift == old outline.shift
-    invariant 0 <= done <= column.size
     invariant every k in 0..32 { has(left, k) == (done <= k < column.size and line[k] == air) }
     invariant every z: Int {
       if is_gap(column, z) { outline.marks(z) or has(left, run_holding(column, z)) }

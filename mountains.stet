@@ -83,7 +83,6 @@ pub fn Terrain.floor(self, x: Int, y: Int, z: Int) -> Extent? {
   claim never panics
   claim is_floor(@column(x, y), z, result)
 
-  proof runs.ends_with_solid(@column(x, y))
   if z > 0 and @grid.outline_at(x, y, z - 1) is some(outline) { return outline.floor(z) }
   @search(x, y, Floor { z })
 }
@@ -103,7 +102,6 @@ pub fn Terrain.surface(self, x: Int, y: Int) -> Extent {
   claim result == 0 or @cell_at(x, y, result - 1) != air
   claim every z: Int { z < result or @cell_at(x, y, z) == air }
 
-  proof runs.ends_with_solid(@column(x, y))
   @grid.surface(x, y)
 }
 

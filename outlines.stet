@@ -90,7 +90,6 @@ pub fn Outline.of_runs(column: [Run], shift: SlabShift) -> Outline {
   var outline = Outline { surface: top_of(column), shift }
   if column.size > most_runs_to_read { return Outline { ..outline, hollows: all_slabs } }
   for index, run in column {
-    invariant outline.surface == end_of(column) and outline.shift == shift
     invariant every z in 0..start_of(column, index) { cell(column, z) != air or outline.marks(z) }
 
     if run.material() == air { outline.open(bottom_of(column, index), run.top()) }
@@ -144,12 +143,6 @@ pub inline fn Outlines.open(edit self, first: Int, last: Int, draft: Draft) {
   if draft.gaps_from >= draft.gaps_to { return }
   slabs = slabs_of(draft.gaps_from, draft.gaps_to, @shift)
   for group in first / group_size..last / group_size + 1 {
-    invariant @hollows.size == old @hollows.size
-    invariant every other in 0..@hollows.size {
-      was = (old @hollows)[other]
-      @hollows[other] == if first / group_size <= other < group { joined(was, slabs) } else { was }
-    }
-
     @hollows[group] = joined(@hollows[group], slabs)
   }
 }
@@ -177,11 +170,7 @@ pub simd fn Outlines.peak(self, from: Int, to: Int) -> Level {
   claim every index in from..to { @at(index).surface <= result }
 
   var highest: u16 = 0
-  for at, surface in @surfaces[from..to] {
-    invariant every index in from..from + at { @surfaces[index] <= highest }
-
-    highest = max(highest, surface)
-  }
+  for surface in @surfaces[from..to] { highest = max(highest, surface) }
 
   highest
 }

@@ -144,8 +144,6 @@ pub proof fn ball_is_exact(ball: Ball, x: Coordinate, y: Coordinate, z: Int) {
 
   claim is_inside(ball, x, y, z) == (dx * dx + dy * dy + dz * dz <= ball.radius * ball.radius)
 
-  prove dx * dx >= 0 and dy * dy >= 0 and dz * dz >= 0
   prove ys_of(ball).has(y) == (dy * dy <= ball.radius * ball.radius)
   prove xs_of(ball, y).has(x) == (dx * dx <= ball.radius * ball.radius - dy * dy)
-  prove zs_of(ball, x, y).has(z) == (dz * dz <= ball.radius * ball.radius - dx * dx - dy * dy)
 }

@@ -133,8 +133,6 @@ pub fn spans_of(column: [Run]) -> List<Span> {
   var spans = List<Span>()
   spans.reserve_exact(column.size)
   for index, run in column {
-    invariant spans == spans_in(column, index)
-
     material = Material.of(run.material()) else continue
     spans.push(Span { bottom: bottom_of(column, index), top: run.top(), material })
   }

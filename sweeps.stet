@@ -114,11 +114,7 @@ fn sweep_together(
     sweep_band(edit bands[number], job, Share { ..whole, number }, pace, edit parts[number].changed)
   })
 
-  for number, part in parts {
-    invariant have_counted(bands, old bands, number, job, changed, old changed)
-
-    changed.add_all(part.changed)
-  }
+  for part in parts { changed.add_all(part.changed) }
 }
 
 fn Grid.sweep_alone(edit self, job: any Edit, ys: Range, edit changed: Volumes) {
@@ -179,7 +175,6 @@ fn Grid.sweep_alone(edit self, job: any Edit, ys: Range, edit changed: Volumes) 
       @share(number),
       @length,
     )
-    proof one_band_changed(earlier.bands, @bands, number, @bands.size)
   }
 }
 
@@ -223,8 +218,6 @@ fn sweep_band(edit band: Band, job: any Edit, share: Share, pace: Pace, edit cha
     band.widen_if_crowded()
     proof stays_swept(band, finished, old band, job, share, y)
   }
-
-  proof skips_others(band, old band, job, share, y, share.length, [], [])
 }
 
 // Finishes the columns that were left from the rows before `_until`. `_before` is the band as it
@@ -244,8 +237,8 @@ inline fn finish_all(
   claim band.has_counted(old band, job, changed, old changed)
 
   for at, place in left {
+    // The columns that are still half done are just those that haven't been visited.
     invariant is_swept(band, _before, job, _share, _until, left[at..])
-    invariant band.has_counted(old band, job, changed, old changed)
 
     proof place_is_ready(band, _before, job, _share, _until, left[at..])
     if at % batch_size == 0 {
@@ -274,8 +267,6 @@ fn write_pages(edit band: Band, job: any Edit, ys: Range, share: Share) {
     row = row_of(job, y, share.width)
     proof row_is_in_band(y, share.width, share.length)
     for page in 0..row.count.ceil_div(lines_in_page) {
-      invariant band.is_sound() and band.has_same_columns(old band)
-
       at = page * lines_in_page
       if job.adds_to(row.first.x + at, y) { band.clear_line(row.first.index + at) }
     }
@@ -293,8 +284,6 @@ pub fn Grid.first_misfit(self, job: any Drop) -> Place? {
   ys = clipped(job.y_range(), @length)
   if rough_size(ys, @width, y => job.x_range(y)) < least_to_share {
     for y in ys.from..ys.to {
-      invariant every done in 0..y { @has_room_in_row(job, done, @width) }
-
       if @misfit_in_row(job, y) is some(place) { return place }
     }
 

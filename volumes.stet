@@ -71,7 +71,6 @@ internal fn Volumes.add_all(edit self, other: Volumes) {
   // Most edits only meet a few materials, with low numbers.
   goal = @total + other.total
   for material, count in other.cells {
-    invariant @total + other.cells[material..].sum() == goal
     invariant every m in 0..256 {
       @cells[m] == (old @cells)[m] + if m < material { other.cells[m] } else { 0 }
     }

@@ -27,20 +27,6 @@ proof fn only_line_changed(before: [u8], after: [u8], line_size: Int, index: Int
   claim form_in(after, line_size, index) == form_of(after[start..start + line_size])
   claim every other: Int {
     other == index or form_in(after, line_size, other) == form_in(before, line_size, other)
-  } by {
-    from = other * line_size
-    if other != index and 0 <= from and from + line_size <= after.size {
-      prove from + line_size <= start or start + line_size <= from
-      prove after[from..from + line_size] == before[from..from + line_size]
-    }
-  }
-}
-
-proof fn zeros_are_blank(bytes: [u8], count: Int) {
-  require bytes.size == count * short and every byte in bytes { byte == 0 }
-  claim every index in 0..count { form_in(bytes, short, index) == :runs([]) } by {
-    unfold form_in(bytes, short, index)
-    unfold form_of(bytes[index * short..index * short + short])
   }
 }
 

@@ -13,7 +13,6 @@ pub proof fn piled_on_top(column: [Run], before: [Run], layers: [Layer]) {
   ends_with_solid(column)
   ends_with_solid(before)
   prove depth == 0 or cell(column, end_of(before) + depth - 1) != air
-  prove end_of(column) == end_of(before) + depth
   volume_of_pile(column, before, end_of(column), max_height)
 }
 

@@ -5,16 +5,12 @@ proof fn row_is_in_band(y: Int, width: Int, length: Int) {
   require 0 <= y < length and width >= 0
   claim row_start(y, width) == y / band_count * width
   claim 0 <= row_start(y, width) <= band_size(y % band_count, width, length) - width
-
-  prove y / band_count + 1 <= (length - y % band_count + band_count - 1) / band_count
 }
 
 proof fn rows_are_apart(y: Int, other: Int, width: Int) {
   require y >= 0 and other >= 0 and width >= 0 and y % band_count == other % band_count
   claim if y < other { row_start(y, width) + width <= row_start(other, width) }
   claim if other < y { row_start(other, width) + width <= row_start(y, width) }
-
-  prove y == other or y / band_count != other / band_count
 }
 
 // The stock of the first `count` bands.
@@ -47,7 +43,6 @@ proof fn stock_by_bands(grid: Grid) {
     stock_of(grid.bands, account, grid.bands.size) == grid.stock(account)
   } by {
     rows_add_up(grid, account, grid.length)
-    has_all_rows(grid, account, grid.bands.size)
   }
 }
 
@@ -64,10 +59,7 @@ proof fn has_all_rows(grid: Grid, account: u8?, count: Int) {
   claim stock_in_rows(grid, account, 0, count) == 0
   decreases count
 
-  if count > 0 {
-    has_all_rows(grid, account, count - 1)
-    prove band_size(count - 1, grid.width, 0) == 0
-  }
+  if count > 0 { has_all_rows(grid, account, count - 1) }
 }
 
 proof fn rows_add_up(grid: Grid, account: u8?, rows: Int) {
@@ -99,24 +91,7 @@ proof fn one_more_row(grid: Grid, account: u8?, y: Int, count: Int) {
 
   decreases count
 
-  if count > 0 {
-    one_more_row(grid, account, y, count - 1)
-    band_grows(count - 1, y, grid.width)
-  }
-}
-
-proof fn band_grows(number: Int, y: Int, width: Int) {
-  require 0 <= number < band_count and y >= 0
-  claim if y % band_count == number {
-    band_size(number, width, y) == row_start(y, width)
-      and band_size(number, width, y + 1) == row_start(y, width) + width
-  } else {
-    band_size(number, width, y + 1) == band_size(number, width, y)
-  }
-
-  rows = (y - number + band_count - 1) / band_count
-  prove (y - number + band_count) / band_count == rows + Int(y % band_count == number)
-  prove y % band_count != number or rows == y / band_count
+  if count > 0 { one_more_row(grid, account, y, count - 1) }
 }
 
 proof fn row_adds_up(grid: Grid, account: u8?, y: Int, count: Int) {
@@ -133,6 +108,5 @@ proof fn row_adds_up(grid: Grid, account: u8?, y: Int, count: Int) {
 
   decreases count
 
-  row_is_in_band(y, grid.width, grid.length)
   if count > 0 { row_adds_up(grid, account, y, count - 1) }
 }

@@ -85,8 +85,6 @@ proof fn put_runs(
   claim is_packed(after) and is_put(after, before, under, over, from, to, ink)
 
   prove under <= over
-  prove every k in 1..after.size { after[k - 1].top() < after[k].top() }
-  prove every k in 1..after.size { after[k - 1].material() != after[k].material() }
   runs.rising_is_merged(after)
   prove is_packed(after)
   prove every z in 0..from { run_holding(after, z) == run_holding(before, z) }
@@ -150,10 +148,7 @@ proof fn cells_after_fall(before: [Run], after: [Run], first: Int, end: Int) {
 
   gone = runs_lost(before, first)
   gained = Int(material_of(before, end) != air)
-  prove every k in 1..after.size { after[k - 1].top() < after[k].top() }
-  prove every k in 1..after.size { after[k - 1].material() != after[k].material() }
   runs.rising_is_merged(after)
-  prove is_packed(after)
   prove every z in 0..ground { run_holding(after, z) == run_holding(before, z) }
   prove every z in ground..high - distance {
     first <= run_holding(before, z + distance) < end
@@ -169,10 +164,6 @@ proof fn cells_after_fall(before: [Run], after: [Run], first: Int, end: Int) {
     if z >= high {
       run_holding(after, z) == run_holding(before, z) - gone + gained
     }
-  } by {
-    k = run_holding(before, z)
-    prove k >= end
-    if k < before.size { cells_of_run(after, k - gone + gained) }
   }
 }
 
@@ -185,13 +176,11 @@ proof fn fall_keeps_layers(before: [Run], after: [Run], first: Int, end: Int, is
   distance = start_of(before, first) - ground
   cells_after_fall(before, after, first, end)
   cells_of_run(before, first - 1)
-  runs.same_solids_across(after, before, 0, ground, 0)
   runs.solids_across(before, ground, ground + distance, air)
   runs.same_solids_across(after, before, ground, high - distance, distance)
   runs.solids_across(after, high - distance, high, air)
   runs.same_solids_across(after, before, high, max_height, 0)
   runs.solids_by_cells(before)
-  runs.solids_by_cells(after)
   prove every z in ground + distance..high { is_loose.get(cell(before, z)) == true }
 }
 
@@ -249,7 +238,5 @@ proof fn masks_after_fall(
 
 proof fn nothing_hangs(column: [Run], loose: MaterialSet, done: Int, loose_runs: u32) {
   require is_packed(column) and are_masks_of(column, loose, done, loose_runs, 0)
-  claim every z in 1..max_height { not is_hanging(column, loose.table(), z) } by {
-    prove not has(0, run_holding(column, z))
-  }
+  claim every z in 1..max_height { not is_hanging(column, loose.table(), z) }
 }

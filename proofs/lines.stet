@@ -9,6 +9,4 @@ proof fn holds_runs(line: [u8], column: [Run]) {
   }
 
   claim runs_of(line) == column and is_sound(line)
-
-  prove every k in 0..column.size { runs_of(line)[k] == column[k] }
 }

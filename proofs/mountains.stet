@@ -34,8 +34,6 @@ proof fn fits_if_it_can_land(terrain: Terrain, job: Landing) {
   claim every x in 0..terrain.width, y in 0..terrain.length {
     grid.plan_at(job, x, y).fits(terrain.column(x, y), terrain.height)
       == can_land(terrain.column(x, y), other.runs(x - at.x, y - at.y), at.z, terrain.height)
-  } by {
-    unfold grid.plan_at(job, x, y).fits(terrain.column(x, y), terrain.height)
   }
 }
 

@@ -104,11 +104,7 @@ pub proof fn solids_across(column: [Run], from: Int, to: Int, material: u8) {
   claim solids_below(column, to) == solids_below(column, from) + solid_cells(material, to - from)
   decreases to
 
-  if to > from {
-    solids_across(column, from, to - 1, material)
-    prove solid_cells(material, to - from)
-      == solid_cells(material, to - 1 - from) + solid_cells(material, 1)
-  }
+  if to > from { solids_across(column, from, to - 1, material) }
 }
 
 // Two columns that have had the same solids go on doing so, if one repeats the other's cells.
@@ -137,10 +133,8 @@ proof fn solids_of_first_runs(column: [Run], count: Int) {
 
   if count > 0 {
     solids_of_first_runs(column, count - 1)
-    cells_of_run(column, count - 1)
     run = column[count - 1]
     solids_across(column, start_of(column, count - 1), run.top(), run.material())
-    prove column[..count][..count - 1] == column[..count - 1]
   }
 }
 

@@ -70,15 +70,6 @@ spec fn is_on_track(
 proof fn starts_unswept(grid: Grid, job: any Edit, number: Int) {
   require grid.has_room_for(job) and 0 <= number < grid.bands.size
   claim is_swept(grid.bands[number], grid.bands[number], job, grid.share(number), 0, [])
-
-  band = grid.bands[number]
-  prove every place: Place {
-    if grid.share(number).has(place) { is_on_track(band, band, job, 0, [], place) }
-  } by {
-    row_is_in_band(place.y, grid.width, grid.length)
-    prove grid.has_room_in_row(job, place.y, grid.width)
-    prove band.runs(place.index) == grid.runs(place.x, place.y)
-  }
 }
 
 // A band needn't look at rows that aren't its own or the edit's, or at other bands' places.
@@ -102,12 +93,6 @@ proof fn skips_others(
   }
 
   claim is_swept(band, before, job, share, later, left)
-
-  prove every place: Place {
-    if share.has(place) { is_on_track(band, before, job, later, left, place) }
-  } by {
-    prove is_on_track(band, before, job, until, was_left, place)
-  }
 }
 
 proof fn stays_swept(
@@ -124,13 +109,6 @@ proof fn stays_swept(
   claim every account: u8? {
     band.stock(account, band.size) == earlier.stock(account, band.size)
   }
-
-  one_column_changed(earlier, band, -1, band.size)
-  prove every place: Place {
-    if share.has(place) { is_on_track(band, before, job, until, [], place) }
-  } by {
-    prove is_on_track(earlier, before, job, until, [], place)
-  }
 }
 
 proof fn row_is_ready(
@@ -145,13 +123,6 @@ proof fn row_is_ready(
   require is_swept(band, before, job, share, y, left) and row.is_of(job, y, share.width)
   require y < share.length and y % band_count == share.number and job.ys().has(y)
   claim band.can_edit(job, row.first, row.count)
-
-  row_is_in_band(y, share.width, share.length)
-  prove every place: Place {
-    if place.is_within(row.first, row.count) { band.is_ready(job, place) }
-  } by {
-    prove share.has(place) and is_on_track(band, before, job, y, left, place)
-  }
 }
 
 proof fn swept_row(
@@ -169,15 +140,12 @@ proof fn swept_row(
   require y < share.length and y % band_count == share.number and job.ys().has(y)
   require band.is_sound() and band.has_edited(earlier, job, row.first, row.count, left, was_left)
   claim is_swept(band, before, job, share, y + 1, left)
-  claim every place in left { was_left.has(place) or share.has(place) } by {
-    prove left.count_of(place) > 0
-  }
+  claim every place in left { was_left.has(place) or share.has(place) }
 
   prove every place: Place {
     if share.has(place) { is_on_track(band, before, job, y + 1, left, place) }
   } by {
     prove is_on_track(earlier, before, job, y, was_left, place)
-    rows_are_apart(y, place.y, share.width)
   }
 }
 
@@ -194,12 +162,6 @@ proof fn place_is_ready(
 
   place = left[0]
   prove left.count_of(place) > 0 and is_on_track(band, before, job, until, left, place)
-  plans.can_resume(
-    job.plan(place.x, place.y),
-    before.runs(place.index),
-    band.runs(place.index),
-    band.height,
-  )
 }
 
 proof fn finished_place(
@@ -231,7 +193,6 @@ proof fn finished_place(
   prove every place: Place {
     if share.has(place) { is_on_track(band, before, job, until, left[1..], place) }
   } by {
-    prove is_on_track(earlier, before, job, until, left, place)
     rows_are_apart(first.y, place.y, share.width)
   }
 }
@@ -265,12 +226,6 @@ proof fn skips_rows(
   require grid.is_swept(before, job, until, left) and until <= later <= grid.length
   require every y in until..later { not job.ys().has(y) }
   claim grid.is_swept(before, job, later, left)
-
-  prove every number, band in grid.bands {
-    is_swept(band, before.bands[number], job, grid.share(number), later, left)
-  } by {
-    skips_others(band, before.bands[number], job, grid.share(number), until, later, left, left)
-  }
 }
 
 spec fn Grid.has_only_changed(self, earlier: Grid, number: Int) -> Bool {
@@ -324,7 +279,6 @@ proof fn grid_finished_place(
   claim grid.is_swept(before, job, grid.length, left[1..])
 
   (own, until) = (grid.share(first.y % band_count), grid.length)
-  first_is_taken(left)
   finished_place(before.band(first.y), was, now, job, own, until, left)
   prove every number, band in grid.bands {
     is_swept(band, before.bands[number], job, grid.share(number), until, left[1..])
@@ -351,7 +305,6 @@ proof fn all_swept(before: Grid, grid: Grid, job: any Edit) {
   } by {
     row_is_in_band(y, grid.width, grid.length)
     place = Place { x, y, index: y / band_count * grid.width + x }
-    prove grid.share(y % band_count).has(place)
     prove is_on_track(grid.band(y), before.band(y), job, grid.length, [], place)
   }
 }
