@@ -97,7 +97,7 @@ These hold of the public calls, for every terrain and every call that returns, w
 - Nothing is proved about time or memory, or that a call ends. Running out of memory doesn't count as a panic.
 - Indexes and sums that the compiler can't clear by itself are still checked at run time.
 
-A program that uses this package proves its internal preconditions again for its own brushes. That adds about a minute to its first `stet prove` or release.
+A program that uses this package proves its internal preconditions again for its own brushes. That adds a minute or two to its first `stet prove` or release.
 
 ## What's only tested
 

@@ -216,6 +216,10 @@ pub fn Terrain.drop_layers(edit self, over: any Brush, layers: [Layer]) -> ignor
   }
 
   claim if succeeds {
+    every x in 0..@width, y in 0..@length { (old self).has_room_for_layers(over, layers, x, y) }
+  }
+
+  claim if succeeds {
     @has_layers(old self, over, layers) and result == @volume(none) - (old self).volume(none)
   }
 
@@ -232,6 +236,10 @@ pub fn Terrain.drop_terrain(edit self, other: Terrain, at: Point) -> ignorable I
   claim if fails { identical(self, old self) }
   claim if fails NoRoom(full) {
     @is_first_full(full, (x, y) => @has_room_for_load(other, at, x, y))
+  }
+
+  claim if succeeds {
+    every x in 0..@width, y in 0..@length { (old self).has_room_for_load(other, at, x, y) }
   }
 
   claim if succeeds {
