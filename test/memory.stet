@@ -44,6 +44,19 @@ fn sparse_world(height: Int) {
   check_memory("cutting")
 }
 
+fn unions_that_miss() {
+  var world = Terrain(side, side, 1000), tile = Terrain(256, 256, 10)
+  tile.fill(tile.bounds(), snow)
+  for y in 0..side by 256 {
+    for x in 0..side by 256 {
+      world.union(tile, point(x, y, 1000))
+      world.union(tile, point(x, y, -10))
+    }
+  }
+
+  check_memory("unions that are over the top or under the ground")
+}
+
 fn main() {
   if not io.exists(status) {
     skip_file = Env.get("SKIP_FILE") else panic("there's no {status}")
@@ -53,4 +66,5 @@ fn main() {
 
   sparse_world(8192)
   sparse_world(16_777_215)
+  unions_that_miss()
 }
