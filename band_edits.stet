@@ -124,6 +124,9 @@ inline fn edit_any_line(
     not result and line == old line and changed == old changed and draft == old draft
   }
 
+  // An empty column that's going to stay so is neither written to nor left for the pool.
+  claim if form_of(old line) == :runs([]) and plan.is_done([], []) { result and line == old line }
+
   if lines.is_blank(line) {
     // Writing to a blank line would cost a page.
     if not job.adds_to(first.x + at, first.y) { return true }

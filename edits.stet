@@ -34,9 +34,9 @@ pub trait Edit {
   x_range(self, y: Coordinate) -> Range uses nothing
     claim result == @xs(y)
 
-  // Whether it can put cells in the column at (x, y), if that's empty.
+  // Whether it puts any cells in the column at (x, y), if that's empty.
   adds_to(self, x: Coordinate, y: Coordinate) -> Bool uses nothing
-    claim result or @plan(x, y).is_done([], [])
+    claim result == not @plan(x, y).is_done([], [])
 
   // Whether it can leave a gap where there was none.
   makes_gaps(self) -> Bool uses nothing { true }
@@ -114,6 +114,8 @@ pub Brushing<B, P> is Edit {
   fn x_range(self, y: Coordinate) -> Range { x_range_of(@brush, y) }
 
   inline fn adds_to(self, x: Coordinate, y: Coordinate) -> Bool {
+    spec cells = zs_of(@brush, x, y)
+    proof plans.stretch_on_empty(@pen.rule(), max(cells.from, 0), min(cells.to, @height), @material)
     @pen.fills() and not clipped(z_range_of(@brush, x, y), @height).is_empty()
   }
 

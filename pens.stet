@@ -13,7 +13,9 @@ pub trait Pen {
     claim result or @rule().erases
 
   fills(self) -> Bool uses nothing
-    claim result or every ink: u8 { @rule().apply(air, ink) == air }
+    claim every ink: u8 {
+      @rule().apply(air, ink) == if result { ink } else { air }
+    }
 
   // Draws the cells from..to. Returns false if the line has no room.
   draw(

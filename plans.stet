@@ -73,3 +73,10 @@ pub proof fn resumed(plan: Plan, before: [Run], now: [Run], after: [Run]) {
   require plan.is_underway(before, now) and plan.is_done(now, after)
   claim plan.is_done(before, after)
 }
+
+pub proof fn stretch_on_empty(rule: Rule, from: Int, to: Int, ink: u8) {
+  claim Plan.draw(rule, :stretch(from, to, ink)).is_done([], [])
+    == (from >= to or rule.apply(air, ink) == air)
+
+  prove from >= to or Ink.stretch(from, to, ink).at(from) == ink
+}
