@@ -9,7 +9,7 @@ import ./lines { MaterialSet, is_sound, line_height, runs_of }
 import ./outlines { Draft }
 import ./pens { Filler, Pen }
 import ./plans { Plan, Raised }
-import ./queries { Surface }
+import ./queries { Ceiling, Surface }
 import ./runs { Height, Material, Run, air, cell, end_of, is_gap, is_packed, start_of }
 import ./volumes { Volumes }
 
@@ -165,6 +165,14 @@ fn Placed.has_spans(self, x: Coordinate, y: Coordinate) -> Bool {
   @grid.ask(x - @at.x, y - @at.y, Surface {}) > 0
 }
 
+// Whether its column that's over (x, y) has any cells in 0..height.
+fn Placed.has_cells_within(self, x: Coordinate, y: Coordinate, height: Height) -> Bool {
+  claim result == any z in 0..height { cell(@runs(x, y), z - @at.z) != air }
+
+  lowest = @grid.ask(x - @at.x, y - @at.y, Ceiling { z: -@at.z }) else return false
+  lowest + @at.z < height
+}
+
 // Passes its column that's over (x, y) to `use`, at its own heights.
 inline fn Placed.with_column<R: Owned>(
   self,
@@ -192,7 +200,9 @@ pub Stamping<P> is Edit {
   fn y_range(self) -> Range { @stamp.ys() }
   fn x_range(self, _y: Coordinate) -> Range { @stamp.xs() }
 
-  fn adds_to(self, x: Coordinate, y: Coordinate) -> Bool { @pen.fills() and @stamp.has_spans(x, y) }
+  fn adds_to(self, x: Coordinate, y: Coordinate) -> Bool {
+    @pen.fills() and @stamp.has_cells_within(x, y, @height)
+  }
 
   inline fn edit_line(
     self,

@@ -58,6 +58,14 @@ pub inline fn is_blank(line: [u8]) -> Bool {
   line.size == short and line[short - 1] == 0
 }
 
+// This includes a blank line.
+pub inline fn is_empty(line: [u8]) -> Bool {
+  proved require form_of(line) is not :broken
+  claim result == (form_of(line) == :runs([]))
+
+  run_count(line) == 0
+}
+
 pub inline fn is_spilled(line: [u8]) -> Bool {
   proved require form_of(line) is not :broken
   claim result == (form_of(line) is :spilled(_))
