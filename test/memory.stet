@@ -57,6 +57,12 @@ fn unions_that_miss() {
   check_memory("unions that are over the top or under the ground")
 }
 
+fn cut_along_wide_rows() {
+  var world = Terrain(4_000_000, 16, 100_000)
+  world.cut(world.bounds())
+  check_memory("a cut along wide rows")
+}
+
 fn main() {
   if not io.exists(status) {
     skip_file = Env.get("SKIP_FILE") else panic("there's no {status}")
@@ -67,4 +73,5 @@ fn main() {
   sparse_world(8192)
   sparse_world(16_777_215)
   unions_that_miss()
+  cut_along_wide_rows()
 }
