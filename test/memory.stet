@@ -8,6 +8,9 @@ import mountains/brushes { Ball, Block, point }
 const side = 8192
 const most_mebibytes = 250
 
+// The last two have as many columns, and show any memory that grows with one side alone.
+const footprints = [(side, side), (16_777_215, 4), (4, 16_777_215)]
+
 const rock: Material = 2
 const snow: Material = 3
 
@@ -19,12 +22,12 @@ fn check_memory(work: Str) {
   if peak > most_mebibytes { panic("{work} took the process to {peak} MiB") }
 }
 
-fn sparse_world(height: Int) {
-  var world = Terrain(side, side, height), other = Terrain(side, side, 100_000)
-  ball = Ball { center: point(4000, 4000, 4000), radius: 100 }
+fn sparse_world(width: Int, length: Int, height: Int) {
+  var world = Terrain(width, length, height), other = Terrain(width, length, 100_000)
+  ball = Ball { center: point(width / 2, length / 2, 4000), radius: 100 }
   other.fill(ball, snow)
 
-  world.union(other, point(50, 0, 0))
+  world.union(other, point(min(50, width / 2), 0, 0))
   check_memory("a first edit that covers the world")
   world.fill(ball, rock)
   world.settle(world.bounds(), loose: [rock])
@@ -32,7 +35,7 @@ fn sparse_world(height: Int) {
   world.paint(world.bounds(), rock)
   world.paint_from(other)
   check_memory("painting")
-  world.fill(Block { low: point(0, 0, -9), high: point(side, side, 0) }, rock)
+  world.fill(Block { low: point(0, 0, -9), high: point(width, length, 0) }, rock)
   check_memory("a fill that's under the ground")
   world.drop_layers(world.bounds(), [Layer { material: snow, thickness: 0 }])
   world.drop_terrain(other, point(0, 0, 4000))
@@ -70,8 +73,11 @@ fn main() {
     return
   }
 
-  sparse_world(8192)
-  sparse_world(16_777_215)
+  for (width, length) in footprints {
+    sparse_world(width, length, 8192)
+    sparse_world(width, length, 16_777_215)
+  }
+
   unions_that_miss()
   cut_along_wide_rows()
 }
