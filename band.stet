@@ -22,6 +22,8 @@ const spill_ratio = 32
 // The line size of a band that has none.
 const unlined = 0
 
+const blocks_in_cache_line = 8
+
 pub type Band {
   pub readonly size: Size,
   pub readonly height: Height,
@@ -192,12 +194,15 @@ pub inline fn Band.with_column<R: Owned>(
   use(buffer)
 }
 
-// Starts loading the lines and outlines of the columns from..to.
+// Starts loading the lines and outlines of the columns from..to, or their blocks if they have none.
 pub inline fn Band.prefetch_row(self, from: Int, to: Int) {
   proved require @has_sound_layout() and 0 <= from <= to <= 1 << 56
 
   for at in from * @line_size..to * @line_size by long { @bytes.prefetch(at) }
   @outlines.prefetch(from, to)
+  if @line_size == unlined {
+    for index in from..to by blocks_in_cache_line { @pool.prefetch_block(index) }
+  }
 }
 
 // Finding a column in the pool takes two cache misses, and these start the first and the second.

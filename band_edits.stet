@@ -12,7 +12,7 @@ inline fn Place.step(self, count: Int) -> Place {
 }
 
 // Edits `count` columns of a row, as far as their lines allow. Those that are left have to be
-// finished.
+// finished. An empty one that's going to stay so isn't left, since its place would take memory.
 pub inline fn Band.edit_row(
   edit self,
   job: any Edit,
@@ -43,7 +43,14 @@ pub inline fn Band.edit_row(
     }
     lines.medium => @edit_lines<medium>(job, first, count, edit left, edit changed)
     lines.short => @edit_lines<short>(job, first, count, edit left, edit changed)
-    else => for at in 0..count { left.push(first.step(at)) }
+    else => for at in 0..count {
+      invariant @has_edited(old self, job, first, at, left, old left)
+
+      place = first.step(at)
+      if not @pool.column(place.index).is_empty() or job.adds_to(place.x, place.y) {
+        left.push(place)
+      }
+    }
   }
 }
 

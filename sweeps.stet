@@ -13,6 +13,9 @@ const rows_ahead = 4
 // Columns that are in the pool are edited this many at a time, so that their cache misses overlap.
 const batch_size = 64
 
+// A drop checks this many rows at a time, so that their answers take little memory.
+const rows_to_check = 4096
+
 const lines_in_page = 4096 / lines.short
 
 // The columns of a row that an edit covers.
@@ -290,11 +293,19 @@ pub fn Grid.first_misfit(self, job: any Drop) -> Place? {
     return none
   }
 
-  misfits = parallel.filled_by(ys.to - ys.from, row => @misfit_in_row(job, ys.from + row))
-  for row, misfit in misfits {
-    invariant every done in 0..ys.from + row { @has_room_in_row(job, done, @width) }
+  var first = ys.from
+  while first < ys.to {
+    invariant ys.from <= first and every done in 0..first { @has_room_in_row(job, done, @width) }
 
-    if misfit is some(place) { return place }
+    count = min(rows_to_check, ys.to - first)
+    misfits = parallel.filled_by(count, row => @misfit_in_row(job, first + row))
+    for row, misfit in misfits {
+      invariant every done in 0..first + row { @has_room_in_row(job, done, @width) }
+
+      if misfit is some(place) { return place }
+    }
+
+    first += count
   }
 
   none

@@ -48,3 +48,12 @@ test "a refused drop names the first column that's too full, in order of y and t
   expect terrain.drop_terrain(load, point(0, 0, 9)) fails NoRoom { x: 30, y: 15 }
   expect terrain.surface(0, 0) == 0
 }
+
+test "a drop checks every row of a long terrain" {
+  var terrain = Terrain(1, 8200, 5)
+  y = each(4095, 4096, 8199)
+  terrain.fill(Block { low: point(0, y, 0), high: point(1, y + 1, 5) }, 1)
+  layers = [Layer { material: 2, thickness: 1 }]
+  refused_row = terrain.drop_layers(terrain.bounds(), layers) catch NoRoom(full) { full.y }
+  expect refused_row == y
+}
