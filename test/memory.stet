@@ -2,7 +2,7 @@
 // say which pages have been written, so this asks it.
 import io
 import mountains { Layer, Material, Terrain }
-import mountains/brushes { Ball, Block, point }
+import mountains/brushes { Ball, Block, Brush, Coordinate, Range, point }
 
 // If every column were written, these would take 1,024 MiB in lines, or 512 MiB in the pool.
 const side = 8192
@@ -66,6 +66,26 @@ fn cut_along_wide_rows() {
   check_memory("a cut along wide rows")
 }
 
+// The ground on both sides of a river, which runs along the middle row.
+data Banks {}
+
+Banks is Brush {
+  fn y_range(self) -> Range { Range { from: 0, to: 500 } }
+
+  fn x_range(self, y: Coordinate) -> Range {
+    Range { from: 0, to: if y == 250 { 0 } else { 16_384 } }
+  }
+
+  fn z_range(self, _x: Coordinate, _y: Coordinate) -> Range { Range { from: 0, to: 10 } }
+}
+
+// Its columns take 125 MiB, and the edit should need little more.
+fn fill_around_a_river() {
+  var world = Terrain(16_384, 500, 100_000)
+  world.fill(Banks {}, rock)
+  check_memory("a fill whose middle row is empty")
+}
+
 fn main() {
   if not io.exists(status) {
     skip_file = Env.get("SKIP_FILE") else panic("there's no {status}")
@@ -80,4 +100,5 @@ fn main() {
 
   unions_that_miss()
   cut_along_wide_rows()
+  fill_around_a_river()
 }
