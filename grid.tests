@@ -11,6 +11,6 @@ test "an edit's size counts each of its columns, whichever rows they're in" (
   }
 
   ys = Range { from: 0, to: rows.size }
-  size = rough_size(ys, width, y => Range { from: rows[y].0, to: rows[y].1 })
+  size = column_count(ys, width, y => Range { from: rows[y].0, to: rows[y].1 })
   expect columns <= size <= columns + rows.size
 }

@@ -54,7 +54,7 @@ fn Grid.sweep_both_ways(self, job: any Edit) {
 
   var alone = Grid { ..self, is_new: false }, changed = Volumes()
   ys = clipped(job.y_range(), @length)
-  _ = rough_size(ys, @width, y => job.x_range(y))
+  _ = column_count(ys, @width, y => job.x_range(y))
   alone.sweep_alone(job, ys, edit changed)
   for number in 0..@bands.size {
     var band = copy @bands[number]

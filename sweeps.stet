@@ -58,7 +58,7 @@ pub fn Grid.sweep(edit self, job: any Edit, edit changed: Volumes) {
   }
 
   ys = clipped(job.y_range(), @length)
-  size = rough_size(ys, @width, y => job.x_range(y))
+  size = column_count(ys, @width, y => job.x_range(y))
   is_first = replace(edit @is_new, false)
   prove every number, band in @bands { is_swept(band, band, job, @share(number), 0, []) } by {
     starts_unswept(self, job, number)
@@ -285,7 +285,7 @@ pub fn Grid.first_misfit(self, job: any Drop) -> Place? {
   claim if result is some(place) { @is_first_misfit(job, place) }
 
   ys = clipped(job.y_range(), @length)
-  if rough_size(ys, @width, y => job.x_range(y)) < least_to_share {
+  if column_count(ys, @width, y => job.x_range(y)) < least_to_share {
     for y in ys.from..ys.to {
       if @misfit_in_row(job, y) is some(place) { return place }
     }
@@ -325,13 +325,17 @@ fn Grid.misfit_in_row(self, job: any Drop, y: Height) -> Place? {
   Place { x, y, index: @index(x, y) }
 }
 
-// About how many columns a shape covers, going by its middle row.
-fn rough_size(ys: Range, width: Height, x_range: fn(Coordinate) -> Range) -> Int {
+// The number of columns that a shape covers. An empty row counts as one, since it's still visited.
+fn column_count(ys: Range, width: Height, x_range: fn(Coordinate) -> Range) -> Int {
   proved require 0 <= ys.from <= max_height and 0 <= ys.to <= max_height
 
-  if ys.is_empty() { return 0 }
-  xs = clipped(x_range((ys.from + ys.to) / 2), width)
-  (ys.to - ys.from) * if xs.is_empty() { 1 } else { xs.to - xs.from }
+  var size = 0
+  for y in ys.from..ys.to {
+    xs = clipped(x_range(y), width)
+    size += max(xs.to - xs.from, 1)
+  }
+
+  size
 }
 
 // Claims are written in terms of these definitions, which are never compiled.
