@@ -4,6 +4,9 @@
 - **Where two solids overlap, whose material does a union keep?** The spec doesn't say. A union keeps what was there and only fills air, so it never destroys anything. To overwrite, paint.
 - **Which materials are protected, and which are loose?** The caller says so in each call, since one tool may cut what another can't.
 - **What if dropped layers don't fit?** Their amounts have to be preserved, so the whole drop is refused and nothing changes.
+- **Should a drop that hangs over the side be refused too?** `drop_terrain` leaves those columns out, as other edits do, and only its count shows the loss.
+- **How little memory should a mostly empty world take?** Every column has a line of one size, for speed, so such a world can cost as much as a full one, which falls short of rule 6. README.md has the figures. Storing the world in tiles that are made on first use would mend that, and let edits skip empty ground, for one more lookup in every query.
+- **Do columns of very many spans matter?** Each is one flat list, so some small edits take time for spans that they don't touch, which also falls short of rule 6. In a column of 4 million spans, adding one at the bottom takes 1 ms, a `settle` that moves nothing 3 ms, and a stamp of two cells at opposite ends 30 ms. With 1,000 spans, each takes under 10 µs. A tree for each long column would mend that.
 
 ## Rules that must always hold
 1. My spans never overlap or have zero length, and two that touch are never of the same material.

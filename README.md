@@ -40,25 +40,29 @@ demo/main.stet raises a mountain with a brush of its own, digs through it, and p
 | `drop_layers(brush, layers)` | `drop_terrain(other, at)` | Lets new material fall onto what's beneath | The number of cells added, or fails with `NoRoom` |
 | `settle(brush, loose)` | | Lets loose materials fall into the gaps under them | The number of cells that fell |
 
-`drop_layers` and `settle` work on the whole of each column that the brush has cells in.
+`drop_layers` and `settle` work on the whole of each column that the brush has cells in. A column has no room for a drop that would end above the terrain's height, or for a span of `drop_terrain` that would start inside a solid cell or below 0. Columns of a dropped terrain that are off the sides are left out.
 
 - **Reading:** `material_at`, `floor` and `ceiling` take `(x, y, z)`, and `surface` and `spans` take `(x, y)`.
 - **Brushes:** `Block`, `Ball` and `Tunnel`, or any type of yours that gives the three ranges of the `Brush` trait. `bounds()` covers the whole terrain.
 - **Edges:** ranges include their low end and not their high one. Edits are clipped to the terrain, and everything outside it reads as air.
-- **Limits of the packing:** 255 materials, 16,777,215 cells along each axis, and coordinates within ±2^28. A terrain panics if one of its 16 pools would pass 16 GiB.
+- **Limits of the packing:** 255 materials, 16,777,215 cells along each axis, and coordinates within ±2^28. A terrain panics if one of its 16 pools would pass 16 GiB. `Terrain.new` reserves 8 or 16 bytes for every column, and the program stops if the system refuses that.
 
 ## Time and memory
 
 A column is a list of *runs*, which are its spans and the gaps between them. It's kept in one of two forms.
 
 - **A line** holds up to 4 runs in 16 bytes, 9 in 32, or 20 in 64. An edit finds its place with a vector compare, and moves the runs above with one shuffle. Lines start at 16 bytes, and go to 64 once more than one column in 32 doesn't fit. Each 64-byte line also has an *outline* of 2.5 bytes, which answers most floors and ceilings in the sky or in solid rock.
-- **The pool** holds the columns that don't fit their lines, and every column of a terrain that's more than 65,279 cells tall. There a column takes 8 bytes, plus 4 for each run, rounded up to a power of two. An edit finds its place by binary search, and merges the runs that it reaches. If their number changes, those above are moved along in one copy. `settle` reads the whole column.
+- **The pool** holds the columns that don't fit their lines, and every column of a terrain that's more than 65,279 cells tall. There a column takes 8 bytes, plus 4 for each run, rounded up to a power of two. An edit finds its place by binary search, and merges all the runs from the lowest cell that it reaches to the highest. If their number changes, those above are moved along in one copy. `settle` reads the whole column.
 
 Rows are dealt out to 16 bands, each with its own lines and pool. An edit of more than about 500 columns is shared among the cores, with the same result on any number of them.
 
-An edit visits every column of its shape, but doesn't write to an empty one unless it may add cells there. So the system only provides memory for the parts of a terrain that are in use, until a band's lines widen.
+An edit visits every column of its shape, but doesn't write to an empty one unless it adds cells there. So the system needn't provide memory for the empty parts of a terrain. Don't count on that for a world that's mostly empty, though:
 
-Room that's no longer needed is kept for reuse. `compact()` gives it back, and changes to the shortest lines that will do. `byte_size()` says what's in use.
+- The system may provide 2 MiB at a time. One thin diagonal across 8192 × 8192 columns took nearly all of their 1 GiB.
+- When lines widen, those of the empty columns do too. An island of 1500 × 1500 columns in that world took 169 MiB with four layers, and 4.2 GiB with five.
+- A copy takes the full size, and `world.union(world, at)` makes one.
+
+Room that's no longer needed is kept for reuse. `compact()` gives it back, and changes to the shortest lines that will do. `byte_size()` is the size of the lines and pools, whether or not the system has provided them yet. It leaves out the working space that edits keep, which is a few times the longest column in each band.
 
 bench/world.stet plays through the life of a world of 2048 × 2048 × 8192 cells, which ends with 12.6 spans a column in 288 MiB. These are its times on a processor with AVX-512. With only AVX2, the total is about 5% more.
 
@@ -92,7 +96,7 @@ These hold of the public calls, for every terrain and every call that returns, w
 ## Where the proofs stop
 
 - A brush's shape is whatever its three ranges say. The claims hold for any brush, but don't say that a `Tunnel`, or a brush of yours, has the right ranges.
-- The work that an edit does on its rows and columns, and that `compact` does on a band, is proved not to panic, unless a pool is full, a count passes 2^63 or the brush panics. The edits' claims are in panics.stet. They leave out the few lines of each public call that set the edit up, share it among the cores and add up the counts, since a claim can't allow for a panic inside a parallel loop.
+- The work that an edit does on its rows and columns, and that `compact` does on a band, is proved not to panic, unless a pool is full, a count passes 2^63 or the brush panics. That a pool isn't full before 16 GiB is neither proved nor tested. The edits' claims are in panics.stet. They leave out the few lines of each public call that set the edit up, share it among the cores and add up the counts, since a claim can't allow for a panic inside a parallel loop.
 - A parallel loop is proved as if its passes ran in order. That it gives the same result on any number of cores is the language's promise.
 - Nothing is proved about time or memory, or that a call ends. Running out of memory doesn't count as a panic.
 - Indexes and sums that the compiler can't clear by itself are still checked at run time.
@@ -106,4 +110,4 @@ A program that uses this package proves its internal preconditions again for its
 - That an edit or `compact` as a whole doesn't panic.
 - Time and memory.
 
-The tests make random edits, with every kind of brush, to both a terrain and a plain grid of cells, and compare the two. They do that on small, wide and crowded terrains, and at the top of those that are 65,279, 65,280 and 16,777,215 cells tall. They compare lines with the pool in the same way, and test/optimized.stet does so in a real build, with its vectors and threads. test/large.stet runs a million columns of the greatest height, and one column of 16 million spans. test/memory.stet passes each kind of edit over 8192 × 8192 columns that are nearly all empty, and fails if the process passes 250 MiB.
+The tests make random edits, with every kind of brush, to both a terrain and a plain grid of cells, and compare the two. They do that on small, wide and crowded terrains, and at the top of those that are 65,279, 65,280 and 16,777,215 cells tall. They compare lines with the pool in the same way, and test/optimized.stet does so in a real build, with its vectors and threads. test/large.stet runs a million columns of the greatest height, and one column of 16 million spans. test/memory.stet passes each kind of edit over square, wide and long terrains of 67 million columns that are nearly all empty, and fails if the process passes 250 MiB.

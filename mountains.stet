@@ -263,7 +263,8 @@ pub fn Terrain.settle(edit self, over: any Brush, loose: [Material]) -> ignorabl
   @count(Settling(over, loose, @height))
 }
 
-// The bytes that the columns take, including those that are waiting to be reused.
+// The bytes that are set aside for the columns, including those that are waiting to be reused. The
+// system may not have provided those of empty columns yet.
 pub fn Terrain.byte_size(self) -> Size { @grid.byte_size() }
 
 // Gives back the memory that's waiting to be reused. It visits every column, so it's never done
