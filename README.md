@@ -62,7 +62,7 @@ An edit visits every column of its shape, but doesn't write to an empty one unle
 - When lines widen, those of the empty columns do too. An island of 1500 × 1500 columns in that world took 169 MiB with four layers, and 4.2 GiB with five.
 - A copy takes the full size, and `world.union(world, at)` makes one.
 
-Room that's no longer needed is kept for reuse. `compact()` gives it back, and changes to the shortest lines that will do. `byte_size()` is the size of the lines and pools, whether or not the system has provided them yet. It leaves out the working space that edits keep, which is a few times the longest column in each band.
+Room that's no longer needed is kept for reuse. `compact()` gives it back, and changes to the shortest lines that will do. `byte_size()` is the size of the lines and pools, whether or not the system has provided them yet. It leaves out the working space that edits keep, which is a few times the longest column that each band has handled.
 
 bench/world.stet plays through the life of a world of 2048 × 2048 × 8192 cells, which ends with 12.6 spans a column in 288 MiB. These are its times on a processor with AVX-512. With only AVX2, the total is about 5% more.
 
