@@ -395,8 +395,6 @@ pub fn Band.compact(edit self) {
 
   var packed = Band.blank(@size, @height, line_size), buffer = List<Run>()
   for index in 0..@size {
-    invariant packed.size == @size and packed.height == @height and packed.line_size == line_size
-
     // The new band is only sound as far as it has been filled.
     invariant packed.is_stored_up_to(index)
 

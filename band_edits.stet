@@ -96,6 +96,8 @@ simd fn Band.edit_lines<n>(
     spec is_done = left.size == was_left.size
     proof only_line_changed(earlier.bytes, @bytes, n, index)
     if n == long and draft.surface is some(level) { surfaces[at] = u16(level) }
+
+    // Only this column has changed, as its plan says, and the draft knows of its new gaps.
     prove @has_sound_columns() and @has_only_changed(earlier, index)
     prove job.plan(first.x + at, first.y).is_done_if(is_done, earlier.runs(index), @runs(index))
     prove draft.has_noted(earlier_draft, earlier.runs(index), @runs(index), @height)

@@ -143,7 +143,4 @@ pub proof fn ball_is_exact(ball: Ball, x: Coordinate, y: Coordinate, z: Int) {
   spec (dx, dy, dz) = (x - ball.center.x, y - ball.center.y, z - ball.center.z)
 
   claim is_inside(ball, x, y, z) == (dx * dx + dy * dy + dz * dz <= ball.radius * ball.radius)
-
-  prove ys_of(ball).has(y) == (dy * dy <= ball.radius * ball.radius)
-  prove xs_of(ball, y).has(x) == (dx * dx <= ball.radius * ball.radius - dy * dy)
 }

@@ -190,10 +190,7 @@ fn sweep_band(edit band: Band, job: any Edit, share: Share, pace: Pace, edit cha
 
   ys = clipped(job.y_range(), share.length)
   var y = share.row_from(ys.from), left = List<Place>()
-  if pace.writes_first {
-    write_pages(edit band, job, ys, share)
-    proof stays_swept(band, old band, old band, job, share, 0)
-  }
+  if pace.writes_first { write_pages(edit band, job, ys, share) }
 
   if pace.prefetches {
     for ahead in y..ys.to by band_count { row_of(job, ahead, share.width).prefetch(band) }
@@ -204,7 +201,6 @@ fn sweep_band(edit band: Band, job: any Edit, share: Share, pace: Pace, edit cha
     invariant y >= ys.from and y % band_count == share.number and (y < ys.to or left == [])
     invariant is_swept(band, old band, job, share, y, left)
       and every place in left { share.has(place) }
-    invariant band.has_counted(old band, job, changed, old changed)
 
     row = row_of(job, y, share.width)
     spec (earlier, was_left) = (band, left)

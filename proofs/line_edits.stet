@@ -150,6 +150,8 @@ proof fn cells_after_fall(before: [Run], after: [Run], first: Int, end: Int) {
   gained = Int(material_of(before, end) != air)
   runs.rising_is_merged(after)
   prove every z in 0..ground { run_holding(after, z) == run_holding(before, z) }
+
+  // A cell that fell is in the run that it was in, which now has `gone` fewer under it.
   prove every z in ground..high - distance {
     first <= run_holding(before, z + distance) < end
       and run_holding(after, z) == run_holding(before, z + distance) - gone
