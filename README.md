@@ -101,7 +101,7 @@ These hold of the public calls, for every terrain and every call that returns, w
 - Nothing is proved about time or memory, or that a call ends. Running out of memory doesn't count as a panic.
 - Indexes and sums that the compiler can't clear by itself are still checked at run time.
 
-A program that uses this package proves its internal preconditions again for its own brushes. That adds a minute or two to its first `stet prove` or release.
+A program that uses this package proves its internal preconditions again for its own brushes. That adds a minute or two to its first `stet prove` or release. slow/importer.sh tries it, and should be run after a change to any claim or proof, since the gate doesn't.
 
 ## What's only tested
 

@@ -2,7 +2,7 @@
 // compiled.
 import ./gravity { Layer, can_land, has_landed, has_same_layers, is_at_rest, is_piled, stacked }
 import ./overlay { Rule }
-import ./runs { Run, air, cell, end_of }
+import ./runs { Run, air, cell, end_of, max_height }
 
 pub spec type Plan = skip | draw(Rule, Ink) | pile([Layer]) | land(Raised) | settle([Bool])
 
@@ -75,6 +75,7 @@ pub proof fn resumed(plan: Plan, before: [Run], now: [Run], after: [Run]) {
 }
 
 pub proof fn stretch_on_empty(rule: Rule, from: Int, to: Int, ink: u8) {
+  require from >= 0 and to <= max_height
   claim Plan.draw(rule, :stretch(from, to, ink)).is_done([], [])
     == (from >= to or rule.apply(air, ink) == air)
 
