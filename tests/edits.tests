@@ -125,3 +125,11 @@ test "each span of a dropped terrain lands on the floor that's beneath it" {
   expect terrain.spans(1, 0)[2..]
     == [span(200, 210, ore), span(300, 9000, rock), span(9000, 9005, snow)]
 }
+
+test "the columns of a dropped terrain that are off the sides are left out" {
+  var terrain = Terrain(4, 4, 10), load = Terrain(2, 2, 3)
+  load.fill(load.bounds(), snow)
+  expect terrain.drop_terrain(load, at: point(3, 3, 5)) == 3
+  expect terrain.spans(3, 3) == [span(0, 3, snow)]
+  for i in 0..15 { expect terrain.spans(i % 4, i / 4) == [] }
+}
