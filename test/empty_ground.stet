@@ -1,0 +1,100 @@
+// An island, a road or a ball in a far larger world should cost about what it would by itself. A
+// process's peak never falls, so these run in order of the memory that they're allowed.
+import io
+import mountains { Material, Terrain }
+import mountains/brushes { Ball, Block, Tunnel, point }
+
+const side = 8192
+
+// The first has lines, and the second is too tall for them.
+const heights = [8192, 100_000]
+
+const rock: Material = 2
+const ball_cells = 4_187_857
+const layer_cells = 225_000_000
+
+const status = "/proc/self/status"
+
+fn check(holds: Bool, what: Str) {
+  if not holds { panic("expected that {what}") }
+}
+
+fn check_peak(work: Str, mebibytes: Int) {
+  (_, rest) = io.read(status).cut_bytes("VmHWM:")
+  peak = (rest?.words().first()?.to_int() else panic("no peak in {status}")) / 1024
+  if peak >= mebibytes { panic("{work} took the process to {peak} MiB") }
+}
+
+fn road(height: Int) {
+  var world = Terrain(side, side, height)
+  tunnel = Tunnel { start: point(0, 0, 100), end: point(side - 1, side - 1, 100), radius: 2 }
+  check(world.fill(tunnel, rock) == 139_246, "the road is filled")
+  check_peak("a road from corner to corner", 100)
+}
+
+fn copied_ball(height: Int) {
+  var world = Terrain(side, side, height)
+  ball = Ball { center: point(4096, 4096, 4000), radius: 100 }
+  check(world.fill(ball, rock) == ball_cells, "the ball is filled")
+
+  var other = copy world
+  check(other.cut(other.bounds()).total == ball_cells, "the copy has the ball")
+  check(other.surface(4096, 4096) == 0, "the copy is empty")
+  check(world.surface(4096, 4096) == 4101, "the original keeps its ball")
+  check_peak("a copy of a ball", 100)
+}
+
+fn ball_in_the_largest_world(height: Int) {
+  start = Clock.monotonic()
+  var world = Terrain(65_536, 65_536, height)
+  world.fill(Ball { center: point(40_000, 40_000, 4000), radius: 100 }, rock)
+  check(world.settle(world.bounds(), loose: [rock]) == ball_cells, "the whole ball falls")
+  check(world.surface(40_000, 40_000) == 201, "the ball is on the ground")
+  check(world.cut(world.bounds()).total == ball_cells, "the whole ball is cut")
+  check(Clock.monotonic() - start < 500ms, "empty ground is passed quickly")
+  check_peak("a ball in the largest world", 150)
+}
+
+fn raise_island(edit world: Terrain) {
+  for k in 0..5 {
+    layer = Block { low: point(3000, 3000, 100 * k), high: point(4500, 4500, 100 * k + 100) }
+    check(world.fill(layer, u8(k + 1)) == layer_cells, "a layer is filled")
+  }
+
+  check(world.surface(3000, 3000) == 500 and world.surface(2999, 3000) == 0, "there's a coast")
+}
+
+fn island(height: Int) {
+  var world = Terrain(side, side, height)
+  raise_island(edit world)
+  check(world.byte_size() < 220 << 20, "the island's size is that of its own columns")
+  check_peak("an island", 220)
+}
+
+fn compacted_island(height: Int) {
+  var world = Terrain(side, side, height)
+  raise_island(edit world)
+  world.compact()
+  check_peak("compacting an island", 400)
+
+  removed = world.cut(world.bounds())
+  check(removed.total == 5 * layer_cells, "the whole island is cut")
+  for k in 0..5 { check(removed.of(u8(k + 1)) == layer_cells, "each layer is cut") }
+  world.compact()
+  check(world.byte_size() < 16 << 20, "emptied ground is given back")
+  raise_island(edit world)
+}
+
+fn main() {
+  if not io.exists(status) {
+    skip_file = Env.get("SKIP_FILE") else panic("there's no {status}")
+    io.save("{skip_file}", "this system doesn't report a process's memory")
+    return
+  }
+
+  for height in heights { road(height) }
+  for height in heights { copied_ball(height) }
+  for height in heights { ball_in_the_largest_world(height) }
+  for height in heights { island(height) }
+  for height in heights { compacted_island(height) }
+}
