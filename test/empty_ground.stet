@@ -55,6 +55,31 @@ fn ball_in_the_largest_world(height: Int) {
   check_peak("a ball in the largest world", 150)
 }
 
+// Going through every column, or even every row, of the longest of these would take seconds.
+fn edits_pass_quickly(height: Int) {
+  for (width, length) in [(65_536, 65_536), (16_777_215, 256), (256, 16_777_215), (4, 16_777_215)] {
+    var world = Terrain(width, length, height), other = Terrain(width, length, height)
+    for (x, y) in [(0, 0), (width / 2, length / 2), (width - 1, length - 1)] {
+      speck = Ball { center: point(x, y, 9), radius: 0 }
+      world.fill(speck, rock)
+      other.fill(speck, rock)
+    }
+
+    start = Clock.monotonic()
+    for _ in 0..5 {
+      check(world.paint(world.bounds(), 1).total == 3, "the specks are painted")
+      check(world.paint_from(other).total == 3, "the specks are painted back")
+      check(world.subtract(other, point(0, 0, 1)).total == 0, "a subtraction misses them")
+      check(world.cut(world.bounds(), protected: [rock]).total == 0, "a cut leaves them")
+      check(world.settle(world.bounds(), loose: [1]) == 0, "they aren't loose")
+    }
+
+    check(Clock.monotonic() - start < 500ms, "empty ground of any outline is passed quickly")
+  }
+
+  check_peak("specks in the largest worlds", 150)
+}
+
 fn raise_island(edit world: Terrain) {
   for k in 0..5 {
     layer = Block { low: point(3000, 3000, 100 * k), high: point(4500, 4500, 100 * k + 100) }
@@ -79,7 +104,10 @@ fn compacted_island(height: Int) {
 
   removed = world.cut(world.bounds())
   check(removed.total == 5 * layer_cells, "the whole island is cut")
-  for k in 0..5 { check(removed.of(u8(k + 1)) == layer_cells, "each layer is cut") }
+  for k in 0..5 {
+    check(removed.of(u8(k + 1)) == layer_cells, "each layer is cut")
+  }
+
   world.compact()
   check(world.byte_size() < 16 << 20, "emptied ground is given back")
   raise_island(edit world)
@@ -95,6 +123,7 @@ fn main() {
   for height in heights { road(height) }
   for height in heights { copied_ball(height) }
   for height in heights { ball_in_the_largest_world(height) }
+  for height in heights { edits_pass_quickly(height) }
   for height in heights { island(height) }
   for height in heights { compacted_island(height) }
 }

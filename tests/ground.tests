@@ -1,0 +1,82 @@
+// A terrain's size should follow the ground that's in use, whatever its outline, wherever it lies
+// and however it got there.
+import mountains { Layer, Material, Terrain }
+import random { Rng }
+import mountains/brushes { Ball, Block, Brush, Point, Tunnel, point }
+
+const rock: Material = 2
+
+// A used column may bring this many bytes with it, for itself and the empty ones near it.
+const most_for_a_column = 3000
+
+// Beyond that, this many columns of the world may cost one byte.
+const columns_to_a_byte = 1000
+
+const footprints = [(40, 40), (1000, 1000), (5000, 700), (3, 900_000), (900_000, 3)]
+
+// A terrain, and every column that has been given cells.
+data World { terrain: Terrain, touched: Set<(Int, Int)> = Set() }
+
+fn World.touch(edit self, brush: any Brush) {
+  ys = brush.y_range()
+  for y in ys.from..ys.to {
+    xs = brush.x_range(y)
+    for x in xs.from..xs.to {
+      if @terrain.surface(x, y) > 0 { @touched.add((x, y)) }
+    }
+  }
+}
+
+fn World.expect_size_of(self, columns: Int) {
+  around = @terrain.width * @terrain.length / columns_to_a_byte
+  expect @terrain.byte_size() <= columns * most_for_a_column + around
+}
+
+fn any_point(edit rng: Rng, terrain: Terrain) -> Point {
+  point(rng.below(terrain.width), rng.below(terrain.length), rng.below(50))
+}
+
+// Adds a speck, a road in any direction or a patch, by any of the edits that add cells.
+fn World.add_ground(edit self, edit rng: Rng) {
+  at = any_point(edit rng, @terrain)
+  end = point(at.x + rng.below(61) - 30, at.y + rng.below(61) - 30, at.z)
+  road = Tunnel { start: at, end, radius: rng.below(2) }
+  patch = Block { low: at, high: point(at.x + 6, at.y + 6, at.z + 6) }
+  var stamp = Terrain(6, 6, 6)
+  stamp.fill(Ball { center: point(2, 2, 2), radius: rng.below(3) }, rock)
+  match rng.below(4) {
+    0 => @terrain.fill(road, rock)
+    1 => @terrain.union(stamp, at)
+    2 => @terrain.drop_terrain(stamp, point(at.x, at.y, 999))
+    else => @terrain.drop_layers(patch, List.filled_by(5, k => Layer {
+      material: u8(k + 1),
+      thickness: 1,
+    }))
+  }
+
+  @touch(road)
+  @touch(patch)
+}
+
+test "a terrain's size follows its ground, as that's added, copied, emptied and compacted" (
+  seed: u64,
+) {
+  var rng = random.new(seed)
+  (width, length) = footprints[rng.below(footprints.size)]
+  var world = World { terrain: Terrain(width, length, [1000, 100_000][rng.below(2)]) }
+  world.expect_size_of(0)
+  for _ in 0..1 + rng.below(4) {
+    world.add_ground(edit rng)
+    world.expect_size_of(world.touched.size)
+  }
+
+  var other = copy world
+  other.terrain.cut(Block { low: point(0, 0, 0), high: any_point(edit rng, other.terrain) })
+  other.terrain.compact()
+  other.expect_size_of(other.touched.count(((x, y)) => other.terrain.surface(x, y) > 0))
+
+  other.terrain.cut(other.terrain.bounds())
+  other.terrain.compact()
+  expect other.terrain.byte_size() == 0
+  for (x, y) in world.touched { expect world.terrain.surface(x, y) > 0 }
+}
