@@ -3,7 +3,6 @@
 part sweeps, panics, proofs/grid, proofs/sweeps
 
 import parallel
-import ./band { Band, Place, one_column_changed }
 import ./brushes { Brush, Coordinate, Range }
 import ./edits { Brushing, Drop, Edit, Landing, Piling, Placed, Settling, Stamping }
 import ./ledger
@@ -14,7 +13,11 @@ import ./plans { Plan }
 import ./pool
 import ./queries { Query, Surface }
 import ./runs { Height, Material, Run, air, end_of, is_gap, is_packed, max_height }
+import ./store { Place, Store, one_column_changed }
 import ./volumes { Volumes }
+
+// A band keeps all of its columns in a store, one row after another.
+type Band = Store
 
 // Row y is in band y % 16, so that even a small shape is spread evenly over the cores.
 const band_count = 16

@@ -1,15 +1,15 @@
-// The lemmas for band.stet, and the words that only its helpers' claims use.
-part of band
+// The lemmas for store.stet, and the words that only its helpers' claims use.
+part of store
 
 // Only where the columns are kept has changed.
-spec fn Band.is_rearranged(self, before: Band) -> Bool {
+spec fn Store.is_rearranged(self, before: Store) -> Bool {
   @has_same_columns(before)
     and @line_size == before.line_size
     and identical(@outlines, before.outlines)
 }
 
 // The first `count` columns have been set, and any short lines after those are blank.
-spec fn Band.is_stored_up_to(self, count: Int) -> Bool {
+spec fn Store.is_stored_up_to(self, count: Int) -> Bool {
   @has_sound_layout()
     and @has_sound_vacancies()
     and @has_sound_forms(count)
@@ -30,7 +30,7 @@ proof fn only_line_changed(before: [u8], after: [u8], line_size: Int, index: Int
   }
 }
 
-pub proof fn one_column_changed(before: Band, after: Band, index: Int, count: Int) {
+pub proof fn one_column_changed(before: Store, after: Store, index: Int, count: Int) {
   require every other in 0..count { other == index or after.runs(other) == before.runs(other) }
   claim every account: u8? {
     after.stock(account, count) - before.stock(account, count)

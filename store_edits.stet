@@ -1,10 +1,10 @@
-// Edits a band's columns, first in their lines and then in the pool.
-part of band
+// Edits a store's columns, first in their lines and then in the pool.
+part of store
 
 // A long row is edited in pieces of this many columns, each of which prefetches the next.
 const piece_size = 48
 
-// A column of the terrain, and its index in its band.
+// A column of the terrain, and its index in its store.
 pub data Place { x: Coordinate, y: Coordinate, index: Int }
 
 inline fn Place.step(self, count: Int) -> Place {
@@ -13,7 +13,7 @@ inline fn Place.step(self, count: Int) -> Place {
 
 // Edits `count` columns of a row, as far as their lines allow. Those that are left have to be
 // finished. An empty one that's going to stay so isn't left, since its place would take memory.
-pub inline fn Band.edit_row(
+pub inline fn Store.edit_row(
   edit self,
   job: any Edit,
   first: Place,
@@ -54,7 +54,7 @@ pub inline fn Band.edit_row(
   }
 }
 
-simd fn Band.edit_lines<n>(
+simd fn Store.edit_lines<n>(
   edit self,
   job: any Edit,
   first: Place,
@@ -147,7 +147,7 @@ inline fn edit_any_line(
 }
 
 // Edits a column in the pool, and then moves it back to its line if it fits.
-pub fn Band.finish(edit self, job: any Edit, place: Place, edit changed: Volumes) {
+pub fn Store.finish(edit self, job: any Edit, place: Place, edit changed: Volumes) {
   proved require @is_sound() and @is_ready(job, place)
   claim @is_sound() and @has_only_changed(old self, place.index)
   claim job.plan(place.x, place.y).is_done((old self).runs(place.index), @runs(place.index))
@@ -159,7 +159,7 @@ pub fn Band.finish(edit self, job: any Edit, place: Place, edit changed: Volumes
   proof one_column_changed(old self, self, place.index, @size)
 }
 
-inline fn Band.edit_pooled(edit self, job: any Edit, place: Place, edit changed: Volumes) {
+inline fn Store.edit_pooled(edit self, job: any Edit, place: Place, edit changed: Volumes) {
   spec before = (old self).runs(place.index)
 
   proved require @is_sound() and @is_ready(job, place) and @is_pooled(place.index)
@@ -190,13 +190,13 @@ pub spec fn Place.is_within(self, first: Place, count: Int) -> Bool {
   @y == first.y and first.x <= @x < first.x + count and @index - first.index == @x - first.x
 }
 
-pub spec fn Band.is_ready(self, job: any Edit, place: Place) -> Bool {
+pub spec fn Store.is_ready(self, job: any Edit, place: Place) -> Bool {
   job.height() == @height
     and @has(place.index)
     and job.plan(place.x, place.y).fits(@runs(place.index), @height)
 }
 
-pub spec fn Band.can_edit(self, job: any Edit, first: Place, count: Int) -> Bool {
+pub spec fn Store.can_edit(self, job: any Edit, first: Place, count: Int) -> Bool {
   job.height() == @height
     and 0 <= first.index <= @size - count
     and 0 <= first.x <= max_height - count
@@ -206,9 +206,9 @@ pub spec fn Band.can_edit(self, job: any Edit, first: Place, count: Int) -> Bool
 }
 
 // Each of `count` columns is either done or has been added to `left`, and no other has changed.
-pub spec fn Band.has_edited(
+pub spec fn Store.has_edited(
   self,
-  before: Band,
+  before: Store,
   job: any Edit,
   first: Place,
   count: Int,
@@ -232,22 +232,22 @@ pub spec fn Band.has_edited(
     }
 }
 
-pub spec fn Band.has_only_changed(self, before: Band, index: Int) -> Bool {
+pub spec fn Store.has_only_changed(self, before: Store, index: Int) -> Bool {
   @size == before.size
     and @height == before.height
     and every other in 0..@size { other == index or @runs(other) == before.runs(other) }
 }
 
-spec fn Band.has_only_moved_surfaces(self, before: Band) -> Bool {
+spec fn Store.has_only_moved_surfaces(self, before: Store) -> Bool {
   @line_size != long or every index in 0..@size {
     @outlines.at(index) == Outline { ..before.outlines.at(index), surface: end_of(@runs(index)) }
   }
 }
 
 // An edit has kept the accounts that it says it does.
-pub spec fn Band.has_counted(
+pub spec fn Store.has_counted(
   self,
-  before: Band,
+  before: Store,
   job: any Edit,
   changed: Volumes,
   earlier: Volumes,
@@ -261,7 +261,7 @@ pub spec fn Band.has_counted(
 }
 
 // The stock of the first `count` columns.
-pub spec fn Band.stock(self, account: u8?, count: Int) -> Int {
+pub spec fn Store.stock(self, account: u8?, count: Int) -> Int {
   if count <= 0 {
     0
   } else {

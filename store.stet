@@ -1,9 +1,9 @@
-// Stores some of a terrain's rows, one after another.
+// Stores columns, one after another.
 //
 // Each column has a line, which is where a query or an edit finds it. The few that outgrow their
 // lines are spilled to a pool, and come back when they fit again. A terrain that's too tall for
 // lines has only the pool.
-part band_edits, proofs/band
+part store_edits, proofs/store
 
 import ./brushes { Coordinate }
 import ./columns { Columns }
@@ -19,12 +19,12 @@ import ./volumes { Volumes }
 // The lines are widened when more than one column in this many is spilled.
 const spill_ratio = 32
 
-// The line size of a band that has none.
+// The line size of a store that has none.
 const unlined = 0
 
 const blocks_in_cache_line = 8
 
-pub type Band {
+pub type Store {
   pub readonly size: Size,
   pub readonly height: Height,
   line_size: Size,
@@ -46,19 +46,19 @@ pub type Band {
   padding: [u8; 64] = [0; 64],
 }
 
-pub fn Band.new(size: Size, height: Height) -> Band {
+pub fn Store.new(size: Size, height: Height) -> Store {
   claim result.is_sound() and result.size == size and result.height == height
   claim result.is_empty()
 
   if height > line_height {
-    Band.blank(size, height, unlined)
+    Store.blank(size, height, unlined)
   } else {
-    Band.blank(size, height, short)
+    Store.blank(size, height, short)
   }
 }
 
 // Only short lines may be left as zeros, so the caller has to write any others.
-fn Band.blank(size: Size, height: Height, line_size: Size) -> Band {
+fn Store.blank(size: Size, height: Height, line_size: Size) -> Store {
   proved require is_line_size(line_size) and (line_size == unlined or height <= line_height)
   claim result.size == size and result.height == height and result.line_size == line_size
   claim result.has_sound_layout() and result.has_sound_vacancies()
@@ -66,7 +66,7 @@ fn Band.blank(size: Size, height: Height, line_size: Size) -> Band {
   claim result.is_stored_up_to(0)
 
   bytes = List.filled(size * line_size, u8(0))
-  Band {
+  Store {
     size,
     height,
     line_size,
@@ -81,7 +81,7 @@ fn Band.blank(size: Size, height: Height, line_size: Size) -> Band {
 }
 
 // Writes the line of a column that's empty, without reading it.
-pub fn Band.clear_line(edit self, index: Int) {
+pub fn Store.clear_line(edit self, index: Int) {
   proved require @is_sound() and @has(index) and @runs(index) == []
   claim @is_sound() and @has_same_columns(old self)
 
@@ -92,7 +92,7 @@ pub fn Band.clear_line(edit self, index: Int) {
 }
 
 // A column's line, or none if the column is in the pool.
-pub inline fn Band.line(self, index: Int) -> [u8]? {
+pub inline fn Store.line(self, index: Int) -> [u8]? {
   proved require @has_sound_columns() and @has(index)
   claim (result is none) == @is_pooled(index)
   claim if result is some(line) { lines.is_sound(line) and runs_of(line) == @runs(index) }
@@ -103,7 +103,7 @@ pub inline fn Band.line(self, index: Int) -> [u8]? {
 }
 
 // The size is passed in so that it can be a constant.
-inline fn Band.line_of(self, index: Int, line_size: Size) -> [u8] {
+inline fn Store.line_of(self, index: Int, line_size: Size) -> [u8] {
   proved require @has_sound_layout()
     and @has(index)
     and line_size == @line_size
@@ -114,7 +114,7 @@ inline fn Band.line_of(self, index: Int, line_size: Size) -> [u8] {
 }
 
 // Where a column is in the pool.
-fn Band.pool_index(self, index: Int) -> Int {
+fn Store.pool_index(self, index: Int) -> Int {
   proved require @has_sound_columns() and @has(index) and @is_pooled(index)
   claim @form(index) == :spilled(result)
     and @pool.has(result)
@@ -123,7 +123,7 @@ fn Band.pool_index(self, index: Int) -> Int {
   if @line_size == unlined { index } else { lines.spill_index(@line_of(index, @line_size)) }
 }
 
-pub inline fn Band.ask<Q: Query>(self, index: Int, query: Q) -> Q.Answer {
+pub inline fn Store.ask<Q: Query>(self, index: Int, query: Q) -> Q.Answer {
   proved require @has_sound_columns() and @has(index)
   claim query.is_answer(@runs(index), result)
 
@@ -135,7 +135,7 @@ pub inline fn Band.ask<Q: Query>(self, index: Int, query: Q) -> Q.Answer {
   }
 }
 
-inline fn Band.ask_line<Q: Query>(self, index: Int, line_size: Size, query: Q) -> Q.Answer {
+inline fn Store.ask_line<Q: Query>(self, index: Int, line_size: Size, query: Q) -> Q.Answer {
   proved require @has_sound_columns()
     and @has(index)
     and line_size == @line_size
@@ -147,7 +147,7 @@ inline fn Band.ask_line<Q: Query>(self, index: Int, line_size: Size, query: Q) -
   query.of_line(if lines.is_blank(line) { lines.empty[..] } else { line })
 }
 
-inline fn Band.ask_pool<Q: Query>(self, at: Int, query: Q) -> Q.Answer {
+inline fn Store.ask_pool<Q: Query>(self, at: Int, query: Q) -> Q.Answer {
   proved require @pool.has(at)
   claim query.is_answer(@pool.runs(at), result)
 
@@ -157,7 +157,7 @@ inline fn Band.ask_pool<Q: Query>(self, at: Int, query: Q) -> Q.Answer {
 }
 
 // A column's outline, if it has one that decides cell z.
-pub inline fn Band.outline_at(self, index: Int, z: Level) -> Outline? {
+pub inline fn Store.outline_at(self, index: Int, z: Level) -> Outline? {
   proved require @is_sound() and @has(index)
   claim if result is some(outline) {
     outline.surface == end_of(@runs(index)) <= line_height and not runs.is_gap(@runs(index), z)
@@ -168,7 +168,7 @@ pub inline fn Band.outline_at(self, index: Int, z: Level) -> Outline? {
 }
 
 // No surface of the columns from..to is higher than this.
-pub fn Band.peak(self, from: Int, to: Int) -> Height {
+pub fn Store.peak(self, from: Int, to: Int) -> Height {
   proved require @is_sound() and 0 <= from <= to <= @size
   claim every index in from..to { end_of(@runs(index)) <= result }
 
@@ -181,7 +181,7 @@ pub fn Band.peak(self, from: Int, to: Int) -> Height {
 
 // Passes a column's runs to `use`. A line is unpacked into `buffer`, and a column in the pool,
 // which may be very long, is read where it lies.
-pub inline fn Band.with_column<R: Owned>(
+pub inline fn Store.with_column<R: Owned>(
   self,
   index: Int,
   edit buffer: List<Run>,
@@ -195,7 +195,7 @@ pub inline fn Band.with_column<R: Owned>(
 }
 
 // Starts loading the lines and outlines of the columns from..to, or their blocks if they have none.
-pub inline fn Band.prefetch_row(self, from: Int, to: Int) {
+pub inline fn Store.prefetch_row(self, from: Int, to: Int) {
   proved require @has_sound_layout() and 0 <= from <= to <= 1 << 56
 
   for at in from * @line_size..to * @line_size by long { @bytes.prefetch(at) }
@@ -207,20 +207,20 @@ pub inline fn Band.prefetch_row(self, from: Int, to: Int) {
 
 // Finding a column in the pool takes two cache misses, and these start the first and the second.
 
-pub fn Band.prefetch_block(self, index: Int) {
+pub fn Store.prefetch_block(self, index: Int) {
   proved require @is_sound() and @has(index)
 
   if @line(index) is none { @pool.prefetch_block(@pool_index(index)) }
 }
 
-pub fn Band.prefetch_runs(self, index: Int) {
+pub fn Store.prefetch_runs(self, index: Int) {
   proved require @is_sound() and @has(index)
 
   if @line(index) is none { @pool.prefetch_runs(@pool_index(index)) }
 }
 
 // Moves a column from its line to the pool.
-fn Band.spill(edit self, index: Int) {
+fn Store.spill(edit self, index: Int) {
   proved require @has_sound_columns() and @has(index) and not @is_pooled(index)
   claim @has_sound_columns() and @is_rearranged(old self) and @is_pooled(index)
 
@@ -239,7 +239,7 @@ fn Band.spill(edit self, index: Int) {
 }
 
 // Finds a place in the pool for the column at `_index`.
-fn Band.take_vacancy(edit self, _index: Int) -> u32 {
+fn Store.take_vacancy(edit self, _index: Int) -> u32 {
   proved require @has_sound_layout()
     and @has_sound_vacancies()
     and @line_size != unlined
@@ -251,7 +251,7 @@ fn Band.take_vacancy(edit self, _index: Int) -> u32 {
   }
 
   claim every at: Int { @pool.runs(at) == (old @pool).runs(at) }
-  claim identical(self, Band { ..old self, pool: @pool, vacant: @vacant, owners: @owners })
+  claim identical(self, Store { ..old self, pool: @pool, vacant: @vacant, owners: @owners })
 
   if @vacant.pop() is some(at) {
     @owners = proof_only(@owners.with_item_at(at, _index))
@@ -263,7 +263,7 @@ fn Band.take_vacancy(edit self, _index: Int) -> u32 {
 }
 
 // Moves a spilled column to its line, if it fits.
-fn Band.bring_back(edit self, index: Int) {
+fn Store.bring_back(edit self, index: Int) {
   proved require @has_sound_columns()
     and @has(index)
     and @is_pooled(index)
@@ -280,11 +280,11 @@ fn Band.bring_back(edit self, index: Int) {
   @vacant.push(u32(at))
 }
 
-fn Band.spill_count(self) -> Int { @pool.count() - @vacant.size }
+fn Store.spill_count(self) -> Int { @pool.count() - @vacant.size }
 
 // A terrain that has outgrown its lines is likely to go on growing, so this skips the medium ones,
 // which would cost a second copy of every column. Only compact chooses those.
-pub fn Band.widen_if_crowded(edit self) {
+pub fn Store.widen_if_crowded(edit self) {
   proved require @is_sound()
   claim @is_sound() and @has_same_columns(old self)
 
@@ -292,7 +292,7 @@ pub fn Band.widen_if_crowded(edit self) {
   if @line_size == short { @widen<short>() } else if @line_size == medium { @widen<medium>() }
 }
 
-fn Band.widen<n>(edit self) {
+fn Store.widen<n>(edit self) {
   proved require @is_sound() and @line_size == n and (n == short or n == medium)
   claim @is_sound() and @has_same_columns(old self)
 
@@ -307,7 +307,7 @@ fn Band.widen<n>(edit self) {
   if @spill_count() == 0 { @drop_pool() }
 }
 
-fn Band.drop_pool(edit self) {
+fn Store.drop_pool(edit self) {
   proved require @has_sound_columns() and @line_size != unlined and @spill_count() == 0
   claim @has_sound_columns() and @is_rearranged(old self)
 
@@ -316,7 +316,7 @@ fn Band.drop_pool(edit self) {
 }
 
 // Works out the outline of every column, and lists those that are spilled.
-simd fn Band.draw_outlines<n>(self, edit spilled: List<Int>) -> Outlines {
+simd fn Store.draw_outlines<n>(self, edit spilled: List<Int>) -> Outlines {
   proved require @has_sound_columns() and @line_size == n and n != unlined and spilled == []
   claim result.count() == @size and result.shift == @outlines.shift
   claim every index in 0..@size { result.at(index).describes(@runs(index)) }
@@ -368,13 +368,13 @@ simd fn spread_lines<n>(edit bytes: List<u8>, count: Size) {
   }
 }
 
-pub fn Band.byte_size(self) -> Size {
+pub fn Store.byte_size(self) -> Size {
   @bytes.size + @outlines.byte_size() + @pool.byte_size() + @vacant.size * 4
 }
 
 // Changes to the shortest lines that few columns would be spilled from, and gives back spare
 // memory.
-pub fn Band.compact(edit self) {
+pub fn Store.compact(edit self) {
   proved require @is_sound()
   claim never panics except [pool.is_full]
   claim @is_sound() and @has_same_columns(old self)
@@ -393,19 +393,19 @@ pub fn Band.compact(edit self) {
     long
   }
 
-  var packed = Band.blank(@size, @height, line_size), buffer = List<Run>()
+  var packed = Store.blank(@size, @height, line_size), buffer = List<Run>()
   for index in 0..@size {
-    // The new band is only sound as far as it has been filled.
+    // The new store is only sound as far as it has been filled.
     invariant packed.is_stored_up_to(index)
 
-    @with_column(index, edit buffer, column => packed.store(index, column))
+    @with_column(index, edit buffer, column => packed.set(index, column))
   }
 
   self = packed
 }
 
 // Sets the first column that hasn't been set.
-fn Band.store(edit self, index: Int, column: [Run]) {
+fn Store.set(edit self, index: Int, column: [Run]) {
   proved require @is_stored_up_to(index) and @has(index) and @line_size != unlined
   proved require is_packed(column) and end_of(column) <= @height
   claim @size == old @size and @height == old @height and @line_size == old @line_size
@@ -431,7 +431,7 @@ fn Band.store(edit self, index: Int, column: [Run]) {
   }
 }
 
-fn Band.fits_lines_of(self, line_size: Size) -> Bool {
+fn Store.fits_lines_of(self, line_size: Size) -> Bool {
   proved require @has_sound_columns()
 
   var too_long = 0
@@ -450,10 +450,10 @@ fn Band.fits_lines_of(self, line_size: Size) -> Bool {
 
 // Claims are written in terms of these definitions, which are never compiled.
 
-pub spec fn Band.has(self, index: Int) -> Bool { 0 <= index < @size }
+pub spec fn Store.has(self, index: Int) -> Bool { 0 <= index < @size }
 
 // A column, just as it's stored.
-pub spec fn Band.runs(self, index: Int) -> [Run] {
+pub spec fn Store.runs(self, index: Int) -> [Run] {
   claim is_packed(result)
 
   match @form(index) {
@@ -463,25 +463,25 @@ pub spec fn Band.runs(self, index: Int) -> [Run] {
   }
 }
 
-pub spec fn Band.is_pooled(self, index: Int) -> Bool { @form(index) is :spilled(_) }
+pub spec fn Store.is_pooled(self, index: Int) -> Bool { @form(index) is :spilled(_) }
 
-pub spec fn Band.is_empty(self) -> Bool {
+pub spec fn Store.is_empty(self) -> Bool {
   every index in 0..@size { @runs(index) == [] }
 }
 
-pub spec fn Band.has_same_columns(self, before: Band) -> Bool {
+pub spec fn Store.has_same_columns(self, before: Store) -> Bool {
   @size == before.size
     and @height == before.height
     and every index in 0..@size { @runs(index) == before.runs(index) }
 }
 
-pub spec fn Band.is_sound(self) -> Bool { @has_sound_columns() and @has_sound_outlines(@size) }
+pub spec fn Store.is_sound(self) -> Bool { @has_sound_columns() and @has_sound_outlines(@size) }
 
-pub spec fn Band.has_sound_columns(self) -> Bool {
+pub spec fn Store.has_sound_columns(self) -> Bool {
   @has_sound_layout() and @has_sound_vacancies() and @has_sound_forms(@size)
 }
 
-pub spec fn Band.has_sound_layout(self) -> Bool {
+pub spec fn Store.has_sound_layout(self) -> Bool {
   is_line_size(@line_size)
     and @bytes.size == @size * @line_size
     and (if @line_size == unlined { @pool.count() == @size } else { @height <= line_height })
@@ -490,7 +490,7 @@ pub spec fn Band.has_sound_layout(self) -> Bool {
 }
 
 // Each line is well formed, and no two are spilled to one place. No column passes the height.
-spec fn Band.has_sound_forms(self, count: Int) -> Bool {
+spec fn Store.has_sound_forms(self, count: Int) -> Bool {
   every index in 0..count {
     end_of(@runs(index)) <= @height and match @form(index) {
       :runs(_) => true
@@ -500,7 +500,7 @@ spec fn Band.has_sound_forms(self, count: Int) -> Bool {
   }
 }
 
-spec fn Band.has_sound_vacancies(self) -> Bool {
+spec fn Store.has_sound_vacancies(self) -> Bool {
   @line_size == unlined
     or (@owners.size == @pool.count()
       and @owners.count(owner => owner < 0) == @vacant.size
@@ -508,7 +508,7 @@ spec fn Band.has_sound_vacancies(self) -> Bool {
 }
 
 // Each outline has its column's surface, and has marked all of its gaps.
-spec fn Band.has_sound_outlines(self, count: Int) -> Bool {
+spec fn Store.has_sound_outlines(self, count: Int) -> Bool {
   @line_size != long or every index in 0..count { @outlines.at(index).describes(@runs(index)) }
 }
 
@@ -516,7 +516,7 @@ spec fn is_line_size(size: Int) -> Bool {
   size == unlined or size == short or size == medium or size == long
 }
 
-spec fn Band.form(self, index: Int) -> Form {
+spec fn Store.form(self, index: Int) -> Form {
   if @line_size == unlined { :spilled(index) } else { form_in(@bytes, @line_size, index) }
 }
 
