@@ -34,13 +34,13 @@ pub fn Columns.prefetch_runs(self, index: Int) { @pool.prefetch_runs(index) }
 
 pub fn Columns.count(self) -> Size { @pool.count() }
 
-// Adds an empty column, and returns its index.
-pub fn Columns.add_column(edit self) -> Size {
-  claim result == (old self).count() and @count() == result + 1
+// Adds empty columns after the others.
+pub fn Columns.add_columns(edit self, count: Size) {
+  claim @count() == (old self).count() + count
   claim every index: Int { @runs(index) == (old self).runs(index) }
+  claim every index in (old self).count()..@count() { @runs(index) == [] }
 
-  @pool.add_column()
-  @pool.count() - 1
+  @pool.add_columns(count)
 }
 
 pub fn Columns.replace(edit self, index: Int, column: [Run]) {

@@ -117,6 +117,15 @@ pub fn Outlines.new(count: Size, shift: SlabShift) -> Outlines {
   }
 }
 
+// Adds the outlines of empty columns.
+pub fn Outlines.grow(edit self, count: Size) {
+  claim @count() == (old self).count() + count and @shift == old @shift
+  claim every index in 0..@count() { @at(index).widens((old self).at(index)) }
+
+  @surfaces.grow_by(count, 0)
+  @hollows.grow_to(@surfaces.size.ceil_div(group_size), 0)
+}
+
 pub fn Outlines.count(self) -> Size { @surfaces.size }
 
 pub inline fn Outlines.get(self, index: Int) -> Outline? {

@@ -65,13 +65,13 @@ pub fn Pool.count(self) -> Size {
   @blocks.size
 }
 
-// Adds an empty column after the others.
-pub fn Pool.add_column(edit self) {
+// Adds empty columns after the others.
+pub fn Pool.add_columns(edit self, count: Size) {
   proved require @is_sound()
-  claim @is_sound() and @column_count() == (old self).column_count() + 1
+  claim @is_sound() and @column_count() == (old self).column_count() + count
   claim every index: Int { @runs(index) == (old self).runs(index) }
 
-  @blocks.push(Block(0, 0, 0))
+  @blocks.grow_by(count, Block(0, 0, 0))
 }
 
 pub fn Pool.column(self, index: Int) -> [Run] {

@@ -50,33 +50,83 @@ pub fn Store.new(size: Size, height: Height) -> Store {
   claim result.is_sound() and result.size == size and result.height == height
   claim result.is_empty()
 
-  if height > line_height {
-    Store.blank(size, height, unlined)
-  } else {
-    Store.blank(size, height, short)
+  var store = Store.blank(height, if height > line_height { unlined } else { short })
+  store.grow(size)
+  store
+}
+
+// Makes a store that has no columns yet.
+fn Store.blank(height: Height, line_size: Size) -> Store {
+  proved require is_line_size(line_size) and (line_size == unlined or height <= line_height)
+  claim result.is_sound() and result.size == 0 and result.height == height
+
+  Store {
+    size: 0,
+    height,
+    line_size,
+    outlines: Outlines(0, slab_shift(min(height, line_height))),
+    pool: Columns(0),
+    owners: proof_only([]),
   }
 }
 
-// Only short lines may be left as zeros, so the caller has to write any others.
-fn Store.blank(size: Size, height: Height, line_size: Size) -> Store {
-  proved require is_line_size(line_size) and (line_size == unlined or height <= line_height)
-  claim result.size == size and result.height == height and result.line_size == line_size
-  claim result.has_sound_layout() and result.has_sound_vacancies()
-  claim if line_size <= short { result.is_sound() and result.is_empty() }
-  claim result.is_stored_up_to(0)
+// Adds empty columns after the others.
+pub fn Store.grow(edit self, count: Size) {
+  proved require @is_sound()
+  claim @is_sound() and @extends(old self, count)
+  claim every index in old @size..@size { @runs(index) == [] }
 
-  bytes = List.filled(size * line_size, u8(0))
-  Store {
-    size,
-    height,
-    line_size,
-    bytes,
-    outlines: Outlines(
-      if line_size == long { size } else { 0 },
-      slab_shift(min(height, line_height)),
-    ),
-    pool: Columns(if line_size == unlined { size } else { 0 }),
-    owners: proof_only([]),
+  if @line_size == unlined {
+    @pool.add_columns(count)
+  } else {
+    add_lines(edit @bytes, @line_size, @size, count)
+  }
+
+  if @line_size == long { @outlines.grow(count) }
+  @size += count
+}
+
+// Adds `count` empty lines after the first `size`.
+fn add_lines(edit bytes: List<u8>, line_size: Size, size: Size, count: Size) {
+  proved require is_line_size(line_size) and line_size != unlined and bytes.size == size * line_size
+  claim bytes.size == (size + count) * line_size
+  claim every index in 0..size + count {
+    form_in(bytes, line_size, index)
+      == if index < size { form_in(old bytes, line_size, index) } else { :runs([]) }
+  }
+
+  bytes.grow_by(count * line_size, 0)
+
+  // Only short lines may be left as zeros.
+  if line_size == short { return }
+  for index in size..size + count {
+    invariant bytes.size == (size + count) * line_size
+    invariant every done in 0..index {
+      form_in(bytes, line_size, done)
+        == if done < size { form_in(old bytes, line_size, done) } else { :runs([]) }
+    }
+
+    spec before = bytes
+    lines.clear(edit bytes.chunk(index, line_size))
+    proof only_line_changed(before, bytes, line_size, index)
+  }
+}
+
+// Adds copies of another store's columns from..to.
+pub fn Store.append(edit self, other: Store, from: Size, to: Size) {
+  proved require @is_sound() and other.is_sound() and other.height == @height
+  proved require from <= to <= other.size
+  claim @is_sound() and @extends(old self, to - from)
+  claim every index in old @size..@size { @runs(index) == other.runs(from + index - old @size) }
+
+  first = @size
+  @grow(to - from)
+  var buffer = List<Run>()
+  for index in first..@size {
+    invariant @is_sound() and @extends(old self, to - from)
+    invariant every done in first..index { @runs(done) == other.runs(from + done - first) }
+
+    other.with_column(from + index - first, edit buffer, column => @set(index, column))
   }
 }
 
@@ -259,7 +309,8 @@ fn Store.take_vacancy(edit self, _index: Int) -> u32 {
   }
 
   @owners = proof_only(@owners + [_index])
-  u32.of(@pool.add_column()) else pool.is_full()
+  @pool.add_columns(1)
+  u32.of(@pool.count() - 1) else pool.is_full()
 }
 
 // Moves a spilled column to its line, if it fits.
@@ -393,28 +444,17 @@ pub fn Store.compact(edit self) {
     long
   }
 
-  var packed = Store.blank(@size, @height, line_size), buffer = List<Run>()
-  for index in 0..@size {
-    // The new store is only sound as far as it has been filled.
-    invariant packed.is_stored_up_to(index)
-
-    @with_column(index, edit buffer, column => packed.set(index, column))
-  }
-
+  var packed = Store.blank(@height, line_size)
+  packed.append(self, 0, @size)
   self = packed
 }
 
-// Sets the first column that hasn't been set.
+// Gives a new column its runs.
 fn Store.set(edit self, index: Int, column: [Run]) {
-  proved require @is_stored_up_to(index) and @has(index) and @line_size != unlined
-  proved require is_packed(column) and end_of(column) <= @height
-  claim @size == old @size and @height == old @height and @line_size == old @line_size
-  claim @is_stored_up_to(index + 1) and @runs(index) == column
-  claim every other in 0..index { @runs(other) == (old self).runs(other) }
+  proved require @is_sound() and @has(index) and is_packed(column) and end_of(column) <= @height
+  claim @is_sound() and @has_only_changed(old self, index) and @runs(index) == column
 
-  // Its line is blank, and writing to it would cost a page.
-  if @line_size == short and column.is_empty() { return }
-
+  if @line_size == unlined { return @pool.replace(index, column) }
   if column.size <= lines.capacity(@line_size) {
     lines.pack(edit @bytes.chunk(index, @line_size), column)
   } else {
@@ -424,8 +464,7 @@ fn Store.set(edit self, index: Int, column: [Run]) {
   }
 
   proof only_line_changed(old @bytes, @bytes, @line_size, index)
-  prove @runs(index) == column
-    and every other in 0..index { @runs(other) == (old self).runs(other) }
+  prove @runs(index) == column and @has_only_changed(old self, index)
   if @line_size == long {
     @outlines.update(index, Outline.of_runs(column, @outlines.shift))
   }
@@ -475,10 +514,17 @@ pub spec fn Store.has_same_columns(self, before: Store) -> Bool {
     and every index in 0..@size { @runs(index) == before.runs(index) }
 }
 
-pub spec fn Store.is_sound(self) -> Bool { @has_sound_columns() and @has_sound_outlines(@size) }
+// It has the columns that it had, and `count` more.
+pub spec fn Store.extends(self, before: Store, count: Int) -> Bool {
+  @size == before.size + count
+    and @height == before.height
+    and every index in 0..before.size { @runs(index) == before.runs(index) }
+}
+
+pub spec fn Store.is_sound(self) -> Bool { @has_sound_columns() and @has_sound_outlines() }
 
 pub spec fn Store.has_sound_columns(self) -> Bool {
-  @has_sound_layout() and @has_sound_vacancies() and @has_sound_forms(@size)
+  @has_sound_layout() and @has_sound_vacancies() and @has_sound_forms()
 }
 
 pub spec fn Store.has_sound_layout(self) -> Bool {
@@ -490,8 +536,8 @@ pub spec fn Store.has_sound_layout(self) -> Bool {
 }
 
 // Each line is well formed, and no two are spilled to one place. No column passes the height.
-spec fn Store.has_sound_forms(self, count: Int) -> Bool {
-  every index in 0..count {
+spec fn Store.has_sound_forms(self) -> Bool {
+  every index in 0..@size {
     end_of(@runs(index)) <= @height and match @form(index) {
       :runs(_) => true
       :spilled(at) => @pool.has(at) and (@line_size == unlined or @owners.get(at) == index)
@@ -508,8 +554,8 @@ spec fn Store.has_sound_vacancies(self) -> Bool {
 }
 
 // Each outline has its column's surface, and has marked all of its gaps.
-spec fn Store.has_sound_outlines(self, count: Int) -> Bool {
-  @line_size != long or every index in 0..count { @outlines.at(index).describes(@runs(index)) }
+spec fn Store.has_sound_outlines(self) -> Bool {
+  @line_size != long or every index in 0..@size { @outlines.at(index).describes(@runs(index)) }
 }
 
 spec fn is_line_size(size: Int) -> Bool {

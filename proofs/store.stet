@@ -8,15 +8,6 @@ spec fn Store.is_rearranged(self, before: Store) -> Bool {
     and identical(@outlines, before.outlines)
 }
 
-// The first `count` columns have been set, and any short lines after those are blank.
-spec fn Store.is_stored_up_to(self, count: Int) -> Bool {
-  @has_sound_layout()
-    and @has_sound_vacancies()
-    and @has_sound_forms(count)
-    and @has_sound_outlines(count)
-    and (@line_size != short or every index in count..@size { @form(index) == :runs([]) })
-}
-
 proof fn only_line_changed(before: [u8], after: [u8], line_size: Int, index: Int) {
   spec start = index * line_size
 
