@@ -109,14 +109,6 @@ pub fn Columns.settle(edit self, index: Int, is_loose: [Bool; 256]) -> Int {
   fallen
 }
 
-pub fn Columns.compact(edit self) {
-  claim @count() == (old self).count()
-  claim every index: Int { @runs(index) == (old self).runs(index) }
-
-  @pool.compact()
-  @patch = []
-}
-
 pub fn Columns.byte_size(self) -> Size { @pool.byte_size() }
 
 // Claims are written in terms of these definitions, which are never compiled.

@@ -38,6 +38,10 @@ pub trait Edit {
   adds_to(self, x: Coordinate, y: Coordinate) -> Bool uses nothing
     claim result == not @plan(x, y).is_done([], [])
 
+  // Whether it may put cells in any empty column. If it can't, it needn't visit them.
+  can_add(self) -> Bool uses nothing
+    claim result or every x: Coordinate, y: Coordinate { @plan(x, y).is_done([], []) }
+
   // Whether it can leave a gap where there was none.
   makes_gaps(self) -> Bool uses nothing { true }
 
@@ -112,6 +116,7 @@ pub Brushing<B, P> is Edit {
 
   fn y_range(self) -> Range { y_range_of(@brush) }
   fn x_range(self, y: Coordinate) -> Range { x_range_of(@brush, y) }
+  fn can_add(self) -> Bool { @pen.fills() }
 
   inline fn adds_to(self, x: Coordinate, y: Coordinate) -> Bool {
     spec cells = zs_of(@brush, x, y)
@@ -199,6 +204,7 @@ pub Stamping<P> is Edit {
 
   fn y_range(self) -> Range { @stamp.ys() }
   fn x_range(self, _y: Coordinate) -> Range { @stamp.xs() }
+  fn can_add(self) -> Bool { @pen.fills() }
 
   fn adds_to(self, x: Coordinate, y: Coordinate) -> Bool {
     @pen.fills() and @stamp.has_cells_within(x, y, @height)
@@ -303,6 +309,7 @@ pub Piling<B> is Edit {
 
   fn y_range(self) -> Range { y_range_of(@over) }
   fn x_range(self, y: Coordinate) -> Range { x_range_of(@over, y) }
+  fn can_add(self) -> Bool { true }
   fn makes_gaps(self) -> Bool { false }
 
   inline fn adds_to(self, x: Coordinate, y: Coordinate) -> Bool {
@@ -384,6 +391,7 @@ pub Landing is Edit {
 
   fn y_range(self) -> Range { @load.ys() }
   fn x_range(self, _y: Coordinate) -> Range { @load.xs() }
+  fn can_add(self) -> Bool { true }
 
   fn adds_to(self, x: Coordinate, y: Coordinate) -> Bool {
     proof gravity.filled_with_landing([], [], [], [], @load.at.z)
@@ -463,6 +471,7 @@ pub Settling<B> is Edit {
 
   fn y_range(self) -> Range { y_range_of(@over) }
   fn x_range(self, y: Coordinate) -> Range { x_range_of(@over, y) }
+  fn can_add(self) -> Bool { false }
   fn adds_to(self, _x: Coordinate, _y: Coordinate) -> Bool { false }
 
   inline fn edit_line(

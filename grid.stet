@@ -3,6 +3,7 @@
 part sweeps, panics, proofs/grid, proofs/sweeps
 
 import parallel
+import ./band { Band }
 import ./brushes { Brush, Coordinate, Range }
 import ./edits { Brushing, Drop, Edit, Landing, Piling, Placed, Settling, Stamping }
 import ./ledger
@@ -13,11 +14,8 @@ import ./plans { Plan }
 import ./pool
 import ./queries { Query, Surface }
 import ./runs { Height, Material, Run, air, end_of, is_gap, is_packed, max_height }
-import ./store { Place, Store, one_column_changed }
+import ./store { Place }
 import ./volumes { Volumes }
-
-// A band keeps all of its columns in a store, one row after another.
-type Band = Store
 
 // Row y is in band y % 16, so that even a small shape is spread evenly over the cores.
 const band_count = 16
@@ -27,15 +25,10 @@ pub type Grid {
   pub readonly length: Height,
   pub readonly height: Height,
   bands: List<Band>,
-  is_new: Bool = true,
 }
   claim @bands.size == min(@length, band_count)
   claim every number, band in @bands {
     band.is_sound() and band.size == band_size(number, @width, @length) and band.height == @height
-  }
-
-  claim if @is_new {
-    every band in @bands { band.is_empty() }
   }
 
 pub fn Grid.new(width: Height, length: Height, height: Height) -> Grid {

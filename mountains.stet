@@ -52,7 +52,7 @@ pub type Terrain {
   claim every x: Int, y: Int { is_packed(@column(x, y)) }
   claim every x: Int, y: Int, z: Int { @has_cell(x, y, z) or @cell_at(x, y, z) == air }
 
-// Makes a terrain that's all air.
+// Makes a terrain that's all air. It's meant for up to 2^32 columns, such as 65,536 x 65,536.
 pub fn Terrain.new(width: Extent, length: Extent, height: Extent) -> Terrain {
   claim never panics
   claim result.width == width and result.length == length and result.height == height
@@ -263,12 +263,11 @@ pub fn Terrain.settle(edit self, over: any Brush, loose: [Material]) -> ignorabl
   @count(Settling(over, loose, @height))
 }
 
-// The bytes that are set aside for the columns, including those that are waiting to be reused. The
-// system may not have provided those of empty columns yet.
+// The bytes that the ground in use takes, and those that are waiting to be reused.
 pub fn Terrain.byte_size(self) -> Size { @grid.byte_size() }
 
-// Gives back the memory that's waiting to be reused. It visits every column, so it's never done
-// unasked. A good time is after generating a world.
+// Gives back the memory that's waiting to be reused, and that of ground that has been emptied. It
+// copies every column in use, so it's never done unasked. A good time is after generating a world.
 pub fn Terrain.compact(edit self) {
   claim @has_size_of(old self) and every x: Int, y: Int { @column(x, y) == (old self).column(x, y) }
 

@@ -52,18 +52,12 @@ fn Grid.sweep_both_ways(self, job: any Edit) {
     starts_unswept(self, job, number)
   }
 
-  var alone = Grid { ..self, is_new: false }, changed = Volumes()
+  var alone = copy self, changed = Volumes()
   ys = clipped(job.y_range(), @length)
   _ = column_count(ys, @width, y => job.x_range(y))
   alone.sweep_alone(job, ys, edit changed)
   for number in 0..@bands.size {
     var band = copy @bands[number]
-    sweep_band(
-      edit band,
-      job,
-      @share(number),
-      Pace { writes_first: @is_new, prefetches: true },
-      edit changed,
-    )
+    sweep_band(edit band, job, @share(number), true, edit changed)
   }
 }

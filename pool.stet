@@ -154,31 +154,6 @@ fn Pool.release(edit self, block: Block) {
   @spare = proof_only(@spare.with_item_at(block.class(), @spare[block.class()] + [block.start]))
 }
 
-// Gives back the free blocks, and lays the columns out in order.
-pub fn Pool.compact(edit self) {
-  proved require @is_sound()
-  claim @is_sound() and @column_count() == (old self).column_count()
-  claim every index: Int { @runs(index) == (old self).runs(index) }
-
-  var packed = Pool(@blocks.size)
-  var needed = 0
-  for block in @blocks {
-    needed = min(needed + capacity_of(class_for(block.size())), @slots.size)
-  }
-
-  packed.slots.reserve(needed)
-  for index in 0..@blocks.size {
-    invariant every other: Int {
-      packed.runs(other) == if other < index { @runs(other) } else { [] }
-    }
-
-    // An empty column's block is all zeros, and writing to it would cost a page.
-    if not @column(index).is_empty() { packed.splice(index, 0, 0, @column(index)) }
-  }
-
-  self = packed
-}
-
 // The bytes that the columns and the free blocks take.
 pub fn Pool.byte_size(self) -> Size { @blocks.size * 8 + @slots.size * 4 }
 

@@ -1,6 +1,6 @@
 type Index = Int where 0 <= it < 3
 type Count = Int where 0 <= it <= 20
-type Step = splice(Index, Count, Count, Count) | clear(Index) | compact
+type Step = splice(Index, Count, Count, Count) | clear(Index)
 
 fn numbered(first: Int, count: Size) -> List<Run> {
   List.filled_by(count, i => Run { bits: u32(first + i) })
@@ -39,7 +39,6 @@ test "a pool behaves like separate lists, and leaks no slot" (steps: List<Step>)
         pool.splice(index, 0, model[index].size, [])
         model[index].clear()
       }
-      :compact => pool.compact()
     }
 
     for index, column in model { expect pool.column(index) == column }
@@ -73,12 +72,4 @@ test "a run that comes and goes doesn't keep moving its column" {
   start = pool.blocks[0].start
   pool.splice(0, 8, 9, [])
   expect pool.blocks[0].start == start
-}
-
-test "compacting gives back the blocks that a column outgrew" {
-  var pool = Pool(1)
-  for size in 0..16 { pool.splice(0, size, size, numbered(size, 1)) }
-  expect pool.byte_size() == 8 + 4 * (2 + 4 + 8 + 16)
-  pool.compact()
-  expect pool.byte_size() == 8 + 4 * 16
 }

@@ -46,16 +46,13 @@ pub type Store {
   padding: [u8; 64] = [0; 64],
 }
 
-pub fn Store.new(size: Size, height: Height) -> Store {
-  claim result.is_sound() and result.size == size and result.height == height
-  claim result.is_empty()
+// Makes a store that has no columns yet.
+pub fn Store.new(height: Height) -> Store {
+  claim result.is_sound() and result.size == 0 and result.height == height
 
-  var store = Store.blank(height, if height > line_height { unlined } else { short })
-  store.grow(size)
-  store
+  Store.blank(height, if height > line_height { unlined } else { short })
 }
 
-// Makes a store that has no columns yet.
 fn Store.blank(height: Height, line_size: Size) -> Store {
   proved require is_line_size(line_size) and (line_size == unlined or height <= line_height)
   claim result.is_sound() and result.size == 0 and result.height == height
@@ -127,17 +124,6 @@ pub fn Store.append(edit self, other: Store, from: Size, to: Size) {
     invariant every done in first..index { @runs(done) == other.runs(from + done - first) }
 
     other.with_column(from + index - first, edit buffer, column => @set(index, column))
-  }
-}
-
-// Writes the line of a column that's empty, without reading it.
-pub fn Store.clear_line(edit self, index: Int) {
-  proved require @is_sound() and @has(index) and @runs(index) == []
-  claim @is_sound() and @has_same_columns(old self)
-
-  if @line_size == short {
-    lines.clear(edit @bytes.chunk(index, short))
-    proof only_line_changed(old @bytes, @bytes, @line_size, index)
   }
 }
 
@@ -423,30 +409,25 @@ pub fn Store.byte_size(self) -> Size {
   @bytes.size + @outlines.byte_size() + @pool.byte_size() + @vacant.size * 4
 }
 
-// Changes to the shortest lines that few columns would be spilled from, and gives back spare
-// memory.
-pub fn Store.compact(edit self) {
+// Makes a store that has no columns yet, but has room for `count` that include all of this one's
+// cells. It has the shortest lines that few of those would be spilled from.
+pub fn Store.blank_for(self, count: Size) -> Store {
   proved require @is_sound()
-  claim never panics except [pool.is_full]
-  claim @is_sound() and @has_same_columns(old self)
+  claim result.is_sound() and result.size == 0 and result.height == @height
 
-  if @line_size == unlined {
-    @pool.compact()
-    @scratch = Scratch {}
-    return
-  }
-
-  line_size = if @fits_lines_of(short) {
+  line_size = if @line_size == unlined {
+    unlined
+  } else if @fits_lines_of(short, count) {
     short
-  } else if @fits_lines_of(medium) {
+  } else if @fits_lines_of(medium, count) {
     medium
   } else {
     long
   }
 
-  var packed = Store.blank(@height, line_size)
-  packed.append(self, 0, @size)
-  self = packed
+  var store = Store.blank(@height, line_size)
+  store.bytes.reserve_exact(count * line_size)
+  store
 }
 
 // Gives a new column its runs.
@@ -470,7 +451,8 @@ fn Store.set(edit self, index: Int, column: [Run]) {
   }
 }
 
-fn Store.fits_lines_of(self, line_size: Size) -> Bool {
+// Whether the columns that are too long for these lines would be few among `total`.
+fn Store.fits_lines_of(self, line_size: Size, total: Size) -> Bool {
   proved require @has_sound_columns()
 
   var too_long = 0
@@ -484,7 +466,7 @@ fn Store.fits_lines_of(self, line_size: Size) -> Bool {
     too_long += Int(count > lines.capacity(line_size))
   }
 
-  too_long <= @size / spill_ratio
+  too_long <= total / spill_ratio
 }
 
 // Claims are written in terms of these definitions, which are never compiled.
@@ -503,10 +485,6 @@ pub spec fn Store.runs(self, index: Int) -> [Run] {
 }
 
 pub spec fn Store.is_pooled(self, index: Int) -> Bool { @form(index) is :spilled(_) }
-
-pub spec fn Store.is_empty(self) -> Bool {
-  every index in 0..@size { @runs(index) == [] }
-}
 
 pub spec fn Store.has_same_columns(self, before: Store) -> Bool {
   @size == before.size

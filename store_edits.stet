@@ -4,25 +4,27 @@ part of store
 // A long row is edited in pieces of this many columns, each of which prefetches the next.
 const piece_size = 48
 
-// A column of the terrain, and its index in its store.
+// A column of the terrain, and its index in its band or its store.
 pub data Place { x: Coordinate, y: Coordinate, index: Int }
 
-inline fn Place.step(self, count: Int) -> Place {
+pub inline fn Place.step(self, count: Int) -> Place {
   Place { x: @x + count, y: @y, index: @index + count }
 }
 
-// Edits `count` columns of a row, as far as their lines allow. Those that are left have to be
-// finished. An empty one that's going to stay so isn't left, since its place would take memory.
+// Edits `count` columns of a row that are stored from `start` on, as far as their lines allow.
+// Those that are left have to be finished, and their places are counted from `first`. An empty one
+// that's going to stay so isn't left, since its place would take memory.
 pub inline fn Store.edit_row(
   edit self,
   job: any Edit,
   first: Place,
+  start: Int,
   count: Height,
   edit left: List<Place>,
   edit changed: Volumes,
 ) {
-  proved require @is_sound() and @can_edit(job, first, count)
-  claim @is_sound() and @has_edited(old self, job, first, count, left, old left)
+  proved require @is_sound() and @can_edit(job, first, start, count)
+  claim @is_sound() and @has_edited(old self, job, first, start, count, left, old left)
   claim @has_counted(old self, job, changed, old changed)
 
   match @line_size {
@@ -30,24 +32,24 @@ pub inline fn Store.edit_row(
       var done = 0
       while done < count {
         invariant 0 <= done <= count and @line_size == long
-        invariant @is_sound() and @has_edited(old self, job, first, done, left, old left)
+        invariant @is_sound() and @has_edited(old self, job, first, start, done, left, old left)
 
         next = min(done + piece_size, count)
         if next < count {
-          @prefetch_row(first.index + next, first.index + min(next + piece_size, count))
+          @prefetch_row(start + next, start + min(next + piece_size, count))
         }
 
-        @edit_lines<long>(job, first.step(done), next - done, edit left, edit changed)
+        @edit_lines<long>(job, first.step(done), start + done, next - done, edit left, edit changed)
         done = next
       }
     }
-    lines.medium => @edit_lines<medium>(job, first, count, edit left, edit changed)
-    lines.short => @edit_lines<short>(job, first, count, edit left, edit changed)
+    lines.medium => @edit_lines<medium>(job, first, start, count, edit left, edit changed)
+    lines.short => @edit_lines<short>(job, first, start, count, edit left, edit changed)
     else => for at in 0..count {
-      invariant @has_edited(old self, job, first, at, left, old left)
+      invariant @has_edited(old self, job, first, start, at, left, old left)
 
       place = first.step(at)
-      if not @pool.column(place.index).is_empty() or job.adds_to(place.x, place.y) {
+      if not @pool.column(start + at).is_empty() or job.adds_to(place.x, place.y) {
         left.push(place)
       }
     }
@@ -58,18 +60,22 @@ simd fn Store.edit_lines<n>(
   edit self,
   job: any Edit,
   first: Place,
+  start: Int,
   count: Height,
   edit left: List<Place>,
   edit changed: Volumes,
 ) {
   require 0 <= first.x <= max_height
-  proved require @is_sound() and @can_edit(job, first, count) and @line_size == n and n != unlined
-  claim @is_sound() and @has_edited(old self, job, first, count, left, old left)
+  proved require @is_sound()
+    and @can_edit(job, first, start, count)
+    and @line_size == n
+    and n != unlined
+  claim @is_sound() and @has_edited(old self, job, first, start, count, left, old left)
   claim @has_counted(old self, job, changed, old changed) and @line_size == n
 
-  edit row = @bytes[first.index * n..][..count * n]
+  edit row = @bytes[start * n..][..count * n]
   edit surfaces = if n == long {
-    @outlines.surfaces_of(first.index, count)
+    @outlines.surfaces_of(start, count)
   } else {
     @outlines.surfaces_of(0, 0)
   }
@@ -77,15 +83,14 @@ simd fn Store.edit_lines<n>(
   var draft = Draft {}
   for at in 0..count {
     invariant @has_sound_columns() and @line_size == n and @has_only_moved_surfaces(old self)
-    invariant @has_edited(old self, job, first, at, left, old left)
+    invariant @has_edited(old self, job, first, start, at, left, old left)
     invariant @has_counted(old self, job, changed, old changed)
     invariant draft.gaps_to <= (if at == 0 { 0 } else { @height })
-      and every index in first.index..first.index + at {
-        draft.has_gaps((old self).runs(index), @runs(index))
-      }
+      and every index in start..start + at { draft.has_gaps((old self).runs(index), @runs(index)) }
 
-    spec (earlier, index) = (self, first.index + at)
-    prove first.step(at).is_within(first, count) and @is_ready(job, first.step(at))
+    spec (earlier, index) = (self, start + at)
+    prove first.step(at).is_within(first, count)
+      and @is_ready(job, Place { ..first.step(at), index })
     prove form_of(row.chunk(at, n)) == @form(index)
     draft.surface = none
     spec (earlier_draft, was_left) = (draft, left)
@@ -104,7 +109,7 @@ simd fn Store.edit_lines<n>(
     proof one_column_changed(earlier, self, index, @size)
   }
 
-  if n == long { @outlines.open(first.index, first.index + count - 1, draft) }
+  if n == long { @outlines.open(start, start + count - 1, draft) }
 }
 
 // Edits the line of the column that's `at` places after `first`. It may be blank or spilled.
@@ -196,12 +201,15 @@ pub spec fn Store.is_ready(self, job: any Edit, place: Place) -> Bool {
     and job.plan(place.x, place.y).fits(@runs(place.index), @height)
 }
 
-pub spec fn Store.can_edit(self, job: any Edit, first: Place, count: Int) -> Bool {
+pub spec fn Store.can_edit(self, job: any Edit, first: Place, start: Int, count: Int) -> Bool {
   job.height() == @height
-    and 0 <= first.index <= @size - count
+    and 0 <= start <= @size - count
+    and 0 <= first.index <= (1 << 56) - count
     and 0 <= first.x <= max_height - count
     and every place: Place {
-      if place.is_within(first, count) { @is_ready(job, place) }
+      if place.is_within(first, count) {
+        @is_ready(job, Place { ..place, index: start + place.x - first.x })
+      }
     }
 }
 
@@ -211,6 +219,7 @@ pub spec fn Store.has_edited(
   before: Store,
   job: any Edit,
   first: Place,
+  start: Int,
   count: Int,
   left: [Place],
   was_left: [Place],
@@ -218,14 +227,13 @@ pub spec fn Store.has_edited(
   @size == before.size
     and @height == before.height
     and (every index in 0..@size {
-      first.index <= index < first.index + count or @runs(index) == before.runs(index)
+      start <= index < start + count or @runs(index) == before.runs(index)
     })
     and every place: Place {
       added = left.count_of(place) - was_left.count_of(place)
-      plan = job.plan(place.x, place.y)
+      (plan, index) = (job.plan(place.x, place.y), start + place.x - first.x)
       if place.is_within(first, count) {
-        0 <= added <= 1
-          and plan.is_done_if(added == 0, before.runs(place.index), @runs(place.index))
+        0 <= added <= 1 and plan.is_done_if(added == 0, before.runs(index), @runs(index))
       } else {
         added == 0
       }

@@ -16,8 +16,6 @@ const batch_size = 64
 // A drop checks this many rows at a time, so that their answers take little memory.
 const rows_to_check = 4096
 
-const lines_in_page = 4096 / lines.short
-
 // The columns of a row that an edit covers.
 data Row { first: Place, count: Height }
 
@@ -59,7 +57,6 @@ pub fn Grid.sweep(edit self, job: any Edit, edit changed: Volumes) {
 
   ys = clipped(job.y_range(), @length)
   size = column_count(ys, @width, y => job.x_range(y))
-  is_first = replace(edit @is_new, false)
   prove every number, band in @bands { is_swept(band, band, job, @share(number), 0, []) } by {
     starts_unswept(self, job, number)
   }
@@ -67,10 +64,7 @@ pub fn Grid.sweep(edit self, job: any Edit, edit changed: Volumes) {
   if size < least_to_share {
     @sweep_alone(job, ys, edit changed)
   } else {
-    // Each page of blank lines costs two faults if it's read before it's written, as an edit would.
-    writes_first = is_first and 2 * size > @width * @length
-    pace = Pace { writes_first, prefetches: size <= most_to_prefetch }
-    sweep_together(edit @bands, job, @share(0), pace, edit changed)
+    sweep_together(edit @bands, job, @share(0), size <= most_to_prefetch, edit changed)
   }
 
   proof all_swept(old self, self, job)
@@ -78,21 +72,17 @@ pub fn Grid.sweep(edit self, job: any Edit, edit changed: Volumes) {
   proof stock_by_bands(self)
 }
 
-// How a band gets its memory ready for an edit.
-data Pace { writes_first: Bool, prefetches: Bool }
-
 // Edits each band on a core of its own. `whole` is the share of any of them.
 fn sweep_together(
   edit bands: [Band],
   job: any Edit,
   whole: Share,
-  pace: Pace,
+  prefetches: Bool,
   edit changed: Volumes,
 ) {
   proved require bands.size <= band_count
   proved require every number, band in bands {
     is_swept(band, band, job, Share { ..whole, number }, 0, [])
-      and (band.is_empty() or not pace.writes_first)
   }
 
   claim every number, band in bands {
@@ -114,14 +104,20 @@ fn sweep_together(
       }
     }
 
-    sweep_band(edit bands[number], job, Share { ..whole, number }, pace, edit parts[number].changed)
+    sweep_band(
+      edit bands[number],
+      job,
+      Share { ..whole, number },
+      prefetches,
+      edit parts[number].changed,
+    )
   })
 
   for part in parts { changed.add_all(part.changed) }
 }
 
 fn Grid.sweep_alone(edit self, job: any Edit, ys: Range, edit changed: Volumes) {
-  proved require not @is_new and ys == clipped(job.ys(), @length) and @is_swept(self, job, 0, [])
+  proved require ys == clipped(job.ys(), @length) and @is_swept(self, job, 0, [])
   claim @is_swept(old self, job, @length, []) and @has_counted(old self, job, changed, old changed)
 
   for y in ys.from..min(ys.from + rows_ahead, ys.to) { row_of(job, y, @width).prefetch(@band(y)) }
@@ -182,17 +178,20 @@ fn Grid.sweep_alone(edit self, job: any Edit, ys: Range, edit changed: Volumes) 
 }
 
 // Edits a band's share of the rows.
-fn sweep_band(edit band: Band, job: any Edit, share: Share, pace: Pace, edit changed: Volumes) {
+fn sweep_band(
+  edit band: Band,
+  job: any Edit,
+  share: Share,
+  prefetches: Bool,
+  edit changed: Volumes,
+) {
   proved require is_swept(band, band, job, share, 0, [])
-  proved require band.is_empty() or not pace.writes_first
   claim is_swept(band, old band, job, share, share.length, [])
   claim band.has_counted(old band, job, changed, old changed)
 
   ys = clipped(job.y_range(), share.length)
   var y = share.row_from(ys.from), left = List<Place>()
-  if pace.writes_first { write_pages(edit band, job, ys, share) }
-
-  if pace.prefetches {
+  if prefetches {
     for ahead in y..ys.to by band_count { row_of(job, ahead, share.width).prefetch(band) }
   }
 
@@ -249,28 +248,6 @@ inline fn finish_all(
     spec earlier = band
     band.finish(job, place, edit changed)
     proof finished_place(_before, earlier, band, job, _share, _until, left[at..])
-  }
-}
-
-// Writes to each page of lines that an edit is going to add cells to.
-fn write_pages(edit band: Band, job: any Edit, ys: Range, share: Share) {
-  proved require band.is_sound() and band.is_empty() and share.is_of(band)
-  proved require 0 <= ys.from <= share.length and ys.to <= share.length
-  claim band.is_sound() and band.has_same_columns(old band)
-
-  var y = share.row_from(ys.from)
-  while y < ys.to {
-    invariant y >= 0 and y % band_count == share.number
-    invariant band.is_sound() and band.has_same_columns(old band)
-
-    row = row_of(job, y, share.width)
-    proof row_is_in_band(y, share.width, share.length)
-    for page in 0..row.count.ceil_div(lines_in_page) {
-      at = page * lines_in_page
-      if job.adds_to(row.first.x + at, y) { band.clear_line(row.first.index + at) }
-    }
-
-    y += band_count
   }
 }
 

@@ -207,7 +207,6 @@ proof fn first_is_taken(left: [Place]) {
 // The same for every band of a grid, which share one list of places.
 spec fn Grid.is_swept(self, before: Grid, job: any Edit, until: Int, left: [Place]) -> Bool {
   @has_size_of(before)
-    and not @is_new
     and @bands.size == before.bands.size
     and (every place in left { @share(place.y % band_count).has(place) })
     and every number, band in @bands {
@@ -230,7 +229,6 @@ proof fn skips_rows(
 
 spec fn Grid.has_only_changed(self, earlier: Grid, number: Int) -> Bool {
   @has_size_of(earlier)
-    and not @is_new
     and @bands.size == earlier.bands.size
     and every other, band in @bands { other == number or identical(band, earlier.bands[other]) }
 }

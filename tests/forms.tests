@@ -105,8 +105,21 @@ test "lines grow when many columns need it, and shrink when they're compacted" {
   expect terrain.byte_size() == 64 * 66 + 32 and terrain.spans(63, 0).size == 20
 
   terrain.cut(terrain.bounds())
+  stripe(edit terrain, 64, 0, 1)
   terrain.compact()
   expect terrain.byte_size() == 64 * 16
+
+  terrain.cut(terrain.bounds())
+  terrain.compact()
+  expect terrain.byte_size() == 0
+}
+
+test "compacting gives back the blocks that a column outgrew" {
+  var terrain = Terrain(1, 1, tallest_lined + 1)
+  stripe(edit terrain, 1, 0, 16)
+  expect terrain.byte_size() == 8 + 4 * (2 + 4 + 8 + 16)
+  terrain.compact()
+  expect terrain.byte_size() == 8 + 4 * 16
 }
 
 test "a column that's spilled again and again reuses its place in the pool" {

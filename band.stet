@@ -1,0 +1,339 @@
+// Holds some of a terrain's rows, one after another. Only the strips of columns that have been
+// given cells are stored, and the others read as empty.
+part proofs/band
+
+import ./directory { Directory }
+import ./edits { Edit }
+import ./ledger
+import ./lines { line_height, runs_of }
+import ./outlines { Level, Outline }
+import ./pool
+import ./queries { Query }
+import ./runs { Height, Run, end_of, is_gap, is_packed, max_height }
+import ./store { Place, Store }
+import ./volumes { Volumes }
+
+pub type Band {
+  pub readonly size: Size,
+  pub readonly height: Height,
+  directory: Directory,
+  store: Store,
+}
+
+pub fn Band.new(size: Size, height: Height) -> Band {
+  claim result.is_sound() and result.size == size and result.height == height
+  claim every index: Int { result.runs(index) == [] }
+
+  Band { size, height, directory: Directory(size), store: Store(height) }
+}
+
+pub inline fn Band.ask<Q: Query>(self, index: Int, query: Q) -> Q.Answer {
+  proved require @is_sound() and @has(index)
+  claim query.is_answer(@runs(index), result)
+
+  at = @directory.find(index) else return query.of_line(lines.empty)
+  @store.ask(at, query)
+}
+
+// A column's outline, if it has one that decides cell z.
+pub inline fn Band.outline_at(self, index: Int, z: Level) -> Outline? {
+  proved require @is_sound() and @has(index)
+  claim if result is some(outline) {
+    outline.surface == end_of(@runs(index)) <= line_height and not is_gap(@runs(index), z)
+  }
+
+  @store.outline_at(try @directory.find(index), z)
+}
+
+// A column's line, or none if the column is in the pool.
+pub inline fn Band.line(self, index: Int) -> [u8]? {
+  proved require @is_sound() and @has(index)
+  claim if result is some(line) { lines.is_sound(line) and runs_of(line) == @runs(index) }
+
+  at = @directory.find(index) else return lines.empty[..]
+  @store.line(at)
+}
+
+// Passes a column's runs to `use`. They may be put in `buffer`.
+pub inline fn Band.with_column<R: Owned>(
+  self,
+  index: Int,
+  edit buffer: List<Run>,
+  use: fn([Run]) -> R,
+) -> R {
+  proved require @is_sound() and @has(index)
+
+  at = @directory.find(index) else return use([])
+  @store.with_column(at, edit buffer, use)
+}
+
+// No surface of the columns from..to is higher than this.
+pub fn Band.peak(self, from: Int, to: Int) -> Height {
+  proved require @is_sound() and 0 <= from <= to <= @size
+  claim every index in from..to { end_of(@runs(index)) <= result }
+
+  var peak: Height = 0, next = from
+  while next < to {
+    invariant from <= next <= to and every index in from..next { end_of(@runs(index)) <= peak }
+
+    stretch = @directory.stretch(next, to)
+    if stretch.start is some(at) { peak = max(peak, @store.peak(at, at + stretch.count)) }
+    next += stretch.count
+  }
+
+  peak
+}
+
+// Starts loading the columns from..to.
+pub inline fn Band.prefetch_row(self, from: Int, to: Int) {
+  proved require @is_sound() and from >= 0
+
+  end = min(to, @size)
+  var next = from
+  while next < end {
+    stretch = @directory.stretch(next, end)
+    if stretch.start is some(at) { @store.prefetch_row(at, at + stretch.count) }
+    next += stretch.count
+  }
+}
+
+// Finding a column in the pool takes two cache misses, and these start the first and the second.
+
+pub fn Band.prefetch_block(self, index: Int) {
+  proved require @is_sound() and @has(index)
+
+  if @directory.find(index) is some(at) { @store.prefetch_block(at) }
+}
+
+pub fn Band.prefetch_runs(self, index: Int) {
+  proved require @is_sound() and @has(index)
+
+  if @directory.find(index) is some(at) { @store.prefetch_runs(at) }
+}
+
+// Edits `count` columns of a row, as far as their lines allow. Those that are left have to be
+// finished.
+pub inline fn Band.edit_row(
+  edit self,
+  job: any Edit,
+  first: Place,
+  count: Height,
+  edit left: List<Place>,
+  edit changed: Volumes,
+) {
+  proved require @is_sound() and @can_edit(job, first, count)
+  claim @is_sound() and @has_edited(old self, job, first, count, left, old left)
+  claim @has_counted(old self, job, changed, old changed)
+
+  if job.can_add() { @make_room(job, first, count) }
+  var done = 0
+  while done < count {
+    place = first.step(done)
+    stretch = @directory.stretch(place.index, first.index + count)
+    if stretch.start is some(at) {
+      @store.edit_row(job, place, at, stretch.count, edit left, edit changed)
+    }
+
+    done += stretch.count
+  }
+}
+
+// Stores the strips of a row that an edit is going to add cells to.
+fn Band.make_room(edit self, job: any Edit, first: Place, count: Height) {
+  proved require @is_sound() and @can_edit(job, first, count)
+  claim @is_sound() and @has_same_columns(old self) and @has_made_room(job, first, count)
+
+  var done = 0
+  while done < count {
+    place = first.step(done)
+    if @directory.find(place.index) is none and job.adds_to(place.x, place.y) {
+      @add_strip(place.index)
+    }
+
+    done = if @directory.find(place.index) is none {
+      done + 1
+    } else {
+      @directory.strip_end(place.index) - first.index
+    }
+  }
+}
+
+// Stores the strip that a column is in.
+fn Band.add_strip(edit self, index: Int) {
+  proved require @is_sound() and @has(index) and not @is_stored(index)
+  claim @is_sound() and @has_same_columns(old self) and @is_stored(index)
+  claim every other in 0..@size { @is_stored(other) or not (old self).is_stored(other) }
+
+  @directory.add(index)
+  @store.grow(@directory.count - @store.size)
+}
+
+// Finishes the edit of a column that was left.
+pub fn Band.finish(edit self, job: any Edit, place: Place, edit changed: Volumes) {
+  proved require @is_sound() and @is_ready(job, place)
+  claim @is_sound() and @has_only_changed(old self, place.index)
+  claim job.plan(place.x, place.y).is_done((old self).runs(place.index), @runs(place.index))
+  claim @has_counted(old self, job, changed, old changed)
+
+  if @directory.find(place.index) is none { @add_strip(place.index) }
+  if @directory.find(place.index) is some(at) {
+    @store.finish(job, Place { ..place, index: at }, edit changed)
+  }
+}
+
+pub fn Band.widen_if_crowded(edit self) {
+  proved require @is_sound()
+  claim @is_sound() and @has_same_columns(old self)
+
+  @store.widen_if_crowded()
+}
+
+pub fn Band.byte_size(self) -> Size { @directory.byte_size() + @store.byte_size() }
+
+// Gives back spare memory, and the strips that have been emptied. The others are put in order.
+pub fn Band.compact(edit self) {
+  proved require @is_sound()
+  claim never panics except [pool.is_full]
+  claim @is_sound() and @has_same_columns(old self)
+
+  var used = 0, from = @next_used(0)
+  while from < @size {
+    to = @directory.strip_end(from)
+    used += to - from
+    from = @next_used(to)
+  }
+
+  var packed = Band { ..Band(@size, @height), store: @store.blank_for(used) }
+  from = @next_used(0)
+  while from < @size {
+    to = @directory.strip_end(from)
+    if @directory.find(from) is some(at) {
+      packed.directory.add(from)
+      packed.store.append(@store, at, at + to - from)
+    }
+
+    from = @next_used(to)
+  }
+
+  self = packed
+}
+
+// The start of the first strip from `from` on that has any cells, or the band's size.
+fn Band.next_used(self, from: Int) -> Int {
+  var next = @directory.next_stored(from, @size)
+  while next < @size {
+    to = @directory.strip_end(next)
+    if @peak(next, to) > 0 { break }
+    next = @directory.next_stored(to, @size)
+  }
+
+  next
+}
+
+// Claims are written in terms of these definitions, which are never compiled.
+
+pub spec fn Band.has(self, index: Int) -> Bool { 0 <= index < @size }
+
+spec fn Band.is_stored(self, index: Int) -> Bool { @directory.position(index) is not none }
+
+// A column, just as it's stored.
+pub spec fn Band.runs(self, index: Int) -> [Run] {
+  claim is_packed(result)
+
+  if @directory.position(index) is some(at) { @store.runs(at) } else { [] }
+}
+
+pub spec fn Band.is_sound(self) -> Bool {
+  @directory.size == @size
+    and @store.is_sound()
+    and @store.size == @directory.count
+    and @store.height == @height
+}
+
+pub spec fn Band.has_same_columns(self, before: Band) -> Bool {
+  @size == before.size
+    and @height == before.height
+    and every index in 0..@size { @runs(index) == before.runs(index) }
+}
+
+pub spec fn Band.has_only_changed(self, before: Band, index: Int) -> Bool {
+  @size == before.size
+    and @height == before.height
+    and every other in 0..@size { other == index or @runs(other) == before.runs(other) }
+}
+
+pub spec fn Band.is_ready(self, job: any Edit, place: Place) -> Bool {
+  job.height() == @height
+    and @has(place.index)
+    and job.plan(place.x, place.y).fits(@runs(place.index), @height)
+}
+
+pub spec fn Band.can_edit(self, job: any Edit, first: Place, count: Int) -> Bool {
+  job.height() == @height
+    and 0 <= first.index <= @size - count
+    and 0 <= first.x <= max_height - count
+    and every place: Place {
+      if place.is_within(first, count) { @is_ready(job, place) }
+    }
+}
+
+// Each of `count` columns is either stored, or is empty and is going to stay so.
+spec fn Band.has_made_room(self, job: any Edit, first: Place, count: Int) -> Bool {
+  every place: Place {
+    if place.is_within(first, count) {
+      @is_stored(place.index) or job.plan(place.x, place.y).is_done([], [])
+    }
+  }
+}
+
+// Each of `count` columns is either done or has been added to `left`, and no other has changed.
+pub spec fn Band.has_edited(
+  self,
+  before: Band,
+  job: any Edit,
+  first: Place,
+  count: Int,
+  left: [Place],
+  was_left: [Place],
+) -> Bool {
+  @size == before.size
+    and @height == before.height
+    and (every index in 0..@size {
+      first.index <= index < first.index + count or @runs(index) == before.runs(index)
+    })
+    and every place: Place {
+      added = left.count_of(place) - was_left.count_of(place)
+      plan = job.plan(place.x, place.y)
+      if place.is_within(first, count) {
+        0 <= added <= 1
+          and plan.is_done_if(added == 0, before.runs(place.index), @runs(place.index))
+      } else {
+        added == 0
+      }
+    }
+}
+
+// An edit has kept the accounts that it says it does.
+pub spec fn Band.has_counted(
+  self,
+  before: Band,
+  job: any Edit,
+  changed: Volumes,
+  earlier: Volumes,
+) -> Bool {
+  every account: u8? {
+    if job.keeps(account) {
+      changed.tally(account) + @stock(account, @size)
+        == earlier.tally(account) + before.stock(account, before.size)
+    }
+  }
+}
+
+// The stock of the first `count` columns.
+pub spec fn Band.stock(self, account: u8?, count: Int) -> Int {
+  if count <= 0 {
+    0
+  } else {
+    @stock(account, count - 1) + ledger.stock(@runs(count - 1), account)
+  }
+}

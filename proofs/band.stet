@@ -1,0 +1,2 @@
+// The lemmas for band.stet.
+part of band
