@@ -67,6 +67,14 @@ pub inline fn Band.with_column<R: Owned>(
   @store.with_column(at, edit buffer, use)
 }
 
+// The columns from `from` up to the one that this returns are empty.
+pub fn Band.next_stored(self, from: Int, to: Int) -> Int {
+  proved require @is_sound() and 0 <= from <= to <= @size
+  claim from <= result <= to and every index in from..result { @runs(index) == [] }
+
+  @directory.next_stored(from, to)
+}
+
 // No surface of the columns from..to is higher than this.
 pub fn Band.peak(self, from: Int, to: Int) -> Height {
   proved require @is_sound() and 0 <= from <= to <= @size

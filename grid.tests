@@ -11,6 +11,7 @@ test "an edit's size counts each of its columns, whichever rows they're in" (
   }
 
   ys = Range { from: 0, to: rows.size }
-  size = column_count(ys, width, y => Range { from: rows[y].0, to: rows[y].1 })
-  expect columns <= size <= columns + rows.size
+  enough = each(50, Int.max_value())
+  size = column_count(ys, width, enough, y => Range { from: rows[y].0, to: rows[y].1 })
+  expect min(columns, enough) <= size <= columns + rows.size
 }

@@ -4,8 +4,9 @@ part of grid
 // An edit to fewer columns than this is over before other cores could join in.
 const least_to_share = 512
 
-// An edit to more columns than this has rows that the processor fetches ahead by itself.
-const most_to_prefetch = 16_384
+// An edit to this many columns has rows that the processor fetches ahead by itself, and it pays to
+// look for empty rows that it can skip.
+const least_for_large = 16_384
 
 // A small edit starts loading each row this many rows before it gets there.
 const rows_ahead = 4
@@ -41,6 +42,22 @@ fn Grid.share(self, number: Int) -> Share { Share { number, width: @width, lengt
 // Its first row from `y` on.
 fn Share.row_from(self, y: Int) -> Int { y + (@number - y).floor_mod(band_count) }
 
+// Skips the rows from `y` on that have nothing stored, but only looks at those before `until`.
+fn Share.used_row_from(self, band: Band, y: Int, until: Height) -> Int {
+  proved require band.is_sound() and @is_of(band) and until <= @length
+  proved require y >= 0 and y % band_count == @number
+  claim y <= result and result % band_count == @number
+  claim every place: Place {
+    if @has(place) and y <= place.y < result { band.runs(place.index) == [] }
+  }
+
+  if y >= until { return y }
+  end = @row_from(until)
+  (from, to) = (y / band_count * @width, end / band_count * @width)
+  index = band.next_stored(from, to)
+  if index == to { end } else { index / @width * band_count + @number }
+}
+
 // The padding keeps two cores from writing to one cache line.
 data Part { changed: Volumes, padding: [u8; 128] = [0; 128] }
 
@@ -56,7 +73,7 @@ pub fn Grid.sweep(edit self, job: any Edit, edit changed: Volumes) {
   }
 
   ys = clipped(job.y_range(), @length)
-  size = column_count(ys, @width, y => job.x_range(y))
+  size = column_count(ys, @width, least_for_large, y => job.x_range(y))
   prove every number, band in @bands { is_swept(band, band, job, @share(number), 0, []) } by {
     starts_unswept(self, job, number)
   }
@@ -64,7 +81,7 @@ pub fn Grid.sweep(edit self, job: any Edit, edit changed: Volumes) {
   if size < least_to_share {
     @sweep_alone(job, ys, edit changed)
   } else {
-    sweep_together(edit @bands, job, @share(0), size <= most_to_prefetch, edit changed)
+    sweep_together(edit @bands, job, @share(0), size >= least_for_large, edit changed)
   }
 
   proof all_swept(old self, self, job)
@@ -77,7 +94,7 @@ fn sweep_together(
   edit bands: [Band],
   job: any Edit,
   whole: Share,
-  prefetches: Bool,
+  is_large: Bool,
   edit changed: Volumes,
 ) {
   proved require bands.size <= band_count
@@ -108,7 +125,7 @@ fn sweep_together(
       edit bands[number],
       job,
       Share { ..whole, number },
-      prefetches,
+      is_large,
       edit parts[number].changed,
     )
   })
@@ -178,20 +195,14 @@ fn Grid.sweep_alone(edit self, job: any Edit, ys: Range, edit changed: Volumes) 
 }
 
 // Edits a band's share of the rows.
-fn sweep_band(
-  edit band: Band,
-  job: any Edit,
-  share: Share,
-  prefetches: Bool,
-  edit changed: Volumes,
-) {
+fn sweep_band(edit band: Band, job: any Edit, share: Share, is_large: Bool, edit changed: Volumes) {
   proved require is_swept(band, band, job, share, 0, [])
   claim is_swept(band, old band, job, share, share.length, [])
   claim band.has_counted(old band, job, changed, old changed)
 
   ys = clipped(job.y_range(), share.length)
   var y = share.row_from(ys.from), left = List<Place>()
-  if prefetches {
+  if not is_large {
     for ahead in y..ys.to by band_count { row_of(job, ahead, share.width).prefetch(band) }
   }
 
@@ -208,6 +219,7 @@ fn sweep_band(
     proof swept_row(old band, earlier, band, job, share, y, row, was_left, left)
     proof skips_others(band, old band, job, share, y + 1, y + band_count, left, left)
     y += band_count
+    if is_large and not job.can_add() { y = share.used_row_from(band, y, ys.to) }
     if left.size < batch_size and y < ys.to { continue }
 
     finish_all(edit band, job, left, edit changed, proof_only(old band), share, y)
@@ -258,7 +270,7 @@ pub fn Grid.first_misfit(self, job: any Drop) -> Place? {
   claim if result is some(place) { @is_first_misfit(job, place) }
 
   ys = clipped(job.y_range(), @length)
-  if column_count(ys, @width, y => job.x_range(y)) < least_to_share {
+  if column_count(ys, @width, least_to_share, y => job.x_range(y)) < least_to_share {
     for y in ys.from..ys.to {
       if @misfit_in_row(job, y) is some(place) { return place }
     }
@@ -298,14 +310,16 @@ fn Grid.misfit_in_row(self, job: any Drop, y: Height) -> Place? {
   Place { x, y, index: @index(x, y) }
 }
 
-// The number of columns that a shape covers. An empty row counts as one, since it's still visited.
-fn column_count(ys: Range, width: Height, x_range: fn(Coordinate) -> Range) -> Int {
+// The number of columns that a shape covers, though it stops counting once there are `enough`. An
+// empty row counts as one, since it's still visited.
+fn column_count(ys: Range, width: Height, enough: Int, x_range: fn(Coordinate) -> Range) -> Int {
   proved require 0 <= ys.from <= max_height and 0 <= ys.to <= max_height
 
   var size = 0
   for y in ys.from..ys.to {
     xs = clipped(x_range(y), width)
     size += max(xs.to - xs.from, 1)
+    if size >= enough { break }
   }
 
   size

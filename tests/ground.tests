@@ -80,3 +80,32 @@ test "a terrain's size follows its ground, as that's added, copied, emptied and 
   expect other.terrain.byte_size() == 0
   for (x, y) in world.touched { expect world.terrain.surface(x, y) > 0 }
 }
+
+// A large edit skips empty rows, and one to a single column doesn't.
+test "an edit to a large part of a mostly empty world reaches each speck that's in it" (seed: u64) {
+  var rng = random.new(seed)
+  (width, length) = footprints[rng.below(footprints.size)]
+  var terrain = Terrain(width, length, [1000, 100_000][rng.below(2)]), specks = Set<(Int, Int)>()
+  (low, high) = (any_point(edit rng, terrain), any_point(edit rng, terrain))
+  part = Block {
+    low: point(low.x / 2, low.y / 2, 0),
+    high: point(width - high.x / 2, length - high.y / 2, 99),
+  }
+
+  // Some are in the rows at its edges.
+  for _ in 0..rng.below(20) {
+    at = any_point(edit rng, terrain)
+    y = [at.y, part.low.y + 1 - rng.below(4), part.high.y + 1 - rng.below(4)][rng.below(3)]
+    speck = Ball { center: point(at.x, y, 9), radius: 0 }
+    if terrain.fill(speck, rock) == 1 { specks.add((at.x, y)) }
+  }
+
+  inside = specks.keys()
+    .filter(((x, y)) => part.low.x <= x < part.high.x and part.low.y <= y < part.high.y)
+  expect terrain.settle(part, loose: [rock]) == inside.size
+  expect terrain.paint(part, 3).of(rock) == inside.size
+  expect terrain.cut(part).of(3) == inside.size
+  for (x, y) in specks {
+    expect terrain.surface(x, y) == if inside.has((x, y)) { 0 } else { 10 }
+  }
+}
