@@ -153,17 +153,25 @@ fn Band.make_room(edit self, job: any Edit, first: Place, count: Height) {
 
   var done = 0
   while done < count {
-    place = first.step(done)
-    if @directory.find(place.index) is none and job.adds_to(place.x, place.y) {
-      @add_strip(place.index)
+    index = first.index + done
+    next = min(@directory.strip_end(index) - first.index, count)
+    if @directory.find(index) is none and adds_to_any(job, first.step(done), next - done) {
+      @add_strip(index)
     }
 
-    done = if @directory.find(place.index) is none {
-      done + 1
-    } else {
-      @directory.strip_end(place.index) - first.index
-    }
+    done = next
   }
+}
+
+inline fn adds_to_any(job: any Edit, first: Place, count: Height) -> Bool {
+  proved require 0 <= first.x <= max_height - count
+  claim result == any x in first.x..first.x + count { not job.plan(x, first.y).is_done([], []) }
+
+  for x in first.x..first.x + count {
+    if job.adds_to(x, first.y) { return true }
+  }
+
+  false
 }
 
 // Stores the strip that a column is in.
@@ -173,7 +181,9 @@ fn Band.add_strip(edit self, index: Int) {
   claim every other in 0..@size { @is_stored(other) or not (old self).is_stored(other) }
 
   @directory.add(index)
-  @store.grow(@directory.count - @store.size)
+  added = @directory.count - @store.size
+  @store.narrow_before_growing(added)
+  @store.grow(added)
 }
 
 // Finishes the edit of a column that was left.

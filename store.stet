@@ -329,6 +329,21 @@ pub fn Store.widen_if_crowded(edit self) {
   if @line_size == short { @widen<short>() } else if @line_size == medium { @widen<medium>() }
 }
 
+// Lines that were widened for a small, crowded place shouldn't set the cost of a plain that's added
+// later. It takes a look at every column, so it's only tried as the size passes a power of two.
+pub fn Store.narrow_before_growing(edit self, count: Size) {
+  proved require @is_sound()
+  claim @is_sound() and @has_same_columns(old self)
+
+  total = @size + count
+  if @line_size <= short or u64(total).bit_width() == u64(@size).bit_width() { return }
+  if not @fits_lines_of(short, total) { return }
+
+  var narrow = Store.blank(@height, short)
+  narrow.append(self, 0, @size)
+  self = narrow
+}
+
 fn Store.widen<n>(edit self) {
   proved require @is_sound() and @line_size == n and (n == short or n == medium)
   claim @is_sound() and @has_same_columns(old self)

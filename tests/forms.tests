@@ -140,3 +140,13 @@ test "columns that were never edited are empty, before and after the lines widen
   expect terrain.floor(3, 0, 50) is none and terrain.ceiling(3, 0, 0) is none
   expect stamped.union(terrain) == terrain.surface(0, 0)
 }
+
+test "a small crowded place doesn't give long lines to the plain that's added around it" {
+  var terrain = Terrain(4096, 1, 100)
+  stripe(edit terrain, 20, 0, 9)
+  if each(false, true) { terrain.compact() }
+  tower = terrain.spans(19, 0)
+  stripe(edit terrain, 4096, 0, 1)
+  expect terrain.byte_size() < 4096 * 17
+  expect terrain.spans(19, 0) == tower and terrain.surface(4095, 0) == 1
+}
