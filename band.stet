@@ -221,13 +221,13 @@ pub fn Band.compact(edit self) {
     from = @next_used(to)
   }
 
-  var packed = Band { ..Band(@size, @height), store: @store.blank_for(used) }
+  var packed = Band { ..Band(@size, @height), store: @store.blank_for(used) }, buffer = List<Run>()
   from = @next_used(0)
   while from < @size {
     to = @directory.strip_end(from)
     if @directory.find(from) is some(at) {
       packed.directory.add(from)
-      packed.store.append(@store, at, at + to - from)
+      packed.store.append(@store, at, at + to - from, edit buffer)
     }
 
     from = @next_used(to)
@@ -241,7 +241,7 @@ fn Band.next_used(self, from: Int) -> Int {
   var next = @directory.next_stored(from, @size)
   while next < @size {
     to = @directory.strip_end(next)
-    if @peak(next, to) > 0 { break }
+    if @directory.find(next) is some(at) and not @store.are_empty(at, at + to - next) { break }
     next = @directory.next_stored(to, @size)
   }
 

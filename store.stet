@@ -109,8 +109,8 @@ fn add_lines(edit bytes: List<u8>, line_size: Size, size: Size, count: Size) {
   }
 }
 
-// Adds copies of another store's columns from..to.
-pub fn Store.append(edit self, other: Store, from: Size, to: Size) {
+// Adds copies of another store's columns from..to, which may pass through `buffer`.
+pub fn Store.append(edit self, other: Store, from: Size, to: Size, edit buffer: List<Run>) {
   proved require @is_sound() and other.is_sound() and other.height == @height
   proved require from <= to <= other.size
   claim @is_sound() and @extends(old self, to - from)
@@ -118,7 +118,6 @@ pub fn Store.append(edit self, other: Store, from: Size, to: Size) {
 
   first = @size
   @grow(to - from)
-  var buffer = List<Run>()
   for index in first..@size {
     invariant @is_sound() and @extends(old self, to - from)
     invariant every done in first..index { @runs(done) == other.runs(from + done - first) }
@@ -213,6 +212,18 @@ pub fn Store.peak(self, from: Int, to: Int) -> Height {
   for index in from..to { peak = max(peak, @ask(index, Surface {})) }
 
   peak
+}
+
+// Whether the columns from..to have no cells.
+pub fn Store.are_empty(self, from: Int, to: Int) -> Bool {
+  proved require @is_sound() and 0 <= from <= to <= @size
+  claim result == every index in from..to { @runs(index) == [] }
+
+  for index in from..to {
+    if @ask(index, Surface {}) > 0 { return false }
+  }
+
+  true
 }
 
 // Passes a column's runs to `use`. A line is unpacked into `buffer`, and a column in the pool,
@@ -339,8 +350,8 @@ pub fn Store.narrow_before_growing(edit self, count: Size) {
   if @line_size <= short or u64(total).bit_width() == u64(@size).bit_width() { return }
   if not @fits_lines_of(short, total) { return }
 
-  var narrow = Store.blank(@height, short)
-  narrow.append(self, 0, @size)
+  var narrow = Store.blank(@height, short), buffer = List<Run>()
+  narrow.append(self, 0, @size, edit buffer)
   self = narrow
 }
 

@@ -11,7 +11,7 @@ test "a store keeps its columns as it grows, and as they're copied to one with o
 
   var second = Store.blank(100, each(unlined, short, medium, long)), buffer = List<Run>()
   second.grow(1)
-  second.append(first, 0, first.size)
+  second.append(first, 0, first.size, edit buffer)
   for index in 0..second.size {
     expected = if index % 2 == 1 { packed(columns[index / 2]) } else { [] }
     expect second.with_column(index, edit buffer, column => column == expected)
