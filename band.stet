@@ -2,7 +2,7 @@
 // given cells are stored, and the others read as empty.
 part proofs/band
 
-import ./directory { Directory }
+import ./directory { Directory, strip_size }
 import ./edits { Edit }
 import ./ledger
 import ./lines { line_height, runs_of }
@@ -134,12 +134,49 @@ pub inline fn Band.edit_row(
   claim @has_counted(old self, job, changed, old changed)
 
   if job.can_add() { @make_room(job, first, count) }
+  proof same_stock(old self, self, 0, @size)
+  prove @has_made_room(job, first, count)
   var done = 0
   while done < count {
+    invariant @is_partway(old self, job, first, count, done, left, old left)
+    invariant @has_counted(old self, job, changed, old changed)
+
     place = first.step(done)
     stretch = @directory.stretch(place.index, first.index + count)
+    spec (earlier, so_far, size) = (self, left, stretch.count)
     if stretch.start is some(at) {
+      proof stretch_is_ready(
+        old self,
+        self,
+        job,
+        first,
+        count,
+        done,
+        left,
+        old left,
+        place,
+        at,
+        size,
+      )
       @store.edit_row(job, place, at, stretch.count, edit left, edit changed)
+      proof stretch_changed(earlier, self, place.index, at, size)
+      proof edited_stretch(
+        old self,
+        earlier,
+        self,
+        job,
+        first,
+        count,
+        done,
+        left,
+        so_far,
+        old left,
+        place,
+        at,
+        size,
+      )
+    } else {
+      proof passed_stretch(old self, self, job, first, count, done, left, old left, size)
     }
 
     done += stretch.count
@@ -153,6 +190,9 @@ fn Band.make_room(edit self, job: any Edit, first: Place, count: Height) {
 
   var done = 0
   while done < count {
+    invariant 0 <= done <= count and @is_sound() and @has_same_columns(old self)
+    invariant @has_made_room(job, first, done)
+
     index = first.index + done
     next = min(@directory.strip_end(index) - first.index, count)
     if @directory.find(index) is none and adds_to_any(job, first.step(done), next - done) {
@@ -174,16 +214,19 @@ inline fn adds_to_any(job: any Edit, first: Place, count: Height) -> Bool {
   false
 }
 
-// Stores the strip that a column is in.
-fn Band.add_strip(edit self, index: Int) {
+// Stores the strip that a column is in, and returns the column's position.
+fn Band.add_strip(edit self, index: Int) -> ignorable Int {
   proved require @is_sound() and @has(index) and not @is_stored(index)
-  claim @is_sound() and @has_same_columns(old self) and @is_stored(index)
+  claim @is_sound() and @has_same_columns(old self) and @directory.position(index) == result
+  claim every other in index..@directory.strip_end(index) { @is_stored(other) }
   claim every other in 0..@size { @is_stored(other) or not (old self).is_stored(other) }
 
+  start = @store.size
   @directory.add(index)
-  added = @directory.count - @store.size
+  added = @directory.count - start
   @store.narrow_before_growing(added)
   @store.grow(added)
+  start + index % strip_size
 }
 
 // Finishes the edit of a column that was left.
@@ -193,10 +236,11 @@ pub fn Band.finish(edit self, job: any Edit, place: Place, edit changed: Volumes
   claim job.plan(place.x, place.y).is_done((old self).runs(place.index), @runs(place.index))
   claim @has_counted(old self, job, changed, old changed)
 
-  if @directory.find(place.index) is none { @add_strip(place.index) }
-  if @directory.find(place.index) is some(at) {
-    @store.finish(job, Place { ..place, index: at }, edit changed)
-  }
+  at = @directory.find(place.index) else @add_strip(place.index)
+  spec earlier = self
+  @store.finish(job, Place { ..place, index: at }, edit changed)
+  proof same_stock(old self, earlier, 0, @size)
+  proof stretch_changed(earlier, self, place.index, at, 1)
 }
 
 pub fn Band.widen_if_crowded(edit self) {
@@ -214,38 +258,60 @@ pub fn Band.compact(edit self) {
   claim never panics except [pool.is_full]
   claim @is_sound() and @has_same_columns(old self)
 
-  var used = 0, from = @next_used(0)
-  while from < @size {
-    to = @directory.strip_end(from)
-    used += to - from
-    from = @next_used(to)
+  var used = 0, next = @next_used(0)
+  while next is some(strip) {
+    invariant if next is some(ahead) {
+      0 <= used <= ahead.from and @has_strip(ahead)
+    } else {
+      used <= @size
+    }
+
+    used += strip.to - strip.from
+    next = @next_used(strip.to)
   }
 
   var packed = Band { ..Band(@size, @height), store: @store.blank_for(used) }, buffer = List<Run>()
-  from = @next_used(0)
-  while from < @size {
-    to = @directory.strip_end(from)
-    if @directory.find(from) is some(at) {
-      packed.directory.add(from)
-      packed.store.append(@store, at, at + to - from, edit buffer)
-    }
+  next = @next_used(0)
+  while next is some(strip) {
+    spec reached = next?.from else @size
 
-    from = @next_used(to)
+    invariant if next is some(ahead) { @has_strip(ahead) }
+    invariant packed.is_sound() and packed.size == @size and packed.height == @height
+    invariant every index in 0..reached { packed.runs(index) == @runs(index) }
+    invariant every index in reached..@size { not packed.is_stored(index) }
+
+    packed.directory.add(strip.from)
+    packed.store.append(@store, strip.at, strip.at + strip.to - strip.from, edit buffer)
+    next = @next_used(strip.to)
   }
 
   self = packed
 }
 
-// The start of the first strip from `from` on that has any cells, or the band's size.
-fn Band.next_used(self, from: Int) -> Int {
+// The columns from..to, which are stored from `at` on.
+data Strip { from: Int, to: Int, at: Int }
+
+// The first strip from column `from` on that has any cells.
+fn Band.next_used(self, from: Int) -> Strip? {
+  proved require @is_sound() and @is_strip_start(from)
+  claim if result is some(strip) { from <= strip.from and @has_strip(strip) }
+  claim every index in from..(result?.from else @size) { @runs(index) == [] }
+
   var next = @directory.next_stored(from, @size)
   while next < @size {
+    invariant from <= next and @is_strip_start(next) and (next == @size or @is_stored(next))
+    invariant every index in from..next { @runs(index) == [] }
+
     to = @directory.strip_end(next)
-    if @directory.find(next) is some(at) and not @store.are_empty(at, at + to - next) { break }
+    if @directory.find(next) is some(at) {
+      proof directory.strip_is_whole(@directory, next, at)
+      if not @store.are_empty(at, at + to - next) { return Strip { from: next, to, at } }
+    }
+
     next = @directory.next_stored(to, @size)
   }
 
-  next
+  none
 }
 
 // Claims are written in terms of these definitions, which are never compiled.
@@ -293,15 +359,6 @@ pub spec fn Band.can_edit(self, job: any Edit, first: Place, count: Int) -> Bool
     and every place: Place {
       if place.is_within(first, count) { @is_ready(job, place) }
     }
-}
-
-// Each of `count` columns is either stored, or is empty and is going to stay so.
-spec fn Band.has_made_room(self, job: any Edit, first: Place, count: Int) -> Bool {
-  every place: Place {
-    if place.is_within(first, count) {
-      @is_stored(place.index) or job.plan(place.x, place.y).is_done([], [])
-    }
-  }
 }
 
 // Each of `count` columns is either done or has been added to `left`, and no other has changed.

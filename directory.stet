@@ -84,6 +84,7 @@ pub fn Directory.add(edit self, index: Int) {
 pub fn Directory.next_stored(self, from: Int, to: Int) -> Int {
   proved require 0 <= from <= to <= @size
   claim from <= result <= to and (result == to or @position(result) is not none)
+  claim result == from or result == to or result % strip_size == 0
   claim every index in from..result { @position(index) is none }
 
   if from < @in_order { return from }
@@ -124,4 +125,17 @@ pub spec fn Directory.position(self, index: Int) -> Int? {
   if index < @in_order { return index }
   start = @starts.at(index / strip_size) else return none
   start + index % strip_size
+}
+
+// A strip that's stored is all there, side by side.
+pub proof fn strip_is_whole(directory: Directory, first: Int, at: Int) {
+  spec end = directory.strip_end(first)
+
+  require 0 <= first < directory.size and first % strip_size == 0
+  require directory.position(first) == at
+
+  claim every index in first..end { directory.position(index) == at + index - first }
+  claim 0 <= at and at + end - first <= directory.count
+
+  prove directory.position(end - 1) == at + end - 1 - first
 }

@@ -219,7 +219,12 @@ fn sweep_band(edit band: Band, job: any Edit, share: Share, is_large: Bool, edit
     proof swept_row(old band, earlier, band, job, share, y, row, was_left, left)
     proof skips_others(band, old band, job, share, y + 1, y + band_count, left, left)
     y += band_count
-    if is_large and not job.can_add() { y = share.used_row_from(band, y, ys.to) }
+    if is_large and not job.can_add() {
+      used = share.used_row_from(band, y, ys.to)
+      proof skips_empty_rows(band, old band, job, share, y, used, left)
+      y = used
+    }
+
     if left.size < batch_size and y < ys.to { continue }
 
     finish_all(edit band, job, left, edit changed, proof_only(old band), share, y)

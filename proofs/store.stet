@@ -21,7 +21,7 @@ proof fn only_line_changed(before: [u8], after: [u8], line_size: Int, index: Int
   }
 }
 
-pub proof fn one_column_changed(before: Store, after: Store, index: Int, count: Int) {
+proof fn one_column_changed(before: Store, after: Store, index: Int, count: Int) {
   require every other in 0..count { other == index or after.runs(other) == before.runs(other) }
   claim every account: u8? {
     after.stock(account, count) - before.stock(account, count)
@@ -35,4 +35,16 @@ pub proof fn one_column_changed(before: Store, after: Store, index: Int, count: 
   decreases count
 
   if count > 0 { one_column_changed(before, after, index, count - 1) }
+}
+
+pub proof fn same_stock(before: Store, after: Store, from: Int, to: Int) {
+  require 0 <= from <= to and every index in from..to { after.runs(index) == before.runs(index) }
+  claim every account: u8? {
+    after.stock(account, to) - after.stock(account, from)
+      == before.stock(account, to) - before.stock(account, from)
+  }
+
+  decreases to
+
+  if to > from { same_stock(before, after, from, to - 1) }
 }

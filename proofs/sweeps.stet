@@ -95,6 +95,32 @@ proof fn skips_others(
   claim is_swept(band, before, job, share, later, left)
 }
 
+// An edit that adds no cells needn't look at empty rows.
+proof fn skips_empty_rows(
+  band: Band,
+  before: Band,
+  job: any Edit,
+  share: Share,
+  until: Int,
+  later: Int,
+  left: [Place],
+) {
+  require is_swept(band, before, job, share, until, left) and later >= until
+  require every x: Coordinate, y: Coordinate { job.plan(x, y).is_done([], []) }
+  require every place: Place {
+    if share.has(place) and until <= place.y < later { band.runs(place.index) == [] }
+  }
+
+  claim is_swept(band, before, job, share, later, left)
+
+  prove every place: Place {
+    if share.has(place) { is_on_track(band, before, job, later, left, place) }
+  } by {
+    prove if share.has(place) { is_on_track(band, before, job, until, left, place) }
+    prove plan_at(job, place.x, place.y).is_done([], [])
+  }
+}
+
 proof fn stays_swept(
   band: Band,
   earlier: Band,
