@@ -45,43 +45,51 @@ demo/main.stet raises a mountain with a brush of its own, digs through it, and p
 - **Reading:** `material_at`, `floor` and `ceiling` take `(x, y, z)`, and `surface` and `spans` take `(x, y)`.
 - **Brushes:** `Block`, `Ball` and `Tunnel`, or any type of yours that gives the three ranges of the `Brush` trait. `bounds()` covers the whole terrain.
 - **Edges:** ranges include their low end and not their high one. Edits are clipped to the terrain, and everything outside it reads as air.
-- **Limits of the packing:** 255 materials, 16,777,215 cells along each axis, and coordinates within ±2^28. A terrain panics if one of its 16 pools would pass 16 GiB. `Terrain.new` reserves 8 or 16 bytes for every column, and the program stops if the system refuses that.
+- **Limits of the packing:** 255 materials, 16,777,215 cells along each axis, and coordinates within ±2^28. A terrain panics if one of its 16 pools would pass 16 GiB.
+- **The number of columns:** up to 2^32, which is 65,536 × 65,536, or 16,777,215 × 256. `Terrain.new` doesn't check this, but in a far larger terrain an edit can stop the program for lack of memory.
 
 ## Time and memory
 
 A column is a list of *runs*, which are its spans and the gaps between them. It's kept in one of two forms.
 
-- **A line** holds up to 4 runs in 16 bytes, 9 in 32, or 20 in 64. An edit finds its place with a vector compare, and moves the runs above with one shuffle. Lines start at 16 bytes, and go to 64 once more than one column in 32 doesn't fit. Each 64-byte line also has an *outline* of 2.5 bytes, which answers most floors and ceilings in the sky or in solid rock.
+- **A line** holds up to 4 runs in 16 bytes, 9 in 32, or 20 in 64. An edit finds its place with a vector compare, and moves the runs above with one shuffle. Lines start at 16 bytes, and go to 64 once more than one stored column in 32 doesn't fit. They go back to 16 if so much plain ground is added that this is no longer so. Each 64-byte line also has an *outline* of 2.5 bytes, which answers most floors and ceilings in the sky or in solid rock.
 - **The pool** holds the columns that don't fit their lines, and every column of a terrain that's more than 65,279 cells tall. There a column takes 8 bytes, plus 4 for each run, rounded up to a power of two. An edit finds its place by binary search, and merges all the runs from the lowest cell that it reaches to the highest. If their number changes, those above are moved along in one copy. `settle` reads the whole column.
 
 Rows are dealt out to 16 bands, each with its own lines and pool. An edit of more than about 500 columns is shared among the cores, with the same result on any number of them.
 
-An edit visits every column of its shape, but doesn't write to an empty one unless it adds cells there. So the system needn't provide memory for the empty parts of a terrain. Don't count on that for a world that's mostly empty, though:
+Memory follows the ground that's in use. A band stores its columns in *strips* of 32 along a row, and only has a strip once an edit has put cells in it. A directory says where each is. That takes 512 bytes for each 4,096 columns that have any strips, and at most one byte for every 1,024 columns of the world, which is 4 MiB in the largest. A new terrain has no strips or directory, and a copy takes what the original does.
 
-- The system may provide 2 MiB at a time. One thin diagonal across 8192 × 8192 columns took nearly all of their 1 GiB.
-- When lines widen, those of the empty columns do too. An island of 1500 × 1500 columns in that world took 169 MiB with four layers, and 4.2 GiB with five.
-- A copy takes the full size, and `world.union(world, at)` makes one.
+| Ground | World | Peak with lines | Peak in the pool |
+|-|-|-|-|
+| An island of 1500 × 1500 columns, with five layers | 8192 × 8192 | 152 MiB | 148 MiB |
+| A thin road from corner to corner | 8192 × 8192 | 12 MiB | 10 MiB |
+| A ball of radius 100 | 65,536 × 65,536 | 5 MiB | 5 MiB |
 
-Room that's no longer needed is kept for reuse. `compact()` gives it back, and changes to the shortest lines that will do. `byte_size()` is the size of the lines and pools, whether or not the system has provided them yet. It leaves out the working space that edits keep, which is a few times the longest column that each band has handled.
+`cut`, `subtract`, `paint`, `paint_from` and `settle` skip the strips that aren't stored, so over all of that last world they take about a millisecond. The edits that add cells still visit every column of their shape, which for `union` and `drop_terrain` is the whole of the other terrain, empty or not.
 
-bench/world.stet plays through the life of a world of 2048 × 2048 × 8192 cells, which ends with 12.6 spans a column in 288 MiB. These are its times on a processor with AVX-512. With only AVX2, the total is about 5% more.
+Room that's no longer needed is kept for reuse, and so are strips that have been emptied. `compact()` gives both back, and changes to the shortest lines that will do. The program's allocator may keep what it's given for the next use, and not return it to the system. `byte_size()` is the size of the lines, pools and directories. It leaves out a few KiB for each terrain, the spare capacity of its lists, and the working space that edits keep, which is a few times the longest column that each band has handled.
+
+bench/world.stet plays through the life of a world of 2048 × 2048 × 8192 cells, which ends with 12.6 spans a column in 288 MiB. These are its best times in 20 runs, on a shared machine that has AVX-512. With only AVX2, the total is about 5% more.
 
 | Work | Four cores | One core |
 |-|-|-|
-| Fill eight strata, and drop two layers | 66 ms | 210 ms |
-| Paint 2,000 veins, and cut 2,000 tunnels | 68 ms | 200 ms |
-| Dig 200,000 balls, and settle each | 470 ms | 470 ms |
-| 2,000 unions and subtractions of 64 × 64 columns | 73 ms | 230 ms |
-| Five snowfalls, each with a settling of the world | 63 ms | 170 ms |
-| Five million floors and as many ceilings, at random | 130 ms | 130 ms |
-| Read every column's spans | 125 ms | 125 ms |
-| In all | 1.0 s | 1.5 s |
+| Fill eight strata, and drop two layers | 150 ms | 410 ms |
+| Paint 2,000 veins, and cut 2,000 tunnels | 105 ms | 225 ms |
+| Dig 200,000 balls, and settle each | 640 ms | 630 ms |
+| 2,000 unions and subtractions of 64 × 64 columns | 125 ms | 275 ms |
+| Five snowfalls, each with a settling of the world | 120 ms | 355 ms |
+| Five million floors and as many ceilings, at random | 180 ms | 175 ms |
+| Read every column's spans | 180 ms | 185 ms |
+| In all | 1.54 s | 2.36 s |
+| In all, if every column is stored from the start, with no directory | 1.49 s | 2.33 s |
+
+So strips cost this full world about 3% more time on four cores and 1% on one, and no more memory: its peak is 305 MiB either way. It's built in order from its first row, so its strips needn't be looked up, which is also so of any full world after `compact`. Built out of order, it takes 16% more time on four cores and 9% on one, and under 1% more memory.
 
 Queries take up to twice as long when other programs are crowding the processor's cache. bench/main.stet times each kind of edit by itself.
 
 ## What's proved
 
-These hold of the public calls, for every terrain and every call that returns, whether a column is in a line or in the pool. mountains.stet has the claims, and rules.stet defines their words.
+These hold of the public calls, for every terrain and every call that returns, whether a column is in a line, in the pool or not stored. mountains.stet has the claims, and rules.stet defines their words.
 
 - **Spans.** As they're stored, and as `spans` lists them, none overlaps another or has zero length, and two that touch are of different materials. A terrain has no cells above its height or off its sides.
 - **Fills, cuts and repainting,** with a brush or with another terrain, give each cell in the shape the material that it should have, and change no other cell. So a fill never changes a solid cell, a cut or a repainting never changes a protected one, and repainting never changes which cells are solid.
@@ -110,4 +118,4 @@ A program that uses this package proves its internal preconditions again for its
 - That an edit or `compact` as a whole doesn't panic.
 - Time and memory.
 
-The tests make random edits, with every kind of brush, to both a terrain and a plain grid of cells, and compare the two. They do that on small, wide and crowded terrains, and at the top of those that are 65,279, 65,280 and 16,777,215 cells tall. They compare lines with the pool in the same way, and test/optimized.stet does so in a real build, with its vectors and threads. test/large.stet runs a million columns of the greatest height, and one column of 16 million spans. test/memory.stet passes each kind of edit over square, wide and long terrains of 67 million columns that are nearly all empty, and fails if the process passes 250 MiB.
+The tests make random edits, with every kind of brush, to both a terrain and a plain grid of cells, and compare the two. They do that on small, wide and crowded terrains, and at the top of those that are 65,279, 65,280 and 16,777,215 cells tall. They compare lines with the pool in the same way, and test/optimized.stet does so in a real build, with its vectors and threads. It also scatters edits over larger terrains, and compares one that stores few of its strips with one that stores them all. test/large.stet runs a million columns of the greatest height, and one column of 16 million spans. test/memory.stet passes each kind of edit over square, wide and long terrains of 67 million columns that are nearly all empty, and fails if the process passes 250 MiB. tests/ground.tests bounds `byte_size` by the columns in use, for ground that's drawn at random. test/empty_ground.stet checks the peak for an island, a road and a copied ball, and times edits over the largest terrains.

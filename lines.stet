@@ -46,8 +46,8 @@ inline fn tops_at(line_size: Size) -> Int { line_size - 2 * places(line_size) }
 // The most runs that a line can hold: 4, 9 or 20.
 pub inline fn capacity(line_size: Size) -> Int { places(line_size) - 1 }
 
-// A short line may be all zeros, which stands for an empty one. So a new terrain writes to none of
-// its memory, and the system only provides the pages that are edited.
+// A short line may be all zeros, which stands for an empty one. So adding lines to a store only
+// takes filling them with zeros.
 pub inline fn is_blank(line: [u8]) -> Bool {
   proved require form_of(line) is not :broken
   claim if result { form_of(line) == :runs([]) and line.size == short }

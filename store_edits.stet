@@ -141,7 +141,6 @@ inline fn edit_any_line(
   // An empty column that's going to stay so is neither written to nor left for the pool.
   claim if form_of(old line) == :runs([]) and plan.is_done([], []) { result and line == old line }
 
-  // Writing to a blank line would cost a page.
   if lines.is_empty(line) {
     if not job.adds_to(first.x + at, first.y) { return true }
     if lines.is_blank(line) { lines.clear(edit line) }

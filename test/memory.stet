@@ -1,10 +1,10 @@
-// A column that has no spans should cost no memory, whatever passes over it. Only the system can
-// say which pages have been written, so this asks it.
+// A column that has no spans should cost no memory, whatever passes over it. This asks the system,
+// since byte_size leaves out what an edit takes while it works.
 import io
 import mountains { Layer, Material, Terrain }
 import mountains/brushes { Ball, Block, Brush, Coordinate, Range, point }
 
-// If every column were written, these would take 1,024 MiB in lines, or 512 MiB in the pool.
+// If every column were stored, these would take 1,024 MiB in lines, or 512 MiB in the pool.
 const side = 8192
 const most_mebibytes = 250
 
