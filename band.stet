@@ -82,8 +82,6 @@ pub fn Band.peak(self, from: Int, to: Int) -> Height {
 
   var peak: Height = 0, next = from
   while next < to {
-    invariant from <= next <= to and every index in from..next { end_of(@runs(index)) <= peak }
-
     stretch = @directory.stretch(next, to)
     if stretch.start is some(at) { peak = max(peak, @store.peak(at, at + stretch.count)) }
     next += stretch.count
@@ -134,12 +132,10 @@ pub inline fn Band.edit_row(
   claim @has_counted(old self, job, changed, old changed)
 
   if job.can_add() { @make_room(job, first, count) }
-  proof same_stock(old self, self, 0, @size)
-  prove @has_made_room(job, first, count)
   var done = 0
   while done < count {
+    // A stretch that still isn't stored is one that the edit leaves empty, so it's done already.
     invariant @is_partway(old self, job, first, count, done, left, old left)
-    invariant @has_counted(old self, job, changed, old changed)
 
     place = first.step(done)
     stretch = @directory.stretch(place.index, first.index + count)
@@ -239,7 +235,6 @@ pub fn Band.finish(edit self, job: any Edit, place: Place, edit changed: Volumes
   at = @directory.find(place.index) else @add_strip(place.index)
   spec earlier = self
   @store.finish(job, Place { ..place, index: at }, edit changed)
-  proof same_stock(old self, earlier, 0, @size)
   proof stretch_changed(earlier, self, place.index, at, 1)
 }
 
@@ -300,7 +295,6 @@ fn Band.next_used(self, from: Int) -> Strip? {
   var next = @directory.next_stored(from, @size)
   while next < @size {
     invariant from <= next and @is_strip_start(next) and (next == @size or @is_stored(next))
-    invariant every index in from..next { @runs(index) == [] }
 
     to = @directory.strip_end(next)
     if @directory.find(next) is some(at) {

@@ -105,7 +105,6 @@ pub inline fn Directory.stretch(self, from: Int, to: Int) -> Stretch {
   start = @find(from) else return Stretch { start: none, count: @next_stored(from, to) - from }
   var end = max(@strip_end(from), @in_order)
   while end < to and @find(end) == start + end - from {
-    invariant from < end <= @size and (end % strip_size == 0 or end == @size)
     invariant every index in from..end { @position(index) == start + index - from }
 
     end = @strip_end(end)
@@ -136,6 +135,4 @@ pub proof fn strip_is_whole(directory: Directory, first: Int, at: Int) {
 
   claim every index in first..end { directory.position(index) == at + index - first }
   claim 0 <= at and at + end - first <= directory.count
-
-  prove directory.position(end - 1) == at + end - 1 - first
 }

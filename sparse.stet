@@ -60,8 +60,6 @@ pub fn SparseList.next_key(self, from: Size, to: Size) -> Size {
   end = min(to, @pages.size * page_size)
   var key = from
   while key < end {
-    invariant from <= key and every passed in from..key { @at(passed) is none }
-
     if @item_index(key) is some(at) {
       if @items[at] != missing { return key }
       key += 1

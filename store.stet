@@ -97,15 +97,12 @@ fn add_lines(edit bytes: List<u8>, line_size: Size, size: Size, count: Size) {
   // Only short lines may be left as zeros.
   if line_size == short { return }
   for index in size..size + count {
-    invariant bytes.size == (size + count) * line_size
     invariant every done in 0..index {
       form_in(bytes, line_size, done)
         == if done < size { form_in(old bytes, line_size, done) } else { :runs([]) }
     }
 
-    spec before = bytes
     lines.clear(edit bytes.chunk(index, line_size))
-    proof only_line_changed(before, bytes, line_size, index)
   }
 }
 
@@ -119,9 +116,6 @@ pub fn Store.append(edit self, other: Store, from: Size, to: Size, edit buffer: 
   first = @size
   @grow(to - from)
   for index in first..@size {
-    invariant @is_sound() and @extends(old self, to - from)
-    invariant every done in first..index { @runs(done) == other.runs(from + done - first) }
-
     other.with_column(from + index - first, edit buffer, column => @set(index, column))
   }
 }

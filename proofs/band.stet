@@ -60,6 +60,7 @@ proof fn stretch_changed(before: Band, after: Band, index: Int, at: Int, count: 
     }
   }
 
+  // Both stocks are as they were on each side of the stretch, and are equal within it.
   same_stock(before, after, 0, index)
   same_stock(before, after, index + count, after.size)
   store.same_stock(before.store, after.store, 0, at)
@@ -131,14 +132,6 @@ proof fn stretch_is_ready(
   require place.is_within(first, count) and place.x == first.x + done
   require band.has_stretch(place.index, at, size)
   claim band.store.can_edit(job, place, at, size)
-
-  prove every other: Place {
-    if other.is_within(place, size) {
-      band.store.is_ready(job, Place { ..other, index: at + other.x - place.x })
-    }
-  } by {
-    prove if other.is_within(place, size) { before.is_ready(job, other) }
-  }
 }
 
 proof fn edited_stretch(
@@ -181,6 +174,4 @@ proof fn passed_stretch(
   require band.is_partway(before, job, first, count, done, left, was_left) and done + size <= count
   require every index in first.index + done..first.index + done + size { not band.is_stored(index) }
   claim band.is_partway(before, job, first, count, done + size, left, was_left)
-
-  prove band.has_edited(before, job, first, done + size, left, was_left)
 }

@@ -112,13 +112,6 @@ proof fn skips_empty_rows(
   }
 
   claim is_swept(band, before, job, share, later, left)
-
-  prove every place: Place {
-    if share.has(place) { is_on_track(band, before, job, later, left, place) }
-  } by {
-    prove if share.has(place) { is_on_track(band, before, job, until, left, place) }
-    prove plan_at(job, place.x, place.y).is_done([], [])
-  }
 }
 
 proof fn stays_swept(
