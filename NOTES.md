@@ -1,7 +1,7 @@
 # Notes
 
 ## Open questions about the spec
-- **Should `Terrain.new` refuse more than 2^32 columns?** README.md gives that limit, but nothing checks it, since rule 9 and a proved claim say that `new` never panics. A larger terrain works until the system refuses its directory, which takes up to one byte for every 1,024 columns.
+None.
 
 ## Rules that must always hold
 1. My spans never overlap or have zero length, and two that touch are never of the same material.
@@ -9,12 +9,17 @@
 3. A cut never takes a protected material, and it tells me exactly how many cells it took.
 4. In the columns within my terrain, dropping or settling never loses or makes a cell, and never swaps two layers.
 5. Floors and ceilings are where the cells really are.
-6. Time and memory depend on spans, and not on how many cells are in them. An edit may take time for all the spans of each column that it visits. An edit that only passes over an empty column takes no memory for it, and a cut, a repainting or a settling passes quickly over empty ground.
+6. Time and memory depend on spans, and not on how many cells are in them. An edit may take time for all the spans of each column that it visits. An edit that only passes over an empty column takes no memory for it, and a cut, a repainting, a settling, a `put`, a save or a load passes quickly over empty ground. A small part costs little, however large its world is.
 7. My answers are the same on any number of cores, and whichever form a column is kept in.
 8. My terrain has no cells above its height.
 9. No call panics, unless my own brush does, a pool passes 16 GiB or a count passes 2^63.
 10. I pay memory for the ground that I use, and not for the size of the world around it. That holds at every height, for copies and during `compact`, and `byte_size` follows it.
 11. Editing a copy never changes the original, nor the other way round.
+12. What I save is what I load, cell for cell, and the same size and cells always give the same bytes.
+13. No bytes can make loading panic, or give me a terrain that breaks any rule. It only accepts bytes that saving could have given, and a few bytes can't make it take much time or memory.
+14. A save that's cut short, has bytes added or has any one byte changed is refused.
+15. If I save a part, edit only its columns, and put it back where it was, my world is exactly as before.
+16. Later releases load today's saves.
 
 ## Other rules
 - A union keeps what was there and only fills air, so it never destroys anything. To overwrite, paint.
@@ -27,3 +32,5 @@
 - A layer with no thickness is skipped.
 - A refused drop names the first column that has no room, in order of y and then x.
 - Every span of a dropped terrain falls, whatever its material. Its columns that are off the sides are left out and aren't counted, as in every other edit, so that a game can drop one load across neighboring terrains.
+- `Terrain.new` doesn't check the limit of 2^32 columns. Saving or loading more than that is refused as too large, but a part within the limit can be saved from any terrain.
+- A cell that `put` changes from one material to another counts once.
