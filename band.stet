@@ -238,6 +238,19 @@ pub fn Band.finish(edit self, job: any Edit, place: Place, edit changed: Volumes
   proof stretch_changed(earlier, self, place.index, at, 1)
 }
 
+// Gives a column other runs, and returns the number of cells that changed. The runs that it had may
+// pass through `buffer`.
+pub fn Band.put(edit self, index: Int, column: [Run], edit buffer: List<Run>) -> Int {
+  proved require @is_sound() and @has(index) and is_packed(column) and end_of(column) <= @height
+  claim @is_sound() and @has_only_changed(old self, index) and @runs(index) == column
+
+  changed = @with_column(index, edit buffer, was => runs.difference(was, column))
+  if changed == 0 { return 0 }
+  at = @directory.find(index) else @add_strip(index)
+  @store.replace(at, column)
+  changed
+}
+
 pub fn Band.widen_if_crowded(edit self) {
   proved require @is_sound()
   claim @is_sound() and @has_same_columns(old self)

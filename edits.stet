@@ -3,7 +3,7 @@ import ./brushes { Brush, Coordinate, Point, Range }
 import ./columns { Columns }
 import ./coverage { x_range_of, xs_of, y_range_of, ys_of, z_range_of, zs_of }
 import ./gravity { Layer, can_land, stacked }
-import ./grid { Grid, clipped }
+import ./grid { Grid, band_count, clipped }
 import ./ledger { balance }
 import ./lines { MaterialSet, is_sound, line_height, runs_of }
 import ./outlines { Draft }
@@ -161,8 +161,8 @@ pub Brushing<B, P> is Edit {
 // Another terrain, whose cell (0, 0, 0) is put at `at`.
 pub data Placed { grid: read Grid, at: Point }
 
-fn Placed.ys(self) -> Range { Range { from: @at.y, to: @at.y + @grid.length } }
-fn Placed.xs(self) -> Range { Range { from: @at.x, to: @at.x + @grid.width } }
+pub fn Placed.ys(self) -> Range { Range { from: @at.y, to: @at.y + @grid.length } }
+pub fn Placed.xs(self) -> Range { Range { from: @at.x, to: @at.x + @grid.width } }
 
 fn Placed.has_spans(self, x: Coordinate, y: Coordinate) -> Bool {
   claim result == (@runs(x, y) != [])
@@ -179,7 +179,7 @@ fn Placed.has_cells_within(self, x: Coordinate, y: Coordinate, height: Height) -
 }
 
 // Passes its column that's over (x, y) to `use`, at its own heights.
-inline fn Placed.with_column<R: Owned>(
+pub inline fn Placed.with_column<R: Owned>(
   self,
   x: Coordinate,
   y: Coordinate,
@@ -187,6 +187,25 @@ inline fn Placed.with_column<R: Owned>(
   use: fn([Run]) -> R,
 ) -> R {
   @grid.with_column(x - @at.x, y - @at.y, edit buffer, use)
+}
+
+// The first column of a row from x on that it may have cells over, or `to` if there's none.
+pub inline fn Placed.next_column(self, x: Height, y: Height, to: Height) -> Int {
+  proved require @ys().has(y) and @xs().from <= x < to <= @xs().to
+  claim x <= result <= to and every other in x..result { @runs(other, y) == [] }
+
+  @at.x + @grid.next_column(x - @at.x, y - @at.y, to - @at.x)
+}
+
+// The first of a band's rows from y on that it may have cells over.
+pub fn Placed.next_row(self, y: Height, until: Height) -> Int {
+  proved require @ys().from <= y < until <= @ys().to
+  claim y <= result and (result - y) % band_count == 0
+  claim every x: Int, row: Int {
+    if y <= row < result and (row - y) % band_count == 0 { @runs(x, row) == [] }
+  }
+
+  @at.y + @grid.next_row(y - @at.y, until - @at.y)
 }
 
 // Fills, cuts or paints wherever another terrain is solid.
@@ -502,7 +521,7 @@ pub Settling<B> is Edit {
 // Claims are written in terms of these definitions, which are never compiled.
 
 // Its column that's over (x, y), at its own heights.
-spec fn Placed.runs(self, x: Int, y: Int) -> [Run] { @grid.runs(x - @at.x, y - @at.y) }
+pub spec fn Placed.runs(self, x: Int, y: Int) -> [Run] { @grid.runs(x - @at.x, y - @at.y) }
 
 spec fn Placed.raised(self, x: Int, y: Int, height: Int) -> Raised {
   Raised { column: @runs(x, y), lift: @at.z, height }

@@ -1,6 +1,6 @@
 // Deals a terrain's rows out to bands, which own their memory and so can be edited on several
 // cores.
-part sweeps, panics, proofs/grid, proofs/sweeps
+part sweeps, putting, panics, proofs/grid, proofs/sweeps
 
 import parallel
 import ./band { Band }
@@ -18,7 +18,7 @@ import ./store { Place }
 import ./volumes { Volumes }
 
 // Row y is in band y % 16, so that even a small shape is spread evenly over the cores.
-const band_count = 16
+pub const band_count = 16
 
 pub type Grid {
   pub readonly width: Height,
@@ -106,6 +106,26 @@ pub inline fn Grid.line(self, x: Int, y: Int) -> [u8]? {
 
   if not @has(x, y) { return none }
   @band(y).line(@index(x, y))
+}
+
+// The first column of a row from x on that may have cells, or `to` if there's none before that.
+pub inline fn Grid.next_column(self, x: Int, y: Int, to: Int) -> Int {
+  proved require @has(x, y) and x < to <= @width
+  claim x <= result <= to and every other in x..result { @runs(other, y) == [] }
+
+  index = @index(x, y)
+  x + @band(y).next_stored(index, index + to - x) - index
+}
+
+// The first of a band's rows from y on that may have cells. It only looks at those before `until`.
+pub fn Grid.next_row(self, y: Int, until: Height) -> Int {
+  proved require 0 <= y < until <= @length
+  claim y <= result and (result - y) % band_count == 0
+  claim every x: Int, row: Int {
+    if y <= row < result and (row - y) % band_count == 0 { @runs(x, row) == [] }
+  }
+
+  @share(y % band_count).next_row(@band(y), y, until)
 }
 
 // The part of a range that's within 0..extent. If there's none, it's empty and within those too.

@@ -206,6 +206,13 @@ pub fn Terrain.paint_from(
   changed
 }
 
+// Puts another terrain's column (0, 0) at (x, y), and makes each column under it the same as the
+// other's, air included. Nothing is protected, and nothing falls. Returns the number of cells that
+// changed.
+pub fn Terrain.put(edit self, other: Terrain, x: Coordinate, y: Coordinate) -> ignorable Int {
+  @grid.put(other.placed(point(x, y, 0)))
+}
+
 // Drops layers from the sky, first to last, on each column that the brush has cells in. Returns the
 // number of cells that it added, or fails if any column would pass the terrain's height.
 pub fn Terrain.drop_layers(edit self, over: any Brush, layers: [Layer]) -> ignorable Int

@@ -126,6 +126,24 @@ pub fn drop_top_air(edit column: List<Run>) {
   if column.last()?.material() == air { _ = column.pop() }
 }
 
+// The number of cells in which two columns differ.
+pub fn difference(column: [Run], other: [Run]) -> Int {
+  proved require is_packed(column) and is_packed(other)
+
+  sky = Run(max_height, air)
+  var column_at = 0, other_at = 0, bottom = 0, count = 0
+  while column_at < column.size or other_at < other.size {
+    (ours, theirs) = (column.get(column_at) else sky, other.get(other_at) else sky)
+    top = min(ours.top(), theirs.top())
+    if ours.material() != theirs.material() { count += top - bottom }
+    column_at += Int(ours.top() == top)
+    other_at += Int(theirs.top() == top)
+    bottom = top
+  }
+
+  count
+}
+
 // Unpacks a column's solid runs.
 pub fn spans_of(column: [Run]) -> List<Span> {
   claim result == spans_in(column, column.size)

@@ -48,3 +48,11 @@ test "a shifted column holds the cells that are still in range" (drawn: Cells) {
     }
   }
 }
+
+test "two columns' difference is the number of cells in which they differ" (
+  one: Cells,
+  other: Cells,
+) {
+  differing = List.filled_by(24, z => z).count(z => cell_at(one, z) != cell_at(other, z))
+  expect difference(packed(one), packed(other)) == differing
+}

@@ -450,7 +450,7 @@ pub fn Store.blank_for(self, count: Size) -> Store {
   store
 }
 
-// Gives a new column its runs.
+// Gives a column its runs. If it was spilled, its place in the pool would never be used again.
 fn Store.set(edit self, index: Int, column: [Run]) {
   proved require @is_sound() and @has(index) and is_packed(column) and end_of(column) <= @height
   claim @is_sound() and @has_only_changed(old self, index) and @runs(index) == column
@@ -469,6 +469,20 @@ fn Store.set(edit self, index: Int, column: [Run]) {
   if @line_size == long {
     @outlines.update(index, Outline.of_runs(column, @outlines.shift))
   }
+}
+
+// Gives any column other runs.
+pub fn Store.replace(edit self, index: Int, column: [Run]) {
+  proved require @is_sound() and @has(index) and is_packed(column) and end_of(column) <= @height
+  claim @is_sound() and @has_only_changed(old self, index) and @runs(index) == column
+
+  if @line_size == unlined or @line(index) is not none { return @set(index, column) }
+  @pool.replace(@pool_index(index), column)
+  if @line_size == long {
+    @outlines.update(index, Outline.of_runs(column, @outlines.shift))
+  }
+
+  @bring_back(index)
 }
 
 // Whether the columns that are too long for these lines would be few among `total`.

@@ -18,3 +18,20 @@ test "a store keeps its columns as it grows, and as they're copied to one with o
     expect second.peak(index, index + 1) == top_of(expected)
   }
 }
+
+test "a column that's replaced again and again reuses its room" (one: Cells, other: Cells) {
+  var store = Store.blank(100, each(unlined, short, medium, long)), buffer = List<Run>()
+  var sizes = List<Int>()
+  store.grow(1)
+  for _ in 0..4 {
+    for column in [packed(one), packed(other)] {
+      store.replace(0, column)
+      expect store.with_column(0, edit buffer, found => found == column)
+      expect store.peak(0, 1) == top_of(column)
+    }
+
+    sizes.push(store.byte_size())
+  }
+
+  expect sizes[3] == sizes[1]
+}

@@ -8,6 +8,9 @@ const least_to_share = 512
 // look for empty rows that it can skip.
 const least_for_large = 16_384
 
+// Fewer rows than this are visited one by one, even if they're empty.
+const least_to_search = 1024
+
 // A small edit starts loading each row this many rows before it gets there.
 const rows_ahead = 4
 
@@ -56,6 +59,19 @@ fn Share.used_row_from(self, band: Band, y: Int, until: Height) -> Int {
   (from, to) = (y / band_count * @width, end / band_count * @width)
   index = band.next_stored(from, to)
   if index == to { end } else { index / @width * band_count + @number }
+}
+
+// The same, unless only a few rows are left. Searching takes time for the whole of each row, which
+// a small part of a wide terrain shouldn't pay.
+fn Share.next_row(self, band: Band, y: Int, until: Height) -> Int {
+  proved require band.is_sound() and @is_of(band) and until <= @length
+  proved require y >= 0 and y % band_count == @number
+  claim y <= result and result % band_count == @number
+  claim every place: Place {
+    if @has(place) and y <= place.y < result { band.runs(place.index) == [] }
+  }
+
+  if until - y < least_to_search { y } else { @used_row_from(band, y, until) }
 }
 
 // The padding keeps two cores from writing to one cache line.

@@ -55,6 +55,18 @@ pub fn Model.paint(edit self, protected: [u8], shape: fn(Cell) -> u8) -> List<u8
   })
 }
 
+// Each column under the other, whose column (0, 0) is at (x, y), becomes the other's.
+pub fn Model.put(edit self, other: Model, x: Int, y: Int) -> List<u8> {
+  @rewrite((cell, was) => {
+    source = Cell { x: cell.x - x, y: cell.y - y, z: cell.z }
+    if 0 <= source.x < other.width and 0 <= source.y < other.length {
+      other.at(source)
+    } else {
+      was
+    }
+  })
+}
+
 // Moves a cell down one step at a time until something is under it, and returns where it ends up.
 fn Model.let_fall(edit self, cell: Cell) -> Int {
   var z = cell.z

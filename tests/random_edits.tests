@@ -18,6 +18,7 @@ type Edit =
   | settle
   | drop_layers
   | drop_terrain
+  | put
   | compact
 
 // The model has the cells of the terrain from `base` up, and edits are raised by that much.
@@ -71,11 +72,12 @@ fn any_shape(edit rng: Rng, model: Model) -> Shape {
 // Another terrain, which may be taller than the one it's put in, and hang over any of its sides.
 type Placed { pair: Pair, at: Point }
 
-fn any_placed(edit rng: Rng, model: Model) -> Placed {
+fn any_placed(edit rng: Rng, model: Model, base: Int = 0) -> Placed {
   var pair = Pair(
     model.width + 1 - rng.below(min(model.width + 1, 8)),
     model.length + 1 - rng.below(min(model.length + 1, 4)),
-    1 + rng.below(model.height + 6),
+    min(1 + rng.below(model.height + 6), 16_777_215 - base),
+    base,
   )
 
   for _ in 0..rng.below(12) { pair.change(edit rng, :fill) }
@@ -171,6 +173,11 @@ fn Pair.change(edit self, edit rng: Rng, kind: Edit) {
       (load, at) = (other.load(@model), raised(other.at, @base))
       expected = outcome_of(() => @model.drop(load))
       expect outcome_of(() => @terrain.drop_terrain(other.pair.terrain, at)) == expected
+    }
+    :put => {
+      other = any_placed(edit rng, @model, @base)
+      changed = @model.put(other.pair.model, other.at.x, other.at.y)
+      expect @terrain.put(other.pair.terrain, other.at.x, other.at.y) == changed.size
     }
     :compact => @terrain.compact()
   }
