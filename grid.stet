@@ -1,11 +1,12 @@
 // Deals a terrain's rows out to bands, which own their memory and so can be edited on several
 // cores.
-part sweeps, putting, panics, proofs/grid, proofs/sweeps
+part sweeps, putting, saving, panics, proofs/grid, proofs/sweeps
 
 import parallel
 import ./band { Band }
 import ./brushes { Brush, Coordinate, Range }
 import ./edits { Brushing, Drop, Edit, Landing, Piling, Placed, Settling, Stamping }
+import ./frames { Header, SaveError }
 import ./ledger
 import ./lines { line_height, runs_of }
 import ./outlines { Outline }
@@ -13,11 +14,13 @@ import ./pens { Cutter, Filler, Painter, Pen }
 import ./plans { Plan }
 import ./pool
 import ./queries { Query, Surface }
+import ./records
 import ./runs { Height, Material, Run, air, end_of, is_gap, is_packed, max_height }
 import ./store { Place }
 import ./volumes { Volumes }
 
-// Row y is in band y % 16, so that even a small shape is spread evenly over the cores.
+// Row y is in band y % 16, so that even a small shape is spread evenly over the cores. A save
+// has a section for each band, so this is part of its format.
 pub const band_count = 16
 
 pub type Grid {

@@ -8,6 +8,7 @@ part rules, proofs/mountains
 import ./brushes { Ball, Block, Brush, Coordinate, Point, point }
 import ./coverage { xs_of, ys_of, zs_of }
 import ./edits { Brushing, Edit, Landing, Piling, Placed, Settling, Stamping }
+import ./frames { Header }
 import ./gravity { can_land, has_landed, has_same_layers, is_at_rest, is_piled, stacked }
 import ./grid { Grid }
 import ./pens { Cutter, Filler, Painter, Pen }
@@ -24,6 +25,7 @@ pub type Material = runs.Material
 pub type Extent = runs.Height
 
 pub type Layer = gravity.Layer
+pub type SaveError = frames.SaveError
 pub type Span = runs.Span
 pub type Volumes = volumes.Volumes
 
@@ -268,6 +270,22 @@ pub fn Terrain.settle(edit self, over: any Brush, loose: [Material]) -> ignorabl
   claim @is_settled(old self, over, loose)
 
   @count(Settling(over, loose, @height))
+}
+
+// Bytes that depend only on the terrain's size and cells. README.md has their format. It fails with
+// :too_large if there are more than 2^32 columns.
+pub fn Terrain.save(self) -> List<u8> fails SaveError { @save_part(0, 0, @width, @length) }
+
+// The save of a terrain of this width and length, and of the same height, whose column (0, 0) is
+// this one's (x, y). Its columns that are outside this terrain are empty.
+pub fn Terrain.save_part(
+  self,
+  x: Coordinate,
+  y: Coordinate,
+  width: Extent,
+  length: Extent,
+) -> List<u8> fails SaveError {
+  grid.save(@placed(point(-x, -y, 0)), Header { width, length, height: @height })
 }
 
 // The bytes that the ground in use takes, and those that are waiting to be reused.

@@ -111,7 +111,7 @@ pub const bedrock: Material = 9
 fn Model.base(self, terrain: Terrain) -> Int { terrain.height - @height }
 
 // The longest stretches of one material, which are the only spans that the spec allows.
-fn Model.spans(self, x: Int, y: Int, base: Int) -> List<Span> {
+pub fn Model.spans(self, x: Int, y: Int, base: Int) -> List<Span> {
   var spans = List<Span>(), bottom = 0
   if base > 0 and @has(Cell { x, y, z: 0 }) {
     spans.push(Span { bottom: 0, top: base, material: bedrock })

@@ -2,6 +2,7 @@
 import mountains { Layer, Material, NoRoom, Terrain, Volumes }
 import random { Rng }
 import mountains/brushes { Ball, Block, Point, Tunnel, point }
+import ./format { plain_save }
 import ./model { Cell, Model, bedrock }
 import ./shapes { Comb, Shape, raised }
 
@@ -192,6 +193,18 @@ fn expect_agreement(take start: Pair, seed: u64, edit_count: Int) {
   }
 
   pair.model.expect_same_answers(pair.terrain)
+  pair.expect_plain_saves(edit rng)
+}
+
+// The part may hang over any of the sides.
+fn Pair.expect_plain_saves(self, edit rng: Rng) {
+  (width, length, height) = (@model.width, @model.length, @terrain.height)
+  expect @terrain.save() == plain_save(width, length, height, (x, y) => @model.spans(x, y, @base))
+
+  corner = point(rng.below(width + 4) - 3, rng.below(length + 20) - 19, 0)
+  (across, along) = (rng.below(width + 4), rng.below(length + 20))
+  expect @terrain.save_part(corner.x, corner.y, across, along)
+    == plain_save(across, along, height, (x, y) => @model.spans(corner.x + x, corner.y + y, @base))
 }
 
 test "a terrain agrees with a grid of cells after every edit" (seed: u64) {
