@@ -278,7 +278,8 @@ pub fn Band.compact(edit self) {
     next = @next_used(strip.to)
   }
 
-  var packed = Band { ..Band(@size, @height), store: @store.blank_for(used) }, buffer = List<Run>()
+  store = Store.blank_for(@height, used, @store.census())
+  var packed = Band { ..Band(@size, @height), store }, buffer = List<Run>()
   next = @next_used(0)
   while next is some(strip) {
     spec reached = next?.from else @size

@@ -325,12 +325,12 @@ fn Store.bring_back(edit self, index: Int) {
 fn Store.spill_count(self) -> Int { @pool.count() - @vacant.size }
 
 // A terrain that has outgrown its lines is likely to go on growing, so this skips the medium ones,
-// which would cost a second copy of every column. Only compact chooses those.
+// which would cost a second copy of every column. Only `blank_for` chooses those.
 pub fn Store.widen_if_crowded(edit self) {
   proved require @is_sound()
   claim @is_sound() and @has_same_columns(old self)
 
-  if @spill_count() <= @size / spill_ratio { return }
+  if are_few(@spill_count(), @size) { return }
   if @line_size == short { @widen<short>() } else if @line_size == medium { @widen<medium>() }
 }
 
@@ -342,7 +342,7 @@ pub fn Store.narrow_before_growing(edit self, count: Size) {
 
   total = @size + count
   if @line_size <= short or u64(total).bit_width() == u64(@size).bit_width() { return }
-  if not @fits_lines_of(short, total) { return }
+  if not are_few(@census().over_short, total) { return }
 
   var narrow = Store.blank(@height, short), buffer = List<Run>()
   narrow.append(self, 0, @size, edit buffer)
@@ -429,23 +429,22 @@ pub fn Store.byte_size(self) -> Size {
   @bytes.size + @outlines.byte_size() + @pool.byte_size() + @vacant.size * 4
 }
 
-// Makes a store that has no columns yet, but has room for `count` that include all of this one's
-// cells. It has the shortest lines that few of those would be spilled from.
-pub fn Store.blank_for(self, count: Size) -> Store {
-  proved require @is_sound()
-  claim result.is_sound() and result.size == 0 and result.height == @height
+// Makes a store that has no columns yet, but has room for `count` that include all of those in the
+// census. It has the shortest lines that few of them would be spilled from.
+pub fn Store.blank_for(height: Height, count: Size, census: Census) -> Store {
+  claim result.is_sound() and result.size == 0 and result.height == height
 
-  line_size = if @line_size == unlined {
+  line_size = if height > line_height {
     unlined
-  } else if @fits_lines_of(short, count) {
+  } else if are_few(census.over_short, count) {
     short
-  } else if @fits_lines_of(medium, count) {
+  } else if are_few(census.over_medium, count) {
     medium
   } else {
     long
   }
 
-  var store = Store.blank(@height, line_size)
+  var store = Store.blank(height, line_size)
   store.bytes.reserve_exact(count * line_size)
   store
 }
@@ -485,22 +484,33 @@ pub fn Store.replace(edit self, index: Int, column: [Run]) {
   @bring_back(index)
 }
 
-// Whether the columns that are too long for these lines would be few among `total`.
-fn Store.fits_lines_of(self, line_size: Size, total: Size) -> Bool {
+// How many of some columns are too long for short lines, and for medium ones.
+pub data Census { over_short: Int = 0, over_medium: Int = 0 }
+
+pub inline fn Census.add(edit self, run_count: Int) {
+  @over_short += Int(run_count > lines.capacity(short))
+  @over_medium += Int(run_count > lines.capacity(medium))
+}
+
+fn are_few(spilled: Int, total: Size) -> Bool { spilled <= total / spill_ratio }
+
+// A store that's too tall for lines has none to choose, so it isn't counted.
+pub fn Store.census(self) -> Census {
   proved require @has_sound_columns()
 
-  var too_long = 0
+  var census = Census {}
+  if @line_size == unlined { return census }
   for index in 0..@size {
-    count = if @line(index) is some(line) {
-      lines.run_count(line)
-    } else {
-      @pool.column(@pool_index(index)).size
-    }
-
-    too_long += Int(count > lines.capacity(line_size))
+    census.add(
+      if @line(index) is some(line) {
+        lines.run_count(line)
+      } else {
+        @pool.column(@pool_index(index)).size
+      }
+    )
   }
 
-  too_long <= total / spill_ratio
+  census
 }
 
 // Claims are written in terms of these definitions, which are never compiled.
