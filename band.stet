@@ -1,16 +1,19 @@
 // Holds some of a terrain's rows, one after another. Only the strips of columns that have been
 // given cells are stored, and the others read as empty.
-part proofs/band
+part loading, proofs/band
 
 import ./directory { Directory, strip_size }
 import ./edits { Edit }
+import ./fields { Input }
+import ./frames { SaveError }
 import ./ledger
 import ./lines { line_height, runs_of }
 import ./outlines { Level, Outline }
 import ./pool
 import ./queries { Query }
+import ./records
 import ./runs { Height, Run, end_of, is_gap, is_packed, max_height }
-import ./store { Place, Store }
+import ./store { Census, Place, Store }
 import ./volumes { Volumes }
 
 pub type Band {
@@ -217,11 +220,20 @@ fn Band.add_strip(edit self, index: Int) -> ignorable Int {
   claim every other in index..@directory.strip_end(index) { @is_stored(other) }
   claim every other in 0..@size { @is_stored(other) or not (old self).is_stored(other) }
 
+  @store.narrow_before_growing(@directory.strip_end(index) - (index - index % strip_size))
+  @grow_by_strip(index)
+}
+
+// The same, but it leaves the lines as long as they are.
+fn Band.grow_by_strip(edit self, index: Int) -> Int {
+  proved require @is_sound() and @has(index) and not @is_stored(index)
+  claim @is_sound() and @has_same_columns(old self) and @directory.position(index) == result
+  claim every other in index..@directory.strip_end(index) { @is_stored(other) }
+  claim every other in 0..@size { @is_stored(other) or not (old self).is_stored(other) }
+
   start = @store.size
   @directory.add(index)
-  added = @directory.count - start
-  @store.narrow_before_growing(added)
-  @store.grow(added)
+  @store.grow(@directory.count - start)
   start + index % strip_size
 }
 

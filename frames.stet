@@ -1,7 +1,7 @@
 // What a save has around its columns: a header, the size of each section, and a check value.
 // README.md has the format. Later releases have to load what this writes.
 import crc
-import ./fields { put_count, put_level }
+import ./fields { Input, level_at, put_count, put_level }
 import ./runs { Height }
 
 // Why a terrain wasn't saved, or some bytes weren't loaded.
@@ -22,8 +22,12 @@ const signature: [u8; 4] = ['M', 'T', 'N', 'S']
 const version: u8 = 1
 
 const extent_size = 3
+const check_size = 4
 
-// The most that a save has beside its sections, if there are 16 of those.
+// A terrain with fewer rows has a section for each.
+const most_sections = 16
+
+// The most that a save has beside the records in its sections.
 const most_overhead = 146
 
 const most_columns = 1 << 32
@@ -49,4 +53,42 @@ pub fn seal(header: Header, take sections: List<List<u8>>) -> List<u8> {
 
   out.put_le32(crc.crc32(0, out))
   out
+}
+
+// A save whose sections haven't been looked at yet.
+pub data Frame { header: Header, sections: List<[u8]> }
+
+// The check value comes before the version, so that damage to that isn't taken for a later one.
+pub fn open(bytes: [u8]) -> Frame fails SaveError {
+  if not bytes.starts_with(signature) { fail :not_a_save }
+  end = bytes.size - check_size
+  if end <= signature.size or bytes.le32(end) != crc.crc32(0, bytes[..end]) { fail :damaged }
+  if bytes[signature.size] > version { fail :later_version }
+  if bytes[signature.size] < version { fail :damaged }
+
+  var input = Input { rest: bytes[signature.size + 1..end] }
+  header = read_header(edit input) else fail :damaged
+  if header.is_too_large() { fail :too_large }
+  sections = read_sections(edit input, min(header.length, most_sections)) else fail :damaged
+  if not input.rest.is_empty() { fail :damaged }
+  Frame { header, sections }
+}
+
+fn read_header(edit input: Input) -> Header? {
+  extents = try input.read_bytes(3 * extent_size)
+  Header {
+    width: level_at(extents, 0, extent_size),
+    length: level_at(extents, extent_size, extent_size),
+    height: level_at(extents, 2 * extent_size, extent_size),
+  }
+}
+
+fn read_sections(edit input: Input, count: Size) -> List<[u8]>? {
+  var sections = List<[u8]>()
+  for _ in 0..count {
+    size = try input.read_count()
+    sections.push(try input.read_bytes(size))
+  }
+
+  sections
 }

@@ -288,6 +288,13 @@ pub fn Terrain.save_part(
   grid.save(@placed(point(-x, -y, 0)), Header { width, length, height: @height })
 }
 
+// Makes the terrain that was saved. The bytes may come from anywhere, since it refuses any that
+// saving couldn't have given.
+pub fn Terrain.load(bytes: [u8]) -> Terrain fails SaveError {
+  loaded = Grid.load(bytes)
+  Terrain { width: loaded.width, length: loaded.length, height: loaded.height, grid: loaded }
+}
+
 // The bytes that the ground in use takes, and those that are waiting to be reused.
 pub fn Terrain.byte_size(self) -> Size { @grid.byte_size() }
 

@@ -7,6 +7,9 @@ import ./runs { Height, Run, max_height, spliced }
 // A block of class c has room for 2^c runs, except that class 0 has no room at all.
 type Class = Int where 0 <= it <= 24
 
+// A block's start has 32 bits.
+pub const most_slots = 1 << 32
+
 // Ends a free list. No block starts here, since every block has room for at least two runs.
 const no_block: u32 = 0xffff_ffff
 
@@ -34,6 +37,9 @@ fn class_for(size: Height) -> Class {
 
   if size <= 2 { min(size, 1) } else { u32(size - 1).bit_width() }
 }
+
+// The slots that an empty column takes when it's given this many runs.
+pub fn slots_for(size: Height) -> Size { capacity_of(class_for(size)) }
 
 pub type Pool {
   blocks: List<Block>,
@@ -134,7 +140,7 @@ fn Pool.allocate(edit self, class: Class) -> u32 {
   }
 
   start = @slots.size
-  if start + capacity_of(class) > 1 << 32 { is_full() }
+  if start + capacity_of(class) > most_slots { is_full() }
   @slots.grow_by(capacity_of(class), Run { bits: 0 })
   u32(start)
 }

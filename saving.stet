@@ -1,5 +1,5 @@
-// Saves a grid or a part of it. A save has a section for each band of the grid that it describes,
-// so that the cores can share the work.
+// Saves a grid or a part of it, and loads one. A save has a section for each band of the grid that
+// it describes, so that the cores can share the work.
 part of grid
 
 // Saves a grid of the header's size, whose columns are those that the source has over them.
@@ -11,6 +11,16 @@ pub fn save(source: Placed, header: Header) -> List<u8> fails SaveError {
   })
 
   frames.seal(header, sections)
+}
+
+pub fn Grid.load(bytes: [u8]) -> Grid fails SaveError {
+  frame = frames.open(bytes)
+  Header { width, length, height } = frame.header
+  bands = for_each_band(length, width * length >= least_to_share, number => {
+    Band.load(frame.sections[number], (length - number).ceil_div(band_count) * width, height)
+  })
+
+  Grid { width, length, height, bands }
 }
 
 inline fn for_each_band<R, E>(

@@ -484,6 +484,12 @@ pub fn Store.replace(edit self, index: Int, column: [Run]) {
   @bring_back(index)
 }
 
+// The slots of the pool that an empty column takes when it's given this many runs.
+pub inline fn Store.pool_slots_for(self, run_count: Height) -> Size {
+  fits_line = @line_size != unlined and run_count <= lines.capacity(@line_size)
+  if fits_line { 0 } else { pool.slots_for(run_count) }
+}
+
 // How many of some columns are too long for short lines, and for medium ones.
 pub data Census { over_short: Int = 0, over_medium: Int = 0 }
 

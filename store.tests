@@ -35,3 +35,11 @@ test "a column that's replaced again and again reuses its room" (one: Cells, oth
 
   expect sizes[3] == sizes[1]
 }
+
+test "a store knows beforehand how much of its pool a column will take" (cells: Cells) {
+  var store = Store.blank(100, each(unlined, short, medium, long))
+  store.grow(1)
+  slots = store.pool_slots_for(packed(cells).size)
+  store.replace(0, packed(cells))
+  expect store.pool.byte_size() == 8 * store.pool.count() + 4 * slots
+}

@@ -21,6 +21,7 @@ type Edit =
   | drop_terrain
   | put
   | compact
+  | reload
 
 // The model has the cells of the terrain from `base` up, and edits are raised by that much.
 type Pair { terrain: Terrain, model: Model, base: Int }
@@ -181,6 +182,7 @@ fn Pair.change(edit self, edit rng: Rng, kind: Edit) {
       expect @terrain.put(other.pair.terrain, other.at.x, other.at.y) == changed.size
     }
     :compact => @terrain.compact()
+    :reload => @terrain = Terrain.load(@terrain.save())
   }
 }
 
