@@ -1,0 +1,132 @@
+// Bytes from a failing disk or a stranger.
+import mountains { SaveError, Span, Terrain }
+import random
+import ./examples { hill, span }
+import ./format { checked, count, header, plain_save, record }
+
+const version_at = 4
+
+fn refusal(bytes: [u8]) -> SaveError? {
+  _ = Terrain.load(bytes) catch problem { return problem }
+  none
+}
+
+// All of the hill's save but its check value.
+fn unchecked() -> List<u8> {
+  bytes = hill().save() catch _ { panic("the hill is small") }
+  copy bytes[..bytes.size - 4]
+}
+
+// The hill's save, with other spans in its last column.
+fn forged(spans: List<Span>) -> List<u8> {
+  terrain = hill()
+  plain_save(8, 6, 100, (x, y) => if x == 7 and y == 5 { spans } else { terrain.spans(x, y) })
+}
+
+// A save of one row of 8 columns.
+fn with_section(section: [u8]) -> List<u8> {
+  checked(concat([header(8, 1, 100), count(section.size), section]))
+}
+
+test "a save that's cut short is refused, even if its check value is made right" {
+  (bytes, body) = (hill().save(), unchecked())
+  for size in 0..bytes.size {
+    expect refusal(bytes[..size]) == if size < 4 { SaveError.not_a_save } else { :damaged }
+  }
+
+  for size in 4..body.size { expect refusal(checked(body[..size])) == :damaged }
+}
+
+test "a save with bytes added is refused, even if its check value is made right" {
+  added = each<List<u8>>([0], [1], [0, 0, 0, 0], hill().save())
+  expect refusal(hill().save() + added) == :damaged
+  expect refusal(checked(hill().save() + added)) == :damaged
+  expect refusal(checked(unchecked() + added)) == :damaged
+}
+
+test "a save with any one byte changed is refused" {
+  set_time_limit(120s)
+  var bytes = hill().save()
+  for at in 0..bytes.size {
+    expected = if at < version_at { SaveError.not_a_save } else { :damaged }
+    for _ in 0..255 {
+      bytes[at] = bytes[at] +% 1
+      expect refusal(bytes) == expected
+    }
+
+    bytes[at] = bytes[at] +% 1
+  }
+
+  expect refusal(bytes) is none
+}
+
+test "other bytes aren't a save" { expect Terrain.load("hello, world") fails :not_a_save }
+
+test "a later version is told from damage, whatever it holds" {
+  var body = unchecked()
+  body[version_at] = each(2, 255)
+  expect refusal(checked(body)) == :later_version
+  expect refusal(checked(body[..version_at + 1])) == :later_version
+  body[version_at] = 0
+  expect refusal(checked(body)) == :damaged
+}
+
+test "a save of more than 2^32 columns is too large" {
+  (width, length) = each((65_537, 65_536), (257, 16_777_215), (16_777_215, 16_777_215))
+  expect refusal(checked(header(width, length, 10) + List.filled(16, u8(0)))) == :too_large
+}
+
+test "a forged save is damaged if its spans break a rule" {
+  expect refusal(forged([span(0, 10, 1), span(10, 100, 2)])) is none
+  expect refusal(forged([span(0, 10, 1), span(10, 101, 2)])) == :damaged
+  expect refusal(forged([span(0, 10, 1), span(10, 10, 2)])) == :damaged
+  expect refusal(forged([span(0, 10, 1), span(10, 20, 1)])) == :damaged
+  expect refusal(forged([span(0, 10, 1), span(5, 8, 2)])) == :damaged
+}
+
+test "a forged save is damaged if a column is off the side" {
+  column = [span(0, 10, 1)]
+  expect refusal(with_section(record(7, column, 100))) is none
+  expect refusal(with_section(record(each(8, 1 << 32, (1 << 56) - 1), column, 100))) == :damaged
+  expect refusal(with_section(record(7, column, 100) + record(0, column, 100))) == :damaged
+}
+
+test "a forged save is damaged if it spells a good terrain another way" {
+  expect refusal(with_section(record(0, [], 100))) == :damaged
+  expect refusal(with_section([128, 0, 1, 10, 0, 1])) == :damaged
+  expect refusal(with_section([0, 129, 0, 10, 0, 1])) == :damaged
+  expect refusal(with_section([0, 2, 10, 0, 1, 20, 0, 0])) == :damaged
+  expect refusal(checked(header(8, 1, 100) + [128, 0])) == :damaged
+}
+
+test "a forged save is damaged if it promises more than it holds" {
+  promised = count(each(2, 1 << 24, (1 << 56) - 1))
+  expect refusal(with_section(count(0) + promised + [10, 0, 1])) == :damaged
+  expect refusal(checked(header(8, 1, 100) + promised + [0])) == :damaged
+}
+
+test "a forgery is either refused, or is the save of a terrain that keeps the rules" (seed: u64) {
+  var rng = random.new(seed), body = unchecked()
+  for _ in 0..1 + rng.below(2) {
+    (at, byte) = (rng.below(body.size), u8(rng.below([3, 50, 256][rng.below(3)])))
+    match rng.below(8) {
+      0 => body.insert(at, byte)
+      1 => body.remove(at)
+      else => body[at] = byte
+    }
+  }
+
+  bytes = checked(body)
+  terrain = Terrain.load(bytes) catch _ { return }
+  expect terrain.save() == bytes
+  for column in 0..48 {
+    spans = terrain.spans(column % 8, column / 8)
+    for at, found in spans {
+      expect found.bottom < found.top <= terrain.height
+      if spans.get(at + 1) is some(above) {
+        expect found.top < above.bottom
+          or (found.top == above.bottom and found.material != above.material)
+      }
+    }
+  }
+}
