@@ -32,8 +32,7 @@ pub inline fn Input.read_bytes(edit self, size: Int) -> [u8]? {
 pub type LevelSize = Int where 2 <= it <= 3
 
 pub inline fn put_level(edit out: List<u8>, level: Height, size: LevelSize) {
-  out.push(u8(level % 256))
-  out.push(u8(level / 256 % 256))
+  out.put_le16(u16(level % 65_536))
   if size == 3 { out.push(u8(level / 65_536)) }
 }
 

@@ -130,6 +130,8 @@ pub fn drop_top_air(edit column: List<Run>) {
 pub fn difference(column: [Run], other: [Run]) -> Int {
   proved require is_packed(column) and is_packed(other)
 
+  // Most columns that are put back haven't changed.
+  if column == other { return 0 }
   sky = Run(max_height, air)
   var column_at = 0, other_at = 0, bottom = 0, count = 0
   while column_at < column.size or other_at < other.size {
