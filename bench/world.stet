@@ -75,7 +75,10 @@ fn repeated<E>(count: Int, work: fn(Int) -> Int fails E) -> Int fails E {
   total
 }
 
-fn main() {
+fn main() { _ = play() }
+
+// Returns the world as it ends up.
+pub fn play() -> Terrain {
   start = Clock.monotonic()
   var world = Terrain(side, side, height), rng = random.new(1)
   stage("strata", () => {
@@ -133,4 +136,5 @@ fn main() {
 
   Console.print("{(F64(span_count) / F64(side * side)).to_fixed(2)} spans a column")
   Log.line("{(Clock.monotonic() - start).ms()} ms in all, and {world.byte_size() >> 20} MiB")
+  world
 }

@@ -51,7 +51,7 @@ fn change(edit terrain: Terrain, seed: u64, corner: Point = point(0, 0, 0)) -> L
   material = any_material(edit rng)
   chosen = materials.filter(_ => rng.below(4) == 0)
   layers = chosen.map(loose => Layer { material: loose, thickness: rng.below(3) })
-  match rng.below(14) {
+  match rng.below(16) {
     0 => [terrain.fill(slab, material)]
     1 => [terrain.fill(ball, material)]
     2 | 3 => counts(terrain.cut(ball, chosen))
@@ -64,6 +64,11 @@ fn change(edit terrain: Terrain, seed: u64, corner: Point = point(0, 0, 0)) -> L
     10 => [terrain.settle(slab, chosen)]
     11 => [terrain.drop_layers(slab, layers) catch NoRoom(e) { -1 - e.x - side * e.y }]
     12 => [terrain.drop_terrain(any_stamp(edit rng), at) catch NoRoom(e) { -1 - e.x - side * e.y }]
+    13 => [terrain.put(any_stamp(edit rng), at.x, at.y)]
+    14 => {
+      terrain = Terrain.load(terrain.save()) catch problem { panic("{problem}") }
+      []
+    }
     else => {
       terrain.compact()
       []
