@@ -255,11 +255,14 @@ pub fn Band.finish(edit self, job: any Edit, place: Place, edit changed: Volumes
 pub fn Band.put(edit self, index: Int, column: [Run], edit buffer: List<Run>) -> Int {
   proved require @is_sound() and @has(index) and is_packed(column) and end_of(column) <= @height
   claim @is_sound() and @has_only_changed(old self, index) and @runs(index) == column
+  claim result == runs.differing_cells((old self).runs(index), column, max_height)
 
   changed = @with_column(index, edit buffer, was => runs.difference(was, column))
   if changed == 0 { return 0 }
   at = @directory.find(index) else @add_strip(index)
+  spec earlier = self
   @store.replace(at, column)
+  proof stretch_changed(earlier, self, index, at, 1)
   changed
 }
 

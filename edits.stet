@@ -523,6 +523,8 @@ pub Settling<B> is Edit {
 // Its column that's over (x, y), at its own heights.
 pub spec fn Placed.runs(self, x: Int, y: Int) -> [Run] { @grid.runs(x - @at.x, y - @at.y) }
 
+pub spec fn Placed.is_over(self, x: Int, y: Int) -> Bool { @xs().has(x) and @ys().has(y) }
+
 spec fn Placed.raised(self, x: Int, y: Int, height: Int) -> Raised {
   Raised { column: @runs(x, y), lift: @at.z, height }
 }

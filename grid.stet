@@ -1,6 +1,6 @@
 // Deals a terrain's rows out to bands, which own their memory and so can be edited on several
 // cores.
-part sweeps, putting, saving, panics, proofs/grid, proofs/sweeps
+part sweeps, putting, saving, panics, proofs/grid, proofs/putting, proofs/sweeps
 
 import parallel
 import ./band { Band }
@@ -15,7 +15,7 @@ import ./plans { Plan }
 import ./pool
 import ./queries { Query, Surface }
 import ./records
-import ./runs { Height, Material, Run, air, end_of, is_gap, is_packed, max_height }
+import ./runs { Height, Material, Run, air, end_of, has_cells_of, is_gap, is_packed, max_height }
 import ./store { Place }
 import ./volumes { Volumes }
 

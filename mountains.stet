@@ -212,6 +212,8 @@ pub fn Terrain.paint_from(
 // other's, air included. Nothing is protected, and nothing falls. Returns the number of cells that
 // changed.
 pub fn Terrain.put(edit self, other: Terrain, x: Coordinate, y: Coordinate) -> ignorable Int {
+  claim @has_columns_of(old self, other, x, y)
+
   @grid.put(other.placed(point(x, y, 0)))
 }
 

@@ -4,21 +4,40 @@ part of grid
 
 // Returns the number of cells that changed.
 pub fn Grid.put(edit self, source: Placed) -> Int {
+  claim @has_size_of(old self) and every x in 0..@width, y in 0..@length {
+    if source.is_over(x, y) {
+      has_cells_of(@runs(x, y), source.runs(x, y), @height)
+    } else {
+      @runs(x, y) == (old self).runs(x, y)
+    }
+  }
+
   (xs, ys) = (clipped(source.xs(), @width), clipped(source.ys(), @length))
   if xs.is_empty() or ys.is_empty() { return 0 }
   is_shared = (xs.to - xs.from) * (ys.to - ys.from) >= least_to_share
-  put_bands(edit @bands, @share(0), source, is_shared)
+  changed = put_bands(edit @bands, @share(0), source, is_shared)
+  proof all_put(old self, self, source)
+  changed
 }
 
 // `whole` is the share of any of the bands.
 fn put_bands(edit bands: [Band], whole: Share, source: Placed, is_shared: Bool) -> Int {
+  proved require bands.size <= band_count
+    and every number, band in bands { band.is_sound() and Share { ..whole, number }.is_of(band) }
+
+  claim have_put(bands, old bands, whole, source, bands.size)
+
   var changed = [0; band_count]
   if is_shared {
     parallel.each_index(bands.size, number => {
+      invariant have_put(bands, old bands, whole, source, number)
+
       changed[number] = put_rows(edit bands[number], Share { ..whole, number }, source)
     })
   } else {
     for number in 0..bands.size {
+      invariant have_put(bands, old bands, whole, source, number)
+
       changed[number] = put_rows(edit bands[number], Share { ..whole, number }, source)
     }
   }
@@ -27,22 +46,36 @@ fn put_bands(edit bands: [Band], whole: Share, source: Placed, is_shared: Bool) 
 }
 
 fn put_rows(edit band: Band, share: Share, source: Placed) -> Int {
+  proved require band.is_sound() and share.is_of(band)
+  claim is_put(band, old band, share, source, share.length)
+
   ys = clipped(source.ys(), share.length)
   var y = share.row_from(ys.from), changed = 0, buffers = Buffers {}
+  proof starts_unput(band, share, source, y)
 
   // The next row that's used in each terrain. Keeping both saves searching the same ground twice.
   var ours = -1, theirs = -1
   while y < ys.to {
+    invariant y >= ys.from and y % band_count == share.number
+    invariant is_put(band, old band, share, source, y)
+    invariant ours < y or (ours % band_count == share.number and share.has_no_cells(band, y, ours))
+    invariant theirs < y
+      or (theirs % band_count == share.number and share.is_under_none(source, y, theirs))
+
     if ours < y { ours = share.next_row(band, y, ys.to) }
     if theirs < y { theirs = source.next_row(y, ys.to) }
+    proof passes_empty_rows(band, old band, share, source, y, min(ours, theirs))
     y = min(ours, theirs)
     if y >= ys.to { break }
 
+    spec earlier = band
     changed += put_row(edit band, y, share.width, source, edit buffers)
     band.widen_if_crowded()
+    proof put_one_row(old band, earlier, band, share, source, y, ours)
     y += band_count
   }
 
+  proof passes_other_rows(band, old band, share, source, y, share.length)
   changed
 }
 
@@ -56,10 +89,18 @@ fn put_row(
   source: Placed,
   edit buffers: Buffers,
 ) -> Int {
+  proved require band.is_sound() and source.ys().has(y)
+  proved require 0 <= row_start(y, width) <= band.size - width
+  claim band.is_sound() and is_row_put(band, old band, source, y, width, width)
+
   xs = clipped(source.xs(), width)
   start = y / band_count * width
   var x = xs.from, changed = 0, ours = -1, theirs = -1
   while x < xs.to {
+    invariant x >= xs.from and band.is_sound() and is_row_put(band, old band, source, y, width, x)
+    invariant ours <= xs.to and every index in start + x..start + ours { band.runs(index) == [] }
+    invariant theirs <= xs.to and every other in x..theirs { source.runs(other, y) == [] }
+
     if ours < x { ours = band.next_stored(start + x, start + xs.to) - start }
     if theirs < x { theirs = source.next_column(x, y, xs.to) }
     x = min(ours, theirs)
@@ -81,6 +122,10 @@ inline fn put_column(
   y: Height,
   edit buffers: Buffers,
 ) -> Int {
+  proved require band.is_sound() and band.has(index)
+  claim band.is_sound() and band.has_only_changed(old band, index)
+  claim has_cells_of(band.runs(index), source.runs(x, y), band.height)
+
   edit lower = buffers.clipped
   edit replaced = buffers.replaced
   source.with_column(x, y, edit buffers.source, column => {

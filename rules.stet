@@ -110,6 +110,22 @@ spec fn Terrain.has_load(self, before: Terrain, other: Terrain, at: Point) -> Bo
   }
 }
 
+// Each cell that's under the other terrain, with its corner at (left, near), is as it is there. No
+// other cell has changed.
+spec fn Terrain.has_columns_of(
+  self,
+  before: Terrain,
+  other: Terrain,
+  left: Int,
+  near: Int,
+) -> Bool {
+  @has_size_of(before) and every x in 0..@width, y in 0..@length, z in 0..@height {
+    is_under = 0 <= x - left < other.width and 0 <= y - near < other.length
+    @cell_at(x, y, z)
+      == if is_under { other.cell_at(x - left, y - near, z) } else { before.cell_at(x, y, z) }
+  }
+}
+
 spec fn Terrain.has_room_for_layers(
   self,
   over: any Brush,

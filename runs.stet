@@ -129,20 +129,31 @@ pub fn drop_top_air(edit column: List<Run>) {
 // The number of cells in which two columns differ.
 pub fn difference(column: [Run], other: [Run]) -> Int {
   proved require is_packed(column) and is_packed(other)
+  claim result == differing_cells(column, other, max_height) and (result == 0) == (column == other)
+
+  proof no_cell_differs(column, other, max_height)
+  proof same_cells(column, other)
 
   // Most columns that are put back haven't changed.
   if column == other { return 0 }
   sky = Run(max_height, air)
   var column_at = 0, other_at = 0, bottom = 0, count = 0
   while column_at < column.size or other_at < other.size {
+    invariant column_at >= 0 and other_at >= 0 and 0 <= bottom <= max_height
+    invariant min(column_at, column.size) == run_holding(column, bottom)
+    invariant min(other_at, other.size) == run_holding(other, bottom)
+    invariant count == differing_cells(column, other, bottom)
+
     (ours, theirs) = (column.get(column_at) else sky, other.get(other_at) else sky)
     top = min(ours.top(), theirs.top())
+    proof differing_across(column, other, bottom, top, ours.material(), theirs.material())
     if ours.material() != theirs.material() { count += top - bottom }
     column_at += Int(ours.top() == top)
     other_at += Int(theirs.top() == top)
     bottom = top
   }
 
+  proof differing_across(column, other, bottom, max_height, air, air)
   count
 }
 
@@ -227,6 +238,20 @@ pub spec fn run_holding(column: [Run], z: Int) -> Int {
 pub spec fn cell(column: [Run], z: Int) -> u8 {
   index = run_holding(column, z)
   if z >= 0 and index < column.size { column[index].material() } else { air }
+}
+
+// The number of cells below `height` in which two columns differ, counted one at a time.
+pub spec fn differing_cells(column: [Run], other: [Run], height: Int) -> Int {
+  claim 0 <= result <= max(height, 0)
+
+  if height <= 0 { return 0 }
+  differs = cell(column, height - 1) != cell(other, height - 1)
+  differing_cells(column, other, height - 1) + Int(differs)
+}
+
+// Whether a column has another's cells, up to a height.
+pub spec fn has_cells_of(column: [Run], other: [Run], height: Int) -> Bool {
+  every z in 0..height { cell(column, z) == cell(other, z) }
 }
 
 // Whether cell z is air that has something solid above it.

@@ -157,3 +157,54 @@ pub proof fn has_few_runs(column: [Run], count: Int) {
 
   if count > 0 { has_few_runs(column, count - 1) }
 }
+
+// There's only one packed column for any cells.
+pub proof fn same_cells(column: [Run], other: [Run]) {
+  require is_packed(column) and is_packed(other)
+  claim has_cells_of(column, other, max_height) == (column == other)
+
+  if has_cells_of(column, other, max_height) {
+    ends_with_solid(column)
+    ends_with_solid(other)
+    prove end_of(column) == end_of(other)
+    same_first_runs(column, other, column.size)
+  }
+}
+
+proof fn same_first_runs(column: [Run], other: [Run], count: Int) {
+  require is_packed(column) and is_packed(other) and has_cells_of(column, other, max_height)
+  require end_of(column) == end_of(other) and 0 <= count <= column.size
+  claim count <= other.size and every k in 0..count { column[k] == other[k] }
+  decreases count
+
+  if count > 0 {
+    last = count - 1
+    same_first_runs(column, other, last)
+    prove start_of(column, last) == start_of(other, last) and last < other.size
+    cells_of_run(column, last)
+    cells_of_run(other, last)
+    prove cell(column, start_of(column, last)) == cell(other, start_of(column, last))
+    if count < column.size { cells_of_run(column, count) }
+    if count < other.size { cells_of_run(other, count) }
+    top = min(column[last].top(), other[last].top())
+    prove top == max_height or cell(column, top) == cell(other, top)
+    prove column[last].top() == other[last].top()
+  }
+}
+
+proof fn no_cell_differs(column: [Run], other: [Run], height: Int) {
+  claim (differing_cells(column, other, height) == 0) == has_cells_of(column, other, height)
+  decreases height
+
+  if height > 0 { no_cell_differs(column, other, height - 1) }
+}
+
+proof fn differing_across(column: [Run], other: [Run], from: Int, to: Int, ours: u8, theirs: u8) {
+  require 0 <= from <= to
+  require every z in from..to { cell(column, z) == ours and cell(other, z) == theirs }
+  claim differing_cells(column, other, to)
+    == differing_cells(column, other, from) + if ours == theirs { 0 } else { to - from }
+  decreases to
+
+  if to > from { differing_across(column, other, from, to - 1, ours, theirs) }
+}
