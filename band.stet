@@ -1,6 +1,6 @@
 // Holds some of a terrain's rows, one after another. Only the strips of columns that have been
 // given cells are stored, and the others read as empty.
-part loading, proofs/band
+part loading, proofs/band, proofs/loading
 
 import ./directory { Directory, strip_size }
 import ./edits { Edit }
@@ -11,7 +11,7 @@ import ./lines { line_height, runs_of }
 import ./outlines { Level, Outline }
 import ./pool
 import ./queries { Query }
-import ./records
+import ./records { Sheet, is_column }
 import ./runs { Height, Run, end_of, is_gap, is_packed, max_height }
 import ./store { Census, Place, Store }
 import ./volumes { Volumes }

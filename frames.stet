@@ -1,7 +1,10 @@
 // What a save has around its columns: a header, the size of each section, and a check value.
 // README.md has the format. Later releases have to load what this writes.
-import crc
-import ./fields { Input, level_at, put_count, put_level }
+part proofs/frames
+
+import crc { crc32, crc32_of }
+import leb128 { encoding }
+import ./fields { Input, level_at, level_code, put_count, put_level }
 import ./runs { Height }
 
 // Why a terrain wasn't saved, or some bytes weren't loaded.
@@ -39,6 +42,8 @@ pub fn Header.is_too_large(self) -> Bool { @width * @length > most_columns }
 
 // Makes a save. Each section is freed once it's copied, so that there's never a second copy of all.
 pub fn seal(header: Header, take sections: List<List<u8>>) -> List<u8> {
+  claim result == Contents { header, sections: old sections }.code()
+
   var out = List<u8>()
   out.reserve_exact(sections.sum(section => section.size) + most_overhead)
   out.extend(signature)
@@ -46,12 +51,14 @@ pub fn seal(header: Header, take sections: List<List<u8>>) -> List<u8> {
   put_level(edit out, header.width, extent_size)
   put_level(edit out, header.length, extent_size)
   put_level(edit out, header.height, extent_size)
-  for section in take sections {
+  for number, section in take sections {
+    invariant out == header.code() + sections_code((old sections)[..number])
+
     put_count(edit out, section.size)
     out.extend(section)
   }
 
-  out.put_le32(crc.crc32(0, out))
+  out.put_le32(crc32(0, out))
   out
 }
 
@@ -60,9 +67,20 @@ pub data Frame { header: Header, sections: List<[u8]> }
 
 // The check value comes before the version, so that damage to that isn't taken for a later one.
 pub fn open(bytes: [u8]) -> Frame fails SaveError {
+  claim never panics
+  claim if succeeds {
+    result.contents().is_valid() and bytes == result.contents().code()
+  }
+
+  claim every contents: Contents {
+    if contents.is_valid() and bytes == contents.code() {
+      succeeds and result.contents() == contents
+    }
+  }
+
   if not bytes.starts_with(signature) { fail :not_a_save }
   end = bytes.size - check_size
-  if end <= signature.size or bytes.le32(end) != crc.crc32(0, bytes[..end]) { fail :damaged }
+  if end <= signature.size or bytes.le32(end) != crc32(0, bytes[..end]) { fail :damaged }
   if bytes[signature.size] > version { fail :later_version }
   if bytes[signature.size] < version { fail :damaged }
 
@@ -75,6 +93,11 @@ pub fn open(bytes: [u8]) -> Frame fails SaveError {
 }
 
 fn read_header(edit input: Input) -> Header? {
+  claim if result is some(header) { old input.rest == header.extents_code() + input.rest }
+  claim every header: Header {
+    if header.extents_code().is_prefix_of(old input.rest) { result == header }
+  }
+
   extents = try input.read_bytes(3 * extent_size)
   Header {
     width: level_at(extents, 0, extent_size),
@@ -84,11 +107,69 @@ fn read_header(edit input: Input) -> Header? {
 }
 
 fn read_sections(edit input: Input, count: Size) -> List<[u8]>? {
+  claim if result is some(found) {
+    found.size == count and old input.rest == sections_code(found) + input.rest
+  }
+
+  claim every contents: Contents {
+    if contents.sections.size == count and old input.rest == sections_code(contents.sections) {
+      result is some(found) and found == contents.sections
+    }
+  }
+
   var sections = List<[u8]>()
-  for _ in 0..count {
+  for number in 0..count {
+    invariant sections.size == number and old input.rest == sections_code(sections) + input.rest
+    invariant every contents: Contents {
+      if contents.sections.size == count and old input.rest == sections_code(contents.sections) {
+        sections == contents.sections[..number]
+      }
+    }
+
+    prove every contents: Contents {
+      if contents.sections.size == count and old input.rest == sections_code(contents.sections) {
+        section_code(contents.sections[number]).is_prefix_of(input.rest)
+      }
+    } by {
+      splits_at(contents.sections, number)
+    }
+
     size = try input.read_count()
     sections.push(try input.read_bytes(size))
   }
 
   sections
+}
+
+// Claims are written in terms of these definitions, which are never compiled.
+
+// What a save holds.
+pub spec data Contents { header: Header, sections: List<List<u8>> }
+
+pub spec fn Frame.contents(self) -> Contents { Contents { header: @header, sections: @sections } }
+
+pub spec fn Contents.is_valid(self) -> Bool {
+  not @header.is_too_large() and @sections.size == min(@header.length, most_sections)
+}
+
+pub spec fn Contents.code(self) -> [u8] {
+  opaque
+
+  checked(@header.code() + sections_code(@sections))
+}
+
+spec fn checked(body: [u8]) -> [u8] { body + crc32_of(0, body).le_bytes() }
+
+spec fn Header.code(self) -> [u8] { signature + [version] + @extents_code() }
+
+spec fn Header.extents_code(self) -> [u8] {
+  level_code(@width, extent_size)
+    + level_code(@length, extent_size)
+    + level_code(@height, extent_size)
+}
+
+spec fn section_code(section: [u8]) -> [u8] { encoding(section.size) + section }
+
+spec fn sections_code(sections: [List<u8>]) -> [u8] {
+  sections.flat_map(section => section_code(section))
 }

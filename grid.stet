@@ -1,12 +1,12 @@
 // Deals a terrain's rows out to bands, which own their memory and so can be edited on several
 // cores.
-part sweeps, putting, saving, panics, proofs/grid, proofs/putting, proofs/sweeps
+part sweeps, putting, saving, panics, proofs/grid, proofs/putting, proofs/saving, proofs/sweeps
 
 import parallel
 import ./band { Band }
 import ./brushes { Brush, Coordinate, Range }
 import ./edits { Brushing, Drop, Edit, Landing, Piling, Placed, Settling, Stamping }
-import ./frames { Header, SaveError }
+import ./frames { Contents, Header, SaveError }
 import ./ledger
 import ./lines { line_height, runs_of }
 import ./outlines { Outline }
@@ -14,7 +14,7 @@ import ./pens { Cutter, Filler, Painter, Pen }
 import ./plans { Plan }
 import ./pool
 import ./queries { Query, Surface }
-import ./records
+import ./records { Sheet, is_column }
 import ./runs { Height, Material, Run, air, end_of, has_cells_of, is_gap, is_packed, max_height }
 import ./store { Place }
 import ./volumes { Volumes }

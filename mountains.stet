@@ -8,9 +8,9 @@ part rules, proofs/mountains
 import ./brushes { Ball, Block, Brush, Coordinate, Point, point }
 import ./coverage { xs_of, ys_of, zs_of }
 import ./edits { Brushing, Edit, Landing, Piling, Placed, Settling, Stamping }
-import ./frames { Header }
+import ./frames
 import ./gravity { can_land, has_landed, has_same_layers, is_at_rest, is_piled, stacked }
-import ./grid { Grid }
+import ./grid { Cutout, Grid }
 import ./pens { Cutter, Filler, Painter, Pen }
 import ./queries { Ceiling, Floor, MaterialAt, Query, Spans }
 import ./runs {
@@ -276,7 +276,15 @@ pub fn Terrain.settle(edit self, over: any Brush, loose: [Material]) -> ignorabl
 
 // Bytes that depend only on the terrain's size and cells. README.md has their format. It fails with
 // :too_large if there are more than 2^32 columns.
-pub fn Terrain.save(self) -> List<u8> fails SaveError { @save_part(0, 0, @width, @length) }
+pub fn Terrain.save(self) -> List<u8> fails SaveError {
+  claim if @width * @length > 1 << 32 {
+    fails :too_large
+  } else {
+    succeeds and @is_saved_as(result)
+  }
+
+  @save_part(0, 0, @width, @length)
+}
 
 // The save of a terrain of this width and length, and of the same height, whose column (0, 0) is
 // this one's (x, y). Its columns that are outside this terrain are empty.
@@ -287,12 +295,27 @@ pub fn Terrain.save_part(
   width: Extent,
   length: Extent,
 ) -> List<u8> fails SaveError {
-  grid.save(@placed(point(-x, -y, 0)), Header { width, length, height: @height })
+  claim if width * length > 1 << 32 {
+    fails :too_large
+  } else {
+    succeeds and @cutout(x, y, width, length).is_saved_as(result)
+  }
+
+  grid.save(@placed(point(-x, -y, 0)), width, length)
 }
 
 // Makes the terrain that was saved. The bytes may come from anywhere, since it refuses any that
 // saving couldn't have given.
 pub fn Terrain.load(bytes: [u8]) -> Terrain fails SaveError {
+  claim if succeeds { result.is_saved_as(bytes) }
+
+  // It takes a save of over 4 GiB to overfill a pool.
+  claim every cutout: Cutout {
+    if cutout.is_saved_as(bytes) {
+      if succeeds { result.grid.is_copy_of(cutout) } else { bytes.size > 1 << 32 }
+    }
+  }
+
   loaded = Grid.load(bytes)
   Terrain { width: loaded.width, length: loaded.length, height: loaded.height, grid: loaded }
 }

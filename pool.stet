@@ -39,7 +39,11 @@ fn class_for(size: Height) -> Class {
 }
 
 // The slots that an empty column takes when it's given this many runs.
-pub fn slots_for(size: Height) -> Size { capacity_of(class_for(size)) }
+pub fn slots_for(size: Height) -> Size {
+  claim result <= 2 * size
+
+  capacity_of(class_for(size))
+}
 
 pub type Pool {
   blocks: List<Block>,

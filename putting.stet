@@ -47,6 +47,7 @@ fn put_bands(edit bands: [Band], whole: Share, source: Placed, is_shared: Bool) 
 
 fn put_rows(edit band: Band, share: Share, source: Placed) -> Int {
   proved require band.is_sound() and share.is_of(band)
+  claim never panics except [pool.is_full, add_cells]
   claim is_put(band, old band, share, source, share.length)
 
   ys = clipped(source.ys(), share.length)
@@ -69,7 +70,7 @@ fn put_rows(edit band: Band, share: Share, source: Placed) -> Int {
     if y >= ys.to { break }
 
     spec earlier = band
-    changed += put_row(edit band, y, share.width, source, edit buffers)
+    add_cells(edit changed, put_row(edit band, y, share.width, source, edit buffers))
     band.widen_if_crowded()
     proof put_one_row(old band, earlier, band, share, source, y, ours)
     y += band_count
@@ -78,6 +79,9 @@ fn put_rows(edit band: Band, share: Share, source: Placed) -> Int {
   proof passes_other_rows(band, old band, share, source, y, share.length)
   changed
 }
+
+// It has a name so that a claim can allow for a count that passes 2^63.
+inline fn add_cells(edit total: Int, count: Int) { total += count }
 
 // For a column of the source, the same when it's clipped to the height, and the one it replaces.
 data Buffers { source: List<Run> = [], clipped: List<Run> = [], replaced: List<Run> = [] }
@@ -106,7 +110,7 @@ fn put_row(
     x = min(ours, theirs)
     if x >= xs.to { break }
 
-    changed += put_column(edit band, start + x, source, x, y, edit buffers)
+    add_cells(edit changed, put_column(edit band, start + x, source, x, y, edit buffers))
     x += 1
   }
 

@@ -126,6 +126,24 @@ spec fn Terrain.has_columns_of(
   }
 }
 
+spec fn Terrain.cutout(self, left: Int, near: Int, width: Extent, length: Extent) -> Cutout {
+  Cutout { grid: @grid, left, near, width, length }
+}
+
+// These are the bytes that `save` gives.
+spec fn Terrain.is_saved_as(self, bytes: [u8]) -> Bool { @grid.whole().is_saved_as(bytes) }
+
+// It has the height of another terrain, and the cells that that has from (left, near) on.
+spec fn Terrain.is_part_of(self, whole: Terrain, left: Int, near: Int) -> Bool {
+  @height == whole.height and every x in 0..@width, y in 0..@length, z in 0..@height {
+    @cell_at(x, y, z) == whole.cell_at(left + x, near + y, z)
+  }
+}
+
+spec fn Terrain.is_same_as(self, other: Terrain) -> Bool {
+  @has_size_of(other) and @is_part_of(other, 0, 0)
+}
+
 spec fn Terrain.has_room_for_layers(
   self,
   over: any Brush,
@@ -159,4 +177,79 @@ pub proof fn ball_is_exact(ball: Ball, x: Coordinate, y: Coordinate, z: Int) {
   spec (dx, dy, dz) = (x - ball.center.x, y - ball.center.y, z - ball.center.z)
 
   claim is_inside(ball, x, y, z) == (dx * dx + dy * dy + dz * dz <= ball.radius * ball.radius)
+}
+
+// What's saved is what's loaded.
+pub proof fn save_is_loaded(terrain: Terrain, bytes: [u8]) {
+  require terrain.is_saved_as(bytes)
+  claim if Terrain.load(bytes) returns loaded { loaded.is_same_as(terrain) }
+}
+
+pub proof fn part_is_loaded(
+  whole: Terrain,
+  x: Coordinate,
+  y: Coordinate,
+  width: Extent,
+  length: Extent,
+  bytes: [u8],
+) {
+  require whole.cutout(x, y, width, length).is_saved_as(bytes)
+  claim if Terrain.load(bytes) returns loaded {
+    loaded.width == width and loaded.length == length and loaded.is_part_of(whole, x, y)
+  }
+}
+
+// Terrains can be compared by their saves.
+pub proof fn saves_tell_terrains_apart(one: Terrain, other: Terrain, bytes: [u8]) {
+  require one.is_saved_as(bytes)
+  claim other.is_saved_as(bytes) == one.is_same_as(other)
+
+  if one.is_same_as(other) { part_is_copy(one, other, 0, 0) }
+  grid.code_has_one_meaning(one.grid.whole(), other.grid.whole())
+}
+
+pub proof fn part_is_saved_like_a_terrain(
+  piece: Terrain,
+  whole: Terrain,
+  x: Coordinate,
+  y: Coordinate,
+  bytes: [u8],
+) {
+  require piece.is_part_of(whole, x, y)
+  claim whole.cutout(x, y, piece.width, piece.length).is_saved_as(bytes) == piece.is_saved_as(bytes)
+
+  part_is_copy(piece, whole, x, y)
+}
+
+// A save that's cut short, has bytes added or has one byte changed is never loaded.
+pub proof fn damage_is_refused(terrain: Terrain, saved: [u8], damaged: [u8]) {
+  require terrain.is_saved_as(saved) and damaged != saved
+  require damaged.is_prefix_of(saved)
+    or saved.is_prefix_of(damaged)
+    or any at in 0..min(saved.size, damaged.size) { damaged == saved.with_item_at(at, damaged[at]) }
+  claim not (Terrain.load(damaged) succeeds)
+
+  if Terrain.load(damaged) returns loaded {
+    frames.codes_are_far_apart(terrain.grid.whole().contents(), loaded.grid.whole().contents())
+  }
+}
+
+// A part is saved and loaded, only its columns are edited, and it's put back where it was. `put`
+// claims the last of these conditions.
+pub proof fn putting_back_undoes_edits(
+  before: Terrain,
+  piece: Terrain,
+  edited: Terrain,
+  restored: Terrain,
+  left: Coordinate,
+  near: Coordinate,
+) {
+  require piece.is_part_of(before, left, near) and edited.has_size_of(before)
+  require every x in 0..before.width, y in 0..before.length, z in 0..before.height {
+    (0 <= x - left < piece.width and 0 <= y - near < piece.length)
+      or edited.cell_at(x, y, z) == before.cell_at(x, y, z)
+  }
+
+  require restored.has_columns_of(edited, piece, left, near)
+  claim restored.is_same_as(before)
 }

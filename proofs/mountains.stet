@@ -49,3 +49,21 @@ proof fn landed(before: Terrain, after: Terrain, job: Landing) {
     gravity.filled_with_landing(before.column(x, y), before.column(x, y), [], [], at.z)
   }
 }
+
+proof fn part_is_copy(piece: Terrain, whole: Terrain, left: Int, near: Int) {
+  spec cutout = whole.cutout(left, near, piece.width, piece.length)
+
+  require piece.is_part_of(whole, left, near)
+
+  claim piece.grid.whole().code() == cutout.code()
+
+  prove every x in 0..piece.width, y in 0..piece.length {
+    piece.column(x, y) == whole.column(left + x, near + y)
+  } by {
+    runs.ends_with_solid(piece.column(x, y))
+    runs.ends_with_solid(whole.column(left + x, near + y))
+    runs.same_cells(piece.column(x, y), whole.column(left + x, near + y))
+  }
+
+  grid.copy_has_same_code(piece.grid, cutout)
+}
