@@ -1,7 +1,7 @@
 #!/bin/sh
 # A program that imports this package proves parts of it again, without proofs/found/. That can
 # fail where the package's own proof passes, and then the program can't be released. This proves
-# README.md's example, with two brushes of its own. It takes about a minute.
+# README.md's examples, with two brushes of its own. It takes about a minute.
 set -e
 package=$(cd "$(dirname "$0")/.." && pwd)
 work=$(mktemp -d)
@@ -58,6 +58,10 @@ fn main() {
   Console.print("{world.paint(Crust { of: before, depth: 3 }, rock).total}")
   lookup = Lookup { tops: Map.of_pairs([((0, 0), 5)]) }
   Console.print("{world.drop_layers(lookup, [Layer { material: snow, thickness: 1 }])}")
+
+  undo = world.save_part(0, 120, 17, 17)
+  world.cut(tunnel)
+  Console.print("{world.put(Terrain.load(undo), 0, 120)} cells put back, {world.save().size} bytes")
 }
 END
 
