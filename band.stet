@@ -260,9 +260,7 @@ pub fn Band.put(edit self, index: Int, column: [Run], edit buffer: List<Run>) ->
   changed = @with_column(index, edit buffer, was => runs.difference(was, column))
   if changed == 0 { return 0 }
   at = @directory.find(index) else @add_strip(index)
-  spec earlier = self
   @store.replace(at, column)
-  proof stretch_changed(earlier, self, index, at, 1)
   changed
 }
 

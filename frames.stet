@@ -130,8 +130,6 @@ fn read_sections(edit input: Input, count: Size) -> List<[u8]>? {
       if contents.sections.size == count and old input.rest == sections_code(contents.sections) {
         section_code(contents.sections[number]).is_prefix_of(input.rest)
       }
-    } by {
-      splits_at(contents.sections, number)
     }
 
     size = try input.read_count()

@@ -28,6 +28,8 @@ pub fn Band.load(
     invariant band.is_sound() and band.size == size and band.height == height and 0 <= next <= size
     invariant 0 <= pooled <= section.size - input.rest.size
     invariant every later in next..size { band.runs(later) == [] }
+
+    // The records so far are just those that saving the band would begin with.
     invariant band.has_read(section, input.rest, next)
 
     spec (earlier, unread) = (band, input.rest)
@@ -79,9 +81,7 @@ inline fn Band.add_column(edit self, index: Int, column: [Run]) {
   claim @is_sound() and @has_only_changed(old self, index) and @runs(index) == column
 
   at = @directory.find(index) else @grow_by_strip(index)
-  spec earlier = self
   @store.replace(at, column)
-  proof stretch_changed(earlier, self, index, at, 1)
 }
 
 // Claims are written in terms of these definitions, which are never compiled.

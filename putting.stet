@@ -30,14 +30,10 @@ fn put_bands(edit bands: [Band], whole: Share, source: Placed, is_shared: Bool) 
   var changed = [0; band_count]
   if is_shared {
     parallel.each_index(bands.size, number => {
-      invariant have_put(bands, old bands, whole, source, number)
-
       changed[number] = put_rows(edit bands[number], Share { ..whole, number }, source)
     })
   } else {
     for number in 0..bands.size {
-      invariant have_put(bands, old bands, whole, source, number)
-
       changed[number] = put_rows(edit bands[number], Share { ..whole, number }, source)
     }
   }
@@ -52,13 +48,13 @@ fn put_rows(edit band: Band, share: Share, source: Placed) -> Int {
 
   ys = clipped(source.ys(), share.length)
   var y = share.row_from(ys.from), changed = 0, buffers = Buffers {}
-  proof starts_unput(band, share, source, y)
 
   // The next row that's used in each terrain. Keeping both saves searching the same ground twice.
   var ours = -1, theirs = -1
   while y < ys.to {
-    invariant y >= ys.from and y % band_count == share.number
+    // The rows before y are done, and the others are as they were.
     invariant is_put(band, old band, share, source, y)
+    invariant y >= ys.from and y % band_count == share.number
     invariant ours < y or (ours % band_count == share.number and share.has_no_cells(band, y, ours))
     invariant theirs < y
       or (theirs % band_count == share.number and share.is_under_none(source, y, theirs))
@@ -76,7 +72,6 @@ fn put_rows(edit band: Band, share: Share, source: Placed) -> Int {
     y += band_count
   }
 
-  proof passes_other_rows(band, old band, share, source, y, share.length)
   changed
 }
 

@@ -100,7 +100,6 @@ fn save_band(source: Placed, share: Share) -> List<u8> {
 
   ys = clipped(source.ys(), share.length)
   var y = share.row_from(ys.from), section = Section {}, buffer = List<Run>()
-  proof passes_rows(section, source, share, 0, y)
   while y < ys.to {
     invariant y >= ys.from and y % band_count == share.number
     invariant section.has_reached(sheet, row_start(y, share.width))
@@ -115,7 +114,6 @@ fn save_band(source: Placed, share: Share) -> List<u8> {
   }
 
   proof passes_rows(section, source, share, y, max(y, share.row_from(share.length)))
-  proof records.no_more_records(sheet, section.next)
   section.bytes
 }
 

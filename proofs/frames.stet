@@ -29,15 +29,11 @@ pub proof fn codes_are_far_apart(one: Contents, other: Contents) {
   claim every at in 0..min(one.code().size, other.code().size) {
     if other.code() == one.code().with_item_at(at, other.code()[at]) { one.code() == other.code() }
   } by {
-    prove body.size == other_body.size
+    // A byte that's changed in the body changes the check value too, which would be a second byte.
     if at < body.size {
       prove other_body == body.with_item_at(at, other_body[at])
-      prove other.code()[body.size..] == one.code()[body.size..]
-      prove crc32_of(0, body) == crc32_of(0, other_body)
       crc.crc32_shows_change(0, body, at, other_body[at])
     }
-
-    prove body == other_body
   }
 
   prove one.code() == checked(body) and other.code() == checked(other_body)
@@ -51,11 +47,7 @@ proof fn starts_one_way(bytes: [u8], one: Contents, other: Contents) {
     and (other.header.code() + sections_code(other.sections)).is_prefix_of(bytes)
   claim one == other
 
-  prove one.header.code() == other.header.code()
   prove one.header.extents_code() == other.header.extents_code()
-  prove level_code(one.header.width, extent_size) == level_code(other.header.width, extent_size)
-  prove level_code(one.header.length, extent_size) == level_code(other.header.length, extent_size)
-  prove one.header == other.header
 
   same_sections(bytes[one.header.code().size..], one.sections, other.sections)
 }
@@ -70,7 +62,6 @@ proof fn same_sections(bytes: [u8], one: [List<u8>], other: [List<u8>]) {
     splits_at(one, 0)
     splits_at(other, 0)
     fields.starts_one_way(bytes, one[0].size, other[0].size)
-    prove one[0] == other[0]
     same_sections(bytes[section_code(one[0]).size..], one[1..], other[1..])
   }
 }

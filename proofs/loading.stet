@@ -48,7 +48,6 @@ proof fn read_one(
   } by {
     if section == sheet.code_from(0) {
       used = sheet.next_used(next)
-      prove used < band.size
       records.next_record(sheet, next, used)
       records.reads_one_way(
         index - next,
@@ -59,9 +58,6 @@ proof fn read_one(
         sheet.code_from(used + 1),
         band.height,
       )
-    } else if band.matches(sheet, index + 1) {
-      records.next_record(sheet, next, index)
-      prove earlier.matches(sheet, next)
     }
   }
 }
@@ -77,7 +73,4 @@ proof fn read_all(band: Band, section: [u8], next: Int) {
   } by {
     records.no_more_records(sheet, next)
   }
-
-  records.no_more_records(band.sheet(), next)
-  prove band.sheet().fits(band.size, band.height)
 }

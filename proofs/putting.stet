@@ -71,31 +71,6 @@ spec fn Share.is_under_none(self, source: Placed, from: Int, to: Int) -> Bool {
   }
 }
 
-proof fn starts_unput(band: Band, share: Share, source: Placed, until: Int) {
-  require band.is_sound() and share.is_of(band)
-  require every y in 0..min(until, share.length) {
-    y % band_count != share.number or not source.ys().has(y)
-  }
-
-  claim is_put(band, band, share, source, until)
-}
-
-proof fn passes_other_rows(
-  band: Band,
-  before: Band,
-  share: Share,
-  source: Placed,
-  until: Int,
-  later: Int,
-) {
-  require is_put(band, before, share, source, until) and later >= min(until, share.length)
-  require every y in max(until, 0)..min(later, share.length) {
-    y % band_count != share.number or not source.ys().has(y)
-  }
-
-  claim is_put(band, before, share, source, later)
-}
-
 proof fn passes_empty_rows(
   band: Band,
   before: Band,
@@ -130,10 +105,6 @@ proof fn put_one_row(
       is_place_put(band, before, source, place, y + band_count)
         and (place.y == y or band.runs(place.index) == earlier.runs(place.index))
     }
-  } by {
-    rows_are_apart(y, place.y, share.width)
-    row_is_in_band(place.y, share.width, share.length)
-    prove is_place_put(earlier, before, source, place, y)
   }
 }
 

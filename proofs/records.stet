@@ -19,8 +19,6 @@ pub proof fn next_record(sheet: Sheet, next: Int, index: Int) {
   require every skipped in next..index { sheet.at(skipped) == [] }
   claim sheet.code_from(next)
     == record_code(index - next, sheet.at(index), sheet.height) + sheet.code_from(index + 1)
-
-  prove sheet.next_used(next) == index
 }
 
 pub proof fn no_more_records(sheet: Sheet, next: Int) {
@@ -68,12 +66,8 @@ pub proof fn same_code(sheet: Sheet, other: Sheet, next: Int) {
 
   decreases size - next
 
-  no_more_records(sheet, next)
-  no_more_records(other, next)
   (index, other_index) = (sheet.next_used(next), other.next_used(next))
   if index < size {
-    next_record(sheet, next, index)
-    next_record(other, next, other_index)
     reads_one_way(
       index - next,
       sheet.at(index),

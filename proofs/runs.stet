@@ -166,7 +166,6 @@ pub proof fn same_cells(column: [Run], other: [Run]) {
   if has_cells_of(column, other, max_height) {
     ends_with_solid(column)
     ends_with_solid(other)
-    prove end_of(column) == end_of(other)
     same_first_runs(column, other, column.size)
   }
 }
@@ -180,15 +179,9 @@ proof fn same_first_runs(column: [Run], other: [Run], count: Int) {
   if count > 0 {
     last = count - 1
     same_first_runs(column, other, last)
-    prove start_of(column, last) == start_of(other, last) and last < other.size
-    cells_of_run(column, last)
-    cells_of_run(other, last)
     prove cell(column, start_of(column, last)) == cell(other, start_of(column, last))
-    if count < column.size { cells_of_run(column, count) }
-    if count < other.size { cells_of_run(other, count) }
     top = min(column[last].top(), other[last].top())
     prove top == max_height or cell(column, top) == cell(other, top)
-    prove column[last].top() == other[last].top()
   }
 }
 

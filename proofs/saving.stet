@@ -31,10 +31,6 @@ proof fn row_is_in_sheet(cutout: Cutout, y: Int) {
   require 0 <= y < cutout.length
   claim every x in 0..cutout.width {
     cutout.sheet(y % band_count).at(index_of(x, y, cutout.width)) == cutout.runs(x, y)
-  } by {
-    row_is_in_band(y, cutout.width, cutout.length)
-    prove index_of(x, y, cutout.width) / cutout.width == y / band_count
-    prove index_of(x, y, cutout.width) % cutout.width == x
   }
 
   claim row_start(y + band_count, cutout.width) == row_start(y, cutout.width) + cutout.width
@@ -70,7 +66,6 @@ proof fn passes_rows(section: Section, source: Placed, share: Share, from: Int, 
     if 0 <= index < sheet.columns.size {
       index_is_in_row(index, share.number, share.width, share.length)
       (x, y) = (index % share.width, index / share.width * band_count + share.number)
-      row_is_in_sheet(cutout, y)
       prove from <= y < to
       prove source.runs(x, y) == []
     }
@@ -86,7 +81,6 @@ proof fn is_own_sheet(grid: Grid, number: Int) {
 
   prove every index in 0..band.size { band.sheet().at(index) == sheet.at(index) } by {
     index_is_in_row(index, number, grid.width, grid.length)
-    row_is_in_sheet(grid.whole(), index / grid.width * band_count + number)
   }
 }
 
@@ -94,7 +88,6 @@ proof fn copied_by_bands(grid: Grid, cutout: Cutout) {
   require grid.width == cutout.width and grid.length == cutout.length
   require every number, band in grid.bands { band.matches(cutout.sheet(number), band.size) }
   claim every x in 0..grid.width, y in 0..grid.length { grid.runs(x, y) == cutout.runs(x, y) } by {
-    row_is_in_band(y, grid.width, grid.length)
     row_is_in_sheet(cutout, y)
   }
 }
@@ -107,8 +100,6 @@ pub proof fn copy_has_same_code(grid: Grid, cutout: Cutout) {
   prove every number, _ in grid.bands { grid.whole().sheet(number) == cutout.sheet(number) } by {
     prove every index in 0..band_size(number, grid.width, grid.length) {
       grid.whole().sheet(number).at(index) == cutout.sheet(number).at(index)
-    } by {
-      index_is_in_row(index, number, grid.width, grid.length)
     }
   }
 
