@@ -34,3 +34,4 @@ None.
 - Every span of a dropped terrain falls, whatever its material. Its columns that are off the sides are left out and aren't counted, as in every other edit, so that a game can drop one load across neighboring terrains.
 - `Terrain.new` doesn't check the limit of 2^32 columns. Saving or loading more than that is refused as too large, but a part within the limit can be saved from any terrain.
 - A cell that `put` changes from one material to another counts once.
+- Bytes that are too short to hold the format's four letters, or no bytes at all, aren't a save. Any longer piece of a save is damaged.

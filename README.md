@@ -38,15 +38,53 @@ demo/main.stet raises a mountain with a brush of its own, digs through it, and p
 | `cut(brush, protected)` | `subtract(other, at, protected)` | Removes cells | `Volumes` removed: `.total` and `.of(material)` |
 | `paint(brush, material, protected)` | `paint_from(other, at, protected)` | Changes solid cells, and leaves air | `Volumes` of what the changed cells were |
 | `drop_layers(brush, layers)` | `drop_terrain(other, at)` | Lets new material fall onto what's beneath | The number of cells added, or fails with `NoRoom` |
+| | `put(other, x, y)` | Replaces whole columns, air included | The number of cells that changed |
 | `settle(brush, loose)` | | Lets loose materials fall into the gaps under them | The number of cells that fell |
 
 `drop_layers` and `settle` work on the whole of each column that the brush has cells in. A column has no room for a drop that would end above the terrain's height, or for a span of `drop_terrain` that would start inside a solid cell or below 0. Columns of a dropped terrain that are off the sides are left out.
+
+`put` places the other terrain's column (0, 0) at (x, y), and makes each column under it the same as the other's. Nothing is protected and nothing falls, and cells above the other's height become air.
 
 - **Reading:** `material_at`, `floor` and `ceiling` take `(x, y, z)`, and `surface` and `spans` take `(x, y)`.
 - **Brushes:** `Block`, `Ball` and `Tunnel`, or any type of yours that gives the three ranges of the `Brush` trait. `bounds()` covers the whole terrain.
 - **Edges:** ranges include their low end and not their high one. Edits are clipped to the terrain, and everything outside it reads as air.
 - **Limits of the packing:** 255 materials, 16,777,215 cells along each axis, and coordinates within ±2^28. A terrain panics if one of its 16 pools would pass 16 GiB.
-- **The number of columns:** up to 2^32, which is 65,536 × 65,536, or 16,777,215 × 256. `Terrain.new` doesn't check this, but in a far larger terrain an edit can stop the program for lack of memory.
+- **The number of columns:** up to 2^32, which is 65,536 × 65,536, or 16,777,215 × 256. `Terrain.new` doesn't check this, but saving and loading do. In a far larger terrain an edit can stop the program for lack of memory.
+
+## Saving, loading and undoing
+
+```stet
+bytes = world.save()  // Store these, or send them.
+loaded = Terrain.load(bytes)
+
+undo = world.save_part(0, 120, 256, 17)  // The corner, the width and the length.
+world.cut(tunnel)
+world.put(Terrain.load(undo), 0, 120)  // The world is as it was.
+```
+
+Terrains have the same save just when they have the same size and cells, so a game can compare worlds by their saves. A part's save is that of a terrain of its width and length, and of the original's height. It isn't clipped, and its columns outside the original are empty. The package touches no files.
+
+`load` only accepts bytes that saving could have given, and repairs nothing. These three calls fail with a `SaveError`, which is the first of these that applies:
+
+| `SaveError` | When |
+|-|-|
+| `:not_a_save` | The bytes don't begin with the format's four letters. |
+| `:damaged` | The check value is wrong or missing. |
+| `:later_version` | The version is over 1. |
+| `:too_large` | There are more than 2^32 columns, which is the only way that saving fails. Loading also fails so if a pool would pass 16 GiB, which takes a save of over 4 GiB. |
+| `:damaged` | Anything else differs from the format. |
+
+The check value catches accidents. Anyone can forge it, so it doesn't show who made a save.
+
+**What loading can cost.** Whatever n bytes are given, the terrain's `byte_size()` is at most 5 MiB plus 200 × n, and loading takes at most about twice that while it works, whether or not it succeeds. Its time is in proportion to that too: the costliest forgeries that were tried took 2 ms plus 0.15 µs for each byte, on one core. So to limit what a stranger can make you spend, limit the size of what you accept. Real ground is far cheaper, at under 2 × n for the benchmark's world. A loaded terrain is laid out as `compact` would leave it.
+
+**What a save costs.** It takes 3 bytes for each span or gap, or 4 in a terrain that's more than 65,535 cells tall, and about 2 for each column that has any. Empty columns take none. `save`, `save_part` and `put` skip the strips that aren't stored, and `load` only makes those that have cells. So a ball of radius 100 in 65,536 × 65,536 columns is saved, loaded and put into another such terrain in about 3 ms.
+
+| Work on the benchmark's world, at its best in 6 runs of bench/saves.stet | Four cores | One core |
+|-|-|-|
+| Save its 52,883,953 spans, in 189,259,728 bytes | 135 ms | 250 ms |
+| Load them, into 288 MiB | 145 ms | 355 ms |
+| Save 10,000 parts of 17 × 17 columns, dig in each, and load it and put it back | 910 ms | 780 ms |
 
 ## The format of a save
 
@@ -120,7 +158,7 @@ Queries take up to twice as long when other programs are crowding the processor'
 
 ## What's proved
 
-These hold of the public calls, for every terrain and every call that returns, whether a column is in a line, in the pool or not stored. mountains.stet has the claims, and rules.stet defines their words.
+These hold of the public calls, for every terrain and every call that returns, whether a column is in a line, in the pool or not stored. mountains.stet has the claims, and rules.stet defines their words and has those about several calls.
 
 - **Spans.** As they're stored, and as `spans` lists them, none overlaps another or has zero length, and two that touch are of different materials. A terrain has no cells above its height or off its sides.
 - **Fills, cuts and repainting,** with a brush or with another terrain, give each cell in the shape the material that it should have, and change no other cell. So a fill never changes a solid cell, a cut or a repainting never changes a protected one, and repainting never changes which cells are solid.
@@ -128,6 +166,10 @@ These hold of the public calls, for every terrain and every call that returns, w
 - **Settling** leaves every column with the same solid cells in the same order, and doesn't move those that aren't loose. Under the brush no loose cell is left hanging, and the other columns don't change.
 - **Drops.** `drop_layers` puts all of its layers, in order, on top of each column under the brush. `drop_terrain` adds all of the other terrain's cells to each column that they're over, in order, and each rests where it would fall to. Neither changes any other cell.
 - **A drop is refused** just when a column has no room for it. It then names the first such column, and changes nothing.
+- **Putting** gives each cell under the other terrain the material that it has there, and changes no other cell.
+- **Saving** gives bytes that depend only on the size and the cells, and no terrain of another size or with other cells has the same ones. A part's save is that of a terrain which holds those columns. Saving is refused just when there are more than 2^32 columns.
+- **Loading** accepts every save of up to 4 GiB, and gives a terrain with the size and the cells that were saved. It accepts no bytes that saving couldn't have given, and what it gives keeps all of the rules here. It never accepts a save that's cut short, has bytes added or has one byte changed.
+- **Undoing.** If a part is saved and loaded, only its columns are edited, and it's put back where it was, every cell is as it was before.
 - **Answers.** `material_at`, `floor`, `ceiling`, `surface` and `spans` agree with the cells, also when they come from an outline. `compact` changes no column.
 - **Shapes.** A `Block`, a `Ball` and `bounds()` have just the cells that they should.
 - **Panics.** `Terrain.new` and those five queries never panic.
@@ -136,6 +178,8 @@ These hold of the public calls, for every terrain and every call that returns, w
 
 - A brush's shape is whatever its three ranges say. The claims hold for any brush, but don't say that a `Tunnel`, or a brush of yours, has the right ranges.
 - The work that an edit does on its rows and columns, and that `compact` does on a band, is proved not to panic, unless a pool is full, a count passes 2^63 or the brush panics. That a pool isn't full before 16 GiB is neither proved nor tested. The edits' claims are in panics.stet. They leave out the few lines of each public call that set the edit up, share it among the cores and add up the counts, since a claim can't allow for a panic inside a parallel loop.
+- The same goes for the work that `put`, saving and loading do on a band, and for all of loading's checks of the header, whatever the bytes are. Those claims are in putting.stet, saving.stet, loading.stet and frames.stet. Loading counts what each pool will need, and refuses a save that would fill one. That count is only tested, with a small limit.
+- The proofs about saves use the format as the code's own definitions give it. That it's the one described above is only tested.
 - A parallel loop is proved as if its passes ran in order. That it gives the same result on any number of cores is the language's promise.
 - Nothing is proved about time or memory, or that a call ends. Running out of memory doesn't count as a panic.
 - Indexes and sums that the compiler can't clear by itself are still checked at run time.
@@ -144,9 +188,12 @@ A program that uses this package proves its internal preconditions again for its
 
 ## What's only tested
 
-- The counts that `paint`, `paint_from` and `settle` return, and `byte_size`.
+- The counts that `paint`, `paint_from`, `put` and `settle` return, and `byte_size`.
 - The shape of a `Tunnel`, and that working it out doesn't overflow.
-- That an edit or `compact` as a whole doesn't panic.
-- Time and memory.
+- That an edit, `compact`, a save or a load as a whole doesn't panic.
+- Which `SaveError` a refused load gives.
+- Time and memory, including the bound on loading.
 
 The tests make random edits, with every kind of brush, to both a terrain and a plain grid of cells, and compare the two. They do that on small, wide and crowded terrains, and at the top of those that are 65,279, 65,280 and 16,777,215 cells tall. They compare lines with the pool in the same way, and test/optimized.stet does so in a real build, with its vectors and threads. It also scatters edits over larger terrains, and compares one that stores few of its strips with one that stores them all. test/large.stet runs a million columns of the greatest height, and one column of 16 million spans. test/memory.stet passes each kind of edit over square, wide and long terrains of 67 million columns that are nearly all empty, and fails if the process passes 250 MiB. tests/ground.tests bounds `byte_size` by the columns in use, for ground that's drawn at random. test/empty_ground.stet checks the peak for an island, a road and a copied ball, and times edits over the largest terrains.
+
+The random edits include `put`, and replacing the terrain by loading its save. Their saves are compared with those of a plain writer that follows this page. tests/refusals.tests tries every shorter length and every changed byte of a save, and forgeries of each kind. test/saved_ground.stet saves, loads and puts back specks in the largest terrains and a column of 16 million runs, and checks the time and the peak. test/saved_world.sh checks the benchmark's world on one core and on four. Its times are checked by slow/save_times.sh, which needs the machine to itself and so isn't in the gate.
