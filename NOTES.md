@@ -9,7 +9,7 @@ None.
 3. A cut never takes a protected material, and it tells me exactly how many cells it took.
 4. In the columns within my terrain, dropping or settling never loses or makes a cell, and never swaps two layers.
 5. Floors and ceilings are where the cells really are.
-6. Time and memory depend on spans, and not on how many cells are in them. An edit may take time for all the spans of each column that it visits. An edit that only passes over an empty column takes no memory for it, and a cut, a repainting, a settling, a `put`, a save or a load passes quickly over empty ground. A small part costs little, however large its world is.
+6. Time and memory depend on spans, and not on how many cells are in them. An edit may take time for all the spans of each column that it visits. An edit that only passes over an empty column takes no memory for it, and a cut, a repainting, a renumbering, a settling, a `put`, a save or a load passes quickly over empty ground. A small part costs little, however large its world is.
 7. My answers are the same on any number of cores, and whichever form a column is kept in.
 8. My terrain has no cells above its height.
 9. No call panics, unless my own brush does, a pool passes 16 GiB or a count passes 2^63.
@@ -20,6 +20,9 @@ None.
 14. A save that's cut short, has bytes added or has any one byte changed is refused.
 15. If I save a part, edit only its columns, and put it back where it was, my world is exactly as before.
 16. Later releases load today's saves.
+17. Renumbering never changes which cells are solid.
+18. Renumbering changes each cell once at most, by the material that it had before the call, and its counts are exact.
+19. A renumbering's time doesn't grow with the number of materials that change, beyond reading the list and changing their spans.
 
 ## Other rules
 - A union keeps what was there and only fills air, so it never destroys anything. To overwrite, paint.
