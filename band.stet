@@ -8,6 +8,7 @@ import ./fields { Input }
 import ./frames { SaveError }
 import ./ledger
 import ./lines { line_height, runs_of }
+import ./numbering { Numbering }
 import ./outlines { Level, Outline }
 import ./pool
 import ./queries { Query }
@@ -261,6 +262,25 @@ pub fn Band.put(edit self, index: Int, column: [Run], edit buffer: List<Run>) ->
   if changed == 0 { return 0 }
   at = @directory.find(index) else @add_strip(index)
   @store.replace(at, column)
+  changed
+}
+
+// Renumbers each column that's stored, and returns what the cells that changed used to be.
+pub fn Band.renumber(edit self, numbering: Numbering) -> Volumes {
+  proved require @is_sound()
+
+  var changed = Volumes(), buffer = List<Run>(), renumbered = List<Run>()
+  var index = @next_stored(0, @size)
+  while index < @size {
+    total = changed.total
+    @with_column(index, edit buffer, was => numbering.apply(was, edit renumbered, edit changed))
+    if changed.total != total and @directory.find(index) is some(at) {
+      @store.replace(at, renumbered)
+    }
+
+    index = @next_stored(index + 1, @size)
+  }
+
   changed
 }
 

@@ -9,6 +9,7 @@ import ./edits { Brushing, Drop, Edit, Landing, Piling, Placed, Settling, Stampi
 import ./frames { Contents, Header, SaveError }
 import ./ledger
 import ./lines { line_height, runs_of }
+import ./numbering { Numbering }
 import ./outlines { Outline }
 import ./pens { Cutter, Filler, Painter, Pen }
 import ./plans { Plan }
@@ -134,6 +135,16 @@ pub fn Grid.next_row(self, y: Int, until: Height) -> Int {
 // The part of a range that's within 0..extent. If there's none, it's empty and within those too.
 pub fn clipped(range: Range, extent: Height) -> Range {
   Range { from: range.from.clamp(0, extent), to: range.to.clamp(0, extent) }
+}
+
+// Returns what the cells that changed used to be.
+pub fn Grid.renumber(edit self, numbering: Numbering) -> Volumes {
+  var parts = List.filled(@bands.size, Volumes()), changed = Volumes()
+  edit bands = @bands[..]
+  parallel.each_index(bands.size, number => { parts[number] = bands[number].renumber(numbering) })
+  for part in parts { changed.add_all(part) }
+
+  changed
 }
 
 pub fn Grid.byte_size(self) -> Size { @bands.sum(band => band.byte_size()) }

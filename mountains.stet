@@ -11,6 +11,7 @@ import ./edits { Brushing, Edit, Landing, Piling, Placed, Settling, Stamping }
 import ./frames
 import ./gravity { can_land, has_landed, has_same_layers, is_at_rest, is_piled, stacked }
 import ./grid { Cutout, Grid }
+import ./numbering { Numbering }
 import ./pens { Cutter, Filler, Painter, Pen }
 import ./queries { Ceiling, Floor, MaterialAt, Query, Spans }
 import ./runs {
@@ -155,6 +156,13 @@ pub fn Terrain.paint(
   changed = @apply(job)
   proof brushed(old self, self, job)
   changed
+}
+
+// Gives materials other numbers, in the whole terrain. Each pair is an old material and a new one.
+// They apply all at once, so [(1, 2), (2, 1)] is a swap, and of those with the same old material,
+// the last counts. Returns what the cells that changed used to be.
+pub fn Terrain.renumber(edit self, pairs: [(Material, Material)]) -> ignorable Volumes {
+  @grid.renumber(Numbering(pairs))
 }
 
 // Like fill, with the shape and materials of another terrain, whose cell (0, 0, 0) is put at `at`.

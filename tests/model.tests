@@ -55,6 +55,11 @@ pub fn Model.paint(edit self, protected: [u8], shape: fn(Cell) -> u8) -> List<u8
   })
 }
 
+// A cell takes the new material of the last pair whose old one it had.
+pub fn Model.renumber(edit self, pairs: [(Material, Material)]) -> List<u8> {
+  @rewrite((_, was) => pairs.last_where(pair => pair.0 == was)?.1 else was)
+}
+
 // Each column under the other, whose column (0, 0) is at (x, y), becomes the other's.
 pub fn Model.put(edit self, other: Model, x: Int, y: Int) -> List<u8> {
   @rewrite((cell, was) => {

@@ -20,6 +20,7 @@ type Edit =
   | drop_layers
   | drop_terrain
   | put
+  | renumber
   | compact
   | reload
 
@@ -180,6 +181,10 @@ fn Pair.change(edit self, edit rng: Rng, kind: Edit) {
       other = any_placed(edit rng, @model, @base)
       changed = @model.put(other.pair.model, other.at.x, other.at.y)
       expect @terrain.put(other.pair.terrain, other.at.x, other.at.y) == changed.size
+    }
+    :renumber => {
+      pairs = List.filled_by(rng.below(5), _ => (any_material(edit rng), any_material(edit rng)))
+      expect_volumes(@terrain.renumber(pairs), @model.renumber(pairs))
     }
     :compact => @terrain.compact()
     :reload => @terrain = Terrain.load(@terrain.save())
