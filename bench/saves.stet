@@ -4,17 +4,10 @@ import crc
 import mountains { Terrain }
 import random
 import mountains/brushes { Ball, point }
-import ./world { play }
+import ./world { play, timed }
 
 const part_count = 10_000
 const part_side = 17
-
-fn timed<R, E>(name: Str, work: fn() -> R fails E) -> R fails E {
-  start = Clock.monotonic()
-  made = work()
-  Log.line("{name} took {(Clock.monotonic() - start).ms()} ms")
-  made
-}
 
 fn main() {
   var world = play(), rng = random.new(2)

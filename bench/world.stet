@@ -62,10 +62,15 @@ fn dome() -> Terrain {
   dome
 }
 
-fn stage<E>(name: Str, work: fn() -> Int fails E) fails E {
+pub fn timed<R, E>(name: Str, work: fn() -> R fails E) -> R fails E {
   start = Clock.monotonic()
-  checksum = work()
+  made = work()
   Log.line("{name} took {(Clock.monotonic() - start).ms()} ms")
+  made
+}
+
+fn stage<E>(name: Str, work: fn() -> Int fails E) fails E {
+  checksum = timed(name, work)
   Console.print("{name.pad_end(14)}{checksum}")
 }
 

@@ -72,6 +72,8 @@ fn edits_pass_quickly(height: Int) {
       check(world.subtract(other, point(0, 0, 1)).total == 0, "a subtraction misses them")
       check(world.cut(world.bounds(), protected: [rock]).total == 0, "a cut leaves them")
       check(world.settle(world.bounds(), loose: [1]) == 0, "they aren't loose")
+      check(world.renumber([(rock, 1)]).total == 3, "they're renumbered")
+      check(world.renumber([(1, rock)]).total == 3, "they're renumbered back")
     }
 
     check(Clock.monotonic() - start < 500ms, "empty ground of any outline is passed quickly")

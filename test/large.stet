@@ -46,6 +46,10 @@ fn wide_world() {
   check(cells_of(world, rock) == rock_cells - dug.of(rock), "the rock adds up")
   check(cells_of(world, snow) == snow_cells - dug.of(snow), "the snow adds up")
 
+  swapped = world.renumber([(bedrock, rock), (rock, bedrock)])
+  check(swapped.of(rock) == cells_of(world, bedrock), "the rock is renumbered")
+  check(swapped.of(bedrock) == cells_of(world, rock), "the bedrock is renumbered")
+
   world.compact()
   check(world.byte_size() <= side * side * 24, "three spans take at most 24 bytes")
 }
@@ -75,6 +79,17 @@ fn striped_column() {
 
   stripes = copy column
   check(column.union(stripes, point(0, 0, 1)) == height / 2, "a union fills the gaps")
+
+  var merged = copy column
+  check(merged.renumber([(rock, 9), (snow, 9)]).total == height, "every cell is renumbered")
+  check(merged.spans(0, 0).size == 1, "the stripes are merged")
+  var gapped = copy stripes
+  check(
+    gapped.renumber([(rock, snow), (snow, rock)]).total == height / 2 + 1,
+    "stripes are swapped",
+  )
+  check(gapped.spans(0, 0).size == height / 2 + 1, "their gaps keep them apart")
+
   check(column.subtract(stripes).total == height / 2 + 1, "a cut takes the first stripes")
   check(column.settle(column.bounds(), loose: [rock, snow]) == height / 2, "the others all fall")
   check(column.drop_terrain(stripes, point(0, 0, height)) == height / 2 + 1, "the first ones fit")

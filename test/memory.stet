@@ -35,6 +35,8 @@ fn sparse_world(width: Int, length: Int, height: Int) {
   world.paint(world.bounds(), rock)
   world.paint_from(other)
   check_memory("painting")
+  world.renumber([(rock, snow), (snow, rock)])
+  check_memory("renumbering")
   world.fill(Block { low: point(0, 0, -9), high: point(width, length, 0) }, rock)
   check_memory("a fill that's under the ground")
   world.drop_layers(world.bounds(), [Layer { material: snow, thickness: 0 }])

@@ -51,7 +51,7 @@ fn change(edit terrain: Terrain, seed: u64, corner: Point = point(0, 0, 0)) -> L
   material = any_material(edit rng)
   chosen = materials.filter(_ => rng.below(4) == 0)
   layers = chosen.map(loose => Layer { material: loose, thickness: rng.below(3) })
-  match rng.below(16) {
+  match rng.below(17) {
     0 => [terrain.fill(slab, material)]
     1 => [terrain.fill(ball, material)]
     2 | 3 => counts(terrain.cut(ball, chosen))
@@ -69,6 +69,7 @@ fn change(edit terrain: Terrain, seed: u64, corner: Point = point(0, 0, 0)) -> L
       terrain = Terrain.load(terrain.save()) catch problem { panic("{problem}") }
       []
     }
+    15 => counts(terrain.renumber(chosen.map(was => (was, any_material(edit rng)))))
     else => {
       terrain.compact()
       []
