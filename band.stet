@@ -268,17 +268,28 @@ pub fn Band.put(edit self, index: Int, column: [Run], edit buffer: List<Run>) ->
 // Renumbers each column that's stored, and returns what the cells that changed used to be.
 pub fn Band.renumber(edit self, numbering: Numbering) -> Volumes {
   proved require @is_sound()
+  claim never panics except [pool.is_full, Volumes.add]
+  claim @is_renumbered(old self, numbering, @size)
+    and (old self).is_counted(numbering, result, @size)
 
   var changed = Volumes(), buffer = List<Run>(), renumbered = List<Run>()
   var index = @next_stored(0, @size)
+  proof renumbers_empty_columns(self, self, numbering, changed, 0, index)
   while index < @size {
+    invariant 0 <= index <= @size and @is_renumbered(old self, numbering, index)
+    invariant (old self).is_counted(numbering, changed, index)
+
+    spec done = index + 1
     total = changed.total
     @with_column(index, edit buffer, was => numbering.apply(was, edit renumbered, edit changed))
     if changed.total != total and @directory.find(index) is some(at) {
       @store.replace(at, renumbered)
     }
 
+    prove @is_renumbered(old self, numbering, done)
+    prove (old self).is_counted(numbering, changed, done)
     index = @next_stored(index + 1, @size)
+    proof renumbers_empty_columns(old self, self, numbering, changed, done, index)
   }
 
   changed
@@ -385,6 +396,22 @@ pub spec fn Band.has_only_changed(self, before: Band, index: Int) -> Bool {
   @size == before.size
     and @height == before.height
     and every other in 0..@size { other == index or @runs(other) == before.runs(other) }
+}
+
+// The first `count` columns have been renumbered, and the others are as they were.
+pub spec fn Band.is_renumbered(self, before: Band, numbering: Numbering, count: Int) -> Bool {
+  @is_sound()
+    and @size == before.size
+    and @height == before.height
+    and (every index in 0..count { numbering.gives(before.runs(index), @runs(index)) })
+    and every index in count..@size { @runs(index) == before.runs(index) }
+}
+
+// `changed` has just those cells of the first `count` columns that a renumbering changes.
+pub spec fn Band.is_counted(self, numbering: Numbering, changed: Volumes, count: Int) -> Bool {
+  every was: u8 {
+    changed.counted(was) == if numbering.changes(was) { @stock(was, count) } else { 0 }
+  }
 }
 
 pub spec fn Band.is_ready(self, job: any Edit, place: Place) -> Bool {

@@ -11,7 +11,7 @@ import ./edits { Brushing, Edit, Landing, Piling, Placed, Settling, Stamping }
 import ./frames
 import ./gravity { can_land, has_landed, has_same_layers, is_at_rest, is_piled, stacked }
 import ./grid { Cutout, Grid }
-import ./numbering { Numbering }
+import ./numbering { Numbering, new_number }
 import ./pens { Cutter, Filler, Painter, Pen }
 import ./queries { Ceiling, Floor, MaterialAt, Query, Spans }
 import ./runs {
@@ -162,6 +162,12 @@ pub fn Terrain.paint(
 // They apply all at once, so [(1, 2), (2, 1)] is a swap, and of those with the same old material,
 // the last counts. Returns what the cells that changed used to be.
 pub fn Terrain.renumber(edit self, pairs: [(Material, Material)]) -> ignorable Volumes {
+  claim @is_renumbered(old self, pairs) and @has_solids_of(old self)
+  claim result.adds_up() and every material: Material {
+    is_changed = new_number(pairs, material) != material
+    result.of(material) == if is_changed { (old self).volume(material) } else { 0 }
+  }
+
   @grid.renumber(Numbering(pairs))
 }
 

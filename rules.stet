@@ -85,6 +85,19 @@ spec fn Terrain.is_only_repainted(self, before: Terrain, protected: [Material]) 
   }
 }
 
+// Each cell has the new number of the material that it had before.
+spec fn Terrain.is_renumbered(self, before: Terrain, pairs: [(Material, Material)]) -> Bool {
+  @has_size_of(before) and every x: Int, y: Int, z: Int {
+    @cell_at(x, y, z) == new_number(pairs, before.cell_at(x, y, z))
+  }
+}
+
+spec fn Terrain.has_solids_of(self, before: Terrain) -> Bool {
+  every x: Int, y: Int, z: Int {
+    (@cell_at(x, y, z) == air) == (before.cell_at(x, y, z) == air)
+  }
+}
+
 // Every column has the same solid cells in the same order, and only loose ones have moved. Under
 // the brush none of those is left hanging, and elsewhere nothing has changed.
 spec fn Terrain.is_settled(self, before: Terrain, over: any Brush, loose: [Material]) -> Bool {

@@ -94,4 +94,7 @@ internal spec fn Volumes.tally(self, only: u8?) -> Int {
   @counted(only) - if only is none { @counted(air) } else { 0 }
 }
 
+// The total is that of materials 1 to 255, with no air.
+internal spec fn Volumes.adds_up(self) -> Bool { @total == @cells[1..].sum() }
+
 internal spec fn includes(only: u8?, material: u8) -> Bool { (only else material) == material }

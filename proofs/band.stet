@@ -175,3 +175,23 @@ proof fn passed_stretch(
   require every index in first.index + done..first.index + done + size { not band.is_stored(index) }
   claim band.is_partway(before, job, first, count, done + size, left, was_left)
 }
+
+proof fn renumbers_empty_columns(
+  before: Band,
+  band: Band,
+  numbering: Numbering,
+  changed: Volumes,
+  from: Int,
+  to: Int,
+) {
+  require 0 <= from <= to <= band.size and band.is_renumbered(before, numbering, from)
+  require before.is_counted(numbering, changed, from)
+  require every index in from..to { band.runs(index) == [] }
+  claim band.is_renumbered(before, numbering, to) and before.is_counted(numbering, changed, to)
+  decreases to
+
+  if to > from {
+    renumbers_empty_columns(before, band, numbering, changed, from, to - 1)
+    ledger.volume_across([], 0, max_height, runs.air)
+  }
+}
