@@ -282,6 +282,8 @@ pub fn Band.renumber(edit self, numbering: Numbering) -> Volumes {
     spec done = index + 1
     total = changed.total
     @with_column(index, edit buffer, was => numbering.apply(was, edit renumbered, edit changed))
+
+    // A column that changed has cells, so it's stored.
     if changed.total != total and @directory.find(index) is some(at) {
       @store.replace(at, renumbered)
     }

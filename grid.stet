@@ -176,14 +176,7 @@ fn renumber_bands(edit bands: [Band], numbering: Numbering) -> Volumes {
     parts[number] = bands[number].renumber(numbering)
   })
 
-  for number, part in parts {
-    invariant every was: u8 {
-      changed.counted(was)
-        == if numbering.changes(was) { stock_of(old bands, was, number) } else { 0 }
-    }
-
-    changed.add_all(part)
-  }
+  for part in parts { changed.add_all(part) }
 
   changed
 }

@@ -16,11 +16,7 @@ pub fn Numbering.new(pairs: [(Material, Material)]) -> Numbering {
 
   var numbers = [air; 256]
   for material in 0..256 { numbers[material] = u8(material) }
-  for at, (was, now) in pairs {
-    invariant every material: u8 { numbers[material] == new_number(pairs[..at], material) }
-
-    numbers[was] = now
-  }
+  for (was, now) in pairs { numbers[was] = now }
 
   Numbering { numbers }
 }

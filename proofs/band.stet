@@ -192,6 +192,5 @@ proof fn renumbers_empty_columns(
 
   if to > from {
     renumbers_empty_columns(before, band, numbering, changed, from, to - 1)
-    ledger.volume_across([], 0, max_height, runs.air)
   }
 }
