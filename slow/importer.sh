@@ -62,6 +62,9 @@ fn main() {
   undo = world.save_part(0, 120, 17, 17)
   world.cut(tunnel)
   Console.print("{world.put(Terrain.load(undo), 0, 120)} cells put back, {world.save().size} bytes")
+
+  var loaded = Terrain.load(world.save())
+  Console.print("{loaded.renumber([(2, 3), (3, 2), (4, 7)]).total} cells renumbered")
 }
 END
 
