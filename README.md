@@ -41,6 +41,8 @@ demo/main.stet raises a mountain with a brush of its own, digs through it, and p
 | | `put(other, x, y)` | Replaces whole columns, air included | The number of cells that changed |
 | `settle(brush, loose)` | | Lets loose materials fall into the gaps under them | The number of cells that fell |
 
+One edit takes neither. `renumber(pairs)` gives materials other numbers in the whole terrain, and returns `Volumes` of what the changed cells were.
+
 `drop_layers` and `settle` work on the whole of each column that the brush has cells in. A column has no room for a drop that would end above the terrain's height, or for a span of `drop_terrain` that would start inside a solid cell or below 0. Columns of a dropped terrain that are off the sides are left out.
 
 `put` places the other terrain's column (0, 0) at (x, y), and makes each column under it the same as the other's. Nothing is protected and nothing falls, and cells above the other's height become air.
@@ -85,6 +87,21 @@ The check value catches accidents. Anyone can forge it, so it doesn't show who m
 | Save its 52,883,953 spans, in 189,259,728 bytes | 135 ms | 250 ms |
 | Load them, into 288 MiB | 145 ms | 355 ms |
 | Save 10,000 parts of 17 × 17 columns, dig in each, and load it and put it back | 910 ms | 780 ms |
+
+## Renumbering after a load
+
+A save holds materials as bare numbers. If an update to your game changes them, renumber what was saved before it:
+
+```stet
+var loaded = Terrain.load(bytes)
+changed = loaded.renumber([(2, 3), (3, 2), (4, 7)])  // 2 and 3 are swapped, and 4 becomes 7.
+```
+
+Each pair is an old material and a new one. The pairs apply all at once, to the materials that the cells had before the call, so `[(1, 2), (2, 3)]` doesn't turn 1 into 3. If several have the same old material, the last counts. Other cells stay as they are, and those that keep their number aren't counted. Nothing is protected, and it's never refused: the list may be empty, or name materials that the terrain doesn't have.
+
+Several materials may be given the same number, and their spans are then merged where they touch. A save doesn't say which numbers it uses, so keep your game's version beside it, and renumber only once.
+
+It reads each stored column once, however many materials change, and rewrites those that do. In bench/renumbering.stet, swapping two materials of the benchmark's world takes 120 ms on four cores and 290 ms on one, and changing them all takes 140 ms and 340 ms, at best in 6 runs.
 
 ## The format of a save
 
@@ -134,7 +151,7 @@ Memory follows the ground that's in use. A band stores its columns in *strips* o
 | A thin road from corner to corner | 8192 × 8192 | 12 MiB | 10 MiB |
 | A ball of radius 100 | 65,536 × 65,536 | 5 MiB | 5 MiB |
 
-`cut`, `subtract`, `paint`, `paint_from` and `settle` skip the strips that aren't stored, so over all of that last world they take about a millisecond. The edits that add cells still visit every column of their shape, which for `union` and `drop_terrain` is the whole of the other terrain, empty or not. For one of that size, they take about 9 and 17 seconds on four cores.
+`cut`, `subtract`, `paint`, `paint_from`, `renumber` and `settle` skip the strips that aren't stored, so over all of that last world they take about a millisecond. The edits that add cells still visit every column of their shape, which for `union` and `drop_terrain` is the whole of the other terrain, empty or not. For one of that size, they take about 9 and 17 seconds on four cores.
 
 Room that's no longer needed is kept for reuse, and so are strips that have been emptied. `compact()` gives both back, and changes to the shortest lines that will do. The program's allocator may keep what it's given for the next use, and not return it to the system. `byte_size()` is the size of the lines, pools and directories. It leaves out a few KiB for each terrain, the spare capacity of its lists, and the working space that edits keep, which is a few times the longest column that each band has handled.
 
@@ -163,6 +180,7 @@ These hold of the public calls, for every terrain and every call that returns, w
 - **Spans.** As they're stored, and as `spans` lists them, none overlaps another or has zero length, and two that touch are of different materials. A terrain has no cells above its height or off its sides.
 - **Fills, cuts and repainting,** with a brush or with another terrain, give each cell in the shape the material that it should have, and change no other cell. So a fill never changes a solid cell, a cut or a repainting never changes a protected one, and repainting never changes which cells are solid.
 - **Counts.** `cut` and `subtract` report exactly what the terrain lost, in total and for each material. `fill`, `union` and both drops report exactly what it gained.
+- **Renumbering** gives each cell the new material of the last pair whose old one it had before the call, and changes no other cell. It never changes which cells are solid, and reports exactly what the changed cells were, in total and for each material.
 - **Settling** leaves every column with the same solid cells in the same order, and doesn't move those that aren't loose. Under the brush no loose cell is left hanging, and the other columns don't change.
 - **Drops.** `drop_layers` puts all of its layers, in order, on top of each column under the brush. `drop_terrain` adds all of the other terrain's cells to each column that they're over, in order, and each rests where it would fall to. Neither changes any other cell.
 - **A drop is refused** just when a column has no room for it. It then names the first such column, and changes nothing.
@@ -178,7 +196,7 @@ These hold of the public calls, for every terrain and every call that returns, w
 
 - A brush's shape is whatever its three ranges say. The claims hold for any brush, but don't say that a `Tunnel`, or a brush of yours, has the right ranges.
 - The work that an edit does on its rows and columns, and that `compact` does on a band, is proved not to panic, unless a pool is full, a count passes 2^63 or the brush panics. That a pool isn't full before 16 GiB is neither proved nor tested. The edits' claims are in panics.stet. They leave out the few lines of each public call that set the edit up, share it among the cores and add up the counts, since a claim can't allow for a panic inside a parallel loop.
-- The same goes for the work that `put`, saving and loading do on a band, and for all of loading's checks of the header, whatever the bytes are. Those claims are in putting.stet, saving.stet, loading.stet and frames.stet. Loading counts what each pool will need, and refuses a save that would fill one. That count is only tested, with a small limit.
+- The same goes for the work that `put`, `renumber`, saving and loading do on a band, and for all of loading's checks of the header, whatever the bytes are. Those claims are in putting.stet, band.stet, saving.stet, loading.stet and frames.stet. Loading counts what each pool will need, and refuses a save that would fill one. That count is only tested, with a small limit.
 - The proofs about saves use the format as the code's own definitions give it. That it's the one described above is only tested.
 - A parallel loop is proved as if its passes ran in order. That it gives the same result on any number of cores is the language's promise.
 - Nothing is proved about time or memory, or that a call ends. Running out of memory doesn't count as a panic.
@@ -196,4 +214,4 @@ A program that uses this package proves its internal preconditions again for its
 
 The tests make random edits, with every kind of brush, to both a terrain and a plain grid of cells, and compare the two. They do that on small, wide and crowded terrains, and at the top of those that are 65,279, 65,280 and 16,777,215 cells tall. They compare lines with the pool in the same way, and test/optimized.stet does so in a real build, with its vectors and threads. It also scatters edits over larger terrains, and compares one that stores few of its strips with one that stores them all. test/large.stet runs a million columns of the greatest height, and one column of 16 million spans. test/memory.stet passes each kind of edit over square, wide and long terrains of 67 million columns that are nearly all empty, and fails if the process passes 250 MiB. tests/ground.tests bounds `byte_size` by the columns in use, for ground that's drawn at random. test/empty_ground.stet checks the peak for an island, a road and a copied ball, and times edits over the largest terrains.
 
-The random edits include `put`, and replacing the terrain by loading its save. Their saves are compared with those of a plain writer that follows this page. tests/refusals.tests tries every shorter length and every changed byte of a save, and forgeries of each kind. test/saved_ground.stet saves, loads and puts back specks in the largest terrains and a column of 16 million runs, and checks the time and the peak. test/saved_world.sh checks the benchmark's world on one core and on four. Its times are checked by slow/save_times.sh, which needs the machine to itself and so isn't in the gate.
+The random edits include `put`, `renumber`, and replacing the terrain by loading its save. Their saves are compared with those of a plain writer that follows this page. tests/refusals.tests tries every shorter length and every changed byte of a save, and forgeries of each kind. test/saved_ground.stet saves, loads and puts back specks in the largest terrains and a column of 16 million runs, and checks the time and the peak. test/saved_world.sh checks the benchmark's world on one core and on four. Its times are checked by slow/save_times.sh, which needs the machine to itself and so isn't in the gate. test/renumbered_world.sh and slow/renumbering_times.sh do the same for renumbering that world, and a ball in the largest one.
