@@ -175,28 +175,28 @@ Queries take up to twice as long when other programs are crowding the processor'
 
 ## What's proved
 
-These hold of the public calls, for every terrain and every call that returns, whether a column is in a line, in the pool or not stored. mountains.stet has the claims, and rules.stet defines their words and has those about several calls.
+These hold for every terrain, however its columns are stored, and for every call that ends without a panic. The claims about one call are in mountains.stet, and those about several are in rules.stet.
 
 - **Spans.** As they're stored, and as `spans` lists them, none overlaps another or has zero length, and two that touch are of different materials. A terrain has no cells above its height or off its sides.
-- **Fills, cuts and repainting,** with a brush or with another terrain, give each cell in the shape the material that it should have, and change no other cell. So a fill never changes a solid cell, a cut or a repainting never changes a protected one, and repainting never changes which cells are solid.
+- **Fills, cuts and repainting,** with a brush or with another terrain, change no cell outside the shape. Inside it, a fill fills all the air and leaves solid cells. A cut removes every solid cell that isn't protected, and a repainting gives each of those the new material. Neither changes any other cell.
 - **Counts.** `cut` and `subtract` report exactly what the terrain lost, in total and for each material. `fill`, `union` and both drops report exactly what it gained.
 - **Renumbering** gives each cell the new material of the last pair whose old one it had before the call, and changes no other cell. It never changes which cells are solid, and reports exactly what the changed cells were, in total and for each material.
-- **Settling** leaves every column with the same solid cells in the same order, and doesn't move those that aren't loose. Under the brush no loose cell is left hanging, and the other columns don't change.
+- **Settling** leaves every column with the same solid cells in the same order, and doesn't move those that aren't loose. In the columns that the brush has cells in, no loose cell is left hanging. The other columns don't change.
 - **Drops.** `drop_layers` puts all of its layers, in order, on top of each column under the brush. `drop_terrain` adds all of the other terrain's cells to each column that they're over, in order, and each rests where it would fall to. Neither changes any other cell.
 - **A drop is refused** just when a column has no room for it. It then names the first such column, and changes nothing.
 - **Putting** gives each cell under the other terrain the material that it has there, and changes no other cell.
 - **Saving** gives bytes that depend only on the size and the cells, and no terrain of another size or with other cells has the same ones. A part's save is that of a terrain which holds those columns. Saving is refused just when there are more than 2^32 columns.
 - **Loading** accepts every save of up to 4 GiB, and gives a terrain with the size and the cells that were saved. It accepts no bytes that saving couldn't have given, and what it gives keeps all of the rules here. It never accepts a save that's cut short, has bytes added or has one byte changed.
 - **Undoing.** If a part is saved and loaded, only its columns are edited, and it's put back where it was, every cell is as it was before.
-- **Answers.** `material_at`, `floor`, `ceiling`, `surface` and `spans` agree with the cells, also when they come from an outline. `compact` changes no column.
+- **Answers.** `material_at`, `floor`, `ceiling`, `surface` and `spans` agree with the cells. `compact` changes no column.
 - **Shapes.** A `Block`, a `Ball` and `bounds()` have just the cells that they should.
-- **Panics.** `Terrain.new` and those five queries never panic.
+- **Panics.** `Terrain.new`, `material_at`, `floor`, `ceiling`, `surface` and `spans` never panic. For the other calls, that's only partly proved, as the next section says.
 
 ## Where the proofs stop
 
 - A brush's shape is whatever its three ranges say. The claims hold for any brush, but don't say that a `Tunnel`, or a brush of yours, has the right ranges.
-- The work that an edit does on its rows and columns, and that `compact` does on a band, is proved not to panic, unless a pool is full, a count passes 2^63 or the brush panics. That a pool isn't full before 16 GiB is neither proved nor tested. The edits' claims are in panics.stet. They leave out the few lines of each public call that set the edit up, share it among the cores and add up the counts, since a claim can't allow for a panic inside a parallel loop.
-- The same goes for the work that `put`, `renumber`, saving and loading do on a band, and for all of loading's checks of the header, whatever the bytes are. Those claims are in putting.stet, band.stet, saving.stet, loading.stet and frames.stet. Loading counts what each pool will need, and refuses a save that would fill one. That count is only tested, with a small limit.
+- No edit, `compact`, save or load is proved free of panics as a whole. Its work on the columns is, unless a pool is full, a count passes 2^63 or the brush panics. So are loading's checks of the header, whatever the bytes are. What's left out is the few lines that set the work up, share it among the cores and add up the counts, since a claim can't allow for a panic inside a parallel loop. These claims are in panics.stet, putting.stet, band.stet, saving.stet, loading.stet and frames.stet.
+- That a pool isn't full before 16 GiB is neither proved nor tested. Loading counts what each pool will need, and refuses a save that would fill one. That count is only tested, with a small limit.
 - The proofs about saves use the format as the code's own definitions give it. That it's the one described above is only tested.
 - A parallel loop is proved as if its passes ran in order. That it gives the same result on any number of cores is the language's promise.
 - Nothing is proved about time or memory, or that a call ends. Running out of memory doesn't count as a panic.
