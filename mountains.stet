@@ -50,6 +50,7 @@ pub type Terrain {
   grid: Grid,
 }
   claim @grid.width == @width and @grid.length == @length and @grid.height == @height
+  claim @width * @length <= 1 << 32
 
   // As they're stored, no run is empty or overlaps another, and no two that touch are alike.
   claim every x: Int, y: Int { is_packed(@column(x, y)) }
@@ -288,14 +289,10 @@ pub fn Terrain.settle(edit self, over: any Brush, loose: [Material]) -> ignorabl
   @count(Settling(over, loose, @height))
 }
 
-// Bytes that depend only on the terrain's size and cells. README.md has their format. It fails with
-// :too_large if there are more than 2^32 columns.
+// Bytes that depend only on the terrain's size and cells. README.md has their format. It never
+// fails, but it's declared to, so that a game which catches its failure still compiles.
 pub fn Terrain.save(self) -> List<u8> fails SaveError {
-  claim if @width * @length > 1 << 32 {
-    fails :too_large
-  } else {
-    succeeds and @is_saved_as(result)
-  }
+  claim succeeds and @is_saved_as(result)
 
   @save_part(0, 0, @width, @length)
 }
