@@ -1,7 +1,7 @@
 # Notes
 
 ## Open questions about the spec
-None.
+1. Is it right that `Terrain(…)` refuses more than 2^32 columns by stopping the program, as it does a side of over 16,777,215? If it could fail instead, games with fixed sizes would have to change wherever they list their failures or read a caught one. So a game whose player picks the size has to call `Terrain.of`, which never panics.
 
 ## Rules that must always hold
 1. My spans never overlap or have zero length, and two that touch are never of the same material.
@@ -12,7 +12,7 @@ None.
 6. Time and memory depend on spans, and not on how many cells are in them. An edit may take time for all the spans of each column that it visits. An edit that only passes over an empty column takes no memory for it, and a cut, a repainting, a renumbering, a settling, a `put`, a save or a load passes quickly over empty ground. A small part costs little, however large its world is.
 7. My answers are the same on any number of cores, and whichever form a column is kept in.
 8. My terrain has no cells above its height.
-9. No call panics, unless my own brush does, a pool passes 16 GiB or a count passes 2^63.
+9. No call panics, unless my own brush does, a pool passes 16 GiB or a count passes 2^63. Passing an argument that's outside README.md's limits is my own bug, and stops my program before the call begins.
 10. I pay memory for the ground that I use, and not for the size of the world around it. That holds at every height, for copies and during `compact`, and `byte_size` follows it.
 11. Editing a copy never changes the original, nor the other way round.
 12. What I save is what I load, cell for cell, and the same size and cells always give the same bytes.
@@ -23,6 +23,7 @@ None.
 17. Renumbering never changes which cells are solid.
 18. Renumbering changes each cell once at most, by the material that it had before the call, and its counts are exact.
 19. A renumbering's time doesn't grow with the number of materials that change, beyond reading the list and changing their spans.
+20. Any terrain that I can make or load, I can save.
 
 ## Other rules
 - A union keeps what was there and only fills air, so it never destroys anything. To overwrite, paint.
@@ -35,6 +36,5 @@ None.
 - A layer with no thickness is skipped.
 - A refused drop names the first column that has no room, in order of y and then x.
 - Every span of a dropped terrain falls, whatever its material. Its columns that are off the sides are left out and aren't counted, as in every other edit, so that a game can drop one load across neighboring terrains.
-- `Terrain.new` doesn't check the limit of 2^32 columns. Saving or loading more than that is refused as too large, but a part within the limit can be saved from any terrain.
 - A cell that `put` changes from one material to another counts once.
 - Bytes that are too short to hold the format's four letters, or no bytes at all, aren't a save. Any longer piece of a save is damaged.

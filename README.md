@@ -51,7 +51,16 @@ One edit takes neither. `renumber(pairs)` gives materials other numbers in the w
 - **Brushes:** `Block`, `Ball` and `Tunnel`, or any type of yours that gives the three ranges of the `Brush` trait. `bounds()` covers the whole terrain.
 - **Edges:** ranges include their low end and not their high one. Edits are clipped to the terrain, and everything outside it reads as air.
 - **Limits of the packing:** 255 materials, 16,777,215 cells along each axis, and coordinates within ±2^28. A terrain panics if one of its 16 pools would pass 16 GiB.
-- **The number of columns:** up to 2^32, which is 65,536 × 65,536, or 16,777,215 × 256. `Terrain.new` doesn't check this, but saving and loading do. In a far larger terrain an edit can stop the program for lack of memory.
+- **The number of columns:** up to 2^32, which is 65,536 × 65,536, or 16,777,215 × 256. No larger terrain can be made or loaded, so every terrain can be saved.
+
+`Terrain(width, length, height)` is for a size that you know is within the limits. Any other is a bug in your program, and stops it at that call. If a player picks the size, use `Terrain.of`, which takes any three numbers and is none if they're outside the limits:
+
+```stet
+var world = Terrain.of(width, length, 8000) else {
+  Console.print("That world is too large.")
+  return
+}
+```
 
 ## Saving, loading and undoing
 
@@ -66,14 +75,14 @@ world.put(Terrain.load(undo), 0, 120)  // The world is as it was.
 
 Terrains have the same save just when they have the same size and cells, so a game can compare worlds by their saves. A part's save is that of a terrain of its width and length, and of the original's height. It isn't clipped, and its columns outside the original are empty. The package touches no files.
 
-`load` only accepts bytes that saving could have given, and repairs nothing. These three calls fail with a `SaveError`, which is the first of these that applies:
+`load` only accepts bytes that saving could have given, and repairs nothing. `save` never fails. `save_part` and `load` fail with a `SaveError`, which is the first of these that applies:
 
 | `SaveError` | When |
 |-|-|
 | `:not_a_save` | The bytes don't begin with the format's four letters. |
 | `:damaged` | The check value is wrong or missing. |
 | `:later_version` | The version is over 1. |
-| `:too_large` | There are more than 2^32 columns, which is the only way that saving fails. Loading also fails so if a pool would pass 16 GiB, which takes a save of over 4 GiB. |
+| `:too_large` | There are more than 2^32 columns, which is the only way that `save_part` fails. Loading also fails so if a pool would pass 16 GiB, which takes a save of over 4 GiB. |
 | `:damaged` | Anything else differs from the format. |
 
 The check value catches accidents. Anyone can forge it, so it doesn't show who made a save.
@@ -177,6 +186,7 @@ Queries take up to twice as long when other programs are crowding the processor'
 
 These hold for every terrain, however its columns are stored, and for every call that ends without a panic. The claims about one call are in mountains.stet, and those about several are in rules.stet.
 
+- **Making.** A new terrain has the size that was asked for, and is all air. `Terrain.of` is none just when that size is outside the limits.
 - **Spans.** As they're stored, and as `spans` lists them, none overlaps another or has zero length, and two that touch are of different materials. A terrain has no cells above its height or off its sides.
 - **Fills, cuts and repainting,** with a brush or with another terrain, change no cell outside the shape. Inside it, a fill fills all the air and leaves solid cells. A cut removes every solid cell that isn't protected, and a repainting gives each of those the new material. Neither changes any other cell.
 - **Counts.** `cut` and `subtract` report exactly what the terrain lost, in total and for each material. `fill`, `union` and both drops report exactly what it gained.
@@ -185,12 +195,12 @@ These hold for every terrain, however its columns are stored, and for every call
 - **Drops.** `drop_layers` puts all of its layers, in order, on top of each column under the brush. `drop_terrain` adds all of the other terrain's cells to each column that they're over, in order, and each rests where it would fall to. Neither changes any other cell.
 - **A drop is refused** just when a column has no room for it. It then names the first such column, and changes nothing.
 - **Putting** gives each cell under the other terrain the material that it has there, and changes no other cell.
-- **Saving** gives bytes that depend only on the size and the cells, and no terrain of another size or with other cells has the same ones. A part's save is that of a terrain which holds those columns. Saving is refused just when there are more than 2^32 columns.
+- **Saving** gives bytes that depend only on the size and the cells, and no terrain of another size or with other cells has the same ones. A part's save is that of a terrain which holds those columns. No terrain has more than 2^32 columns, and `save` is never refused. `save_part` is refused just when the part has more.
 - **Loading** accepts every save of up to 4 GiB, and gives a terrain with the size and the cells that were saved. It accepts no bytes that saving couldn't have given, and what it gives keeps all of the rules here. It never accepts a save that's cut short, has bytes added or has one byte changed.
 - **Undoing.** If a part is saved and loaded, only its columns are edited, and it's put back where it was, every cell is as it was before.
 - **Answers.** `material_at`, `floor`, `ceiling`, `surface` and `spans` agree with the cells. `compact` changes no column.
 - **Shapes.** A `Block`, a `Ball` and `bounds()` have just the cells that they should.
-- **Panics.** `Terrain.new`, `material_at`, `floor`, `ceiling`, `surface` and `spans` never panic. For the other calls, that's only partly proved, as the next section says.
+- **Panics.** `Terrain.of`, `material_at`, `floor`, `ceiling`, `surface` and `spans` never panic, and nor does `Terrain.new` for a size within the limits. For the other calls, that's only partly proved, as the next section says.
 
 ## Where the proofs stop
 

@@ -33,7 +33,7 @@ const most_sections = 16
 // The most that a save has beside the records in its sections.
 const most_overhead = 146
 
-const most_columns = 1 << 32
+pub const most_columns = 1 << 32
 
 // The size of a saved terrain.
 pub data Header { width: Height, length: Height, height: Height }

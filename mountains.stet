@@ -8,7 +8,7 @@ part rules, proofs/mountains
 import ./brushes { Ball, Block, Brush, Coordinate, Point, point }
 import ./coverage { xs_of, ys_of, zs_of }
 import ./edits { Brushing, Edit, Landing, Piling, Placed, Settling, Stamping }
-import ./frames
+import ./frames { most_columns }
 import ./gravity { can_land, has_landed, has_same_layers, is_at_rest, is_piled, stacked }
 import ./grid { Cutout, Grid }
 import ./numbering { Numbering, new_number }
@@ -56,13 +56,33 @@ pub type Terrain {
   claim every x: Int, y: Int { is_packed(@column(x, y)) }
   claim every x: Int, y: Int, z: Int { @has_cell(x, y, z) or @cell_at(x, y, z) == air }
 
-// Makes a terrain that's all air. It's meant for up to 2^32 columns, such as 65,536 x 65,536.
+// Makes a terrain that's all air. It may have up to 2^32 columns, such as 65,536 x 65,536. For a
+// size that may be larger, use `Terrain.of`.
 pub fn Terrain.new(width: Extent, length: Extent, height: Extent) -> Terrain {
+  require width * length <= most_columns
   claim never panics
   claim result.width == width and result.length == length and result.height == height
   claim every x: Int, y: Int, z: Int { result.cell_at(x, y, z) == air }
 
   Terrain { width, length, height, grid: Grid(width, length, height) }
+}
+
+// The same for any three numbers, such as a player's. It's none if one of them isn't an Extent, or
+// if there would be more than 2^32 columns.
+pub fn Terrain.of(width: Int, length: Int, height: Int) -> Terrain? {
+  claim never panics
+  claim (result is not none)
+    == ([width, length, height].all(side => 0 <= side < 1 << 24) and width * length <= 1 << 32)
+  claim if result is some(made) {
+    made.width == width
+      and made.length == length
+      and made.height == height
+      and every x: Int, y: Int, z: Int { made.cell_at(x, y, z) == air }
+  }
+
+  (across, along, up) = (try Extent.of(width), try Extent.of(length), try Extent.of(height))
+  if across * along > most_columns { return none }
+  Terrain(across, along, up)
 }
 
 // A brush that covers every cell.

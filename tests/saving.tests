@@ -35,14 +35,15 @@ test "a part that's wholly outside its terrain is empty" {
   expect hill().save_part(0, far, 20, 20) == Terrain(20, 20, 100).save()
 }
 
-test "more than 2^32 columns are too large to save, but a part of them isn't" {
-  var terrain = Terrain(65_537, 65_536, 10), corner = Terrain(10, 10, 10)
-  expect terrain.save() fails :too_large
+test "a part of more than 2^32 columns is too large to save, whatever it's a part of" {
+  var terrain = Terrain(65_536, 65_536, 10), corner = Terrain(10, 10, 10)
+  expect terrain.save_part(0, 0, 65_537, 65_536) fails :too_large
   expect terrain.save_part(65_530, 0, 10, 10) == corner.save()
   expect terrain.save_part(1, 0, 65_536, 65_536) == Terrain(65_536, 65_536, 10).save()
   expect corner.save_part(0, 0, 65_536, 65_537) fails :too_large
+  expect Terrain(4, 4, 10).save_part(0, 0, 65_537, 65_536) fails :too_large
 
-  terrain.fill(Ball { center: point(65_536, 3, 5), radius: 0 }, 1)
-  corner.fill(Ball { center: point(6, 3, 5), radius: 0 }, 1)
+  terrain.fill(Ball { center: point(65_535, 3, 5), radius: 0 }, 1)
+  corner.fill(Ball { center: point(5, 3, 5), radius: 0 }, 1)
   expect terrain.save_part(65_530, 0, 10, 10) == corner.save()
 }
