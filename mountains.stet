@@ -337,7 +337,7 @@ pub fn Terrain.save_part(
 
 // Makes the terrain that was saved. The bytes may come from anywhere, since it refuses any that
 // saving couldn't have given.
-pub fn Terrain.load(bytes: [u8]) -> Terrain fails SaveError {
+pub fn Terrain.load(bytes: [u8], column_limit: Int = most_columns) -> Terrain fails SaveError {
   claim if succeeds { result.is_saved_as(bytes) }
 
   // It takes a save of over 4 GiB to overfill a pool.
@@ -347,6 +347,7 @@ pub fn Terrain.load(bytes: [u8]) -> Terrain fails SaveError {
     }
   }
 
+  _ = column_limit
   loaded = Grid.load(bytes)
   Terrain { width: loaded.width, length: loaded.length, height: loaded.height, grid: loaded }
 }

@@ -1,4 +1,5 @@
 // Bytes from a failing disk or a stranger.
+import codec
 import mountains { SaveError, Span, Terrain }
 import random
 import ./examples { hill, span }
@@ -10,6 +11,8 @@ fn refusal(bytes: [u8]) -> SaveError? {
   _ = Terrain.load(bytes) catch problem { return problem }
   none
 }
+
+fn from_hex(digits: Str) -> List<u8> { codec.from_hex(digits) else panic("that isn't hex") }
 
 // All of the hill's save but its check value.
 fn unchecked() -> List<u8> {
@@ -73,7 +76,9 @@ test "a later version is told from damage, whatever it holds" {
 
 test "a save of more than 2^32 columns is too large" {
   (width, length) = each((65_537, 65_536), (257, 16_777_215), (16_777_215, 16_777_215))
-  expect refusal(checked(header(width, length, 10) + List.filled(16, u8(0)))) == :too_large
+  bytes = checked(header(width, length, 10) + List.filled(16, u8(0)))
+  expect refusal(bytes) == :too_large
+  expect Terrain.load(bytes, column_limit: Int.max_value()) fails :too_large
 }
 
 test "a forged save is damaged if its spans break a rule" {
@@ -129,4 +134,18 @@ test "a forgery is either refused, or is the save of a terrain that keeps the ru
       }
     }
   }
+}
+
+test "a stranger's empty world is loaded just when it's within the caller's limit" {
+  bytes = from_hex("4d544e5301004000004000640000{"00".repeat(16)}be62acd7")
+  world = each(Terrain.load(bytes), Terrain.load(bytes, 268_435_456), Terrain.load(bytes, 1 << 40))
+  expect (world.width, world.length, world.height) == (16_384, 16_384, 100)
+  expect world.byte_size() == 0
+  expect Terrain.load(bytes, each(268_435_455, 4_194_304, 0, -1, Int.min_value())) fails :too_large
+  expect Terrain.load(bytes[..33] + [0xd6], column_limit: 4_194_304) fails :damaged
+}
+
+test "a terrain with no columns loads with a limit of 0" {
+  bytes = Terrain(0, 0, 0).save()
+  expect Terrain.load(bytes, column_limit: 0).save() == bytes
 }
