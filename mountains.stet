@@ -339,11 +339,16 @@ pub fn Terrain.save_part(
 // saving couldn't have given.
 pub fn Terrain.load(bytes: [u8], column_limit: Int = most_columns) -> Terrain fails SaveError {
   claim if succeeds { result.is_saved_as(bytes) }
+  claim if succeeds { result.width * result.length <= column_limit }
 
   // It takes a save of over 4 GiB to overfill a pool.
   claim every cutout: Cutout {
     if cutout.is_saved_as(bytes) {
-      if succeeds { result.grid.is_copy_of(cutout) } else { bytes.size > 1 << 32 }
+      if succeeds {
+        result.grid.is_copy_of(cutout)
+      } else {
+        cutout.width * cutout.length > column_limit or bytes.size > 1 << 32
+      }
     }
   }
 
