@@ -24,6 +24,7 @@
 18. Renumbering changes each cell once at most, by the material that it had before the call, and its counts are exact.
 19. A renumbering's time doesn't grow with the number of materials that change, beyond reading the list and changing their spans.
 20. Any terrain that I can make or load, I can save.
+21. Loading never gives me more columns than I allowed.
 
 ## Other rules
 - A union keeps what was there and only fills air, so it never destroys anything. To overwrite, paint.
@@ -37,4 +38,5 @@
 - A refused drop names the first column that has no room, in order of y and then x.
 - Every span of a dropped terrain falls, whatever its material. Its columns that are off the sides are left out and aren't counted, as in every other edit, so that a game can drop one load across neighboring terrains.
 - A cell that `put` changes from one material to another counts once.
+- A limit on columns that's below 0 lets nothing load. A terrain with no width or no length has no columns, however long its other side is.
 - Bytes that are too short to hold the format's four letters, or no bytes at all, aren't a save. Any longer piece of a save is damaged.

@@ -82,12 +82,23 @@ Terrains have the same save just when they have the same size and cells, so a ga
 | `:not_a_save` | The bytes don't begin with the format's four letters. |
 | `:damaged` | The check value is wrong or missing. |
 | `:later_version` | The version is over 1. |
-| `:too_large` | There are more than 2^32 columns, which is the only way that `save_part` fails. Loading also fails so if a pool would pass 16 GiB, which takes a save of over 4 GiB. |
+| `:too_large` | There are more than 2^32 columns, which is the only way that `save_part` fails. Loading also fails so if there are more than its `column_limit`, or if a pool would pass 16 GiB, which takes a save of over 4 GiB. |
 | `:damaged` | Anything else differs from the format. |
 
 The check value catches accidents. Anyone can forge it, so it doesn't show who made a save.
 
-**What loading can cost.** Whatever n bytes are given, the terrain's `byte_size()` is at most 5 MiB plus 200 × n, and loading takes at most about twice that while it works, whether or not it succeeds. Its time is in proportion to that too: the costliest forgeries that were tried took 2 ms plus 0.15 µs for each byte, on one core. So to limit what a stranger can make you spend, limit the size of what you accept. Real ground is far cheaper, at under 2 × n for the benchmark's world. A loaded terrain is laid out as `compact` would leave it.
+**What loading can cost.** Whatever n bytes are given, the terrain's `byte_size()` is at most 5 MiB plus 200 × n, and loading takes at most about twice that while it works, whether or not it succeeds. Its time is in proportion to that too: the costliest forgeries that were tried took 2 ms plus 0.15 µs for each byte, on one core. Real ground is far cheaper, at under 2 × n for the benchmark's world. A loaded terrain is laid out as `compact` would leave it.
+
+**A stranger's save.** Limiting the bytes only bounds the load itself. An empty world of any size saves in at most 34 bytes, and dropping snow on one of 16,384 × 16,384 takes 4 GiB. So also tell `load` the most columns that you'll take:
+
+```stet
+fn load_shared(bytes: [u8]) -> Terrain {
+  if bytes.size > 10_000_000 { fail SaveError.too_large }
+  Terrain.load(bytes, column_limit: 2048 * 2048)
+}
+```
+
+A save with more is refused before any ground is built. With no limit, or one over 2^32, it's 2^32.
 
 **What a save costs.** It takes 3 bytes for each span or gap, or 4 in a terrain that's more than 65,535 cells tall, and about 2 for each column that has any. Empty columns take none. `save`, `save_part` and `put` skip the strips that aren't stored, and `load` only makes those that have cells. So a ball of radius 100 in 65,536 × 65,536 columns is saved, loaded and put into another such terrain in about 3 ms.
 
@@ -196,7 +207,7 @@ These hold for every terrain, however its columns are stored, and for every call
 - **A drop is refused** just when a column has no room for it. It then names the first such column, and changes nothing.
 - **Putting** gives each cell under the other terrain the material that it has there, and changes no other cell.
 - **Saving** gives bytes that depend only on the size and the cells, and no terrain of another size or with other cells has the same ones. A part's save is that of a terrain which holds those columns. No terrain has more than 2^32 columns, and `save` is never refused. `save_part` is refused just when the part has more.
-- **Loading** accepts every save of up to 4 GiB, and gives a terrain with the size and the cells that were saved. It accepts no bytes that saving couldn't have given, and what it gives keeps all of the rules here. It never accepts a save that's cut short, has bytes added or has one byte changed.
+- **Loading** accepts every save of up to 4 GiB that's within its limit on columns, and gives a terrain with the size and the cells that were saved. It never gives more columns than that limit. It accepts no bytes that saving couldn't have given, and what it gives keeps all of the rules here. It never accepts a save that's cut short, has bytes added or has one byte changed.
 - **Undoing.** If a part is saved and loaded, only its columns are edited, and it's put back where it was, every cell is as it was before.
 - **Answers.** `material_at`, `floor`, `ceiling`, `surface` and `spans` agree with the cells. `compact` changes no column.
 - **Shapes.** A `Block`, a `Ball` and `bounds()` have just the cells that they should.

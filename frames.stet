@@ -38,7 +38,8 @@ pub const most_columns = 1 << 32
 // The size of a saved terrain.
 pub data Header { width: Height, length: Height, height: Height }
 
-pub fn Header.is_too_large(self) -> Bool { @width * @length > most_columns }
+pub fn Header.column_count(self) -> Int { @width * @length }
+pub fn Header.is_too_large(self) -> Bool { @column_count() > most_columns }
 
 // Makes a save. Each section is freed once it's copied, so that there's never a second copy of all.
 pub fn seal(header: Header, take sections: List<List<u8>>) -> List<u8> {
@@ -66,15 +67,21 @@ pub fn seal(header: Header, take sections: List<List<u8>>) -> List<u8> {
 pub data Frame { header: Header, sections: List<[u8]> }
 
 // The check value comes before the version, so that damage to that isn't taken for a later one.
-pub fn open(bytes: [u8]) -> Frame fails SaveError {
+pub fn open(bytes: [u8], column_limit: Int) -> Frame fails SaveError {
   claim never panics
   claim if succeeds {
-    result.contents().is_valid() and bytes == result.contents().code()
+    result.contents().is_valid()
+      and bytes == result.contents().code()
+      and result.header.column_count() <= column_limit
   }
 
   claim every contents: Contents {
     if contents.is_valid() and bytes == contents.code() {
-      succeeds and result.contents() == contents
+      if succeeds {
+        result.contents() == contents
+      } else {
+        contents.header.column_count() > column_limit
+      }
     }
   }
 
@@ -86,7 +93,7 @@ pub fn open(bytes: [u8]) -> Frame fails SaveError {
 
   var input = Input { rest: bytes[signature.size + 1..end] }
   header = read_header(edit input) else fail :damaged
-  if header.is_too_large() { fail :too_large }
+  if header.is_too_large() or header.column_count() > column_limit { fail :too_large }
   sections = read_sections(edit input, min(header.length, most_sections)) else fail :damaged
   if not input.rest.is_empty() { fail :damaged }
   Frame { header, sections }

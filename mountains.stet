@@ -336,7 +336,8 @@ pub fn Terrain.save_part(
 }
 
 // Makes the terrain that was saved. The bytes may come from anywhere, since it refuses any that
-// saving couldn't have given.
+// saving couldn't have given. A few of them can describe a world that's costly to edit, so for a
+// stranger's, give the most columns that you'll take. A limit of over 2^32 counts as 2^32.
 pub fn Terrain.load(bytes: [u8], column_limit: Int = most_columns) -> Terrain fails SaveError {
   claim if succeeds { result.is_saved_as(bytes) }
   claim if succeeds { result.width * result.length <= column_limit }
@@ -352,8 +353,7 @@ pub fn Terrain.load(bytes: [u8], column_limit: Int = most_columns) -> Terrain fa
     }
   }
 
-  _ = column_limit
-  loaded = Grid.load(bytes)
+  loaded = Grid.load(bytes, column_limit)
   Terrain { width: loaded.width, length: loaded.length, height: loaded.height, grid: loaded }
 }
 

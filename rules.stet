@@ -193,9 +193,9 @@ pub proof fn ball_is_exact(ball: Ball, x: Coordinate, y: Coordinate, z: Int) {
 }
 
 // What's saved is what's loaded.
-pub proof fn save_is_loaded(terrain: Terrain, bytes: [u8]) {
+pub proof fn save_is_loaded(terrain: Terrain, bytes: [u8], column_limit: Int) {
   require terrain.is_saved_as(bytes)
-  claim if Terrain.load(bytes) returns loaded { loaded.is_same_as(terrain) }
+  claim if Terrain.load(bytes, column_limit) returns loaded { loaded.is_same_as(terrain) }
 }
 
 pub proof fn part_is_loaded(
@@ -205,9 +205,10 @@ pub proof fn part_is_loaded(
   width: Extent,
   length: Extent,
   bytes: [u8],
+  column_limit: Int,
 ) {
   require whole.cutout(x, y, width, length).is_saved_as(bytes)
-  claim if Terrain.load(bytes) returns loaded {
+  claim if Terrain.load(bytes, column_limit) returns loaded {
     loaded.width == width and loaded.length == length and loaded.is_part_of(whole, x, y)
   }
 }
@@ -235,14 +236,14 @@ pub proof fn part_is_saved_like_a_terrain(
 }
 
 // A save that's cut short, has bytes added or has one byte changed is never loaded.
-pub proof fn damage_is_refused(terrain: Terrain, saved: [u8], damaged: [u8]) {
+pub proof fn damage_is_refused(terrain: Terrain, saved: [u8], damaged: [u8], column_limit: Int) {
   require terrain.is_saved_as(saved) and damaged != saved
   require damaged.is_prefix_of(saved)
     or saved.is_prefix_of(damaged)
     or any at in 0..min(saved.size, damaged.size) { damaged == saved.with_item_at(at, damaged[at]) }
-  claim not (Terrain.load(damaged) succeeds)
+  claim not (Terrain.load(damaged, column_limit) succeeds)
 
-  if Terrain.load(damaged) returns loaded {
+  if Terrain.load(damaged, column_limit) returns loaded {
     frames.codes_are_far_apart(terrain.grid.whole().contents(), loaded.grid.whole().contents())
   }
 }

@@ -20,15 +20,22 @@ pub fn save(source: Placed, width: Height, length: Height) -> List<u8> fails Sav
   frames.seal(header, sections)
 }
 
-pub fn Grid.load(bytes: [u8]) -> Grid fails SaveError {
-  claim if succeeds { result.whole().is_saved_as(bytes) }
+pub fn Grid.load(bytes: [u8], column_limit: Int) -> Grid fails SaveError {
+  claim if succeeds {
+    result.whole().is_saved_as(bytes) and result.width * result.length <= column_limit
+  }
+
   claim every cutout: Cutout {
     if cutout.is_saved_as(bytes) {
-      if succeeds { result.is_copy_of(cutout) } else { bytes.size > pool.most_slots }
+      if succeeds {
+        result.is_copy_of(cutout)
+      } else {
+        cutout.width * cutout.length > column_limit or bytes.size > pool.most_slots
+      }
     }
   }
 
-  frame = frames.open(bytes)
+  frame = frames.open(bytes, column_limit)
   Header { width, length, height } = frame.header
   outcomes = for_each_band(length, width * length >= least_to_share, number => {
     load_band(frame.sections[number], (length - number).ceil_div(band_count) * width, height)
