@@ -1,8 +1,8 @@
 // An island, a road or a ball in a far larger world should cost about what it would by itself. A
 // process's peak never falls, so these run in order of the memory that they're allowed.
 import io
-import mountains { Material, Terrain }
-import mountains/brushes { Ball, Block, Tunnel, point }
+import mountains { Material, NoRoom, Terrain }
+import mountains/brushes { Ball, Block, Point, Tunnel, point }
 
 const side = 8192
 
@@ -82,6 +82,69 @@ fn edits_pass_quickly(height: Int) {
   check_peak("specks in the largest worlds", 150)
 }
 
+// Makes an edit, which has to take under a tenth of a second. Other scripts are using the cores, so
+// it gets several tries.
+fn quickly(edit world: Terrain, change: fn(edit Terrain) -> Int) -> Int {
+  for _ in 0..5 {
+    var changed = copy world
+    start = Clock.monotonic()
+    count = change(edit changed)
+    if Clock.monotonic() - start < 100ms {
+      world = changed
+      return count
+    }
+  }
+
+  panic("an edit to {world.width} x {world.length} columns took over a tenth of a second")
+}
+
+fn drop(edit world: Terrain, load: Terrain) -> Int {
+  world.drop_terrain(load, point(0, 0, 0)) catch full { panic("{full}") }
+}
+
+fn ball_is_added(width: Int, length: Int, height: Int, center: Point, at: Point) {
+  var world = Terrain(width, length, height), other = Terrain(width, length, height)
+  other.fill(Ball { center, radius: 100 }, rock)
+  check(quickly(edit world, (edit w) => w.union(other, at)) == ball_cells, "the ball is added")
+  check(world.surface(center.x + at.x, center.y + at.y) == 601, "it's where it was placed")
+  check(quickly(edit world, (edit w) => w.union(other, at)) == 0, "it's only added once")
+
+  world = Terrain(width, length, height)
+  check(quickly(edit world, (edit w) => drop(edit w, other)) == ball_cells, "the ball is dropped")
+  check(world.surface(center.x, center.y) == 201, "it's on the ground")
+}
+
+fn ball_is_refused(height: Int) {
+  var world = Terrain(65_536, 65_536, height), other = Terrain(65_536, 65_536, height)
+  other.fill(Ball { center: point(30_000, 30_000, 500), radius: 100 }, rock)
+  for (x, y) in [(10, 10), (30_050, 29_990), (29_950, 30_010)] {
+    world.fill(Block { low: point(x, y, 0), high: point(x + 1, y + 1, 1000) }, 1)
+  }
+
+  before = world.save()
+  is_named = quickly(edit world, (edit w) => {
+    _ = w.drop_terrain(other, point(0, 0, 0)) catch full {
+      return Int(full == NoRoom { x: 30_050, y: 29_990 })
+    }
+
+    0
+  })
+
+  check(is_named == 1, "the drop is refused at the first column that has no room")
+  check(world.save() == before, "it changes nothing")
+}
+
+fn balls_in_nearly_empty_terrains() {
+  for height in [1000, 100_000] {
+    ball_is_added(65_536, 65_536, height, point(30_000, 30_000, 500), point(5, -7, 0))
+    ball_is_added(16_777_215, 256, height, point(9_000_000, 128, 500), point(0, 0, 0))
+    ball_is_added(256, 16_777_215, height, point(128, 9_000_000, 500), point(0, 0, 0))
+    ball_is_refused(height)
+  }
+
+  check_peak("adding and dropping a ball", 150)
+}
+
 fn raise_island(edit world: Terrain) {
   for k in 0..5 {
     layer = Block { low: point(3000, 3000, 100 * k), high: point(4500, 4500, 100 * k + 100) }
@@ -126,6 +189,7 @@ fn main() {
   for height in heights { copied_ball(height) }
   for height in heights { ball_in_the_largest_world(height) }
   for height in heights { edits_pass_quickly(height) }
+  balls_in_nearly_empty_terrains()
   for height in heights { island(height) }
   for height in heights { compacted_island(height) }
 }
