@@ -2,12 +2,15 @@
 // process's peak never falls, so these run in order of the memory that they're allowed.
 import io
 import mountains { Material, NoRoom, Terrain }
+import random { Rng }
 import mountains/brushes { Ball, Block, Point, Tunnel, point }
 
 const side = 8192
 
 // The first has lines, and the second is too tall for them.
 const heights = [8192, 100_000]
+
+const footprints = [(65_536, 65_536), (16_777_215, 256), (256, 16_777_215), (4, 16_777_215)]
 
 const rock: Material = 2
 const ball_cells = 4_187_857
@@ -57,7 +60,7 @@ fn ball_in_the_largest_world(height: Int) {
 
 // Going through every column, or even every row, of the longest of these would take seconds.
 fn edits_pass_quickly(height: Int) {
-  for (width, length) in [(65_536, 65_536), (16_777_215, 256), (256, 16_777_215), (4, 16_777_215)] {
+  for (width, length) in footprints {
     var world = Terrain(width, length, height), other = Terrain(width, length, height)
     for (x, y) in [(0, 0), (width / 2, length / 2), (width - 1, length - 1)] {
       speck = Ball { center: point(x, y, 9), radius: 0 }
@@ -145,6 +148,52 @@ fn balls_in_nearly_empty_terrains() {
   check_peak("adding and dropping a ball", 150)
 }
 
+// Each edit that takes another terrain should cost what that one's specks do.
+fn specks_cost_little(specks: Terrain, count: Int) {
+  var world = Terrain(specks.width, specks.length, specks.height)
+  check(quickly(edit world, (edit w) => w.union(specks)) == count, "the specks are added")
+  check(quickly(edit world, (edit w) => w.paint_from(specks).total) == 0, "they're painted")
+  refused = quickly(edit world, (edit w) => w.drop_terrain(specks, point(0, 0, 0)) catch _ { -1 })
+  check(refused == if count > 0 { -1 } else { 0 }, "they can't be dropped into themselves")
+  check(quickly(edit world, (edit w) => w.subtract(specks).total) == count, "they're subtracted")
+  check(quickly(edit world, (edit w) => drop(edit w, specks)) == count, "they're dropped")
+  check(quickly(edit world, (edit w) => w.put(specks, 0, 0)) == 2 * count, "they're put back")
+}
+
+// The specks lie in a box, which may be one row, one column of each row, or the whole terrain.
+fn drawn_specks(edit rng: Rng, width: Int, length: Int, height: Int) {
+  (across, along) = ([1, width][rng.below(2)], [1, length][rng.below(2)])
+  (left, near) = (rng.below(width - across + 1), rng.below(length - along + 1))
+  var specks = Terrain(width, length, height), count = 0
+  for _ in 0..[0, 3, 5000][rng.below(3)] {
+    center = point(left + rng.below(across), near + rng.below(along), 9)
+    count += specks.fill(Ball { center, radius: 0 }, rock)
+  }
+
+  specks_cost_little(specks, count)
+}
+
+// Ground that's under the other terrain's empty columns needn't be visited either, even in rows
+// that it uses. Visiting it would take about a second.
+fn wall_on_a_plain(height: Int) {
+  var world = Terrain(side, 1024, height), wall = Terrain(side, 1024, height)
+  world.fill(Block { low: point(0, 0, 0), high: point(side, 1024, 1) }, rock)
+  for x in [0, side - 1] {
+    wall.fill(Block { low: point(x, 0, 900), high: point(x + 1, 1024, 901) }, rock)
+  }
+
+  added = quickly(edit world, (edit w) => {
+    var total = 0
+    for _ in 0..10 {
+      total += w.union(wall) + w.subtract(wall).total + drop(edit w, wall)
+    }
+
+    total
+  })
+
+  check(added == 10 * 3 * 2048, "the walls are added, subtracted and dropped")
+}
+
 fn raise_island(edit world: Terrain) {
   for k in 0..5 {
     layer = Block { low: point(3000, 3000, 100 * k), high: point(4500, 4500, 100 * k + 100) }
@@ -192,4 +241,10 @@ fn main() {
   balls_in_nearly_empty_terrains()
   for height in heights { island(height) }
   for height in heights { compacted_island(height) }
+  for height in heights { wall_on_a_plain(height) }
+
+  var rng = random.new(1)
+  for (width, length) in footprints {
+    for round in 0..24 { drawn_specks(edit rng, width, length, heights[round % 2]) }
+  }
 }

@@ -1,8 +1,9 @@
 // A terrain's size should follow the ground that's in use, whatever its outline, wherever it lies
 // and however it got there.
-import mountains { Layer, Material, Terrain }
+import mountains { Layer, Material, NoRoom, Terrain }
 import random { Rng }
 import mountains/brushes { Ball, Block, Brush, Point, Tunnel, point }
+import ./examples { span }
 
 const rock: Material = 2
 
@@ -108,4 +109,38 @@ test "an edit to a large part of a mostly empty world reaches each speck that's 
   for (x, y) in specks {
     expect terrain.surface(x, y) == if inside.has((x, y)) { 0 } else { 10 }
   }
+}
+
+// The other terrain has rows and strips that are skipped, and may hang over any of the sides.
+test "a union or a drop reaches each speck of a terrain that's mostly empty" (seed: u64) {
+  var rng = random.new(seed)
+  (width, length) = footprints[rng.below(footprints.size)]
+  var terrain = Terrain(width, length, [1000, 100_000][rng.below(2)])
+  var other = Terrain(width + rng.below(40), length + rng.below(40), [99, 100_000][rng.below(2)])
+  at = point(rng.below(width) - width / 2, rng.below(length) - length / 2, 20)
+
+  // Some are at the edges, or in the row of the one before.
+  var specks = Set<(Int, Int)>(), y = 0
+  for _ in 0..rng.below(20) {
+    x = [rng.below(width), at.x, at.x + other.width - 1, width - rng.below(2)][rng.below(4)]
+    y = [y, rng.below(length), at.y, at.y + other.length - 1, length - rng.below(2)][rng.below(5)]
+    speck = Ball { center: point(x - at.x, y - at.y, 9), radius: 0 }
+    if other.fill(speck, rock) == 1 and 0 <= x < width and 0 <= y < length { specks.add((x, y)) }
+  }
+
+  expect terrain.drop_terrain(other, at) == specks.size
+  expect terrain.union(other, at) == specks.size
+  for (x, row) in specks {
+    expect terrain.spans(x, row) == [span(0, 1, rock), span(29, 30, rock)]
+  }
+
+  // Each that's left is in the way of a drop, until it's the first and is cut.
+  for (x, row) in specks.keys().sorted_by(place => (place.1, place.0)).first_items(3) {
+    full = NoRoom { x, y: row }
+    expect (terrain.drop_terrain(other, at) catch named { -Int(named == full) }) == -1
+    terrain.cut(Ball { center: point(x, row, 29), radius: 0 })
+  }
+
+  expect terrain.subtract(other, at).total == max(specks.size - 3, 0)
+  expect terrain.cut(terrain.bounds()).total == specks.size
 }
