@@ -9,7 +9,7 @@
 3. A cut never takes a protected material, and it tells me exactly how many cells it took.
 4. In the columns within my terrain, dropping or settling never loses or makes a cell, and never swaps two layers.
 5. Floors and ceilings are where the cells really are.
-6. Time and memory depend on spans, and not on how many cells are in them. An edit may take time for all the spans of each column that it visits. An edit that only passes over an empty column takes no memory for it, and a cut, a repainting, a renumbering, a settling, a `put`, a save or a load passes quickly over empty ground. A small part costs little, however large its world is.
+6. Time and memory depend on spans, and not on how many cells are in them. An edit may take time for all the spans of each column that it visits. An edit that only passes over an empty column takes no memory for it, and a cut, a repainting, a renumbering, a settling, a `put`, a save or a load passes quickly over empty ground. A union or a drop of another terrain passes quickly over that one's, whatever its shape, and also when the drop is refused. A small part costs little, however large its world is.
 7. My answers are the same on any number of cores, and whichever form a column is kept in.
 8. My terrain has no cells above its height.
 9. No call panics, unless my own brush does, a pool passes 16 GiB or a count passes 2^63. Passing an argument that's outside README.md's limits is my own bug, and stops my program before the call begins.

@@ -171,7 +171,7 @@ Memory follows the ground that's in use. A band stores its columns in *strips* o
 | A thin road from corner to corner | 8192 × 8192 | 12 MiB | 10 MiB |
 | A ball of radius 100 | 65,536 × 65,536 | 5 MiB | 5 MiB |
 
-`cut`, `subtract`, `paint`, `paint_from`, `renumber` and `settle` skip the strips that aren't stored, so over all of that last world they take about a millisecond. The edits that add cells still visit every column of their shape, which for `union` and `drop_terrain` is the whole of the other terrain, empty or not. For one of that size, they take about 9 and 17 seconds on four cores.
+`cut`, `subtract`, `paint`, `paint_from`, `renumber` and `settle` skip the strips that aren't stored, so over all of that last world they take about a millisecond. `union`, `drop_terrain`, `subtract` and `paint_from` skip those that the other terrain doesn't store, so adding or dropping that world takes a few milliseconds, even if the drop is refused. `fill` and `drop_layers` visit every column of their brush.
 
 Room that's no longer needed is kept for reuse, and so are strips that have been emptied. `compact()` gives both back, and changes to the shortest lines that will do. The program's allocator may keep what it's given for the next use, and not return it to the system. `byte_size()` is the size of the lines, pools and directories. It leaves out a few KiB for each terrain, the spare capacity of its lists, and the working space that edits keep, which is a few times the longest column that each band has handled.
 
@@ -233,6 +233,6 @@ A program that uses this package proves its internal preconditions again for its
 - Which `SaveError` a refused load gives.
 - Time and memory, including the bound on loading.
 
-The tests make random edits, with every kind of brush, to both a terrain and a plain grid of cells, and compare the two. They do that on small, wide and crowded terrains, and at the top of those that are 65,279, 65,280 and 16,777,215 cells tall. They compare lines with the pool in the same way, and test/optimized.stet does so in a real build, with its vectors and threads. It also scatters edits over larger terrains, and compares one that stores few of its strips with one that stores them all. test/large.stet runs a million columns of the greatest height, and one column of 16 million spans. test/memory.stet passes each kind of edit over square, wide and long terrains of 67 million columns that are nearly all empty, and fails if the process passes 250 MiB. tests/ground.tests bounds `byte_size` by the columns in use, for ground that's drawn at random. test/empty_ground.stet checks the peak for an island, a road and a copied ball, and times edits over the largest terrains.
+The tests make random edits, with every kind of brush, to both a terrain and a plain grid of cells, and compare the two. They do that on small, wide and crowded terrains, and at the top of those that are 65,279, 65,280 and 16,777,215 cells tall. They compare lines with the pool in the same way, and test/optimized.stet does so in a real build, with its vectors and threads. It also scatters edits over larger terrains, and compares one that stores few of its strips with one that stores them all. test/large.stet runs a million columns of the greatest height, and one column of 16 million spans. test/memory.stet passes each kind of edit over square, wide and long terrains of 67 million columns that are nearly all empty, and fails if the process passes 250 MiB. tests/ground.tests bounds `byte_size` by the columns in use, for ground that's drawn at random. test/empty_ground.stet checks the peak for an island, a road and a copied ball, and times edits over the largest terrains. Those that take another terrain are timed with a ball, with specks that are drawn at random, and over full ground.
 
 The random edits include `put`, `renumber`, and replacing the terrain by loading its save. Their saves are compared with those of a plain writer that follows this page. tests/refusals.tests tries every shorter length and every changed byte of a save, and forgeries of each kind. test/saved_ground.stet saves, loads and puts back specks in the largest terrains and a column of 16 million runs, and checks the time and the peak. test/saved_world.sh checks the benchmark's world on one core and on four. Its times are checked by slow/save_times.sh, which needs the machine to itself and so isn't in the gate. test/renumbered_world.sh and slow/renumbering_times.sh do the same for renumbering that world, and a ball in the largest one.

@@ -2,6 +2,7 @@
 // given cells are stored, and the others read as empty.
 part loading, proofs/band, proofs/loading
 
+import ./brushes { Range }
 import ./directory { Directory, strip_size }
 import ./edits { Edit }
 import ./fields { Input }
@@ -77,6 +78,19 @@ pub fn Band.next_stored(self, from: Int, to: Int) -> Int {
   claim from <= result <= to and every index in from..result { @runs(index) == [] }
 
   @directory.next_stored(from, to)
+}
+
+// The first stretch of the columns from..to that may have cells. It's empty if there's none.
+pub inline fn Band.next_stretch(self, from: Int, to: Int) -> Range {
+  proved require @is_sound() and 0 <= from <= to <= @size
+  claim result.is_stretch_of(Range { from, to })
+    and every index in from..result.from { @runs(index) == [] }
+
+  first = @next_stored(from, to)
+  Range {
+    from: first,
+    to: if first == to { to } else { first + @directory.stretch(first, to).count },
+  }
 }
 
 // No surface of the columns from..to is higher than this.

@@ -16,6 +16,11 @@ pub fn Range.is_empty(self) -> Bool { @from >= @to }
 
 internal spec fn Range.has(self, n: Int) -> Bool { @from <= n < @to }
 
+// It's within `whole`, and it's only empty if it's at the end of that.
+internal spec fn Range.is_stretch_of(self, whole: Range) -> Bool {
+  whole.from <= @from <= @to <= whole.to and (@from < @to or @to == whole.to)
+}
+
 // A shape with at most one unbroken stretch of cells in each column. For one with more, use a
 // Terrain. A brush may reach outside the terrain, which only asks about its own columns.
 pub trait Brush {

@@ -10,7 +10,7 @@ import ./outlines { Draft }
 import ./pens { Filler, Pen }
 import ./plans { Plan, Raised }
 import ./queries { Ceiling, Surface }
-import ./runs { Height, Material, Run, air, cell, end_of, is_gap, is_packed, start_of }
+import ./runs { Height, Material, Run, air, cell, end_of, is_gap, is_packed, max_height, start_of }
 import ./volumes { Volumes }
 
 // A change to some of a terrain's columns, each of which is changed without looking at the others.
@@ -41,6 +41,28 @@ pub trait Edit {
   // Whether it may put cells in any empty column. If it can't, it needn't visit them.
   can_add(self) -> Bool uses nothing
     claim result or every x: Coordinate, y: Coordinate { @plan(x, y).is_done([], []) }
+
+  // The first of a band's rows from y on that it has to visit. It only looks at those before
+  // `until`.
+  next_row(self, y: Height, _until: Height) -> Int uses nothing {
+    proved require @ys().from <= y < _until <= @ys().to
+    claim y <= result and (result - y) % band_count == 0
+    claim every x: Coordinate, row: Coordinate {
+      if y <= row < result and (row - y) % band_count == 0 { @plan(x, row).is_idle(@height()) }
+    }
+
+    y
+  }
+
+  // The first stretch of a row's columns `xs` that it has to visit.
+  next_stretch(self, _y: Height, xs: Range) -> Range uses nothing {
+    proved require @ys().has(_y)
+      and max(@xs(_y).from, 0) <= xs.from < xs.to <= min(@xs(_y).to, max_height)
+    claim result.is_stretch_of(xs)
+    claim every x in xs.from..result.from { @plan(x, _y).is_idle(@height()) }
+
+    xs
+  }
 
   // Whether it can leave a gap where there was none.
   makes_gaps(self) -> Bool uses nothing { true }
@@ -197,6 +219,15 @@ pub inline fn Placed.next_column(self, x: Height, y: Height, to: Height) -> Int 
   @at.x + @grid.next_column(x - @at.x, y - @at.y, to - @at.x)
 }
 
+// The first stretch of a row's columns `xs` that it may have cells over.
+inline fn Placed.next_stretch(self, y: Height, xs: Range) -> Range {
+  proved require @ys().has(y) and @xs().from <= xs.from < xs.to <= @xs().to
+  claim result.is_stretch_of(xs) and every x in xs.from..result.from { @runs(x, y) == [] }
+
+  found = @grid.next_stretch(y - @at.y, Range { from: xs.from - @at.x, to: xs.to - @at.x })
+  Range { from: @at.x + found.from, to: @at.x + found.to }
+}
+
 // The first of a band's rows from y on that it may have cells over.
 pub fn Placed.next_row(self, y: Height, until: Height) -> Int {
   proved require @ys().from <= y < until <= @ys().to
@@ -224,6 +255,8 @@ pub Stamping<P> is Edit {
   fn y_range(self) -> Range { @stamp.ys() }
   fn x_range(self, _y: Coordinate) -> Range { @stamp.xs() }
   fn can_add(self) -> Bool { @pen.fills() }
+  fn next_row(self, y: Height, until: Height) -> Int { @stamp.next_row(y, until) }
+  fn next_stretch(self, y: Height, xs: Range) -> Range { @stamp.next_stretch(y, xs) }
 
   fn adds_to(self, x: Coordinate, y: Coordinate) -> Bool {
     @pen.fills() and @stamp.has_cells_within(x, y, @height)
@@ -411,6 +444,8 @@ pub Landing is Edit {
   fn y_range(self) -> Range { @load.ys() }
   fn x_range(self, _y: Coordinate) -> Range { @load.xs() }
   fn can_add(self) -> Bool { true }
+  fn next_row(self, y: Height, until: Height) -> Int { @load.next_row(y, until) }
+  fn next_stretch(self, y: Height, xs: Range) -> Range { @load.next_stretch(y, xs) }
 
   fn adds_to(self, x: Coordinate, y: Coordinate) -> Bool {
     proof gravity.filled_with_landing([], [], [], [], @load.at.z)

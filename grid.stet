@@ -121,6 +121,16 @@ pub inline fn Grid.next_column(self, x: Int, y: Int, to: Int) -> Int {
   x + @band(y).next_stored(index, index + to - x) - index
 }
 
+// The first stretch of a row's columns `xs` that may have cells.
+pub inline fn Grid.next_stretch(self, y: Int, xs: Range) -> Range {
+  proved require @has(xs.from, y) and xs.from < xs.to <= @width
+  claim result.is_stretch_of(xs) and every x in xs.from..result.from { @runs(x, y) == [] }
+
+  start = @index(xs.from, y) - xs.from
+  found = @band(y).next_stretch(start + xs.from, start + xs.to)
+  Range { from: found.from - start, to: found.to - start }
+}
+
 // The first of a band's rows from y on that may have cells. It only looks at those before `until`.
 pub fn Grid.next_row(self, y: Int, until: Height) -> Int {
   proved require 0 <= y < until <= @length

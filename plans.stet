@@ -64,6 +64,27 @@ pub spec fn Plan.fits(self, column: [Run], height: Int) -> Bool {
   }
 }
 
+// It brings an empty column of another terrain, so it fits any column and leaves it as it is.
+pub spec fn Plan.is_idle(self, height: Int) -> Bool {
+  opaque
+
+  claim every column: [Run] { not result or @fits(column, height) }
+
+  match self {
+    :draw(_, :stamp(other)) | :land(other) => other.column == [] and other.height <= height
+    :skip | :draw(_, :stretch(_, _, _)) | :pile(_) | :settle(_) => false
+  }
+}
+
+pub proof fn idle_is_done(plan: Plan, column: [Run], height: Int) {
+  require plan.is_idle(height)
+  claim plan.is_done(column, column)
+
+  if plan is :land(load) {
+    gravity.filled_with_landing(column, column, [], [], load.lift)
+  }
+}
+
 pub proof fn can_resume(plan: Plan, before: [Run], now: [Run], height: Int) {
   require plan.is_underway(before, now) and plan.fits(before, height)
   claim plan.fits(now, height)

@@ -1,5 +1,5 @@
-// Gives columns the cells of another terrain's. An Edit that can add cells visits every column of
-// its shape, so this isn't one: it only visits those that either terrain has stored.
+// Gives columns the cells of another terrain's. It visits those that either terrain has stored, and
+// only skips ground that's empty in both. An Edit can't do that, so this isn't one.
 part of grid
 
 // Returns the number of cells that changed.

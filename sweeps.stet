@@ -5,7 +5,7 @@ part of grid
 const least_to_share = 512
 
 // An edit to this many columns has rows that the processor fetches ahead by itself, and it pays to
-// look for empty rows that it can skip.
+// look for empty ground that it can skip.
 const least_for_large = 16_384
 
 // Fewer rows than this are visited one by one, even if they're empty.
@@ -17,8 +17,9 @@ const rows_ahead = 4
 // Columns that are in the pool are edited this many at a time, so that their cache misses overlap.
 const batch_size = 64
 
-// A drop checks this many rows at a time, so that their answers take little memory.
-const rows_to_check = 4096
+// A drop checks this many rows first, and then as many as it has so far. That way an early refusal
+// doesn't wait for the whole terrain, and a long terrain is only shared out a few times.
+const least_to_check = 4096
 
 // The columns of a row that an edit covers.
 data Row { first: Place, count: Height }
@@ -231,10 +232,16 @@ fn sweep_band(edit band: Band, job: any Edit, share: Share, is_large: Bool, edit
     row = row_of(job, y, share.width)
     spec (earlier, was_left) = (band, left)
     proof row_is_ready(band, old band, job, share, y, left, row)
-    band.edit_row(job, row.first, row.count, edit left, edit changed)
+    edit_stretches(edit band, job, row, is_large, edit left, edit changed)
     proof swept_row(old band, earlier, band, job, share, y, row, was_left, left)
     proof skips_others(band, old band, job, share, y + 1, y + band_count, left, left)
     y += band_count
+    if is_large and y < ys.to {
+      needed = job.next_row(y, ys.to)
+      proof skips_idle_rows(band, old band, job, share, y, needed, left)
+      y = needed
+    }
+
     if is_large and not job.can_add() {
       used = share.used_row_from(band, y, ys.to)
       proof skips_empty_rows(band, old band, job, share, y, used, left)
@@ -248,6 +255,37 @@ fn sweep_band(edit band: Band, job: any Edit, share: Share, is_large: Bool, edit
     spec finished = band
     band.widen_if_crowded()
     proof stays_swept(band, finished, old band, job, share, y)
+  }
+}
+
+// Edits a row. A large edit only goes to the stretches that it has to visit.
+inline fn edit_stretches(
+  edit band: Band,
+  job: any Edit,
+  row: Row,
+  is_large: Bool,
+  edit left: List<Place>,
+  edit changed: Volumes,
+) {
+  proved require band.is_sound() and band.can_edit(job, row.first, row.count) and row.is_within(job)
+  claim band.is_sound() and band.has_edited(old band, job, row.first, row.count, left, old left)
+  claim band.has_counted(old band, job, changed, old changed)
+
+  first = row.first
+  var done = 0
+  while done < row.count {
+    invariant 0 <= done <= row.count and band.is_sound()
+    invariant band.has_edited(old band, job, first, done, left, old left)
+    invariant band.has_counted(old band, job, changed, old changed)
+
+    rest = Range { from: first.x + done, to: first.x + row.count }
+    xs = if is_large { job.next_stretch(first.y, rest) } else { rest }
+    (skipped, count) = (xs.from - first.x, xs.to - xs.from)
+    spec (earlier, so_far) = (band, left)
+    proof passes_idle_columns(old band, band, job, row, done, skipped, count, left, old left)
+    band.edit_row(job, first.step(skipped), count, edit left, edit changed)
+    proof edited_further(old band, earlier, band, job, row, skipped, count, left, so_far, old left)
+    done = skipped + count
   }
 }
 
@@ -303,15 +341,58 @@ pub fn Grid.first_misfit(self, job: any Drop) -> Place? {
   while first < ys.to {
     invariant ys.from <= first and every done in 0..first { @has_room_in_row(job, done, @width) }
 
-    count = min(rows_to_check, ys.to - first)
-    misfits = parallel.filled_by(count, row => @misfit_in_row(job, first + row))
-    for row, misfit in misfits {
-      invariant every done in 0..first + row { @has_room_in_row(job, done, @width) }
+    until = min(first + max(least_to_check, first - ys.from), ys.to)
+    if @misfit_in_rows(job, first, until) is some(place) { return place }
+    first = until
+  }
 
-      if misfit is some(place) { return place }
+  none
+}
+
+// Checks the rows from..until, with each band's on a core of its own.
+fn Grid.misfit_in_rows(self, job: any Drop, from: Height, until: Height) -> Place? {
+  proved require job.height() == @height
+    and job.ys().from <= from < until <= min(job.ys().to, @length)
+  claim every y in from..(result?.y else until) { @has_room_in_row(job, y, @width) }
+  claim if result is some(place) { place.y < until and @is_first_misfit(job, place) }
+
+  misfits = parallel.filled_by(band_count, ahead => @misfit_in_band(job, from + ahead, until))
+  var first: Place? = none
+  for ahead, misfit in misfits {
+    invariant if first is some(place) { place.y < until and @is_first_misfit(job, place) }
+    invariant every y in from..(first?.y else until) {
+      (y - from) % band_count >= ahead or @has_room_in_row(job, y, @width)
     }
 
-    first += count
+    if misfit is some(place) and place.y < (first?.y else until) { first = place }
+  }
+
+  first
+}
+
+// Checks the rows from..until that are in the same band as the first.
+fn Grid.misfit_in_band(self, job: any Drop, from: Size, until: Height) -> Place? {
+  proved require job.height() == @height
+    and job.ys().from <= from
+    and until <= min(job.ys().to, @length)
+  claim every y in from..(result?.y else until) {
+    (y - from) % band_count != 0 or @has_room_in_row(job, y, @width)
+  }
+
+  claim if result is some(place) { place.y < until and @is_first_misfit(job, place) }
+
+  var y = from
+  while y < until {
+    invariant y >= from and (y - from) % band_count == 0
+    invariant every done in from..min(y, until) {
+      (done - from) % band_count != 0 or @has_room_in_row(job, done, @width)
+    }
+
+    y = job.next_row(y, until)
+    if y >= until { break }
+
+    if @misfit_in_row(job, y) is some(place) { return place }
+    y += band_count
   }
 
   none
@@ -326,9 +407,18 @@ fn Grid.misfit_in_row(self, job: any Drop, y: Height) -> Place? {
   }
 
   xs = clipped(job.x_range(y), @width)
-  if xs.is_empty() { return none }
-  x = try job.first_misfit(self, y, xs)
-  Place { x, y, index: @index(x, y) }
+  var from = xs.from
+  while from < xs.to {
+    invariant xs.from <= from <= @width and @has_room_in_row(job, y, from)
+
+    stretch = job.next_stretch(y, Range { from, to: xs.to })
+    if stretch.is_empty() { break }
+
+    if job.first_misfit(self, y, stretch) is some(x) { return Place { x, y, index: @index(x, y) } }
+    from = stretch.to
+  }
+
+  none
 }
 
 // The number of columns that a shape covers, though it stops counting once there are `enough`. An

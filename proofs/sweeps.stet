@@ -9,6 +9,13 @@ spec fn Row.is_of(self, job: any Edit, y: Height, width: Height) -> Bool {
     and @count == max(xs.to - xs.from, 0)
 }
 
+spec fn Row.is_within(self, job: any Edit) -> Bool {
+  xs = job.xs(@first.y)
+  0 <= @first.y <= max_height
+    and job.ys().has(@first.y)
+    and (@count == 0 or (xs.from <= @first.x and @first.x + @count <= xs.to))
+}
+
 spec fn Share.is_of(self, band: Band) -> Bool {
   0 <= @number < band_count and band.size == band_size(@number, @width, @length)
 }
@@ -112,6 +119,86 @@ proof fn skips_empty_rows(
   }
 
   claim is_swept(band, before, job, share, later, left)
+}
+
+// Nor need any edit look at rows where it's idle.
+proof fn skips_idle_rows(
+  band: Band,
+  before: Band,
+  job: any Edit,
+  share: Share,
+  until: Int,
+  later: Int,
+  left: [Place],
+) {
+  require is_swept(band, before, job, share, until, left) and later >= until
+  require every place: Place {
+    if share.has(place) and until <= place.y < later {
+      job.plan(place.x, place.y).is_idle(job.height())
+    }
+  }
+
+  claim is_swept(band, before, job, share, later, left)
+
+  prove every place: Place {
+    if share.has(place) { is_on_track(band, before, job, later, left, place) }
+  } by {
+    prove is_on_track(band, before, job, until, left, place)
+    if until <= place.y < later {
+      plans.idle_is_done(job.plan(place.x, place.y), before.runs(place.index), job.height())
+    }
+  }
+}
+
+// An edit that has done `done` columns of a row has also done the idle ones up to `skipped`, and is
+// ready for the `count` after those.
+proof fn passes_idle_columns(
+  before: Band,
+  band: Band,
+  job: any Edit,
+  row: Row,
+  done: Height,
+  skipped: Height,
+  count: Height,
+  left: [Place],
+  was_left: [Place],
+) {
+  spec first = row.first
+
+  require before.can_edit(job, first, row.count) and done <= skipped <= row.count - count
+  require band.has_edited(before, job, first, done, left, was_left)
+  require every x in first.x + done..first.x + skipped {
+    job.plan(x, first.y).is_idle(job.height())
+  }
+
+  claim band.has_edited(before, job, first, skipped, left, was_left)
+  claim band.can_edit(job, first.step(skipped), count)
+
+  prove every place: Place {
+    if place.is_within(first, skipped) and place.x >= first.x + done {
+      job.plan(place.x, place.y).is_done(before.runs(place.index), before.runs(place.index))
+    }
+  } by {
+    plans.idle_is_done(job.plan(place.x, place.y), before.runs(place.index), job.height())
+  }
+}
+
+proof fn edited_further(
+  before: Band,
+  earlier: Band,
+  band: Band,
+  job: any Edit,
+  row: Row,
+  done: Height,
+  count: Height,
+  left: [Place],
+  so_far: [Place],
+  was_left: [Place],
+) {
+  require before.can_edit(job, row.first, row.count) and done + count <= row.count
+  require earlier.has_edited(before, job, row.first, done, so_far, was_left)
+  require band.has_edited(earlier, job, row.first.step(done), count, left, so_far)
+  claim band.has_edited(before, job, row.first, done + count, left, was_left)
 }
 
 proof fn stays_swept(
