@@ -32,7 +32,7 @@
 - A drop that doesn't fit is refused whole, and nothing changes.
 - Material falls straight down. It never slides into a neighboring column.
 - Height 0 is solid ground for whatever falls, but it isn't a cell, so `floor` is none where nothing solid is below.
-- Inside solid rock, the floor and the ceiling are both the height that was asked about.
+- The ceiling is the height that was asked about just when the cell there is solid, and the floor is that height just when the cell under it is.
 - Painting a cell with the material that it already has doesn't count as a change.
 - A layer with no thickness is skipped.
 - A refused drop names the first column that has no room, in order of y and then x.

@@ -62,6 +62,21 @@ var world = Terrain.of(width, length, 8000) else {
 }
 ```
 
+## Floors and ceilings
+
+Cell z lies between the heights z and z + 1.
+
+- `floor(x, y, z)` is the top of the highest solid cell that's below cell z, or none if there isn't one. It never looks at cell z itself, and it's z just when cell z - 1 is solid.
+- `ceiling(x, y, z)` is the bottom of the lowest solid cell from cell z up, or none if there isn't one. It's z just when cell z is solid.
+
+**To tell that a cell is solid,** ask whether `material_at(x, y, z) is not none`, or whether its ceiling is z. Don't compare the floor with the ceiling. They differ in a solid cell that's at height 0 or has air under it, and in an empty column they're both none. In a column that's solid from 0 to 20 and from 25 to 40:
+
+| z | 0 | 20 | 25 | 26 | 40 |
+|-|-|-|-|-|-|
+| The cell | solid | air | solid | solid | air |
+| `floor` | none | 20 | 20 | 26 | 40 |
+| `ceiling` | 0 | 25 | 25 | 26 | none |
+
 ## Saving, loading and undoing
 
 ```stet

@@ -106,6 +106,7 @@ pub fn Terrain.material_at(self, x: Int, y: Int, z: Int) -> Material? {
 pub fn Terrain.floor(self, x: Int, y: Int, z: Int) -> Extent? {
   claim never panics
   claim is_floor(@column(x, y), z, result)
+  claim (result == z) == (@cell_at(x, y, z - 1) != air)
 
   if z > 0 and @grid.outline_at(x, y, z - 1) is some(outline) { return outline.floor(z) }
   @search(x, y, Floor { z })
@@ -115,6 +116,7 @@ pub fn Terrain.floor(self, x: Int, y: Int, z: Int) -> Extent? {
 pub fn Terrain.ceiling(self, x: Int, y: Int, z: Int) -> Extent? {
   claim never panics
   claim is_ceiling(@column(x, y), z, result)
+  claim (result == z) == (@cell_at(x, y, z) != air)
 
   if @grid.outline_at(x, y, z) is some(outline) { return outline.ceiling(z) }
   @search(x, y, Ceiling { z })

@@ -48,6 +48,17 @@ test "there's no headroom inside rock, and no ceiling under the sky" {
   expect terrain.floor(Int.max_value(), Int.min_value(), 500) is none
 }
 
+test "in the lowest cell of solid ground, the floor is what's under that ground" {
+  var terrain = Terrain(2, 2, each(100, 100_000))
+  terrain.fill(slab(0, 20), bedrock)
+  terrain.fill(slab(25, 30), bedrock)
+  terrain.fill(slab(30, 40), rock)
+  heights = [0, 20, 25, 26, 30, 40]
+  expect heights.map(z => terrain.floor(0, 0, z)) == [none, 20, 20, 26, 30, 40]
+  expect heights.map(z => terrain.ceiling(0, 0, z)) == [0, 25, 25, 26, 30, none]
+  expect heights.filter(z => terrain.material_at(0, 0, z) is not none) == [0, 25, 26, 30]
+}
+
 test "a terrain can be combined with a moved copy of itself" {
   var terrain = cliff()
   expect terrain.union(terrain, at: point(1, 0, 8950)) == 2 * 1000
