@@ -149,3 +149,16 @@ test "a terrain with no columns loads with a limit of 0" {
   bytes = Terrain(0, 0, 0).save()
   expect Terrain.load(bytes, column_limit: 0).save() == bytes
 }
+
+test "a version of 0 is only damage, so it comes after the size" {
+  huge = from_hex("4d544e5300ffffffffffff0100005a3c90da")
+  expect Terrain.load(huge) fails :too_large
+  expect Terrain.load(huge, column_limit: 1 << 60) fails :too_large
+
+  tiny = from_hex("4d544e530001000001000001000000185c0622")
+  expect Terrain.load(tiny) fails :damaged
+  expect Terrain.load(tiny, column_limit: 0) fails :too_large
+
+  later = from_hex("4d544e5302ffffffffffff01000067ec65de")
+  expect Terrain.load(later, column_limit: each(0, 1 << 32, 1 << 60)) fails :later_version
+}
