@@ -20,7 +20,9 @@ pub fn save(source: Placed, width: Height, length: Height) -> List<u8> fails Sav
   frames.seal(header, sections)
 }
 
-pub fn Grid.load(bytes: [u8], column_limit: Int) -> Grid fails SaveError {
+// Each band's pool may have room for `pool_limit` runs.
+pub fn Grid.load(bytes: [u8], column_limit: Int, pool_limit: Size = pool.most_slots) -> Grid
+    fails SaveError {
   claim if succeeds {
     result.whole().is_saved_as(bytes) and result.width * result.length <= column_limit
   }
@@ -30,7 +32,7 @@ pub fn Grid.load(bytes: [u8], column_limit: Int) -> Grid fails SaveError {
       if succeeds {
         result.is_copy_of(cutout)
       } else {
-        cutout.width * cutout.length > column_limit or bytes.size > pool.most_slots
+        cutout.width * cutout.length > column_limit or bytes.size > pool_limit
       }
     }
   }
@@ -38,17 +40,19 @@ pub fn Grid.load(bytes: [u8], column_limit: Int) -> Grid fails SaveError {
   frame = frames.open(bytes, column_limit)
   Header { width, length, height } = frame.header
   outcomes = for_each_band(length, width * length >= least_to_share, number => {
-    load_band(frame.sections[number], (length - number).ceil_div(band_count) * width, height)
+    size = (length - number).ceil_div(band_count) * width
+    load_band(frame.sections[number], size, height, pool_limit)
   })
 
   prove every number, outcome in outcomes {
-    outcome.is_of(frame.sections[number], band_size(number, width, length), height)
+    outcome.is_of(frame.sections[number], band_size(number, width, length), height, pool_limit)
   }
 
   prove every cutout: Cutout {
     if cutout.is_saved_as(bytes) {
-      cutout.contents() == frame.contents()
-        and every number, outcome in outcomes { outcome.follows(cutout.sheet(number), bytes.size) }
+      cutout.contents() == frame.contents() and every number, outcome in outcomes {
+        outcome.follows(cutout.sheet(number), bytes.size > pool_limit)
+      }
     }
   } by {
     frames.sections_are_within(frame.contents())
@@ -84,10 +88,10 @@ pub fn Grid.load(bytes: [u8], column_limit: Int) -> Grid fails SaveError {
 // A proof can't follow a parallel loop that fails, so each band's refusal is passed back like this.
 type Outcome = loaded(Band) | refused(SaveError)
 
-fn load_band(section: [u8], size: Size, height: Height) -> Outcome {
-  claim result.is_of(section, size, height)
+fn load_band(section: [u8], size: Size, height: Height, pool_limit: Size) -> Outcome {
+  claim result.is_of(section, size, height, pool_limit)
 
-  Outcome.loaded(Band.load(section, size, height)) catch problem { :refused(problem) }
+  Outcome.loaded(Band.load(section, size, height, pool_limit)) catch problem { :refused(problem) }
 }
 
 inline fn for_each_band<R>(length: Height, is_shared: Bool, make: pure fn(Int) -> R) -> List<R> {

@@ -9,7 +9,7 @@ spec fn Section.has_reached(self, sheet: Sheet, index: Int) -> Bool {
 }
 
 // It's the band that a section describes, or else there's none that could be held.
-spec fn Outcome.is_of(self, section: [u8], size: Int, height: Int) -> Bool {
+spec fn Outcome.is_of(self, section: [u8], size: Int, height: Int, pool_limit: Int) -> Bool {
   (if self is :loaded(band) {
     band.is_sound()
       and band.size == size
@@ -18,13 +18,13 @@ spec fn Outcome.is_of(self, section: [u8], size: Int, height: Int) -> Bool {
   })
     and every sheet: Sheet {
       if sheet.fits(size, height) and section == sheet.code_from(0) {
-        @follows(sheet, section.size)
+        @follows(sheet, section.size > pool_limit)
       }
     }
 }
 
-spec fn Outcome.follows(self, sheet: Sheet, byte_count: Int) -> Bool {
-  if self is :loaded(band) { band.matches(sheet, band.size) } else { byte_count > pool.most_slots }
+spec fn Outcome.follows(self, sheet: Sheet, may_overfill: Bool) -> Bool {
+  if self is :loaded(band) { band.matches(sheet, band.size) } else { may_overfill }
 }
 
 proof fn row_is_in_sheet(cutout: Cutout, y: Int) {

@@ -7,8 +7,8 @@ import ./format { checked, count, header, plain_save, record }
 
 const version_at = 4
 
-fn refusal(bytes: [u8]) -> SaveError? {
-  _ = Terrain.load(bytes) catch problem { return problem }
+fn refusal(bytes: [u8], column_limit: Int = 1 << 32) -> SaveError? {
+  _ = Terrain.load(bytes, column_limit) catch problem { return problem }
   none
 }
 
@@ -161,4 +161,26 @@ test "a version of 0 is only damage, so it comes after the size" {
 
   later = from_hex("4d544e5302ffffffffffff01000067ec65de")
   expect Terrain.load(later, column_limit: each(0, 1 << 32, 1 << 60)) fails :later_version
+}
+
+test "whichever faults a save has, the refusal is the first in README.md's table that applies" {
+  (letter, version, wrong_check) = (each<u8>('M', 'm'), each<u8>(0, 1, 2), each<u8>(0, 1))
+  (width, column_limit) = each((8, 1 << 32), (8, 8 * 257 - 1), (16_777_215, 1 << 60))
+  good = List.filled(16, u8(0))
+  sections = each<List<u8>>(good, [], good + [0], [128] + good, [1, 0] + good[1..])
+
+  var bytes = header(width, 257, 100) + sections
+  (bytes[0], bytes[version_at]) = (letter, version)
+  bytes = checked(bytes)
+  bytes[bytes.size - 1] ^= wrong_check
+
+  rows: List<(SaveError, Bool)> = [
+    (:not_a_save, letter != 'M'),
+    (:damaged, wrong_check != 0),
+    (:later_version, version > 1),
+    (:too_large, width * 257 > min(column_limit, 1 << 32)),
+    (:damaged, version != 1 or sections != good),
+  ]
+
+  expect refusal(bytes, column_limit) == rows.first_where(row => row.1)?.0
 }
