@@ -39,4 +39,5 @@
 - Every span of a dropped terrain falls, whatever its material. Its columns that are off the sides are left out and aren't counted, as in every other edit, so that a game can drop one load across neighboring terrains.
 - A cell that `put` changes from one material to another counts once.
 - A limit on columns that's below 0 lets nothing load. A terrain with no width or no length has no columns, however long its other side is.
+- Bytes that end before the height does have no size, so they're damaged and never too large. A section's records only count toward a full pool up to the first damage in that section, since what follows can't be trusted.
 - Bytes that are too short to hold the format's four letters, or no bytes at all, aren't a save. Any longer piece of a save is damaged.

@@ -250,4 +250,4 @@ A program that uses this package proves its internal preconditions again for its
 
 The tests make random edits, with every kind of brush, to both a terrain and a plain grid of cells, and compare the two. They do that on small, wide and crowded terrains, and at the top of those that are 65,279, 65,280 and 16,777,215 cells tall. They compare lines with the pool in the same way, and test/optimized.stet does so in a real build, with its vectors and threads. It also scatters edits over larger terrains, and compares one that stores few of its strips with one that stores them all. test/large.stet runs a million columns of the greatest height, and one column of 16 million spans. test/memory.stet passes each kind of edit over square, wide and long terrains of 67 million columns that are nearly all empty, and fails if the process passes 250 MiB. tests/ground.tests bounds `byte_size` by the columns in use, for ground that's drawn at random. test/empty_ground.stet checks the peak for an island, a road and a copied ball, and times edits over the largest terrains. Those that take another terrain are timed with a ball, with specks that are drawn at random, and over full ground.
 
-The random edits include `put`, `renumber`, and replacing the terrain by loading its save. Their saves are compared with those of a plain writer that follows this page. tests/refusals.tests tries every shorter length and every changed byte of a save, and forgeries of each kind. test/saved_ground.stet saves, loads and puts back specks in the largest terrains and a column of 16 million runs, and checks the time and the peak. test/saved_world.sh checks the benchmark's world on one core and on four. Its times are checked by slow/save_times.sh, which needs the machine to itself and so isn't in the gate. test/renumbered_world.sh and slow/renumbering_times.sh do the same for renumbering that world, and a ball in the largest one.
+The random edits include `put`, `renumber`, and replacing the terrain by loading its save. Their saves are compared with those of a plain writer that follows this page. tests/refusals.tests tries every shorter length and every changed byte of a save, forgeries of each kind, and saves with several faults at once. test/saved_ground.stet saves, loads and puts back specks in the largest terrains and a column of 16 million runs, and checks the time and the peak. test/saved_world.sh checks the benchmark's world on one core and on four. Its times are checked by slow/save_times.sh, which needs the machine to itself and so isn't in the gate. test/renumbered_world.sh and slow/renumbering_times.sh do the same for renumbering that world, and a ball in the largest one.

@@ -63,22 +63,24 @@ pub fn seal(header: Header, take sections: List<List<u8>>) -> List<u8> {
   out
 }
 
-// A save whose sections haven't been looked at yet.
-pub data Frame { header: Header, sections: List<[u8]> }
+// A save whose sections haven't been looked at yet. Damage around them is only noted, since one of
+// them may be too large, and that refusal comes first. Then it may not have them all.
+pub data Frame { header: Header, sections: List<[u8]>, is_damaged: Bool }
 
 // The check value comes before the version, so that damage to that isn't taken for a later one.
 pub fn open(bytes: [u8], column_limit: Int) -> Frame fails SaveError {
   claim never panics
   claim if succeeds {
-    result.contents().is_valid()
-      and bytes == result.contents().code()
-      and result.header.column_count() <= column_limit
+    result.header.column_count() <= column_limit
+      and result.sections.size <= min(result.header.length, most_sections)
+      and (result.is_damaged
+        or (result.contents().is_valid() and bytes == result.contents().code()))
   }
 
   claim every contents: Contents {
     if contents.is_valid() and bytes == contents.code() {
       if succeeds {
-        result.contents() == contents
+        not result.is_damaged and result.contents() == contents
       } else {
         contents.header.column_count() > column_limit
       }
@@ -89,14 +91,14 @@ pub fn open(bytes: [u8], column_limit: Int) -> Frame fails SaveError {
   end = bytes.size - check_size
   if end <= signature.size or bytes.le32(end) != crc32(0, bytes[..end]) { fail :damaged }
   if bytes[signature.size] > version { fail :later_version }
-  if bytes[signature.size] < version { fail :damaged }
 
   var input = Input { rest: bytes[signature.size + 1..end] }
   header = read_header(edit input) else fail :damaged
   if header.is_too_large() or header.column_count() > column_limit { fail :too_large }
-  sections = read_sections(edit input, min(header.length, most_sections)) else fail :damaged
-  if not input.rest.is_empty() { fail :damaged }
-  Frame { header, sections }
+  count = min(header.length, most_sections)
+  sections = read_sections(edit input, count)
+  is_damaged = bytes[signature.size] < version or sections.size < count or not input.rest.is_empty()
+  Frame { header, sections, is_damaged }
 }
 
 fn read_header(edit input: Input) -> Header? {
@@ -113,14 +115,14 @@ fn read_header(edit input: Input) -> Header? {
   }
 }
 
-fn read_sections(edit input: Input, count: Size) -> List<[u8]>? {
-  claim if result is some(found) {
-    found.size == count and old input.rest == sections_code(found) + input.rest
-  }
+// Reads `count` sections, or as many of them as are there.
+fn read_sections(edit input: Input, count: Size) -> List<[u8]> {
+  claim result.size <= count
+  claim if result.size == count { old input.rest == sections_code(result) + input.rest }
 
   claim every contents: Contents {
     if contents.sections.size == count and old input.rest == sections_code(contents.sections) {
-      result is some(found) and found == contents.sections
+      result == contents.sections
     }
   }
 
@@ -139,8 +141,9 @@ fn read_sections(edit input: Input, count: Size) -> List<[u8]>? {
       }
     }
 
-    size = try input.read_count()
-    sections.push(try input.read_bytes(size))
+    size = input.read_count() else return sections
+    section = input.read_bytes(size) else return sections
+    sections.push(section)
   }
 
   sections

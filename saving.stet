@@ -12,7 +12,7 @@ pub fn save(source: Placed, width: Height, length: Height) -> List<u8> fails Sav
 
   header = Header { width, length, height: source.grid.height }
   if header.is_too_large() { fail :too_large }
-  sections = for_each_band(length, width * length >= least_to_share, number => {
+  sections = for_each_band(min(length, band_count), width * length >= least_to_share, number => {
     save_band(source, Share { number, width, length })
   })
 
@@ -39,7 +39,7 @@ pub fn Grid.load(bytes: [u8], column_limit: Int, pool_limit: Size = pool.most_sl
 
   frame = frames.open(bytes, column_limit)
   Header { width, length, height } = frame.header
-  outcomes = for_each_band(length, width * length >= least_to_share, number => {
+  outcomes = for_each_band(frame.sections.size, width * length >= least_to_share, number => {
     size = (length - number).ceil_div(band_count) * width
     load_band(frame.sections[number], size, height, pool_limit)
   })
@@ -57,6 +57,10 @@ pub fn Grid.load(bytes: [u8], column_limit: Int, pool_limit: Size = pool.most_sl
   } by {
     frames.sections_are_within(frame.contents())
   }
+
+  // Being too large comes before damage, wherever each of them is.
+  if outcomes.any(outcome => outcome is :refused(:too_large)) { fail :too_large }
+  if frame.is_damaged { fail :damaged }
 
   spec all = outcomes
   var bands = List<Band>()
@@ -94,8 +98,7 @@ fn load_band(section: [u8], size: Size, height: Height, pool_limit: Size) -> Out
   Outcome.loaded(Band.load(section, size, height, pool_limit)) catch problem { :refused(problem) }
 }
 
-inline fn for_each_band<R>(length: Height, is_shared: Bool, make: pure fn(Int) -> R) -> List<R> {
-  count = min(length, band_count)
+inline fn for_each_band<R>(count: Size, is_shared: Bool, make: pure fn(Int) -> R) -> List<R> {
   if is_shared { parallel.filled_by(count, make) } else { List.filled_by(count, make) }
 }
 
