@@ -56,7 +56,7 @@ One edit takes neither. `renumber(pairs)` gives materials other numbers in the w
 `Terrain(width, length, height)` is for a size that you know is within the limits. Any other is a bug in your program, and stops it at that call. If a player picks the size, use `Terrain.of`, which takes any three numbers and is none if they're outside the limits:
 
 ```stet
-var world = Terrain.of(width, length, 8000) else {
+world = Terrain.of(width, length, 8000) else {
   Console.print("That world is too large.")
   return
 }

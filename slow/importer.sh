@@ -11,7 +11,7 @@ cd "$work/game"
 stet add "$package" game/mountains
 
 cat > src/main.stet <<'END'
-import game/mountains { Layer, Material, Terrain }
+import game/mountains { Layer, Material, SaveError, Terrain }
 import game/mountains/brushes { Block, Brush, Coordinate, Range, Tunnel, point }
 
 const bedrock: Material = 1
@@ -40,6 +40,20 @@ Lookup is Brush {
   }
 }
 
+fn load_shared(bytes: [u8]) -> Terrain {
+  if bytes.size > 10_000_000 { fail SaveError.too_large }
+  Terrain.load(bytes, column_limit: 2048 * 2048)
+}
+
+fn start_game(width: Int, length: Int) {
+  world = Terrain.of(width, length, 8000) else {
+    Console.print("That world is too large.")
+    return
+  }
+
+  Console.print("{world.save().size} bytes")
+}
+
 fn main() {
   var world = Terrain(256, 256, 8000)
   world.fill(Block { low: point(0, 0, 0), high: point(256, 256, 100) }, bedrock)
@@ -63,8 +77,11 @@ fn main() {
   world.cut(tunnel)
   Console.print("{world.put(Terrain.load(undo), 0, 120)} cells put back, {world.save().size} bytes")
 
-  var loaded = Terrain.load(world.save())
+  var loaded = load_shared(world.save())
   Console.print("{loaded.renumber([(2, 3), (3, 2), (4, 7)]).total} cells renumbered")
+
+  start_game(100_000, 100_000)
+  start_game(1000, 1000)
 }
 END
 
