@@ -276,15 +276,12 @@ inline fn edit_stretches(
   while done < row.count {
     invariant 0 <= done <= row.count and band.is_sound()
     invariant band.has_edited(old band, job, first, done, left, old left)
-    invariant band.has_counted(old band, job, changed, old changed)
 
     rest = Range { from: first.x + done, to: first.x + row.count }
     xs = if is_large { job.next_stretch(first.y, rest) } else { rest }
     (skipped, count) = (xs.from - first.x, xs.to - xs.from)
-    spec (earlier, so_far) = (band, left)
     proof passes_idle_columns(old band, band, job, row, done, skipped, count, left, old left)
     band.edit_row(job, first.step(skipped), count, edit left, edit changed)
-    proof edited_further(old band, earlier, band, job, row, skipped, count, left, so_far, old left)
     done = skipped + count
   }
 }

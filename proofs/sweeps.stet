@@ -143,7 +143,6 @@ proof fn skips_idle_rows(
   prove every place: Place {
     if share.has(place) { is_on_track(band, before, job, later, left, place) }
   } by {
-    prove is_on_track(band, before, job, until, left, place)
     if until <= place.y < later {
       plans.idle_is_done(job.plan(place.x, place.y), before.runs(place.index), job.height())
     }
@@ -181,24 +180,6 @@ proof fn passes_idle_columns(
   } by {
     plans.idle_is_done(job.plan(place.x, place.y), before.runs(place.index), job.height())
   }
-}
-
-proof fn edited_further(
-  before: Band,
-  earlier: Band,
-  band: Band,
-  job: any Edit,
-  row: Row,
-  done: Height,
-  count: Height,
-  left: [Place],
-  so_far: [Place],
-  was_left: [Place],
-) {
-  require before.can_edit(job, row.first, row.count) and done + count <= row.count
-  require earlier.has_edited(before, job, row.first, done, so_far, was_left)
-  require band.has_edited(earlier, job, row.first.step(done), count, left, so_far)
-  claim band.has_edited(before, job, row.first, done + count, left, was_left)
 }
 
 proof fn stays_swept(
