@@ -12,7 +12,7 @@
 6. Time and memory depend on spans, and not on how many cells are in them. An edit may take time for all the spans of each column that it visits. An edit that only passes over an empty column takes no memory for it, and a cut, a repainting, a renumbering, a settling, a `put`, a save or a load passes quickly over empty ground. A union or a drop of another terrain passes quickly over that one's, whatever its shape, and also when the drop is refused. A small part costs little, however large its world is.
 7. My answers are the same on any number of cores, and whichever form a column is kept in.
 8. My terrain has no cells above its height.
-9. No call panics, unless my own brush does, a pool passes 16 GiB or a count passes 2^63. Passing an argument that's outside README.md's limits is my own bug, and stops my program before the call begins.
+9. No call panics, unless my own brush does, a pool passes 16 GiB or a count passes 2^63. Passing a number that's outside its type's range, or more than 2^32 columns to `Terrain(…)`, is my own bug, and stops my program at that call.
 10. I pay memory for the ground that I use, and not for the size of the world around it. That holds at every height, for copies and during `compact`, and `byte_size` follows it.
 11. Editing a copy never changes the original, nor the other way round.
 12. What I save is what I load, cell for cell, and the same size and cells always give the same bytes.

@@ -186,7 +186,7 @@ Memory follows the ground that's in use. A band stores its columns in *strips* o
 | A thin road from corner to corner | 8192 × 8192 | 12 MiB | 10 MiB |
 | A ball of radius 100 | 65,536 × 65,536 | 5 MiB | 5 MiB |
 
-`cut`, `subtract`, `paint`, `paint_from`, `renumber` and `settle` skip the strips that aren't stored, so over all of that last world they take about a millisecond. `union`, `drop_terrain`, `subtract` and `paint_from` skip those that the other terrain doesn't store, so adding or dropping that world takes a few milliseconds, even if the drop is refused. `fill` and `drop_layers` visit every column of their brush.
+`cut`, `subtract`, `paint`, `paint_from`, `renumber` and `settle` skip the strips that aren't stored, so over all of that last world they take about a millisecond. `union`, `drop_terrain`, `subtract` and `paint_from` skip those that the other terrain doesn't store, so adding or dropping that world takes a few milliseconds, even if the drop is refused. Ground that has been emptied is still visited until `compact`. `fill` and `drop_layers` visit every column of their brush.
 
 Room that's no longer needed is kept for reuse, and so are strips that have been emptied. `compact()` gives both back, and changes to the shortest lines that will do. The program's allocator may keep what it's given for the next use, and not return it to the system. `byte_size()` is the size of the lines, pools and directories. It leaves out a few KiB for each terrain, the spare capacity of its lists, and the working space that edits keep, which is a few times the longest column that each band has handled.
 

@@ -64,7 +64,7 @@ pub fn seal(header: Header, take sections: List<List<u8>>) -> List<u8> {
 }
 
 // A save whose sections haven't been looked at yet. Damage around them is only noted, since one of
-// them may be too large, and that refusal comes first. Then it may not have them all.
+// them may be too large, and that refusal comes first. A damaged frame may lack its last sections.
 pub data Frame { header: Header, sections: List<[u8]>, is_damaged: Bool }
 
 // The check value comes before the version, so that damage to that isn't taken for a later one.
