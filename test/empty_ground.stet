@@ -173,25 +173,32 @@ fn drawn_specks(edit rng: Rng, width: Int, length: Int, height: Int) {
   specks_cost_little(specks, count)
 }
 
-// Ground that's under the other terrain's empty columns needn't be visited either, even in rows
-// that it uses. Visiting it would take about a second.
-fn wall_on_a_plain(height: Int) {
-  var world = Terrain(side, 1024, height), wall = Terrain(side, 1024, height)
-  world.fill(Block { low: point(0, 0, 0), high: point(side, 1024, 1) }, rock)
-  for x in [0, side - 1] {
-    wall.fill(Block { low: point(x, 0, 900), high: point(x + 1, 1024, 901) }, rock)
+fn best_time(work: fn()) -> Duration {
+  var best = 1h
+  for _ in 0..20 {
+    start = Clock.monotonic()
+    work()
+    best = min(best, Clock.monotonic() - start)
   }
 
-  added = quickly(edit world, (edit w) => {
-    var total = 0
-    for _ in 0..10 {
-      total += w.union(wall) + w.subtract(wall).total + drop(edit w, wall)
-    }
+  best
+}
 
-    total
-  })
+// Ground that's under the other terrain's empty columns needn't be visited either, even in rows
+// that it uses. So each edit should take far less than a fill that does visit the whole plain.
+fn walls_on_a_plain(height: Int) {
+  var world = Terrain(4 * side, 256, height), walls = Terrain(4 * side, 256, height)
+  plain = Block { low: point(0, 0, 0), high: point(world.width, 256, 1) }
+  for x in [0, world.width - 1] {
+    walls.fill(Block { low: point(x, 0, 900), high: point(x + 1, 256, 901) }, rock)
+  }
 
-  check(added == 10 * 3 * 2048, "the walls are added, subtracted and dropped")
+  var cells = 0
+  limit = best_time(() => { world.fill(plain, rock) }) / 4
+  check(best_time(() => { cells += world.union(walls) }) < limit, "a union skips the plain")
+  check(best_time(() => { cells += world.subtract(walls).total }) < limit, "so does a subtraction")
+  check(best_time(() => { cells += drop(edit world, walls) }) < limit, "so does a drop")
+  check(cells == 22 * 512, "the walls are added, subtracted and then dropped 20 times")
 }
 
 fn raise_island(edit world: Terrain) {
@@ -241,7 +248,7 @@ fn main() {
   balls_in_nearly_empty_terrains()
   for height in heights { island(height) }
   for height in heights { compacted_island(height) }
-  for height in heights { wall_on_a_plain(height) }
+  for height in heights { walls_on_a_plain(height) }
 
   var rng = random.new(1)
   for (width, length) in footprints {
