@@ -1,6 +1,7 @@
 // Examples of each edit, as a user of the package would make them.
-import mountains { Layer, Material, NoRoom, Span, Terrain }
+import mountains { Layer, Material, NoRoom, Terrain }
 import mountains/brushes { Ball, Block, Brush, Coordinate, Range, Tunnel, point }
+import ./helpers { span }
 
 const bedrock: Material = 1
 const rock: Material = 2
@@ -10,8 +11,6 @@ const snow: Material = 4
 fn slab(bottom: Int, top: Int) -> Block {
   Block { low: point(0, 0, bottom), high: point(2, 2, top) }
 }
-
-fn span(bottom: Int, top: Int, material: Material) -> Span { Span { bottom, top, material } }
 
 fn cliff() -> Terrain {
   var terrain = Terrain(2, 2, 10_000)

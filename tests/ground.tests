@@ -3,7 +3,7 @@
 import mountains { Layer, Material, NoRoom, Terrain }
 import random { Rng }
 import mountains/brushes { Ball, Block, Brush, Point, Tunnel, point }
-import ./examples { span }
+import ./helpers { span }
 
 const rock: Material = 2
 

@@ -2,7 +2,7 @@
 import mountains { Layer, Terrain }
 import random
 import mountains/brushes { Ball, Block, point }
-import ./examples { hill, span }
+import ./helpers { hill, span }
 
 fn size_of(terrain: Terrain) -> (Int, Int, Int) { (terrain.width, terrain.length, terrain.height) }
 

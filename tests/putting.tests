@@ -2,7 +2,7 @@
 import mountains { Terrain }
 import random
 import mountains/brushes { Ball, point }
-import ./examples { hill, span }
+import ./helpers { hill, span }
 
 test "a put replaces whole columns, and leaves out what's off the sides or above the height" {
   var terrain = Terrain(4, 4, 22)

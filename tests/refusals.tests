@@ -2,7 +2,7 @@
 import codec
 import mountains { SaveError, Span, Terrain }
 import random
-import ./examples { hill, span }
+import ./helpers { hill, span }
 import ./format { checked, count, header, plain_save, record }
 
 const version_at = 4

@@ -1,7 +1,7 @@
 // Giving a terrain's materials other numbers.
 import mountains { Material, Terrain }
 import mountains/brushes { Ball, Block, point }
-import ./examples { hill, span }
+import ./helpers { hill, span }
 
 // The first has lines, and the second is too tall for them.
 const heights = [100, 100_000]

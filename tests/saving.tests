@@ -2,7 +2,7 @@
 import codec
 import mountains { Terrain }
 import mountains/brushes { Ball, Block, point }
-import ./examples { cave, hill }
+import ./helpers { cave, hill }
 
 test "README.md's example has the bytes that it says" {
   var terrain = Terrain(3, 2, 300)

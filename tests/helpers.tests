@@ -1,4 +1,5 @@
-// The terrain that the examples of saving, loading and putting back start from.
+// Helpers for the tests in this folder: the hill that many of them start from, and a short way to
+// write a span.
 import mountains { Material, Span, Terrain }
 import mountains/brushes { Block, point }
 
