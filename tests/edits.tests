@@ -1,7 +1,7 @@
 // Examples of each edit, as a user of the package would make them.
 import mountains { Layer, Material, NoRoom, Terrain }
 import mountains/brushes { Ball, Block, Brush, Coordinate, Range, Tunnel, point }
-import ./helpers { span }
+import ./helpers { hill, span }
 
 const bedrock: Material = 1
 const rock: Material = 2
@@ -142,4 +142,57 @@ test "the columns of a dropped terrain that are off the sides are left out" {
   expect terrain.drop_terrain(load, at: point(3, 3, 5)) == 3
   expect terrain.spans(3, 3) == [span(0, 3, snow)]
   for i in 0..15 { expect terrain.spans(i % 4, i / 4) == [] }
+}
+
+test "painting only counts the cells whose material changes" {
+  var terrain = hill(each(100, 100_000))
+  block = Block { low: point(0, 0, 5), high: point(8, 6, 30) }
+  changed = terrain.paint(block, 2)
+  expect changed.total == 240 and changed.of(1) == 240
+  expect terrain.spans(3, 3) == [span(0, 5, 1), span(5, 20, 2), span(25, 40, 2)]
+  expect terrain.paint(block, 2).total == 0
+}
+
+test "a brush settles the whole of its columns, wherever its cells are, and no others" {
+  var terrain = hill(each(100, 100_000))
+  expect terrain.settle(Ball { center: point(3, 3, -50), radius: 0 }, loose: [2]) == 15
+  expect terrain.spans(3, 3) == [span(0, 10, 1), span(10, 35, 2)]
+  expect terrain.spans(4, 3) == [span(0, 10, 1), span(10, 20, 2), span(25, 40, 2)]
+  expect terrain.settle(terrain.bounds(), loose: [2]) == 75
+  expect terrain.settle(terrain.bounds(), loose: [2]) == 0
+}
+
+test "a block that's far inside a huge terrain paints a small one, and is subtracted from it" {
+  var terrain = hill(each(100, 100_000)), huge = Terrain(65_536, 65_536, 1000)
+  huge.fill(Block { low: point(40_000, 50_000, 0), high: point(40_004, 50_003, 30) }, 3)
+  painted = terrain.paint_from(huge, point(-39_998, -49_999, 0), protected: [1])
+  expect painted.total == 210 and painted.of(2) == 210
+  removed = terrain.subtract(huge, point(-39_997, -49_999, 0), protected: [2])
+  expect removed.total == 280 and removed.of(1) == 120 and removed.of(3) == 160
+}
+
+test "a terrain that has been emptied acts like one that never had cells" {
+  var terrain = hill(each(100, 100_000)), emptied = Terrain(8, 6, 100)
+  emptied.fill(emptied.bounds(), 1)
+  emptied.cut(emptied.bounds())
+  expect terrain.union(emptied) == 0 and terrain.subtract(emptied).total == 0
+  expect terrain.drop_terrain(emptied, point(0, 0, -5)) == 0
+  expect terrain.put(emptied, 0, 0) == 1890
+  terrain.compact()
+  expect terrain.byte_size() == 0
+}
+
+test "a layer with no thickness is skipped, even on a terrain that's full" {
+  var terrain = Terrain(2, 2, 100)
+  terrain.fill(slab(0, 97), 1)
+  nothing = Layer { material: 3, thickness: 0 }
+  (thin, thick) = (Layer { material: 2, thickness: 1 }, Layer { material: 2, thickness: 2 })
+  expect terrain.drop_layers(terrain.bounds(), [thin, nothing, thick]) == 12
+  for i in 0..4 {
+    expect terrain.spans(i % 2, i / 2) == [span(0, 97, 1), span(97, 100, 2)]
+  }
+
+  expect terrain.drop_layers(terrain.bounds(), []) == 0
+  expect terrain.drop_layers(terrain.bounds(), [nothing]) == 0
+  expect terrain.drop_layers(terrain.bounds(), [thin]) fails NoRoom { x: 0, y: 0 }
 }

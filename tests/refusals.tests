@@ -163,6 +163,14 @@ test "a version of 0 is only damage, so it comes after the size" {
   expect Terrain.load(later, column_limit: each(0, 1 << 32, 1 << 60)) fails :later_version
 }
 
+test "bytes that end inside the height have no size, so they're damaged and never too large" {
+  cut_short = from_hex("4d544e5301ffffffffffff01000eee95e8")
+  expect cut_short == checked(cut_short[..13])
+  expect Terrain.load(cut_short) fails :damaged
+  expect Terrain.load(cut_short, column_limit: 0) fails :damaged
+  expect Terrain.load(from_hex("4d544e5301ffffffffffff01000064575235")) fails :too_large
+}
+
 test "whichever faults a save has, the refusal is the first in README.md's table that applies" {
   (letter, version, wrong_check) = (each<u8>('M', 'm'), each<u8>(0, 1, 2), each<u8>(0, 1))
   (width, column_limit) = each((8, 1 << 32), (8, 8 * 257 - 1), (16_777_215, 1 << 60))

@@ -31,3 +31,9 @@ test "a player's size may be any number" {
   (width, length, height) = each((side, 0, 1), (0, side, 1), (1, 1, side), (side, side, side))
   expect Terrain.of(width, length, height) is none
 }
+
+test "a terrain with no width has no columns, however long it is" {
+  bytes = (try Terrain.of(0, 16_777_215, 16_777_215)).save()
+  expect bytes.size == 34 and Terrain.load(bytes, column_limit: 0).save() == bytes
+  expect Terrain.load(bytes, column_limit: -1) fails :too_large
+}
