@@ -1,9 +1,9 @@
 // An island, a road or a ball in a far larger world should cost about what it would by itself. A
 // process's peak never falls, so these run in order of the memory that they're allowed.
-import io
 import mountains { Material, NoRoom, Terrain }
 import random { Rng }
 import mountains/brushes { Ball, Block, Point, Tunnel, point }
+import ./support/checks { check, check_peak, skip_unless_peak_is_known }
 
 const side = 8192
 
@@ -15,18 +15,6 @@ const footprints = [(65_536, 65_536), (16_777_215, 256), (256, 16_777_215), (4, 
 const rock: Material = 2
 const ball_cells = 4_187_857
 const layer_cells = 225_000_000
-
-const status = "/proc/self/status"
-
-fn check(holds: Bool, what: Str) {
-  if not holds { panic("expected that {what}") }
-}
-
-fn check_peak(work: Str, mebibytes: Int) {
-  (_, rest) = io.read(status).cut_bytes("VmHWM:")
-  peak = (rest?.words().first()?.to_int() else panic("no peak in {status}")) / 1024
-  if peak >= mebibytes { panic("{work} took the process to {peak} MiB") }
-}
 
 fn road(height: Int) {
   var world = Terrain(side, side, height)
@@ -235,11 +223,7 @@ fn compacted_island(height: Int) {
 }
 
 fn main() {
-  if not io.exists(status) {
-    skip_file = Env.get("SKIP_FILE") else panic("there's no {status}")
-    io.save("{skip_file}", "this system doesn't report a process's memory")
-    return
-  }
+  if skip_unless_peak_is_known() { return }
 
   for height in heights { road(height) }
   for height in heights { copied_ball(height) }

@@ -2,6 +2,7 @@
 // has as many spans as cells.
 import mountains { Layer, Material, Terrain }
 import mountains/brushes { Ball, Block, Coordinate, Tunnel, point }
+import ./support/checks { check }
 
 const side = 1024
 const height = 16_777_215
@@ -9,10 +10,6 @@ const height = 16_777_215
 const bedrock: Material = 1
 const rock: Material = 2
 const snow: Material = 3
-
-fn check(holds: Bool, what: Str) {
-  if not holds { panic("expected that {what}") }
-}
 
 fn slab(bottom: Coordinate, top: Coordinate) -> Block {
   Block { low: point(0, 0, bottom), high: point(side, side, top) }

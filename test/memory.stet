@@ -1,8 +1,8 @@
 // A column that has no spans should cost no memory, whatever passes over it. This asks the system,
 // since byte_size leaves out what an edit takes while it works.
-import io
 import mountains { Layer, Material, Terrain }
 import mountains/brushes { Ball, Block, Brush, Coordinate, Range, point }
+import ./support/checks { check_peak, skip_unless_peak_is_known }
 
 // If every column were stored, these would take 1,024 MiB in lines, or 512 MiB in the pool.
 const side = 8192
@@ -14,39 +14,31 @@ const footprints = [(side, side), (16_777_215, 4), (4, 16_777_215)]
 const rock: Material = 2
 const snow: Material = 3
 
-const status = "/proc/self/status"
-
-fn check_memory(work: Str) {
-  (_, rest) = io.read(status).cut_bytes("VmHWM:")
-  peak = (rest?.words().first()?.to_int() else panic("no peak in {status}")) / 1024
-  if peak > most_mebibytes { panic("{work} took the process to {peak} MiB") }
-}
-
 fn sparse_world(width: Int, length: Int, height: Int) {
   var world = Terrain(width, length, height), other = Terrain(width, length, 100_000)
   ball = Ball { center: point(width / 2, length / 2, 4000), radius: 100 }
   other.fill(ball, snow)
 
   world.union(other, point(min(50, width / 2), 0, 0))
-  check_memory("a first edit that covers the world")
+  check_peak("a first edit that covers the world", most_mebibytes)
   world.fill(ball, rock)
   world.settle(world.bounds(), loose: [rock])
-  check_memory("settling")
+  check_peak("settling", most_mebibytes)
   world.paint(world.bounds(), rock)
   world.paint_from(other)
-  check_memory("painting")
+  check_peak("painting", most_mebibytes)
   world.renumber([(rock, snow), (snow, rock)])
-  check_memory("renumbering")
+  check_peak("renumbering", most_mebibytes)
   world.fill(Block { low: point(0, 0, -9), high: point(width, length, 0) }, rock)
-  check_memory("a fill that's under the ground")
+  check_peak("a fill that's under the ground", most_mebibytes)
   world.drop_layers(world.bounds(), [Layer { material: snow, thickness: 0 }])
   world.drop_terrain(other, point(0, 0, 4000))
-  check_memory("dropping")
+  check_peak("dropping", most_mebibytes)
   world.compact()
-  check_memory("compacting")
+  check_peak("compacting", most_mebibytes)
   world.subtract(other)
   world.cut(world.bounds())
-  check_memory("cutting")
+  check_peak("cutting", most_mebibytes)
 }
 
 fn unions_that_miss() {
@@ -59,13 +51,13 @@ fn unions_that_miss() {
     }
   }
 
-  check_memory("unions that are over the top or under the ground")
+  check_peak("unions that are over the top or under the ground", most_mebibytes)
 }
 
 fn cut_along_wide_rows() {
   var world = Terrain(4_000_000, 16, 100_000)
   world.cut(world.bounds())
-  check_memory("a cut along wide rows")
+  check_peak("a cut along wide rows", most_mebibytes)
 }
 
 // The ground on both sides of a river, which runs along the middle row.
@@ -85,15 +77,11 @@ Banks is Brush {
 fn fill_around_a_river() {
   var world = Terrain(16_384, 500, 100_000)
   world.fill(Banks {}, rock)
-  check_memory("a fill whose middle row is empty")
+  check_peak("a fill whose middle row is empty", most_mebibytes)
 }
 
 fn main() {
-  if not io.exists(status) {
-    skip_file = Env.get("SKIP_FILE") else panic("there's no {status}")
-    io.save("{skip_file}", "this system doesn't report a process's memory")
-    return
-  }
+  if skip_unless_peak_is_known() { return }
 
   for (width, length) in footprints {
     sparse_world(width, length, 8192)

@@ -4,16 +4,13 @@
 import mountains { Layer, Material, NoRoom, Terrain, Volumes }
 import random { Rng }
 import mountains/brushes { Ball, Block, Point, Tunnel, point }
+import ./support/checks { check }
 
 const side = 90
 const materials: List<Material> = [1, 2, 3, 17, 255]
 
 // Edits stay well under this, so the two terrains never clip one differently.
 const height = 4000
-
-fn check(holds: Bool, what: Str) {
-  if not holds { panic("expected the same {what}") }
-}
 
 fn any_material(edit rng: Rng) -> Material { materials[rng.below(materials.size)] }
 
@@ -80,11 +77,11 @@ fn change(edit terrain: Terrain, seed: u64, corner: Point = point(0, 0, 0)) -> L
 fn compare(one: Terrain, other: Terrain, edit rng: Rng) {
   for i in 0..one.width * one.length {
     (x, y, z) = (i % one.width, i / one.width, rng.below(400) - 5)
-    check(one.spans(x, y) == other.spans(x, y), "spans")
-    check(one.surface(x, y) == other.surface(x, y), "surface")
-    check(one.material_at(x, y, z) == other.material_at(x, y, z), "material")
-    check(one.floor(x, y, z) == other.floor(x, y, z), "floor")
-    check(one.ceiling(x, y, z) == other.ceiling(x, y, z), "ceiling")
+    check(one.spans(x, y) == other.spans(x, y), "the spans agree")
+    check(one.surface(x, y) == other.surface(x, y), "the surfaces agree")
+    check(one.material_at(x, y, z) == other.material_at(x, y, z), "the materials agree")
+    check(one.floor(x, y, z) == other.floor(x, y, z), "the floors agree")
+    check(one.ceiling(x, y, z) == other.ceiling(x, y, z), "the ceilings agree")
   }
 }
 
@@ -100,14 +97,14 @@ fn scatter(edit rng: Rng, width: Int, length: Int, sparse_height: Int) {
       seed = u64(rng.below(1 << 60))
       check(
         change(edit sparse, seed, corner) == change(edit full, seed, corner),
-        "report of an edit",
+        "the reports agree",
       )
     }
 
     large = Block { low: corner, high: point(width, length, rng.below(300)) }
     loose = materials.filter(_ => rng.below(2) == 0)
-    check(counts(sparse.cut(large, loose)) == counts(full.cut(large, loose)), "large cut")
-    check(sparse.settle(large, loose) == full.settle(large, loose), "large settling")
+    check(counts(sparse.cut(large, loose)) == counts(full.cut(large, loose)), "large cuts agree")
+    check(sparse.settle(large, loose) == full.settle(large, loose), "large settlings agree")
   }
 
   compare(full, sparse, edit rng)
@@ -123,7 +120,7 @@ fn main() {
     var lined = Terrain(side, side, height), pooled = Terrain(side, side, 16_777_215)
     for step in 1..=200 {
       seed = u64(rng.below(1 << 60))
-      check(change(edit lined, seed) == change(edit pooled, seed), "report of an edit")
+      check(change(edit lined, seed) == change(edit pooled, seed), "the reports agree")
       if step % 5 == 0 { compare(lined, pooled, edit rng) }
     }
   }

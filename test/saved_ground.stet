@@ -1,9 +1,9 @@
 // Saving, loading and putting back should cost what the spans do, and not what the world around
 // them does. A process's peak never falls, so these run in order of the memory that they're
 // allowed.
-import io
 import mountains { Material, Terrain }
 import mountains/brushes { Ball, Block, point }
+import ./support/checks { check, check_peak, skip_unless_peak_is_known }
 
 // The first has lines, and the second is too tall for them.
 const heights = [8192, 100_000]
@@ -11,18 +11,6 @@ const footprints = [(65_536, 65_536), (16_777_215, 256), (256, 16_777_215), (4, 
 
 const rock: Material = 2
 const ball_cells = 4_187_857
-
-const status = "/proc/self/status"
-
-fn check(holds: Bool, what: Str) {
-  if not holds { panic("expected that {what}") }
-}
-
-fn check_peak(work: Str, mebibytes: Int) {
-  (_, rest) = io.read(status).cut_bytes("VmHWM:")
-  peak = (rest?.words().first()?.to_int() else panic("no peak in {status}")) / 1024
-  if peak >= mebibytes { panic("{work} took the process to {peak} MiB") }
-}
 
 fn speck(x: Int, y: Int, z: Int = 9) -> Ball { Ball { center: point(x, y, z), radius: 0 } }
 
@@ -114,11 +102,7 @@ fn striped_column() {
 }
 
 fn main() {
-  if not io.exists(status) {
-    skip_file = Env.get("SKIP_FILE") else panic("there's no {status}")
-    io.save("{skip_file}", "this system doesn't report a process's memory")
-    return
-  }
+  if skip_unless_peak_is_known() { return }
 
   for height in heights { ball_in_the_largest_world(height) }
   for height in heights { specks_in_the_largest_worlds(height) }
