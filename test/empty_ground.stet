@@ -4,6 +4,7 @@ import mountains { Material, NoRoom, Terrain }
 import random { Rng }
 import mountains/brushes { Ball, Block, Point, Tunnel, point }
 import ./support/checks { check, check_peak, skip_unless_peak_is_known }
+import ./support/specks { speck }
 
 const side = 8192
 
@@ -51,9 +52,8 @@ fn edits_pass_quickly(height: Int) {
   for (width, length) in footprints {
     var world = Terrain(width, length, height), other = Terrain(width, length, height)
     for (x, y) in [(0, 0), (width / 2, length / 2), (width - 1, length - 1)] {
-      speck = Ball { center: point(x, y, 9), radius: 0 }
-      world.fill(speck, rock)
-      other.fill(speck, rock)
+      world.fill(speck(x, y, 9), rock)
+      other.fill(speck(x, y, 9), rock)
     }
 
     start = Clock.monotonic()
@@ -154,8 +154,7 @@ fn drawn_specks(edit rng: Rng, width: Int, length: Int, height: Int) {
   (left, near) = (rng.below(width - across + 1), rng.below(length - along + 1))
   var specks = Terrain(width, length, height), count = 0
   for _ in 0..[0, 3, 5000][rng.below(3)] {
-    center = point(left + rng.below(across), near + rng.below(along), 9)
-    count += specks.fill(Ball { center, radius: 0 }, rock)
+    count += specks.fill(speck(left + rng.below(across), near + rng.below(along), 9), rock)
   }
 
   specks_cost_little(specks, count)

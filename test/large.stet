@@ -3,6 +3,7 @@
 import mountains { Layer, Material, Terrain }
 import mountains/brushes { Ball, Block, Coordinate, Tunnel, point }
 import ./support/checks { check }
+import ./support/specks { speck }
 
 const side = 1024
 const height = 16_777_215
@@ -58,7 +59,7 @@ fn striped_column() {
   // Each of these would take milliseconds if it went through the whole column.
   start = Clock.monotonic()
   for z in 0..height by 100 {
-    check(column.paint(Ball { center: point(0, 0, z), radius: 0 }, rock).total == 1, "one changes")
+    check(column.paint(speck(0, 0, z), rock).total == 1, "one changes")
     check(column.floor(0, 0, z + 2) == z + 1, "the floor is the cell that was painted")
   }
 

@@ -4,6 +4,7 @@
 import mountains { Material, Terrain }
 import mountains/brushes { Ball, Block, point }
 import ./support/checks { check, check_peak, skip_unless_peak_is_known }
+import ./support/specks { speck }
 
 // The first has lines, and the second is too tall for them.
 const heights = [8192, 100_000]
@@ -11,8 +12,6 @@ const footprints = [(65_536, 65_536), (16_777_215, 256), (256, 16_777_215), (4, 
 
 const rock: Material = 2
 const ball_cells = 4_187_857
-
-fn speck(x: Int, y: Int, z: Int = 9) -> Ball { Ball { center: point(x, y, z), radius: 0 } }
 
 fn ball_in_the_largest_world(height: Int) {
   start = Clock.monotonic()
@@ -32,7 +31,7 @@ fn specks_in_the_largest_worlds(height: Int) {
   for (width, length) in footprints {
     var world = Terrain(width, length, height)
     for (x, y) in [(0, 0), (width / 2, length / 2), (width - 1, length - 1)] {
-      world.fill(speck(x, y), rock)
+      world.fill(speck(x, y, 9), rock)
     }
 
     start = Clock.monotonic()
@@ -54,7 +53,7 @@ fn small_parts(edit world: Terrain) {
   for step in 0..2000 {
     (x, y) = (world.width / 2 - step % 17, world.length / 2 - step % 13)
     saved = world.save_part(x, y, 17, 17)
-    check(world.cut(speck(world.width / 2, world.length / 2)).total == 1, "a speck is cut")
+    check(world.cut(speck(world.width / 2, world.length / 2, 9)).total == 1, "a speck is cut")
     check(world.put(Terrain.load(saved), x, y) == 1, "it's put back")
   }
 
@@ -64,8 +63,8 @@ fn small_parts(edit world: Terrain) {
 // A put mustn't search one terrain's empty ground again for each column of the other.
 fn dashes_over_empty_ground(height: Int) {
   var dashes = Terrain(16_777_215, 1, height), world = Terrain(16_777_215, 1, height)
-  for x in 0..16_000_000 by 256 { dashes.fill(speck(x, 0), rock) }
-  world.fill(speck(16_777_214, 0), rock)
+  for x in 0..16_000_000 by 256 { dashes.fill(speck(x, 0, 9), rock) }
+  world.fill(speck(16_777_214, 0, 9), rock)
   start = Clock.monotonic()
   check(dashes.put(world, 0, 0) == 62_501, "the dashes are replaced")
   check(Clock.monotonic() - start < 500ms, "each terrain is searched once")

@@ -2,6 +2,7 @@
 import mountains { Layer, Material, NoRoom, Terrain }
 import mountains/brushes { Ball, Block, Brush, Coordinate, Range, Tunnel, point }
 import ./helpers { hill, span }
+import /test/support/specks { speck }
 
 const bedrock: Material = 1
 const rock: Material = 2
@@ -109,7 +110,7 @@ test "a ball or a tunnel carves its own number of cells" {
 test "layers land in order, and a drop that doesn't fit everywhere changes nothing" {
   var terrain = cliff()
   layers = [Layer { material: rock, thickness: 10 }, Layer { material: snow, thickness: 990 }]
-  expect terrain.drop_layers(Ball { center: point(1, 1, -50), radius: 0 }, layers) == 1000
+  expect terrain.drop_layers(speck(1, 1, -50), layers) == 1000
   expect terrain.spans(1, 1)[1..] == [span(100, 9010, rock), span(9010, 10_000, snow)]
 
   expect terrain.drop_layers(terrain.bounds(), layers) fails NoRoom { x: 1, y: 1 }
@@ -155,7 +156,7 @@ test "painting only counts the cells whose material changes" {
 
 test "a brush settles the whole of its columns, wherever its cells are, and no others" {
   var terrain = hill(each(100, 100_000))
-  expect terrain.settle(Ball { center: point(3, 3, -50), radius: 0 }, loose: [2]) == 15
+  expect terrain.settle(speck(3, 3, -50), loose: [2]) == 15
   expect terrain.spans(3, 3) == [span(0, 10, 1), span(10, 35, 2)]
   expect terrain.spans(4, 3) == [span(0, 10, 1), span(10, 20, 2), span(25, 40, 2)]
   expect terrain.settle(terrain.bounds(), loose: [2]) == 75

@@ -4,6 +4,7 @@ import mountains { Layer, Material, NoRoom, Terrain }
 import random { Rng }
 import mountains/brushes { Ball, Block, Brush, Point, Tunnel, point }
 import ./helpers { span }
+import /test/support/specks { speck }
 
 const rock: Material = 2
 
@@ -97,8 +98,7 @@ test "an edit to a large part of a mostly empty world reaches each speck that's 
   for _ in 0..rng.below(20) {
     at = any_point(edit rng, terrain)
     y = [at.y, part.low.y + 1 - rng.below(4), part.high.y + 1 - rng.below(4)][rng.below(3)]
-    speck = Ball { center: point(at.x, y, 9), radius: 0 }
-    if terrain.fill(speck, rock) == 1 { specks.add((at.x, y)) }
+    if terrain.fill(speck(at.x, y, 9), rock) == 1 { specks.add((at.x, y)) }
   }
 
   inside = specks.keys()
@@ -124,8 +124,9 @@ test "a union or a drop reaches each speck of a terrain that's mostly empty" (se
   for _ in 0..rng.below(20) {
     x = [rng.below(width), at.x, at.x + other.width - 1, width - rng.below(2)][rng.below(4)]
     y = [y, rng.below(length), at.y, at.y + other.length - 1, length - rng.below(2)][rng.below(5)]
-    speck = Ball { center: point(x - at.x, y - at.y, 9), radius: 0 }
-    if other.fill(speck, rock) == 1 and 0 <= x < width and 0 <= y < length { specks.add((x, y)) }
+    if other.fill(speck(x - at.x, y - at.y, 9), rock) == 1 and 0 <= x < width and 0 <= y < length {
+      specks.add((x, y))
+    }
   }
 
   expect terrain.drop_terrain(other, at) == specks.size
@@ -138,7 +139,7 @@ test "a union or a drop reaches each speck of a terrain that's mostly empty" (se
   for (x, row) in specks.keys().sorted_by(place => (place.1, place.0)).first_items(3) {
     full = NoRoom { x, y: row }
     expect (terrain.drop_terrain(other, at) catch named { -Int(named == full) }) == -1
-    terrain.cut(Ball { center: point(x, row, 29), radius: 0 })
+    terrain.cut(speck(x, row, 29))
   }
 
   expect terrain.subtract(other, at).total == max(specks.size - 3, 0)

@@ -3,6 +3,7 @@ import mountains { Layer, Terrain }
 import random
 import mountains/brushes { Ball, Block, point }
 import ./helpers { hill, span }
+import /test/support/specks { speck }
 
 fn size_of(terrain: Terrain) -> (Int, Int, Int) { (terrain.width, terrain.length, terrain.height) }
 
@@ -75,8 +76,8 @@ test "a part of a mostly empty terrain has just the specks that are in it" (seed
       rng.below(50),
     )
 
-    if terrain.fill(Ball { center: at, radius: 0 }, 1) == 0 { continue }
-    specks += expected.fill(Ball { center: point(at.x - x, at.y - y, at.z), radius: 0 }, 1)
+    if terrain.fill(speck(at.x, at.y, at.z), 1) == 0 { continue }
+    specks += expected.fill(speck(at.x - x, at.y - y, at.z), 1)
   }
 
   var loaded = Terrain.load(terrain.save_part(x, y, expected.width, expected.length))

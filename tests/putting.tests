@@ -3,6 +3,7 @@ import mountains { Terrain }
 import random
 import mountains/brushes { Ball, point }
 import ./helpers { hill, span }
+import /test/support/specks { speck }
 
 test "a put replaces whole columns, and leaves out what's off the sides or above the height" {
   var terrain = Terrain(4, 4, 22)
@@ -49,10 +50,8 @@ test "a put reaches each speck of two terrains that are mostly empty" (seed: u64
     y = [rng.below(length), dy - rng.below(2), dy + length - rng.below(2)][rng.below(3)]
     if not (0 <= x < width and 0 <= y < length) { continue }
     places.add((x, y))
-    if rng.below(2) == 0 { terrain.fill(Ball { center: point(x, y, 9), radius: 0 }, 1) }
-    if rng.below(2) == 0 {
-      other.fill(Ball { center: point(x - dx, y - dy, 7), radius: 0 }, 2)
-    }
+    if rng.below(2) == 0 { terrain.fill(speck(x, y, 9), 1) }
+    if rng.below(2) == 0 { other.fill(speck(x - dx, y - dy, 7), 2) }
   }
 
   before = copy terrain

@@ -2,6 +2,7 @@
 import mountains { Material, Terrain }
 import mountains/brushes { Ball, Block, point }
 import ./helpers { hill, span }
+import /test/support/specks { speck }
 
 // The first has lines, and the second is too tall for them.
 const heights = [100, 100_000]
@@ -87,7 +88,7 @@ test "renumbering reaches each corner of a large terrain, and takes no memory fo
   (width, length) = each((5000, 3000), (3, 900_000), (900_000, 3))
   var terrain = Terrain(width, length, each(heights))
   corners = [(width - 1, length - 1), (0, 0), (width - 1, 0), (0, length - 1)]
-  for (x, y) in corners { terrain.fill(Ball { center: point(x, y, 9), radius: 0 }, 1) }
+  for (x, y) in corners { terrain.fill(speck(x, y, 9), 1) }
 
   before = copy terrain
   expect terrain.renumber([(1, 2), (2, 3)]).total == 4 and terrain.byte_size() == before.byte_size()

@@ -3,6 +3,7 @@ import codec
 import mountains { Terrain }
 import mountains/brushes { Ball, Block, point }
 import ./helpers { cave, hill }
+import /test/support/specks { speck }
 
 test "README.md's example has the bytes that it says" {
   var terrain = Terrain(3, 2, 300)
@@ -43,7 +44,7 @@ test "a part of more than 2^32 columns is too large to save, whatever it's a par
   expect corner.save_part(0, 0, 65_536, 65_537) fails :too_large
   expect Terrain(4, 4, 10).save_part(0, 0, 65_537, 65_536) fails :too_large
 
-  terrain.fill(Ball { center: point(65_535, 3, 5), radius: 0 }, 1)
-  corner.fill(Ball { center: point(5, 3, 5), radius: 0 }, 1)
+  terrain.fill(speck(65_535, 3, 5), 1)
+  corner.fill(speck(5, 3, 5), 1)
   expect terrain.save_part(65_530, 0, 10, 10) == corner.save()
 }
