@@ -4,6 +4,7 @@
 import mountains { Layer, Material, NoRoom, Terrain, Volumes }
 import random { Rng }
 import mountains/brushes { Ball, Block, Point, Tunnel, point }
+import ./support/changes { Change, Kind, counts }
 import ./support/checks { check }
 
 const side = 90
@@ -32,45 +33,27 @@ fn any_stamp(edit rng: Rng) -> Terrain {
   stamp
 }
 
-fn counts(volumes: Volumes) -> List<Int> { materials.map(m => volumes.of(m)) + [volumes.total] }
+// Cutting a ball is twice as likely as each of the others.
+fn any_kind(edit rng: Rng) -> Kind { Kind.all.get(rng.below(Kind.all.size + 1)) else :cut_ball }
 
-// Makes a random edit around the square that starts at `corner`, and returns what it reported.
-fn change(edit terrain: Terrain, seed: u64, corner: Point = point(0, 0, 0)) -> List<Int> {
-  var rng = random.new(seed)
-  at = any_point(edit rng, corner)
-  ball = Ball { center: at, radius: rng.below(30) }
-  tunnel = Tunnel { start: at, end: any_point(edit rng, corner), radius: rng.below(12) }
-  slab = Block {
-    low: point(corner.x, corner.y, at.z),
-    high: point(corner.x + side, corner.y + side, at.z + rng.below(60)),
-  }
-
-  material = any_material(edit rng)
+// An edit around the square that starts at `corner`.
+fn any_change(edit rng: Rng, corner: Point) -> Change {
+  (kind, at) = (any_kind(edit rng), any_point(edit rng, corner))
   chosen = materials.filter(_ => rng.below(4) == 0)
-  layers = chosen.map(loose => Layer { material: loose, thickness: rng.below(3) })
-  match rng.below(17) {
-    0 => [terrain.fill(slab, material)]
-    1 => [terrain.fill(ball, material)]
-    2 | 3 => counts(terrain.cut(ball, chosen))
-    4 => counts(terrain.cut(tunnel, chosen))
-    5 => counts(terrain.paint(tunnel, material, chosen))
-    6 => [terrain.union(any_stamp(edit rng), at)]
-    7 => counts(terrain.subtract(any_stamp(edit rng), at, chosen))
-    8 => counts(terrain.paint_from(any_stamp(edit rng), at, chosen))
-    9 => [terrain.settle(ball, chosen)]
-    10 => [terrain.settle(slab, chosen)]
-    11 => [terrain.drop_layers(slab, layers) catch NoRoom(e) { -1 - e.x - side * e.y }]
-    12 => [terrain.drop_terrain(any_stamp(edit rng), at) catch NoRoom(e) { -1 - e.x - side * e.y }]
-    13 => [terrain.put(any_stamp(edit rng), at.x, at.y)]
-    14 => {
-      terrain = Terrain.load(terrain.save()) catch problem { panic("{problem}") }
-      []
-    }
-    15 => counts(terrain.renumber(chosen.map(was => (was, any_material(edit rng)))))
-    else => {
-      terrain.compact()
-      []
-    }
+  Change {
+    kind,
+    block: Block {
+      low: point(corner.x, corner.y, at.z),
+      high: point(corner.x + side, corner.y + side, at.z + rng.below(60)),
+    },
+    ball: Ball { center: at, radius: rng.below(30) },
+    tunnel: Tunnel { start: at, end: any_point(edit rng, corner), radius: rng.below(12) },
+    stamp: if kind.needs_stamp { any_stamp(edit rng) } else { Terrain(0, 0, 0) },
+    at,
+    material: any_material(edit rng),
+    chosen,
+    layers: chosen.map(material => Layer { material, thickness: rng.below(3) }),
+    pairs: chosen.map(was => (was, any_material(edit rng))),
   }
 }
 
@@ -94,11 +77,8 @@ fn scatter(edit rng: Rng, width: Int, length: Int, sparse_height: Int) {
     full.cut(roof)
     corner = point(rng.below(width) - side / 2, rng.below(length) - side / 2, 0)
     for _ in 0..rng.below(12) {
-      seed = u64(rng.below(1 << 60))
-      check(
-        change(edit sparse, seed, corner) == change(edit full, seed, corner),
-        "the reports agree",
-      )
+      change = any_change(edit rng, corner)
+      check(change.make(edit sparse) == change.make(edit full), "the reports agree")
     }
 
     large = Block { low: corner, high: point(width, length, rng.below(300)) }
@@ -119,8 +99,8 @@ fn main() {
   for _ in 0..30 {
     var lined = Terrain(side, side, height), pooled = Terrain(side, side, 16_777_215)
     for step in 1..=200 {
-      seed = u64(rng.below(1 << 60))
-      check(change(edit lined, seed) == change(edit pooled, seed), "the reports agree")
+      change = any_change(edit rng, point(0, 0, 0))
+      check(change.make(edit lined) == change.make(edit pooled), "the reports agree")
       if step % 5 == 0 { compare(lined, pooled, edit rng) }
     }
   }

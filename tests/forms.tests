@@ -3,6 +3,7 @@
 import mountains { Layer, Material, NoRoom, Terrain, Volumes }
 import random { Rng }
 import mountains/brushes { Ball, Block, Point, Tunnel, point }
+import /test/support/changes { Change, Kind }
 
 const tallest_lined = 65_279
 const materials: List<Material> = [1, 2, 3, 255]
@@ -33,31 +34,37 @@ fn any_stamp(edit rng: Rng) -> Terrain {
   stamp
 }
 
-fn counts(volumes: Volumes) -> List<Int> { materials.map(m => volumes.of(m)) + [volumes.total] }
+// Half of the edits are fills, so that columns get many spans.
+const kinds = List<Kind>.filled(12, :fill_block) + [
+  :cut_ball,
+  :cut_tunnel,
+  :paint_tunnel,
+  :union,
+  :union,
+  :subtract,
+  :paint_from,
+  :settle_block,
+  :drop_layers,
+  :drop_terrain,
+  :compact,
+  :compact,
+]
 
-// Makes a random edit that starts at `base` or above, and returns what it reported.
-fn change(edit terrain: Terrain, seed: Int, base: Int) -> List<Int> {
-  var rng = random.new(u64(seed))
+// An edit that starts at `base` or above.
+fn any_change(edit rng: Rng, base: Int) -> Change {
+  kind = kinds[rng.below(kinds.size)]
   (block, at) = (any_block(edit rng, base), any_point(edit rng, base))
-  material = any_material(edit rng)
   chosen = materials.filter(_ => rng.below(3) == 0)
-  match rng.below(24) {
-    0 => counts(terrain.cut(Ball { center: at, radius: rng.below(6) }, chosen))
-    1 => counts(terrain.cut(Tunnel { start: at, end: block.low, radius: 1 }, chosen))
-    2 => counts(terrain.paint(Tunnel { start: at, end: block.low, radius: 2 }, material, chosen))
-    3 | 4 => [terrain.union(any_stamp(edit rng), at)]
-    5 => counts(terrain.subtract(any_stamp(edit rng), at, chosen))
-    6 => counts(terrain.paint_from(any_stamp(edit rng), at, chosen))
-    7 => [terrain.settle(block, chosen)]
-    8 => [
-      terrain.drop_layers(block, chosen.map(m => Layer { material: m, thickness: rng.below(3) })),
-    ]
-    9 => [terrain.drop_terrain(any_stamp(edit rng), at) catch NoRoom(e) { -1 - e.x - 99 * e.y }]
-    10 | 11 => {
-      terrain.compact()
-      []
-    }
-    else => [terrain.fill(block, material)]
+  Change {
+    kind,
+    block,
+    ball: Ball { center: at, radius: rng.below(6) },
+    tunnel: Tunnel { start: at, end: block.low, radius: if kind == :cut_tunnel { 1 } else { 2 } },
+    stamp: if kind.needs_stamp { any_stamp(edit rng) } else { Terrain(0, 0, 0) },
+    at,
+    material: any_material(edit rng),
+    chosen,
+    layers: chosen.map(material => Layer { material, thickness: rng.below(3) }),
   }
 }
 
@@ -68,8 +75,8 @@ test "lines give the answers that the pool does" (seed: u32) {
   // The edits may be high up, but not so high that the two terrains would clip them differently.
   base = rng.below(2) * 60_000
   for _ in 0..rng.below(120) {
-    step = rng.below(1 << 32)
-    expect change(edit lined, step, base) == change(edit pooled, step, base)
+    change = any_change(edit rng, base)
+    expect change.make(edit lined) == change.make(edit pooled)
   }
 
   for i in 0..2 * width {
