@@ -1,6 +1,5 @@
 // Saving, loading and putting back should cost what the spans do, and not what the world around
-// them does. A process's peak never falls, so these run in order of the memory that they're
-// allowed.
+// them does.
 import mountains { Material, Terrain }
 import mountains/brushes { Ball, Block, point }
 import ./support/checks { check, check_peak, skip_unless_peak_is_known }

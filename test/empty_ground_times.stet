@@ -1,12 +1,10 @@
-// An island, a road or a ball in a far larger world should cost about what it would by itself. A
-// process's peak never falls, so these run in order of the memory that they're allowed.
+// Times edits over the largest terrains, which should pass quickly over the ground that's empty.
+// Some of these bound the peak too, but a check of memory alone belongs in peak_memory.stet.
 import mountains { Material, NoRoom, Terrain }
 import random { Rng }
-import mountains/brushes { Ball, Block, Point, Tunnel, point }
+import mountains/brushes { Ball, Block, Point, point }
 import ./support/checks { check, check_peak, skip_unless_peak_is_known }
 import ./support/specks { speck }
-
-const side = 8192
 
 // The first has lines, and the second is too tall for them.
 const heights = [8192, 100_000]
@@ -15,26 +13,6 @@ const footprints = [(65_536, 65_536), (16_777_215, 256), (256, 16_777_215), (4, 
 
 const rock: Material = 2
 const ball_cells = 4_187_857
-const layer_cells = 225_000_000
-
-fn road(height: Int) {
-  var world = Terrain(side, side, height)
-  tunnel = Tunnel { start: point(0, 0, 100), end: point(side - 1, side - 1, 100), radius: 2 }
-  check(world.fill(tunnel, rock) == 139_246, "the road is filled")
-  check_peak("a road from corner to corner", 100)
-}
-
-fn copied_ball(height: Int) {
-  var world = Terrain(side, side, height)
-  ball = Ball { center: point(4096, 4096, 4000), radius: 100 }
-  check(world.fill(ball, rock) == ball_cells, "the ball is filled")
-
-  var other = copy world
-  check(other.cut(other.bounds()).total == ball_cells, "the copy has the ball")
-  check(other.surface(4096, 4096) == 0, "the copy is empty")
-  check(world.surface(4096, 4096) == 4101, "the original keeps its ball")
-  check_peak("a copy of a ball", 100)
-}
 
 fn ball_in_the_largest_world(height: Int) {
   start = Clock.monotonic()
@@ -174,7 +152,7 @@ fn best_time(work: fn()) -> Duration {
 // Ground that's under the other terrain's empty columns needn't be visited either, even in rows
 // that it uses. So each edit should take far less than a fill that does visit the whole plain.
 fn walls_on_a_plain(height: Int) {
-  var world = Terrain(4 * side, 256, height), walls = Terrain(4 * side, 256, height)
+  var world = Terrain(32_768, 256, height), walls = Terrain(32_768, 256, height)
   plain = Block { low: point(0, 0, 0), high: point(world.width, 256, 1) }
   for x in [0, world.width - 1] {
     walls.fill(Block { low: point(x, 0, 900), high: point(x + 1, 256, 901) }, rock)
@@ -188,49 +166,12 @@ fn walls_on_a_plain(height: Int) {
   check(cells == 22 * 512, "the walls are added, subtracted and then dropped 20 times")
 }
 
-fn raise_island(edit world: Terrain) {
-  for k in 0..5 {
-    layer = Block { low: point(3000, 3000, 100 * k), high: point(4500, 4500, 100 * k + 100) }
-    check(world.fill(layer, u8(k + 1)) == layer_cells, "a layer is filled")
-  }
-
-  check(world.surface(3000, 3000) == 500 and world.surface(2999, 3000) == 0, "there's a coast")
-}
-
-fn island(height: Int) {
-  var world = Terrain(side, side, height)
-  raise_island(edit world)
-  check(world.byte_size() < 220 << 20, "the island's size is that of its own columns")
-  check_peak("an island", 220)
-}
-
-fn compacted_island(height: Int) {
-  var world = Terrain(side, side, height)
-  raise_island(edit world)
-  world.compact()
-  check_peak("compacting an island", 400)
-
-  removed = world.cut(world.bounds())
-  check(removed.total == 5 * layer_cells, "the whole island is cut")
-  for k in 0..5 {
-    check(removed.of(u8(k + 1)) == layer_cells, "each layer is cut")
-  }
-
-  world.compact()
-  check(world.byte_size() < 16 << 20, "emptied ground is given back")
-  raise_island(edit world)
-}
-
 fn main() {
   if skip_unless_peak_is_known() { return }
 
-  for height in heights { road(height) }
-  for height in heights { copied_ball(height) }
   for height in heights { ball_in_the_largest_world(height) }
   for height in heights { edits_pass_quickly(height) }
   balls_in_nearly_empty_terrains()
-  for height in heights { island(height) }
-  for height in heights { compacted_island(height) }
   for height in heights { walls_on_a_plain(height) }
 
   var rng = random.new(1)
