@@ -1,5 +1,5 @@
 #!/bin/sh
-# Runs bench/renumbering.stet on one core and on four. slow/renumbering_times.sh checks its times.
+# Runs bench/renumbering.stet on one core and on four. slow/times.sh checks its times.
 set -eu
 work=$(mktemp -d)
 trap 'rm -rf "$work"' EXIT

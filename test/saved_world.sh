@@ -1,6 +1,6 @@
 #!/bin/sh
 # Runs bench/saves.stet, which saves and loads the benchmark's world, on one core and on four.
-# slow/save_times.sh checks its times.
+# slow/times.sh checks its times.
 set -eu
 work=$(mktemp -d)
 trap 'rm -rf "$work"' EXIT
