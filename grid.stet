@@ -1,22 +1,25 @@
 // Deals a terrain's rows out to bands, which own their memory and so can be edited on several
 // cores.
-part sweeps, putting, saving, panics, proofs/grid, proofs/putting, proofs/saving, proofs/sweeps
+part placed, sweeps, putting, saving, panics
+part proofs/grid, proofs/putting, proofs/saving, proofs/sweeps
 
 import parallel
 import ./band { Band }
-import ./brushes { Brush, Coordinate, Range }
-import ./edits { Brushing, Drop, Edit, Landing, Piling, Placed, Settling, Stamping }
+import ./brushes { Brush, Coordinate, Point, Range }
+import ./edits { Brushing, Drop, Edit, Landing, Piling, Settling, Stamping }
 import ./frames { Contents, Header, SaveError }
 import ./ledger
 import ./lines { line_height, runs_of }
 import ./numbering { Numbering }
 import ./outlines { Outline }
 import ./pens { Cutter, Filler, Painter, Pen }
-import ./plans { Plan }
+import ./plans { Plan, Raised }
 import ./pool
-import ./queries { Query, Surface }
+import ./queries { Ceiling, Query, Surface }
 import ./records { Sheet, is_column }
-import ./runs { Height, Material, Run, air, end_of, has_cells_of, is_gap, is_packed, max_height }
+import ./runs {
+  Height, Material, Run, air, cell, end_of, has_cells_of, is_gap, is_packed, max_height,
+}
 import ./store { Place }
 import ./volumes { Volumes }
 

@@ -7,10 +7,10 @@ part rules, proofs/mountains
 
 import ./brushes { Ball, Block, Brush, Coordinate, Point, point }
 import ./coverage { xs_of, ys_of, zs_of }
-import ./edits { Brushing, Edit, Landing, Piling, Placed, Settling, Stamping }
+import ./edits { Brushing, Edit, Landing, Piling, Settling, Stamping }
 import ./frames { most_columns }
 import ./gravity { can_land, has_landed, has_same_layers, is_at_rest, is_piled, stacked }
-import ./grid { Cutout, Grid }
+import ./grid { Cutout, Grid, Placed }
 import ./numbering { Numbering, new_number }
 import ./pens { Cutter, Filler, Painter, Pen }
 import ./queries { Ceiling, Floor, MaterialAt, Query, Spans }
