@@ -6,13 +6,16 @@ part proofs/grid, proofs/putting, proofs/saving, proofs/sweeps
 import parallel
 import ./band { Band }
 import ./brushes { Brush, Coordinate, Point, Range }
-import ./edits { Brushing, Drop, Edit, Landing, Piling, Settling, Stamping }
+import ./brushing { Brushing }
+import ./edits { Drop, Edit }
 import ./frames { Contents, Header, SaveError }
+import ./landing { Landing }
 import ./ledger
 import ./lines { line_height, runs_of }
 import ./numbering { Numbering }
 import ./outlines { Outline }
 import ./pens { Cutter, Filler, Painter, Pen }
+import ./piling { Piling }
 import ./plans { Plan, Raised }
 import ./pool
 import ./queries { Ceiling, Query, Surface }
@@ -20,6 +23,8 @@ import ./records { Sheet, is_column }
 import ./runs {
   Height, Material, Run, air, cell, end_of, has_cells_of, is_gap, is_packed, max_height,
 }
+import ./settling { Settling }
+import ./stamping { Stamping }
 import ./store { Place }
 import ./volumes { Volumes }
 

@@ -6,17 +6,22 @@ pub module
 part rules, proofs/mountains
 
 import ./brushes { Ball, Block, Brush, Coordinate, Point, point }
+import ./brushing { Brushing }
 import ./coverage { xs_of, ys_of, zs_of }
-import ./edits { Brushing, Edit, Landing, Piling, Settling, Stamping }
+import ./edits { Edit }
 import ./frames { most_columns }
 import ./gravity { can_land, has_landed, has_same_layers, is_at_rest, is_piled, stacked }
 import ./grid { Cutout, Grid, Placed }
+import ./landing { Landing }
 import ./numbering { Numbering, new_number }
 import ./pens { Cutter, Filler, Painter, Pen }
+import ./piling { Piling }
 import ./queries { Ceiling, Floor, MaterialAt, Query, Spans }
 import ./runs {
   Run, air, are_tidy, cell, end_of, is_ceiling, is_floor, is_listed, is_packed, table_of,
 }
+import ./settling { Settling }
+import ./stamping { Stamping }
 import ./volumes
 
 // A number from 1 to 255, whose meaning is up to the caller.
