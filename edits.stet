@@ -2,7 +2,7 @@
 // piling.stet, landing.stet and settling.stet.
 import ./brushes { Coordinate, Range }
 import ./columns { Columns }
-import ./grid { Grid, band_count }
+import ./grid { band_count }
 import ./ledger { balance }
 import ./lines { is_sound, line_height, runs_of }
 import ./outlines { Draft }
@@ -97,18 +97,6 @@ pub trait Edit {
     claim changed.total != old changed.total or columns.runs(index) == (old columns).runs(index)
     claim @makes_gaps() or has_no_new_gaps(columns.runs(index), (old columns).runs(index))
     claim is_counted(self, changed, columns.runs(index), old changed, (old columns).runs(index))
-}
-
-// An edit that has to be checked first, since a column may have no room for it.
-pub trait Drop: Edit {
-  // The first of the columns `xs` in a row that it doesn't fit.
-  first_misfit(self, grid: Grid, y: Coordinate, xs: Range) -> Coordinate? uses nothing
-    proved require 0 <= y < grid.length and 0 <= xs.from < xs.to <= grid.width
-    proved require @height() == grid.height
-    claim every x in xs.from..(result else xs.to) { @plan(x, y).fits(grid.runs(x, y), grid.height) }
-    claim if result is some(x) {
-      xs.from <= x < xs.to and not @plan(x, y).fits(grid.runs(x, y), grid.height)
-    }
 }
 
 // Lists that are kept so that small edits needn't allocate.

@@ -1,13 +1,13 @@
 // Deals a terrain's rows out to bands, which own their memory and so can be edited on several
 // cores.
-part placed, sweeps, putting, saving, panics
+part placed, sharing, sweeps, drops, putting, saving, panics
 part proofs/grid, proofs/putting, proofs/saving, proofs/sweeps
 
 import parallel
 import ./band { Band }
 import ./brushes { Brush, Coordinate, Point, Range }
 import ./brushing { Brushing }
-import ./edits { Drop, Edit }
+import ./edits { Edit }
 import ./frames { Contents, Header, SaveError }
 import ./landing { Landing }
 import ./ledger

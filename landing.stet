@@ -1,9 +1,9 @@
 // The drop that lets the spans of another terrain fall.
 import ./brushes { Coordinate, Range }
 import ./columns { Columns }
-import ./edits { Drop, Edit, Scratch }
+import ./edits { Edit, Scratch }
 import ./gravity { can_land }
-import ./grid { Grid, Placed }
+import ./grid { Drop, Grid, Placed }
 import ./lines { runs_of }
 import ./outlines { Draft }
 import ./pens { Filler }

@@ -2,9 +2,9 @@
 import ./brushes { Brush, Coordinate, Range }
 import ./columns { Columns }
 import ./coverage { x_range_of, xs_of, y_range_of, ys_of, z_range_of, zs_of }
-import ./edits { Drop, Edit, Scratch }
+import ./edits { Edit, Scratch }
 import ./gravity { Layer, stacked }
-import ./grid { Grid }
+import ./grid { Drop, Grid }
 import ./lines { runs_of }
 import ./outlines { Draft }
 import ./plans { Plan }

@@ -98,10 +98,6 @@ fn load_band(section: [u8], size: Size, height: Height, pool_limit: Size) -> Out
   Outcome.loaded(Band.load(section, size, height, pool_limit)) catch problem { :refused(problem) }
 }
 
-inline fn for_each_band<R>(count: Size, is_shared: Bool, make: pure fn(Int) -> R) -> List<R> {
-  if is_shared { parallel.filled_by(count, make) } else { List.filled_by(count, make) }
-}
-
 // A section that's being written. Its last record was of the column before `next`.
 data Section { bytes: List<u8> = [], next: Int = 0 }
 

@@ -1,9 +1,6 @@
 // Takes an edit to each column that it covers, on one core or on several.
 part of grid
 
-// An edit to fewer columns than this is over before other cores could join in.
-const least_to_share = 512
-
 // An edit to this many columns has rows that the processor fetches ahead by itself, and it pays to
 // look for empty ground that it can skip.
 const least_for_large = 16_384
@@ -16,10 +13,6 @@ const rows_ahead = 4
 
 // Columns that are in the pool are edited this many at a time, so that their cache misses overlap.
 const batch_size = 64
-
-// A drop checks this many rows first, and then as many as it has so far. That way an early refusal
-// doesn't wait for the whole terrain, and a long terrain is only shared out a few times.
-const least_to_check = 4096
 
 // The columns of a row that an edit covers.
 data Row { first: Place, count: Height }
@@ -319,120 +312,6 @@ inline fn finish_all(
   }
 }
 
-// The first column that a drop doesn't fit, in order of y and then x.
-pub fn Grid.first_misfit(self, job: any Drop) -> Place? {
-  proved require job.height() == @height
-  claim every y in 0..(result?.y else @length) { @has_room_in_row(job, y, @width) }
-  claim if result is some(place) { @is_first_misfit(job, place) }
-
-  ys = clipped(job.y_range(), @length)
-  if column_count(ys, @width, least_to_share, y => job.x_range(y)) < least_to_share {
-    for y in ys.from..ys.to {
-      if @misfit_in_row(job, y) is some(place) { return place }
-    }
-
-    return none
-  }
-
-  var first = ys.from
-  while first < ys.to {
-    invariant ys.from <= first and every done in 0..first { @has_room_in_row(job, done, @width) }
-
-    until = min(first + max(least_to_check, first - ys.from), ys.to)
-    if @misfit_in_rows(job, first, until) is some(place) { return place }
-    first = until
-  }
-
-  none
-}
-
-// Checks the rows from..until, with each band's on a core of its own.
-fn Grid.misfit_in_rows(self, job: any Drop, from: Height, until: Height) -> Place? {
-  proved require job.height() == @height
-    and job.ys().from <= from < until <= min(job.ys().to, @length)
-  claim every y in from..(result?.y else until) { @has_room_in_row(job, y, @width) }
-  claim if result is some(place) { place.y < until and @is_first_misfit(job, place) }
-
-  misfits = parallel.filled_by(band_count, ahead => @misfit_in_band(job, from + ahead, until))
-  var first: Place? = none
-  for ahead, misfit in misfits {
-    invariant if first is some(place) { place.y < until and @is_first_misfit(job, place) }
-    invariant every y in from..(first?.y else until) {
-      (y - from) % band_count >= ahead or @has_room_in_row(job, y, @width)
-    }
-
-    if misfit is some(place) and place.y < (first?.y else until) { first = place }
-  }
-
-  first
-}
-
-// Checks the rows from..until that are in the same band as the first.
-fn Grid.misfit_in_band(self, job: any Drop, from: Size, until: Height) -> Place? {
-  proved require job.height() == @height
-    and job.ys().from <= from
-    and until <= min(job.ys().to, @length)
-  claim every y in from..(result?.y else until) {
-    (y - from) % band_count != 0 or @has_room_in_row(job, y, @width)
-  }
-
-  claim if result is some(place) { place.y < until and @is_first_misfit(job, place) }
-
-  var y = from
-  while y < until {
-    invariant y >= from and (y - from) % band_count == 0
-    invariant every done in from..min(y, until) {
-      (done - from) % band_count != 0 or @has_room_in_row(job, done, @width)
-    }
-
-    y = job.next_row(y, until)
-    if y >= until { break }
-
-    if @misfit_in_row(job, y) is some(place) { return place }
-    y += band_count
-  }
-
-  none
-}
-
-fn Grid.misfit_in_row(self, job: any Drop, y: Height) -> Place? {
-  proved require job.height() == @height and y < @length and job.ys().has(y)
-  claim if result is some(place) {
-    place.y == y and @is_first_misfit(job, place)
-  } else {
-    @has_room_in_row(job, y, @width)
-  }
-
-  xs = clipped(job.x_range(y), @width)
-  var from = xs.from
-  while from < xs.to {
-    invariant xs.from <= from <= @width and @has_room_in_row(job, y, from)
-
-    stretch = job.next_stretch(y, Range { from, to: xs.to })
-    if stretch.is_empty() { break }
-
-    if job.first_misfit(self, y, stretch) is some(x) { return Place { x, y, index: @index(x, y) } }
-    from = stretch.to
-  }
-
-  none
-}
-
-// The number of columns that a shape covers, though it stops counting once there are `enough`. An
-// empty row counts as one, since it's still visited.
-fn column_count(ys: Range, width: Height, enough: Int, x_range: fn(Coordinate) -> Range) -> Int {
-  proved require 0 <= ys.from <= max_height and 0 <= ys.to <= max_height
-
-  var size = 0
-  for y in ys.from..ys.to {
-    xs = clipped(x_range(y), width)
-    size += max(xs.to - xs.from, 1)
-    if size >= enough { break }
-  }
-
-  size
-}
-
 // Claims are written in terms of these definitions, which are never compiled.
 
 // What an edit does to a column, which is nothing if that's outside its ranges.
@@ -457,11 +336,4 @@ pub spec fn Grid.has_room_for(self, job: any Edit) -> Bool {
 // The edit fits the first `count` columns of a row.
 pub spec fn Grid.has_room_in_row(self, job: any Edit, y: Coordinate, count: Coordinate) -> Bool {
   every x in 0..count { plan_at(job, x, y).fits(@runs(x, y), @height) }
-}
-
-// The edit fits the columns that are before this one in its row, but not this one.
-pub spec fn Grid.is_first_misfit(self, job: any Edit, place: Place) -> Bool {
-  @has(place.x, place.y)
-    and @has_room_in_row(job, place.y, place.x)
-    and not plan_at(job, place.x, place.y).fits(@runs(place.x, place.y), @height)
 }
