@@ -7,6 +7,7 @@ import ./directory { Directory, strip_size }
 import ./edits { Edit }
 import ./fields { Input }
 import ./frames { SaveError }
+import ./layout { Place }
 import ./ledger
 import ./lines { line_height, runs_of }
 import ./numbering { Numbering }
@@ -15,7 +16,7 @@ import ./pool
 import ./queries { Query }
 import ./records { Sheet, is_column }
 import ./runs { Height, Run, end_of, is_gap, is_packed, max_height }
-import ./store { Census, Place, Store }
+import ./store { Census, Store }
 import ./volumes { Volumes }
 
 pub type Band {

@@ -2,7 +2,7 @@
 // piling.stet, landing.stet and settling.stet.
 import ./brushes { Coordinate, Range }
 import ./columns { Columns }
-import ./grid { band_count }
+import ./layout { band_count }
 import ./ledger { balance }
 import ./lines { is_sound, line_height, runs_of }
 import ./outlines { Draft }

@@ -5,6 +5,7 @@ part proofs/frames
 import crc { crc32, crc32_of }
 import leb128 { encoding }
 import ./fields { Input, level_at, level_code, put_count, put_level }
+import ./layout { band_count, count_bands }
 import ./runs { Height }
 
 // Why a terrain wasn't saved, or some bytes weren't loaded.
@@ -26,9 +27,6 @@ const version: u8 = 1
 
 const extent_size = 3
 const check_size = 4
-
-// A terrain with fewer rows has a section for each.
-const most_sections = 16
 
 // The most that a save has beside the records in its sections.
 const most_overhead = 146
@@ -72,7 +70,7 @@ pub fn open(bytes: [u8], column_limit: Int) -> Frame fails SaveError {
   claim never panics
   claim if succeeds {
     result.header.column_count() <= column_limit
-      and result.sections.size <= min(result.header.length, most_sections)
+      and result.sections.size <= min(result.header.length, band_count)
       and (result.is_damaged
         or (result.contents().is_valid() and bytes == result.contents().code()))
   }
@@ -95,7 +93,7 @@ pub fn open(bytes: [u8], column_limit: Int) -> Frame fails SaveError {
   var input = Input { rest: bytes[signature.size + 1..end] }
   header = read_header(edit input) else fail :damaged
   if header.is_too_large() or header.column_count() > column_limit { fail :too_large }
-  count = min(header.length, most_sections)
+  count = count_bands(header.length)
   sections = read_sections(edit input, count)
   is_damaged = bytes[signature.size] < version or sections.size < count or not input.rest.is_empty()
   Frame { header, sections, is_damaged }
@@ -157,7 +155,7 @@ pub spec data Contents { header: Header, sections: List<List<u8>> }
 pub spec fn Frame.contents(self) -> Contents { Contents { header: @header, sections: @sections } }
 
 pub spec fn Contents.is_valid(self) -> Bool {
-  not @header.is_too_large() and @sections.size == min(@header.length, most_sections)
+  not @header.is_too_large() and @sections.size == min(@header.length, band_count)
 }
 
 pub spec fn Contents.code(self) -> [u8] {

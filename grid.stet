@@ -1,5 +1,5 @@
-// Deals a terrain's rows out to bands, which own their memory and so can be edited on several
-// cores.
+// Keeps a terrain's columns in bands, which own their memory and so can be edited on several cores.
+// layout.stet says which band has which column.
 part placed, sharing, sweeps, drops, putting, renumbering, saving, panics
 part proofs/grid, proofs/putting, proofs/saving, proofs/sweeps
 
@@ -10,6 +10,9 @@ import ./brushing { Brushing }
 import ./edits { Edit }
 import ./frames { Contents, Header, SaveError }
 import ./landing { Landing }
+import ./layout {
+  Place, Share, band_count, band_of, band_size, column_index, count_bands, index_of, row_start,
+}
 import ./ledger
 import ./lines { line_height, runs_of }
 import ./numbering { Numbering }
@@ -25,12 +28,7 @@ import ./runs {
 }
 import ./settling { Settling }
 import ./stamping { Stamping }
-import ./store { Place }
 import ./volumes { Volumes }
-
-// Row y is in band y % 16, so that even a small shape is spread evenly over the cores. A save
-// has a section for each band, so this is part of its format.
-pub const band_count = 16
 
 pub type Grid {
   pub readonly width: Height,
@@ -47,8 +45,8 @@ pub fn Grid.new(width: Height, length: Height, height: Height) -> Grid {
   claim result.width == width and result.length == length and result.height == height
   claim every x: Int, y: Int { result.runs(x, y) == [] }
 
-  bands = List.filled_by(min(length, band_count), number => {
-    Band((length - number).ceil_div(band_count) * width, height)
+  bands = List.filled_by(count_bands(length), number => {
+    Band(Share { number, width, length }.size(), height)
   })
 
   Grid { width, length, height, bands }
@@ -56,7 +54,9 @@ pub fn Grid.new(width: Height, length: Height, height: Height) -> Grid {
 
 pub inline fn Grid.has(self, x: Int, y: Int) -> Bool { 0 <= x < @width and 0 <= y < @length }
 
-inline fn Grid.band(self, y: Int) -> read Band { @bands[y % band_count] }
+inline fn Grid.band(self, y: Int) -> read Band { @bands[band_of(y)] }
+
+fn Grid.share(self, number: Int) -> Share { Share { number, width: @width, length: @length } }
 
 // Where a column is in its band.
 inline fn Grid.index(self, x: Int, y: Int) -> Int {
@@ -64,7 +64,7 @@ inline fn Grid.index(self, x: Int, y: Int) -> Int {
   claim result == index_of(x, y, @width) and @band(y).has(result)
   claim @band(y).runs(result) == @runs(x, y)
 
-  y / band_count * @width + x
+  column_index(x, y, @width)
 }
 
 // A column that's outside the grid is empty.
@@ -147,7 +147,7 @@ pub fn Grid.next_row(self, y: Int, until: Height) -> Int {
     if y <= row < result and (row - y) % band_count == 0 { @runs(x, row) == [] }
   }
 
-  @share(y % band_count).next_row(@band(y), y, until)
+  next_row_of(@band(y), @share(band_of(y)), y, until)
 }
 
 // The part of a range that's within 0..extent. If there's none, it's empty and within those too.
@@ -195,19 +195,4 @@ pub spec fn Grid.stock(self, account: u8?) -> Int {
 
 pub spec fn Grid.has_size_of(self, other: Grid) -> Bool {
   @width == other.width and @length == other.length and @height == other.height
-}
-
-spec fn index_of(x: Int, y: Int, width: Int) -> Int { row_start(y, width) + x }
-
-spec fn row_start(y: Int, width: Int) -> Int {
-  opaque
-
-  y / band_count * width
-}
-
-// The number of columns that a band has among the first `length` rows.
-spec fn band_size(number: Int, width: Int, length: Int) -> Int {
-  opaque
-
-  (length - number + band_count - 1) / band_count * width
 }

@@ -22,8 +22,9 @@ pub fn Grid.put(edit self, source: Placed) -> Int {
 
 // `whole` is the share of any of the bands.
 fn put_bands(edit bands: [Band], whole: Share, source: Placed, is_shared: Bool) -> Int {
-  proved require bands.size <= band_count
-    and every number, band in bands { band.is_sound() and Share { ..whole, number }.is_of(band) }
+  proved require bands.size <= band_count and every number, band in bands {
+    band.is_sound() and is_share_of(Share { ..whole, number }, band)
+  }
 
   claim have_put(bands, old bands, whole, source, bands.size)
 
@@ -42,7 +43,7 @@ fn put_bands(edit bands: [Band], whole: Share, source: Placed, is_shared: Bool) 
 }
 
 fn put_rows(edit band: Band, share: Share, source: Placed) -> Int {
-  proved require band.is_sound() and share.is_of(band)
+  proved require band.is_sound() and is_share_of(share, band)
   claim never panics except [pool.is_full, add_cells]
   claim is_put(band, old band, share, source, share.length)
 
@@ -55,11 +56,11 @@ fn put_rows(edit band: Band, share: Share, source: Placed) -> Int {
     // The rows before y are done, and the others are as they were.
     invariant is_put(band, old band, share, source, y)
     invariant y >= ys.from and y % band_count == share.number
-    invariant ours < y or (ours % band_count == share.number and share.has_no_cells(band, y, ours))
+    invariant ours < y or (ours % band_count == share.number and has_no_cells(band, share, y, ours))
     invariant theirs < y
-      or (theirs % band_count == share.number and share.is_under_none(source, y, theirs))
+      or (theirs % band_count == share.number and is_under_none(source, share, y, theirs))
 
-    if ours < y { ours = share.next_row(band, y, ys.to) }
+    if ours < y { ours = next_row_of(band, share, y, ys.to) }
     if theirs < y { theirs = source.next_row(y, ys.to) }
     proof passes_empty_rows(band, old band, share, source, y, min(ours, theirs))
     y = min(ours, theirs)
@@ -93,7 +94,7 @@ fn put_row(
   claim band.is_sound() and is_row_put(band, old band, source, y, width, width)
 
   xs = clipped(source.xs(), width)
-  start = y / band_count * width
+  start = column_index(0, y, width)
   var x = xs.from, changed = 0, ours = -1, theirs = -1
   while x < xs.to {
     invariant x >= xs.from and band.is_sound() and is_row_put(band, old band, source, y, width, x)

@@ -12,7 +12,7 @@ pub fn save(source: Placed, width: Height, length: Height) -> List<u8> fails Sav
 
   header = Header { width, length, height: source.grid.height }
   if header.is_too_large() { fail :too_large }
-  sections = for_each_band(min(length, band_count), width * length >= least_to_share, number => {
+  sections = for_each_band(count_bands(length), width * length >= least_to_share, number => {
     save_band(source, Share { number, width, length })
   })
 
@@ -40,8 +40,7 @@ pub fn Grid.load(bytes: [u8], column_limit: Int, pool_limit: Size = pool.most_sl
   frame = frames.open(bytes, column_limit)
   Header { width, length, height } = frame.header
   outcomes = for_each_band(frame.sections.size, width * length >= least_to_share, number => {
-    size = (length - number).ceil_div(band_count) * width
-    load_band(frame.sections[number], size, height, pool_limit)
+    load_band(frame.sections[number], Share { number, width, length }.size(), height, pool_limit)
   })
 
   prove every number, outcome in outcomes {
@@ -135,7 +134,7 @@ fn Section.add_row(edit self, source: Placed, share: Share, y: Height, edit buff
   claim @has_reached(sheet, row_start(y + band_count, share.width))
 
   xs = clipped(source.xs(), share.width)
-  start = y / band_count * share.width
+  start = column_index(0, y, share.width)
   proof row_is_in_sheet(cutout_of(source, share.width, share.length), y)
   var x = xs.from
   while x < xs.to {

@@ -5,9 +5,9 @@
 // lines has only the pool.
 part store_edits, proofs/store
 
-import ./brushes { Coordinate }
 import ./columns { Columns }
 import ./edits { Edit, Scratch, is_counted }
+import ./layout { Place }
 import ./ledger
 import ./lines { Form, form_of, line_height, long, medium, runs_of, short }
 import ./outlines { Draft, Level, Outline, Outlines, slab_shift }

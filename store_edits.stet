@@ -4,13 +4,6 @@ part of store
 // A long row is edited in pieces of this many columns, each of which prefetches the next.
 const piece_size = 48
 
-// A column of the terrain, and its index in its band or its store.
-pub data Place { x: Coordinate, y: Coordinate, index: Int }
-
-pub inline fn Place.step(self, count: Int) -> Place {
-  Place { x: @x + count, y: @y, index: @index + count }
-}
-
 // Edits `count` columns of a row that are stored from `start` on, as far as their lines allow.
 // Those that are left have to be finished, and their places are counted from `first`. An empty one
 // that's going to stay so isn't left, since its place would take memory.
@@ -189,10 +182,6 @@ inline fn Store.edit_pooled(edit self, job: any Edit, place: Place, edit changed
 }
 
 // Claims are written in terms of these definitions, which are never compiled.
-
-pub spec fn Place.is_within(self, first: Place, count: Int) -> Bool {
-  @y == first.y and first.x <= @x < first.x + count and @index - first.index == @x - first.x
-}
 
 pub spec fn Store.is_ready(self, job: any Edit, place: Place) -> Bool {
   job.height() == @height

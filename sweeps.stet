@@ -21,7 +21,7 @@ inline fn row_of(job: any Edit, y: Height, width: Height) -> Row {
   claim result.is_of(job, y, width) and 0 <= result.first.index <= max_height * max_height
 
   xs = clipped(job.x_range(y), width)
-  first = Place { x: xs.from, y, index: y / band_count * width + xs.from }
+  first = Place { x: xs.from, y, index: column_index(xs.from, y, width) }
   Row { first, count: max(xs.to - xs.from, 0) }
 }
 
@@ -31,41 +31,33 @@ inline fn Row.prefetch(self, band: Band) {
   band.prefetch_row(@first.index, @first.index + @count)
 }
 
-// The rows that one band has, in a grid of this size.
-data Share { number: Int, width: Height, length: Height }
-
-fn Grid.share(self, number: Int) -> Share { Share { number, width: @width, length: @length } }
-
-// Its first row from `y` on.
-fn Share.row_from(self, y: Int) -> Int { y + (@number - y).floor_mod(band_count) }
-
 // Skips the rows from `y` on that have nothing stored, but only looks at those before `until`.
-fn Share.used_row_from(self, band: Band, y: Int, until: Height) -> Int {
-  proved require band.is_sound() and @is_of(band) and until <= @length
-  proved require y >= 0 and y % band_count == @number
-  claim y <= result and result % band_count == @number
+fn used_row_from(band: Band, share: Share, y: Int, until: Height) -> Int {
+  proved require band.is_sound() and is_share_of(share, band) and until <= share.length
+  proved require y >= 0 and y % band_count == share.number
+  claim y <= result and result % band_count == share.number
   claim every place: Place {
-    if @has(place) and y <= place.y < result { band.runs(place.index) == [] }
+    if share.has(place) and y <= place.y < result { band.runs(place.index) == [] }
   }
 
   if y >= until { return y }
-  end = @row_from(until)
-  (from, to) = (y / band_count * @width, end / band_count * @width)
+  end = share.row_from(until)
+  (from, to) = (column_index(0, y, share.width), column_index(0, end, share.width))
   index = band.next_stored(from, to)
-  if index == to { end } else { index / @width * band_count + @number }
+  if index == to { end } else { share.row_at(index) }
 }
 
 // The same, unless only a few rows are left. Searching takes time for the whole of each row, which
 // a small part of a wide terrain shouldn't pay.
-fn Share.next_row(self, band: Band, y: Int, until: Height) -> Int {
-  proved require band.is_sound() and @is_of(band) and until <= @length
-  proved require y >= 0 and y % band_count == @number
-  claim y <= result and result % band_count == @number
+fn next_row_of(band: Band, share: Share, y: Int, until: Height) -> Int {
+  proved require band.is_sound() and is_share_of(share, band) and until <= share.length
+  proved require y >= 0 and y % band_count == share.number
+  claim y <= result and result % band_count == share.number
   claim every place: Place {
-    if @has(place) and y <= place.y < result { band.runs(place.index) == [] }
+    if share.has(place) and y <= place.y < result { band.runs(place.index) == [] }
   }
 
-  if until - y < least_to_search { y } else { @used_row_from(band, y, until) }
+  if until - y < least_to_search { y } else { used_row_from(band, share, y, until) }
 }
 
 // The padding keeps two cores from writing to one cache line.
@@ -161,7 +153,7 @@ fn Grid.sweep_alone(edit self, job: any Edit, ys: Range, edit changed: Volumes) 
     row = row_of(job, y, @width)
     spec (number, earlier, was_left) = (y % band_count, self, left)
     proof row_is_ready(@bands[number], (old @bands)[number], job, @share(number), y, left, row)
-    @bands[y % band_count].edit_row(job, row.first, row.count, edit left, edit changed)
+    @bands[band_of(y)].edit_row(job, row.first, row.count, edit left, edit changed)
     proof grid_swept_row(old self, earlier, self, job, y, row, was_left, left)
     proof one_band_changed(earlier.bands, @bands, number, @bands.size)
   }
@@ -182,7 +174,7 @@ fn Grid.sweep_alone(edit self, job: any Edit, ys: Range, edit changed: Volumes) 
       @length,
       left[at..],
     )
-    @bands[place.y % band_count].finish(job, place, edit changed)
+    @bands[band_of(place.y)].finish(job, place, edit changed)
     proof grid_finished_place(old self, earlier, self, job, left[at..])
     proof one_band_changed(earlier.bands, @bands, number, @bands.size)
   }
@@ -192,7 +184,7 @@ fn Grid.sweep_alone(edit self, job: any Edit, ys: Range, edit changed: Volumes) 
       and @has_counted(old self, job, changed, old changed)
 
     spec (number, earlier) = (place.y % band_count, self)
-    @bands[place.y % band_count].widen_if_crowded()
+    @bands[band_of(place.y)].widen_if_crowded()
     proof stays_swept(
       @bands[number],
       earlier.bands[number],
@@ -236,7 +228,7 @@ fn sweep_band(edit band: Band, job: any Edit, share: Share, is_large: Bool, edit
     }
 
     if is_large and not job.can_add() {
-      used = share.used_row_from(band, y, ys.to)
+      used = used_row_from(band, share, y, ys.to)
       proof skips_empty_rows(band, old band, job, share, y, used, left)
       y = used
     }

@@ -26,13 +26,13 @@ spec fn is_put(band: Band, before: Band, share: Share, source: Placed, until: In
 
   claim if result {
     band.is_sound()
-      and share.is_of(band)
+      and is_share_of(share, band)
       and band.size == before.size
       and band.height == before.height
   }
 
   band.is_sound()
-    and share.is_of(band)
+    and is_share_of(share, band)
     and band.size == before.size
     and band.height == before.height
     and every place: Place {
@@ -59,15 +59,15 @@ spec fn have_put(bands: [Band], before: [Band], whole: Share, source: Placed, co
   }
 }
 
-spec fn Share.has_no_cells(self, band: Band, from: Int, to: Int) -> Bool {
+spec fn has_no_cells(band: Band, share: Share, from: Int, to: Int) -> Bool {
   every place: Place {
-    if @has(place) and from <= place.y < to { band.runs(place.index) == [] }
+    if share.has(place) and from <= place.y < to { band.runs(place.index) == [] }
   }
 }
 
-spec fn Share.is_under_none(self, source: Placed, from: Int, to: Int) -> Bool {
+spec fn is_under_none(source: Placed, share: Share, from: Int, to: Int) -> Bool {
   every x: Int, y: Int {
-    if from <= y < to and y % band_count == @number { source.runs(x, y) == [] }
+    if from <= y < to and y % band_count == share.number { source.runs(x, y) == [] }
   }
 }
 
@@ -80,7 +80,7 @@ proof fn passes_empty_rows(
   later: Int,
 ) {
   require is_put(band, before, share, source, until) and later >= until
-  require share.has_no_cells(band, until, later) and share.is_under_none(source, until, later)
+  require has_no_cells(band, share, until, later) and is_under_none(source, share, until, later)
   claim is_put(band, before, share, source, later)
 }
 
@@ -94,11 +94,11 @@ proof fn put_one_row(
   y: Height,
   ours: Int,
 ) {
-  require is_put(earlier, before, share, source, y) and share.has_no_cells(earlier, y, ours)
+  require is_put(earlier, before, share, source, y) and has_no_cells(earlier, share, y, ours)
   require y < share.length and y % band_count == share.number and source.ys().has(y)
   require band.is_sound() and is_row_put(band, earlier, source, y, share.width, share.width)
   claim is_put(band, before, share, source, y + band_count)
-  claim share.has_no_cells(band, y + band_count, ours)
+  claim has_no_cells(band, share, y + band_count, ours)
 
   prove every place: Place {
     if share.has(place) {

@@ -55,7 +55,7 @@ proof fn passes_rows(section: Section, source: Placed, share: Share, from: Int, 
   require 0 <= share.number < band_count and 0 <= from <= to and to % band_count == share.number
   require section.has_reached(sheet, row_start(from, share.width))
   require from == 0 or from % band_count == share.number
-  require share.is_under_none(source, from, min(to, share.length))
+  require is_under_none(source, share, from, min(to, share.length))
 
   claim section.has_reached(sheet, row_start(to, share.width))
   claim to < share.length or row_start(to, share.width) >= sheet.columns.size

@@ -16,15 +16,8 @@ spec fn Row.is_within(self, job: any Edit) -> Bool {
     and (@count == 0 or (xs.from <= @first.x and @first.x + @count <= xs.to))
 }
 
-spec fn Share.is_of(self, band: Band) -> Bool {
-  0 <= @number < band_count and band.size == band_size(@number, @width, @length)
-}
-
-spec fn Share.has(self, place: Place) -> Bool {
-  0 <= place.x < @width
-    and 0 <= place.y < @length
-    and place.y % band_count == @number
-    and place.index == index_of(place.x, place.y, @width)
+spec fn is_share_of(share: Share, band: Band) -> Bool {
+  0 <= share.number < band_count and band.size == band_size(share.number, share.width, share.length)
 }
 
 // An edit has got as far as row `until` of a band. The columns in the rows before that are done,
@@ -41,13 +34,13 @@ spec fn is_swept(
 
   claim if result {
     band.is_sound()
-      and share.is_of(band)
+      and is_share_of(share, band)
       and band.size == before.size
       and band.height == before.height == job.height()
   }
 
   band.is_sound()
-    and share.is_of(band)
+    and is_share_of(share, band)
     and band.size == before.size
     and band.height == before.height == job.height()
     and every place: Place {
