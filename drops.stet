@@ -83,7 +83,7 @@ fn Grid.misfit_in_band(self, job: any Drop, from: Size, until: Height) -> Place?
       (done - from) % band_count != 0 or @has_room_in_row(job, done, @width)
     }
 
-    y = job.next_row(y, until)
+    if job.source() is some(source) { y = source.next_row(y, until) }
     if y >= until { break }
 
     if @misfit_in_row(job, y) is some(place) { return place }
@@ -106,7 +106,7 @@ fn Grid.misfit_in_row(self, job: any Drop, y: Height) -> Place? {
   while from < xs.to {
     invariant xs.from <= from <= @width and @has_room_in_row(job, y, from)
 
-    stretch = job.next_stretch(y, Range { from, to: xs.to })
+    stretch = next_stretch_to_edit(job, y, Range { from, to: xs.to })
     if stretch.is_empty() { break }
 
     if job.first_misfit(self, y, stretch) is some(x) { return Place { x, y, index: @index(x, y) } }

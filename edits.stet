@@ -2,12 +2,12 @@
 // piling.stet, landing.stet and settling.stet.
 import ./brushes { Coordinate, Range }
 import ./columns { Columns }
-import ./layout { band_count }
+import ./grid { Placed }
 import ./ledger { balance }
 import ./lines { is_sound, line_height, runs_of }
 import ./outlines { Draft }
 import ./plans { Plan }
-import ./runs { Height, Run, end_of, is_gap, max_height }
+import ./runs { Run, end_of, is_gap }
 import ./volumes { Volumes }
 
 // A change to some of a terrain's columns, each of which is changed without looking at the others.
@@ -39,26 +39,12 @@ pub trait Edit {
   can_add(self) -> Bool uses nothing
     claim result or every x: Coordinate, y: Coordinate { @plan(x, y).is_done([], []) }
 
-  // The first of a band's rows from y on that it has to visit. It only looks at those before
-  // `until`.
-  next_row(self, y: Height, _until: Height) -> Int uses nothing {
-    proved require @ys().from <= y < _until <= @ys().to
-    claim y <= result and (result - y) % band_count == 0
-    claim every x: Coordinate, row: Coordinate {
-      if y <= row < result and (row - y) % band_count == 0 { @plan(x, row).is_idle(@height()) }
-    }
+  // The other terrain that gives it its shape, if there's one. It needn't visit the columns where
+  // that's empty.
+  source(self) -> Placed? uses nothing {
+    claim if result is some(source) { is_shaped_by(self, source) }
 
-    y
-  }
-
-  // The first stretch of a row's columns `xs` that it has to visit.
-  next_stretch(self, _y: Height, xs: Range) -> Range uses nothing {
-    proved require @ys().has(_y)
-      and max(@xs(_y).from, 0) <= xs.from < xs.to <= min(@xs(_y).to, max_height)
-    claim result.is_stretch_of(xs)
-    claim every x in xs.from..result.from { @plan(x, _y).is_idle(@height()) }
-
-    xs
+    none
   }
 
   // Whether it can leave a gap where there was none.
@@ -103,6 +89,15 @@ pub trait Edit {
 pub data Scratch { column: List<Run> = [], stroke: List<Run> = [] }
 
 // Claims are written in terms of these definitions, which are never compiled.
+
+// An edit covers just the columns that are under its source, and is idle where that's empty.
+pub spec fn is_shaped_by(job: any Edit, source: Placed) -> Bool {
+  job.ys() == source.ys()
+    and (every y: Coordinate { job.xs(y) == source.xs() })
+    and every x: Coordinate, y: Coordinate {
+      if source.runs(x, y) == [] { job.plan(x, y).is_idle(job.height()) }
+    }
+}
 
 // An edit from `before` to `column` has kept the accounts that it says it does.
 pub spec fn is_counted(

@@ -1,6 +1,6 @@
 // Keeps a terrain's columns in bands, which own their memory and so can be edited on several cores.
 // layout.stet says which band has which column.
-part placed, sharing, sweeps, drops, putting, renumbering, saving, panics
+part placed, sharing, skipping, sweeps, drops, putting, renumbering, saving, panics
 part proofs/grid, proofs/putting, proofs/saving, proofs/sweeps
 
 import parallel
@@ -118,36 +118,6 @@ pub inline fn Grid.line(self, x: Int, y: Int) -> [u8]? {
 
   if not @has(x, y) { return none }
   @band(y).line(@index(x, y))
-}
-
-// The first column of a row from x on that may have cells, or `to` if there's none before that.
-pub inline fn Grid.next_column(self, x: Int, y: Int, to: Int) -> Int {
-  proved require @has(x, y) and x < to <= @width
-  claim x <= result <= to and every other in x..result { @runs(other, y) == [] }
-
-  index = @index(x, y)
-  x + @band(y).next_stored(index, index + to - x) - index
-}
-
-// The first stretch of a row's columns `xs` that may have cells.
-pub inline fn Grid.next_stretch(self, y: Int, xs: Range) -> Range {
-  proved require @has(xs.from, y) and xs.from < xs.to <= @width
-  claim result.is_stretch_of(xs) and every x in xs.from..result.from { @runs(x, y) == [] }
-
-  start = @index(xs.from, y) - xs.from
-  found = @band(y).next_stretch(start + xs.from, start + xs.to)
-  Range { from: found.from - start, to: found.to - start }
-}
-
-// The first of a band's rows from y on that may have cells. It only looks at those before `until`.
-pub fn Grid.next_row(self, y: Int, until: Height) -> Int {
-  proved require 0 <= y < until <= @length
-  claim y <= result and (result - y) % band_count == 0
-  claim every x: Int, row: Int {
-    if y <= row < result and (row - y) % band_count == 0 { @runs(x, row) == [] }
-  }
-
-  next_row_of(@band(y), @share(band_of(y)), y, until)
 }
 
 // The part of a range that's within 0..extent. If there's none, it's empty and within those too.

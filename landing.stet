@@ -42,8 +42,7 @@ pub Landing is Edit {
   fn y_range(self) -> Range { @load.ys() }
   fn x_range(self, _y: Coordinate) -> Range { @load.xs() }
   fn can_add(self) -> Bool { true }
-  fn next_row(self, y: Height, until: Height) -> Int { @load.next_row(y, until) }
-  fn next_stretch(self, y: Height, xs: Range) -> Range { @load.next_stretch(y, xs) }
+  fn source(self) -> Placed? { @load }
 
   fn adds_to(self, x: Coordinate, y: Coordinate) -> Bool {
     proof gravity.filled_with_landing([], [], [], [], @load.at.z)

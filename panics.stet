@@ -54,12 +54,10 @@ fn Grid.sweep_both_ways(self, job: any Edit) {
 
   var alone = copy self, changed = Volumes()
   ys = clipped(job.y_range(), @length)
-  _ = column_count(ys, @width, least_for_large, y => job.x_range(y))
+  size = column_count(ys, @width, most_to_count, y => job.x_range(y))
   alone.sweep_alone(job, ys, edit changed)
   for number in 0..@bands.size {
-    for is_large in [false, true] {
-      var band = copy @bands[number]
-      sweep_band(edit band, job, @share(number), is_large, edit changed)
-    }
+    var band = copy @bands[number]
+    sweep_band(edit band, job, @share(number), size, edit changed)
   }
 }

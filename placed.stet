@@ -33,34 +33,6 @@ pub inline fn Placed.with_column<R: Owned>(
   @grid.with_column(x - @at.x, y - @at.y, edit buffer, use)
 }
 
-// The first column of a row from x on that it may have cells over, or `to` if there's none.
-pub inline fn Placed.next_column(self, x: Height, y: Height, to: Height) -> Int {
-  proved require @ys().has(y) and @xs().from <= x < to <= @xs().to
-  claim x <= result <= to and every other in x..result { @runs(other, y) == [] }
-
-  @at.x + @grid.next_column(x - @at.x, y - @at.y, to - @at.x)
-}
-
-// The first stretch of a row's columns `xs` that it may have cells over.
-pub inline fn Placed.next_stretch(self, y: Height, xs: Range) -> Range {
-  proved require @ys().has(y) and @xs().from <= xs.from < xs.to <= @xs().to
-  claim result.is_stretch_of(xs) and every x in xs.from..result.from { @runs(x, y) == [] }
-
-  found = @grid.next_stretch(y - @at.y, Range { from: xs.from - @at.x, to: xs.to - @at.x })
-  Range { from: @at.x + found.from, to: @at.x + found.to }
-}
-
-// The first of a band's rows from y on that it may have cells over.
-pub fn Placed.next_row(self, y: Height, until: Height) -> Int {
-  proved require @ys().from <= y < until <= @ys().to
-  claim y <= result and (result - y) % band_count == 0
-  claim every x: Int, row: Int {
-    if y <= row < result and (row - y) % band_count == 0 { @runs(x, row) == [] }
-  }
-
-  @at.y + @grid.next_row(y - @at.y, until - @at.y)
-}
-
 // Claims are written in terms of these definitions, which are never compiled.
 
 // Its column that's over (x, y), at its own heights.

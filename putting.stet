@@ -50,26 +50,25 @@ fn put_rows(edit band: Band, share: Share, source: Placed) -> Int {
   ys = clipped(source.ys(), share.length)
   var y = share.row_from(ys.from), changed = 0, buffers = Buffers {}
 
-  // The next row that's used in each terrain. Keeping both saves searching the same ground twice.
-  var ours = -1, theirs = -1
+  // The source's next row. Keeping it saves searching the same ground twice.
+  var theirs = -1
   while y < ys.to {
     // The rows before y are done, and the others are as they were.
     invariant is_put(band, old band, share, source, y)
     invariant y >= ys.from and y % band_count == share.number
-    invariant ours < y or (ours % band_count == share.number and has_no_cells(band, share, y, ours))
     invariant theirs < y
       or (theirs % band_count == share.number and is_under_none(source, share, y, theirs))
 
-    if ours < y { ours = next_row_of(band, share, y, ys.to) }
     if theirs < y { theirs = source.next_row(y, ys.to) }
-    proof passes_empty_rows(band, old band, share, source, y, min(ours, theirs))
-    y = min(ours, theirs)
+    spec from = y
+    y = next_stored_row(band, share, y, min(theirs, ys.to))
+    proof passes_empty_rows(band, old band, share, source, from, y)
     if y >= ys.to { break }
 
     spec earlier = band
     add_cells(edit changed, put_row(edit band, y, share.width, source, edit buffers))
     band.widen_if_crowded()
-    proof put_one_row(old band, earlier, band, share, source, y, ours)
+    proof put_one_row(old band, earlier, band, share, source, y)
     y += band_count
   }
 
@@ -95,15 +94,17 @@ fn put_row(
 
   xs = clipped(source.xs(), width)
   start = column_index(0, y, width)
-  var x = xs.from, changed = 0, ours = -1, theirs = -1
+  var x = xs.from, changed = 0, theirs = Range { from: xs.from, to: xs.from }
   while x < xs.to {
     invariant x >= xs.from and band.is_sound() and is_row_put(band, old band, source, y, width, x)
-    invariant ours <= xs.to and every index in start + x..start + ours { band.runs(index) == [] }
-    invariant theirs <= xs.to and every other in x..theirs { source.runs(other, y) == [] }
+    invariant theirs.from <= max(xs.from, xs.to)
+      and every other in x..theirs.from { source.runs(other, y) == [] }
 
-    if ours < x { ours = band.next_stored(start + x, start + xs.to) - start }
-    if theirs < x { theirs = source.next_column(x, y, xs.to) }
-    x = min(ours, theirs)
+    if theirs.to <= x {
+      theirs = source.next_stretch(y, Range { from: x, to: xs.to })
+    }
+
+    if x < theirs.from { x = band.next_stored(start + x, start + theirs.from) - start }
     if x >= xs.to { break }
 
     add_cells(edit changed, put_column(edit band, start + x, source, x, y, edit buffers))

@@ -136,17 +136,20 @@ fn Section.add_row(edit self, source: Placed, share: Share, y: Height, edit buff
   xs = clipped(source.xs(), share.width)
   start = column_index(0, y, share.width)
   proof row_is_in_sheet(cutout_of(source, share.width, share.length), y)
-  var x = xs.from
-  while x < xs.to {
-    invariant xs.from <= x <= share.width and @has_reached(sheet, start + x)
+  var from = xs.from
+  while from < xs.to {
+    invariant xs.from <= from <= share.width and @has_reached(sheet, start + from)
 
-    x = source.next_column(x, y, xs.to)
-    if x >= xs.to { break }
+    stretch = source.next_stretch(y, Range { from, to: xs.to })
+    for x in stretch.from..stretch.to {
+      invariant @has_reached(sheet, start + x)
 
-    spec next = @next
-    @add_column(start + x, source, x, y, edit buffer)
-    proof if source.runs(x, y) != [] { records.next_record(sheet, next, start + x) }
-    x += 1
+      spec next = @next
+      @add_column(start + x, source, x, y, edit buffer)
+      proof if source.runs(x, y) != [] { records.next_record(sheet, next, start + x) }
+    }
+
+    from = stretch.to
   }
 }
 

@@ -25,8 +25,7 @@ pub Stamping<P> is Edit {
   fn y_range(self) -> Range { @stamp.ys() }
   fn x_range(self, _y: Coordinate) -> Range { @stamp.xs() }
   fn can_add(self) -> Bool { @pen.fills() }
-  fn next_row(self, y: Height, until: Height) -> Int { @stamp.next_row(y, until) }
-  fn next_stretch(self, y: Height, xs: Range) -> Range { @stamp.next_stretch(y, xs) }
+  fn source(self) -> Placed? { @stamp }
 
   fn adds_to(self, x: Coordinate, y: Coordinate) -> Bool {
     @pen.fills() and @stamp.has_cells_within(x, y, @height)

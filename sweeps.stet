@@ -1,12 +1,11 @@
 // Takes an edit to each column that it covers, on one core or on several.
 part of grid
 
-// An edit to this many columns has rows that the processor fetches ahead by itself, and it pays to
-// look for empty ground that it can skip.
-const least_for_large = 16_384
+// An edit to this many columns has rows that the processor fetches ahead by itself.
+const least_to_stream = 16_384
 
-// Fewer rows than this are visited one by one, even if they're empty.
-const least_to_search = 1024
+// An edit's columns are counted no further than this, since no choice depends on more.
+const most_to_count = max(least_to_share, max(least_to_stream, least_to_skip))
 
 // A small edit starts loading each row this many rows before it gets there.
 const rows_ahead = 4
@@ -31,35 +30,6 @@ inline fn Row.prefetch(self, band: Band) {
   band.prefetch_row(@first.index, @first.index + @count)
 }
 
-// Skips the rows from `y` on that have nothing stored, but only looks at those before `until`.
-fn used_row_from(band: Band, share: Share, y: Int, until: Height) -> Int {
-  proved require band.is_sound() and is_share_of(share, band) and until <= share.length
-  proved require y >= 0 and y % band_count == share.number
-  claim y <= result and result % band_count == share.number
-  claim every place: Place {
-    if share.has(place) and y <= place.y < result { band.runs(place.index) == [] }
-  }
-
-  if y >= until { return y }
-  end = share.row_from(until)
-  (from, to) = (column_index(0, y, share.width), column_index(0, end, share.width))
-  index = band.next_stored(from, to)
-  if index == to { end } else { share.row_at(index) }
-}
-
-// The same, unless only a few rows are left. Searching takes time for the whole of each row, which
-// a small part of a wide terrain shouldn't pay.
-fn next_row_of(band: Band, share: Share, y: Int, until: Height) -> Int {
-  proved require band.is_sound() and is_share_of(share, band) and until <= share.length
-  proved require y >= 0 and y % band_count == share.number
-  claim y <= result and result % band_count == share.number
-  claim every place: Place {
-    if share.has(place) and y <= place.y < result { band.runs(place.index) == [] }
-  }
-
-  if until - y < least_to_search { y } else { used_row_from(band, share, y, until) }
-}
-
 // The padding keeps two cores from writing to one cache line.
 data Part { changed: Volumes, padding: [u8; 128] = [0; 128] }
 
@@ -75,7 +45,7 @@ pub fn Grid.sweep(edit self, job: any Edit, edit changed: Volumes) {
   }
 
   ys = clipped(job.y_range(), @length)
-  size = column_count(ys, @width, least_for_large, y => job.x_range(y))
+  size = column_count(ys, @width, most_to_count, y => job.x_range(y))
   prove every number, band in @bands { is_swept(band, band, job, @share(number), 0, []) } by {
     starts_unswept(self, job, number)
   }
@@ -83,7 +53,7 @@ pub fn Grid.sweep(edit self, job: any Edit, edit changed: Volumes) {
   if size < least_to_share {
     @sweep_alone(job, ys, edit changed)
   } else {
-    sweep_together(edit @bands, job, @share(0), size >= least_for_large, edit changed)
+    sweep_together(edit @bands, job, @share(0), size, edit changed)
   }
 
   proof all_swept(old self, self, job)
@@ -91,12 +61,13 @@ pub fn Grid.sweep(edit self, job: any Edit, edit changed: Volumes) {
   proof stock_by_bands(self)
 }
 
-// Edits each band on a core of its own. `whole` is the share of any of them.
+// Edits each band on a core of its own. `whole` is the share of any of them, and `size` is the
+// count of the edit's columns.
 fn sweep_together(
   edit bands: [Band],
   job: any Edit,
   whole: Share,
-  is_large: Bool,
+  size: Int,
   edit changed: Volumes,
 ) {
   proved require bands.size <= band_count
@@ -123,13 +94,7 @@ fn sweep_together(
       }
     }
 
-    sweep_band(
-      edit bands[number],
-      job,
-      Share { ..whole, number },
-      is_large,
-      edit parts[number].changed,
-    )
+    sweep_band(edit bands[number], job, Share { ..whole, number }, size, edit parts[number].changed)
   })
 
   for part in parts { changed.add_all(part.changed) }
@@ -196,15 +161,16 @@ fn Grid.sweep_alone(edit self, job: any Edit, ys: Range, edit changed: Volumes) 
   }
 }
 
-// Edits a band's share of the rows.
-fn sweep_band(edit band: Band, job: any Edit, share: Share, is_large: Bool, edit changed: Volumes) {
+// Edits a band's share of the rows. `size` is the count of the edit's columns, in all the bands.
+fn sweep_band(edit band: Band, job: any Edit, share: Share, size: Int, edit changed: Volumes) {
   proved require is_swept(band, band, job, share, 0, [])
   claim is_swept(band, old band, job, share, share.length, [])
   claim band.has_counted(old band, job, changed, old changed)
 
   ys = clipped(job.y_range(), share.length)
   var y = share.row_from(ys.from), left = List<Place>()
-  if not is_large {
+  can_skip = size >= least_to_skip
+  if size < least_to_stream {
     for ahead in y..ys.to by band_count { row_of(job, ahead, share.width).prefetch(band) }
   }
 
@@ -217,20 +183,14 @@ fn sweep_band(edit band: Band, job: any Edit, share: Share, is_large: Bool, edit
     row = row_of(job, y, share.width)
     spec (earlier, was_left) = (band, left)
     proof row_is_ready(band, old band, job, share, y, left, row)
-    edit_stretches(edit band, job, row, is_large, edit left, edit changed)
+    edit_stretches(edit band, job, row, can_skip, edit left, edit changed)
     proof swept_row(old band, earlier, band, job, share, y, row, was_left, left)
     proof skips_others(band, old band, job, share, y + 1, y + band_count, left, left)
     y += band_count
-    if is_large and y < ys.to {
-      needed = job.next_row(y, ys.to)
-      proof skips_idle_rows(band, old band, job, share, y, needed, left)
-      y = needed
-    }
-
-    if is_large and not job.can_add() {
-      used = used_row_from(band, share, y, ys.to)
-      proof skips_empty_rows(band, old band, job, share, y, used, left)
-      y = used
+    if can_skip and y < ys.to {
+      next = next_row_to_edit(band, job, share, y, ys.to)
+      proof skips_unchanged_rows(band, old band, job, share, y, next, left)
+      y = next
     }
 
     if left.size < batch_size and y < ys.to { continue }
@@ -243,12 +203,12 @@ fn sweep_band(edit band: Band, job: any Edit, share: Share, is_large: Bool, edit
   }
 }
 
-// Edits a row. A large edit only goes to the stretches that it has to visit.
+// Edits a row. If it can skip, it only goes to the stretches that it has to visit.
 inline fn edit_stretches(
   edit band: Band,
   job: any Edit,
   row: Row,
-  is_large: Bool,
+  can_skip: Bool,
   edit left: List<Place>,
   edit changed: Volumes,
 ) {
@@ -263,7 +223,7 @@ inline fn edit_stretches(
     invariant band.has_edited(old band, job, first, done, left, old left)
 
     rest = Range { from: first.x + done, to: first.x + row.count }
-    xs = if is_large { job.next_stretch(first.y, rest) } else { rest }
+    xs = if can_skip { next_stretch_to_edit(job, first.y, rest) } else { rest }
     (skipped, count) = (xs.from - first.x, xs.to - xs.from)
     proof passes_idle_columns(old band, band, job, row, done, skipped, count, left, old left)
     band.edit_row(job, first.step(skipped), count, edit left, edit changed)

@@ -59,12 +59,6 @@ spec fn have_put(bands: [Band], before: [Band], whole: Share, source: Placed, co
   }
 }
 
-spec fn has_no_cells(band: Band, share: Share, from: Int, to: Int) -> Bool {
-  every place: Place {
-    if share.has(place) and from <= place.y < to { band.runs(place.index) == [] }
-  }
-}
-
 spec fn is_under_none(source: Placed, share: Share, from: Int, to: Int) -> Bool {
   every x: Int, y: Int {
     if from <= y < to and y % band_count == share.number { source.runs(x, y) == [] }
@@ -84,7 +78,6 @@ proof fn passes_empty_rows(
   claim is_put(band, before, share, source, later)
 }
 
-// It also leaves the rows up to `ours` empty, if they were.
 proof fn put_one_row(
   before: Band,
   earlier: Band,
@@ -92,13 +85,11 @@ proof fn put_one_row(
   share: Share,
   source: Placed,
   y: Height,
-  ours: Int,
 ) {
-  require is_put(earlier, before, share, source, y) and has_no_cells(earlier, share, y, ours)
+  require is_put(earlier, before, share, source, y)
   require y < share.length and y % band_count == share.number and source.ys().has(y)
   require band.is_sound() and is_row_put(band, earlier, source, y, share.width, share.width)
   claim is_put(band, before, share, source, y + band_count)
-  claim has_no_cells(band, share, y + band_count, ours)
 
   prove every place: Place {
     if share.has(place) {

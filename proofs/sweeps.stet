@@ -95,8 +95,8 @@ proof fn skips_others(
   claim is_swept(band, before, job, share, later, left)
 }
 
-// An edit that adds no cells needn't look at empty rows.
-proof fn skips_empty_rows(
+// Nor need it look at rows that the edit would leave as they are.
+proof fn skips_unchanged_rows(
   band: Band,
   before: Band,
   job: any Edit,
@@ -106,37 +106,13 @@ proof fn skips_empty_rows(
   left: [Place],
 ) {
   require is_swept(band, before, job, share, until, left) and later >= until
-  require every x: Coordinate, y: Coordinate { job.plan(x, y).is_done([], []) }
-  require every place: Place {
-    if share.has(place) and until <= place.y < later { band.runs(place.index) == [] }
-  }
-
-  claim is_swept(band, before, job, share, later, left)
-}
-
-// Nor need any edit look at rows where it's idle.
-proof fn skips_idle_rows(
-  band: Band,
-  before: Band,
-  job: any Edit,
-  share: Share,
-  until: Int,
-  later: Int,
-  left: [Place],
-) {
-  require is_swept(band, before, job, share, until, left) and later >= until
-  require every place: Place {
-    if share.has(place) and until <= place.y < later {
-      job.plan(place.x, place.y).is_idle(job.height())
-    }
-  }
-
+  require leaves_alone(job, band, share, until, later)
   claim is_swept(band, before, job, share, later, left)
 
   prove every place: Place {
     if share.has(place) { is_on_track(band, before, job, later, left, place) }
   } by {
-    if until <= place.y < later {
+    if until <= place.y < later and job.plan(place.x, place.y).is_idle(job.height()) {
       plans.idle_is_done(job.plan(place.x, place.y), before.runs(place.index), job.height())
     }
   }
