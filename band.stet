@@ -1,12 +1,11 @@
 // Holds some of a terrain's rows, one after another. Only the strips of columns that have been
 // given cells are stored, and the others read as empty.
-part loading, proofs/band, proofs/loading
+part band_loading, proofs/band, proofs/band_loading
 
 import ./brushes { Range }
 import ./directory { Directory, strip_size }
 import ./edits { Edit }
 import ./fields { Input }
-import ./frames { SaveError }
 import ./layout { Place }
 import ./ledger
 import ./lines { line_height, runs_of }

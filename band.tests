@@ -13,10 +13,11 @@ fn section_of(columns: [Cells], height: Height) -> List<u8> {
 test "a section is too large just when its columns would overfill the pool" (columns: List<Cells>) {
   (size, height) = (21 * columns.size, each(100, 100_000))
   section = section_of(columns, height)
-  band = Band.load(section, size, height)
+  :loaded(band) = Band.load(section, size, height, pool.most_slots) else panic("it's refused")
   slots = columns.sum(cells => band.store.pool_slots_for(packed(cells + [1]).size))
-  expect Band.load(section, size, height, pool_limit: slots).byte_size() == band.byte_size()
+  expect Band.load(section, size, height, pool_limit: slots) is :loaded(tight)
+    and tight.byte_size() == band.byte_size()
   if slots > 0 {
-    expect Band.load(section, size, height, pool_limit: slots - 1) fails :too_large
+    expect Band.load(section, size, height, pool_limit: slots - 1) is :overfull
   }
 }

@@ -8,20 +8,6 @@ import ./fields { Input, level_at, level_code, put_count, put_level }
 import ./layout { band_count, count_bands }
 import ./runs { Height }
 
-// Why a terrain wasn't saved, or some bytes weren't loaded.
-pub type SaveError = not_a_save | later_version | too_large | damaged
-
-SaveError is Shown {
-  fn text(self) -> Text {
-    match self {
-      :not_a_save => "these bytes aren't a saved terrain"
-      :later_version => "this terrain was saved in a later version of the format"
-      :too_large => "this terrain is too large to be saved or loaded"
-      :damaged => "this saved terrain is damaged"
-    }
-  }
-}
-
 const signature: [u8; 4] = ['M', 'T', 'N', 'S']
 const version: u8 = 1
 
@@ -37,7 +23,13 @@ pub const most_columns = 1 << 32
 pub data Header { width: Height, length: Height, height: Height }
 
 pub fn Header.column_count(self) -> Int { @width * @length }
-pub fn Header.is_too_large(self) -> Bool { @column_count() > most_columns }
+pub fn Header.is_too_large(self) -> Bool { @is_over(most_columns) }
+
+pub fn Header.is_over(self, column_limit: Int) -> Bool {
+  claim never panics
+
+  @column_count() > column_limit
+}
 
 // Makes a save. Each section is freed once it's copied, so that there's never a second copy of all.
 pub fn seal(header: Header, take sections: List<List<u8>>) -> List<u8> {
@@ -61,41 +53,56 @@ pub fn seal(header: Header, take sections: List<List<u8>>) -> List<u8> {
   out
 }
 
-// A save whose sections haven't been looked at yet. Damage around them is only noted, since one of
-// them may be too large, and that refusal comes first. A damaged frame may lack its last sections.
+pub fn has_signature(bytes: [u8]) -> Bool {
+  claim never panics
+  claim every contents: Contents { result or bytes != contents.code() }
+
+  bytes.starts_with(signature)
+}
+
+// It has room for a version and a check value, and that's right.
+pub fn has_right_check(bytes: [u8]) -> Bool {
+  claim never panics
+  claim every contents: Contents { result or bytes != contents.code() }
+
+  end = bytes.size - check_size
+  end > signature.size and bytes.le32(end) == crc32(0, bytes[..end])
+}
+
+pub fn has_later_version(bytes: [u8]) -> Bool {
+  proved require bytes.size > signature.size
+  claim never panics
+  claim every contents: Contents { not result or bytes != contents.code() }
+
+  bytes[signature.size] > version
+}
+
+// A save whose sections haven't been looked at yet. It's damaged if its version isn't this one, if
+// it lacks its last sections, or if there's more after them.
 pub data Frame { header: Header, sections: List<[u8]>, is_damaged: Bool }
 
-// The check value comes before the version, so that damage to that isn't taken for a later one.
-pub fn open(bytes: [u8], column_limit: Int) -> Frame fails SaveError {
+// Returns none if the bytes end inside the header.
+pub fn open(bytes: [u8]) -> Frame? {
+  proved require has_signature(bytes) and has_right_check(bytes)
   claim never panics
-  claim if succeeds {
-    result.header.column_count() <= column_limit
-      and result.sections.size <= min(result.header.length, band_count)
-      and (result.is_damaged
-        or (result.contents().is_valid() and bytes == result.contents().code()))
+  claim if result is some(frame) {
+    count = min(frame.header.length, band_count)
+    frame.sections.size <= count
+      and (frame.is_damaged or (frame.sections.size == count and bytes == frame.contents().code()))
   }
 
   claim every contents: Contents {
     if contents.is_valid() and bytes == contents.code() {
-      if succeeds {
-        not result.is_damaged and result.contents() == contents
-      } else {
-        contents.header.column_count() > column_limit
-      }
+      result is some(frame) and not frame.is_damaged and frame.contents() == contents
     }
   }
 
-  if not bytes.starts_with(signature) { fail :not_a_save }
-  end = bytes.size - check_size
-  if end <= signature.size or bytes.le32(end) != crc32(0, bytes[..end]) { fail :damaged }
-  if bytes[signature.size] > version { fail :later_version }
-
-  var input = Input { rest: bytes[signature.size + 1..end] }
-  header = read_header(edit input) else fail :damaged
-  if header.is_too_large() or header.column_count() > column_limit { fail :too_large }
+  var input = Input { rest: bytes[signature.size + 1..bytes.size - check_size] }
+  header = try read_header(edit input)
   count = count_bands(header.length)
   sections = read_sections(edit input, count)
-  is_damaged = bytes[signature.size] < version or sections.size < count or not input.rest.is_empty()
+  is_damaged =
+    bytes[signature.size] != version or sections.size < count or not input.rest.is_empty()
   Frame { header, sections, is_damaged }
 }
 

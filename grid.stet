@@ -1,14 +1,14 @@
 // Keeps a terrain's columns in bands, which own their memory and so can be edited on several cores.
 // layout.stet says which band has which column.
-part placed, sharing, skipping, sweeps, drops, putting, renumbering, saving, panics
-part proofs/grid, proofs/putting, proofs/saving, proofs/sweeps
+part placed, sharing, skipping, sweeps, drops, putting, renumbering, saving, loading, panics
+part proofs/grid, proofs/loading, proofs/putting, proofs/saving, proofs/sweeps
 
 import parallel
-import ./band { Band }
+import ./band { Band, Outcome }
 import ./brushes { Brush, Coordinate, Point, Range }
 import ./brushing { Brushing }
 import ./edits { Edit }
-import ./frames { Contents, Header, SaveError }
+import ./frames { Contents, Frame, Header }
 import ./landing { Landing }
 import ./layout {
   Place, Share, band_count, band_of, band_size, column_index, count_bands, index_of, row_start,
@@ -26,6 +26,7 @@ import ./records { Sheet, is_column }
 import ./runs {
   Height, Material, Run, air, cell, end_of, has_cells_of, is_gap, is_packed, max_height,
 }
+import ./save_errors { SaveError }
 import ./settling { Settling }
 import ./stamping { Stamping }
 import ./volumes { Volumes }

@@ -1,100 +1,84 @@
-// Builds a band from a section of a save, which may have come from anywhere.
-part of band
+// Makes a grid from a save, or refuses it. `Grid.load` alone chooses the refusal, and what it calls
+// only says what it found.
+part of grid
 
-// The band is laid out as `compact` would leave it. Its pool may have room for `pool_limit` runs.
-pub fn Band.load(
-  section: [u8],
-  size: Size,
-  height: Height,
-  pool_limit: Size = pool.most_slots,
-) -> Band fails SaveError {
-  claim never panics except [pool.is_full]
+// The refusals are in the order of README.md's table. Each band's pool may have room for
+// `pool_limit` runs. Only tests pass that, since it takes a save of over 4 GiB to reach the real
+// one.
+pub fn Grid.load(bytes: [u8], column_limit: Int, pool_limit: Size = pool.most_slots) -> Grid
+    fails SaveError {
   claim if succeeds {
-    result.is_sound()
-      and result.size == size
-      and result.height == height
-      and section == result.sheet().code_from(0)
+    result.whole().is_saved_as(bytes) and result.width * result.length <= column_limit
   }
 
-  claim every sheet: Sheet {
-    if sheet.fits(size, height) and section == sheet.code_from(0) {
-      if succeeds { result.matches(sheet, size) } else { section.size > pool_limit }
+  claim every cutout: Cutout {
+    if cutout.is_saved_as(bytes) {
+      if succeeds {
+        result.is_copy_of(cutout)
+      } else {
+        cutout.width * cutout.length > column_limit or bytes.size > pool_limit
+      }
     }
   }
 
-  var band = Band { ..Band(size, height), store: store_for(section, size, height) }
-  var input = Input { rest: section }, next = 0, column = List<Run>(), pooled = 0
-  while not input.rest.is_empty() {
-    invariant band.is_sound() and band.size == size and band.height == height and 0 <= next <= size
-    invariant 0 <= pooled <= section.size - input.rest.size
-    invariant every later in next..size { band.runs(later) == [] }
+  if not frames.has_signature(bytes) { fail :not_a_save }
 
-    // The records so far are just those that saving the band would begin with.
-    invariant band.has_read(section, input.rest, next)
+  // This comes before the version, so that damage to that isn't taken for a later one.
+  if not frames.has_right_check(bytes) { fail :damaged }
+  if frames.has_later_version(bytes) { fail :later_version }
 
-    spec (earlier, unread) = (band, input.rest)
-    proof comes_next(band, section, unread, next)
-    record = records.read_record(edit input, height) else fail SaveError.damaged
-    index = next + record.skipped
-    if index >= size or not record.unpack(height, edit column) { fail SaveError.damaged }
-    proof runs.has_few_runs(column, column.size)
-    pooled += band.store.pool_slots_for(column.size)
-    if pooled > pool_limit { fail SaveError.too_large }
-    band.add_column(index, column)
-    proof read_one(earlier, band, section, unread, input.rest, next, index)
-    next = index + 1
-  }
+  // Bytes that end inside the header have no size, so they can't be too large.
+  frame = frames.open(bytes) else fail :damaged
+  if frame.header.is_too_large() or frame.header.is_over(column_limit) { fail :too_large }
+  found = load_bands(frame, pool_limit)
+  if found.is_overfull { fail :too_large }
+  if frame.is_damaged or found.is_damaged { fail :damaged }
 
-  proof read_all(band, section, next)
-  band
+  Header { width, length, height } = frame.header
+  loaded = Grid { width, length, height, bands: take found.bands }
+  proof is_what_was_saved(loaded, frame.contents())
+  loaded
 }
 
-// Makes a store that suits a section's columns, so that they needn't be moved as they're added. It
-// leaves any damage for the loading to find.
-fn store_for(section: [u8], size: Size, height: Height) -> Store {
-  claim result.is_sound() and result.size == 0 and result.height == height
+// The bands of the sections that could be loaded, and what was wrong with any others.
+data Findings { bands: List<Band> = [], is_overfull: Bool = false, is_damaged: Bool = false }
 
-  var input = Input { rest: section }, next = 0, census = Census {}
-  var stored = 0, stored_to = 0
-  while records.read_record(edit input, height) is some(record) and record.skipped < size - next {
-    invariant 0 <= stored <= stored_to <= size and 0 <= next <= stored_to
-    invariant stored_to == size or stored_to % strip_size == 0
-    invariant census.over_short <= next and census.over_medium <= next
+// Loads each section on a core of its own. It looks at them all, whatever is wrong with one.
+fn load_bands(frame: Frame, pool_limit: Size) -> Findings {
+  proved require frame.sections.size <= band_count
+  claim if result.is_clean() { are_bands_of(result.bands, frame.contents()) }
+  claim every cutout: Cutout {
+    if cutout.contents() == frame.contents() {
+      if result.is_clean() {
+        have_sheets_of(result.bands, cutout)
+      } else {
+        frame.contents().code().size > pool_limit
+      }
+    }
+  }
 
-    index = next + record.skipped
-    if index >= stored_to {
-      first = index - index % strip_size
-      stored_to = min(first + strip_size, size)
-      stored += stored_to - first
+  Header { width, length, height } = frame.header
+  outcomes = for_each_band(frame.sections.size, width * length >= least_to_share, number => {
+    Band.load(frame.sections[number], Share { number, width, length }.size(), height, pool_limit)
+  })
+
+  proof are_outcomes_of(outcomes, frame.contents(), pool_limit)
+  spec all = outcomes
+  var found = Findings {}
+  for number, outcome in take outcomes {
+    invariant if found.is_clean() {
+      found.bands.size == number
+        and every done, band in found.bands { identical(all[done], :loaded(band)) }
+    } else {
+      any done in 0..number { all[done] is not :loaded(_) }
     }
 
-    census.add(record.run_count)
-    next = index + 1
+    match take outcome {
+      :loaded(band) => found.bands.push(band)
+      :overfull => found.is_overfull = true
+      :damaged => found.is_damaged = true
+    }
   }
 
-  Store.blank_for(height, stored, census)
-}
-
-// Unlike `put`, this keeps the store's lines as they were chosen.
-inline fn Band.add_column(edit self, index: Int, column: [Run]) {
-  proved require @is_sound() and @has(index) and is_column(column, @height)
-  claim @is_sound() and @has_only_changed(old self, index) and @runs(index) == column
-
-  at = @directory.find(index) else @grow_by_strip(index)
-  @store.replace(at, column)
-}
-
-// Claims are written in terms of these definitions, which are never compiled.
-
-pub spec fn Band.sheet(self) -> Sheet {
-  opaque
-
-  claim result.columns.size == @size and result.height == @height and @matches(result, @size)
-
-  Sheet { columns: range_list(0, @size).map(index => @runs(index)), height: @height }
-}
-
-// Its first `count` columns are the sheet's.
-pub spec fn Band.matches(self, sheet: Sheet, count: Int) -> Bool {
-  every index in 0..count { @runs(index) == sheet.at(index) }
+  found
 }

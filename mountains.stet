@@ -22,6 +22,7 @@ import ./runs {
 }
 import ./settling { Settling }
 import ./stamping { Stamping }
+import ./save_errors
 import ./volumes
 
 // A number from 1 to 255, whose meaning is up to the caller.
@@ -31,7 +32,7 @@ pub type Material = runs.Material
 pub type Extent = runs.Height
 
 pub type Layer = gravity.Layer
-pub type SaveError = frames.SaveError
+pub type SaveError = save_errors.SaveError
 pub type Span = runs.Span
 pub type Volumes = volumes.Volumes
 

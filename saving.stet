@@ -1,5 +1,5 @@
-// Saves a grid or a part of it, and loads one. A save has a section for each band of the grid that
-// it describes, so that the cores can share the work.
+// Saves a grid or a part of it. A save has a section for each band of the grid that it describes,
+// so that the cores can share the work.
 part of grid
 
 // Saves a grid of this width and length, whose columns are those that the source has over them.
@@ -18,83 +18,6 @@ pub fn save(source: Placed, width: Height, length: Height) -> List<u8> fails Sav
 
   prove sections == cutout_of(source, width, length).contents().sections
   frames.seal(header, sections)
-}
-
-// Each band's pool may have room for `pool_limit` runs.
-pub fn Grid.load(bytes: [u8], column_limit: Int, pool_limit: Size = pool.most_slots) -> Grid
-    fails SaveError {
-  claim if succeeds {
-    result.whole().is_saved_as(bytes) and result.width * result.length <= column_limit
-  }
-
-  claim every cutout: Cutout {
-    if cutout.is_saved_as(bytes) {
-      if succeeds {
-        result.is_copy_of(cutout)
-      } else {
-        cutout.width * cutout.length > column_limit or bytes.size > pool_limit
-      }
-    }
-  }
-
-  frame = frames.open(bytes, column_limit)
-  Header { width, length, height } = frame.header
-  outcomes = for_each_band(frame.sections.size, width * length >= least_to_share, number => {
-    load_band(frame.sections[number], Share { number, width, length }.size(), height, pool_limit)
-  })
-
-  prove every number, outcome in outcomes {
-    outcome.is_of(frame.sections[number], band_size(number, width, length), height, pool_limit)
-  }
-
-  prove every cutout: Cutout {
-    if cutout.is_saved_as(bytes) {
-      cutout.contents() == frame.contents() and every number, outcome in outcomes {
-        outcome.follows(cutout.sheet(number), bytes.size > pool_limit)
-      }
-    }
-  } by {
-    frames.sections_are_within(frame.contents())
-  }
-
-  // Being too large comes before damage, wherever each of them is.
-  if outcomes.any(outcome => outcome is :refused(:too_large)) { fail :too_large }
-  if frame.is_damaged { fail :damaged }
-
-  spec all = outcomes
-  var bands = List<Band>()
-  for number, outcome in take outcomes {
-    invariant bands.size == number
-      and every done, band in bands { identical(all[done], :loaded(band)) }
-
-    match take outcome {
-      :loaded(band) => bands.push(band)
-      :refused(problem) => fail problem
-    }
-  }
-
-  loaded = Grid { width, length, height, bands }
-  prove every number, band in loaded.bands { band.sheet() == loaded.whole().sheet(number) } by {
-    is_own_sheet(loaded, number)
-  }
-
-  prove frame.contents() == loaded.whole().contents()
-  prove every cutout: Cutout {
-    if cutout.is_saved_as(bytes) { loaded.is_copy_of(cutout) }
-  } by {
-    copied_by_bands(loaded, cutout)
-  }
-
-  loaded
-}
-
-// A proof can't follow a parallel loop that fails, so each band's refusal is passed back like this.
-type Outcome = loaded(Band) | refused(SaveError)
-
-fn load_band(section: [u8], size: Size, height: Height, pool_limit: Size) -> Outcome {
-  claim result.is_of(section, size, height, pool_limit)
-
-  Outcome.loaded(Band.load(section, size, height, pool_limit)) catch problem { :refused(problem) }
 }
 
 // A section that's being written. Its last record was of the column before `next`.

@@ -1,76 +1,73 @@
-// The lemmas for loading.stet, and the words that only they use.
-part of band
+// The lemmas for loading.stet, and the words that only its helpers' claims use.
+part of grid
 
-// The records before `rest` are those of the columns before `next`. So a sheet has the whole
-// section for its code just when it has those columns, and `rest` for the code of its others.
-spec fn Band.has_read(self, section: [u8], rest: [u8], next: Int) -> Bool {
-  every sheet: Sheet {
-    if sheet.fits(@size, @height) {
-      (section == sheet.code_from(0)) == (@matches(sheet, next) and rest == sheet.code_from(next))
-    }
+spec fn Findings.is_clean(self) -> Bool { not @is_overfull and not @is_damaged }
+
+// Each section is what saving its band would give.
+spec fn are_bands_of(bands: [Band], contents: Contents) -> Bool {
+  Header { width, length, height } = contents.header
+  bands.size == contents.sections.size and every number, band in bands {
+    band.is_loaded_from(contents.sections[number], band_size(number, width, length), height)
   }
 }
 
-proof fn comes_next(band: Band, section: [u8], rest: [u8], next: Int) {
-  require band.has_read(section, rest, next) and rest != [] and next >= 0
-  claim every sheet: Sheet {
-    if sheet.fits(band.size, band.height) and section == sheet.code_from(0) {
-      index = sheet.next_used(next)
-      index < band.size
-        and records.record_code(index - next, sheet.at(index), band.height).is_prefix_of(rest)
-    }
-  }
+spec fn have_sheets_of(bands: [Band], cutout: Cutout) -> Bool {
+  every number, band in bands { band.matches(cutout.sheet(number), band.size) }
 }
 
-proof fn read_one(
-  earlier: Band,
-  band: Band,
-  section: [u8],
-  unread: [u8],
-  rest: [u8],
-  next: Int,
-  index: Int,
-) {
-  spec column = band.runs(index)
+// Each section of a real save gives its band, unless the save is large enough to overfill a pool.
+proof fn are_outcomes_of(outcomes: [Outcome], contents: Contents, pool_limit: Int) {
+  spec header = contents.header
 
-  require earlier.has_read(section, unread, next) and 0 <= next <= index < band.size
-  require band.has_only_changed(earlier, index) and column != [] and is_column(column, band.height)
-  require every skipped in next..index { band.runs(skipped) == [] }
-  require unread == records.record_code(index - next, column, band.height) + rest
+  require outcomes.size == contents.sections.size and every number, outcome in outcomes {
+    size = band_size(number, header.width, header.length)
+    outcome.is_of(contents.sections[number], size, header.height, pool_limit)
+  }
 
-  claim band.has_read(section, rest, index + 1)
-
-  prove every sheet: Sheet {
-    if sheet.fits(band.size, band.height) {
-      (section == sheet.code_from(0))
-        == (band.matches(sheet, index + 1) and rest == sheet.code_from(index + 1))
+  claim every cutout: Cutout {
+    if cutout.contents() == contents {
+      every number, outcome in outcomes {
+        outcome.follows(cutout.sheet(number), contents.code().size > pool_limit)
+      }
     }
   } by {
-    if section == sheet.code_from(0) {
-      used = sheet.next_used(next)
-      records.next_record(sheet, next, used)
-      records.reads_one_way(
-        index - next,
-        column,
-        rest,
-        used - next,
-        sheet.at(used),
-        sheet.code_from(used + 1),
-        band.height,
-      )
-    }
+    frames.sections_are_within(contents)
   }
 }
 
-proof fn read_all(band: Band, section: [u8], next: Int) {
-  require band.is_sound() and band.has_read(section, [], next) and 0 <= next <= band.size
-  require every later in next..band.size { band.runs(later) == [] }
-  claim section == band.sheet().code_from(0)
-  claim every sheet: Sheet {
-    if sheet.fits(band.size, band.height) and section == sheet.code_from(0) {
-      band.matches(sheet, band.size)
+proof fn is_what_was_saved(loaded: Grid, contents: Contents) {
+  require contents.header == loaded.whole().contents().header
+    and are_bands_of(loaded.bands, contents)
+  claim contents == loaded.whole().contents()
+  claim every cutout: Cutout {
+    if cutout.contents() == contents and have_sheets_of(loaded.bands, cutout) {
+      loaded.is_copy_of(cutout)
     }
   } by {
-    records.no_more_records(sheet, next)
+    copied_by_bands(loaded, cutout)
+  }
+
+  prove every number, band in loaded.bands { band.sheet() == loaded.whole().sheet(number) } by {
+    is_own_sheet(loaded, number)
+  }
+}
+
+proof fn is_own_sheet(grid: Grid, number: Int) {
+  spec (band, sheet) = (grid.bands[number], grid.whole().sheet(number))
+
+  require 0 <= number < grid.bands.size
+
+  claim band.sheet() == sheet
+
+  prove every index in 0..band.size { band.sheet().at(index) == sheet.at(index) } by {
+    index_is_in_row(index, number, grid.width, grid.length)
+  }
+}
+
+proof fn copied_by_bands(grid: Grid, cutout: Cutout) {
+  require grid.width == cutout.width and grid.length == cutout.length
+  require every number, band in grid.bands { band.matches(cutout.sheet(number), band.size) }
+  claim every x in 0..grid.width, y in 0..grid.length { grid.runs(x, y) == cutout.runs(x, y) } by {
+    row_is_in_sheet(cutout, y)
   }
 }

@@ -8,25 +8,6 @@ spec fn Section.has_reached(self, sheet: Sheet, index: Int) -> Bool {
     and every skipped in @next..index { sheet.at(skipped) == [] }
 }
 
-// It's the band that a section describes, or else there's none that could be held.
-spec fn Outcome.is_of(self, section: [u8], size: Int, height: Int, pool_limit: Int) -> Bool {
-  (if self is :loaded(band) {
-    band.is_sound()
-      and band.size == size
-      and band.height == height
-      and section == band.sheet().code_from(0)
-  })
-    and every sheet: Sheet {
-      if sheet.fits(size, height) and section == sheet.code_from(0) {
-        @follows(sheet, section.size > pool_limit)
-      }
-    }
-}
-
-spec fn Outcome.follows(self, sheet: Sheet, may_overfill: Bool) -> Bool {
-  if self is :loaded(band) { band.matches(sheet, band.size) } else { may_overfill }
-}
-
 proof fn row_is_in_sheet(cutout: Cutout, y: Int) {
   require 0 <= y < cutout.length
   claim every x in 0..cutout.width {
@@ -69,26 +50,6 @@ proof fn passes_rows(section: Section, source: Placed, share: Share, from: Int, 
       prove from <= y < to
       prove source.runs(x, y) == []
     }
-  }
-}
-
-proof fn is_own_sheet(grid: Grid, number: Int) {
-  spec (band, sheet) = (grid.bands[number], grid.whole().sheet(number))
-
-  require 0 <= number < grid.bands.size
-
-  claim band.sheet() == sheet
-
-  prove every index in 0..band.size { band.sheet().at(index) == sheet.at(index) } by {
-    index_is_in_row(index, number, grid.width, grid.length)
-  }
-}
-
-proof fn copied_by_bands(grid: Grid, cutout: Cutout) {
-  require grid.width == cutout.width and grid.length == cutout.length
-  require every number, band in grid.bands { band.matches(cutout.sheet(number), band.size) }
-  claim every x in 0..grid.width, y in 0..grid.length { grid.runs(x, y) == cutout.runs(x, y) } by {
-    row_is_in_sheet(cutout, y)
   }
 }
 
