@@ -210,7 +210,7 @@ fn Band.make_room(edit self, job: any Edit, first: Place, count: Height) {
     index = first.index + done
     next = min(@directory.strip_end(index) - first.index, count)
     if @directory.find(index) is none and adds_to_any(job, first.step(done), next - done) {
-      @add_strip(index)
+      @add_strip_narrowing_lines(index)
     }
 
     done = next
@@ -228,19 +228,20 @@ inline fn adds_to_any(job: any Edit, first: Place, count: Height) -> Bool {
   false
 }
 
-// Stores the strip that a column is in, and returns the column's position.
-fn Band.add_strip(edit self, index: Int) -> ignorable Int {
+// Stores the strip that a column is in, and returns the column's position. The store may change to
+// shorter lines first, if there's now enough plain ground for that.
+fn Band.add_strip_narrowing_lines(edit self, index: Int) -> ignorable Int {
   proved require @is_sound() and @has(index) and not @is_stored(index)
   claim @is_sound() and @has_same_columns(old self) and @directory.position(index) == result
   claim every other in index..@directory.strip_end(index) { @is_stored(other) }
   claim every other in 0..@size { @is_stored(other) or not (old self).is_stored(other) }
 
   @store.narrow_before_growing(@directory.strip_end(index) - (index - index % strip_size))
-  @grow_by_strip(index)
+  @add_strip_keeping_lines(index)
 }
 
 // The same, but it leaves the lines as long as they are.
-fn Band.grow_by_strip(edit self, index: Int) -> Int {
+fn Band.add_strip_keeping_lines(edit self, index: Int) -> Int {
   proved require @is_sound() and @has(index) and not @is_stored(index)
   claim @is_sound() and @has_same_columns(old self) and @directory.position(index) == result
   claim every other in index..@directory.strip_end(index) { @is_stored(other) }
@@ -259,7 +260,7 @@ pub fn Band.finish(edit self, job: any Edit, place: Place, edit changed: Volumes
   claim job.plan(place.x, place.y).is_done((old self).runs(place.index), @runs(place.index))
   claim @has_counted(old self, job, changed, old changed)
 
-  at = @directory.find(place.index) else @add_strip(place.index)
+  at = @directory.find(place.index) else @add_strip_narrowing_lines(place.index)
   spec earlier = self
   @store.finish(job, Place { ..place, index: at }, edit changed)
   proof stretch_changed(earlier, self, place.index, at, 1)
@@ -274,7 +275,7 @@ pub fn Band.put(edit self, index: Int, column: [Run], edit buffer: List<Run>) ->
 
   changed = @with_column(index, edit buffer, was => runs.difference(was, column))
   if changed == 0 { return 0 }
-  at = @directory.find(index) else @add_strip(index)
+  at = @directory.find(index) else @add_strip_narrowing_lines(index)
   @store.replace(at, column)
   changed
 }

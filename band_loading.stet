@@ -68,7 +68,7 @@ inline fn Band.add_column(edit self, index: Int, column: [Run]) {
   proved require @is_sound() and @has(index) and is_column(column, @height)
   claim @is_sound() and @has_only_changed(old self, index) and @runs(index) == column
 
-  at = @directory.find(index) else @grow_by_strip(index)
+  at = @directory.find(index) else @add_strip_keeping_lines(index)
   @store.replace(at, column)
 }
 

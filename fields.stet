@@ -51,20 +51,20 @@ pub inline fn Input.read_bytes(edit self, size: Int) -> [u8]? {
   bytes
 }
 
-// A level is a height or an extent, in a fixed number of bytes with the lowest first.
-pub type LevelSize = Int where 2 <= it <= 3
+// A height or an extent takes a fixed number of bytes, with the lowest first.
+pub type FixedSize = Int where 2 <= it <= 3
 
-pub inline fn put_level(edit out: List<u8>, level: Height, size: LevelSize) {
-  proved require size == 3 or level <= 0xffff
-  claim out == old out + level_code(level, size)
+pub inline fn put_fixed(edit out: List<u8>, number: Height, size: FixedSize) {
+  proved require size == 3 or number <= 0xffff
+  claim out == old out + fixed_code(number, size)
 
-  out.put_le16(u16(level % 65_536))
-  if size == 3 { out.push(u8(level / 65_536)) }
+  out.put_le16(u16(number % 65_536))
+  if size == 3 { out.push(u8(number / 65_536)) }
 }
 
-pub inline fn level_at(bytes: [u8], at: Int, size: LevelSize) -> Height {
+pub inline fn fixed_at(bytes: [u8], at: Int, size: FixedSize) -> Height {
   proved require 0 <= at <= bytes.size - size
-  claim bytes[at..at + size] == level_code(result, size) and (size == 3 or result <= 0xffff)
+  claim bytes[at..at + size] == fixed_code(result, size) and (size == 3 or result <= 0xffff)
 
   Int(bytes[at])
     + 256 * Int(bytes[at + 1])
@@ -73,9 +73,9 @@ pub inline fn level_at(bytes: [u8], at: Int, size: LevelSize) -> Height {
 
 // Claims are written in terms of this definition, which is never compiled.
 
-pub spec fn level_code(level: Height, size: LevelSize) -> [u8] {
+pub spec fn fixed_code(number: Height, size: FixedSize) -> [u8] {
   claim result.size == size
 
-  (low, middle, high) = (u8(level % 256), u8(level / 256 % 256), u8(level / 65_536))
+  (low, middle, high) = (u8(number % 256), u8(number / 256 % 256), u8(number / 65_536))
   if size == 3 { [low, middle, high] } else { [low, middle] }
 }

@@ -14,10 +14,10 @@ test "a count that's padded, cut short or too long is refused" {
   expect input.read_count() is none
 }
 
-test "a level has its lowest byte first" {
+test "a number of a fixed size has its lowest byte first" {
   var bytes = List<u8>()
-  put_level(edit bytes, 0xfe01, 2)
-  put_level(edit bytes, 0xfd0302, 3)
+  put_fixed(edit bytes, 0xfe01, 2)
+  put_fixed(edit bytes, 0xfd0302, 3)
   expect bytes == [1, 0xfe, 2, 3, 0xfd]
-  expect level_at(bytes, 0, 2) == 0xfe01 and level_at(bytes, 2, 3) == 0xfd0302
+  expect fixed_at(bytes, 0, 2) == 0xfe01 and fixed_at(bytes, 2, 3) == 0xfd0302
 }

@@ -4,7 +4,7 @@ part proofs/frames
 
 import crc { crc32, crc32_of }
 import leb128 { encoding }
-import ./fields { Input, level_at, level_code, put_count, put_level }
+import ./fields { Input, fixed_at, fixed_code, put_count, put_fixed }
 import ./layout { band_count, count_bands }
 import ./runs { Height }
 
@@ -39,9 +39,9 @@ pub fn seal(header: Header, take sections: List<List<u8>>) -> List<u8> {
   out.reserve_exact(sections.sum(section => section.size) + most_overhead)
   out.extend(signature)
   out.push(version)
-  put_level(edit out, header.width, extent_size)
-  put_level(edit out, header.length, extent_size)
-  put_level(edit out, header.height, extent_size)
+  put_fixed(edit out, header.width, extent_size)
+  put_fixed(edit out, header.length, extent_size)
+  put_fixed(edit out, header.height, extent_size)
   for number, section in take sections {
     invariant out == header.code() + sections_code((old sections)[..number])
 
@@ -114,9 +114,9 @@ fn read_header(edit input: Input) -> Header? {
 
   extents = try input.read_bytes(3 * extent_size)
   Header {
-    width: level_at(extents, 0, extent_size),
-    length: level_at(extents, extent_size, extent_size),
-    height: level_at(extents, 2 * extent_size, extent_size),
+    width: fixed_at(extents, 0, extent_size),
+    length: fixed_at(extents, extent_size, extent_size),
+    height: fixed_at(extents, 2 * extent_size, extent_size),
   }
 }
 
@@ -176,9 +176,9 @@ spec fn checked(body: [u8]) -> [u8] { body + crc32_of(0, body).le_bytes() }
 spec fn Header.code(self) -> [u8] { signature + [version] + @extents_code() }
 
 spec fn Header.extents_code(self) -> [u8] {
-  level_code(@width, extent_size)
-    + level_code(@length, extent_size)
-    + level_code(@height, extent_size)
+  fixed_code(@width, extent_size)
+    + fixed_code(@length, extent_size)
+    + fixed_code(@height, extent_size)
 }
 
 spec fn section_code(section: [u8]) -> [u8] { encoding(section.size) + section }

@@ -269,7 +269,7 @@ pub inline fn cut(
   // Reading the surface afterward would have to wait for the shuffle.
   stump = from * Int(material(line, under) != air)
   draft.surface = max(stump, bottom(line, if over == count { under } else { count }))
-  fits = put(edit line, under, over, from, to, air)
+  fits = overwrite(edit line, under, over, from, to, air)
   proof overwritten(before, runs_of(line), from, to, air)
   fits
 }
@@ -440,7 +440,7 @@ inline fn change_run(
   under = index - Int((index > 0) & (low == bottom(line, index)))
   over = index + Int(high == top(line, index))
   was = material(line, index)
-  if not put(edit line, under, over, low, high, ink) { return false }
+  if not overwrite(edit line, under, over, low, high, ink) { return false }
   proof volume_across(before, low, high, was)
   proof overwritten(before, runs_of(line), low, high, ink)
   changed.add(was, high - low)
@@ -449,14 +449,23 @@ inline fn change_run(
 
 // Makes from..to all of one material, or changes nothing if there's no room. `under` and `over` are
 // the runs that hold the cells just outside that range. Only air may be put in the sky.
-inline fn put(edit line: [u8], under: Int, over: Int, from: Level, to: Level, ink: u8) -> Bool {
+inline fn overwrite(
+  edit line: [u8],
+  under: Int,
+  over: Int,
+  from: Level,
+  to: Level,
+  ink: u8,
+) -> Bool {
   spec before = runs_of(old line)
 
   proved require is_sound(line) and from < to <= line_height
   proved require under == run_holding(before, from - 1) and over == run_holding(before, to)
   proved require ink == air or to <= end_of(before)
   claim is_sound(line) and (result or (line == old line and before.size + 2 > room(line)))
-  claim if result { is_put(runs_of(line), before, under, over, from, to, ink) }
+  claim if result {
+    is_overwritten(runs_of(line), before, under, over, from, to, ink)
+  }
 
   keeps_under = (from > 0) & (material(line, under) != ink)
   joins_over = material(line, over) == ink
@@ -475,7 +484,7 @@ inline fn put(edit line: [u8], under: Int, over: Int, from: Level, to: Level, in
 
   prove has_sky_from(line, count)
   prove runs_of(line).size == count
-  proof put_runs(before, runs_of(line), under, over, index, growth, from, to, ink)
+  proof overwritten_runs(before, runs_of(line), under, over, index, growth, from, to, ink)
   true
 }
 

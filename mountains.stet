@@ -47,6 +47,10 @@ NoRoom is Shown {
 
 const origin = point(0, 0, 0)
 
+// A shape is drawn in some material, since air marks the cells that it doesn't reach. A cut puts
+// none of it in the terrain, so any would do.
+const cutting_ink: Material = 1
+
 // A grid of columns. Its cells have 0 <= x < width, 0 <= y < length and 0 <= z < height, with z
 // pointing up. Everything outside it reads as air, and edits are clipped to it.
 pub type Terrain {
@@ -153,7 +157,7 @@ pub fn Terrain.fill(edit self, brush: any Brush, material: Material) -> ignorabl
   claim @has_only_gained(old self) and result == @volume(none) - (old self).volume(none)
 
   job = Brushing { brush, pen: Filler(), material, height: @height }
-  added = @count(job)
+  added = @apply_and_count(job)
   proof brushed(old self, self, job)
   added
 }
@@ -163,8 +167,7 @@ pub fn Terrain.cut(edit self, brush: any Brush, protected: [Material] = []) -> i
   claim @is_drawn_on(old self, :cut(protected), (x, y, z) => ink_of(brush, 1, x, y, z))
   claim @has_only_lost(old self, protected) and @has_lost_exactly(old self, result)
 
-  any_material: Material = 1
-  job = Brushing { brush, pen: Cutter(protected), material: any_material, height: @height }
+  job = Brushing { brush, pen: Cutter(protected), material: cutting_ink, height: @height }
   changed = @apply(job)
   proof brushed(old self, self, job)
   changed
@@ -206,7 +209,7 @@ pub fn Terrain.union(edit self, other: Terrain, at: Point = origin) -> ignorable
   claim @has_only_gained(old self) and result == @volume(none) - (old self).volume(none)
 
   job = Stamping { stamp: other.placed(at), pen: Filler(), height: @height }
-  added = @count(job)
+  added = @apply_and_count(job)
   proof stamped(old self, self, job)
   added
 }
@@ -279,7 +282,7 @@ pub fn Terrain.drop_layers(edit self, over: any Brush, layers: [Layer]) -> ignor
 
   job = Piling.of(over, layers, @height) else return 0
   if @grid.first_misfit(job) is some(place) { fail NoRoom { x: place.x, y: place.y } }
-  @count(job)
+  @apply_and_count(job)
 }
 
 // Puts another terrain's cell (0, 0, 0) at `at`, and lets all of its spans fall straight down. It
@@ -303,7 +306,7 @@ pub fn Terrain.drop_terrain(edit self, other: Terrain, at: Point) -> ignorable I
   job = Landing { load: other.placed(at), pen: Filler(), height: @height }
   proof fits_if_it_can_land(self, job)
   if @grid.first_misfit(job) is some(place) { fail NoRoom { x: place.x, y: place.y } }
-  added = @count(job)
+  added = @apply_and_count(job)
   proof landed(old self, self, job)
   added
 }
@@ -314,7 +317,7 @@ pub fn Terrain.drop_terrain(edit self, other: Terrain, at: Point) -> ignorable I
 pub fn Terrain.settle(edit self, over: any Brush, loose: [Material]) -> ignorable Int {
   claim @is_settled(old self, over, loose)
 
-  @count(Settling(over, loose, @height))
+  @apply_and_count(Settling(over, loose, @height))
 }
 
 // Bytes that depend only on the terrain's size and cells. README.md has their format. It never
@@ -401,7 +404,7 @@ inline fn Terrain.apply(edit self, job: any Edit) -> Volumes {
 }
 
 // Makes an edit that only fills or moves cells, and returns how many.
-fn Terrain.count(edit self, job: any Edit) -> Int {
+fn Terrain.apply_and_count(edit self, job: any Edit) -> Int {
   proved require @grid.has_room_for(job)
   claim @has_size_of(old self) and @grid.has_followed(old @grid, job)
   claim if job.keeps(air) { result == @volume(none) - (old self).volume(none) }

@@ -2,11 +2,11 @@
 part proofs/records
 
 import leb128 { encoding }
-import ./fields { Count, Input, LevelSize, level_at, level_code, put_count, put_level }
+import ./fields { Count, FixedSize, Input, fixed_at, fixed_code, put_count, put_fixed }
 import ./runs { Height, Run, air, end_of, is_merged, is_packed }
 
 // The number of bytes that a run's top takes, in a terrain of this height.
-inline fn top_size(height: Height) -> LevelSize {
+inline fn top_size(height: Height) -> FixedSize {
   if height <= 0xffff { 2 } else { 3 }
 }
 
@@ -21,7 +21,7 @@ pub fn put_record(edit out: List<u8>, skipped: Count, column: [Run], height: Hei
   for index, run in column {
     invariant out == before + runs_code(column[..index], height)
 
-    put_level(edit out, run.top(), top_size(height))
+    put_fixed(edit out, run.top(), top_size(height))
     out.push(run.material())
   }
 }
@@ -78,7 +78,7 @@ pub fn Record.unpack(self, height: Height, edit column: List<Run>) -> Bool {
     }
 
     at = index * (size + 1)
-    (top, material) = (level_at(@runs, at, size), @runs[at + size])
+    (top, material) = (fixed_at(@runs, at, size), @runs[at + size])
     prove every other: List<Run> {
       if is_column(other, height) and @runs == runs_code(other, height) {
         index < other.size and other[index] == Run(top, material)
@@ -106,7 +106,7 @@ pub spec fn Record.is_whole(self, height: Height) -> Bool {
 }
 
 spec fn run_code(run: Run, height: Height) -> [u8] {
-  level_code(run.top(), top_size(height)) + [run.material()]
+  fixed_code(run.top(), top_size(height)) + [run.material()]
 }
 
 pub spec fn runs_code(column: [Run], height: Height) -> [u8] {

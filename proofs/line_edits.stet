@@ -22,8 +22,8 @@ spec fn has_run_of(column: [Run], before: [Run], index: Int) -> Bool {
     and start_of(column, index) == start_of(before, index)
 }
 
-// What `put` does.
-spec fn is_put(
+// What `overwrite` does.
+spec fn is_overwritten(
   after: [Run],
   before: [Run],
   under: Int,
@@ -50,7 +50,7 @@ spec fn is_put(
       }
 }
 
-proof fn put_runs(
+proof fn overwritten_runs(
   before: [Run],
   after: [Run],
   under: Int,
@@ -82,7 +82,7 @@ proof fn put_runs(
       and after[k].top() == before[k - growth].top()
   }
 
-  claim is_packed(after) and is_put(after, before, under, over, from, to, ink)
+  claim is_packed(after) and is_overwritten(after, before, under, over, from, to, ink)
 
   prove under <= over
   runs.rising_is_merged(after)
