@@ -262,7 +262,7 @@ pub fn Band.finish(edit self, job: any Edit, place: Place, edit changed: Volumes
 
   at = @directory.find(place.index) else @add_strip_narrowing_lines(place.index)
   spec earlier = self
-  @store.finish(job, Place { ..place, index: at }, edit changed)
+  @store.finish(job, place, at, edit changed)
   proof stretch_changed(earlier, self, place.index, at, 1)
 }
 

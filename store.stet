@@ -1,4 +1,4 @@
-// Stores columns, one after another.
+// Stores columns, one after another, and finds each by its position.
 //
 // Each column has a line, which is where a query or an edit finds it. The few that outgrow their
 // lines are spilled to a pool, and come back when they fit again. A terrain that's too tall for
@@ -37,7 +37,7 @@ pub type Store {
   // The pool's columns that no line refers to.
   vacant: List<u32> = [],
 
-  // For each of the pool's columns, the index of the line that refers to it, or -1 - k if it's
+  // For each of the pool's columns, the position of the line that refers to it, or -1 - k if it's
   // vacant[k].
   owners: ProofOnly<List<Int>>,
   scratch: Scratch = Scratch {},
@@ -71,7 +71,7 @@ fn Store.blank(height: Height, line_size: Size) -> Store {
 pub fn Store.grow(edit self, count: Size) {
   proved require @is_sound()
   claim @is_sound() and @extends(old self, count)
-  claim every index in old @size..@size { @runs(index) == [] }
+  claim every position in old @size..@size { @runs(position) == [] }
 
   if @line_size == unlined {
     @pool.add_columns(count)
@@ -87,22 +87,22 @@ pub fn Store.grow(edit self, count: Size) {
 fn add_lines(edit bytes: List<u8>, line_size: Size, size: Size, count: Size) {
   proved require is_line_size(line_size) and line_size != unlined and bytes.size == size * line_size
   claim bytes.size == (size + count) * line_size
-  claim every index in 0..size + count {
-    form_in(bytes, line_size, index)
-      == if index < size { form_in(old bytes, line_size, index) } else { :runs([]) }
+  claim every position in 0..size + count {
+    form_in(bytes, line_size, position)
+      == if position < size { form_in(old bytes, line_size, position) } else { :runs([]) }
   }
 
   bytes.grow_by(count * line_size, 0)
 
   // Only short lines may be left as zeros.
   if line_size == short { return }
-  for index in size..size + count {
-    invariant every done in 0..index {
+  for position in size..size + count {
+    invariant every done in 0..position {
       form_in(bytes, line_size, done)
         == if done < size { form_in(old bytes, line_size, done) } else { :runs([]) }
     }
 
-    lines.clear(edit bytes.chunk(index, line_size))
+    lines.clear(edit bytes.chunk(position, line_size))
   }
 }
 
@@ -111,67 +111,69 @@ pub fn Store.append(edit self, other: Store, from: Size, to: Size, edit buffer: 
   proved require @is_sound() and other.is_sound() and other.height == @height
   proved require from <= to <= other.size
   claim @is_sound() and @extends(old self, to - from)
-  claim every index in old @size..@size { @runs(index) == other.runs(from + index - old @size) }
+  claim every position in old @size..@size {
+    @runs(position) == other.runs(from + position - old @size)
+  }
 
   first = @size
   @grow(to - from)
-  for index in first..@size {
-    other.with_column(from + index - first, edit buffer, column => @set(index, column))
+  for position in first..@size {
+    other.with_column(from + position - first, edit buffer, column => @set(position, column))
   }
 }
 
 // A column's line, or none if the column is in the pool.
-pub inline fn Store.line(self, index: Int) -> [u8]? {
-  proved require @has_sound_columns() and @has(index)
-  claim (result is none) == @is_pooled(index)
-  claim if result is some(line) { lines.is_sound(line) and runs_of(line) == @runs(index) }
+pub inline fn Store.line(self, position: Int) -> [u8]? {
+  proved require @has_sound_columns() and @has(position)
+  claim (result is none) == @is_pooled(position)
+  claim if result is some(line) { lines.is_sound(line) and runs_of(line) == @runs(position) }
 
   if @line_size == unlined { return none }
-  line = @line_of(index, @line_size)
+  line = @line_of(position, @line_size)
   if lines.is_spilled(line) { none } else if lines.is_blank(line) { lines.empty[..] } else { line }
 }
 
 // The size is passed in so that it can be a constant.
-inline fn Store.line_of(self, index: Int, line_size: Size) -> [u8] {
+inline fn Store.line_of(self, position: Int, line_size: Size) -> [u8] {
   proved require @has_sound_layout()
-    and @has(index)
+    and @has(position)
     and line_size == @line_size
     and line_size != unlined
-  claim form_of(result) == @form(index) and result.size == line_size
+  claim form_of(result) == @form(position) and result.size == line_size
 
-  @bytes.chunk(index, line_size)
+  @bytes.chunk(position, line_size)
 }
 
 // Where a column is in the pool.
-fn Store.pool_index(self, index: Int) -> Int {
-  proved require @has_sound_columns() and @has(index) and @is_pooled(index)
-  claim @form(index) == :spilled(result)
+fn Store.pool_index(self, position: Int) -> Int {
+  proved require @has_sound_columns() and @has(position) and @is_pooled(position)
+  claim @form(position) == :spilled(result)
     and @pool.has(result)
-    and @pool.runs(result) == @runs(index)
+    and @pool.runs(result) == @runs(position)
 
-  if @line_size == unlined { index } else { lines.spill_index(@line_of(index, @line_size)) }
+  if @line_size == unlined { position } else { lines.spill_index(@line_of(position, @line_size)) }
 }
 
-pub inline fn Store.ask<Q: Query>(self, index: Int, query: Q) -> Q.Answer {
-  proved require @has_sound_columns() and @has(index)
-  claim query.is_answer(@runs(index), result)
+pub inline fn Store.ask<Q: Query>(self, position: Int, query: Q) -> Q.Answer {
+  proved require @has_sound_columns() and @has(position)
+  claim query.is_answer(@runs(position), result)
 
   match @line_size {
-    lines.long => @ask_line(index, long, query)
-    lines.medium => @ask_line(index, medium, query)
-    lines.short => @ask_line(index, short, query)
-    else => @ask_pool(index, query)
+    lines.long => @ask_line(position, long, query)
+    lines.medium => @ask_line(position, medium, query)
+    lines.short => @ask_line(position, short, query)
+    else => @ask_pool(position, query)
   }
 }
 
-inline fn Store.ask_line<Q: Query>(self, index: Int, line_size: Size, query: Q) -> Q.Answer {
+inline fn Store.ask_line<Q: Query>(self, position: Int, line_size: Size, query: Q) -> Q.Answer {
   proved require @has_sound_columns()
-    and @has(index)
+    and @has(position)
     and line_size == @line_size
     and line_size != unlined
-  claim query.is_answer(@runs(index), result)
+  claim query.is_answer(@runs(position), result)
 
-  line = @line_of(index, line_size)
+  line = @line_of(position, line_size)
   if lines.is_spilled(line) { return @ask_pool(lines.spill_index(line), query) }
   query.of_line(if lines.is_blank(line) { lines.empty[..] } else { line })
 }
@@ -186,24 +188,25 @@ inline fn Store.ask_pool<Q: Query>(self, at: Int, query: Q) -> Q.Answer {
 }
 
 // A column's outline, if it has one that decides cell z.
-pub inline fn Store.outline_at(self, index: Int, z: Level) -> Outline? {
-  proved require @is_sound() and @has(index)
+pub inline fn Store.outline_at(self, position: Int, z: Level) -> Outline? {
+  proved require @is_sound() and @has(position)
   claim if result is some(outline) {
-    outline.surface == end_of(@runs(index)) <= line_height and not runs.is_gap(@runs(index), z)
+    outline.surface == end_of(@runs(position)) <= line_height
+      and not runs.is_gap(@runs(position), z)
   }
 
-  outline = try @outlines.get(index)
+  outline = try @outlines.get(position)
   if outline.decides(z) { outline } else { none }
 }
 
 // No surface of the columns from..to is higher than this.
 pub fn Store.peak(self, from: Int, to: Int) -> Height {
   proved require @is_sound() and 0 <= from <= to <= @size
-  claim every index in from..to { end_of(@runs(index)) <= result }
+  claim every position in from..to { end_of(@runs(position)) <= result }
 
   if @line_size == long { return @outlines.peak(from, to) }
   var peak: Height = 0
-  for index in from..to { peak = max(peak, @ask(index, Surface {})) }
+  for position in from..to { peak = max(peak, @ask(position, Surface {})) }
 
   peak
 }
@@ -211,10 +214,10 @@ pub fn Store.peak(self, from: Int, to: Int) -> Height {
 // Whether the columns from..to have no cells.
 pub fn Store.are_empty(self, from: Int, to: Int) -> Bool {
   proved require @is_sound() and 0 <= from <= to <= @size
-  claim result == every index in from..to { @runs(index) == [] }
+  claim result == every position in from..to { @runs(position) == [] }
 
-  for index in from..to {
-    if @ask(index, Surface {}) > 0 { return false }
+  for position in from..to {
+    if @ask(position, Surface {}) > 0 { return false }
   }
 
   true
@@ -224,13 +227,13 @@ pub fn Store.are_empty(self, from: Int, to: Int) -> Bool {
 // which may be very long, is read where it lies.
 pub inline fn Store.with_column<R: Owned>(
   self,
-  index: Int,
+  position: Int,
   edit buffer: List<Run>,
   use: fn([Run]) -> R,
 ) -> R {
-  proved require @has_sound_columns() and @has(index)
+  proved require @has_sound_columns() and @has(position)
 
-  line = @line(index) else return use(@pool.column(@pool_index(index)))
+  line = @line(position) else return use(@pool.column(@pool_index(position)))
   lines.unpack(line, edit buffer)
   use(buffer)
 }
@@ -242,51 +245,51 @@ pub inline fn Store.prefetch_row(self, from: Int, to: Int) {
   for at in from * @line_size..to * @line_size by long { @bytes.prefetch(at) }
   @outlines.prefetch(from, to)
   if @line_size == unlined {
-    for index in from..to by blocks_in_cache_line { @pool.prefetch_block(index) }
+    for position in from..to by blocks_in_cache_line { @pool.prefetch_block(position) }
   }
 }
 
 // Finding a column in the pool takes two cache misses, and these start the first and the second.
 
-pub fn Store.prefetch_block(self, index: Int) {
-  proved require @is_sound() and @has(index)
+pub fn Store.prefetch_block(self, position: Int) {
+  proved require @is_sound() and @has(position)
 
-  if @line(index) is none { @pool.prefetch_block(@pool_index(index)) }
+  if @line(position) is none { @pool.prefetch_block(@pool_index(position)) }
 }
 
-pub fn Store.prefetch_runs(self, index: Int) {
-  proved require @is_sound() and @has(index)
+pub fn Store.prefetch_runs(self, position: Int) {
+  proved require @is_sound() and @has(position)
 
-  if @line(index) is none { @pool.prefetch_runs(@pool_index(index)) }
+  if @line(position) is none { @pool.prefetch_runs(@pool_index(position)) }
 }
 
 // Moves a column from its line to the pool.
-fn Store.spill(edit self, index: Int) {
-  proved require @has_sound_columns() and @has(index) and not @is_pooled(index)
-  claim @has_sound_columns() and @is_rearranged(old self) and @is_pooled(index)
+fn Store.spill(edit self, position: Int) {
+  proved require @has_sound_columns() and @has(position) and not @is_pooled(position)
+  claim @has_sound_columns() and @is_rearranged(old self) and @is_pooled(position)
 
-  line = @bytes.chunk(index, @line_size)
-  prove form_of(line) == @form(index)
+  line = @bytes.chunk(position, @line_size)
+  prove form_of(line) == @form(position)
   if lines.is_blank(line) {
     @scratch.column.clear()
   } else {
     lines.unpack(line, edit @scratch.column)
   }
 
-  at = @take_vacancy(index)
+  at = @take_vacancy(position)
   @pool.replace(at, @scratch.column)
-  lines.spill(edit @bytes.chunk(index, @line_size), at)
-  proof only_line_changed(old @bytes, @bytes, @line_size, index)
+  lines.spill(edit @bytes.chunk(position, @line_size), at)
+  proof only_line_changed(old @bytes, @bytes, @line_size, position)
 }
 
-// Finds a place in the pool for the column at `_index`.
-fn Store.take_vacancy(edit self, _index: Int) -> u32 {
+// Finds a place in the pool for the column at `_position`.
+fn Store.take_vacancy(edit self, _position: Int) -> u32 {
   proved require @has_sound_layout()
     and @has_sound_vacancies()
     and @line_size != unlined
-    and _index >= 0
+    and _position >= 0
   claim @has_sound_layout() and @has_sound_vacancies()
-  claim @pool.has(result) and @owners[result] == _index and @pool.count() >= (old @pool).count()
+  claim @pool.has(result) and @owners[result] == _position and @pool.count() >= (old @pool).count()
   claim every at in 0..(old @owners).size {
     if (old @owners)[at] >= 0 { at != result and @owners[at] == (old @owners)[at] }
   }
@@ -295,28 +298,28 @@ fn Store.take_vacancy(edit self, _index: Int) -> u32 {
   claim identical(self, Store { ..old self, pool: @pool, vacant: @vacant, owners: @owners })
 
   if @vacant.pop() is some(at) {
-    @owners = proof_only(@owners.with_item_at(at, _index))
+    @owners = proof_only(@owners.with_item_at(at, _position))
     return at
   }
 
-  @owners = proof_only(@owners + [_index])
+  @owners = proof_only(@owners + [_position])
   @pool.add_columns(1)
   u32.of(@pool.count() - 1) else pool.is_full()
 }
 
 // Moves a spilled column to its line, if it fits.
-fn Store.bring_back(edit self, index: Int) {
+fn Store.bring_back(edit self, position: Int) {
   proved require @has_sound_columns()
-    and @has(index)
-    and @is_pooled(index)
+    and @has(position)
+    and @is_pooled(position)
     and @line_size != unlined
   claim @has_sound_columns() and @is_rearranged(old self)
-  claim every other in 0..@size { other == index or @form(other) == (old self).form(other) }
+  claim every other in 0..@size { other == position or @form(other) == (old self).form(other) }
 
-  at = @pool_index(index)
+  at = @pool_index(position)
   if @pool.column(at).size > lines.capacity(@line_size) { return }
-  lines.pack(edit @bytes.chunk(index, @line_size), @pool.column(at))
-  proof only_line_changed(old @bytes, @bytes, @line_size, index)
+  lines.pack(edit @bytes.chunk(position, @line_size), @pool.column(at))
+  proof only_line_changed(old @bytes, @bytes, @line_size, position)
   @pool.replace(at, [])
   @owners = proof_only(@owners.with_item_at(at, -1 - @vacant.size))
   @vacant.push(u32(at))
@@ -357,8 +360,8 @@ fn Store.widen<n>(edit self) {
   outlines = @draw_outlines<n>(edit spilled)
   spread_lines<n>(edit @bytes, @size)
   (@line_size, @outlines) = (long, outlines)
-  for index in spilled {
-    if @line(index) is none { @bring_back(index) }
+  for position in spilled {
+    if @line(position) is none { @bring_back(position) }
   }
 
   if @spill_count() == 0 { @drop_pool() }
@@ -376,24 +379,24 @@ fn Store.drop_pool(edit self) {
 simd fn Store.draw_outlines<n>(self, edit spilled: List<Int>) -> Outlines {
   proved require @has_sound_columns() and @line_size == n and n != unlined and spilled == []
   claim result.count() == @size and result.shift == @outlines.shift
-  claim every index in 0..@size { result.at(index).describes(@runs(index)) }
-  claim every index in spilled { @has(index) }
+  claim every position in 0..@size { result.at(position).describes(@runs(position)) }
+  claim every position in spilled { @has(position) }
 
   shift = @outlines.shift
   var drawn = Outlines(@size, shift)
-  for index in 0..@size {
-    invariant spilled.size <= index and every other in spilled { @has(other) }
+  for position in 0..@size {
+    invariant spilled.size <= position and every other in spilled { @has(other) }
 
-    line = @line_of(index, n)
+    line = @line_of(position, n)
     var outline = Outline { shift }
     if lines.is_spilled(line) {
       outline = Outline.of_runs(@pool.column(lines.spill_index(line)), shift)
-      spilled.push(index)
+      spilled.push(position)
     } else if not lines.is_blank(line) {
       lines.draw_outline(line, edit outline)
     }
 
-    drawn.update(index, outline)
+    drawn.update(position, outline)
   }
 
   drawn
@@ -403,25 +406,27 @@ simd fn Store.draw_outlines<n>(self, edit spilled: List<Int>) -> Outlines {
 // second copy of them.
 simd fn spread_lines<n>(edit bytes: List<u8>, count: Size) {
   proved require (n == short or n == medium) and bytes.size == count * n
-  proved require every index in 0..count { form_in(bytes, n, index) is not :broken }
+  proved require every position in 0..count { form_in(bytes, n, position) is not :broken }
   claim bytes.size == count * long
-  claim every index in 0..count { form_in(bytes, long, index) == form_in(old bytes, n, index) }
+  claim every position in 0..count {
+    form_in(bytes, long, position) == form_in(old bytes, n, position)
+  }
 
   bytes.reserve_exact(count * (long - n))
   bytes.grow_to(count * long, 0)
-  for index in reverse 0..count {
-    invariant every at in 0..index * n { bytes[at] == (old bytes)[at] }
-    invariant every done in index..count {
+  for position in reverse 0..count {
+    invariant every at in 0..position * n { bytes[at] == (old bytes)[at] }
+    invariant every done in position..count {
       form_in(bytes, long, done) == form_in(old bytes, n, done)
     }
 
     var line = [u8(0); n]
-    line.copy_from(bytes.chunk(index, n))
-    prove form_of(line) == form_in(old bytes, n, index)
+    line.copy_from(bytes.chunk(position, n))
+    prove form_of(line) == form_in(old bytes, n, position)
     if lines.is_blank(line) { lines.clear(edit line) }
     spec before = bytes
-    lines.widen(line, edit bytes.chunk(index, long))
-    proof only_line_changed(before, bytes, long, index)
+    lines.widen(line, edit bytes.chunk(position, long))
+    proof only_line_changed(before, bytes, long, position)
   }
 }
 
@@ -450,38 +455,38 @@ pub fn Store.blank_for(height: Height, count: Size, census: Census) -> Store {
 }
 
 // Gives a column its runs. If it was spilled, its place in the pool would never be used again.
-fn Store.set(edit self, index: Int, column: [Run]) {
-  proved require @is_sound() and @has(index) and is_packed(column) and end_of(column) <= @height
-  claim @is_sound() and @has_only_changed(old self, index) and @runs(index) == column
+fn Store.set(edit self, position: Int, column: [Run]) {
+  proved require @is_sound() and @has(position) and is_packed(column) and end_of(column) <= @height
+  claim @is_sound() and @has_only_changed(old self, position) and @runs(position) == column
 
-  if @line_size == unlined { return @pool.replace(index, column) }
+  if @line_size == unlined { return @pool.replace(position, column) }
   if column.size <= lines.capacity(@line_size) {
-    lines.pack(edit @bytes.chunk(index, @line_size), column)
+    lines.pack(edit @bytes.chunk(position, @line_size), column)
   } else {
-    at = @take_vacancy(index)
+    at = @take_vacancy(position)
     @pool.replace(at, column)
-    lines.spill(edit @bytes.chunk(index, @line_size), at)
+    lines.spill(edit @bytes.chunk(position, @line_size), at)
   }
 
-  proof only_line_changed(old @bytes, @bytes, @line_size, index)
-  prove @runs(index) == column and @has_only_changed(old self, index)
+  proof only_line_changed(old @bytes, @bytes, @line_size, position)
+  prove @runs(position) == column and @has_only_changed(old self, position)
   if @line_size == long {
-    @outlines.update(index, Outline.of_runs(column, @outlines.shift))
+    @outlines.update(position, Outline.of_runs(column, @outlines.shift))
   }
 }
 
 // Gives any column other runs.
-pub fn Store.replace(edit self, index: Int, column: [Run]) {
-  proved require @is_sound() and @has(index) and is_packed(column) and end_of(column) <= @height
-  claim @is_sound() and @has_only_changed(old self, index) and @runs(index) == column
+pub fn Store.replace(edit self, position: Int, column: [Run]) {
+  proved require @is_sound() and @has(position) and is_packed(column) and end_of(column) <= @height
+  claim @is_sound() and @has_only_changed(old self, position) and @runs(position) == column
 
-  if @line_size == unlined or @line(index) is not none { return @set(index, column) }
-  @pool.replace(@pool_index(index), column)
+  if @line_size == unlined or @line(position) is not none { return @set(position, column) }
+  @pool.replace(@pool_index(position), column)
   if @line_size == long {
-    @outlines.update(index, Outline.of_runs(column, @outlines.shift))
+    @outlines.update(position, Outline.of_runs(column, @outlines.shift))
   }
 
-  @bring_back(index)
+  @bring_back(position)
 }
 
 // The slots of the pool that an empty column takes when it's given this many runs.
@@ -506,12 +511,12 @@ pub fn Store.census(self) -> Census {
 
   var census = Census {}
   if @line_size == unlined { return census }
-  for index in 0..@size {
+  for position in 0..@size {
     census.add(
-      if @line(index) is some(line) {
+      if @line(position) is some(line) {
         lines.run_count(line)
       } else {
-        @pool.column(@pool_index(index)).size
+        @pool.column(@pool_index(position)).size
       }
     )
   }
@@ -521,32 +526,32 @@ pub fn Store.census(self) -> Census {
 
 // Claims are written in terms of these definitions, which are never compiled.
 
-pub spec fn Store.has(self, index: Int) -> Bool { 0 <= index < @size }
+pub spec fn Store.has(self, position: Int) -> Bool { 0 <= position < @size }
 
 // A column, just as it's stored.
-pub spec fn Store.runs(self, index: Int) -> [Run] {
+pub spec fn Store.runs(self, position: Int) -> [Run] {
   claim is_packed(result)
 
-  match @form(index) {
+  match @form(position) {
     :runs(column) => column
     :spilled(at) => @pool.runs(at)
     :broken => []
   }
 }
 
-pub spec fn Store.is_pooled(self, index: Int) -> Bool { @form(index) is :spilled(_) }
+pub spec fn Store.is_pooled(self, position: Int) -> Bool { @form(position) is :spilled(_) }
 
 pub spec fn Store.has_same_columns(self, before: Store) -> Bool {
   @size == before.size
     and @height == before.height
-    and every index in 0..@size { @runs(index) == before.runs(index) }
+    and every position in 0..@size { @runs(position) == before.runs(position) }
 }
 
 // It has the columns that it had, and `count` more.
 pub spec fn Store.extends(self, before: Store, count: Int) -> Bool {
   @size == before.size + count
     and @height == before.height
-    and every index in 0..before.size { @runs(index) == before.runs(index) }
+    and every position in 0..before.size { @runs(position) == before.runs(position) }
 }
 
 pub spec fn Store.is_sound(self) -> Bool { @has_sound_columns() and @has_sound_outlines() }
@@ -565,10 +570,10 @@ pub spec fn Store.has_sound_layout(self) -> Bool {
 
 // Each line is well formed, and no two are spilled to one place. No column passes the height.
 spec fn Store.has_sound_forms(self) -> Bool {
-  every index in 0..@size {
-    end_of(@runs(index)) <= @height and match @form(index) {
+  every position in 0..@size {
+    end_of(@runs(position)) <= @height and match @form(position) {
       :runs(_) => true
-      :spilled(at) => @pool.has(at) and (@line_size == unlined or @owners.get(at) == index)
+      :spilled(at) => @pool.has(at) and (@line_size == unlined or @owners.get(at) == position)
       :broken => false
     }
   }
@@ -583,23 +588,24 @@ spec fn Store.has_sound_vacancies(self) -> Bool {
 
 // Each outline has its column's surface, and has marked all of its gaps.
 spec fn Store.has_sound_outlines(self) -> Bool {
-  @line_size != long or every index in 0..@size { @outlines.at(index).describes(@runs(index)) }
+  @line_size != long
+    or every position in 0..@size { @outlines.at(position).describes(@runs(position)) }
 }
 
 spec fn is_line_size(size: Int) -> Bool {
   size == unlined or size == short or size == medium or size == long
 }
 
-spec fn Store.form(self, index: Int) -> Form {
-  if @line_size == unlined { :spilled(index) } else { form_in(@bytes, @line_size, index) }
+spec fn Store.form(self, position: Int) -> Form {
+  if @line_size == unlined { :spilled(position) } else { form_in(@bytes, @line_size, position) }
 }
 
-spec fn form_in(bytes: [u8], line_size: Int, index: Int) -> Form {
+spec fn form_in(bytes: [u8], line_size: Int, position: Int) -> Form {
   opaque
 
   claim if result is :runs(column) { is_packed(column) }
 
-  start = index * line_size
+  start = position * line_size
   if 0 <= start <= start + line_size <= bytes.size {
     form_of(bytes[start..start + line_size])
   } else {

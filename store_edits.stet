@@ -79,12 +79,13 @@ simd fn Store.edit_lines<n>(
     invariant @has_edited(old self, job, first, start, at, left, old left)
     invariant @has_counted(old self, job, changed, old changed)
     invariant draft.gaps_to <= (if at == 0 { 0 } else { @height })
-      and every index in start..start + at { draft.has_gaps((old self).runs(index), @runs(index)) }
+      and every position in start..start + at {
+        draft.has_gaps((old self).runs(position), @runs(position))
+      }
 
-    spec (earlier, index) = (self, start + at)
-    prove first.step(at).is_within(first, count)
-      and @is_ready(job, Place { ..first.step(at), index })
-    prove form_of(row.chunk(at, n)) == @form(index)
+    spec (earlier, position) = (self, start + at)
+    prove first.step(at).is_within(first, count) and @is_ready(job, first.step(at), position)
+    prove form_of(row.chunk(at, n)) == @form(position)
     draft.surface = none
     spec (earlier_draft, was_left) = (draft, left)
     if not edit_any_line(job, first, at, edit row.chunk(at, n), edit changed, edit draft) {
@@ -92,14 +93,15 @@ simd fn Store.edit_lines<n>(
     }
 
     spec is_done = left.size == was_left.size
-    proof only_line_changed(earlier.bytes, @bytes, n, index)
+    proof only_line_changed(earlier.bytes, @bytes, n, position)
     if n == long and draft.surface is some(level) { surfaces[at] = u16(level) }
 
     // Only this column has changed, as its plan says, and the draft knows of its new gaps.
-    prove @has_sound_columns() and @has_only_changed(earlier, index)
-    prove job.plan(first.x + at, first.y).is_done_if(is_done, earlier.runs(index), @runs(index))
-    prove draft.has_noted(earlier_draft, earlier.runs(index), @runs(index), @height)
-    proof one_column_changed(earlier, self, index, @size)
+    prove @has_sound_columns() and @has_only_changed(earlier, position)
+    prove job.plan(first.x + at, first.y)
+      .is_done_if(is_done, earlier.runs(position), @runs(position))
+    prove draft.has_noted(earlier_draft, earlier.runs(position), @runs(position), @height)
+    proof one_column_changed(earlier, self, position, @size)
   }
 
   if n == long { @outlines.open(start, start + count - 1, draft) }
@@ -144,30 +146,36 @@ inline fn edit_any_line(
 }
 
 // Edits a column in the pool, and then moves it back to its line if it fits.
-pub fn Store.finish(edit self, job: any Edit, place: Place, edit changed: Volumes) {
-  proved require @is_sound() and @is_ready(job, place)
-  claim @is_sound() and @has_only_changed(old self, place.index)
-  claim job.plan(place.x, place.y).is_done((old self).runs(place.index), @runs(place.index))
+pub fn Store.finish(edit self, job: any Edit, place: Place, position: Int, edit changed: Volumes) {
+  proved require @is_sound() and @is_ready(job, place, position)
+  claim @is_sound() and @has_only_changed(old self, position)
+  claim job.plan(place.x, place.y).is_done((old self).runs(position), @runs(position))
   claim @has_counted(old self, job, changed, old changed)
 
-  if @line(place.index) is not none { @spill(place.index) }
-  @edit_pooled(job, place, edit changed)
-  if @line_size != unlined { @bring_back(place.index) }
-  proof one_column_changed(old self, self, place.index, @size)
+  if @line(position) is not none { @spill(position) }
+  @edit_pooled(job, place, position, edit changed)
+  if @line_size != unlined { @bring_back(position) }
+  proof one_column_changed(old self, self, position, @size)
 }
 
-inline fn Store.edit_pooled(edit self, job: any Edit, place: Place, edit changed: Volumes) {
-  spec before = (old self).runs(place.index)
+inline fn Store.edit_pooled(
+  edit self,
+  job: any Edit,
+  place: Place,
+  position: Int,
+  edit changed: Volumes,
+) {
+  spec before = (old self).runs(position)
 
-  proved require @is_sound() and @is_ready(job, place) and @is_pooled(place.index)
-  claim @is_sound() and @has_only_changed(old self, place.index) and @is_pooled(place.index)
-  claim job.plan(place.x, place.y).is_done(before, @runs(place.index))
-  claim is_counted(job, changed, @runs(place.index), old changed, before)
+  proved require @is_sound() and @is_ready(job, place, position) and @is_pooled(position)
+  claim @is_sound() and @has_only_changed(old self, position) and @is_pooled(position)
+  claim job.plan(place.x, place.y).is_done(before, @runs(position))
+  claim is_counted(job, changed, @runs(position), old changed, before)
 
-  at = @pool_index(place.index)
+  at = @pool_index(position)
   total = changed.total
   job.edit_column(place.x, place.y, edit @pool, at, edit @scratch, edit changed)
-  prove @has_only_changed(old self, place.index) and @runs(place.index) == @pool.runs(at)
+  prove @has_only_changed(old self, position) and @runs(position) == @pool.runs(at)
   if @line_size == long and changed.total != total {
     column = @pool.column(at)
     shift = @outlines.shift
@@ -177,16 +185,16 @@ inline fn Store.edit_pooled(edit self, job: any Edit, place: Place, edit changed
       Outline { surface: top_of(column), shift }
     }
 
-    @outlines.update(place.index, outline)
+    @outlines.update(position, outline)
   }
 }
 
 // Claims are written in terms of these definitions, which are never compiled.
 
-pub spec fn Store.is_ready(self, job: any Edit, place: Place) -> Bool {
+pub spec fn Store.is_ready(self, job: any Edit, place: Place, position: Int) -> Bool {
   job.height() == @height
-    and @has(place.index)
-    and job.plan(place.x, place.y).fits(@runs(place.index), @height)
+    and @has(position)
+    and job.plan(place.x, place.y).fits(@runs(position), @height)
 }
 
 pub spec fn Store.can_edit(self, job: any Edit, first: Place, start: Int, count: Int) -> Bool {
@@ -195,9 +203,7 @@ pub spec fn Store.can_edit(self, job: any Edit, first: Place, start: Int, count:
     and 0 <= first.index <= (1 << 56) - count
     and 0 <= first.x <= max_height - count
     and every place: Place {
-      if place.is_within(first, count) {
-        @is_ready(job, Place { ..place, index: start + place.x - first.x })
-      }
+      if place.is_within(first, count) { @is_ready(job, place, start + place.x - first.x) }
     }
 }
 
@@ -214,29 +220,30 @@ pub spec fn Store.has_edited(
 ) -> Bool {
   @size == before.size
     and @height == before.height
-    and (every index in 0..@size {
-      start <= index < start + count or @runs(index) == before.runs(index)
+    and (every position in 0..@size {
+      start <= position < start + count or @runs(position) == before.runs(position)
     })
     and every place: Place {
       added = left.count_of(place) - was_left.count_of(place)
-      (plan, index) = (job.plan(place.x, place.y), start + place.x - first.x)
+      (plan, position) = (job.plan(place.x, place.y), start + place.x - first.x)
       if place.is_within(first, count) {
-        0 <= added <= 1 and plan.is_done_if(added == 0, before.runs(index), @runs(index))
+        0 <= added <= 1 and plan.is_done_if(added == 0, before.runs(position), @runs(position))
       } else {
         added == 0
       }
     }
 }
 
-pub spec fn Store.has_only_changed(self, before: Store, index: Int) -> Bool {
+pub spec fn Store.has_only_changed(self, before: Store, position: Int) -> Bool {
   @size == before.size
     and @height == before.height
-    and every other in 0..@size { other == index or @runs(other) == before.runs(other) }
+    and every other in 0..@size { other == position or @runs(other) == before.runs(other) }
 }
 
 spec fn Store.has_only_moved_surfaces(self, before: Store) -> Bool {
-  @line_size != long or every index in 0..@size {
-    @outlines.at(index) == Outline { ..before.outlines.at(index), surface: end_of(@runs(index)) }
+  @line_size != long or every position in 0..@size {
+    @outlines.at(position)
+      == Outline { ..before.outlines.at(position), surface: end_of(@runs(position)) }
   }
 }
 

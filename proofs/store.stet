@@ -8,25 +8,25 @@ spec fn Store.is_rearranged(self, before: Store) -> Bool {
     and identical(@outlines, before.outlines)
 }
 
-proof fn only_line_changed(before: [u8], after: [u8], line_size: Int, index: Int) {
-  spec start = index * line_size
+proof fn only_line_changed(before: [u8], after: [u8], line_size: Int, position: Int) {
+  spec start = position * line_size
 
   require is_line_size(line_size) and after.size == before.size
   require 0 <= start < start + line_size <= after.size
   require every at in 0..after.size { start <= at < start + line_size or after[at] == before[at] }
 
-  claim form_in(after, line_size, index) == form_of(after[start..start + line_size])
+  claim form_in(after, line_size, position) == form_of(after[start..start + line_size])
   claim every other: Int {
-    other == index or form_in(after, line_size, other) == form_in(before, line_size, other)
+    other == position or form_in(after, line_size, other) == form_in(before, line_size, other)
   }
 }
 
-proof fn one_column_changed(before: Store, after: Store, index: Int, count: Int) {
-  require every other in 0..count { other == index or after.runs(other) == before.runs(other) }
+proof fn one_column_changed(before: Store, after: Store, position: Int, count: Int) {
+  require every other in 0..count { other == position or after.runs(other) == before.runs(other) }
   claim every account: u8? {
     after.stock(account, count) - before.stock(account, count)
-      == if 0 <= index < count {
-        ledger.stock(after.runs(index), account) - ledger.stock(before.runs(index), account)
+      == if 0 <= position < count {
+        ledger.stock(after.runs(position), account) - ledger.stock(before.runs(position), account)
       } else {
         0
       }
@@ -34,11 +34,12 @@ proof fn one_column_changed(before: Store, after: Store, index: Int, count: Int)
 
   decreases count
 
-  if count > 0 { one_column_changed(before, after, index, count - 1) }
+  if count > 0 { one_column_changed(before, after, position, count - 1) }
 }
 
 pub proof fn same_stock(before: Store, after: Store, from: Int, to: Int) {
-  require 0 <= from <= to and every index in from..to { after.runs(index) == before.runs(index) }
+  require 0 <= from <= to
+    and every position in from..to { after.runs(position) == before.runs(position) }
   claim every account: u8? {
     after.stock(account, to) - after.stock(account, from)
       == before.stock(account, to) - before.stock(account, from)
