@@ -71,7 +71,7 @@ fn Store.blank(height: Height, line_size: Size) -> Store {
 pub fn Store.grow(edit self, count: Size) {
   proved require @is_sound()
   claim @is_sound() and @extends(old self, count)
-  claim every position in old @size..@size { @runs(position) == [] }
+  claim every position in old @size..@size { @runs(position) == [] and not @is_spilled(position) }
 
   if @line_size == unlined {
     @pool.add_columns(count)
@@ -118,7 +118,13 @@ pub fn Store.append(edit self, other: Store, from: Size, to: Size, edit buffer: 
   first = @size
   @grow(to - from)
   for position in first..@size {
-    other.with_column(from + position - first, edit buffer, column => @set(position, column))
+    invariant every later in position..@size { not @is_spilled(later) }
+
+    other.with_column(
+      from + position - first,
+      edit buffer,
+      column => @set_unspilled(position, column),
+    )
   }
 }
 
@@ -454,10 +460,15 @@ pub fn Store.blank_for(height: Height, count: Size, census: Census) -> Store {
   store
 }
 
-// Gives a column its runs. If it was spilled, its place in the pool would never be used again.
-fn Store.set(edit self, position: Int, column: [Run]) {
+// Gives a column its runs. It mustn't be spilled, or its place in the pool would never be used
+// again.
+fn Store.set_unspilled(edit self, position: Int, column: [Run]) {
   proved require @is_sound() and @has(position) and is_packed(column) and end_of(column) <= @height
+  proved require not @is_spilled(position)
   claim @is_sound() and @has_only_changed(old self, position) and @runs(position) == column
+  claim every other in 0..@size {
+    other == position or @is_spilled(other) == (old self).is_spilled(other)
+  }
 
   if @line_size == unlined { return @pool.replace(position, column) }
   if column.size <= lines.capacity(@line_size) {
@@ -480,7 +491,10 @@ pub fn Store.replace(edit self, position: Int, column: [Run]) {
   proved require @is_sound() and @has(position) and is_packed(column) and end_of(column) <= @height
   claim @is_sound() and @has_only_changed(old self, position) and @runs(position) == column
 
-  if @line_size == unlined or @line(position) is not none { return @set(position, column) }
+  if @line_size == unlined or @line(position) is not none {
+    return @set_unspilled(position, column)
+  }
+
   @pool.replace(@pool_index(position), column)
   if @line_size == long {
     @outlines.update(position, Outline.of_runs(column, @outlines.shift))
@@ -540,6 +554,11 @@ pub spec fn Store.runs(self, position: Int) -> [Run] {
 }
 
 pub spec fn Store.is_pooled(self, position: Int) -> Bool { @form(position) is :spilled(_) }
+
+// It has a line, which refers to the pool.
+pub spec fn Store.is_spilled(self, position: Int) -> Bool {
+  @line_size != unlined and @is_pooled(position)
+}
 
 pub spec fn Store.has_same_columns(self, before: Store) -> Bool {
   @size == before.size

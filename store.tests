@@ -6,7 +6,7 @@ test "a store keeps its columns as it grows, and as they're copied to one with o
   var first = Store.blank(100, each(unlined, short, medium, long))
   for index, cells in columns {
     first.grow(2)
-    first.set(2 * index, packed(cells))
+    first.set_unspilled(2 * index, packed(cells))
   }
 
   var second = Store.blank(100, each(unlined, short, medium, long)), buffer = List<Run>()
