@@ -61,7 +61,7 @@ fn put_rows(edit band: Band, share: Share, source: Placed) -> Int {
 
     if theirs < y { theirs = source.next_row(y, ys.to) }
     spec from = y
-    y = next_stored_row(band, share, y, min(theirs, ys.to))
+    if is_worth_searching(y, ys.to) { y = next_stored_row(band, share, y, min(theirs, ys.to)) }
     proof passes_empty_rows(band, old band, share, source, from, y)
     if y >= ys.to { break }
 

@@ -9,9 +9,11 @@ part of grid
 // A shared edit to this many columns gains more by skipping than it spends on looking.
 const least_to_skip = 16_384
 
-// Fewer rows of another terrain than this are visited one by one, even if they're empty. Searching
-// takes time for the whole of each row, which a small part of a wide terrain shouldn't pay.
 const least_to_search = 1024
+
+// Searching takes time for the whole of each row, which a small part of a wide terrain shouldn't
+// pay. So when another terrain has only a few rows left, they're visited even if they're empty.
+inline fn is_worth_searching(y: Height, until: Height) -> Bool { until - y >= least_to_search }
 
 // The first of a band's rows from y on that may have cells. It only looks at those before `until`.
 fn next_stored_row(band: Band, share: Share, y: Int, until: Height) -> Int {
@@ -35,7 +37,7 @@ fn Placed.next_row(self, y: Height, until: Height) -> Int {
     if y <= row < result and (row - y) % band_count == 0 { @runs(x, row) == [] }
   }
 
-  if until - y < least_to_search { return y }
+  if not is_worth_searching(y, until) { return y }
   own = y - @at.y
   @at.y + next_stored_row(@grid.band(own), @grid.share(band_of(own)), own, until - @at.y)
 }
