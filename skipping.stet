@@ -1,18 +1,18 @@
 // Finds the next ground that's in use, so that work can pass over the rest.
 //
 // Ground is in use if its strips are stored, even if they have since been emptied. Work goes
-// through a band's rows by asking for the next *row*, and along that by asking for the
-// next *stretch*. It asks about the band's own ground, about another terrain's, or about what an
-// edit has to visit.
+// through a band by asking for the next row, and along that row by asking for the next stretch. It
+// asks about the band's own ground, about another terrain's, or about what an edit has to visit.
 part of grid
 
 // A shared edit to this many columns gains more by skipping than it spends on looking.
 const least_to_skip = 16_384
 
+// Fewer rows of another terrain than this are visited one by one, even if they're empty.
 const least_to_search = 1024
 
 // Searching takes time for the whole of each row, which a small part of a wide terrain shouldn't
-// pay. So when another terrain has only a few rows left, they're visited even if they're empty.
+// pay.
 inline fn is_worth_searching(y: Height, until: Height) -> Bool { until - y >= least_to_search }
 
 // The first of a band's rows from y on that may have cells. It only looks at those before `until`.
