@@ -1,5 +1,5 @@
 // What a save has around its columns: a header, the size of each section, and a check value.
-// README.md has the format. Later releases have to load what this writes.
+// docs/format.md has the format. Later releases have to load what this writes.
 part proofs/frames
 
 import crc { crc32, crc32_of }

@@ -320,7 +320,7 @@ pub fn Terrain.settle(edit self, over: any Brush, loose: [Material]) -> ignorabl
   @apply_and_count(Settling(over, loose, @height))
 }
 
-// Bytes that depend only on the terrain's size and cells. README.md has their format. It never
+// Bytes that depend only on the terrain's size and cells. docs/format.md has their format. It never
 // fails, but it's declared to, so that a game which catches its failure still compiles.
 pub fn Terrain.save(self) -> List<u8> fails SaveError {
   claim succeeds and @is_saved_as(result)

@@ -1,4 +1,4 @@
-// How a save holds one column. README.md has the format.
+// How a save holds one column. docs/format.md has the format.
 part proofs/records
 
 import leb128 { encoding }

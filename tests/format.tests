@@ -1,5 +1,5 @@
-// A plain writer of saves. It's written from README.md, and shares no code with the package. It
-// checks nothing, so it can also forge saves.
+// A plain writer of saves. It's written from docs/format.md, and shares no code with the package.
+// It checks nothing, so it can also forge saves.
 import crc
 import leb128
 import mountains { Span }

@@ -5,7 +5,7 @@ import mountains/brushes { Ball, Block, point }
 import ./helpers { cave, hill }
 import /test/support/specks { speck }
 
-test "README.md's example has the bytes that it says" {
+test "docs/format.md's example has the bytes that it says" {
   var terrain = Terrain(3, 2, 300)
   terrain.fill(Block { low: point(2, 1, 5), high: point(3, 2, 260) }, 7)
   expect codec.hex(terrain.save()) == "4d544e53010300000200002c01000008020205000004010729441933"
